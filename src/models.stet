@@ -1,0 +1,57 @@
+// The table of models. It has a line such as "mini-600: mul relay" for each, and # starts a
+// comment.
+import bitset { BitSet }
+import ./features { Feature, FeatureSet }
+
+pub data Model { name: Text, features: FeatureSet }
+
+// Some of the models, by their positions in the table.
+pub type ModelSet = BitSet
+
+pub type TableError =
+  | no_models
+  | malformed(line: Int)
+  | unknown_feature(line: Int, name: Text)
+  | listed_twice(line: Int, name: Text)
+
+pub TableError is Shown {
+  fn text(self) -> Text {
+    match self {
+      :no_models => "no models are listed"
+      :malformed(line) => "line {line}: expected a model's name, a colon and its features"
+      :unknown_feature(line, name) =>
+        "line {line}: '{name}' isn't one of {Feature.all.map(feature => feature.name).join(" ")}"
+      :listed_twice(line, name) => "line {line}: '{name}' is listed twice"
+    }
+  }
+}
+
+pub fn parse(text: Str) -> List<Model> {
+  var models = List<Model>(), names = Set<Text>()
+  for index, line in text.trim_prefix("\u{feff}").lines() {
+    (row, _) = line.cut('#')
+    if row.is_blank() { continue }
+    model = parse_row(row, index + 1)
+    if not names.add(model.name) { fail TableError.listed_twice(index + 1, model.name) }
+    models.push(model)
+  }
+
+  if models.is_empty() { fail TableError.no_models }
+  models
+}
+
+fn parse_row(row: Str, line: Int) -> Model {
+  (before_colon, some(listed)) = row.cut(':') else fail TableError.malformed(line)
+  name = before_colon.trim()
+  if name.is_empty() or name.char_list().any(char => char.is_unsafe_to_print()) {
+    fail TableError.malformed(line)
+  }
+
+  var features = FeatureSet { word: 0 }
+  for word in listed.words() {
+    feature = Feature.from_name(word) else fail TableError.unknown_feature(line, word)
+    features = features.plus(feature)
+  }
+
+  Model { name, features }
+}

@@ -1,0 +1,18 @@
+test "a table has a name and a list of features on each line" {
+  expect parse("\u{feff}# The fleet\r\nMini 600:\n\n pro : mul  clock div mul # rev B") == [
+    Model { name: "Mini 600", features: FeatureSet { word: 0 } },
+    Model { name: "pro", features: FeatureSet { word: 0x8003 } },
+  ]
+}
+
+test "a model has just the features that are listed" (listed: List<Feature>) {
+  model = parse("a: {listed.map(feature => feature.name).join(" ")}")[0]
+  for feature in Feature.all { expect model.features.has(feature) == listed.has(feature) }
+}
+
+test "a mistyped table is refused" {
+  expect parse(each("", "# nothing\n")) fails :no_models
+  expect parse(each("a mul", ": mul", "a\u{1b}[2J: mul")) fails :malformed(1)
+  expect parse("a:\nb: wi-fi") fails :unknown_feature(2, "wi-fi")
+  expect parse("a: mul\n\na : div") fails :listed_twice(3, "a")
+}
