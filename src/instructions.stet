@@ -1,0 +1,112 @@
+// The instruction set, as PROCESSOR.md describes it.
+import ./features { Feature }
+
+pub type Address = u16
+pub type Register = u8 where it < 16
+
+pub table Device | needs: Feature? {
+  panel          | none
+  meter          | none
+  bridge         | none
+  timer          | none
+  serial         | none
+  watchdog       | none
+  battery        | :battery
+  solar          | :solar
+  generator      | :generator
+  relay          | :relay
+  fan            | :fan
+  display        | :display
+  can            | :can
+  rs485          | :rs485
+  wifi           | :wifi
+  clock          | :clock
+}
+
+pub table Operation | mnemonic: Str | needs: Feature? {
+  add               | "add"         | none
+  sub               | "sub"         | none
+  bit_and           | "and"         | none
+  bit_or            | "or"          | none
+  bit_xor           | "xor"         | none
+  shl               | "shl"         | none
+  shr               | "shr"         | none
+  mul               | "mul"         | :mul
+  mulh              | "mulh"        | :mul
+  div               | "div"         | :div
+  rem               | "rem"         | :div
+  sadd              | "sadd"        | :sat
+  min               | "min"         | :minmax
+  max               | "max"         | :minmax
+  rol               | "rol"         | :rot
+  crc               | "crc"         | :crc
+}
+
+pub table Condition | mnemonic: Str {
+  equal             | "beq"
+  not_equal         | "bne"
+  below             | "blt"
+  at_least          | "bge"
+}
+
+// The address that's the sum of a register and a number.
+pub data Pointer { base: Register, offset: u16 }
+
+pub type Operand = register(Register) | number(u16)
+
+pub type Instruction =
+  | halt
+  | ret
+  | jump(Pointer)
+  | call(Pointer)
+  | switch(index: Register, last_case: u16)
+  | branch(Condition, Register, Register, target: Address)
+  | load(Register, Pointer)
+  | store(Register, Pointer)
+  | rom(Register, Pointer)
+  | features(Register)
+  | has(Register, Feature)
+  | input(Register, Device, port_number: u16)
+  | output(Register, Device, port_number: u16)
+  | compute(Operation, destination: Register, Register, Operand)
+
+// The feature without which a model can't run this instruction.
+pub fn Instruction.needs(self) -> Feature? {
+  match self {
+    :compute(operation, _, _, _) => operation.needs
+    :input(_, device, _) | :output(_, device, _) => device.needs
+    :halt | :ret | :jump(_) | :call(_) | :switch(_, _) | :branch(_, _, _, _) => none
+    :load(_, _) | :store(_, _) | :rom(_, _) | :features(_) | :has(_, _) => none
+  }
+}
+
+pub fn address_text(address: Address) -> Text { "0x{address.hex(4)}" }
+
+pub Pointer is Shown {
+  fn text(self) -> Text {
+    if @base == 0 { return address_text(@offset) }
+    if @offset == 0 { "r{@base}" } else { "r{@base}+{address_text(@offset)}" }
+  }
+}
+
+pub Instruction is Shown {
+  fn text(self) -> Text {
+    match self {
+      :halt => "halt"
+      :ret => "ret"
+      :jump(target) => "jump {target}"
+      :call(target) => "call {target}"
+      :switch(index, last_case) => "switch r{index}, {last_case}"
+      :branch(condition, a, b, target) => "{condition.mnemonic} r{a}, r{b}, {address_text(target)}"
+      :load(a, pointer) => "load r{a}, {pointer}"
+      :store(a, pointer) => "store r{a}, {pointer}"
+      :rom(a, pointer) => "rom r{a}, {pointer}"
+      :features(a) => "features r{a}"
+      :has(a, feature) => "has r{a}, {feature.name}"
+      :input(a, device, n) => "in r{a}, {device.name}, {n}"
+      :output(a, device, n) => "out r{a}, {device.name}, {n}"
+      :compute(operation, a, b, :register(n)) => "{operation.mnemonic} r{a}, r{b}, r{n}"
+      :compute(operation, a, b, :number(n)) => "{operation.mnemonic} r{a}, r{b}, {n}"
+    }
+  }
+}
