@@ -55,3 +55,8 @@ The low four bits of those last opcodes choose the operation.
 | c, d | `min max` | `minmax` | |
 | e | `rol` | `rot` | Rotates left |
 | f | `crc` | `crc` | Adds the second operand's low byte to a Modbus CRC |
+
+## Source text
+`canrun assemble` reads one instruction to a line, written as above. An address `b+n` may leave out
+either part. `#` starts a comment, `name:` is a label, and `name = 0x100` is a constant.
+`set a, x` is short for `add a, r0, x`, and `word n` is a word of data for `rom` to read.

@@ -3,10 +3,16 @@ import server/scenarios { CommandResult, run_command, write_file }
 
 fn with_tool(scene: fn()) { scenarios.run(main, autostart: false, scene) }
 
-test "a mistyped table is refused" with scenarios {
+fn refusal(message: Str) -> CommandResult {
+  CommandResult { exit_code: 2, stderr: "canrun: {message}\n" }
+}
+
+test "assemble writes an image, or says what's wrong" with scenarios {
   with_tool(() => {
-    write_file("models", "a:\na: mul")
-    expect run_command("models")
-      == CommandResult { exit_code: 2, stderr: "canrun: line 2: 'a' is listed twice\n" }
+    write_file("good", "halt")
+    write_file("bad", "features 3")
+    expect run_command("assemble good") == CommandResult { stdout: "\0\0\0\u{1}" }
+    expect run_command("assemble bad") == refusal("bad: line 1: '3' isn't a register")
+    expect run_command("assemble missing") == refusal("missing: no such file or folder")
   })
 }

@@ -1,0 +1,39 @@
+// A firmware image, decoded.
+import ./encoding
+import ./instructions { Address, Instruction }
+
+pub const max_words = 1 << 16  // Addresses have 16 bits.
+
+pub type Image { pub readonly words: List<u32>, decoded: List<Instruction?> }
+
+pub type ImageError = empty | partial_word | too_large
+
+pub ImageError is Shown {
+  fn text(self) -> Text {
+    match self {
+      :empty => "the image is empty"
+      :partial_word => "the image ends partway through a 4-byte word"
+      :too_large => "the image has more than {max_words} words"
+    }
+  }
+}
+
+pub fn Image.parse(bytes: [u8]) -> Image {
+  claim succeeds == (4 <= bytes.size <= 262_144 and bytes.size % 4 == 0)
+
+  if bytes.is_empty() { fail ImageError.empty }
+  if bytes.size > 4 * max_words { fail ImageError.too_large }
+  if bytes.size % 4 != 0 { fail ImageError.partial_word }
+  words = List.filled_by(bytes.size / 4, index => bytes.load_le32(4 * index))
+  Image { decoded: words.map(word => encoding.decode(word)), words }
+}
+
+// Returns none if the word is invalid, or is past the image's end.
+pub fn Image.instruction_at(self, address: Address) -> Instruction? { try @decoded.get(address) }
+
+// Visits every word that is an instruction, whether or not anything runs it.
+pub fn Image.each_instruction(self, visit: fn(Address, Instruction)) {
+  for address, decoded in @decoded {
+    if decoded is some(instruction) { visit(u16(address), instruction) }
+  }
+}
