@@ -42,11 +42,61 @@ pub table Operation | mnemonic: Str | needs: Feature? {
   crc               | "crc"         | :crc
 }
 
+pub fn Operation.apply(self, a: u16, b: u16) -> u16 {
+  match self {
+    :add => a +% b
+    :sub => a -% b
+    :bit_and => a & b
+    :bit_or => a | b
+    :bit_xor => a ^ b
+    :shl => a <<% (b & 15)
+    :shr => a >> (b & 15)
+    :mul => a *% b
+    :mulh => u16((u32(a) * u32(b)) >> 16)
+    :div => if b == 0 { 0xffff } else { a / b }
+    :rem => if b == 0 { a } else { a % b }
+    :sadd => a.saturating_add(b)
+    :min => min(a, b)
+    :max => max(a, b)
+    :rol => a.rotate_left(b & 15)
+    :crc => modbus_crc(a, u8.wrap(b))
+  }
+}
+
+fn modbus_crc(so_far: u16, byte: u8) -> u16 {
+  var crc = so_far ^ u16(byte)
+  for _ in 0..8 {
+    crc = if crc & 1 == 1 { (crc >> 1) ^ 0xa001 } else { crc >> 1 }
+  }
+
+  crc
+}
+
 pub table Condition | mnemonic: Str {
   equal             | "beq"
   not_equal         | "bne"
   below             | "blt"
   at_least          | "bge"
+}
+
+pub fn Condition.holds(self, a: u16, b: u16) -> Bool {
+  match self {
+    :equal => a == b
+    :not_equal => a != b
+    :below => a < b
+    :at_least => a >= b
+  }
+}
+
+pub fn Condition.opposite(self) -> Condition {
+  claim every a: u16, b: u16 { result.holds(a, b) != @holds(a, b) }
+
+  match self {
+    :equal => :not_equal
+    :not_equal => :equal
+    :below => :at_least
+    :at_least => :below
+  }
 }
 
 // The address that's the sum of a register and a number.
