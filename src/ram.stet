@@ -1,0 +1,174 @@
+// Snapshots of RAM. The analysis keeps one for every block of code, so they have to share memory.
+//
+// A snapshot is a tree with a level for each hex digit of an address. Each distinct branch is
+// stored once, so equal parts of two snapshots have the same number, and can be skipped unread.
+import ./known_bits { KnownBits }
+import ./models { ModelSet }
+import ./values { Meeting, Value, Values }
+
+pub type Snapshot = distinct u32
+
+// Branch 0 has 0 for every child, and so stands for zeros at any height.
+pub const zeros = Snapshot(0)
+
+// The position of a branch, or at height 0 a Value.
+type Tree = u32
+type Height = Int where 0 <= it <= full_height
+
+const full_height = 4
+
+pub type Snapshots { branches: Set<[Tree; 16]> }
+
+// Every sum of `offset` and a number that `base` allows.
+pub data Addresses { base: KnownBits, offset: u16 }
+
+pub fn Snapshots.new() -> Snapshots { Snapshots { branches: Set.of([[0; 16]]) } }
+
+fn Snapshots.children(self, tree: Tree) -> [Tree; 16] { @branches.key_at(tree) }
+
+fn Snapshots.branch(edit self, children: [Tree; 16]) -> Tree {
+  if @branches.position(children) is some(position) { return u32(position) }
+  @branches.add(children)
+  u32(@branches.size - 1)
+}
+
+// The digit of an address that chooses a child of a branch at this height.
+fn digit(number: u16, height: Height) -> u16 { (number >> (4 * (height - 1))) & 15 }
+
+pub fn Snapshots.get(self, snapshot: Snapshot, address: u16) -> Value {
+  var tree = u32(snapshot)
+  for height in reverse 1..full_height + 1 { tree = @children(tree)[digit(address, height)] }
+  Value(tree)
+}
+
+pub fn Snapshots.set(edit self, snapshot: Snapshot, address: u16, value: Value) -> Snapshot {
+  Snapshot(@set_in(u32(snapshot), full_height, address, value))
+}
+
+fn Snapshots.set_in(edit self, tree: Tree, height: Height, address: u16, value: Value) -> Tree {
+  if height == 0 { return u32(value) }
+
+  var children = @children(tree)
+  edit child = children[digit(address, height)]
+  child = @set_in(child, height - 1, address, value)
+  @branch(children)
+}
+
+// Changes the value at each of the addresses. `change` may be called just once for equal values.
+pub fn Snapshots.update(
+  edit self,
+  snapshot: Snapshot,
+  addresses: Addresses,
+  change: fn(Value) -> Value,
+) -> Snapshot {
+  if addresses.base.exact() is some(base) {
+    address = base +% addresses.offset
+    held = @get(snapshot, address)
+    changed = change(held)
+    return if changed == held { snapshot } else { @set(snapshot, address, changed) }
+  }
+
+  // Addresses wrap, so the whole sum may carry or not.
+  whole = Part { tree: u32(snapshot), height: full_height, carries: [true, true] }
+  var done = Map<Part, Tree>()
+  Snapshot(@update_in(whole, addresses, edit done, change))
+}
+
+// A subtree during an update. The digits above it are fixed, and `carries[c]` says whether they're
+// those of a wanted address if the sum of the lower digits carries c.
+type Part { tree: Tree, height: Height, carries: [Bool; 2] }
+
+fn Snapshots.update_in(
+  edit self,
+  part: Part,
+  addresses: Addresses,
+  edit done: Map<Part, Tree>,
+  change: fn(Value) -> Value,
+) -> Tree {
+  if part.height == 0 {
+    return if part.carries[0] { u32(change(Value(part.tree))) } else { part.tree }
+  }
+
+  if not part.carries.has(true) { return part.tree }
+  if done.get(part) is some(updated) { return updated }
+
+  var children = @children(part.tree)
+  for index, edit child in children {
+    carries = addresses.carries_into(part, index)
+    child = @update_in(
+      Part { tree: child, height: part.height - 1, carries },
+      addresses,
+      edit done,
+      change,
+    )
+  }
+
+  updated = @branch(children)
+  done[part] = updated
+  updated
+}
+
+fn Addresses.carries_into(self, part: Part, child: Int) -> [Bool; 2] {
+  base = KnownBits { low: digit(@base.low, part.height), high: digit(@base.high, part.height) }
+  var carries = [false, false]
+  for carry in 0..2 {
+    needed = child - digit(@offset, part.height) - carry
+    carries[carry] = base.allows(u16(needed.floor_mod(16))) and part.carries[Int(needed < 0)]
+  }
+
+  carries
+}
+
+// Returns a value that covers what's at each of the addresses.
+pub fn Snapshots.read(
+  edit self,
+  edit values: Values,
+  snapshot: Snapshot,
+  addresses: Addresses,
+) -> Value {
+  var covering = @get(snapshot, addresses.base.low +% addresses.offset)
+  _ = @update(snapshot, addresses, value => {
+    if value != covering {
+      covering = values.combine(covering, value, (a, b) => a.join(b))
+    }
+
+    value
+  })
+
+  covering
+}
+
+// Does what `Values.merge` does, at every address.
+pub fn Snapshots.merge(
+  edit self,
+  edit values: Values,
+  meeting: Meeting,
+  held: Snapshot,
+  incoming: Snapshot,
+  edit widened: ModelSet,
+) -> Snapshot {
+  Snapshot(@merge_in(edit values, meeting, full_height, u32(held), u32(incoming), edit widened))
+}
+
+fn Snapshots.merge_in(
+  edit self,
+  edit values: Values,
+  meeting: Meeting,
+  height: Height,
+  held: Tree,
+  incoming: Tree,
+  edit widened: ModelSet,
+) -> Tree {
+  if held == incoming { return held }
+  if height == 0 {
+    return u32(values.merge(meeting, Value(held), Value(incoming), edit widened))
+  }
+
+  var children = @children(held)
+  for index, other in @children(incoming) {
+    children[index] =
+      @merge_in(edit values, meeting, height - 1, children[index], other, edit widened)
+  }
+
+  @branch(children)
+}

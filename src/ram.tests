@@ -1,0 +1,54 @@
+import ./known_bits { exactly }
+import ./values { unknown, zero }
+
+test "an update changes just the addresses that a pointer may have" (
+  a: u16,
+  b: u16,
+  offset: u16,
+  probes: List<u16>,
+) {
+  var snapshots = Snapshots.new()
+  base = exactly(a).join(exactly(b))
+  updated = snapshots.update(zeros, Addresses { base, offset }, _ => unknown)
+  for probe in probes + [a, b, a & b, a | b, a +% 1, b -% 1, a +% 16, b -% 256] {
+    expect snapshots.get(updated, probe +% offset)
+      == if base.allows(probe) { unknown } else { zero }
+  }
+}
+
+test "a buffer may cross any boundary, and its neighbors are left alone" {
+  offset: u16 = each(0, 0x0ffd, 0xfffb)
+  var snapshots = Snapshots.new()
+  buffer = Addresses { base: KnownBits { low: 0, high: 7 }, offset }
+  updated = snapshots.update(zeros, buffer, _ => unknown)
+  for address in 0..65_536 {
+    expect (snapshots.get(updated, u16(address)) == unknown) == (u16(address) -% offset < 8)
+  }
+}
+
+test "a read covers every word that it may be of" {
+  var snapshots = Snapshots.new(), values = Values.new(1), ram = zeros
+  for (address, number) in [(0xff, 0x11), (0x100, 0x13), (0x101, 0x80)] {
+    ram = snapshots.set(ram, u16(address), values.uniform(exactly(u16(number))))
+  }
+
+  value = snapshots.read(edit values, ram, Addresses {
+    base: KnownBits { low: 0, high: 1 },
+    offset: 0xff,
+  })
+
+  expect values.on(value, 0) == KnownBits { low: 0x11, high: 0x13 }
+}
+
+test "a merge keeps the models apart" {
+  var snapshots = Snapshots.new(), values = Values.new(3), widened = ModelSet.new()
+  incoming = snapshots.set(zeros, 0x1234, values.uniform(exactly(1)))
+  present = ModelSet.of([0, 1])
+  arriving = ModelSet.of([1, 2])
+  merged =
+    snapshots.merge(edit values, Meeting { present, arriving }, zeros, incoming, edit widened)
+  expect [0, 1, 2].map(model => values.on(snapshots.get(merged, 0x1234), model))
+    == [exactly(0), KnownBits { low: 0, high: 1 }, exactly(1)]
+  expect widened.list() == [1]
+  expect snapshots.set(merged, 0x1234, zero) == zeros
+}
