@@ -1,0 +1,39 @@
+// Divides an image into blocks: runs of instructions in which only the last can change the flow.
+import bitset { BitSet }
+import ./image { Image }
+import ./instructions { Address, Instruction, Pointer }
+
+pub data Block { first: Address, last: Address }
+
+// The addresses that some instruction names as a place to go, where paths may meet.
+pub type Labels { addresses: BitSet }
+
+pub fn Labels.of(image: Image) -> Labels {
+  var addresses = BitSet.of([0])
+  image.each_instruction((address, instruction) => {
+    match instruction {
+      :jump(Pointer { base: 0, offset }) | :call(Pointer { base: 0, offset }) => {
+        addresses.add(offset)
+      }
+      :branch(_, _, _, target) => { addresses.add(target) }
+      :switch(_, last_case) => for skipped in 0..=last_case {
+        addresses.add(address +% 1 +% skipped)
+      }
+      else => {}
+    }
+  })
+
+  Labels { addresses }
+}
+
+// A computed jump can go anywhere, so `first` needn't be a label, and two blocks may overlap.
+pub fn Labels.block_at(self, image: Image, first: Address) -> Block {
+  var last = first
+  while runs_on(image.instruction_at(last)) and not @addresses.has(last +% 1) { last += 1 }
+  Block { first, last }
+}
+
+fn runs_on(decoded: Instruction?) -> Bool {
+  instruction = decoded else return false
+  instruction is not :halt | :ret | :jump(_) | :call(_) | :switch(_, _) | :branch(_, _, _, _)
+}

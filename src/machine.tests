@@ -1,0 +1,38 @@
+import ./blocks { Labels }
+import ./fixtures { image_of, three_models }
+
+// Runs the first block on three models: one with nothing, one with mul, and one with mul and div.
+fn exits_of(source: Str) -> List<(Destination, List<Size>)> {
+  image = image_of(source)
+  fleet = three_models()
+  var machine = Machine.new(image, fleet)
+  exits = machine.run(Labels.of(image).block_at(image, 0), ModelSet.of([0, 1, 2]), at_reset)
+  exits.map(exit => (exit.to, exit.models.list()))
+}
+
+test "a feature test divides the models" {
+  expect exits_of("has r1, div; beq r1, r0, 9") == [(:jump(9), [0, 1]), (:jump(2), [2])]
+  expect exits_of("features r1; and r1, r1, 3; switch r1, 2")
+    == [(:jump(3), [0]), (:jump(4), [1]), (:jump(5), [2])]
+}
+
+test "a test of an input sends every model both ways" {
+  expect exits_of("in r1, meter, 0; blt r0, r1, 9")
+    == [(:jump(9), [0, 1, 2]), (:jump(2), [0, 1, 2])]
+}
+
+test "each model has its own target for a computed jump" {
+  expect exits_of("has r1, mul; rom r1, r1+3; call r1; word 20; word 30")
+    == [(:call(20), [0]), (:call(30), [1, 2])]
+  expect exits_of("has r1, mul; in r2, meter, 0; and r1, r1, r2; jump r1+7")
+    == [(:jump(7), [0]), (:unknown, [1, 2])]
+}
+
+test "each model loads and stores at its own address" {
+  expect exits_of("has r1, mul; set r2, 9; store r2, r1+4; has r1, div; load r3, r1+4; jump r3")
+    == [(:jump(9), [0, 2]), (:jump(0), [1])]
+}
+
+test "r0 stays 0" {
+  expect exits_of("set r0, 5; jump 9") == [(:jump(9), [0, 1, 2])]
+}
