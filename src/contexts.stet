@@ -1,0 +1,77 @@
+// A helper is analyzed separately for each chain of calls that leads to it, so that what one caller
+// passes isn't mixed with what another does. Such a chain is a context.
+import ./instructions { Address }
+import ./models { ModelSet }
+
+// Chains multiply with depth, and recursion makes them endless. So once a model has reached a call
+// by this many, the rest share one context. That loses detail, but no path.
+const chains_per_call = 64
+
+pub type Context = distinct u32
+
+pub const outermost = Context(0)
+
+// `caller` is none in a shared context.
+type Link { call: Address, caller: Context? }
+
+// The link at position n is context n + 1. Chains are counted for each model, since one count for
+// them all would let a model use up another's, and so change its verdict.
+pub type Contexts {
+  model_count: Size,
+  admitted: Map<Link, ModelSet> = Map(),
+  chain_counts: Map<Address, List<u16>> = Map(),
+}
+
+pub fn Contexts.new(model_count: Size) -> Contexts { Contexts { model_count } }
+
+// Returns the context in which each of the models makes this call, which is the same every time.
+pub fn Contexts.enter(
+  edit self,
+  caller: Context,
+  call: Address,
+  models: ModelSet,
+) -> List<(Context, ModelSet)> {
+  link = Link { call, caller }
+  var refused = copy models
+  if @admitted.get(link) is some(earlier) { refused.remove_all(earlier) }
+
+  edit counts = @chain_counts.get_or_insert_by(call, () => List.filled(@model_count, u16(0)))
+  for model in refused.list() {
+    if counts[model] < chains_per_call {
+      counts[model] += 1
+      refused.remove(model)
+    }
+  }
+
+  var accepted = copy models, entered = List<(Context, ModelSet)>()
+  accepted.remove_all(refused)
+  if not accepted.is_empty() { entered.push((@admit(link, accepted), accepted)) }
+  if not refused.is_empty() {
+    entered.push((@admit(Link { call, caller: none }, refused), refused))
+  }
+
+  entered
+}
+
+fn Contexts.admit(edit self, link: Link, models: ModelSet) -> Context {
+  position = @admitted.position_or_insert(link, ModelSet.new())
+  @admitted.value_at(position).add_all(models)
+  Context(position + 1)
+}
+
+// Orders contexts by their calls. Their numbers won't do, since those depend on which models are
+// listed.
+pub fn Contexts.precedes(self, first: Context, second: Context) -> Bool {
+  var a = first, b = second
+  while a != b {
+    if a == outermost or b == outermost { return a == outermost }
+
+    left = @admitted.key_at(Int(a) - 1)
+    right = @admitted.key_at(Int(b) - 1)
+    if left.call != right.call { return left.call < right.call }
+    a = left.caller else return false
+    b = right.caller else return true
+  }
+
+  false
+}
