@@ -21,7 +21,12 @@ fn State.set(edit self, register: Register, value: Value) {
 pub data Exit { to: Destination, models: ModelSet, state: State }
 pub type Destination = jump(Address) | call(Address) | caller | unknown
 
-pub type Machine { image: read Image, fleet: [Model], values: Values, snapshots: Snapshots }
+pub type Machine {
+  pub readonly image: read Image,
+  pub readonly fleet: [Model],
+  values: Values,
+  snapshots: Snapshots,
+}
 
 pub fn Machine.new(image: Image, fleet: [Model]) -> Machine {
   Machine { image, fleet, values: Values.new(fleet.size), snapshots: Snapshots.new() }

@@ -1,0 +1,126 @@
+// Follows every path from reset, for all of the models together, until nothing more is learned.
+import ./blocks { Labels }
+import ./contexts { Context, Contexts, outermost }
+import ./graph { EdgeKind, Graph, Node, NodeId, Reach }
+import ./image { Image }
+import ./instructions { Address }
+import ./machine { Machine, State, at_reset }
+import ./models { Model, ModelSet }
+import ./worklist { Task, Worklist }
+
+// A key for a node.
+type Place { context: Context, address: Address }
+
+// Who calls a context, and how it returns to them.
+type Callee { callers: Map<NodeId, ModelSet> = Map(), returns: Reach = Reach {} }
+
+type Analysis {
+  machine: Machine,
+  labels: Labels,
+  graph: Graph,
+  node_ids: Map<Place, NodeId> = Map(),
+  callees: Map<Context, Callee> = Map(),
+  worklist: Worklist = Worklist.new(),
+}
+
+pub fn explore(image: Image, fleet: [Model]) -> Graph {
+  var analysis = Analysis {
+    machine: Machine.new(image, fleet),
+    labels: Labels.of(image),
+    graph: Graph { nodes: [], contexts: Contexts.new(fleet.size) },
+  }
+
+  reset = analysis.node_at(Place { context: outermost, address: 0 })
+  _ = analysis.arrive(reset, ModelSet.new().complement(fleet.size), at_reset)
+  while analysis.worklist.next(analysis.graph.contexts) is some(task) { analysis.run(task) }
+  take analysis.graph
+}
+
+fn Analysis.run(edit self, task: Task) {
+  node = @graph.nodes[task.node]
+  context = node.context
+  exits = @machine.run(node.block, task.models, node.entry.state)
+  for exit in exits {
+    match exit.to {
+      :jump(address) =>
+        _ = @follow(task.node, :jump, Place { context, address }, exit.models, exit.state)
+      :call(address) => @call(task.node, address, exit.models, exit.state)
+      :caller => @return_from(context, exit.models, exit.state)
+      :unknown => @graph.nodes[task.node].lost.add_all(exit.models)
+    }
+  }
+}
+
+fn Analysis.call(edit self, source: NodeId, address: Address, models: ModelSet, state: State) {
+  caller = @graph.nodes[source].context
+  call = @graph.nodes[source].block.last
+  for (context, entering) in @graph.contexts.enter(caller, call, models) {
+    changed = @follow(source, :into_call, Place { context, address }, entering, state)
+    @worklist.begin_call(context, changed)
+
+    edit callee = @callees.get_or_insert_by(context, () => Callee {})
+    callee.callers.get_or_insert(source, ModelSet.new()).add_all(entering)
+
+    var returning = copy entering
+    returning.retain_all(callee.returns.models)
+    if returning.is_empty() { continue }
+    resumed = @machine.resume(state, callee.returns.state)
+    _ = @follow(
+      source,
+      :over_call(context),
+      Place { context: caller, address: call +% 1 },
+      returning,
+      resumed,
+    )
+  }
+}
+
+// The callers learn of a new way to return by making their calls again.
+fn Analysis.return_from(edit self, context: Context, models: ModelSet, state: State) {
+  if context == outermost { return }  // The processor halts.
+
+  changed = @callees[context].returns.add(edit @machine, models, state)
+  if changed.is_empty() { return }
+  for source, entered in @callees[context].callers {
+    var affected = copy entered
+    affected.retain_all(changed)
+    schedule(edit @worklist, @graph, source, affected)
+  }
+}
+
+// Returns the models for which anything changed.
+fn Analysis.follow(
+  edit self,
+  source: NodeId,
+  kind: EdgeKind,
+  place: Place,
+  models: ModelSet,
+  state: State,
+) -> ModelSet {
+  target = @node_at(place)
+  @graph.nodes[target].add_edge(source, kind, models)
+  @arrive(target, models, state)
+}
+
+fn Analysis.arrive(edit self, id: NodeId, models: ModelSet, state: State) -> ModelSet {
+  changed = @graph.nodes[id].entry.add(edit @machine, models, state)
+  schedule(edit @worklist, @graph, id, changed)
+  changed
+}
+
+fn schedule(edit worklist: Worklist, graph: Graph, id: NodeId, models: ModelSet) {
+  if models.is_empty() { return }
+  node = graph.nodes[id]
+  worklist.add(graph.contexts, node.context, Task { node: id, address: node.block.first, models })
+}
+
+fn Analysis.node_at(edit self, place: Place) -> NodeId {
+  @node_ids.get_or_insert_by(place, () => {
+    @graph.nodes.push(Node {
+      context: place.context,
+      block: @labels.block_at(@machine.image, place.address),
+    })
+
+    NodeId.at(@graph.nodes, @graph.nodes.size - 1)
+  })
+}

@@ -1,0 +1,52 @@
+// What the analysis has found: which models reach each block in each context, and from where.
+import ./blocks { Block }
+import ./contexts { Context, Contexts }
+import ./machine { Machine, State }
+import ./models { ModelSet }
+import ./values { Meeting }
+
+pub type NodeId = index of Graph.nodes
+
+// The first node is the one that runs at reset.
+pub data Graph { nodes: List<Node>, contexts: Contexts }
+
+pub data Node {
+  context: Context,
+  block: Block,
+  entry: Reach = Reach {},
+  // For any one model, these are in the order in which it first took them.
+  edges_in: List<Edge> = [],
+  // The models on which the block ends by going somewhere unknown.
+  lost: ModelSet = ModelSet.new(),
+}
+
+pub data Edge { source: NodeId, kind: EdgeKind, models: ModelSet }
+
+// An edge `over_call` leads from a call to the instruction after it, for the models that return.
+pub type EdgeKind = jump | into_call | over_call(callee: Context)
+
+// The models that reach some place, and a state that covers each way in which they do.
+pub data Reach { models: ModelSet = ModelSet.new(), state: State = machine.at_reset }
+
+// Returns the models for which anything changed.
+pub fn Reach.add(edit self, edit runner: Machine, arriving: ModelSet, state: State) -> ModelSet {
+  if @models.is_empty() {
+    self = Reach { models: arriving, state }
+    return arriving
+  }
+
+  var changed = copy arriving
+  changed.remove_all(@models)
+  changed.add_all(runner.merge(Meeting { present: @models, arriving }, edit @state, state))
+  @models.add_all(arriving)
+  changed
+}
+
+pub fn Node.add_edge(edit self, source: NodeId, kind: EdgeKind, models: ModelSet) {
+  var first_timers = copy models
+  for edge in @edges_in {
+    if edge.source == source and edge.kind == kind { first_timers.remove_all(edge.models) }
+  }
+
+  if not first_timers.is_empty() { @edges_in.push(Edge { source, kind, models: first_timers }) }
+}
