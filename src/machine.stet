@@ -33,7 +33,8 @@ pub fn Machine.new(image: Image, fleet: [Model]) -> Machine {
 }
 
 // A model runs on past an instruction that it lacks, so that its later uses are found too.
-pub fn Machine.run(edit self, block: Block, models: ModelSet, take state: State) -> List<Exit> {
+pub fn Machine.run(edit self, block: Block, models: ModelSet, on_entry: State) -> List<Exit> {
+  var state = on_entry
   for address in block.first..=block.last {
     instruction = @image.instruction_at(address) else return []
     @execute(instruction, models, edit state)

@@ -16,20 +16,28 @@ type Tree = u32
 type Height = Int where 0 <= it <= full_height
 
 const full_height = 4
+const merges_remembered = 1 << 16
 
-pub type Snapshots { branches: Set<[Tree; 16]> }
+pub type Snapshots {
+  branches: Map<[Tree; 16], ()>,
+  // One change meets the same subtrees in block after block, so merges are cached.
+  merges: Map<Merge, Merged> = Map(),
+  model_sets: Map<List<u64>, ()> = Map(),
+}
+
+// `present` and `arriving` are positions in `model_sets`.
+type Merge { held: Tree, incoming: Tree, height: Height, present: u32, arriving: u32 }
+type Merged { tree: Tree, widened: ModelSet }
 
 // Every sum of `offset` and a number that `base` allows.
 pub data Addresses { base: KnownBits, offset: u16 }
 
-pub fn Snapshots.new() -> Snapshots { Snapshots { branches: Set.of([[0; 16]]) } }
+pub fn Snapshots.new() -> Snapshots { Snapshots { branches: Map.of_pairs([([0; 16], ())]) } }
 
 fn Snapshots.children(self, tree: Tree) -> [Tree; 16] { @branches.key_at(tree) }
 
 fn Snapshots.branch(edit self, children: [Tree; 16]) -> Tree {
-  if @branches.position(children) is some(position) { return u32(position) }
-  @branches.add(children)
-  u32(@branches.size - 1)
+  u32(@branches.position_or_insert(children, ()))
 }
 
 // The digit of an address that chooses a child of a branch at this height.
@@ -147,28 +155,47 @@ pub fn Snapshots.merge(
   incoming: Snapshot,
   edit widened: ModelSet,
 ) -> Snapshot {
-  Snapshot(@merge_in(edit values, meeting, full_height, u32(held), u32(incoming), edit widened))
+  if held == incoming { return held }
+  if @merges.size > merges_remembered { @merges.clear() }
+
+  whole = Merge {
+    held: u32(held),
+    incoming: u32(incoming),
+    height: full_height,
+    present: u32(@model_sets.position_or_insert(meeting.present.key(), ())),
+    arriving: u32(@model_sets.position_or_insert(meeting.arriving.key(), ())),
+  }
+
+  Snapshot(@merge_in(edit values, meeting, whole, edit widened))
 }
 
 fn Snapshots.merge_in(
   edit self,
   edit values: Values,
   meeting: Meeting,
-  height: Height,
-  held: Tree,
-  incoming: Tree,
+  merge: Merge,
   edit widened: ModelSet,
 ) -> Tree {
-  if held == incoming { return held }
-  if height == 0 {
-    return u32(values.merge(meeting, Value(held), Value(incoming), edit widened))
+  if @merges.get(merge) is some(known) {
+    widened.add_all(known.widened)
+    return known.tree
   }
 
-  var children = @children(held)
-  for index, other in @children(incoming) {
-    children[index] =
-      @merge_in(edit values, meeting, height - 1, children[index], other, edit widened)
+  var widened_here = ModelSet.new()
+  tree = if merge.height == 0 {
+    u32(values.merge(meeting, Value(merge.held), Value(merge.incoming), edit widened_here))
+  } else {
+    var children = @children(merge.held)
+    for index, incoming in @children(merge.incoming) {
+      if children[index] == incoming { continue }
+      below = Merge { ..merge, held: children[index], incoming, height: merge.height - 1 }
+      children[index] = @merge_in(edit values, meeting, below, edit widened_here)
+    }
+
+    @branch(children)
   }
 
-  @branch(children)
+  widened.add_all(widened_here)
+  @merges[merge] = Merged { tree, widened: widened_here }
+  tree
 }

@@ -11,7 +11,7 @@ pub const zero = Value(0)
 pub const unknown = Value(1)
 
 // A column has an item for each model, or else just one if it's the same for them all, as most are.
-pub type Values { model_count: Size, columns: Set<List<KnownBits>> }
+pub type Values { model_count: Size, columns: Map<List<KnownBits>, ()> }
 
 // Two sets of models that meet at a place in the code. A model may be in both.
 pub data Meeting { present: read ModelSet, arriving: read ModelSet }
@@ -19,21 +19,19 @@ pub data Meeting { present: read ModelSet, arriving: read ModelSet }
 pub fn Values.new(model_count: Size) -> Values {
   require model_count > 0
 
-  Values { model_count, columns: Set.of([[exactly(0)], [anything]]) }
+  Values { model_count, columns: Map.of_pairs([([exactly(0)], ()), ([anything], ())]) }
 }
 
-pub fn Values.uniform(edit self, bits: KnownBits) -> Value { @intern([bits]) }
+pub fn Values.uniform(edit self, bits: KnownBits) -> Value { @stored([bits]) }
 
 pub fn Values.per_model(edit self, column: [KnownBits]) -> Value {
   require column.size == @model_count
 
-  if column.all(bits => bits == column[0]) { @uniform(column[0]) } else { @intern(column) }
+  if column.all(bits => bits == column[0]) { @uniform(column[0]) } else { @stored(column) }
 }
 
-fn Values.intern(edit self, column: [KnownBits]) -> Value {
-  if @columns.position(column) is some(position) { return Value(position) }
-  @columns.add(column)
-  Value(@columns.size - 1)
+fn Values.stored(edit self, column: [KnownBits]) -> Value {
+  Value(@columns.position_or_insert(column, ()))
 }
 
 fn Values.column(self, value: Value) -> [KnownBits] { @columns.key_at(Int(value)) }
