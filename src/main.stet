@@ -3,20 +3,45 @@ import cli
 import io
 import system
 import ./assembler
+import ./image { Image, max_words }
+import ./models
+import ./report { Report }
 
 // Checks which inverter models can run a firmware image.
 type Command =
-  | assemble(source: cli.File)  // write an image to standard output
+  | check(image: cli.File, models: cli.File)  // give each model a verdict
+  | assemble(source: cli.File)                // write an image to standard output
 
 Command is cli.Cli
 
 type Failure = bad_input(Text) | lost_output(Text)
+
+fn check(image_file: cli.File, models_file: cli.File) -> u8 {
+  image = read_image(image_file)
+  table_text = read_text(models_file)
+  fleet = models.parse(table_text) catch e { fail Failure.bad_input("{models_file.path()}: {e}") }
+
+  var report = Report.new(image, fleet)
+  io.with_stdout(write => report.write(text => write(text))) catch e {
+    fail Failure.lost_output("{e}")
+  }
+
+  if report.verdicts.all(verdict => verdict == :safe) { 0 } else { 1 }
+}
 
 fn assemble(source: cli.File) -> u8 {
   text = read_text(source)
   bytes = assembler.assemble(text) catch e { fail Failure.bad_input("{source.path()}: {e}") }
   io.with_stdout(write => write(bytes)) catch e { fail Failure.lost_output("{e}") }
   0
+}
+
+fn read_image(file: cli.File) -> Image {
+  bytes = io.read(file.path(), max_bytes: 4 * max_words) catch e {
+    fail Failure.bad_input(e.unquoted())
+  }
+
+  Image.parse(bytes) catch e { fail Failure.bad_input("{file.path()}: {e}") }
 }
 
 fn read_text(file: cli.File) -> Text {
@@ -36,6 +61,7 @@ fn main() -> u8 {
 
 fn run(command: Command) -> u8 {
   match command {
+    :check(image_file, models_file) => check(image_file, models_file)
     :assemble(source) => assemble(source)
   }
 }

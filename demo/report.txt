@@ -1,0 +1,13 @@
+Verdicts
+  mini-600    safe
+  home-1500   unsafe  needs div at 0x0016
+  home-1500b  safe
+  solar-3000  safe
+  site-8000   safe
+
+Optional instructions
+  0x0010  out r8, wifi, 0  needs wifi  guarded
+  0x0015  mul r1, r1, 10   needs mul   guarded
+  0x0016  div r1, r1, 3    needs div   UNGUARDED
+  0x0019  out r8, fan, 0   needs fan   guarded
+  0x001e  crc r1, r1, r2   needs crc   no listed model reaches it
