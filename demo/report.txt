@@ -6,8 +6,8 @@ Verdicts
   site-8000   safe
 
 Optional instructions
-  0x0010  out r8, wifi, 0  needs wifi  guarded
-  0x0015  mul r1, r1, 10   needs mul   guarded
+  0x0010  out r8, wifi, 0  needs wifi  guarded by 0x000f (beq r1, r0, 0x0007)
+  0x0015  mul r1, r1, 10   needs mul   guarded by 0x0009 (call r2)
   0x0016  div r1, r1, 3    needs div   UNGUARDED
-  0x0019  out r8, fan, 0   needs fan   guarded
+  0x0019  out r8, fan, 0   needs fan   guarded by 0x0018 (beq r1, r0, 0x001a)
   0x001e  crc r1, r1, r2   needs crc   no listed model reaches it

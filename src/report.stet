@@ -2,6 +2,7 @@
 import unicode
 import ./analysis
 import ./graph { Graph }
+import ./guards
 import ./image { Image }
 import ./instructions { Address, address_text }
 import ./models { Model }
@@ -12,13 +13,21 @@ pub type Report {
   fleet: [Model],
   graph: Graph,
   sites: List<Site>,
+  guards: Map<Address, List<Address>>,
   pub readonly verdicts: List<Verdict>,
 }
 
 pub fn Report.new(image: Image, fleet: [Model]) -> Report {
   graph = analysis.explore(image, fleet)
   sites = find_sites(image, graph)
-  Report { image, fleet, graph, verdicts: judge(sites, fleet), sites }
+  Report {
+    image,
+    fleet,
+    guards: guards.find(graph, fleet, sites),
+    verdicts: judge(sites, fleet),
+    graph,
+    sites,
+  }
 }
 
 pub fn Report.write<E>(edit self, write: fn(Str) fails E) {
@@ -70,11 +79,8 @@ fn Report.use_table(self) -> Text {
 fn Report.status(self, site: Site) -> Text {
   if site.reached_by.is_empty() { return "no listed model reaches it" }
   if not @models_stopped_by(site).is_empty() { return "UNGUARDED" }
-  if site.hazard is :needs(feature) and @fleet.all(model => model.features.has(feature)) {
-    return "every listed model has it"
-  }
-
-  "guarded"
+  tests = @guards.get(site.address) else return "every listed model has it"
+  "guarded by {tests.map(guard => "{address_text(guard)} ({@disassemble(guard)})").join(", ")}"
 }
 
 fn Report.models_stopped_by(self, site: Site) -> List<Size> {
