@@ -23,11 +23,15 @@ type Analysis {
   worklist: Worklist = Worklist.new(),
 }
 
-pub fn explore(image: Image, fleet: [Model]) -> Graph {
+pub fn explore(
+  image: Image,
+  fleet: [Model],
+  chains_per_call: u16 = contexts.usual_chains,
+) -> Graph {
   var analysis = Analysis {
     machine: Machine.new(image, fleet),
     labels: Labels.of(image),
-    graph: Graph { nodes: [], contexts: Contexts.new(fleet.size) },
+    graph: Graph { nodes: [], contexts: Contexts.new(fleet.size, chains_per_call) },
   }
 
   reset = analysis.node_at(Place { context: outermost, address: 0 })
@@ -55,7 +59,7 @@ fn Analysis.call(edit self, source: NodeId, address: Address, models: ModelSet, 
   caller = @graph.nodes[source].context
   call = @graph.nodes[source].block.last
   for (context, entering) in @graph.contexts.enter(caller, call, models) {
-    changed = @follow(source, :into_call, Place { context, address }, entering, state)
+    changed = @follow(source, :into_call, Place { context, address }, entering, state.entering())
     @worklist.begin_call(context, changed)
 
     edit callee = @callees.get_or_insert_by(context, () => Callee {})

@@ -81,3 +81,15 @@ test "recursion keeps a result, and is followed to any depth" {
 }
 
 test "a return with no caller halts" { expect reaching("ret; HERE") == "" }
+
+test "a helper with too many callers to tell apart still leaves saved results alone" {
+  helpers = "log: call put; ret; put: in r2, timer, 0; store r2, 8; ret"
+  busy = "set r1, 1; store r1, 7; {"call log;".repeat(100)} has r1, div; store r1, 7; call log"
+  expect with_r1_set("{busy}; load r1, 7", helpers) == "top"
+  expect with_r1_set("{busy}; load r1, 8", helpers) == everyone
+}
+
+test "a helper that overwrites a saved result on just one of its paths spoils it" {
+  helper = "spoil: in r2, meter, 0; beq r2, r0, done; store r2, 7; done: ret"
+  expect with_r1_set("has r1, div; store r1, 7; call spoil; load r1, 7", helper) == everyone
+}

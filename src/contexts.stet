@@ -5,7 +5,7 @@ import ./models { ModelSet }
 
 // Chains multiply with depth, and recursion makes them endless. So once a model has reached a call
 // by this many, the rest share one context. That loses detail, but no path.
-const chains_per_call = 64
+pub const usual_chains: u16 = 64
 
 pub type Context = distinct u32
 
@@ -18,11 +18,14 @@ type Link { call: Address, caller: Context? }
 // them all would let a model use up another's, and so change its verdict.
 pub type Contexts {
   model_count: Size,
+  chains_per_call: u16,
   admitted: Map<Link, ModelSet> = Map(),
   chain_counts: Map<Address, List<u16>> = Map(),
 }
 
-pub fn Contexts.new(model_count: Size) -> Contexts { Contexts { model_count } }
+pub fn Contexts.new(model_count: Size, chains_per_call: u16) -> Contexts {
+  Contexts { model_count, chains_per_call }
+}
 
 // Returns the context in which each of the models makes this call, which is the same every time.
 pub fn Contexts.enter(
@@ -37,7 +40,7 @@ pub fn Contexts.enter(
 
   edit counts = @chain_counts.get_or_insert_by(call, () => List.filled(@model_count, u16(0)))
   for model in refused.list() {
-    if counts[model] < chains_per_call {
+    if counts[model] < @chains_per_call {
       counts[model] += 1
       refused.remove(model)
     }

@@ -3,7 +3,7 @@ fn Contexts.enter_alone(edit self, caller: Context, call: Address, model: Size =
 }
 
 test "each chain of calls has its own context" {
-  var contexts = Contexts.new(1)
+  var contexts = Contexts.new(1, usual_chains)
   late = contexts.enter_alone(outermost, 9)
   early = contexts.enter_alone(outermost, 3)
   inside_late = contexts.enter_alone(late, 20)
@@ -16,8 +16,8 @@ test "each chain of calls has its own context" {
 }
 
 test "recursion ends in a shared context, and uses up no other model's chains" {
-  var contexts = Contexts.new(2), deepest = outermost
-  for _ in 0..=chains_per_call { deepest = contexts.enter_alone(deepest, 5) }
+  var contexts = Contexts.new(2, usual_chains), deepest = outermost
+  for _ in 0..=usual_chains { deepest = contexts.enter_alone(deepest, 5) }
   expect contexts.enter_alone(deepest, 5) == deepest
 
   entered = contexts.enter(deepest, 5, ModelSet.of([0, 1]))

@@ -9,9 +9,10 @@ import ./values { Meeting, Value, Values, unknown, zero }
 
 const first_saved_register = 8
 
-pub type State { registers: [Value; 16], memory: Snapshot }
+// `written` is zero at each address that the current call hasn't stored to.
+pub type State { registers: [Value; 16], memory: Snapshot, written: Snapshot }
 
-pub const at_reset = State { registers: [zero; 16], memory: ram.zeros }
+pub const at_reset = State { registers: [zero; 16], memory: ram.zeros, written: ram.zeros }
 
 fn State.set(edit self, register: Register, value: Value) {
   if register != 0 { @registers[register] = value }
@@ -105,6 +106,10 @@ fn Machine.store(edit self, value: Value, pointer: Pointer, models: ModelSet, ed
 
       if groups.size == 1 { stored } else { @values.select(group, stored, held) }
     })
+
+    state.written = @snapshots.update(state.written, addresses, held => {
+      if groups.size == 1 { unknown } else { @values.select(group, unknown, held) }
+    })
   }
 }
 
@@ -175,10 +180,17 @@ fn Machine.where_may_hold(
   @values.filter(models, a, b, (x, y) => may_hold(condition, x, y))
 }
 
-// The state in which a caller carries on.
-pub fn Machine.resume(self, at_call: State, at_return: State) -> State {
+// The state in which a callee begins.
+pub fn State.entering(self) -> State { State { ..self, written: ram.zeros } }
+
+// The state in which a caller carries on. It takes only the words that the callee wrote, since in a
+// shared context the rest are mixed with those of other callers.
+pub fn Machine.resume(edit self, at_call: State, at_return: State) -> State {
   var state = at_return
   state.registers[first_saved_register..].copy_from(at_call.registers[first_saved_register..])
+  written = at_return.written
+  state.memory = @snapshots.overlay(edit @values, written, at_return.memory, at_call.memory)
+  state.written = @snapshots.overlay(edit @values, written, written, at_call.written)
   state
 }
 
@@ -190,5 +202,7 @@ pub fn Machine.merge(edit self, meeting: Meeting, edit held: State, incoming: St
   }
 
   held.memory = @snapshots.merge(edit @values, meeting, held.memory, incoming.memory, edit widened)
+  held.written =
+    @snapshots.merge(edit @values, meeting, held.written, incoming.written, edit widened)
   widened
 }

@@ -16,18 +16,20 @@ type Tree = u32
 type Height = Int where 0 <= it <= full_height
 
 const full_height = 4
-const merges_remembered = 1 << 16
+const results_cached = 1 << 16
 
 pub type Snapshots {
   branches: Map<[Tree; 16], ()>,
-  // One change meets the same subtrees in block after block, so merges are cached.
+  // One change meets the same subtrees in block after block, so these results are cached.
   merges: Map<Merge, Merged> = Map(),
+  overlays: Map<Overlay, Tree> = Map(),
   model_sets: Map<List<u64>, ()> = Map(),
 }
 
 // `present` and `arriving` are positions in `model_sets`.
 type Merge { held: Tree, incoming: Tree, height: Height, present: u32, arriving: u32 }
 type Merged { tree: Tree, widened: ModelSet }
+type Overlay { mask: Tree, top: Tree, bottom: Tree, height: Height }
 
 // Every sum of `offset` and a number that `base` allows.
 pub data Addresses { base: KnownBits, offset: u16 }
@@ -156,7 +158,7 @@ pub fn Snapshots.merge(
   edit widened: ModelSet,
 ) -> Snapshot {
   if held == incoming { return held }
-  if @merges.size > merges_remembered { @merges.clear() }
+  if @merges.size > results_cached { @merges.clear() }
 
   whole = Merge {
     held: u32(held),
@@ -197,5 +199,41 @@ fn Snapshots.merge_in(
 
   widened.add_all(widened_here)
   @merges[merge] = Merged { tree, widened: widened_here }
+  tree
+}
+
+// Returns `top` wherever `mask` isn't zero, and `bottom` elsewhere.
+pub fn Snapshots.overlay(
+  edit self,
+  edit values: Values,
+  mask: Snapshot,
+  top: Snapshot,
+  bottom: Snapshot,
+) -> Snapshot {
+  if @overlays.size > results_cached { @overlays.clear() }
+
+  whole = Overlay { mask: u32(mask), top: u32(top), bottom: u32(bottom), height: full_height }
+  Snapshot(@overlay_in(edit values, whole))
+}
+
+fn Snapshots.overlay_in(edit self, edit values: Values, overlay: Overlay) -> Tree {
+  Overlay { mask, top, bottom, height } = overlay
+  if mask == 0 or top == bottom { return bottom }
+  if @overlays.get(overlay) is some(known) { return known }
+
+  tree = if height == 0 {
+    u32(values.select(values.maybe_nonzero(Value(mask)), Value(top), Value(bottom)))
+  } else {
+    (masks, tops) = (@children(mask), @children(top))
+    var children = @children(bottom)
+    for index, edit child in children {
+      below = Overlay { mask: masks[index], top: tops[index], bottom: child, height: height - 1 }
+      child = @overlay_in(edit values, below)
+    }
+
+    @branch(children)
+  }
+
+  @overlays[overlay] = tree
   tree
 }

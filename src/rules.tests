@@ -1,13 +1,17 @@
 // Tests the rules of NOTES.md on random firmware.
 import random
 import ./analysis
+import ./contexts
 import ./emulator
 import ./fixtures { image_of }
 import ./graph { Graph }
 import ./random_firmware
 import ./verdicts { find_sites, judge }
 
-const programs = 1000
+const programs = 4000
+
+// Small programs seldom share a context unless the limit is small too.
+fn chains(seed: Int) -> u16 { [contexts.usual_chains, 0, 1, 2][seed % 4] }
 
 fn addresses_reached(found: Graph, model: Int) -> Set<Int> {
   var reached = Set<Int>()
@@ -26,7 +30,7 @@ test "no real run goes where the analysis didn't, and no approved model traps" {
     var rng = random.new(seed)
     image = image_of(random_firmware.source(edit rng, is_wild: true))
     fleet = random_firmware.fleet(edit rng, 4)
-    found = analysis.explore(image, fleet)
+    found = analysis.explore(image, fleet, chains(seed))
     for position, verdict in judge(find_sites(image, found), fleet) {
       reached = addresses_reached(found, position)
       is_lost = found.nodes.any(node => node.lost.has(position))
@@ -64,10 +68,10 @@ test "a model gets the same verdict, and reaches the same code, when it's listed
 
     // Some fleets need more than one word of a bit set.
     fleet = random_firmware.fleet(edit rng, if seed % 100 == 0 { 70 } else { 4 })
-    together = analysis.explore(image, fleet)
+    together = analysis.explore(image, fleet, chains(seed))
     for position, verdict in judge(find_sites(image, together), fleet) {
       only = fleet[position..position + 1]
-      alone = analysis.explore(image, only)
+      alone = analysis.explore(image, only, chains(seed))
       expect judge(find_sites(image, alone), only) == [verdict]
       expect addresses_reached(alone, 0) == addresses_reached(together, position)
     }

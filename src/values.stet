@@ -76,6 +76,10 @@ pub fn Values.filter(
   passing
 }
 
+pub fn Values.maybe_nonzero(self, value: Value) -> ModelSet {
+  @filter(ModelSet.new().complement(@model_count), value, zero, (bits, _) => bits.high != 0)
+}
+
 // Divides the models by what the value is on each.
 pub fn Values.groups(self, value: Value, models: ModelSet) -> List<(KnownBits, ModelSet)> {
   column = @column(value)
