@@ -93,3 +93,16 @@ test "a helper that overwrites a saved result on just one of its paths spoils it
   helper = "spoil: in r2, meter, 0; beq r2, r0, done; store r2, 7; done: ret"
   expect with_r1_set("has r1, div; store r1, 7; call spoil; load r1, 7", helper) == everyone
 }
+
+test "a store whose address has a bound spoils only its own buffer" {
+  fill = each(
+    "and r2, r4, 31; store r4, r2+0x100",
+    "set r3, 32; bge r4, r3, skip; store r4, r4+0x100; skip:",
+    "set r3, 31; blt r3, r4, skip; store r4, r4+0x100; skip:",
+    "set r3, 32; again: store r4, r2+0x100; add r2, r2, 1; blt r2, r3, again",
+    "set r2, 0x100; set r3, 0x120; again: store r4, r2; add r2, r2, 1; blt r2, r3, again",
+  )
+  code = "has r1, div; store r1, 0xff; store r1, 0x11f; store r1, 0x120; in r4, serial, 0; {fill}"
+  expect with_r1_set("{code}; load r1, {each(0xff, 0x120)}") == "top"
+  expect with_r1_set("{code}; load r1, 0x11f") == everyone
+}

@@ -125,3 +125,27 @@ pub proof fn no_possible_branch_is_closed(
   require a.allows(x), b.allows(y), condition.holds(x, y)
   claim may_hold(condition, a, b)
 }
+
+// Returns what's known of `a` once it's found to be less than `bound`, or with `or_equal`, no more.
+pub fn bounded(a: KnownBits, bound: KnownBits, or_equal: Bool) -> KnownBits {
+  room = u16.of(Int(bound.high) - a.low - Int(not or_equal)) else return a
+  KnownBits { low: a.low, high: a.low | (a.high & filled_downward(room)) }
+}
+
+// Sets every bit below the highest one that's set.
+fn filled_downward(number: u16) -> u16 {
+  var filled = number
+  for step in 0..4 { filled |= filled >> (1 << step) }
+  filled
+}
+
+pub proof fn bounding_misses_no_number(
+  a: KnownBits,
+  bound: KnownBits,
+  or_equal: Bool,
+  x: u16,
+  y: u16,
+) {
+  require a.allows(x), bound.allows(y), x < y or (or_equal and x == y)
+  claim bounded(a, bound, or_equal).allows(x) by bits
+}

@@ -167,7 +167,19 @@ fn Machine.exit_if(
   state: State,
 ) -> Exit {
   passing = @where_may_hold(condition, state.registers[a], state.registers[b], models)
-  Exit { to: :jump(target), models: passing, state }
+  var after = state
+  match condition {
+    :below => after.set(a, @bounded(state.registers[a], state.registers[b], or_equal: false))
+    :at_least => after.set(b, @bounded(state.registers[b], state.registers[a], or_equal: true))
+    :equal | :not_equal => {}
+  }
+
+  Exit { to: :jump(target), models: passing, state: after }
+}
+
+// Without this, a loop that fills a buffer would seem able to overwrite every saved test result.
+fn Machine.bounded(edit self, value: Value, bound: Value, or_equal: Bool) -> Value {
+  @values.combine(value, bound, (a, b) => known_bits.bounded(a, b, or_equal))
 }
 
 fn Machine.where_may_hold(
