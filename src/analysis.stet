@@ -1,7 +1,7 @@
 // Follows every path from reset, for all of the models together, until nothing more is learned.
 import ./blocks { Labels }
 import ./contexts { Context, Contexts, outermost }
-import ./graph { EdgeKind, Graph, Node, NodeId, Reach }
+import ./graph { Callee, EdgeKind, Graph, Node, NodeId }
 import ./image { Image }
 import ./instructions { Address }
 import ./machine { Machine, State, at_reset }
@@ -11,15 +11,10 @@ import ./worklist { Task, Worklist }
 // A key for a node.
 type Place { context: Context, address: Address }
 
-// Who calls a context, and how it returns to them.
-type Callee { callers: Map<NodeId, ModelSet> = Map(), returns: Reach = Reach {} }
-
 type Analysis {
-  machine: Machine,
   labels: Labels,
   graph: Graph,
   node_ids: Map<Place, NodeId> = Map(),
-  callees: Map<Context, Callee> = Map(),
   worklist: Worklist = Worklist.new(),
 }
 
@@ -29,9 +24,11 @@ pub fn explore(
   chains_per_call: u16 = contexts.usual_chains,
 ) -> Graph {
   var analysis = Analysis {
-    machine: Machine.new(image, fleet),
     labels: Labels.of(image),
-    graph: Graph { nodes: [], contexts: Contexts.new(fleet.size, chains_per_call) },
+    graph: Graph {
+      machine: Machine.new(image, fleet),
+      contexts: Contexts.new(fleet.size, chains_per_call),
+    },
   }
 
   reset = analysis.node_at(Place { context: outermost, address: 0 })
@@ -43,7 +40,7 @@ pub fn explore(
 fn Analysis.run(edit self, task: Task) {
   node = @graph.nodes[task.node]
   context = node.context
-  exits = @machine.run(node.block, task.models, node.entry.state)
+  exits = @graph.machine.run(node.block, task.models, node.entry.state)
   for exit in exits {
     match exit.to {
       :jump(address) =>
@@ -62,13 +59,13 @@ fn Analysis.call(edit self, source: NodeId, address: Address, models: ModelSet, 
     changed = @follow(source, :into_call, Place { context, address }, entering, state.entering())
     @worklist.begin_call(context, changed)
 
-    edit callee = @callees.get_or_insert_by(context, () => Callee {})
+    edit callee = @graph.callees.get_or_insert_by(context, () => Callee {})
     callee.callers.get_or_insert(source, ModelSet.new()).add_all(entering)
 
     var returning = copy entering
     returning.retain_all(callee.returns.models)
     if returning.is_empty() { continue }
-    resumed = @machine.resume(state, callee.returns.state)
+    resumed = @graph.machine.resume(state, callee.returns.state)
     _ = @follow(
       source,
       :over_call(context),
@@ -83,9 +80,9 @@ fn Analysis.call(edit self, source: NodeId, address: Address, models: ModelSet, 
 fn Analysis.return_from(edit self, context: Context, models: ModelSet, state: State) {
   if context == outermost { return }  // The processor halts.
 
-  changed = @callees[context].returns.add(edit @machine, models, state)
+  changed = @graph.callees[context].returns.add(edit @graph.machine, models, state)
   if changed.is_empty() { return }
-  for source, entered in @callees[context].callers {
+  for source, entered in @graph.callees[context].callers {
     var affected = copy entered
     affected.retain_all(changed)
     schedule(edit @worklist, @graph, source, affected)
@@ -107,7 +104,7 @@ fn Analysis.follow(
 }
 
 fn Analysis.arrive(edit self, id: NodeId, models: ModelSet, state: State) -> ModelSet {
-  changed = @graph.nodes[id].entry.add(edit @machine, models, state)
+  changed = @graph.nodes[id].entry.add(edit @graph.machine, models, state)
   schedule(edit @worklist, @graph, id, changed)
   changed
 }
@@ -122,7 +119,7 @@ fn Analysis.node_at(edit self, place: Place) -> NodeId {
   @node_ids.get_or_insert_by(place, () => {
     @graph.nodes.push(Node {
       context: place.context,
-      block: @labels.block_at(@machine.image, place.address),
+      block: @labels.block_at(@graph.machine.image, place.address),
     })
 
     NodeId.at(@graph.nodes, @graph.nodes.size - 1)

@@ -7,8 +7,15 @@ import ./values { Meeting }
 
 pub type NodeId = index of Graph.nodes
 
-// The first node is the one that runs at reset.
-pub data Graph { nodes: List<Node>, contexts: Contexts }
+pub data Graph {
+  machine: Machine,  // It holds the values and snapshots that the states refer to.
+  contexts: Contexts,
+  nodes: List<Node> = [],  // The first is the one that runs at reset.
+  callees: Map<Context, Callee> = Map(),
+}
+
+// Who calls a context, and how it returns to them.
+pub data Callee { callers: Map<NodeId, ModelSet> = Map(), returns: Reach = Reach {} }
 
 pub data Node {
   context: Context,

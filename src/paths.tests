@@ -1,0 +1,67 @@
+import random
+import ./analysis
+import ./fixtures { image_of, three_models }
+import ./random_firmware
+import ./verdicts { find_sites }
+
+// Lists where each block begins on the basic model's path to the first hazard.
+fn path_in(source: Str) -> Text {
+  image = image_of(source)
+  fleet = three_models()
+  var found = analysis.explore(image, fleet)
+  target = find_sites(image, found)[0].nodes[0]
+  steps = find(edit found, 0, target)
+  steps
+    .map(step => "{if step.follows_gap { "... " } else { "" }}{found.nodes[step.node].block.first}")
+    .join(" ")
+}
+
+test "a path steps over the calls that return, and into the one that has the use" {
+  expect path_in("call idle; call use; idle: ret; use: mul r1, r1, 2; halt") == "0 1 3"
+}
+
+test "a path takes the side on which a flag goes wrong, whichever was found first" {
+  use = "join: store r1, 7; call idle; load r1, 7; beq r1, r0, idle; mul r1, r1, 2; idle: ret"
+  expect path_in("in r2, meter, 0; beq r2, r0, 4; has r1, mul; jump join; set r1, 1; {use}")
+    == "0 4 5 7 9"
+  expect path_in("in r2, meter, 0; beq r2, r0, 4; set r1, 1; jump join; has r1, mul; {use}")
+    == "0 2 5 7 9"
+}
+
+test "a loop's second pass is shown, and any more are a gap" {
+  counting = "again: add r1, r1, 1; blt r1, r2, again; mul r1, r1, 2; halt"
+  expect path_in("set r2, 1; {counting}") == "0 1 3"
+  expect path_in("set r2, 2; {counting}") == "0 1 1 3"
+  expect path_in("set r2, 90; {counting}") == "0 ... 1 1 3"
+}
+
+test "a path may come back through address 0" {
+  expect path_in("bne r1, r0, 3; set r1, 1; jump 0; mul r1, r1, 2; halt") == "0 1 0 3"
+}
+
+test "each hazard that a model reaches has a path from reset, along that model's own edges" {
+  set_time_limit(120s)
+  for seed in 0..500 {
+    var rng = random.new(seed)
+    is_wild = seed % 4 != 0
+    image = image_of(random_firmware.source(edit rng, is_wild))
+    fleet = random_firmware.fleet(edit rng, 3)
+    var found = analysis.explore(image, fleet)
+    for site in find_sites(image, found) {
+      target = site.nodes.last_where(node => found.nodes[node].entry.models.has(1)) else continue
+      var previous: NodeId? = none
+      for step in find(edit found, 1, target) {
+        expect step.source() == previous and (is_wild or not step.follows_gap)
+        expect if previous is some(source) {
+          found.nodes[step.node].edges_in.any(edge => edge.source == source and edge.models.has(1))
+        } else {
+          Int(step.node) == 0
+        }
+
+        previous = step.node
+      }
+
+      expect previous == target
+    }
+  }
+}
