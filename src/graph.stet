@@ -57,3 +57,13 @@ pub fn Node.add_edge(edit self, source: NodeId, kind: EdgeKind, models: ModelSet
 
   if not first_timers.is_empty() { @edges_in.push(Edge { source, kind, models: first_timers }) }
 }
+
+pub fn Graph.precedes(self, first: NodeId, second: NodeId) -> Bool {
+  a = @nodes[first]
+  b = @nodes[second]
+  if a.context == b.context {
+    a.block.first < b.block.first
+  } else {
+    @contexts.precedes(a.context, b.context)
+  }
+}

@@ -6,6 +6,7 @@ import ./guards
 import ./image { Image }
 import ./instructions { Address, address_text }
 import ./models { Model }
+import ./paths { Step }
 import ./verdicts { Hazard, Site, Verdict, find_sites, judge }
 
 pub type Report {
@@ -33,6 +34,16 @@ pub fn Report.new(image: Image, fleet: [Model]) -> Report {
 pub fn Report.write<E>(edit self, write: fn(Str) fails E) {
   write("Verdicts\n{@verdict_table()}")
   write("\nOptional instructions\n{@use_table()}")
+  for site in @sites {
+    stopped = @models_stopped_by(site)
+    model = stopped.first() else continue
+    path = paths.find(edit @graph, model, site.first_node(@graph, model))
+    write(
+      "\n{address_text(site.address)}  {@disassemble(site.address)}: {hazard_text(site.hazard)}\n"
+    )
+    write("  Affects {stopped.map(position => @fleet[position].name).join(", ")}\n")
+    write("  Path from reset on {@fleet[model].name}:\n{@path_table(path, site.address)}")
+  }
 }
 
 fn Report.verdict_table(self) -> Text {
@@ -85,6 +96,35 @@ fn Report.status(self, site: Site) -> Text {
 
 fn Report.models_stopped_by(self, site: Site) -> List<Size> {
   site.reached_by.list().filter(position => site.counts_against(position, @fleet[position]))
+}
+
+// Each row is a run of addresses, its last instruction, and what that does on this path.
+fn Report.path_table(self, path: [Step], end: Address) -> Text {
+  var rows = List<List<Text>>()
+  for index, step in path {
+    if step.follows_gap { rows.push(["...", "(some steps left out)"]) }
+
+    block = @graph.nodes[step.node].block
+    (last, outcome) = if path.get(index + 1) is some(next) {
+      (block.last, @outcome(block.last, next))
+    } else {
+      (end, "<- here")
+    }
+
+    rows.push(["{address_text(block.first)}-{address_text(last)}", @disassemble(last), outcome])
+  }
+
+  aligned(rows)
+}
+
+fn Report.outcome(self, address: Address, next: Step) -> Text {
+  destination = @graph.nodes[next.node].block.first
+  match @image.instruction_at(address) {
+    some(:branch(_, _, _, target)) => if destination == target { "taken" } else { "not taken" }
+    some(:call(_)) if next.from is some((_, :over_call(_))) => "returns"
+    some(:call(_) | :jump(_) | :switch(_, _)) => "to {address_text(destination)}"
+    else => ""
+  }
 }
 
 fn Report.disassemble(self, address: Address) -> Text {

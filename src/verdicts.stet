@@ -62,6 +62,21 @@ pub fn Site.counts_against(self, position: Int, model: Model) -> Bool {
   @reached_by.has(position) and not (@hazard is :needs(feature) and model.features.has(feature))
 }
 
+// Chooses a node in which the model meets the hazard. It's the same whichever others are listed.
+pub fn Site.first_node(self, graph: Graph, position: Int) -> NodeId {
+  var candidates = @nodes.filter(id => {
+    node = graph.nodes[id]
+    if @hazard == :unknown_target {
+      node.lost.has(position)
+    } else {
+      node.entry.models.has(position)
+    }
+  })
+
+  candidates.sort_with((a, b) => graph.precedes(a, b))
+  candidates[0]
+}
+
 // Returns the models' verdicts, in the order of the table.
 pub fn judge(sites: [Site], fleet: [Model]) -> List<Verdict> {
   claim result.size == fleet.size
