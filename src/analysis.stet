@@ -32,19 +32,22 @@ pub fn explore(
   }
 
   reset = analysis.node_at(Place { context: outermost, address: 0 })
-  _ = analysis.arrive(reset, ModelSet.new().complement(fleet.size), at_reset)
+  analysis.arrive(reset, ModelSet.new().complement(fleet.size), at_reset)
   while analysis.worklist.next(analysis.graph.contexts) is some(task) { analysis.run(task) }
   take analysis.graph
 }
 
 fn Analysis.run(edit self, task: Task) {
+  models = @graph.nodes[task.node].take_changes(edit @graph.machine, task.models)
+  if models.is_empty() { return }
+
   node = @graph.nodes[task.node]
   context = node.context
-  exits = @graph.machine.run(node.block, task.models, node.entry.state)
+  exits = @graph.machine.run(node.block, models, node.entry.state)
   for exit in exits {
     match exit.to {
       :jump(address) =>
-        _ = @follow(task.node, :jump, Place { context, address }, exit.models, exit.state)
+        @follow(task.node, :jump, Place { context, address }, exit.models, exit.state)
       :call(address) => @call(task.node, address, exit.models, exit.state)
       :caller => @return_from(context, exit.models, exit.state)
       :unknown => @graph.nodes[task.node].lost.add_all(exit.models)
@@ -56,8 +59,8 @@ fn Analysis.call(edit self, source: NodeId, address: Address, models: ModelSet, 
   caller = @graph.nodes[source].context
   call = @graph.nodes[source].block.last
   for (context, entering) in @graph.contexts.enter(caller, call, models) {
-    changed = @follow(source, :into_call, Place { context, address }, entering, state.entering())
-    @worklist.begin_call(context, changed)
+    @follow(source, :into_call, Place { context, address }, entering, state.entering())
+    @worklist.begin_call(context, entering)
 
     edit callee = @graph.callees.get_or_insert_by(context, () => Callee {})
     callee.callers.get_or_insert(source, ModelSet.new()).add_all(entering)
@@ -66,7 +69,7 @@ fn Analysis.call(edit self, source: NodeId, address: Address, models: ModelSet, 
     returning.retain_all(callee.returns.models)
     if returning.is_empty() { continue }
     resumed = @graph.machine.resume(state, callee.returns.state)
-    _ = @follow(
+    @follow(
       source,
       :over_call(context),
       Place { context: caller, address: call +% 1 },
@@ -85,11 +88,11 @@ fn Analysis.return_from(edit self, context: Context, models: ModelSet, state: St
   for source, entered in @graph.callees[context].callers {
     var affected = copy entered
     affected.retain_all(changed)
+    @graph.nodes[source].outdated.add_all(affected)
     schedule(edit @worklist, @graph, source, affected)
   }
 }
 
-// Returns the models for which anything changed.
 fn Analysis.follow(
   edit self,
   source: NodeId,
@@ -97,16 +100,15 @@ fn Analysis.follow(
   place: Place,
   models: ModelSet,
   state: State,
-) -> ModelSet {
+) {
   target = @node_at(place)
   @graph.nodes[target].add_edge(source, kind, models)
   @arrive(target, models, state)
 }
 
-fn Analysis.arrive(edit self, id: NodeId, models: ModelSet, state: State) -> ModelSet {
-  changed = @graph.nodes[id].entry.add(edit @graph.machine, models, state)
-  schedule(edit @worklist, @graph, id, changed)
-  changed
+fn Analysis.arrive(edit self, id: NodeId, models: ModelSet, state: State) {
+  _ = @graph.nodes[id].arrivals.add(edit @graph.machine, models, state)
+  schedule(edit @worklist, @graph, id, models)
 }
 
 fn schedule(edit worklist: Worklist, graph: Graph, id: NodeId, models: ModelSet) {

@@ -21,6 +21,11 @@ pub data Node {
   context: Context,
   block: Block,
   entry: Reach = Reach {},
+  // What has yet to be added to `entry`. Models that a test has parted usually meet again here with
+  // the same RAM, and it's much cheaper to add them together.
+  arrivals: Reach = Reach {},
+  // The models on which the block's callee has a new way to return.
+  outdated: ModelSet = ModelSet.new(),
   // For any one model, these are in the order in which it first took them.
   edges_in: List<Edge> = [],
   // The models on which the block ends by going somewhere unknown.
@@ -47,6 +52,27 @@ pub fn Reach.add(edit self, edit runner: Machine, arriving: ModelSet, state: Sta
   changed.add_all(runner.merge(Meeting { present: @models, arriving }, edit @state, state))
   @models.add_all(arriving)
   changed
+}
+
+// Brings `entry` up to date for these models, and returns those that have to run the block again.
+pub fn Node.take_changes(edit self, edit runner: Machine, models: ModelSet) -> ModelSet {
+  var changed = extract(edit @outdated, models)
+  arrived = extract(edit @arrivals.models, models)
+  if not arrived.is_empty() {
+    changed.add_all(@entry.add(edit runner, arrived, @arrivals.state))
+  }
+
+  changed
+}
+
+// Removes the wanted models from the set, and returns those that it had.
+fn extract(edit set: ModelSet, wanted: ModelSet) -> ModelSet {
+  if wanted.has_all(set) { return replace(edit set, ModelSet.new()) }
+
+  var found = copy set
+  found.retain_all(wanted)
+  set.remove_all(wanted)
+  found
 }
 
 pub fn Node.add_edge(edit self, source: NodeId, kind: EdgeKind, models: ModelSet) {

@@ -19,14 +19,15 @@ pub fn find(edit graph: Graph, model: Size, target: NodeId) -> List<Step> {
     way = first_way_to(graph, model, node)
     usable = List
       .filled_by(way.size, index => index + 1)
-      .partition_point(count => { replays(edit graph, model, unbroken + way[..count]) })
+      .partition_point(count => { replays(edit graph, model, copy unbroken + way[..count]) })
 
     unbroken.extend(way[..usable])
     blocked = way.get(usable) else break
 
     // One detour at each node shows one pass of a loop, and ensures that the search ends.
     others = if detoured.add(blocked.node) { steps_into(graph, model, blocked.node) } else { [] }
-    if others.first_where(step => replays(edit graph, model, unbroken + [step])) is some(detour) {
+    if others.first_where(step => replays(edit graph, model, copy unbroken + [step]))
+        is some(detour) {
       unbroken.push(detour)
       next = detour.source()
     } else {

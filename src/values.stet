@@ -118,16 +118,19 @@ pub fn Values.merge(
 
   before = @column(held)
   offered = @column(incoming)
-  var merged = List.filled_by(@model_count, model => item(before, model))
-  for model in meeting.arriving.iter() {
-    var bits = item(offered, model)
-    if meeting.present.has(model) {
-      bits = bits.join(merged[model])
-      if bits != merged[model] { widened.add(model) }
+  merged = List.filled_by(@model_count, model => {
+    (was, comes) = (item(before, model), item(offered, model))
+    is_present = meeting.present.has(model)
+    if is_present != meeting.arriving.has(model) {
+      return if is_present { was } else { comes }
     }
 
-    merged[model] = bits
-  }
+    // Any value would do for a model that's on neither side. Joining keeps a uniform column
+    // uniform.
+    joined = was.join(comes)
+    if is_present and joined != was { widened.add(model) }
+    joined
+  })
 
   @per_model(merged)
 }
