@@ -83,7 +83,7 @@ test "recursion keeps a result, and is followed to any depth" {
 test "a return with no caller halts" { expect reaching("ret; HERE") == "" }
 
 test "a helper with too many callers to tell apart still leaves saved results alone" {
-  helpers = "log: call put; ret; put: in r2, timer, 0; store r2, 8; ret"
+  helpers = "log: call format; ret; format: call put; ret; put: in r2, timer, 0; store r2, 8; ret"
   busy = "set r1, 1; store r1, 7; {"call log;".repeat(100)} has r1, div; store r1, 7; call log"
   expect with_r1_set("{busy}; load r1, 7", helpers) == "top"
   expect with_r1_set("{busy}; load r1, 8", helpers) == everyone
@@ -105,4 +105,9 @@ test "a store whose address has a bound spoils only its own buffer" {
   code = "has r1, div; store r1, 0xff; store r1, 0x11f; store r1, 0x120; in r4, serial, 0; {fill}"
   expect with_r1_set("{code}; load r1, {each(0xff, 0x120)}") == "top"
   expect with_r1_set("{code}; load r1, 0x11f") == everyone
+}
+
+test "a wrapper around a helper is understood however many callers it has" {
+  helpers = "ask: call mask; ret; mask: features r2; and r1, r1, r2; ret"
+  expect with_r1_set("{"set r1, 1; call ask;".repeat(100)} set r1, 2; call ask", helpers) == "top"
 }

@@ -4,15 +4,18 @@ import ./instructions { Address }
 import ./models { ModelSet }
 
 // Chains multiply with depth, and recursion makes them endless. So once a model has reached a call
-// by this many, the rest share one context. That loses detail, but no path.
+// by this many, the rest are told apart only by their last two calls. That loses detail, but no
+// path.
 pub const usual_chains: u16 = 64
 
 pub type Context = distinct u32
 
 pub const outermost = Context(0)
 
-// `caller` is none in a shared context.
-type Link { call: Address, caller: Context? }
+type Link { call: Address, caller: Caller }
+
+// A shared context stands for every chain with the same call before its last.
+type Caller = one(Context) | shared(previous_call: Address)
 
 // The link at position n is context n + 1. Chains are counted for each model, since one count for
 // them all would let a model use up another's, and so change its verdict.
@@ -34,7 +37,7 @@ pub fn Contexts.enter(
   call: Address,
   models: ModelSet,
 ) -> List<(Context, ModelSet)> {
-  link = Link { call, caller }
+  link = Link { call, caller: :one(caller) }
   var refused = copy models
   if @admitted.get(link) is some(earlier) { refused.remove_all(earlier) }
 
@@ -50,10 +53,19 @@ pub fn Contexts.enter(
   accepted.remove_all(refused)
   if not accepted.is_empty() { entered.push((@admit(link, accepted), accepted)) }
   if not refused.is_empty() {
-    entered.push((@admit(Link { call, caller: none }, refused), refused))
+    entered.push((@admit(@shared_link(caller, call), refused), refused))
   }
 
   entered
+}
+
+fn Contexts.link(self, context: Context) -> Link { @admitted.key_at(Int(context) - 1) }
+
+fn Contexts.shared_link(self, caller: Context, call: Address) -> Link {
+  Link {
+    call,
+    caller: if caller == outermost { :one(caller) } else { :shared(@link(caller).call) },
+  }
 }
 
 fn Contexts.admit(edit self, link: Link, models: ModelSet) -> Context {
@@ -69,11 +81,14 @@ pub fn Contexts.precedes(self, first: Context, second: Context) -> Bool {
   while a != b {
     if a == outermost or b == outermost { return a == outermost }
 
-    left = @admitted.key_at(Int(a) - 1)
-    right = @admitted.key_at(Int(b) - 1)
+    (left, right) = (@link(a), @link(b))
     if left.call != right.call { return left.call < right.call }
-    a = left.caller else return false
-    b = right.caller else return true
+    match (left.caller, right.caller) {
+      (:one(x), :one(y)) => (a, b) = (x, y)
+      (:one(_), :shared(_)) => return true
+      (:shared(_), :one(_)) => return false
+      (:shared(x), :shared(y)) => return x < y
+    }
   }
 
   false
