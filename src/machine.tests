@@ -1,4 +1,8 @@
+import random
+import ./analysis
 import ./blocks { Labels }
+import ./emulator { Landing }
+import ./random_firmware
 import ./fixtures { image_of, three_models }
 
 // Runs the first block on three models: one with nothing, one with mul, and one with mul and div.
@@ -35,4 +39,36 @@ test "each model loads and stores at its own address" {
 
 test "r0 stays 0" {
   expect exits_of("set r0, 5; jump 9") == [(:jump(9), [0, 1, 2])]
+}
+
+fn Machine.covers(self, state: State, model: Int, real: Landing) -> Bool {
+  for register, number in real.registers {
+    if not @values.on(state.registers[register], model).allows(u16(number)) { return false }
+  }
+
+  (real.ram.keys() + [0, 1, 2]).all(address => {
+    value = @snapshots.get(state.memory, u16(address))
+    @values.on(value, model).allows(u16(real.ram.get(address) else 0))
+  })
+}
+
+// A wrong value seldom changes a verdict, so this finds mistakes far sooner than verdicts do.
+test "whatever a real run holds in its registers and RAM, the analysis allows" {
+  set_time_limit(120s)
+  for seed in 0..2000 {
+    var rng = random.new(seed)
+    image = image_of(random_firmware.source(edit rng, is_wild: true))
+    fleet = random_firmware.fleet(edit rng, 4)
+    found = analysis.explore(image, fleet, chains_per_call: u16(seed % 3))
+    for position, model in fleet {
+      if found.nodes.any(node => node.lost.has(position)) { continue }
+      for real in emulator.run(image.words, model.features.word, edit rng, 200).landings {
+        expect found.nodes.any(node => {
+          node.block.first == real.pc
+            and node.entry.models.has(position)
+            and found.machine.covers(node.entry.state, position, real)
+        })
+      }
+    }
+  }
 }

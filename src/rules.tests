@@ -3,8 +3,12 @@ import random
 import ./analysis
 import ./contexts
 import ./emulator
+import ./features { FeatureSet }
 import ./fixtures { image_of }
 import ./graph { Graph }
+import ./image { Image }
+import ./models { Model }
+import ./paths
 import ./random_firmware
 import ./verdicts { find_sites, judge }
 
@@ -21,6 +25,14 @@ fn addresses_reached(found: Graph, model: Int) -> Set<Int> {
   }
 
   reached
+}
+
+// Returns where each block begins on the path to the last site that the model reaches.
+fn last_path(image: Image, edit found: Graph, model: Size) -> List<u16> {
+  sites = find_sites(image, found)
+  site = sites.last_where(candidate => candidate.reached_by.has(model)) else return []
+  steps = paths.find(edit found, model, site.first_node(found, model))
+  steps.map(step => found.nodes[step.node].block.first)
 }
 
 test "no real run goes where the analysis didn't, and no approved model traps" {
@@ -60,7 +72,7 @@ test "without inputs or loops, just the models that trap are refused" {
   }
 }
 
-test "a model gets the same verdict, and reaches the same code, when it's listed alone" {
+test "a model gets the same verdict, code and paths when it's listed alone" {
   set_time_limit(120s)
   for seed in 0..programs {
     var rng = random.new(seed)
@@ -68,12 +80,26 @@ test "a model gets the same verdict, and reaches the same code, when it's listed
 
     // Some fleets need more than one word of a bit set.
     fleet = random_firmware.fleet(edit rng, if seed % 100 == 0 { 70 } else { 4 })
-    together = analysis.explore(image, fleet, chains(seed))
+    var together = analysis.explore(image, fleet, chains(seed))
     for position, verdict in judge(find_sites(image, together), fleet) {
       only = fleet[position..position + 1]
-      alone = analysis.explore(image, only, chains(seed))
+      var alone = analysis.explore(image, only, chains(seed))
       expect judge(find_sites(image, alone), only) == [verdict]
       expect addresses_reached(alone, 0) == addresses_reached(together, position)
+      expect last_path(image, edit alone, 0) == last_path(image, edit together, position)
     }
+  }
+}
+
+test "a model isn't approved for a word that it traps on" (
+  opcode: u8,
+  fields: [u8; 3],
+  feature_word: u16,
+) {
+  image = Image.parse([fields[0], fields[1], fields[2], opcode, 0, 0, 0, 1])
+  fleet = [Model { name: "only", features: FeatureSet { word: feature_word } }]
+  var rng = random.new(0)
+  if emulator.run(image.words, feature_word, edit rng, 10).trapped {
+    expect judge(find_sites(image, analysis.explore(image, fleet)), fleet) == [:unsafe]
   }
 }
