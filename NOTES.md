@@ -17,4 +17,18 @@
 5. A feature test still counts as a guard when its result is saved or passed to a helper.
 6. Every optional instruction in the image is listed, and each unguarded one comes with a path from
    reset.
-7. A damaged image or a mistyped table is refused, and never guessed at.
+7. An image of an impossible size, or a mistyped table, is refused, and never guessed at.
+
+## Other rules
+- A model is followed on past an instruction that it lacks, so that one run reports all of its uses.
+- A verdict names the first address for each reason. Every other one is listed below the verdicts.
+- Guards and uses are described for the listed models. A guard is the branch, jump or call that turns
+  away the last model that lacks the feature, even if what it tests is another feature.
+- Each unguarded use, invalid word and unknown target gets one path, for the first model in the table
+  that it affects. To see another model's, list that one first.
+- In a path, a call that returns is one step. `...` marks steps that are left out, such as more passes
+  of a loop. It also appears where the checker lost track of a value, and no real run may go that way.
+- A model's name is any printable text without `:` or `#`, and its case matters. A name that's listed
+  twice, an unknown feature or an empty table is refused.
+- An image has no checksum. One that's cut at a whole word is analyzed as it stands, and is unsafe for
+  each model that runs off its end.
