@@ -63,5 +63,5 @@ pub fn decode(word: u32) -> Instruction? {
 }
 
 pub proof fn every_instruction_is_decoded(instruction: Instruction) {
-  claim decode(encode(instruction)) == instruction by { cases instruction }
+  claim decode(encode(instruction)) == instruction
 }

@@ -1,7 +1,7 @@
 // What is known about a 16-bit number: each of its bits is 0, 1 or unknown. So one flag in a word
 // can be followed even when the word's other bits come from a device.
 //
-// The claims all say the same thing: no operation rules out a number that could really occur.
+// The main claims say that no operation rules out a number that could really occur.
 must not panic
 
 import ./instructions { Condition, Operation }
@@ -93,7 +93,7 @@ pub proof fn compute_misses_no_result(
   y: u16,
 ) {
   require a.allows(x), b.allows(y)
-  claim compute(operation, a, b).allows(operation.apply(x, y)) by { cases operation }
+  claim compute(operation, a, b).allows(operation.apply(x, y))
 
   prove sum(a, b).allows(x +% y) by bits
   prove difference(a, b).allows(x -% y) by bits
