@@ -57,7 +57,7 @@ test "whatever a real run holds in its registers and RAM, the analysis allows" {
   set_time_limit(120s)
   for seed in 0..2000 {
     var rng = random.new(seed)
-    image = image_of(random_firmware.source(edit rng, is_wild: true))
+    image = image_of(random_firmware.source(edit rng, :wild))
     fleet = random_firmware.fleet(edit rng, 4)
     found = analysis.explore(image, fleet, chains_per_call: u16(seed % 3))
     for position, model in fleet {

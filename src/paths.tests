@@ -44,7 +44,7 @@ test "each hazard that a model reaches has a path from reset, along that model's
   for seed in 0..500 {
     var rng = random.new(seed)
     is_wild = seed % 4 != 0
-    image = image_of(random_firmware.source(edit rng, is_wild))
+    image = image_of(random_firmware.source(edit rng, if is_wild { :wild } else { :tame }))
     fleet = random_firmware.fleet(edit rng, 3)
     var found = analysis.explore(image, fleet)
     for site in find_sites(image, found) {

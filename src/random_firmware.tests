@@ -1,12 +1,9 @@
-// Random programs and fleets. They use few registers, addresses and features, so that one
-// instruction often depends on another.
+// Random programs and fleets. Each program picks a few registers, offsets and features and keeps to
+// them, so that one instruction often depends on another.
 import random { Rng }
-import ./features { FeatureSet }
-import ./instructions { Operation }
+import ./features { Feature, FeatureSet }
+import ./instructions { Device, Operation }
 import ./models { Model }
-
-const routines = 4
-const routine_size = 12
 
 pub fn fleet(edit rng: Rng, size: Size) -> List<Model> {
   List.filled_by(size, position => Model {
@@ -17,59 +14,118 @@ pub fn fleet(edit rng: Rng, size: Size) -> List<Model> {
 
 // A tame program reads no input, and only jumps forward. A wild one has inputs, loops, recursion,
 // computed jumps and jumps between routines.
-pub fn source(edit rng: Rng, is_wild: Bool) -> Text {
-  var text = ""
-  for address in 0..routines * routine_size {
-    line = if address % routine_size == routine_size - 1 {
-      "ret"
-    } else if is_wild and rng.chance(0.3) {
-      wild_instruction(edit rng)
-    } else {
-      tame_instruction(edit rng, address)
+pub type Kind = tame | wild
+
+// `starts` has the address of each routine, and then the address after the last.
+type Plan { starts: List<Int>, registers: List<Int>, offsets: List<Int>, features: List<Feature> }
+
+pub fn source(edit rng: Rng, kind: Kind) -> Text {
+  plan = Plan.draw(edit rng)
+  origin = plan.starts[0]
+  var text = if origin == 0 { "" } else { "jump {origin}\n" + "word 0\n".repeat(origin - 1) }
+  for routine in 0..plan.starts.size - 1 {
+    for address in plan.starts[routine]..plan.starts[routine + 1] - 1 {
+      line = if kind == :wild and rng.chance(0.3) {
+        plan.wild_instruction(edit rng)
+      } else {
+        plan.tame_instruction(edit rng, routine, address)
+      }
+
+      text.add("{line}\n")
     }
 
-    text.add("{line}\n")
+    text.add("ret\n")
   }
 
   text
 }
 
-fn pick(edit rng: Rng, choices: Str) -> Text {
+fn Plan.draw(edit rng: Rng) -> Plan {
+  longest = if rng.chance(0.03) { 100 } else { 22 }
+  var starts: List<Int> = [0]
+  for _ in 0..pick(edit rng, [1, 2, 3, 4, 4, 4, 5, 5]) {
+    starts.push(starts[starts.size - 1] + 4 + rng.below(longest - 3))
+  }
+
+  // A few programs end at the last address, where the next one is 0.
+  origin = if rng.chance(0.002) { 65_536 - starts[starts.size - 1] } else { 0 }
+
+  // Most offsets are next to one another, on both sides of a place where a sum carries.
+  boundary = pick(edit rng, [0, 0, 1, 0x10, 0x100, 0x1000, 0x8000, rng.below(65_536)])
+  offsets = [-1, 0, 0, 0, 1, rng.below(65_536)].map(step => (boundary + step).floor_mod(65_536))
+
+  (a, b) = (1 + rng.below(15), 1 + rng.below(15))
+  Plan {
+    starts: starts.map(start => origin + start),
+    registers: [0, a, a, a, b, b, b, 1 + rng.below(7), 8 + rng.below(8)],
+    offsets,
+    features: rng.sample(Feature.all, 3),
+  }
+}
+
+fn pick<T: Copy>(edit rng: Rng, choices: [T]) -> T { choices[rng.below(choices.size)] }
+
+fn pick_word(edit rng: Rng, choices: Str) -> Text {
   words = choices.words().list()
   words[rng.below(words.size)]
 }
 
-fn register(edit rng: Rng) -> Text { pick(edit rng, "r0 r1 r1 r1 r2 r2 r2 r7 r8") }
+fn Plan.register(self, edit rng: Rng) -> Text { "r{pick(edit rng, @registers)}" }
 
-fn tame_instruction(edit rng: Rng, address: Int) -> Text {
-  (a, b) = (register(edit rng), register(edit rng))
-  n = pick(edit rng, "0 1 1 2 3 15 16 0x200 0xffff")
-  operand = if rng.chance(0.5) { n } else { register(edit rng) }
-  routine = address / routine_size
-  ahead = rng.below(routine_size - 1 - address % routine_size)
+// Returns an instruction that needs the feature.
+fn use_of(edit rng: Rng, feature: Feature, a: Str, b: Str, operand: Str) -> Text {
+  operations = Operation.all.filter(operation => operation.needs == feature)
+  if operations.is_empty() { return "out {a}, {feature.name}, 0" }
+  "{pick(edit rng, operations).mnemonic} {a}, {b}, {operand}"
+}
+
+fn Plan.tame_instruction(self, edit rng: Rng, routine: Int, address: Int) -> Text {
+  (a, b) = (@register(edit rng), @register(edit rng))
+  feature = pick(edit rng, @features)
+  n = pick(edit rng, [0, 1, 1, 2, 3, 15, 16, 0xffff, 1 << Int(feature), rng.below(65_536)])
+  operand = if rng.chance(0.5) { "{n}" } else { @register(edit rng) }
+  ahead = rng.below(min(@starts[routine + 1] - 1 - address, 12))
+  later = @starts[routine + 1..@starts.size - 1]
   match rng.below(22) {
-    0..=2 => "has {a}, {pick(edit rng, "mul div relay")}"
+    0..=2 => "has {a}, {feature.name}"
     3 => "features {a}"
-    4..=8 => "{pick(edit rng, "add sub and or xor shl shr")} {a}, {b}, {operand}"
-    9 => "{Operation.all[rng.below(16)].mnemonic} {a}, {b}, {operand}"
-    10 => "out {a}, {pick(edit rng, "relay panel")}, 0"
-    11..=12 => "load {a}, {b}+{rng.below(2)}"
-    13..=14 => "store {a}, {b}+{rng.below(2)}"
+    4..=8 => "{pick_word(edit rng, "add sub and or xor shl shr")} {a}, {b}, {operand}"
+    9 if rng.chance(0.5) => "{pick(edit rng, Operation.all).mnemonic} {a}, {b}, {operand}"
+    9 => "out {a}, {pick(edit rng, Device.all).name}, {n}"
+    10 => use_of(edit rng, feature, a, b, operand)
+    11..=12 => "load {a}, {b}+{pick(edit rng, @offsets)}"
+    13..=14 => "store {a}, {b}+{pick(edit rng, @offsets)}"
     15 => "switch {a}, {ahead}"
-    16..=18 if routine + 1 < routines =>
-      "call {(routine + 1 + rng.below(routines - routine - 1)) * routine_size}"
-    else => "{pick(edit rng, "beq bne blt bge")} {a}, {b}, {address + 1 + ahead}"
+    16..=18 if not later.is_empty() => "call {pick(edit rng, later)}"
+    else => "{pick_word(edit rng, "beq bne blt bge")} {a}, {b}, {address + 1 + ahead}"
   }
 }
 
-fn wild_instruction(edit rng: Rng) -> Text {
-  (a, b) = (register(edit rng), register(edit rng))
-  anywhere = rng.below(routines * routine_size + 1)
-  match rng.below(12) {
-    0..=3 => "in {a}, meter, 0"
-    4..=6 => "{pick(edit rng, "beq bne blt bge")} {a}, {b}, {anywhere}"
-    7..=9 => "call {rng.below(routines) * routine_size}"
-    10 => "rom {a}, {b}+{anywhere}"
-    else => "{pick(edit rng, "jump call")} {a}+{anywhere}"
+fn Plan.wild_instruction(self, edit rng: Rng) -> Text {
+  (a, b) = (@register(edit rng), @register(edit rng))
+  anywhere = (@starts[0] + rng.below(@starts[@starts.size - 1] - @starts[0] + 1)) % 65_536
+  match rng.below(25) {
+    0..=6 => "in {a}, meter, 0"
+    7 => "in {a}, {pick(edit rng, Device.all).name}, 0"
+    8..=13 => "{pick_word(edit rng, "beq bne blt bge")} {a}, {b}, {anywhere}"
+    14..=19 => "call {pick(edit rng, @starts[..@starts.size - 1])}"
+    20..=21 => "rom {a}, {b}+{anywhere}"
+    22 => pick_word(edit rng, "halt ret")
+    else => "{pick_word(edit rng, "jump call")} {a}+{anywhere}"
+  }
+}
+
+test "the programs use every register, feature, device and operation" {
+  var rng = random.new(0), words = Set<Text>()
+  for _ in 0..200 {
+    for line in source(edit rng, :wild).replace(",", "").lines() {
+      words.extend(line.words().map(word => "{line.cut(' ').0} {word}"))
+    }
+  }
+
+  for number in 0..16 {
+    expect words.has("load r{number}") and words.has("has {Feature.all[number].name}")
+    expect words.has("out {Device.all[number].name}")
+    expect words.has("{Operation.all[number].mnemonic} {Operation.all[number].mnemonic}")
   }
 }

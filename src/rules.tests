@@ -40,7 +40,7 @@ test "no real run goes where the analysis didn't, and no approved model traps" {
   var approvals = 0, traps = 0
   for seed in 0..programs {
     var rng = random.new(seed)
-    image = image_of(random_firmware.source(edit rng, is_wild: true))
+    image = image_of(random_firmware.source(edit rng, :wild))
     fleet = random_firmware.fleet(edit rng, 4)
     found = analysis.explore(image, fleet, chains(seed))
     for position, verdict in judge(find_sites(image, found), fleet) {
@@ -63,7 +63,7 @@ test "without inputs or loops, just the models that trap are refused" {
   set_time_limit(120s)
   for seed in 0..programs {
     var rng = random.new(seed)
-    image = image_of(random_firmware.source(edit rng, is_wild: false))
+    image = image_of(random_firmware.source(edit rng, :tame))
     fleet = random_firmware.fleet(edit rng, 6)
     for position, verdict in judge(find_sites(image, analysis.explore(image, fleet)), fleet) {
       run = emulator.run(image.words, fleet[position].features.word, edit rng, 100_000)
@@ -76,7 +76,7 @@ test "a model gets the same verdict, code and paths when it's listed alone" {
   set_time_limit(120s)
   for seed in 0..programs {
     var rng = random.new(seed)
-    image = image_of(random_firmware.source(edit rng, is_wild: true))
+    image = image_of(random_firmware.source(edit rng, :wild))
 
     // Some fleets need more than one word of a bit set.
     fleet = random_firmware.fleet(edit rng, if seed % 100 == 0 { 70 } else { 4 })
