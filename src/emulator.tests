@@ -2,26 +2,27 @@
 import random
 
 // The processor's state just after a jump, a branch, a call or a return.
-pub data Landing { pc: Int, registers: [Int; 16], ram: Map<Int, Int> }
+pub data Landing { steps_done: Int, pc: Int, registers: [Int; 16], ram: Map<Int, Int> }
 
-pub data Run { visited: Set<Int>, landings: List<Landing>, trapped: Bool, finished: Bool }
+// `trail` has the address of each step, in order.
+pub data Run { trail: List<Int>, landings: List<Landing>, trapped: Bool, finished: Bool }
 
 const size = 65_536
 
 pub fn run(words: [u32], feature_word: Int, edit inputs: random.Rng, max_steps: Int) -> Run {
   var r = [0; 16], ram = Map<Int, Int>(), stack = List<(Int, [Int; 16])>()
-  var pc = 0, visited = Set<Int>(), landings = List<Landing>()
+  var pc = 0, trail = List<Int>(), landings = List<Landing>()
   for _ in 0..max_steps {
-    visited.add(pc)
+    trail.push(pc)
     word = if pc < words.size { Int(words[pc]) } else { 0 }
     (op, a, b, n) = (word >> 24, (word >> 20) % 16, (word >> 16) % 16, word % size)
     if not is_valid(op, a, b, n)
         or (needed_bit(op, b) is some(bit) and (feature_word >> bit) % 2 == 0) {
-      return Run { visited, landings, trapped: true, finished: true }
+      return Run { trail, landings, trapped: true, finished: true }
     }
 
     if op == 0x01 or (op == 0x02 and stack.is_empty()) {
-      return Run { visited, landings, trapped: false, finished: true }
+      return Run { trail, landings, trapped: false, finished: true }
     }
 
     address = (r[b] + n) % size
@@ -58,10 +59,12 @@ pub fn run(words: [u32], feature_word: Int, edit inputs: random.Rng, max_steps: 
 
     r[0] = 0
     pc %= size
-    if op < 0x10 { landings.push(Landing { pc, registers: r, ram: copy ram }) }
+    if op < 0x10 {
+      landings.push(Landing { steps_done: trail.size, pc, registers: r, ram: copy ram })
+    }
   }
 
-  Run { visited, landings, trapped: false, finished: false }
+  Run { trail, landings, trapped: false, finished: false }
 }
 
 // Small numbers are the likeliest to decide a branch.

@@ -1,4 +1,5 @@
 import ./assembler
+import ./graph { Graph }
 import ./image { Image }
 import ./models { Model }
 
@@ -6,3 +7,11 @@ import ./models { Model }
 pub fn image_of(source: Str) -> Image { Image.parse(assembler.assemble(source.replace(";", "\n"))) }
 
 pub fn three_models() -> List<Model> { models.parse("basic:\nmiddle: mul\ntop: mul div wifi") }
+
+// Returns the part of a real run that the analysis answers for. That's all of it, or as far as the
+// first jump or call that it reports as having an unknown target on this model.
+pub fn followed_part(found: Graph, model: Int, trail: [Int]) -> [Int] {
+  unknown = found.nodes.filter(node => node.lost.has(model)).map(node => Int(node.block.last))
+  last = trail.find_where(address => unknown.has(address)) else return trail
+  trail[..=last]
+}

@@ -3,7 +3,7 @@ import ./analysis
 import ./blocks { Labels }
 import ./emulator { Landing }
 import ./random_firmware
-import ./fixtures { image_of, three_models }
+import ./fixtures { followed_part, image_of, three_models }
 
 // Runs the first block on three models: one with nothing, one with mul, and one with mul and div.
 fn exits_of(source: Str) -> List<(Destination, List<Size>)> {
@@ -61,8 +61,10 @@ test "whatever a real run holds in its registers and RAM, the analysis allows" {
     fleet = random_firmware.fleet(edit rng, 4)
     found = analysis.explore(image, fleet, chains_per_call: u16(seed % 3))
     for position, model in fleet {
-      if found.nodes.any(node => node.lost.has(position)) { continue }
-      for real in emulator.run(image.words, model.features.word, edit rng, 200).landings {
+      run = emulator.run(image.words, model.features.word, edit rng, 201)
+      followed = followed_part(found, position, run.trail).size
+      for real in run.landings {
+        if real.steps_done == followed { break }
         expect found.nodes.any(node => {
           node.block.first == real.pc
             and node.entry.models.has(position)

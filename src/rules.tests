@@ -4,7 +4,7 @@ import ./analysis
 import ./contexts
 import ./emulator
 import ./features { FeatureSet }
-import ./fixtures { image_of }
+import ./fixtures { followed_part, image_of }
 import ./graph { Graph }
 import ./image { Image }
 import ./models { Model }
@@ -37,7 +37,7 @@ fn last_path(image: Image, edit found: Graph, model: Size) -> List<u16> {
 
 test "no real run goes where the analysis didn't, and no approved model traps" {
   set_time_limit(120s)
-  var approvals = 0, traps = 0
+  var approvals = 0, traps = 0, cut_short = 0
   for seed in 0..programs {
     var rng = random.new(seed)
     image = image_of(random_firmware.source(edit rng, :wild))
@@ -45,18 +45,21 @@ test "no real run goes where the analysis didn't, and no approved model traps" {
     found = analysis.explore(image, fleet, chains(seed))
     for position, verdict in judge(find_sites(image, found), fleet) {
       reached = addresses_reached(found, position)
-      is_lost = found.nodes.any(node => node.lost.has(position))
       approvals += Int(verdict == :safe)
       for _ in 0..5 {
         run = emulator.run(image.words, fleet[position].features.word, edit rng, 400)
-        expect is_lost or reached.has_all(run.visited)
+        followed = followed_part(found, position, run.trail)
+        expect followed.all(address => reached.has(address))
+        if run.trapped and followed.size == run.trail.size { expect verdict == :unsafe }
+        if followed.size < run.trail.size { expect verdict != :safe }
+        cut_short += Int(followed.size < run.trail.size)
         expect not (run.trapped and verdict == :safe)
         traps += Int(run.trapped)
       }
     }
   }
 
-  expect approvals > programs and traps > programs
+  expect approvals > programs and traps > programs and cut_short > programs / 4
 }
 
 test "without inputs or loops, just the models that trap are refused" {
