@@ -7,17 +7,26 @@ pub data Landing { steps_done: Int, pc: Int, registers: [Int; 16], ram: Map<Int,
 // `trail` has the address of each step, in order.
 pub data Run { trail: List<Int>, landings: List<Landing>, trapped: Bool, finished: Bool }
 
+pub const feature_names =
+  "mul div sat minmax rot crc battery solar generator relay fan display can rs485 wifi clock"
+
 const size = 65_536
 
-pub fn run(words: [u32], feature_word: Int, edit inputs: random.Rng, max_steps: Int) -> Run {
+// With `has_traps` false, it runs the instructions that it lacks, as the checker supposes.
+pub fn run(
+  words: [u32],
+  feature_word: Int,
+  edit inputs: random.Rng,
+  max_steps: Int,
+  has_traps: Bool = true,
+) -> Run {
   var r = [0; 16], ram = Map<Int, Int>(), stack = List<(Int, [Int; 16])>()
   var pc = 0, trail = List<Int>(), landings = List<Landing>()
   for _ in 0..max_steps {
     trail.push(pc)
     word = if pc < words.size { Int(words[pc]) } else { 0 }
     (op, a, b, n) = (word >> 24, (word >> 20) % 16, (word >> 16) % 16, word % size)
-    if not is_valid(op, a, b, n)
-        or (needed_bit(op, b) is some(bit) and (feature_word >> bit) % 2 == 0) {
+    if not is_valid(op, a, b, n) or (has_traps and lacks(feature_word, word)) {
       return Run { trail, landings, trapped: true, finished: true }
     }
 
@@ -85,7 +94,12 @@ fn is_valid(op: Int, a: Int, b: Int, n: Int) -> Bool {
   }
 }
 
-fn needed_bit(op: Int, b: Int) -> Int? {
+pub fn lacks(feature_word: Int, word: Int) -> Bool {
+  needed_bit(word) is some(bit) and (feature_word >> bit) % 2 == 0
+}
+
+pub fn needed_bit(word: Int) -> Int? {
+  (op, b) = (word >> 24, (word >> 16) % 16)
   if op is 0x1a | 0x1b and b >= 6 { return b }
   if op >= 0x20 and op % 16 >= 7 { [0, 0, 1, 1, 2, 3, 3, 4, 5][op % 16 - 7] } else { none }
 }

@@ -1,5 +1,10 @@
 // These tests run the real main on a simulated machine.
+import random
 import server/scenarios { CommandResult, run_command, write_file }
+import ./emulator
+import ./fixtures { image_of }
+import ./printed
+import ./random_firmware
 
 fn with_tool(scene: fn()) { scenarios.run(main, autostart: false, scene) }
 
@@ -53,4 +58,86 @@ test "the demo's report" with scenarios {
     expect run_check(demo_source, demo_models)
       == CommandResult { exit_code: 1, stdout: demo_report }
   })
+}
+
+// Returns the addresses at which the model would trap, if it ran on past each.
+fn traps_of(words: [u32], feature_word: Int) -> List<Int> {
+  var unused = random.new(0)
+  emulator.run(words, feature_word, edit unused, 100_000, has_traps: false).trail
+    .filter(address => emulator.lacks(feature_word, words[address]))
+    .sorted()
+}
+
+test "without inputs or loops, all that's printed and the exit code match the emulator"
+    with scenarios {
+  set_time_limit(120s)
+  names = emulator.feature_names.words().list()
+  var approved_fleets = 0, refused_fleets = 0
+  with_tool(
+    () => for seed in 0..400 {
+      var rng = random.new(seed)
+      source = random_firmware.source(edit rng, :tame)
+      fleet = random_firmware.fleet(edit rng, if seed % 50 == 0 { 70 } else { 1 + seed % 5 })
+      outcome = run_check(source, random_firmware.table_text(edit rng, fleet))
+      shown = printed.parse(outcome.stdout)
+      words = image_of(source).words
+      traps = fleet.map(model => traps_of(words, model.features.word))
+
+      expect outcome.exit_code == if traps.all(found => found.is_empty()) { 0 } else { 1 }
+      if outcome.exit_code == 0 { approved_fleets += 1 } else { refused_fleets += 1 }
+      expect shown.verdicts.map(row => row.model) == fleet.map(model => model.name)
+      for position, row in shown.verdicts {
+        var first_traps = Map<Str, Int>()
+        for address in traps[position] {
+          _ = first_traps.get_or_insert(names[emulator.needed_bit(words[address]) else -1], address)
+        }
+
+        expect row.verdict == if first_traps.is_empty() { "safe" } else { "unsafe" }
+        expect row.reasons
+          == first_traps.map((name, at) => "needs {name} at 0x{at.hex(4)}").join(", ")
+      }
+
+      var optional = List<(Int, Text, Bool)>(), affected = List<(Int, List<Text>)>()
+      for address, word in words {
+        bit = emulator.needed_bit(word) else continue
+        stopped = List.filled_by(fleet.size, at => at).filter(at => traps[at].has(address))
+        optional.push((address, names[bit], not stopped.is_empty()))
+        if not stopped.is_empty() { affected.push((address, stopped.map(at => fleet[at].name))) }
+      }
+
+      expect shown.uses.map(use => (use.address, use.feature, use.status == "UNGUARDED"))
+        == optional
+      expect shown.problems.map(problem => (problem.address, problem.affects)) == affected
+    }
+  )
+
+  expect approved_fleets > 50 and refused_fleets > 50
+}
+
+test "with inputs and loops, no model that traps is printed as safe, or lets the exit code be 0"
+    with scenarios {
+  set_time_limit(120s)
+  var verdicts_seen = Set<Text>()
+  with_tool(
+    () => for seed in 0..400 {
+      var rng = random.new(seed)
+      source = random_firmware.source(edit rng, :wild)
+      fleet = random_firmware.fleet(edit rng, 1 + seed % 5)
+      outcome = run_check(source, random_firmware.table_text(edit rng, fleet))
+      rows = printed.parse(outcome.stdout).verdicts
+      words = image_of(source).words
+
+      expect outcome.exit_code == if rows.all(row => row.verdict == "safe") { 0 } else { 1 }
+      expect rows.map(row => row.model) == fleet.map(model => model.name)
+      for position, row in rows {
+        verdicts_seen.add(row.verdict)
+        for _ in 0..5 {
+          run = emulator.run(words, fleet[position].features.word, edit rng, 400)
+          expect not (run.trapped and row.verdict == "safe")
+        }
+      }
+    }
+  )
+
+  expect verdicts_seen.keys().sorted() == ["safe", "unknown", "unsafe"]
 }

@@ -1,6 +1,7 @@
 // Random programs and fleets. Each program picks a few registers, offsets and features and keeps to
 // them, so that one instruction often depends on another.
 import random { Rng }
+import ./emulator
 import ./features { Feature, FeatureSet }
 import ./instructions { Device, Operation }
 import ./models { Model }
@@ -10,6 +11,21 @@ pub fn fleet(edit rng: Rng, size: Size) -> List<Model> {
     name: "m{position}",
     features: FeatureSet { word: u16.wrap(rng.next() | rng.next()) },
   })
+}
+
+// Writes the fleet as a person might, with comments, blank lines and features in any order.
+pub fn table_text(edit rng: Rng, listed: [Model]) -> Text {
+  names = emulator.feature_names.words().list()
+  var text = ""
+  for model in listed {
+    var bits = List.filled_by(16, bit => bit).filter(bit => (model.features.word >> bit) & 1 == 1)
+    rng.shuffle(edit bits)
+    gap = " ".repeat(1 + rng.below(2))
+    ending = ["\n", "\r\n", " # wifi: clock\n", "\n\n"][rng.below(4)]
+    text.add("{model.name}:{gap}{bits.map(bit => names[bit]).join(gap)}{ending}")
+  }
+
+  text
 }
 
 // A tame program reads no input, and only jumps forward. A wild one has inputs, loops, recursion,
