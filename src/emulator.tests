@@ -76,6 +76,32 @@ pub fn run(
   Run { trail, landings, trapped: false, finished: false }
 }
 
+// A step of a run, with the addresses of the calls that it's inside.
+pub data Visit { calls: List<Int>, address: Int }
+
+pub fn visits(words: [u32], trail: [Int]) -> List<Visit> {
+  var calls = List<Int>(), all = List<Visit>()
+  for address in trail {
+    all.push(Visit { calls: copy calls, address })
+    op = (words.get(address) else 0) >> 24
+    if op == 0x04 { calls.push(address) }
+    if op == 0x02 { calls.pop() }
+  }
+
+  all
+}
+
+// Returns the steps that lead to the last one, with each call that returned as one step.
+pub fn outline(steps: [Visit]) -> List<Visit> {
+  var kept = List<Visit>()
+  for step in steps {
+    while kept.last() is some(last) and last.calls.size > step.calls.size { kept.pop() }
+    kept.push(step)
+  }
+
+  kept
+}
+
 // Small numbers are the likeliest to decide a branch.
 fn input(edit inputs: random.Rng) -> Int {
   inputs.below(if inputs.chance(0.7) { 4 } else { size })

@@ -1,5 +1,9 @@
+import random
 import ./analysis
-import ./fixtures { image_of, three_models }
+import ./contexts
+import ./emulator { Visit }
+import ./random_firmware
+import ./fixtures { followed_part, image_of, three_models }
 
 fn guards_in(source: Str) -> List<(Address, List<Address>)> {
   image = image_of(source)
@@ -35,4 +39,93 @@ test "a use with a way around its test has no guard, and nor has dead code" {
   expect guards_in(
     "in r2, meter, 0; beq r2, r0, use; has r1, mul; beq r1, r0, end; use: mul r2, r2, 3; end: halt; div r1, r1, 2"
   ) == []
+}
+
+// Returns true if both runs make the same visit to this address, and then don't go on alike.
+fn parts_them(guard: Int, having: [Visit], lacking: [Visit]) -> Bool {
+  for index, visit in having {
+    if visit.address != guard { continue }
+    other = lacking.find(visit) else continue
+    if lacking.get(other + 1) != having.get(index + 1) { return true }
+
+    // A call may return for just one of them.
+    after = Visit { ..visit, address: guard + 1 }
+    if having.has(after) and not lacking.has(after) { return true }
+  }
+
+  false
+}
+
+test "without inputs or loops, the guards are where the models' real runs part" {
+  set_time_limit(120s)
+  var checked = 0
+  for seed in 0..2000 {
+    var rng = random.new(seed)
+    image = image_of(random_firmware.source(edit rng, :tame))
+    fleet = random_firmware.fleet(edit rng, 6)
+    found = analysis.explore(image, fleet)
+    guards = find(found, fleet, verdicts.find_sites(image, found))
+    runs = fleet.map(model => {
+      run = emulator.run(image.words, model.features.word, edit rng, 100_000, has_traps: false)
+      emulator.visits(image.words, run.trail)
+    })
+
+    for address, word in image.words {
+      if emulator.needed_bit(word) is none { continue }
+      var having = List<List<Visit>>(), lacking = List<List<Visit>>()
+      for position, run in runs {
+        if emulator.lacks(fleet[position].features.word, word) {
+          lacking.push(run)
+        } else {
+          having.push(run)
+        }
+      }
+
+      var real = Set<Int>()
+      if not lacking.any(run => run.any(visit => visit.address == address)) {
+        for run in having {
+          for index, visit in run {
+            if visit.address != address { continue }
+            way = emulator.outline(run[..=index])
+            if way.last_where(step => lacking.any(other => other.has(step))) is some(last_shared) {
+              real.add(last_shared.address)
+            }
+          }
+        }
+      }
+
+      named = (guards.get(u16(address)) else []).map(guard => Int(guard))
+      expect named.is_empty() == real.is_empty() and Set.of(named).has_all(real)
+      for guard in named {
+        expect having.any(run => lacking.any(other => parts_them(guard, run, other)))
+      }
+
+      checked += named.size
+    }
+  }
+
+  expect checked > 300
+}
+
+test "a real run passes a named guard on its way to a guarded use" {
+  set_time_limit(120s)
+  var checked = 0
+  for seed in 0..2000 {
+    var rng = random.new(seed)
+    image = image_of(random_firmware.source(edit rng, :wild))
+    fleet = random_firmware.fleet(edit rng, 6)
+    found = analysis.explore(image, fleet, [contexts.usual_chains, 0, 1, 2][seed % 4])
+    for address, named in find(found, fleet, verdicts.find_sites(image, found)) {
+      for position, model in fleet {
+        run = emulator.run(image.words, model.features.word, edit rng, 400, has_traps: false)
+        trail = followed_part(found, position, run.trail)
+        first = trail.find(Int(address)) else continue
+        expect not emulator.lacks(model.features.word, image.words[address])
+        expect named.any(guard => trail[..first].has(Int(guard)))
+        checked += 1
+      }
+    }
+  }
+
+  expect checked > 300
 }

@@ -40,14 +40,18 @@ pub fn source(edit rng: Rng, kind: Kind) -> Text {
   origin = plan.starts[0]
   var text = if origin == 0 { "" } else { "jump {origin}\n" + "word 0\n".repeat(origin - 1) }
   for routine in 0..plan.starts.size - 1 {
-    for address in plan.starts[routine]..plan.starts[routine + 1] - 1 {
-      line = if kind == :wild and rng.chance(0.3) {
-        plan.wild_instruction(edit rng)
+    var address = plan.starts[routine]
+    while address < plan.starts[routine + 1] - 1 {
+      lines: List<Text> = if kind == :wild and rng.chance(0.3) {
+        [plan.wild_instruction(edit rng)]
+      } else if plan.starts[routine + 1] - address > 4 and rng.chance(0.06) {
+        plan.guarded_use(edit rng, routine, address)
       } else {
-        plan.tame_instruction(edit rng, routine, address)
+        [plan.tame_instruction(edit rng, routine, address)]
       }
 
-      text.add("{line}\n")
+      for line in lines { text.add("{line}\n") }
+      address += lines.size
     }
 
     text.add("ret\n")
@@ -93,6 +97,17 @@ fn use_of(edit rng: Rng, feature: Feature, a: Str, b: Str, operand: Str) -> Text
   operations = Operation.all.filter(operation => operation.needs == feature)
   if operations.is_empty() { return "out {a}, {feature.name}, 0" }
   "{pick(edit rng, operations).mnemonic} {a}, {b}, {operand}"
+}
+
+// Chance alone seldom puts a use behind its own test.
+fn Plan.guarded_use(self, edit rng: Rng, routine: Int, address: Int) -> List<Text> {
+  (a, feature) = (@register(edit rng), pick(edit rng, @features))
+  [
+    "has {a}, {feature.name}",
+    @tame_instruction(edit rng, routine, address + 1),
+    "beq {a}, r0, {address + 4}",
+    use_of(edit rng, feature, @register(edit rng), a, "3"),
+  ]
 }
 
 fn Plan.tame_instruction(self, edit rng: Rng, routine: Int, address: Int) -> Text {
