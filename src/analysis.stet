@@ -1,22 +1,14 @@
 // Follows every path from reset, for all of the models together, until nothing more is learned.
 import ./blocks { Labels }
 import ./contexts { Context, Contexts, outermost }
-import ./graph { Callee, EdgeKind, Graph, Node, NodeId }
+import ./graph { Callee, EdgeKind, Graph, Node, NodeId, Place }
 import ./image { Image }
 import ./instructions { Address }
 import ./machine { Machine, State, at_reset }
 import ./models { Model, ModelSet }
 import ./worklist { Task, Worklist }
 
-// A key for a node.
-type Place { context: Context, address: Address }
-
-type Analysis {
-  labels: Labels,
-  graph: Graph,
-  node_ids: Map<Place, NodeId> = Map(),
-  worklist: Worklist = Worklist.new(),
-}
+type Analysis { labels: Labels, graph: Graph, worklist: Worklist = Worklist.new() }
 
 pub fn explore(
   image: Image,
@@ -118,7 +110,7 @@ fn schedule(edit worklist: Worklist, graph: Graph, id: NodeId, models: ModelSet)
 }
 
 fn Analysis.node_at(edit self, place: Place) -> NodeId {
-  @node_ids.get_or_insert_by(place, () => {
+  @graph.node_ids.get_or_insert_by(place, () => {
     @graph.nodes.push(Node {
       context: place.context,
       block: @labels.block_at(@graph.machine.image, place.address),

@@ -59,6 +59,12 @@ pub fn Contexts.enter(
   entered
 }
 
+// Returns the contexts that models have entered by this call, of which there are at most two.
+pub fn Contexts.entered_by(self, caller: Context, call: Address) -> List<Context> {
+  links = [Link { call, caller: :one(caller) }, @shared_link(caller, call)]
+  links.filter_map(link => Context((try @admitted.position(link)) + 1))
+}
+
 fn Contexts.link(self, context: Context) -> Link { @admitted.key_at(Int(context) - 1) }
 
 fn Contexts.shared_link(self, caller: Context, call: Address) -> Link {

@@ -1,16 +1,21 @@
 // What the analysis has found: which models reach each block in each context, and from where.
 import ./blocks { Block }
 import ./contexts { Context, Contexts }
+import ./instructions { Address }
 import ./machine { Machine, State }
 import ./models { ModelSet }
 import ./values { Meeting }
 
 pub type NodeId = index of Graph.nodes
 
+// A key for a node.
+pub data Place { context: Context, address: Address }
+
 pub data Graph {
   machine: Machine,  // It holds the values and snapshots that the states refer to.
   contexts: Contexts,
   nodes: List<Node> = [],  // The first is the one that runs at reset.
+  node_ids: Map<Place, NodeId> = Map(),
   callees: Map<Context, Callee> = Map(),
 }
 

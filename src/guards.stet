@@ -3,7 +3,7 @@
 // A node is protected if no model that lacks the feature reaches it. On each path to a protected
 // use, the guard is the instruction that ends the last node that isn't protected.
 import ./features { Feature }
-import ./graph { Graph, NodeId }
+import ./graph { EdgeKind, Graph, NodeId, Place }
 import ./instructions { Address }
 import ./models { Model, ModelSet }
 import ./verdicts { Site }
@@ -24,7 +24,7 @@ pub fn find(graph: Graph, fleet: [Model], sites: [Site]) -> Map<Address, List<Ad
       }
     }
 
-    region.grow_backward(graph, lacking)
+    region.find_entrances(graph, lacking, region.grow_backward(graph, lacking))
     for guard in region.entrances.keys().sorted() {
       for address in region.uses_behind(guard) { guards.get_or_insert(address, []).push(guard) }
     }
@@ -44,22 +44,59 @@ fn models_lacking(fleet: [Model], feature: Feature) -> ModelSet {
 
 // The protected nodes that lead to one feature's uses, and those of them that each guard opens.
 type Region { nodes: Map<NodeId, Protected> = Map(), entrances: Map<Address, List<NodeId>> = Map() }
-type Protected { uses: List<Address> = [], successors: List<NodeId> = [] }
+type Protected { uses: List<Address> = [], successors: List<(EdgeKind, NodeId)> = [] }
 
-fn Region.grow_backward(edit self, graph: Graph, lacking: ModelSet) {
-  var visited = 0
+// A model that lacks the feature is at `beside`, as others go on to the protected node `to`.
+type Crossing { beside: NodeId, kind: EdgeKind, to: NodeId }
+
+// Returns the edges that lead into the region.
+fn Region.grow_backward(edit self, graph: Graph, lacking: ModelSet) -> List<Crossing> {
+  var visited = 0, crossings = List<Crossing>()
   while visited < @nodes.size {
     node = @nodes.key_at(visited)
     visited += 1
     for edge in graph.nodes[node].edges_in {
-      source = graph.nodes[edge.source]
-      if source.entry.models.has_any(lacking) {
-        @entrances.get_or_insert(source.block.last, []).push(node)
+      if graph.nodes[edge.source].entry.models.has_any(lacking) {
+        crossings.push(Crossing { beside: edge.source, kind: edge.kind, to: node })
       } else {
-        @nodes.get_or_insert(edge.source, Protected {}).successors.push(node)
+        @nodes.get_or_insert(edge.source, Protected {}).successors.push((edge.kind, node))
       }
     }
   }
+
+  crossings
+}
+
+// Two models can make one call and be given different contexts. That turns nobody away, so they're
+// followed side by side to where they really part.
+fn Region.find_entrances(edit self, graph: Graph, lacking: ModelSet, take waiting: List<Crossing>) {
+  var seen = Set<Crossing>()
+  while waiting.pop() is some(crossing) {
+    if not seen.add(crossing) { continue }
+    twins = crossing.twins(graph).filter(id => graph.nodes[id].entry.models.has_any(lacking))
+    if twins.is_empty() {
+      @entrances.get_or_insert(graph.nodes[crossing.beside].block.last, []).push(crossing.to)
+    }
+
+    for beside in twins {
+      for (kind, to) in @nodes[crossing.to].successors {
+        waiting.push(Crossing { beside, kind, to })
+      }
+    }
+  }
+}
+
+// Returns the nodes that a model at `beside` would come to if it went the same way.
+fn Crossing.twins(self, graph: Graph) -> List<NodeId> {
+  source = graph.nodes[@beside]
+  contexts = if @kind == :into_call {
+    graph.contexts.entered_by(source.context, source.block.last)
+  } else {
+    [source.context]
+  }
+
+  address = graph.nodes[@to].block.first
+  contexts.filter_map(context => graph.node_ids.get(Place { context, address }))
 }
 
 fn Region.uses_behind(self, guard: Address) -> Set<Address> {
@@ -67,7 +104,7 @@ fn Region.uses_behind(self, guard: Address) -> Set<Address> {
   while waiting.pop() is some(node) {
     if not seen.add(node) { continue }
     found.extend(@nodes[node].uses)
-    waiting.extend(@nodes[node].successors)
+    for (_, successor) in @nodes[node].successors { waiting.push(successor) }
   }
 
   found

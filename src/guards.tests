@@ -129,3 +129,12 @@ test "a real run passes a named guard on its way to a guarded use" {
 
   expect checked > 300
 }
+
+test "a call isn't a guard just because one model has used up its chains" {
+  helpers = "outer: call use; ret; use: has r1, mul; beq r1, r0, end; mul r1, r1, 2; end: ret"
+  rest = "{"call outer;".repeat(70)} go: call outer; halt; {helpers}"
+  expect guards_in("has r1, mul; bne r1, r0, go; {rest}") == [(78, [77])]
+
+  // Here the first test does guard 70 of the calls.
+  expect guards_in("has r1, mul; beq r1, r0, go; {rest}") == [(78, [1, 77])]
+}
