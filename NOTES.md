@@ -24,6 +24,8 @@
 - A verdict names the first address for each reason. Every other one is listed below the verdicts.
 - Guards and uses are described for the listed models. A guard is the branch, jump or call that turns
   away the last model that lacks the feature, even if what it tests is another feature.
+- A use that's called guarded or unreached has the words "unless an unknown target leads to it" if a
+  model that could make that false reaches an unknown target.
 - Each unguarded use, invalid word and unknown target gets one path, for the first model in the table
   that it affects. To see another model's, list that one first.
 - In a path, a call that returns is one step. `...` marks steps that are left out, such as more passes

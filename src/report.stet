@@ -5,7 +5,7 @@ import ./graph { Graph }
 import ./guards
 import ./image { Image }
 import ./instructions { Address, address_text }
-import ./models { Model }
+import ./models { Model, ModelSet }
 import ./paths { Step }
 import ./verdicts { Hazard, Site, Verdict, find_sites, judge }
 
@@ -73,6 +73,11 @@ fn hazard_text(hazard: Hazard) -> Text {
 }
 
 fn Report.use_table(self) -> Text {
+  var lost = ModelSet.new()
+  for site in @sites {
+    if site.hazard == :unknown_target { lost.add_all(site.reached_by) }
+  }
+
   var rows = List<List<Text>>()
   for site in @sites {
     if site.hazard is not :needs(_) { continue }
@@ -80,18 +85,26 @@ fn Report.use_table(self) -> Text {
       address_text(site.address),
       @disassemble(site.address),
       hazard_text(site.hazard),
-      @status(site),
+      @status(site, lost),
     ])
   }
 
   if rows.is_empty() { "  none\n" } else { aligned(rows) }
 }
 
-fn Report.status(self, site: Site) -> Text {
-  if site.reached_by.is_empty() { return "no listed model reaches it" }
+// A model that's `lost` reaches an unknown target, which could be this site.
+fn Report.status(self, site: Site, lost: ModelSet) -> Text {
   if not @models_stopped_by(site).is_empty() { return "UNGUARDED" }
+
+  doubt = ", unless an unknown target leads to it"
+  if site.reached_by.is_empty() {
+    return "no listed model reaches it{if lost.is_empty() { "" } else { doubt }}"
+  }
+
   tests = @guards.get(site.address) else return "every listed model has it"
-  "guarded by {tests.map(guard => "{address_text(guard)} ({@disassemble(guard)})").join(", ")}"
+  named = tests.map(guard => "{address_text(guard)} ({@disassemble(guard)})").join(", ")
+  is_certain = lost.list().all(position => site.hazard.is_harmless_to(@fleet[position]))
+  "guarded by {named}{if is_certain { "" } else { doubt }}"
 }
 
 fn Report.models_stopped_by(self, site: Site) -> List<Size> {

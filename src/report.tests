@@ -1,4 +1,8 @@
+import random
+import ./emulator
 import ./fixtures { image_of }
+import ./printed
+import ./random_firmware
 
 fn report_on(source: Str, table_text: Str) -> Text {
   image = image_of(source)
@@ -55,4 +59,45 @@ test "a gap in a path is shown" {
     "  0x0001-0x0002  blt r1, r2, 0x0001     not taken",
     "  0x0003-0x0003  mul r1, r1, 2          <- here",
   ]
+}
+
+test "a use isn't called guarded or unreached outright if an unknown target could lead to it" {
+  source = "has r1, mul; xor r1, r1, 1; in r2, meter, 0; and r1, r1, r2; jump r1+5;"
+    + "mul r1, r1, 2; halt; div r1, r1, 2"
+  expect printed.parse(report_on(source, "a:\nb: mul")).uses.map(use => use.status) == [
+    "guarded by 0x0004 (jump r1+0x0005), unless an unknown target leads to it",
+    "no listed model reaches it, unless an unknown target leads to it",
+  ]
+
+  // A model that has the feature may go where it likes.
+  source_with_call =
+    "has r1, mul; beq r1, r0, end; mul r1, r1, 2; in r1, meter, 0; call r1; end: halt"
+  expect printed.parse(report_on(source_with_call, "a:\nb: mul")).uses[0].status
+    == "guarded by 0x0001 (beq r1, r0, 0x0005)"
+}
+
+test "no real run contradicts what's printed about a use" {
+  set_time_limit(120s)
+  var guarded_visits = 0
+  for seed in 0..1000 {
+    var rng = random.new(seed)
+    source = random_firmware.source(edit rng, :wild)
+    fleet = random_firmware.fleet(edit rng, 4)
+    uses = printed.parse(report_on(source, random_firmware.table_text(edit rng, fleet))).uses
+    words = image_of(source).words
+    for model in fleet {
+      trail = emulator.run(words, model.features.word, edit rng, 400, has_traps: false).trail
+      for use in uses {
+        if not trail.has(use.address) or use.status.contains("unless") { continue }
+        expect use.status != "no listed model reaches it"
+        if emulator.lacks(model.features.word, words[use.address]) {
+          expect use.status == "UNGUARDED"
+        }
+
+        guarded_visits += Int(use.status.starts_with("guarded by"))
+      }
+    }
+  }
+
+  expect guarded_visits > 100
 }

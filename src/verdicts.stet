@@ -7,6 +7,10 @@ import ./models { Model, ModelSet }
 
 pub type Hazard = needs(Feature) | invalid_word | unknown_target
 
+pub fn Hazard.is_harmless_to(self, model: Model) -> Bool {
+  self is :needs(feature) and model.features.has(feature)
+}
+
 // `nodes` are those in which the models of `reached_by` meet the hazard.
 pub data Site {
   address: Address,
@@ -59,7 +63,7 @@ fn record(
 
 // Returns true if the model at this position can't be approved because of this site.
 pub fn Site.counts_against(self, position: Int, model: Model) -> Bool {
-  @reached_by.has(position) and not (@hazard is :needs(feature) and model.features.has(feature))
+  @reached_by.has(position) and not @hazard.is_harmless_to(model)
 }
 
 // Chooses a node in which the model meets the hazard. It's the same whichever others are listed.
