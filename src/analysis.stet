@@ -8,7 +8,7 @@ import ./machine { Machine, State, at_reset }
 import ./models { Model, ModelSet }
 import ./worklist { Task, Worklist }
 
-type Analysis { labels: Labels, graph: Graph, worklist: Worklist = Worklist.new() }
+type Analysis { graph: Graph, worklist: Worklist = Worklist.new() }
 
 pub fn explore(
   image: Image,
@@ -16,8 +16,8 @@ pub fn explore(
   chains_per_call: u16 = contexts.usual_chains,
 ) -> Graph {
   var analysis = Analysis {
-    labels: Labels.of(image),
     graph: Graph {
+      labels: Labels.of(image),
       machine: Machine.new(image, fleet),
       contexts: Contexts.new(fleet.size, chains_per_call),
     },
@@ -113,7 +113,7 @@ fn Analysis.node_at(edit self, place: Place) -> NodeId {
   @graph.node_ids.get_or_insert_by(place, () => {
     @graph.nodes.push(Node {
       context: place.context,
-      block: @labels.block_at(@graph.machine.image, place.address),
+      block: @graph.labels.block_at(@graph.machine.image, place.address),
     })
 
     NodeId.at(@graph.nodes, @graph.nodes.size - 1)

@@ -12,16 +12,18 @@ pub const feature_names =
 
 const size = 65_536
 
-// With `has_traps` false, it runs the instructions that it lacks, as the checker supposes.
+// With `has_traps` false, it runs the instructions that it lacks, as the checker supposes. The
+// first inputs are those of `script`.
 pub fn run(
   words: [u32],
   feature_word: Int,
   edit inputs: random.Rng,
   max_steps: Int,
   has_traps: Bool = true,
+  script: [Int] = [],
 ) -> Run {
   var r = [0; 16], ram = Map<Int, Int>(), stack = List<(Int, [Int; 16])>()
-  var pc = 0, trail = List<Int>(), landings = List<Landing>()
+  var inputs_read = 0, pc = 0, trail = List<Int>(), landings = List<Landing>()
   for _ in 0..max_steps {
     trail.push(pc)
     word = if pc < words.size { Int(words[pc]) } else { 0 }
@@ -61,7 +63,10 @@ pub fn run(
       }
       0x18 => r[a] = feature_word
       0x19 => r[a] = (feature_word >> b) % 2
-      0x1a => r[a] = input(edit inputs)
+      0x1a => {
+        r[a] = script.get(inputs_read) else input(edit inputs)
+        inputs_read += 1
+      }
       0x1b => {}
       else => r[a] = arithmetic(op % 16, r[b], if op < 0x30 { r[n] } else { n }).floor_mod(size)
     }

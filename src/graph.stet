@@ -1,5 +1,5 @@
 // What the analysis has found: which models reach each block in each context, and from where.
-import ./blocks { Block }
+import ./blocks { Block, Labels }
 import ./contexts { Context, Contexts }
 import ./instructions { Address }
 import ./machine { Machine, State }
@@ -12,6 +12,7 @@ pub type NodeId = index of Graph.nodes
 pub data Place { context: Context, address: Address }
 
 pub data Graph {
+  labels: Labels,
   machine: Machine,  // It holds the values and snapshots that the states refer to.
   contexts: Contexts,
   nodes: List<Node> = [],  // The first is the one that runs at reset.

@@ -3,7 +3,8 @@
 // The way by which the model first reached each node isn't always right. If a flag is set wrongly
 // on one side of a branch, the path has to take that side. So a path is built backward from its
 // end, and is replayed, with no merging, to see whether its tests agree with one another.
-import ./graph { EdgeKind, Graph, NodeId }
+import ./graph { EdgeKind, Graph, NodeId, Reach }
+import ./instructions { Address }
 import ./machine { State, at_reset }
 import ./models { ModelSet }
 
@@ -11,7 +12,19 @@ import ./models { ModelSet }
 // happened first that isn't shown, such as more passes of a loop.
 pub data Step { node: NodeId, from: (NodeId, EdgeKind)?, follows_gap: Bool = false }
 
-pub fn find(edit graph: Graph, model: Size, target: NodeId) -> List<Step> {
+// A call that returns is replayed too, unless it takes more blocks than this.
+const blocks_per_call = 500
+
+// Paths share most of their calls, so what each does is cached.
+pub type Finder { replayed_calls: Map<Call, Outcome> = Map() }
+
+type Call { model: Size, target: Address, state: State }
+type Outcome = returns(State) | never_returns | not_followed
+type NotFollowed {}
+
+pub fn Finder.new() -> Finder { Finder {} }
+
+pub fn Finder.find(edit self, edit graph: Graph, model: Size, target: NodeId) -> List<Step> {
   // These run backward. The steps of `unbroken` are known to replay, and come before `settled`'s.
   var settled = List<Step>(), unbroken = List<Step>()
   var next: NodeId? = target, detoured = Set<NodeId>()
@@ -19,14 +32,14 @@ pub fn find(edit graph: Graph, model: Size, target: NodeId) -> List<Step> {
     way = first_way_to(graph, model, node)
     usable = List
       .filled_by(way.size, index => index + 1)
-      .partition_point(count => { replays(edit graph, model, copy unbroken + way[..count]) })
+      .partition_point(count => { @replays(edit graph, model, copy unbroken + way[..count]) })
 
     unbroken.extend(way[..usable])
     blocked = way.get(usable) else break
 
     // One detour at each node shows one pass of a loop, and ensures that the search ends.
     others = if detoured.add(blocked.node) { steps_into(graph, model, blocked.node) } else { [] }
-    if others.first_where(step => replays(edit graph, model, copy unbroken + [step]))
+    if others.first_where(step => @replays(edit graph, model, copy unbroken + [step]))
         is some(detour) {
       unbroken.push(detour)
       next = detour.source()
@@ -66,29 +79,88 @@ fn first_way_to(graph: Graph, model: Size, target: NodeId) -> List<Step> {
 }
 
 // Returns true if the model can take all of these steps, from the last to the first.
-fn replays(edit graph: Graph, model: Size, steps: [Step]) -> Bool {
+fn Finder.replays(edit self, edit graph: Graph, model: Size, steps: [Step]) -> Bool {
   only = ModelSet.of([model])
   start = steps[steps.size - 1].source()
   var state = if start is some(node) { graph.nodes[node].entry.state } else { at_reset }
   for step in reverse steps {
-    state = replay(edit graph, only, step, state) else return false
+    state = @replay(edit graph, model, only, step, state) else return false
   }
 
   true
 }
 
-fn replay(edit graph: Graph, only: ModelSet, step: Step, state: State) -> State? {
+fn Finder.replay(
+  edit self,
+  edit graph: Graph,
+  model: Size,
+  only: ModelSet,
+  step: Step,
+  state: State,
+) -> State? {
   (source, kind) = step.from else return state
   address = graph.nodes[step.node].block.first
   for exit in graph.machine.run(graph.nodes[source].block, only, state) {
     match (kind, exit.to) {
       (:jump, :jump(target)) if target == address => return exit.state
       (:into_call, :call(target)) if target == address => return exit.state.entering()
-      (:over_call(callee), :call(_)) =>
-        return graph.machine.resume(exit.state, graph.callees[callee].returns.state)
+      (:over_call(callee), :call(target)) => {
+        call = Call { model, target, state: exit.state }
+        outcome = @replayed_calls.get_or_insert_by(call, () => call.outcome(edit graph, only))
+        return match outcome {
+          :returns(resumed) => resumed
+          :never_returns => none
+          // What the analysis found mixes in all of the other paths to this call.
+          :not_followed => graph.machine.resume(exit.state, graph.callees[callee].returns.state)
+        }
+      }
       else => {}
     }
   }
 
   none
+}
+
+fn Call.outcome(self, edit graph: Graph, only: ModelSet) -> Outcome {
+  var blocks_left = blocks_per_call
+  resumed = run_call(edit graph, only, @target, @state, edit blocks_left) catch _ {
+    return :not_followed
+  }
+
+  if resumed.models.is_empty() { :never_returns } else { :returns(resumed.state) }
+}
+
+// Follows every way through a call, and merges the states in which its caller carries on.
+fn run_call(
+  edit graph: Graph,
+  only: ModelSet,
+  target: Address,
+  at_call: State,
+  edit blocks_left: Int,
+) -> Reach {
+  var resumed = Reach {}, waiting: List<(Address, State)> = [(target, at_call.entering())]
+  var seen = Set<(Address, State)>()
+  while waiting.pop() is some((address, state)) {
+    if not seen.add((address, state)) { continue }
+    if blocks_left == 0 { fail NotFollowed {} }
+    blocks_left -= 1
+
+    block = graph.labels.block_at(graph.machine.image, address)
+    for exit in graph.machine.run(block, only, state) {
+      match exit.to {
+        :jump(next) => waiting.push((next, exit.state))
+        :call(callee) => {
+          inner = run_call(edit graph, only, callee, exit.state, edit blocks_left)
+          if not inner.models.is_empty() { waiting.push((block.last +% 1, inner.state)) }
+        }
+        :caller => {
+          after = graph.machine.resume(at_call, exit.state)
+          _ = resumed.add(edit graph.machine, only, after)
+        }
+        :unknown => fail NotFollowed {}
+      }
+    }
+  }
+
+  resumed
 }

@@ -10,7 +10,8 @@ fn path_in(source: Str) -> Text {
   fleet = three_models()
   var found = analysis.explore(image, fleet)
   target = find_sites(image, found)[0].nodes[0]
-  steps = find(edit found, 0, target)
+  var finder = Finder.new()
+  steps = finder.find(edit found, 0, target)
   steps
     .map(step => "{if step.follows_gap { "... " } else { "" }}{found.nodes[step.node].block.first}")
     .join(" ")
@@ -26,6 +27,20 @@ test "a path takes the side on which a flag goes wrong, whichever was found firs
     == "0 4 5 7 9"
   expect path_in("in r2, meter, 0; beq r2, r0, 4; set r1, 1; jump join; has r1, mul; {use}")
     == "0 2 5 7 9"
+}
+
+test "a path takes that side even if the flag passes through a helper" {
+  helper = each(
+    "ret",
+    "store r1, 7; load r1, 7; ret",
+    "in r2, timer, 0; beq r2, r0, pass; ret",
+    "in r2, meter, 0; beq r2, r0, end; call end; ret",
+  )
+  use = "join: call pass; beq r1, r0, end; mul r1, r1, 2; end: ret; pass: {helper}"
+  expect path_in("in r2, meter, 0; beq r2, r0, 4; has r1, mul; jump join; set r1, 1; {use}")
+    == "0 4 5 6 7"
+  expect path_in("in r2, meter, 0; beq r2, r0, 4; set r1, 1; jump join; has r1, mul; {use}")
+    == "0 2 5 6 7"
 }
 
 test "a loop's second pass is shown, and any more are a gap" {
@@ -46,11 +61,11 @@ test "each hazard that a model reaches has a path from reset, along that model's
     is_wild = seed % 4 != 0
     image = image_of(random_firmware.source(edit rng, if is_wild { :wild } else { :tame }))
     fleet = random_firmware.fleet(edit rng, 3)
-    var found = analysis.explore(image, fleet)
+    var found = analysis.explore(image, fleet), finder = Finder.new()
     for site in find_sites(image, found) {
       target = site.nodes.last_where(node => found.nodes[node].entry.models.has(1)) else continue
       var previous: NodeId? = none
-      for step in find(edit found, 1, target) {
+      for step in finder.find(edit found, 1, target) {
         expect step.source() == previous and (is_wild or not step.follows_gap)
         expect if previous is some(source) {
           found.nodes[step.node].edges_in.any(edge => edge.source == source and edge.models.has(1))
@@ -64,4 +79,9 @@ test "each hazard that a model reaches has a path from reset, along that model's
       expect previous == target
     }
   }
+}
+
+test "a call that's too long to replay is still stepped over" {
+  helper = "wait: add r2, r2, 1; blt r2, r3, wait; ret"
+  expect path_in("set r3, 9000; call wait; mul r1, r1, 2; halt; {helper}") == "0 2"
 }

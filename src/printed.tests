@@ -3,7 +3,10 @@
 pub data Printed { verdicts: List<Judged>, uses: List<Use>, problems: List<Problem> }
 pub data Judged { model: Text, verdict: Text, reasons: Text }
 pub data Use { address: Int, feature: Text, status: Text }
-pub data Problem { address: Int, affects: List<Text> }
+
+// `path` is none if it has a gap.
+pub data Problem { address: Int, affects: List<Text>, model: Text, path: List<Stretch>? }
+pub data Stretch { first: Int, last: Int, outcome: Text }
 
 pub fn parse(text: Str) -> Printed {
   sections = text.trim_end().split_text("\n\n").map(section => section.lines())
@@ -37,5 +40,16 @@ fn parse_problem(lines: [Str]) -> Problem {
   Problem {
     address: address(lines[0]),
     affects: lines[1].trim_prefix("  Affects ").split_text(", ").map(name => "{name}"),
+    model: lines[2].trim_prefix("  Path from reset on ").trim_suffix(":"),
+    path: if lines.any(line => line.starts_with("  ...")) {
+      none
+    } else {
+      lines[3..].map(line => parse_stretch(line))
+    },
   }
+}
+
+fn parse_stretch(line: Str) -> Stretch {
+  row = cells(line)
+  Stretch { first: address(row[0]), last: address(row[0][7..]), outcome: row.get(2) else "" }
 }

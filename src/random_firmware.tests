@@ -29,8 +29,9 @@ pub fn table_text(edit rng: Rng, listed: [Model]) -> Text {
 }
 
 // A tame program reads no input, and only jumps forward. A wild one has inputs, loops, recursion,
-// computed jumps and jumps between routines.
-pub type Kind = tame | wild
+// computed jumps and jumps between routines. A forked one is tame, except that its first routine
+// branches on inputs, each of which is tested just once.
+pub type Kind = tame | forked | wild
 
 // `starts` has the address of each routine, and then the address after the last.
 type Plan { starts: List<Int>, registers: List<Int>, offsets: List<Int>, features: List<Feature> }
@@ -42,9 +43,12 @@ pub fn source(edit rng: Rng, kind: Kind) -> Text {
   for routine in 0..plan.starts.size - 1 {
     var address = plan.starts[routine]
     while address < plan.starts[routine + 1] - 1 {
+      room = plan.starts[routine + 1] - address
       lines: List<Text> = if kind == :wild and rng.chance(0.3) {
         [plan.wild_instruction(edit rng)]
-      } else if plan.starts[routine + 1] - address > 4 and rng.chance(0.06) {
+      } else if kind == :forked and routine == 0 and room > 5 and rng.chance(0.4) {
+        plan.fork(edit rng, address)
+      } else if room > 4 and rng.chance(0.06) {
         plan.guarded_use(edit rng, routine, address)
       } else {
         [plan.tame_instruction(edit rng, routine, address)]
@@ -97,6 +101,19 @@ fn use_of(edit rng: Rng, feature: Feature, a: Str, b: Str, operand: Str) -> Text
   operations = Operation.all.filter(operation => operation.needs == feature)
   if operations.is_empty() { return "out {a}, {feature.name}, 0" }
   "{pick(edit rng, operations).mnemonic} {a}, {b}, {operand}"
+}
+
+// Goes either way by an input, and then forgets it, so that no other test depends on it.
+fn Plan.fork(self, edit rng: Rng, address: Int) -> List<Text> {
+  spare = List.filled_by(16, number => number).first_where(number => not @registers.has(number))
+    else panic("a plan has at most five registers")
+  [
+    "in r{spare}, timer, 0",
+    "beq r{spare}, r0, {address + 4}",
+    "set r{spare}, 0",
+    @tame_instruction(edit rng, 0, address + 3),
+    "set r{spare}, 0",
+  ]
 }
 
 // Chance alone seldom puts a use behind its own test.

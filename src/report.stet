@@ -6,7 +6,7 @@ import ./guards
 import ./image { Image }
 import ./instructions { Address, address_text }
 import ./models { Model, ModelSet }
-import ./paths { Step }
+import ./paths { Finder, Step }
 import ./verdicts { Hazard, Site, Verdict, find_sites, judge }
 
 pub type Report {
@@ -34,10 +34,11 @@ pub fn Report.new(image: Image, fleet: [Model]) -> Report {
 pub fn Report.write<E>(edit self, write: fn(Str) fails E) {
   write("Verdicts\n{@verdict_table()}")
   write("\nOptional instructions\n{@use_table()}")
+  var finder = Finder.new()
   for site in @sites {
     stopped = @models_stopped_by(site)
     model = stopped.first() else continue
-    path = paths.find(edit @graph, model, site.first_node(@graph, model))
+    path = finder.find(edit @graph, model, site.first_node(@graph, model))
     write(
       "\n{address_text(site.address)}  {@disassemble(site.address)}: {hazard_text(site.hazard)}\n"
     )

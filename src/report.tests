@@ -1,7 +1,7 @@
 import random
-import ./emulator
+import ./emulator { Visit }
 import ./fixtures { image_of }
-import ./printed
+import ./printed { Stretch }
 import ./random_firmware
 
 fn report_on(source: Str, table_text: Str) -> Text {
@@ -100,4 +100,73 @@ test "no real run contradicts what's printed about a use" {
   }
 
   expect guarded_visits > 100
+}
+
+// Returns the inputs that make a forked program take the path.
+fn inputs_for(words: [u32], path: [Stretch]) -> List<Int> {
+  path
+    .filter(stretch => {
+      before = stretch.last - 1
+      path.any(other => other.first <= before <= other.last) and words[before] >> 24 == 0x1a
+    })
+    .map(stretch => Int(stretch.outcome != "taken"))
+}
+
+// Says what the instruction at `from` did, if the path went on at `to`.
+fn outcome_of(word: u32, from: Visit, to: Visit) -> Text {
+  match word >> 24 {
+    0x04 if to.calls == from.calls => "returns"
+    0x03..=0x05 => "to 0x{to.address.hex(4)}"
+    0x08..=0x0b => if to.address == word & 0xffff { "taken" } else { "not taken" }
+    else => ""
+  }
+}
+
+fn is_shown_by(words: [u32], way: [Visit], path: [Stretch]) -> Bool {
+  var at = 0
+  for stretch in path {
+    for address in stretch.first..=stretch.last {
+      if way.get(at)?.address != address { return false }
+      at += 1
+    }
+
+    outcome = if at == way.size {
+      "<- here"
+    } else {
+      outcome_of(words[stretch.last], way[at - 1], way[at])
+    }
+
+    if stretch.outcome != outcome { return false }
+  }
+
+  at == way.size
+}
+
+test "a real run takes each printed path that has no gap" {
+  set_time_limit(120s)
+  var paths_with_inputs = 0
+  for seed in 0..4000 {
+    var rng = random.new(seed)
+    source = random_firmware.source(edit rng, if seed % 8 == 0 { :tame } else { :forked })
+    fleet = random_firmware.fleet(edit rng, 4)
+    words = image_of(source).words
+    for problem in printed.parse(
+      report_on(source, random_firmware.table_text(edit rng, fleet))
+    ).problems {
+      expect problem.path is not none or seed % 8 != 0
+      path = problem.path else continue
+      model = fleet.first_where(listed => listed.name == problem.model) else panic("it's listed")
+      script = inputs_for(words, path)
+      run = emulator.run(words, model.features.word, edit rng, 100_000, has_traps: false, script)
+      visits = emulator.visits(words, run.trail)
+      expect any end in 0..visits.size {
+        visits[end].address == problem.address
+          and is_shown_by(words, emulator.outline(visits[..=end]), path)
+      }
+
+      paths_with_inputs += Int(not script.is_empty())
+    }
+  }
+
+  expect paths_with_inputs > 500
 }

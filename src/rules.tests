@@ -31,7 +31,8 @@ fn addresses_reached(found: Graph, model: Int) -> Set<Int> {
 fn last_path(image: Image, edit found: Graph, model: Size) -> List<u16> {
   sites = find_sites(image, found)
   site = sites.last_where(candidate => candidate.reached_by.has(model)) else return []
-  steps = paths.find(edit found, model, site.first_node(found, model))
+  var finder = paths.Finder.new()
+  steps = finder.find(edit found, model, site.first_node(found, model))
   steps.map(step => found.nodes[step.node].block.first)
 }
 
