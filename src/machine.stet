@@ -4,7 +4,7 @@ import ./image { Image }
 import ./instructions { Address, Condition, Instruction, Operand, Pointer, Register }
 import ./known_bits { KnownBits, anything, exactly, may_hold }
 import ./models { Model, ModelSet }
-import ./ram { Addresses, Snapshot, Snapshots }
+import ./ram { Addresses, Snapshot, Snapshots, Store }
 import ./values { Meeting, Value, Values, unknown, zero }
 
 const first_saved_register = 8
@@ -95,21 +95,11 @@ fn Machine.load(edit self, pointer: Pointer, models: ModelSet, state: State) -> 
 fn Machine.store(edit self, value: Value, pointer: Pointer, models: ModelSet, edit state: State) {
   groups = @values.groups(state.registers[pointer.base], models)
   for (base, group) in groups {
-    addresses = Addresses { base, offset: pointer.offset }
-    state.memory = @snapshots.update(state.memory, addresses, held => {
-      // If the address is uncertain, each word that it may be could also keep its value.
-      stored = if base.exact() is none {
-        @values.combine(held, value, (a, b) => a.join(b))
-      } else {
-        value
-      }
-
-      if groups.size == 1 { stored } else { @values.select(group, stored, held) }
-    })
-
-    state.written = @snapshots.update(state.written, addresses, held => {
-      if groups.size == 1 { unknown } else { @values.select(group, unknown, held) }
-    })
+    // Storing on the models that aren't here too keeps a uniform column uniform.
+    storing = if groups.size == 1 { copy @values.everyone } else { group }
+    store = Store { value, addresses: Addresses { base, offset: pointer.offset }, models: storing }
+    state.memory = @snapshots.write(edit @values, state.memory, store)
+    state.written = @snapshots.write(edit @values, state.written, Store { ..store, value: unknown })
   }
 }
 

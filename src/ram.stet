@@ -34,6 +34,8 @@ type Overlay { mask: Tree, top: Tree, bottom: Tree, height: Height }
 // Every sum of `offset` and a number that `base` allows.
 pub data Addresses { base: KnownBits, offset: u16 }
 
+pub data Store { value: Value, addresses: Addresses, models: read ModelSet }
+
 pub fn Snapshots.new() -> Snapshots { Snapshots { branches: Map.of_pairs([([0; 16], ())]) } }
 
 fn Snapshots.children(self, tree: Tree) -> [Tree; 16] { @branches.key_at(tree) }
@@ -64,88 +66,119 @@ fn Snapshots.set_in(edit self, tree: Tree, height: Height, address: u16, value: 
   @branch(children)
 }
 
-// Changes the value at each of the addresses. `change` may be called just once for equal values.
-pub fn Snapshots.update(
+// Stores the value on these models. If the address is uncertain, each word that it may be could
+// also keep what it holds.
+pub fn Snapshots.write(
   edit self,
+  edit values: Values,
   snapshot: Snapshot,
-  addresses: Addresses,
-  change: fn(Value) -> Value,
+  store: Store,
 ) -> Snapshot {
-  if addresses.base.exact() is some(base) {
-    address = base +% addresses.offset
+  if store.addresses.base.exact() is some(base) {
+    address = base +% store.addresses.offset
     held = @get(snapshot, address)
-    changed = change(held)
+    changed = values.select(store.models, store.value, held)
     return if changed == held { snapshot } else { @set(snapshot, address, changed) }
   }
 
-  // Addresses wrap, so the whole sum may carry or not.
-  whole = Part { tree: u32(snapshot), height: full_height, carries: [true, true] }
   var done = Map<Part, Tree>()
-  Snapshot(@update_in(whole, addresses, edit done, change))
+  Snapshot(@write_in(edit values, whole(snapshot), store, edit done))
 }
 
-// A subtree during an update. The digits above it are fixed, and `carries[c]` says whether they're
-// those of a wanted address if the sum of the lower digits carries c.
+// A subtree in which to look for some addresses. The digits above it are fixed, and `carries[c]`
+// says whether they're those of a wanted address if the sum of the lower digits carries c.
 type Part { tree: Tree, height: Height, carries: [Bool; 2] }
 
-fn Snapshots.update_in(
-  edit self,
-  part: Part,
-  addresses: Addresses,
-  edit done: Map<Part, Tree>,
-  change: fn(Value) -> Value,
-) -> Tree {
-  if part.height == 0 {
-    return if part.carries[0] { u32(change(Value(part.tree))) } else { part.tree }
-  }
-
-  if not part.carries.has(true) { return part.tree }
-  if done.get(part) is some(updated) { return updated }
-
-  var children = @children(part.tree)
-  for index, edit child in children {
-    carries = addresses.carries_into(part, index)
-    child = @update_in(
-      Part { tree: child, height: part.height - 1, carries },
-      addresses,
-      edit done,
-      change,
-    )
-  }
-
-  updated = @branch(children)
-  done[part] = updated
-  updated
+// Addresses wrap, so the whole sum may carry or not.
+fn whole(snapshot: Snapshot) -> Part {
+  Part { tree: u32(snapshot), height: full_height, carries: [true, true] }
 }
 
-fn Addresses.carries_into(self, part: Part, child: Int) -> [Bool; 2] {
-  base = KnownBits { low: digit(@base.low, part.height), high: digit(@base.high, part.height) }
-  var carries = [false, false]
-  for carry in 0..2 {
-    needed = child - digit(@offset, part.height) - carry
-    carries[carry] = base.allows(u16(needed.floor_mod(16))) and part.carries[Int(needed < 0)]
+fn Part.is_unwanted(self) -> Bool { not (@carries[0] or (@height > 0 and @carries[1])) }
+
+fn Part.below(self, addresses: Addresses, index: Int, child: Tree) -> Part {
+  base = KnownBits {
+    low: digit(addresses.base.low, @height),
+    high: digit(addresses.base.high, @height),
   }
 
-  carries
+  var carries = [false, false]
+  for carry in 0..2 {
+    needed = index - digit(addresses.offset, @height) - carry
+    carries[carry] = base.allows(u16(needed.floor_mod(16))) and @carries[Int(needed < 0)]
+  }
+
+  Part { tree: child, height: @height - 1, carries }
+}
+
+fn Snapshots.write_in(
+  edit self,
+  edit values: Values,
+  part: Part,
+  store: Store,
+  edit done: Map<Part, Tree>,
+) -> Tree {
+  if part.is_unwanted() { return part.tree }
+  if done.get(part) is some(written) { return written }
+
+  written = if part.height == 0 {
+    either = values.join(Value(part.tree), store.value)
+    u32(values.select(store.models, either, Value(part.tree)))
+  } else {
+    var children = @children(part.tree)
+    for index in 0..16 {
+      below = part.below(store.addresses, index, children[index])
+      children[index] = @write_in(edit values, below, store, edit done)
+    }
+
+    @branch(children)
+  }
+
+  done[part] = written
+  written
 }
 
 // Returns a value that covers what's at each of the addresses.
 pub fn Snapshots.read(
-  edit self,
+  self,
   edit values: Values,
   snapshot: Snapshot,
   addresses: Addresses,
 ) -> Value {
   var covering = @get(snapshot, addresses.base.low +% addresses.offset)
-  _ = @update(snapshot, addresses, value => {
-    if value != covering {
-      covering = values.combine(covering, value, (a, b) => a.join(b))
-    }
-
-    value
-  })
+  if addresses.base.exact() is none {
+    var done = Set<Part>()
+    @read_in(edit values, whole(snapshot), addresses, edit covering, edit done)
+  }
 
   covering
+}
+
+fn Snapshots.read_in(
+  self,
+  edit values: Values,
+  part: Part,
+  addresses: Addresses,
+  edit covering: Value,
+  edit done: Set<Part>,
+) {
+  if part.is_unwanted() or done.has(part) { return }
+
+  if part.height == 0 {
+    covering = values.join(covering, Value(part.tree))
+  } else {
+    for index, child in @children(part.tree) {
+      @read_in(
+        edit values,
+        part.below(addresses, index, child),
+        addresses,
+        edit covering,
+        edit done,
+      )
+    }
+  }
+
+  done.add(part)
 }
 
 // Does what `Values.merge` does, at every address.
@@ -160,7 +193,7 @@ pub fn Snapshots.merge(
   if held == incoming { return held }
   if @merges.size > results_cached { @merges.clear() }
 
-  whole = Merge {
+  roots = Merge {
     held: u32(held),
     incoming: u32(incoming),
     height: full_height,
@@ -168,7 +201,7 @@ pub fn Snapshots.merge(
     arriving: u32(@model_sets.position_or_insert(meeting.arriving.key(), ())),
   }
 
-  Snapshot(@merge_in(edit values, meeting, whole, edit widened))
+  Snapshot(@merge_in(edit values, meeting, roots, edit widened))
 }
 
 fn Snapshots.merge_in(
@@ -212,8 +245,8 @@ pub fn Snapshots.overlay(
 ) -> Snapshot {
   if @overlays.size > results_cached { @overlays.clear() }
 
-  whole = Overlay { mask: u32(mask), top: u32(top), bottom: u32(bottom), height: full_height }
-  Snapshot(@overlay_in(edit values, whole))
+  roots = Overlay { mask: u32(mask), top: u32(top), bottom: u32(bottom), height: full_height }
+  Snapshot(@overlay_in(edit values, roots))
 }
 
 fn Snapshots.overlay_in(edit self, edit values: Values, overlay: Overlay) -> Tree {

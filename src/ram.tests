@@ -1,15 +1,20 @@
 import ./known_bits { exactly }
 import ./values { unknown, zero }
 
-test "an update changes just the addresses that a pointer may have" (
+test "a write changes just the addresses that a pointer may have" (
   a: u16,
   b: u16,
   offset: u16,
   probes: List<u16>,
 ) {
-  var snapshots = Snapshots.new()
+  var snapshots = Snapshots.new(), values = Values.new(1)
   base = exactly(a).join(exactly(b))
-  updated = snapshots.update(zeros, Addresses { base, offset }, _ => unknown)
+  updated = snapshots.write(edit values, zeros, Store {
+    value: unknown,
+    addresses: Addresses { base, offset },
+    models: ModelSet.of([0]),
+  })
+
   for probe in probes + [a, b, a & b, a | b, a +% 1, b -% 1, a +% 16, b -% 256] {
     expect snapshots.get(updated, probe +% offset)
       == if base.allows(probe) { unknown } else { zero }
@@ -18,9 +23,14 @@ test "an update changes just the addresses that a pointer may have" (
 
 test "a buffer may cross any boundary, and its neighbors are left alone" {
   offset: u16 = each(0, 0x0ffd, 0xfffb)
-  var snapshots = Snapshots.new()
+  var snapshots = Snapshots.new(), values = Values.new(1)
   buffer = Addresses { base: KnownBits { low: 0, high: 7 }, offset }
-  updated = snapshots.update(zeros, buffer, _ => unknown)
+  updated = snapshots.write(edit values, zeros, Store {
+    value: unknown,
+    addresses: buffer,
+    models: ModelSet.of([0]),
+  })
+
   for address in 0..65_536 {
     expect (snapshots.get(updated, u16(address)) == unknown) == (u16(address) -% offset < 8)
   }

@@ -13,7 +13,7 @@ pub const unknown = Value(1)
 // A column has an item for each model, or else just one if it's the same for them all, as most are.
 pub type Values {
   pub readonly model_count: Size,
-  everyone: ModelSet,
+  pub readonly everyone: ModelSet,
   columns: Map<List<KnownBits>, ()>,
 }
   claim every model: Int { @everyone.has(model) == (0 <= model < @model_count) }
@@ -102,6 +102,16 @@ pub fn Values.combine(
   right = @column(b)
   if left is [x] and right is [y] { return @uniform(f(x, y)) }
   @per_model(List.filled_by(@model_count, model => f(item(left, model), item(right, model))))
+}
+
+pub fn Values.join(edit self, a: Value, b: Value) -> Value {
+  require @has(a)
+  claim @extends(old self) and @has(result)
+  claim every model in 0..@model_count {
+    @bits(result, model) == (old self).bits(a, model).join((old self).bits(b, model))
+  }
+
+  if a == b { a } else { @combine(a, b, (x, y) => x.join(y)) }
 }
 
 // Returns those of the models on which the two values pass the test.
