@@ -21,6 +21,11 @@ fn KnownBits.unknown(self) -> u16 { @low ^ @high }
 
 pub fn KnownBits.allows(self, number: u16) -> Bool { @low & ~number == 0 and number & ~@high == 0 }
 
+// Every number that `other` allows is allowed by this too.
+pub spec fn KnownBits.includes(self, other: KnownBits) -> Bool {
+  @low & ~other.low == 0 and other.high & ~@high == 0
+}
+
 pub fn KnownBits.exact(self) -> u16? {
   claim if result is some(number) {
     every x: u16 { @allows(x) == (x == number) }
@@ -35,6 +40,11 @@ pub fn KnownBits.join(self, other: KnownBits) -> KnownBits {
   }
 
   KnownBits { low: @low & other.low, high: @high | other.high }
+}
+
+// A join is the least that includes both sides.
+pub proof fn join_is_least(bound: KnownBits, a: KnownBits, b: KnownBits) {
+  claim bound.includes(a.join(b)) == (bound.includes(a) and bound.includes(b))
 }
 
 pub fn compute(operation: Operation, a: KnownBits, b: KnownBits) -> KnownBits {

@@ -2,7 +2,9 @@
 //
 // A snapshot is a tree with a level for each hex digit of an address. Each distinct branch is
 // stored once, so equal parts of two snapshots have the same number, and can be skipped unread.
-import ./known_bits { KnownBits }
+part proofs/ram
+
+import ./known_bits { KnownBits, exactly }
 import ./models { ModelSet }
 import ./values { Meeting, Value, Values }
 
@@ -18,12 +20,41 @@ type Height = Int where 0 <= it <= full_height
 const full_height = 4
 const results_cached = 1 << 16
 
+type Branches = Map<[Tree; 16], ()>
+
 pub type Snapshots {
-  branches: Map<[Tree; 16], ()>,
+  branches: Branches,
   // One change meets the same subtrees in block after block, so these results are cached.
   merges: Map<Merge, Merged> = Map(),
   overlays: Map<Overlay, Tree> = Map(),
   model_sets: Map<List<u64>, ()> = Map(),
+}
+  claim @branches.size > 0 and @branches.key_at(0) == [0; 16]
+
+// The snapshot is a whole tree of these values.
+pub spec fn Snapshots.has(self, values: Values, snapshot: Snapshot) -> Bool {
+  is_tree(@branches, values, u32(snapshot), full_height)
+}
+
+// What's known of one word on one model.
+pub spec fn Snapshots.bits(
+  self,
+  values: Values,
+  snapshot: Snapshot,
+  address: u16,
+  model: Int,
+) -> KnownBits {
+  word(@branches, values, u32(snapshot), full_height, address, model)
+}
+
+// Branches and values have only been added, so every earlier snapshot means what it did.
+pub spec fn Snapshots.extends(
+  self,
+  values: Values,
+  earlier: Snapshots,
+  earlier_values: Values,
+) -> Bool {
+  has_grown(@branches, values, earlier.branches, earlier_values)
 }
 
 // `present` and `arriving` are positions in `model_sets`.
@@ -34,36 +65,83 @@ type Overlay { mask: Tree, top: Tree, bottom: Tree, height: Height }
 // Every sum of `offset` and a number that `base` allows.
 pub data Addresses { base: KnownBits, offset: u16 }
 
+pub spec fn Addresses.has(self, address: u16) -> Bool { @base.allows(address -% @offset) }
+
 pub data Store { value: Value, addresses: Addresses, models: read ModelSet }
 
-pub fn Snapshots.new() -> Snapshots { Snapshots { branches: Map.of_pairs([([0; 16], ())]) } }
+// What a store leaves in one word.
+pub spec fn stored(
+  addresses: Addresses,
+  address: u16,
+  held: KnownBits,
+  value: KnownBits,
+) -> KnownBits {
+  if not addresses.has(address) { return held }
+  if addresses.base.low == addresses.base.high { value } else { held.join(value) }
+}
+
+pub fn Snapshots.new() -> Snapshots {
+  var branches = Branches()
+  branches[[0; 16]] = ()
+  Snapshots { branches }
+}
 
 fn Snapshots.children(self, tree: Tree) -> [Tree; 16] { @branches.key_at(tree) }
 
-fn Snapshots.branch(edit self, children: [Tree; 16]) -> Tree {
-  u32(@branches.position_or_insert(children, ()))
+fn branch(edit branches: Branches, children: [Tree; 16]) -> Tree {
+  claim starts_with(branches, old branches)
+  claim result < branches.size and branches.key_at(result) == children
+
+  u32(branches.position_or_insert(children, ()))
 }
 
 // The digit of an address that chooses a child of a branch at this height.
 fn digit(number: u16, height: Height) -> u16 { (number >> (4 * (height - 1))) & 15 }
 
 pub fn Snapshots.get(self, snapshot: Snapshot, address: u16) -> Value {
+  claim u32(result) == leaf(@branches, u32(snapshot), full_height, address)
+
   var tree = u32(snapshot)
-  for height in reverse 1..full_height + 1 { tree = @children(tree)[digit(address, height)] }
+  for height in reverse 1..full_height + 1 {
+    invariant leaf(@branches, tree, height - 1, address)
+      == leaf(@branches, u32(snapshot), full_height, address)
+
+    tree = @children(tree)[digit(address, height)]
+  }
+
   Value(tree)
 }
 
-pub fn Snapshots.set(edit self, snapshot: Snapshot, address: u16, value: Value) -> Snapshot {
-  Snapshot(@set_in(u32(snapshot), full_height, address, value))
-}
+fn set_in(
+  edit branches: Branches,
+  values: Values,
+  tree: Tree,
+  height: Height,
+  address: u16,
+  value: Value,
+) -> Tree {
+  proved require is_tree(branches, values, tree, height) and values.has(value)
+  claim starts_with(branches, old branches) and is_tree(branches, values, result, height)
+  claim every other: u16 {
+    leaf(branches, result, height, other)
+      == if agree(address, other, height) {
+        u32(value)
+      } else {
+        leaf(old branches, tree, height, other)
+      }
+  }
 
-fn Snapshots.set_in(edit self, tree: Tree, height: Height, address: u16, value: Value) -> Tree {
   if height == 0 { return u32(value) }
 
-  var children = @children(tree)
-  edit child = children[digit(address, height)]
-  child = @set_in(child, height - 1, address, value)
-  @branch(children)
+  var children = copy branches.key_at(tree)
+  index = digit(address, height)
+  children[index] = set_in(edit branches, values, children[index], height - 1, address, value)
+  prove has_grown(branches, values, old branches, values)
+  spec before = branches
+  changed = branch(edit branches, children)
+  prove has_grown(branches, values, before, values)
+  prove every i in 0..16 { is_tree(before, values, children[i], height - 1) }
+  changed
 }
 
 // Stores the value on these models. If the address is uncertain, each word that it may be could
@@ -74,15 +152,42 @@ pub fn Snapshots.write(
   snapshot: Snapshot,
   store: Store,
 ) -> Snapshot {
+  proved require @has(values, snapshot) and values.has(store.value)
+  claim @extends(values, old self, old values) and @has(values, result)
+  claim every address: u16 {
+    every model in 0..values.model_count {
+      held = (old self).bits(old values, snapshot, address, model)
+      @bits(values, result, address, model)
+        == if store.models.has(model) {
+          stored(store.addresses, address, held, (old values).bits(store.value, model))
+        } else {
+          held
+        }
+    }
+  }
+
   if store.addresses.base.exact() is some(base) {
     address = base +% store.addresses.offset
     held = @get(snapshot, address)
     changed = values.select(store.models, store.value, held)
-    return if changed == held { snapshot } else { @set(snapshot, address, changed) }
+    prove has_grown(@branches, values, @branches, old values)
+    prove every other: u16 { store.addresses.has(other) == (other == address) }
+    prove every other: u16 { agree(address, other, full_height) == (other == address) } by {
+      all_digits_agree(address, other)
+    }
+
+    if changed == held { return snapshot }
+    return Snapshot(set_in(edit @branches, values, u32(snapshot), full_height, address, changed))
   }
 
   var done = Map<Part, Tree>()
-  Snapshot(@write_in(edit values, whole(snapshot), store, edit done))
+  prove every address: u16 {
+    is_wanted(store.addresses, [true, true], full_height, address) == store.addresses.has(address)
+  } by {
+    carries_are_right(store.addresses, address)
+  }
+
+  Snapshot(write_in(edit @branches, edit values, whole(snapshot), store, edit done))
 }
 
 // A subtree in which to look for some addresses. The digits above it are fixed, and `carries[c]`
@@ -96,85 +201,233 @@ fn whole(snapshot: Snapshot) -> Part {
 
 fn Part.is_unwanted(self) -> Bool { not (@carries[0] or (@height > 0 and @carries[1])) }
 
-fn Part.below(self, addresses: Addresses, index: Int, child: Tree) -> Part {
-  base = KnownBits {
-    low: digit(addresses.base.low, @height),
-    high: digit(addresses.base.high, @height),
+fn Part.below(self, addresses: Addresses, index: u16, child: Tree) -> Part {
+  Part {
+    tree: child,
+    height: @height - 1,
+    carries: addresses.carries_into(@carries, @height, index),
   }
-
-  var carries = [false, false]
-  for carry in 0..2 {
-    needed = index - digit(addresses.offset, @height) - carry
-    carries[carry] = base.allows(u16(needed.floor_mod(16))) and @carries[Int(needed < 0)]
-  }
-
-  Part { tree: child, height: @height - 1, carries }
 }
 
-fn Snapshots.write_in(
-  edit self,
+fn Addresses.carries_into(self, carries: [Bool; 2], height: Height, index: u16) -> [Bool; 2] {
+  [@fits(carries, height, index, 0), @fits(carries, height, index, 1)]
+}
+
+// Returns true if a sum's digit may be `index` when the lower digits carry this much.
+fn Addresses.fits(self, carries: [Bool; 2], height: Height, index: u16, carry: u16) -> Bool {
+  added = digit(@offset, height) + carry
+  needed = (index -% added) & 15
+  digit(@base.low, height) & ~needed == 0
+    and needed & ~digit(@base.high, height) == 0
+    and if index < added { carries[1] } else { carries[0] }
+}
+
+fn write_in(
+  edit branches: Branches,
   edit values: Values,
   part: Part,
   store: Store,
   edit done: Map<Part, Tree>,
 ) -> Tree {
-  if part.is_unwanted() { return part.tree }
+  proved require is_tree(branches, values, part.tree, part.height) and values.has(store.value)
+  proved require every earlier, tree in done { is_written(branches, values, store, earlier, tree) }
+  claim has_grown(branches, values, old branches, old values)
+  claim is_written(branches, values, store, part, result)
+  claim every earlier, tree in done { is_written(branches, values, store, earlier, tree) }
+
+  if part.is_unwanted() {
+    proof unwanted_is_written(branches, values, store, part)
+    return part.tree
+  }
+
   if done.get(part) is some(written) { return written }
 
   written = if part.height == 0 {
     either = values.join(Value(part.tree), store.value)
-    u32(values.select(store.models, either, Value(part.tree)))
-  } else {
-    var children = @children(part.tree)
-    for index in 0..16 {
-      below = part.below(store.addresses, index, children[index])
-      children[index] = @write_in(edit values, below, store, edit done)
+    tree = u32(values.select(store.models, either, Value(part.tree)))
+    prove has_grown(branches, values, old branches, old values)
+    prove is_written(branches, values, store, part, tree) by {
+      unfold is_written(branches, values, store, part, tree)
     }
 
-    @branch(children)
+    tree
+  } else {
+    before = copy branches.key_at(part.tree)
+    var children = copy before
+    for index in u16(0)..16 {
+      invariant has_grown(branches, values, old branches, old values)
+      invariant every earlier, tree in done { is_written(branches, values, store, earlier, tree) }
+      invariant every i in u16(0)..index {
+        is_written(branches, values, store, part.below(store.addresses, i, before[i]), children[i])
+      }
+
+      below = part.below(store.addresses, index, before[index])
+      prove is_tree(old branches, old values, below.tree, below.height)
+      children[index] = write_in(edit branches, edit values, below, store, edit done)
+    }
+
+    spec earlier = branches
+    tree = branch(edit branches, children)
+    prove has_grown(branches, values, earlier, values)
+    prove has_grown(branches, values, old branches, old values)
+    proof branch_is_written(branches, values, store, part, tree)
+    tree
   }
 
   done[part] = written
   written
 }
 
-// Returns a value that covers what's at each of the addresses.
+// Returns the least value that covers what's at each of the addresses.
 pub fn Snapshots.read(
   self,
   edit values: Values,
   snapshot: Snapshot,
   addresses: Addresses,
 ) -> Value {
-  var covering = @get(snapshot, addresses.base.low +% addresses.offset)
-  if addresses.base.exact() is none {
-    var done = Set<Part>()
-    @read_in(edit values, whole(snapshot), addresses, edit covering, edit done)
+  proved require @has(values, snapshot)
+  claim values.extends(old values) and values.has(result)
+  claim every bound: KnownBits {
+    every model in 0..values.model_count {
+      bound.includes(values.bits(result, model)) == every address: u16 {
+        if addresses.has(address) { bound.includes(@bits(old values, snapshot, address, model)) }
+      }
+    }
   }
 
+  first = addresses.base.low +% addresses.offset
+  var covering = @get(snapshot, first)
+  prove has_grown(@branches, values, @branches, values)
+  prove addresses.has(first)
+  prove every model in 0..values.model_count {
+    values.bits(covering, model) == @bits(values, snapshot, first, model)
+  }
+
+  if addresses.base.exact() is not none {
+    prove every address: u16 { addresses.has(address) == (address == first) }
+    return covering
+  }
+
+  var done = Set<Part>()
+  prove every address: u16 {
+    is_wanted(addresses, [true, true], full_height, address) == addresses.has(address)
+  } by {
+    carries_are_right(addresses, address)
+  }
+
+  read_in(
+    @branches,
+    edit values,
+    proof_only(values),
+    whole(snapshot),
+    addresses,
+    edit covering,
+    edit done,
+  )
   covering
 }
 
-fn Snapshots.read_in(
-  self,
+fn read_in(
+  branches: Branches,
   edit values: Values,
+  start: ProofOnly<Values>,
   part: Part,
   addresses: Addresses,
   edit covering: Value,
   edit done: Set<Part>,
 ) {
+  proved require is_tree(branches, start, part.tree, part.height)
+    and values.extends(start)
+    and values.has(covering)
+  proved require every earlier in done {
+    every bound: KnownBits {
+      every model in 0..values.model_count {
+        if bound.includes(values.bits(covering, model)) {
+          is_within(branches, start, addresses, earlier, model, bound)
+        }
+      }
+    }
+  }
+
+  claim values.extends(old values) and values.has(covering)
+  claim every bound: KnownBits {
+    every model in 0..values.model_count {
+      bound.includes(values.bits(covering, model))
+        == (bound.includes((old values).bits(old covering, model))
+          and is_within(branches, start, addresses, part, model, bound))
+    }
+  }
+
+  claim every earlier in done {
+    every bound: KnownBits {
+      every model in 0..values.model_count {
+        if bound.includes(values.bits(covering, model)) {
+          is_within(branches, start, addresses, earlier, model, bound)
+        }
+      }
+    }
+  }
+
   if part.is_unwanted() or done.has(part) { return }
 
   if part.height == 0 {
     covering = values.join(covering, Value(part.tree))
-  } else {
-    for index, child in @children(part.tree) {
-      @read_in(
-        edit values,
-        part.below(addresses, index, child),
-        addresses,
-        edit covering,
-        edit done,
+    prove every bound: KnownBits {
+      every model in 0..values.model_count {
+        bound.includes(values.bits(covering, model))
+          == (bound.includes((old values).bits(old covering, model))
+            and bound.includes(start.bits(Value(part.tree), model)))
+      }
+    } by {
+      known_bits.join_is_least(
+        bound,
+        (old values).bits(old covering, model),
+        start.bits(Value(part.tree), model),
       )
+    }
+  } else {
+    children = branches.key_at(part.tree)
+    for index in u16(0)..16 {
+      invariant values.extends(old values) and values.has(covering)
+      invariant every earlier in done {
+        every bound: KnownBits {
+          every model in 0..values.model_count {
+            if bound.includes(values.bits(covering, model)) {
+              is_within(branches, start, addresses, earlier, model, bound)
+            }
+          }
+        }
+      }
+
+      invariant every bound: KnownBits {
+        every model in 0..values.model_count {
+          bound.includes(values.bits(covering, model))
+            == (bound.includes((old values).bits(old covering, model))
+              and every i in u16(0)..index {
+                is_within(
+                  branches,
+                  start,
+                  addresses,
+                  part.below(addresses, i, children[i]),
+                  model,
+                  bound,
+                )
+              })
+        }
+      }
+
+      below = part.below(addresses, index, children[index])
+      read_in(branches, edit values, start, below, addresses, edit covering, edit done)
+    }
+
+    prove every bound: KnownBits {
+      every model in 0..values.model_count {
+        is_within(branches, start, addresses, part, model, bound) == every i in u16(0)..16 {
+          is_within(branches, start, addresses, part.below(addresses, i, children[i]), model, bound)
+        }
+      }
+    } by {
+      within_by_children(branches, start, addresses, part, model, bound)
     }
   }
 
@@ -227,7 +480,7 @@ fn Snapshots.merge_in(
       children[index] = @merge_in(edit values, meeting, below, edit widened_here)
     }
 
-    @branch(children)
+    branch(edit @branches, children)
   }
 
   widened.add_all(widened_here)
@@ -264,7 +517,7 @@ fn Snapshots.overlay_in(edit self, edit values: Values, overlay: Overlay) -> Tre
       child = @overlay_in(edit values, below)
     }
 
-    @branch(children)
+    branch(edit @branches, children)
   }
 
   @overlays[overlay] = tree

@@ -1,6 +1,16 @@
 import ./known_bits { exactly }
 import ./values { unknown, zero }
 
+fn Snapshots.set(
+  edit self,
+  values: Values,
+  snapshot: Snapshot,
+  address: u16,
+  value: Value,
+) -> Snapshot {
+  Snapshot(set_in(edit @branches, values, u32(snapshot), full_height, address, value))
+}
+
 test "a write changes just the addresses that a pointer may have" (
   a: u16,
   b: u16,
@@ -39,7 +49,8 @@ test "a buffer may cross any boundary, and its neighbors are left alone" {
 test "a read covers every word that it may be of" {
   var snapshots = Snapshots.new(), values = Values.new(1), ram = zeros
   for (address, number) in [(0xff, 0x11), (0x100, 0x13), (0x101, 0x80)] {
-    ram = snapshots.set(ram, u16(address), values.uniform(exactly(u16(number))))
+    value = values.uniform(exactly(u16(number)))
+    ram = snapshots.set(values, ram, u16(address), value)
   }
 
   value = snapshots.read(edit values, ram, Addresses {
@@ -52,7 +63,8 @@ test "a read covers every word that it may be of" {
 
 test "a merge keeps the models apart" {
   var snapshots = Snapshots.new(), values = Values.new(3), widened = ModelSet.new()
-  incoming = snapshots.set(zeros, 0x1234, values.uniform(exactly(1)))
+  one = values.uniform(exactly(1))
+  incoming = snapshots.set(values, zeros, 0x1234, one)
   present = ModelSet.of([0, 1])
   arriving = ModelSet.of([1, 2])
   merged =
@@ -60,5 +72,5 @@ test "a merge keeps the models apart" {
   expect [0, 1, 2].map(model => values.on(snapshots.get(merged, 0x1234), model))
     == [exactly(0), KnownBits { low: 0, high: 1 }, exactly(1)]
   expect widened.list() == [1]
-  expect snapshots.set(merged, 0x1234, zero) == zeros
+  expect snapshots.set(values, merged, 0x1234, zero) == zeros
 }

@@ -1,0 +1,261 @@
+// What a tree of branches means, and the lemmas that ram.stet's proofs use.
+part of ram
+
+spec fn child(branches: Branches, tree: Tree, index: u16) -> Tree {
+  if tree < branches.size and index < 16 { branches.key_at(tree)[index] } else { 0 }
+}
+
+spec fn is_tree(branches: Branches, values: Values, tree: Tree, height: Height) -> Bool {
+  if height == 0 { return values.has(Value(tree)) }
+  tree < branches.size and every index in u16(0)..16 {
+    is_tree(branches, values, child(branches, tree, index), height - 1)
+  }
+}
+
+spec fn leaf(branches: Branches, tree: Tree, height: Height, address: u16) -> Tree {
+  if height == 0 { return tree }
+  leaf(branches, child(branches, tree, digit(address, height)), height - 1, address)
+}
+
+spec fn word(
+  branches: Branches,
+  values: Values,
+  tree: Tree,
+  height: Height,
+  address: u16,
+  model: Int,
+) -> KnownBits {
+  values.bits(Value(leaf(branches, tree, height, address)), model)
+}
+
+spec fn starts_with(branches: Branches, earlier: Branches) -> Bool {
+  branches.size >= earlier.size
+    and every tree in 0..earlier.size { branches.key_at(tree) == earlier.key_at(tree) }
+}
+
+spec fn has_grown(
+  branches: Branches,
+  values: Values,
+  old_branches: Branches,
+  old_values: Values,
+) -> Bool {
+  starts_with(branches, old_branches) and values.extends(old_values)
+}
+
+proof fn tree_is_kept(
+  branches: Branches,
+  values: Values,
+  old_branches: Branches,
+  old_values: Values,
+  tree: Tree,
+  height: Height,
+) {
+  require has_grown(branches, values, old_branches, old_values),
+    is_tree(old_branches, old_values, tree, height)
+
+  about has_grown(branches, values, old_branches, old_values),
+    is_tree(old_branches, old_values, tree, height)
+  claim is_tree(branches, values, tree, height)
+  claim every address: u16 {
+    leaf(branches, tree, height, address) == leaf(old_branches, tree, height, address)
+      and old_values.has(Value(leaf(old_branches, tree, height, address)))
+  }
+
+  if height > 0 {
+    prove every index in u16(0)..16 {
+      below = child(old_branches, tree, index)
+      is_tree(branches, values, below, height - 1) and every address: u16 {
+        leaf(branches, below, height - 1, address) == leaf(old_branches, below, height - 1, address)
+          and old_values.has(Value(leaf(old_branches, below, height - 1, address)))
+      }
+    } by {
+      tree_is_kept(
+        branches,
+        values,
+        old_branches,
+        old_values,
+        child(old_branches, tree, index),
+        height - 1,
+      )
+    }
+  }
+}
+
+// The two addresses lead to the same leaf of a tree of this height.
+spec fn agree(a: u16, b: u16, height: Height) -> Bool {
+  height == 0 or (digit(a, height) == digit(b, height) and agree(a, b, height - 1))
+}
+
+proof fn all_digits_agree(a: u16, b: u16) {
+  claim agree(a, b, full_height) == (a == b) by { unfold agree(a, b, full_height) 5 }
+}
+
+spec fn with_digit(address: u16, height: Height, index: u16) -> u16 {
+  require height > 0, index < 16
+  claim digit(result, height) == index and agree(result, address, height - 1) by {
+    cases height
+    unfold agree(result, address, height - 1) 4
+  }
+
+  shift = 4 * (height - 1)
+  (address & ~(u16(15) <<% shift)) | (index <<% shift)
+}
+
+// A walk that has come this far with these carries will visit the address.
+spec fn is_wanted(addresses: Addresses, carries: [Bool; 2], height: Height, address: u16) -> Bool {
+  claim if result { carries[0] or (height > 0 and carries[1]) }
+
+  if height == 0 { return carries[0] }
+  is_wanted(
+    addresses,
+    addresses.carries_into(carries, height, digit(address, height)),
+    height - 1,
+    address,
+  )
+}
+
+proof fn carries_are_right(addresses: Addresses, address: u16) {
+  claim is_wanted(addresses, [true, true], full_height, address) == addresses.has(address)
+
+  third = addresses.carries_into([true, true], 4, digit(address, 4))
+  second = addresses.carries_into(third, 3, digit(address, 3))
+  first = addresses.carries_into(second, 2, digit(address, 2))
+  last = addresses.carries_into(first, 1, digit(address, 1))
+  prove last[0] == addresses.has(address) by bits
+  prove is_wanted(addresses, [true, true], full_height, address) == last[0] by {
+    unfold is_wanted(addresses, [true, true], full_height, address) 5
+  }
+}
+
+proof fn agreeing_leaves(branches: Branches, tree: Tree, height: Height, a: u16, b: u16) {
+  require agree(a, b, height)
+  claim leaf(branches, tree, height, a) == leaf(branches, tree, height, b)
+}
+
+proof fn agreeing_walks(addresses: Addresses, carries: [Bool; 2], height: Height, a: u16, b: u16) {
+  require agree(a, b, height)
+  claim is_wanted(addresses, carries, height, a) == is_wanted(addresses, carries, height, b)
+}
+
+// `tree` is the part after a store to an uncertain address.
+spec fn is_written(
+  branches: Branches,
+  values: Values,
+  store: Store,
+  part: Part,
+  tree: Tree,
+) -> Bool {
+  opaque
+  is_tree(branches, values, part.tree, part.height)
+    and is_tree(branches, values, tree, part.height)
+    and values.has(store.value)
+    and every address: u16 {
+      every model in 0..values.model_count {
+        held = word(branches, values, part.tree, part.height, address, model)
+        is_hit =
+          store.models.has(model) and is_wanted(store.addresses, part.carries, part.height, address)
+        word(branches, values, tree, part.height, address, model)
+          == if is_hit { held.join(values.bits(store.value, model)) } else { held }
+      }
+    }
+}
+
+proof fn write_is_kept(
+  branches: Branches,
+  values: Values,
+  old_branches: Branches,
+  old_values: Values,
+  store: Store,
+  part: Part,
+  tree: Tree,
+) {
+  require has_grown(branches, values, old_branches, old_values),
+    is_written(old_branches, old_values, store, part, tree)
+
+  about has_grown(branches, values, old_branches, old_values),
+    is_written(old_branches, old_values, store, part, tree)
+  claim is_written(branches, values, store, part, tree)
+}
+
+proof fn unwanted_is_written(branches: Branches, values: Values, store: Store, part: Part) {
+  require part.is_unwanted(),
+    is_tree(branches, values, part.tree, part.height),
+    values.has(store.value)
+  claim is_written(branches, values, store, part, part.tree)
+}
+
+proof fn branch_is_written(
+  branches: Branches,
+  values: Values,
+  store: Store,
+  part: Part,
+  tree: Tree,
+) {
+  require part.height > 0, part.tree < branches.size, tree < branches.size
+  require every index in u16(0)..16 {
+    is_written(
+      branches,
+      values,
+      store,
+      part.below(store.addresses, index, child(branches, part.tree, index)),
+      child(branches, tree, index),
+    )
+  }
+
+  claim is_written(branches, values, store, part, tree)
+}
+
+// On this model, `bound` includes each wanted word of the part.
+spec fn is_within(
+  branches: Branches,
+  values: Values,
+  addresses: Addresses,
+  part: Part,
+  model: Int,
+  bound: KnownBits,
+) -> Bool {
+  every address: u16 {
+    if is_wanted(addresses, part.carries, part.height, address) {
+      bound.includes(word(branches, values, part.tree, part.height, address, model))
+    }
+  }
+}
+
+proof fn within_by_children(
+  branches: Branches,
+  values: Values,
+  addresses: Addresses,
+  part: Part,
+  model: Int,
+  bound: KnownBits,
+) {
+  require part.height > 0
+  claim is_within(branches, values, addresses, part, model, bound) == every index in u16(0)..16 {
+    is_within(
+      branches,
+      values,
+      addresses,
+      part.below(addresses, index, child(branches, part.tree, index)),
+      model,
+      bound,
+    )
+  }
+
+  if is_within(branches, values, addresses, part, model, bound) {
+    prove every index in u16(0)..16 {
+      every address: u16 {
+        below = part.below(addresses, index, child(branches, part.tree, index))
+        if is_wanted(addresses, below.carries, below.height, address) {
+          bound.includes(word(branches, values, below.tree, below.height, address, model))
+        }
+      }
+    } by {
+      below = part.below(addresses, index, child(branches, part.tree, index))
+      full = with_digit(address, part.height, index)
+      agreeing_leaves(branches, below.tree, below.height, full, address)
+      agreeing_walks(addresses, below.carries, below.height, full, address)
+      prove is_wanted(addresses, part.carries, part.height, full)
+        == is_wanted(addresses, below.carries, below.height, address)
+    }
+  }
+}
