@@ -39,6 +39,8 @@ pub fn KnownBits.join(self, other: KnownBits) -> KnownBits {
     if @allows(x) or other.allows(x) { result.allows(x) }
   }
 
+  claim if self == other { result == self }
+
   KnownBits { low: @low & other.low, high: @high | other.high }
 }
 

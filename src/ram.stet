@@ -6,7 +6,7 @@ part proofs/ram
 
 import ./known_bits { KnownBits, exactly }
 import ./models { ModelSet }
-import ./values { Meeting, Value, Values }
+import ./values { Meeting, Value, Values, merged }
 
 pub type Snapshot = distinct u32
 
@@ -21,15 +21,16 @@ const full_height = 4
 const results_cached = 1 << 16
 
 type Branches = Map<[Tree; 16], ()>
+type ModelSets = Map<List<u64>, ModelSet>
 
 pub type Snapshots {
   branches: Branches,
   // One change meets the same subtrees in block after block, so these results are cached.
   merges: Map<Merge, Merged> = Map(),
   overlays: Map<Overlay, Tree> = Map(),
-  model_sets: Map<List<u64>, ()> = Map(),
+  model_sets: ModelSets = Map(),
 }
-  claim @branches.size > 0 and @branches.key_at(0) == [0; 16]
+  claim has_zeros(@branches)
 
 // The snapshot is a whole tree of these values.
 pub spec fn Snapshots.has(self, values: Values, snapshot: Snapshot) -> Bool {
@@ -45,6 +46,12 @@ pub spec fn Snapshots.bits(
   model: Int,
 ) -> KnownBits {
   word(@branches, values, u32(snapshot), full_height, address, model)
+}
+
+// Each cached result is right for these values.
+pub spec fn Snapshots.fits(self, values: Values) -> Bool {
+  merges_are_right(@branches, values, @model_sets, @merges)
+    and overlays_are_right(@branches, values, @overlays)
 }
 
 // Branches and values have only been added, so every earlier snapshot means what it did.
@@ -81,6 +88,8 @@ pub spec fn stored(
 }
 
 pub fn Snapshots.new() -> Snapshots {
+  claim every values: Values { result.fits(values) }
+
   var branches = Branches()
   branches[[0; 16]] = ()
   Snapshots { branches }
@@ -152,8 +161,8 @@ pub fn Snapshots.write(
   snapshot: Snapshot,
   store: Store,
 ) -> Snapshot {
-  proved require @has(values, snapshot) and values.has(store.value)
-  claim @extends(values, old self, old values) and @has(values, result)
+  proved require @fits(values) and @has(values, snapshot) and values.has(store.value)
+  claim @fits(values) and @extends(values, old self, old values) and @has(values, result)
   claim every address: u16 {
     every model in 0..values.model_count {
       held = (old self).bits(old values, snapshot, address, model)
@@ -177,7 +186,20 @@ pub fn Snapshots.write(
     }
 
     if changed == held { return snapshot }
-    return Snapshot(set_in(edit @branches, values, u32(snapshot), full_height, address, changed))
+    tree = set_in(edit @branches, values, u32(snapshot), full_height, address, changed)
+    prove has_grown(@branches, values, old @branches, old values)
+    prove every other: u16 {
+      every model in 0..values.model_count {
+        word(@branches, values, tree, full_height, other, model)
+          == if other == address {
+            values.bits(changed, model)
+          } else {
+            (old self).bits(old values, snapshot, other, model)
+          }
+      }
+    }
+
+    return Snapshot(tree)
   }
 
   var done = Map<Part, Tree>()
@@ -187,7 +209,13 @@ pub fn Snapshots.write(
     carries_are_right(store.addresses, address)
   }
 
-  Snapshot(write_in(edit @branches, edit values, whole(snapshot), store, edit done))
+  tree = write_in(edit @branches, edit values, whole(snapshot), store, edit done)
+  prove every address: u16, model: Int {
+    word(@branches, values, u32(snapshot), full_height, address, model)
+      == (old self).bits(old values, snapshot, address, model)
+  }
+
+  Snapshot(tree)
 }
 
 // A subtree in which to look for some addresses. The digits above it are fixed, and `carries[c]`
@@ -210,11 +238,17 @@ fn Part.below(self, addresses: Addresses, index: u16, child: Tree) -> Part {
 }
 
 fn Addresses.carries_into(self, carries: [Bool; 2], height: Height, index: u16) -> [Bool; 2] {
-  [@fits(carries, height, index, 0), @fits(carries, height, index, 1)]
+  [@may_have_digit(carries, height, index, 0), @may_have_digit(carries, height, index, 1)]
 }
 
 // Returns true if a sum's digit may be `index` when the lower digits carry this much.
-fn Addresses.fits(self, carries: [Bool; 2], height: Height, index: u16, carry: u16) -> Bool {
+fn Addresses.may_have_digit(
+  self,
+  carries: [Bool; 2],
+  height: Height,
+  index: u16,
+  carry: u16,
+) -> Bool {
   added = digit(@offset, height) + carry
   needed = (index -% added) & 15
   digit(@base.low, height) & ~needed == 0
@@ -443,6 +477,27 @@ pub fn Snapshots.merge(
   incoming: Snapshot,
   edit widened: ModelSet,
 ) -> Snapshot {
+  proved require @fits(values) and @has(values, held) and @has(values, incoming)
+  claim @fits(values) and @extends(values, old self, old values) and @has(values, result)
+  claim every address: u16 {
+    every model in 0..values.model_count {
+      @bits(values, result, address, model) == merged(
+        meeting.present.has(model),
+        meeting.arriving.has(model),
+        (old self).bits(old values, held, address, model),
+        (old self).bits(old values, incoming, address, model),
+      )
+    }
+  }
+
+  claim every model in 0..values.model_count {
+    changes = any address: u16 {
+      @bits(values, result, address, model) != (old self).bits(old values, held, address, model)
+    }
+
+    widened.has(model) == ((old widened).has(model) or (meeting.present.has(model) and changes))
+  }
+
   if held == incoming { return held }
   if @merges.size > results_cached { @merges.clear() }
 
@@ -450,42 +505,137 @@ pub fn Snapshots.merge(
     held: u32(held),
     incoming: u32(incoming),
     height: full_height,
-    present: u32(@model_sets.position_or_insert(meeting.present.key(), ())),
-    arriving: u32(@model_sets.position_or_insert(meeting.arriving.key(), ())),
+    present: position_of(edit @model_sets, meeting.present),
+    arriving: position_of(edit @model_sets, meeting.arriving),
   }
 
-  Snapshot(@merge_in(edit values, meeting, roots, edit widened))
+  proof merges_outlast_new_sets(@branches, values, @model_sets, old @model_sets, @merges)
+  Snapshot(merge_in(edit @branches, edit values, @model_sets, edit @merges, roots, edit widened))
 }
 
-fn Snapshots.merge_in(
-  edit self,
+fn position_of(edit sets: ModelSets, models: ModelSet) -> u32 {
+  claim starts_with_sets(sets, old sets) and result < sets.size
+  claim every model: Int { sets.value_at(result).has(model) == models.has(model) }
+
+  position = sets.position(models.key()) else sets.position_or_insert(models.key(), models)
+
+  // Proofs can't see that only equal sets share a key.
+  found = sets.value_at(position)
+  if not (found.has_all(models) and models.has_all(found)) { panic("two sets have the same key") }
+  u32(position)
+}
+
+fn merge_in(
+  edit branches: Branches,
   edit values: Values,
-  meeting: Meeting,
+  sets: ModelSets,
+  edit merges: Map<Merge, Merged>,
   merge: Merge,
   edit widened: ModelSet,
 ) -> Tree {
-  if @merges.get(merge) is some(known) {
+  proved require merges_are_right(branches, values, sets, merges)
+    and can_merge(branches, values, sets, merge)
+  claim merges_are_right(branches, values, sets, merges)
+    and has_grown(branches, values, old branches, old values)
+  claim is_merged(branches, values, sets, merge, result)
+  claim every model in 0..values.model_count {
+    widened.has(model)
+      == ((old widened).has(model) or widens(old branches, old values, sets, merge, model))
+  }
+
+  if merges.get(merge) is some(known) {
     widened.add_all(known.widened)
     return known.tree
   }
 
   var widened_here = ModelSet.new()
   tree = if merge.height == 0 {
-    u32(values.merge(meeting, Value(merge.held), Value(merge.incoming), edit widened_here))
-  } else {
-    var children = @children(merge.held)
-    for index, incoming in @children(merge.incoming) {
-      if children[index] == incoming { continue }
-      below = Merge { ..merge, held: children[index], incoming, height: merge.height - 1 }
-      children[index] = @merge_in(edit values, meeting, below, edit widened_here)
+    meeting = Meeting {
+      present: sets.value_at(merge.present),
+      arriving: sets.value_at(merge.arriving),
     }
 
-    branch(edit @branches, children)
+    value = u32(values.merge(meeting, Value(merge.held), Value(merge.incoming), edit widened_here))
+    prove has_grown(branches, values, old branches, old values)
+    prove is_merged(branches, values, sets, merge, value)
+    prove every model in 0..values.model_count {
+      widened_here.has(model) == widens(old branches, old values, sets, merge, model)
+    }
+
+    value
+  } else {
+    offered = copy branches.key_at(merge.incoming)
+    var children = copy branches.key_at(merge.held)
+    for index in u16(0)..16 {
+      invariant merges_are_right(branches, values, sets, merges)
+        and has_grown(branches, values, old branches, old values)
+      invariant every i in index..16 { children[i] == child(old branches, merge.held, i) }
+      invariant every i in u16(0)..index {
+        is_merged(branches, values, sets, merge.below(old branches, i), children[i])
+      }
+
+      invariant every model in 0..values.model_count {
+        widened_here.has(model) == any i in u16(0)..index {
+          widens(old branches, old values, sets, merge.below(old branches, i), model)
+        }
+      }
+
+      spec part = merge.below(old branches, index)
+      prove can_merge(old branches, old values, sets, part)
+      prove every model in 0..values.model_count {
+        widens(branches, values, sets, part, model)
+          == widens(old branches, old values, sets, part, model)
+      } by {
+        widening_is_kept(branches, values, old branches, old values, sets, part, model)
+      }
+
+      if children[index] == offered[index] {
+        proof equal_trees_merge(branches, values, sets, part)
+        continue
+      }
+
+      below = Merge {
+        ..merge,
+        held: children[index],
+        incoming: offered[index],
+        height: merge.height - 1,
+      }
+
+      prove below == part
+      children[index] =
+        merge_in(edit branches, edit values, sets, edit merges, below, edit widened_here)
+    }
+
+    spec earlier = branches
+    joined = branch(edit branches, children)
+    prove has_grown(branches, values, earlier, values)
+    prove has_grown(branches, values, old branches, old values)
+    prove every i in u16(0)..16 { merge.below(branches, i) == merge.below(old branches, i) }
+    proof branch_is_merged(branches, values, sets, merge, joined)
+    prove every model in 0..values.model_count {
+      widened_here.has(model) == widens(old branches, old values, sets, merge, model)
+    } by {
+      widening_by_children(old branches, old values, sets, merge, model)
+    }
+
+    joined
   }
 
+  prove every model in 0..values.model_count {
+    widened_here.has(model) == widens(branches, values, sets, merge, model)
+  } by {
+    widening_is_kept(branches, values, old branches, old values, sets, merge, model)
+  }
+
+  prove merges_are_right(branches, values, sets, merges)
   widened.add_all(widened_here)
-  @merges[merge] = Merged { tree, widened: widened_here }
+  merges[merge] = Merged { tree, widened: widened_here }
   tree
+}
+
+// What an overlay leaves in one word.
+pub spec fn overlaid(mask: KnownBits, top: KnownBits, bottom: KnownBits) -> KnownBits {
+  if mask.high != 0 { top } else { bottom }
 }
 
 // Returns `top` wherever `mask` isn't zero, and `bottom` elsewhere.
@@ -496,30 +646,119 @@ pub fn Snapshots.overlay(
   top: Snapshot,
   bottom: Snapshot,
 ) -> Snapshot {
+  proved require @fits(values) and @has(values, mask) and @has(values, top) and @has(values, bottom)
+  claim @fits(values) and @extends(values, old self, old values) and @has(values, result)
+  claim every address: u16 {
+    every model in 0..values.model_count {
+      @bits(values, result, address, model) == overlaid(
+        (old self).bits(old values, mask, address, model),
+        (old self).bits(old values, top, address, model),
+        (old self).bits(old values, bottom, address, model),
+      )
+    }
+  }
+
   if @overlays.size > results_cached { @overlays.clear() }
 
   roots = Overlay { mask: u32(mask), top: u32(top), bottom: u32(bottom), height: full_height }
-  Snapshot(@overlay_in(edit values, roots))
+  Snapshot(overlay_in(edit @branches, edit values, edit @overlays, roots))
 }
 
-fn Snapshots.overlay_in(edit self, edit values: Values, overlay: Overlay) -> Tree {
+fn overlay_in(
+  edit branches: Branches,
+  edit values: Values,
+  edit overlays: Map<Overlay, Tree>,
+  overlay: Overlay,
+) -> Tree {
+  proved require has_zeros(branches)
+    and overlays_are_right(branches, values, overlays)
+    and can_overlay(branches, values, overlay)
+  claim overlays_are_right(branches, values, overlays)
+    and has_grown(branches, values, old branches, old values)
+  claim is_overlaid(branches, values, overlay, result)
+
   Overlay { mask, top, bottom, height } = overlay
-  if mask == 0 or top == bottom { return bottom }
-  if @overlays.get(overlay) is some(known) { return known }
-
-  tree = if height == 0 {
-    u32(values.select(values.maybe_nonzero(Value(mask)), Value(top), Value(bottom)))
-  } else {
-    (masks, tops) = (@children(mask), @children(top))
-    var children = @children(bottom)
-    for index, edit child in children {
-      below = Overlay { mask: masks[index], top: tops[index], bottom: child, height: height - 1 }
-      child = @overlay_in(edit values, below)
-    }
-
-    branch(edit @branches, children)
+  if mask == 0 or top == bottom {
+    proof zero_tree(branches, values, height)
+    prove is_overlaid(branches, values, overlay, bottom)
+    return bottom
   }
 
-  @overlays[overlay] = tree
+  if overlays.get(overlay) is some(known) { return known }
+
+  tree = if height == 0 {
+    value = u32(values.select(values.maybe_nonzero(Value(mask)), Value(top), Value(bottom)))
+    prove has_grown(branches, values, old branches, old values)
+    prove is_overlaid(branches, values, overlay, value)
+    value
+  } else {
+    masks = copy branches.key_at(mask)
+    tops = copy branches.key_at(top)
+    var children = copy branches.key_at(bottom)
+    for index in u16(0)..16 {
+      invariant overlays_are_right(branches, values, overlays)
+        and has_grown(branches, values, old branches, old values)
+      invariant every i in index..16 { children[i] == child(old branches, bottom, i) }
+      invariant every i in u16(0)..index {
+        is_overlaid(branches, values, overlay.below(old branches, i), children[i])
+      }
+
+      below = Overlay {
+        mask: masks[index],
+        top: tops[index],
+        bottom: children[index],
+        height: height - 1,
+      }
+
+      prove below == overlay.below(old branches, index)
+        and can_overlay(old branches, old values, below)
+      children[index] = overlay_in(edit branches, edit values, edit overlays, below)
+    }
+
+    spec earlier = branches
+    joined = branch(edit branches, children)
+    prove has_grown(branches, values, earlier, values)
+    prove has_grown(branches, values, old branches, old values)
+    prove every i in u16(0)..16 { overlay.below(branches, i) == overlay.below(old branches, i) }
+    proof branch_is_overlaid(branches, values, overlay, joined)
+    joined
+  }
+
+  prove overlays_are_right(branches, values, overlays)
+  overlays[overlay] = tree
   tree
+}
+
+// Adding to the values or the snapshots changes no earlier snapshot.
+pub proof fn snapshot_is_kept(
+  snapshots: Snapshots,
+  values: Values,
+  earlier: Snapshots,
+  earlier_values: Values,
+  snapshot: Snapshot,
+) {
+  require snapshots.extends(values, earlier, earlier_values), earlier.has(earlier_values, snapshot)
+  claim snapshots.has(values, snapshot)
+  claim every address: u16, model: Int {
+    snapshots.bits(values, snapshot, address, model)
+      == earlier.bits(earlier_values, snapshot, address, model)
+  }
+}
+
+pub proof fn new_values_fit(snapshots: Snapshots, values: Values, earlier: Values) {
+  require snapshots.fits(earlier), values.extends(earlier)
+
+  about snapshots.fits(earlier), values.extends(earlier)
+  claim snapshots.fits(values) and snapshots.extends(values, snapshots, earlier)
+
+  prove has_grown(snapshots.branches, values, snapshots.branches, earlier)
+}
+
+pub proof fn zeros_are_zero(snapshots: Snapshots, values: Values) {
+  claim snapshots.has(values, zeros)
+  claim every address: u16, model: Int {
+    snapshots.bits(values, zeros, address, model) == exactly(0)
+  }
+
+  zero_tree(snapshots.branches, values, full_height)
 }

@@ -259,3 +259,337 @@ proof fn within_by_children(
     }
   }
 }
+
+spec fn has_zeros(branches: Branches) -> Bool {
+  branches.size > 0 and branches.key_at(0) == [0; 16]
+}
+
+proof fn zero_tree(branches: Branches, values: Values, height: Height) {
+  require has_zeros(branches)
+  claim is_tree(branches, values, 0, height)
+    and every address: u16 { leaf(branches, 0, height, address) == 0 }
+
+  if height > 0 { zero_tree(branches, values, height - 1) }
+}
+
+// Merges
+
+spec fn starts_with_sets(sets: ModelSets, earlier: ModelSets) -> Bool {
+  sets.size >= earlier.size
+    and every at in 0..earlier.size { identical(sets.value_at(at), earlier.value_at(at)) }
+}
+
+spec fn is_in(sets: ModelSets, position: u32, model: Int) -> Bool {
+  position < sets.size and sets.value_at(position).has(model)
+}
+
+spec fn Merge.below(self, branches: Branches, index: u16) -> Merge {
+  Merge {
+    ..self,
+    held: child(branches, @held, index),
+    incoming: child(branches, @incoming, index),
+    height: max(@height - 1, 0),
+  }
+}
+
+spec fn can_merge(branches: Branches, values: Values, sets: ModelSets, merge: Merge) -> Bool {
+  is_tree(branches, values, merge.held, merge.height)
+    and is_tree(branches, values, merge.incoming, merge.height)
+    and merge.present < sets.size
+    and merge.arriving < sets.size
+}
+
+spec fn merged_word(
+  branches: Branches,
+  values: Values,
+  sets: ModelSets,
+  merge: Merge,
+  address: u16,
+  model: Int,
+) -> KnownBits {
+  merged(
+    is_in(sets, merge.present, model),
+    is_in(sets, merge.arriving, model),
+    word(branches, values, merge.held, merge.height, address, model),
+    word(branches, values, merge.incoming, merge.height, address, model),
+  )
+}
+
+spec fn is_merged(
+  branches: Branches,
+  values: Values,
+  sets: ModelSets,
+  merge: Merge,
+  tree: Tree,
+) -> Bool {
+  opaque
+  can_merge(branches, values, sets, merge)
+    and is_tree(branches, values, tree, merge.height)
+    and every address: u16 {
+      every model in 0..values.model_count {
+        word(branches, values, tree, merge.height, address, model)
+          == merged_word(branches, values, sets, merge, address, model)
+      }
+    }
+}
+
+spec fn widens(
+  branches: Branches,
+  values: Values,
+  sets: ModelSets,
+  merge: Merge,
+  model: Int,
+) -> Bool {
+  opaque
+  is_in(sets, merge.present, model) and any address: u16 {
+    merged_word(branches, values, sets, merge, address, model)
+      != word(branches, values, merge.held, merge.height, address, model)
+  }
+}
+
+spec fn merges_are_right(
+  branches: Branches,
+  values: Values,
+  sets: ModelSets,
+  merges: Map<Merge, Merged>,
+) -> Bool {
+  every merge, known in merges {
+    is_merged(branches, values, sets, merge, known.tree) and every model in 0..values.model_count {
+      known.widened.has(model) == widens(branches, values, sets, merge, model)
+    }
+  }
+}
+
+proof fn merge_is_kept(
+  branches: Branches,
+  values: Values,
+  old_branches: Branches,
+  old_values: Values,
+  sets: ModelSets,
+  merge: Merge,
+  tree: Tree,
+) {
+  require has_grown(branches, values, old_branches, old_values),
+    is_merged(old_branches, old_values, sets, merge, tree)
+
+  about has_grown(branches, values, old_branches, old_values),
+    is_merged(old_branches, old_values, sets, merge, tree)
+  claim is_merged(branches, values, sets, merge, tree)
+}
+
+proof fn widening_is_kept(
+  branches: Branches,
+  values: Values,
+  old_branches: Branches,
+  old_values: Values,
+  sets: ModelSets,
+  merge: Merge,
+  model: Int,
+) {
+  require has_grown(branches, values, old_branches, old_values),
+    can_merge(old_branches, old_values, sets, merge)
+  claim widens(branches, values, sets, merge, model)
+    == widens(old_branches, old_values, sets, merge, model)
+
+  prove every address: u16 {
+    merged_word(branches, values, sets, merge, address, model)
+        == merged_word(old_branches, old_values, sets, merge, address, model)
+      and word(branches, values, merge.held, merge.height, address, model)
+        == word(old_branches, old_values, merge.held, merge.height, address, model)
+  }
+}
+
+proof fn merges_are_kept(
+  branches: Branches,
+  values: Values,
+  old_branches: Branches,
+  old_values: Values,
+  sets: ModelSets,
+  merges: Map<Merge, Merged>,
+) {
+  require has_grown(branches, values, old_branches, old_values),
+    merges_are_right(old_branches, old_values, sets, merges)
+
+  about has_grown(branches, values, old_branches, old_values),
+    merges_are_right(old_branches, old_values, sets, merges)
+  claim merges_are_right(branches, values, sets, merges)
+
+  prove every merge, _ in merges {
+    every model in 0..values.model_count {
+      widens(branches, values, sets, merge, model)
+        == widens(old_branches, old_values, sets, merge, model)
+    }
+  } by {
+    widening_is_kept(branches, values, old_branches, old_values, sets, merge, model)
+  }
+}
+
+proof fn merges_outlast_new_sets(
+  branches: Branches,
+  values: Values,
+  sets: ModelSets,
+  old_sets: ModelSets,
+  merges: Map<Merge, Merged>,
+) {
+  require starts_with_sets(sets, old_sets), merges_are_right(branches, values, old_sets, merges)
+  claim merges_are_right(branches, values, sets, merges)
+
+  prove every merge, _ in merges {
+    every model: Int {
+      is_in(sets, merge.present, model) == is_in(old_sets, merge.present, model)
+        and is_in(sets, merge.arriving, model) == is_in(old_sets, merge.arriving, model)
+    }
+  }
+
+  prove every merge, _ in merges {
+    every address: u16, model: Int {
+      merged_word(branches, values, sets, merge, address, model)
+        == merged_word(branches, values, old_sets, merge, address, model)
+    }
+  }
+}
+
+proof fn equal_trees_merge(branches: Branches, values: Values, sets: ModelSets, merge: Merge) {
+  require can_merge(branches, values, sets, merge), merge.held == merge.incoming
+  claim is_merged(branches, values, sets, merge, merge.held)
+  claim every model: Int { not widens(branches, values, sets, merge, model) }
+
+  prove every address: u16, model: Int {
+    merged_word(branches, values, sets, merge, address, model)
+      == word(branches, values, merge.held, merge.height, address, model)
+  }
+}
+
+proof fn branch_is_merged(
+  branches: Branches,
+  values: Values,
+  sets: ModelSets,
+  merge: Merge,
+  tree: Tree,
+) {
+  require merge.height > 0, can_merge(branches, values, sets, merge), tree < branches.size
+  require every index in u16(0)..16 {
+    is_merged(branches, values, sets, merge.below(branches, index), child(branches, tree, index))
+  }
+
+  claim is_merged(branches, values, sets, merge, tree)
+
+  prove is_tree(branches, values, tree, merge.height)
+  prove every address: u16 {
+    every model in 0..values.model_count {
+      word(branches, values, tree, merge.height, address, model)
+        == merged_word(branches, values, sets, merge, address, model)
+    }
+  } by {
+    index = digit(address, merge.height)
+    below = merge.below(branches, index)
+    prove is_merged(branches, values, sets, below, child(branches, tree, index))
+    prove word(branches, values, child(branches, tree, index), below.height, address, model)
+      == merged_word(branches, values, sets, below, address, model)
+  }
+}
+
+proof fn widening_by_children(
+  branches: Branches,
+  values: Values,
+  sets: ModelSets,
+  merge: Merge,
+  model: Int,
+) {
+  require merge.height > 0
+  claim widens(branches, values, sets, merge, model) == any index in u16(0)..16 {
+    widens(branches, values, sets, merge.below(branches, index), model)
+  }
+
+  prove every address: u16 {
+    below = merge.below(branches, digit(address, merge.height))
+    if is_in(sets, merge.present, model)
+        and merged_word(branches, values, sets, merge, address, model)
+          != word(branches, values, merge.held, merge.height, address, model) {
+      widens(branches, values, sets, below, model)
+    }
+  }
+
+  prove every index in u16(0)..16 {
+    every address: u16 {
+      below = merge.below(branches, index)
+      if is_in(sets, merge.present, model)
+          and merged_word(branches, values, sets, below, address, model)
+            != word(branches, values, below.held, below.height, address, model) {
+        widens(branches, values, sets, merge, model)
+      }
+    }
+  } by {
+    below = merge.below(branches, index)
+    full = with_digit(address, merge.height, index)
+    agreeing_leaves(branches, below.held, below.height, full, address)
+    agreeing_leaves(branches, below.incoming, below.height, full, address)
+    prove merged_word(branches, values, sets, merge, full, model)
+      == merged_word(branches, values, sets, below, address, model)
+  }
+}
+
+// Overlays
+
+spec fn Overlay.below(self, branches: Branches, index: u16) -> Overlay {
+  Overlay {
+    mask: child(branches, @mask, index),
+    top: child(branches, @top, index),
+    bottom: child(branches, @bottom, index),
+    height: max(@height - 1, 0),
+  }
+}
+
+spec fn can_overlay(branches: Branches, values: Values, overlay: Overlay) -> Bool {
+  is_tree(branches, values, overlay.mask, overlay.height)
+    and is_tree(branches, values, overlay.top, overlay.height)
+    and is_tree(branches, values, overlay.bottom, overlay.height)
+}
+
+spec fn is_overlaid(branches: Branches, values: Values, overlay: Overlay, tree: Tree) -> Bool {
+  opaque
+  can_overlay(branches, values, overlay)
+    and is_tree(branches, values, tree, overlay.height)
+    and every address: u16 {
+      every model in 0..values.model_count {
+        word(branches, values, tree, overlay.height, address, model) == overlaid(
+          word(branches, values, overlay.mask, overlay.height, address, model),
+          word(branches, values, overlay.top, overlay.height, address, model),
+          word(branches, values, overlay.bottom, overlay.height, address, model),
+        )
+      }
+    }
+}
+
+spec fn overlays_are_right(
+  branches: Branches,
+  values: Values,
+  overlays: Map<Overlay, Tree>,
+) -> Bool {
+  every overlay, tree in overlays { is_overlaid(branches, values, overlay, tree) }
+}
+
+proof fn overlay_is_kept(
+  branches: Branches,
+  values: Values,
+  old_branches: Branches,
+  old_values: Values,
+  overlay: Overlay,
+  tree: Tree,
+) {
+  require has_grown(branches, values, old_branches, old_values),
+    is_overlaid(old_branches, old_values, overlay, tree)
+
+  about has_grown(branches, values, old_branches, old_values),
+    is_overlaid(old_branches, old_values, overlay, tree)
+  claim is_overlaid(branches, values, overlay, tree)
+}
+
+proof fn branch_is_overlaid(branches: Branches, values: Values, overlay: Overlay, tree: Tree) {
+  require overlay.height > 0, can_overlay(branches, values, overlay), tree < branches.size
+  require every index in u16(0)..16 {
+    is_overlaid(branches, values, overlay.below(branches, index), child(branches, tree, index))
+  }
+
+  claim is_overlaid(branches, values, overlay, tree)
+}
