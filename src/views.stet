@@ -1,0 +1,379 @@
+// What the analysis does for one model, with no sharing and no other models. It's never built.
+//
+// The machine is proved to do just this for each model, whatever the others hold. The lemmas at the
+// end show that it covers what the real processor does.
+import ./blocks { Block }
+import ./features { FeatureSet }
+import ./image { Image }
+import ./instructions { Address, Condition, Instruction, Pointer, Register }
+import ./known_bits { KnownBits, anything, bounded, compute, exactly, may_hold }
+import ./machine { Destination }
+import ./processor { Core, Ram }
+import ./ram { Addresses, overlaid, stored }
+
+// One model's part of a `machine.State`.
+pub spec data View { registers: [KnownBits], memory: [KnownBits], written: [KnownBits] }
+  where registers.size == 16 and memory.size == 65_536 and written.size == 65_536
+
+pub spec fn View.set(self, register: Register, bits: KnownBits) -> View {
+  if register == 0 {
+    self
+  } else {
+    View { ..self, registers: @registers.with_item_at(register, bits) }
+  }
+}
+
+pub spec fn View.addresses(self, pointer: Pointer) -> Addresses {
+  Addresses { base: @registers[pointer.base], offset: pointer.offset }
+}
+
+// Joins the words at those of the addresses that are below `end`, and at the one with the least
+// base.
+spec fn joined(memory: [KnownBits], addresses: Addresses, end: Int) -> KnownBits {
+  require memory.size == 65_536, 0 <= end <= 65_536
+  claim every bound: KnownBits {
+    bound.includes(result)
+      == (bound.includes(memory[addresses.base.low +% addresses.offset]) and every address: u16 {
+        if address < end and addresses.has(address) { bound.includes(memory[address]) }
+      })
+  }
+
+  if end == 0 { return memory[addresses.base.low +% addresses.offset] }
+  lower = joined(memory, addresses, end - 1)
+  if addresses.has(u16(end - 1)) { lower.join(memory[end - 1]) } else { lower }
+}
+
+pub spec fn View.load(self, pointer: Pointer) -> KnownBits {
+  opaque
+
+  claim every bound: KnownBits {
+    bound.includes(result) == every address: u16 {
+      if @addresses(pointer).has(address) { bound.includes(@memory[address]) }
+    }
+  }
+
+  prove @addresses(pointer).has(@registers[pointer.base].low +% pointer.offset)
+
+  joined(@memory, @addresses(pointer), 65_536)
+}
+
+pub spec fn View.store(self, bits: KnownBits, pointer: Pointer) -> View {
+  View {
+    registers: @registers,
+    memory: range_list(0, 65_536)
+      .map(at => stored(@addresses(pointer), u16(at), @memory[at], bits)),
+    written: range_list(0, 65_536)
+      .map(at => stored(@addresses(pointer), u16(at), @written[at], anything)),
+  }
+}
+
+pub spec fn read_image(image: Image, base: KnownBits, offset: u16) -> KnownBits {
+  if base.exact() is some(number) and image.words.get(number +% offset) is some(word) {
+    exactly(u16.wrap(word))
+  } else {
+    anything
+  }
+}
+
+pub spec fn View.execute(
+  self,
+  image: Image,
+  features: FeatureSet,
+  instruction: Instruction,
+) -> View {
+  match instruction {
+    :compute(operation, a, b, :register(n)) =>
+      @set(a, compute(operation, @registers[b], @registers[n]))
+    :compute(operation, a, b, :number(n)) => @set(a, compute(operation, @registers[b], exactly(n)))
+    :features(a) => @set(a, exactly(features.word))
+    :has(a, feature) => @set(a, exactly(u16(features.has(feature))))
+    :input(a, _, _) => @set(a, anything)
+    :load(a, pointer) => @set(a, @load(pointer))
+    :store(a, pointer) => @store(@registers[a], pointer)
+    :rom(a, pointer) => @set(a, read_image(image, @registers[pointer.base], pointer.offset))
+    :output(_, _, _) | :halt | :ret | :jump(_) | :call(_) | :switch(_, _) | :branch(_, _, _, _) =>
+      self
+  }
+}
+
+// Executes the instructions from `first` up to, but not including, `end`.
+pub spec fn View.run(self, image: Image, features: FeatureSet, first: Address, end: Int) -> View {
+  require end <= 65_536
+  decreases max(end, 0)
+
+  if end <= first { return self }
+  before = @run(image, features, first, end - 1)
+  instruction = image.instruction_at(u16(end - 1)) else return before
+  before.execute(image, features, instruction)
+}
+
+// What's known once the condition is found to hold.
+pub spec fn View.given(self, condition: Condition, a: Register, b: Register) -> View {
+  match condition {
+    :below => @set(a, bounded(@registers[a], @registers[b], false))
+    :at_least => @set(b, bounded(@registers[b], @registers[a], true))
+    :equal | :not_equal => self
+  }
+}
+
+pub spec fn View.target(self, pointer: Pointer, is_call: Bool) -> Destination {
+  base = @registers[pointer.base].exact() else return :unknown
+  if is_call { :call(base +% pointer.offset) } else { :jump(base +% pointer.offset) }
+}
+
+pub spec fn View.may_skip(self, index: Register, last_case: u16, skipped: u16) -> Bool {
+  skipped <= last_case
+    and may_hold(
+      if skipped < last_case { :equal } else { :at_least },
+      @registers[index],
+      exactly(skipped),
+    )
+}
+
+// Having executed the instruction at `pc`, the model may go to `to`, where `after` is known.
+pub spec fn View.may_go(
+  self,
+  pc: Address,
+  instruction: Instruction,
+  to: Destination,
+  after: View,
+) -> Bool {
+  next = pc +% 1
+  match instruction {
+    :halt => false
+    :ret => to == :caller and after == self
+    :jump(pointer) => to == @target(pointer, false) and after == self
+    :call(pointer) => to == @target(pointer, true) and after == self
+    :branch(condition, a, b, target) => {
+      opposite = condition.opposite()
+      (to == :jump(target)
+          and may_hold(condition, @registers[a], @registers[b])
+          and after == @given(condition, a, b))
+        or (to == :jump(next)
+          and may_hold(opposite, @registers[a], @registers[b])
+          and after == @given(opposite, a, b))
+    }
+    :switch(index, last_case) =>
+      to is :jump(address) and @may_skip(index, last_case, address -% next) and after == self
+    else => to == :jump(next) and after == self
+  }
+}
+
+// A model that enters the block with this view may leave it for `to`, where `after` is known.
+pub spec fn View.may_leave(
+  self,
+  image: Image,
+  features: FeatureSet,
+  block: Block,
+  to: Destination,
+  after: View,
+) -> Bool {
+  opaque
+  (every address in Int(block.first)..block.last { image.instruction_at(u16(address)) is not none })
+    and image.instruction_at(block.last) is some(instruction)
+    and @run(image, features, block.first, block.last + 1)
+      .may_go(block.last, instruction, to, after)
+}
+
+spec fn zeros(count: Int) -> [KnownBits] { range_list(0, count).map(_ => exactly(0)) }
+
+pub spec fn at_reset() -> View {
+  View { registers: zeros(16), memory: zeros(65_536), written: zeros(65_536) }
+}
+
+pub spec fn View.entering(self) -> View { View { ..self, written: zeros(65_536) } }
+
+pub spec fn View.resume(self, at_return: View) -> View {
+  View {
+    registers: range_list(0, 16)
+      .map(at => if at < 8 { at_return.registers[at] } else { @registers[at] }),
+    memory: range_list(0, 65_536)
+      .map(at => overlaid(at_return.written[at], at_return.memory[at], @memory[at])),
+    written: range_list(0, 65_536)
+      .map(at => overlaid(at_return.written[at], at_return.written[at], @written[at])),
+  }
+}
+
+pub spec fn View.join(self, other: View) -> View {
+  View {
+    registers: range_list(0, 16).map(at => @registers[at].join(other.registers[at])),
+    memory: range_list(0, 65_536).map(at => @memory[at].join(other.memory[at])),
+    written: range_list(0, 65_536).map(at => @written[at].join(other.written[at])),
+  }
+}
+
+// The view allows all that the core holds, and each word that it calls unwritten is as it was when
+// the current call began.
+pub spec fn View.covers(self, core: Core, at_call: Ram) -> Bool {
+  (every register in 0..16 { @registers[register].allows(core.registers[register]) })
+    and every address: u16 {
+      @memory[address].allows(core.ram[address])
+        and (@written[address].high != 0 or core.ram[address] == at_call[address])
+    }
+}
+
+pub proof fn reset_is_covered() {
+  claim at_reset().covers(processor.cleared(), processor.cleared().ram)
+}
+
+pub proof fn instruction_is_covered(
+  view: View,
+  core: Core,
+  at_call: Ram,
+  image: Image,
+  features: FeatureSet,
+  instruction: Instruction,
+  input: u16,
+) {
+  require view.covers(core, at_call)
+  claim view.execute(image, features, instruction)
+    .covers(core.execute(image, features, instruction, input), at_call)
+
+  if instruction is :compute(operation, _, b, :register(n)) {
+    known_bits.compute_misses_no_result(
+      operation,
+      view.registers[b],
+      view.registers[n],
+      core.registers[b],
+      core.registers[n],
+    )
+  }
+
+  if instruction is :compute(operation, _, b, :number(n)) {
+    known_bits.compute_misses_no_result(
+      operation,
+      view.registers[b],
+      exactly(n),
+      core.registers[b],
+      n,
+    )
+  }
+
+  if instruction is :load(_, pointer) { load_is_covered(view, core, at_call, pointer) }
+  if instruction is :store(a, pointer) {
+    store_is_covered(view, core, at_call, image, features, a, pointer, input)
+  }
+}
+
+proof fn load_is_covered(view: View, core: Core, at_call: Ram, pointer: Pointer) {
+  require view.covers(core, at_call)
+  claim view.load(pointer).allows(core.ram[core.address(pointer)])
+
+  prove view.addresses(pointer).has(core.address(pointer))
+  prove view.load(pointer).includes(view.load(pointer))
+  prove view.load(pointer).includes(view.memory[core.address(pointer)])
+}
+
+proof fn store_is_covered(
+  view: View,
+  core: Core,
+  at_call: Ram,
+  image: Image,
+  features: FeatureSet,
+  a: Register,
+  pointer: Pointer,
+  input: u16,
+) {
+  require view.covers(core, at_call)
+  claim view.store(view.registers[a], pointer)
+    .covers(core.execute(image, features, :store(a, pointer), input), at_call)
+
+  addresses = view.addresses(pointer)
+  prove addresses.has(core.address(pointer))
+  prove every address: u16 {
+    if addresses.base.low == addresses.base.high and addresses.has(address) {
+      address == core.address(pointer)
+    }
+  }
+
+  prove every bits: KnownBits { bits.join(anything) == anything }
+}
+
+// Whichever way the processor goes, the analysis goes too, or else says that it doesn't know.
+pub proof fn way_is_covered(
+  view: View,
+  core: Core,
+  at_call: Ram,
+  pc: Address,
+  instruction: Instruction,
+) {
+  require view.covers(core, at_call), instruction is not :halt | :ret | :call(_)
+  claim view.may_go(pc, instruction, :unknown, view) or any after: View {
+    view.may_go(pc, instruction, :jump(core.next(pc, instruction)), after)
+      and after.covers(core, at_call)
+  }
+
+  to = Destination.jump(core.next(pc, instruction))
+  if instruction is :branch(condition, a, b, _) {
+    found = if condition.holds(core.registers[a], core.registers[b]) {
+      condition
+    } else {
+      condition.opposite()
+    }
+
+    test_is_covered(view, core, at_call, found, a, b)
+    prove view.may_go(pc, instruction, to, view.given(found, a, b))
+  } else {
+    if instruction is :switch(index, last_case) {
+      skipped = min(core.registers[index], last_case)
+      known_bits.no_possible_branch_is_closed(
+        if skipped < last_case { :equal } else { :at_least },
+        view.registers[index],
+        exactly(skipped),
+        core.registers[index],
+        skipped,
+      )
+      prove core.next(pc, instruction) -% (pc +% 1) == skipped
+    }
+
+    prove view.may_go(pc, instruction, :unknown, view) or view.may_go(pc, instruction, to, view)
+  }
+}
+
+proof fn test_is_covered(
+  view: View,
+  core: Core,
+  at_call: Ram,
+  condition: Condition,
+  a: Register,
+  b: Register,
+) {
+  require view.covers(core, at_call), condition.holds(core.registers[a], core.registers[b])
+  claim may_hold(condition, view.registers[a], view.registers[b])
+  claim view.given(condition, a, b).covers(core, at_call)
+
+  (x, y) = (core.registers[a], core.registers[b])
+  known_bits.no_possible_branch_is_closed(condition, view.registers[a], view.registers[b], x, y)
+  if condition == :below {
+    known_bits.bounding_misses_no_number(view.registers[a], view.registers[b], false, x, y)
+  }
+
+  if condition == :at_least {
+    known_bits.bounding_misses_no_number(view.registers[b], view.registers[a], true, y, x)
+  }
+}
+
+pub proof fn call_is_covered(view: View, core: Core, at_call: Ram, pointer: Pointer) {
+  require view.covers(core, at_call)
+  claim view.target(pointer, true) == :unknown
+    or view.target(pointer, true) == :call(core.address(pointer))
+  claim view.entering().covers(core, core.ram)
+}
+
+pub proof fn return_is_covered(
+  outer: View,
+  caller: Core,
+  at_outer_call: Ram,
+  at_return: View,
+  core: Core,
+) {
+  require outer.covers(caller, at_outer_call), at_return.covers(core, caller.ram)
+  claim outer.resume(at_return).covers(core.returned_to(caller), at_outer_call)
+}
+
+pub proof fn merge_is_covered(a: View, b: View, core: Core, at_call: Ram) {
+  require a.covers(core, at_call) or b.covers(core, at_call)
+  claim a.join(b).covers(core, at_call)
+
+  prove every x: KnownBits, y: KnownBits { (x.join(y).high != 0) == (x.high != 0 or y.high != 0) }
+}
