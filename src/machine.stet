@@ -1,11 +1,14 @@
 // Runs one block of code on many models at once, with what's known in place of real numbers.
+part proofs/machine
+
 import ./blocks { Block }
 import ./image { Image }
-import ./instructions { Address, Condition, Instruction, Operand, Pointer, Register }
+import ./instructions { Address, Condition, Instruction, Operand, Operation, Pointer, Register }
 import ./known_bits { KnownBits, anything, exactly, may_hold }
 import ./models { Model, ModelSet }
 import ./ram { Addresses, Snapshot, Snapshots, Store }
-import ./values { Meeting, Value, Values, unknown, zero }
+import ./values { Meeting, Value, Values, merged, unknown, zero }
+import ./views { View }
 
 const first_saved_register = 8
 
@@ -14,8 +17,10 @@ pub type State { registers: [Value; 16], memory: Snapshot, written: Snapshot }
 
 pub const at_reset = State { registers: [zero; 16], memory: ram.zeros, written: ram.zeros }
 
-fn State.set(edit self, register: Register, value: Value) {
-  if register != 0 { @registers[register] = value }
+fn State.with_register(self, register: Register, value: Value) -> State {
+  var state = self
+  if register != 0 { state.registers[register] = value }
+  state
 }
 
 // A way out of a block, and the models that may take it.
@@ -28,82 +33,355 @@ pub type Machine {
   values: Values,
   snapshots: Snapshots,
 }
+  claim @values.model_count == @fleet.size and @snapshots.fits(@values)
+
+// All that the state refers to is stored here.
+pub spec fn Machine.has(self, state: State) -> Bool {
+  (every value in state.registers { @values.has(value) })
+    and @snapshots.has(@values, state.memory)
+    and @snapshots.has(@values, state.written)
+}
+
+// A quick test of that, which spares callers a proof.
+pub fn Machine.made(self, state: State) -> Bool {
+  claim if result { @has(state) }
+
+  state.registers.all(value => @values.has(value))
+    and @snapshots.made(state.memory)
+    and @snapshots.made(state.written)
+}
+
+// One model's part of a state. The claims below give each result from that model's part alone.
+pub spec fn Machine.view(self, state: State, model: Int) -> View {
+  opaque
+
+  claim every register in 0..16 {
+    result.registers[register] == @values.bits(state.registers[register], model)
+  }
+
+  claim every address in 0..65_536 {
+    result.memory[address] == @snapshots.bits(@values, state.memory, u16(address), model)
+  }
+
+  claim every address in 0..65_536 {
+    result.written[address] == @snapshots.bits(@values, state.written, u16(address), model)
+  }
+
+  View {
+    registers: range_list(0, 16).map(at => @values.bits(state.registers[at], model)),
+    memory: range_list(0, 65_536).map(at => @snapshots.bits(@values, state.memory, u16(at), model)),
+    written: range_list(0, 65_536)
+      .map(at => @snapshots.bits(@values, state.written, u16(at), model)),
+  }
+}
+
+// It has only stored more, which changes no earlier state.
+pub spec fn Machine.extends(self, earlier: Machine) -> Bool {
+  identical(@image, earlier.image)
+    and identical(@fleet, earlier.fleet)
+    and @snapshots.extends(@values, earlier.snapshots, earlier.values)
+}
+
+// The model may leave the block for `to`, where `after` is known.
+pub spec fn Machine.may_leave(
+  self,
+  block: Block,
+  on_entry: State,
+  model: Int,
+  to: Destination,
+  after: View,
+) -> Bool {
+  0 <= model < @fleet.size
+    and @view(on_entry, model).may_leave(@image, @fleet[model].features, block, to, after)
+}
+
+// One of the exits takes the model to `to`, with this view.
+pub spec fn Machine.lists(self, exits: [Exit], model: Int, to: Destination, after: View) -> Bool {
+  any exit in exits {
+    exit.models.has(model) and exit.to == to and @view(exit.state, model) == after
+  }
+}
 
 pub fn Machine.new(image: Image, fleet: [Model]) -> Machine {
+  claim identical(result.image, image) and identical(result.fleet, fleet)
+
   Machine { image, fleet, values: Values.new(fleet.size), snapshots: Snapshots.new() }
 }
 
 // A model runs on past an instruction that it lacks, so that its later uses are found too.
 pub fn Machine.run(edit self, block: Block, models: ModelSet, on_entry: State) -> List<Exit> {
-  var state = on_entry
-  for address in block.first..=block.last {
-    instruction = @image.instruction_at(address) else return []
-    @execute(instruction, models, edit state)
+  require @made(on_entry), block.first <= block.last
+  claim @extends(old self) and every exit in result { @has(exit.state) }
+  claim every model in 0..@fleet.size {
+    every to: Destination, after: View {
+      @lists(result, model, to, after)
+        == (models.has(model) and (old self).may_leave(block, on_entry, model, to, after))
+    }
   }
 
-  var exits = @exits(block.last, models, state)
+  var state = on_entry
+  for address in Int(block.first)..Int(block.last) + 1 {
+    invariant @extends(old self) and @has(state)
+    invariant every earlier in Int(block.first)..address {
+      @image.instruction_at(u16(earlier)) is not none
+    }
+
+    invariant every model in 0..@fleet.size {
+      if models.has(model) {
+        @view(state, model) == (old self).view(on_entry, model)
+          .run(@image, @fleet[model].features, block.first, address)
+      }
+    }
+
+    instruction = @image.instruction_at(u16(address)) else return []
+    state = @execute(instruction, models, state)
+  }
+
+  last = @image.instruction_at(block.last) else panic("it was just executed")
+  spec before = self
+  exits = @exits(block.last, last, models, state)
+  prove every model in 0..@fleet.size {
+    every to: Destination, after: View {
+      if models.has(model) {
+        (old self).may_leave(block, on_entry, model, to, after)
+          == before.view(state, model).may_go(block.last, last, to, after)
+      }
+    }
+  }
+
+  taken(self, exits)
+}
+
+// Leaves out the exits that no model takes.
+fn taken(_machine: Machine, take exits: List<Exit>) -> List<Exit> {
+  claim every exit in result {
+    any other in old exits { identical(exit, other) }
+  }
+
+  claim every model: Int, to: Destination, after: View {
+    _machine.lists(result, model, to, after) == _machine.lists(old exits, model, to, after)
+  }
+
   exits.retain(exit => not exit.models.is_empty())
   exits
 }
 
-fn Machine.execute(edit self, instruction: Instruction, models: ModelSet, edit state: State) {
-  match instruction {
-    :compute(operation, a, b, operand) => {
-      right = @operand(operand, state)
-      state.set(
-        a,
-        @values.combine(state.registers[b], right, (x, y) => known_bits.compute(operation, x, y)),
-      )
+fn Machine.execute(edit self, instruction: Instruction, models: ModelSet, state: State) -> State {
+  proved require @has(state)
+  claim @extends(old self) and @has(result)
+  claim every model in 0..@fleet.size {
+    if models.has(model) {
+      @view(result, model)
+        == (old self).view(state, model).execute(@image, @fleet[model].features, instruction)
     }
-    :features(a) => state.set(a, @of_each_model(model => model.features.word))
-    :has(a, feature) => state.set(a, @of_each_model(model => u16(model.features.has(feature))))
-    :input(a, _, _) => state.set(a, unknown)
-    :load(a, pointer) => state.set(a, @load(pointer, models, state))
-    :store(a, pointer) => @store(state.registers[a], pointer, models, edit state)
-    :rom(a, pointer) => state.set(a, @read_image(pointer, state))
-    :output(_, _, _)
-      | :halt
-      | :ret
-      | :jump(_)
-      | :call(_)
-      | :switch(_, _)
-      | :branch(_, _, _, _) => {}
   }
+
+  (register, value) = match instruction {
+    :compute(operation, a, b, operand) => (a, @compute(operation, b, operand, state))
+    :features(a) => (a, @values.per_model(@fleet.map(model => exactly(model.features.word))))
+    :has(a, feature) =>
+      (a, @values.per_model(@fleet.map(model => exactly(u16(model.features.has(feature))))))
+    :input(a, _, _) => (a, unknown)
+    :load(a, pointer) => (a, @load(pointer, models, state))
+    :rom(a, pointer) => (a, @read_image(pointer, state))
+    :store(a, pointer) => return @store(a, pointer, models, state)
+    :output(_, _, _) | :halt | :ret | :jump(_) | :call(_) | :switch(_, _) | :branch(_, _, _, _) =>
+      return state
+  }
+
+  prove @extends(old self) and @values.has(value)
+  prove every model in 0..@fleet.size {
+    if models.has(model) {
+      view = (old self).view(state, model)
+      view.set(register, @values.bits(value, model))
+        == view.execute(@image, @fleet[model].features, instruction)
+    }
+  }
+
+  proof register_is_set(self, old self, state, register, value)
+  state.with_register(register, value)
 }
 
-fn Machine.operand(edit self, operand: Operand, state: State) -> Value {
-  match operand {
+fn Machine.compute(
+  edit self,
+  operation: Operation,
+  left: Register,
+  right: Operand,
+  state: State,
+) -> Value {
+  proved require @has(state)
+  claim @extends(old self) and @values.has(result)
+  claim every model in 0..@fleet.size {
+    registers = (old self).view(state, model).registers
+    @values.bits(result, model) == known_bits.compute(operation, registers[left], match right {
+      :register(register) => registers[register]
+      :number(number) => exactly(number)
+    })
+  }
+
+  operand = match right {
     :register(register) => state.registers[register]
     :number(number) => @values.uniform(exactly(number))
   }
-}
 
-fn Machine.of_each_model(edit self, number_on: fn(Model) -> u16) -> Value {
-  @values.per_model(@fleet.map(model => exactly(number_on(model))))
+  @values.combine(state.registers[left], operand, (x, y) => known_bits.compute(operation, x, y))
 }
 
 fn Machine.load(edit self, pointer: Pointer, models: ModelSet, state: State) -> Value {
+  proved require @has(state)
+  claim @extends(old self) and @values.has(result)
+  claim every model in 0..@fleet.size {
+    if models.has(model) {
+      @values.bits(result, model) == (old self).view(state, model).load(pointer)
+    }
+  }
+
   var loaded = unknown
-  for index, (base, group) in @values.groups(state.registers[pointer.base], models) {
-    value = @snapshots.read(edit @values, state.memory, Addresses { base, offset: pointer.offset })
+  groups = @values.groups(state.registers[pointer.base], models)
+  for index, (base, group) in groups {
+    invariant @extends(old self)
+      and @values.has(loaded)
+      and identical(@snapshots, old @snapshots)
+      and @snapshots.fits(@values)
+    invariant every done in 0..index {
+      every model in 0..@fleet.size {
+        if groups[done].1.has(model) {
+          @values.bits(loaded, model) == (old self).view(state, model).load(pointer)
+        }
+      }
+    }
+
+    value = @load_at(base, pointer, state)
     loaded = if index == 0 { value } else { @values.select(group, value, loaded) }
   }
 
   loaded
 }
 
-fn Machine.store(edit self, value: Value, pointer: Pointer, models: ModelSet, edit state: State) {
-  groups = @values.groups(state.registers[pointer.base], models)
-  for (base, group) in groups {
-    // Storing on the models that aren't here too keeps a uniform column uniform.
-    storing = if groups.size == 1 { copy @values.everyone } else { group }
-    store = Store { value, addresses: Addresses { base, offset: pointer.offset }, models: storing }
-    state.memory = @snapshots.write(edit @values, state.memory, store)
-    state.written = @snapshots.write(edit @values, state.written, Store { ..store, value: unknown })
+fn Machine.load_at(edit self, base: KnownBits, pointer: Pointer, state: State) -> Value {
+  proved require @has(state)
+  claim @extends(old self) and @values.has(result) and identical(@snapshots, old @snapshots)
+  claim every model in 0..@fleet.size {
+    view = (old self).view(state, model)
+    if view.registers[pointer.base] == base { @values.bits(result, model) == view.load(pointer) }
   }
+
+  value = @snapshots.read(edit @values, state.memory, Addresses { base, offset: pointer.offset })
+  prove every model in 0..@fleet.size {
+    view = (old self).view(state, model)
+    if view.registers[pointer.base] == base { @values.bits(value, model) == view.load(pointer) }
+  } by {
+    view = (old self).view(state, model)
+    if view.registers[pointer.base] == base {
+      prove view.load(pointer).includes(view.load(pointer))
+        and @values.bits(value, model).includes(@values.bits(value, model))
+      prove view.load(pointer).includes(@values.bits(value, model))
+      prove @values.bits(value, model).includes(view.load(pointer))
+    }
+  }
+
+  value
+}
+
+fn Machine.store(
+  edit self,
+  source: Register,
+  pointer: Pointer,
+  models: ModelSet,
+  before: State,
+) -> State {
+  proved require @has(before)
+  claim @extends(old self) and @has(result)
+  claim every model in 0..@fleet.size {
+    view = (old self).view(before, model)
+    if models.has(model) {
+      @view(result, model) == view.store(view.registers[source], pointer)
+    }
+  }
+
+  groups = @values.groups(before.registers[pointer.base], models)
+
+  // Storing on the models that aren't here too keeps a uniform column uniform.
+  if groups is [(base, _)] {
+    return @store_at(source, base, pointer, copy @values.everyone, before)
+  }
+
+  var state = before
+  for index, (base, group) in groups {
+    invariant @extends(old self) and @has(state)
+    invariant every model in 0..@fleet.size {
+      view = (old self).view(before, model)
+      is_done = any done in 0..index { groups[done].1.has(model) }
+      @view(state, model)
+        == if is_done { view.store(view.registers[source], pointer) } else { view }
+    }
+
+    prove every done in 0..index { groups[done].0 != base }
+    state = @store_at(source, base, pointer, group, state)
+  }
+
+  state
+}
+
+fn Machine.store_at(
+  edit self,
+  source: Register,
+  base: KnownBits,
+  pointer: Pointer,
+  models: ModelSet,
+  state: State,
+) -> State {
+  proved require @has(state)
+  claim @extends(old self) and @has(result)
+  claim every model in 0..@fleet.size {
+    view = (old self).view(state, model)
+    if not models.has(model) {
+      @view(result, model) == view
+    } else if view.registers[pointer.base] == base {
+      @view(result, model) == view.store(view.registers[source], pointer)
+    }
+  }
+
+  store = Store {
+    value: state.registers[source],
+    addresses: Addresses { base, offset: pointer.offset },
+    models,
+  }
+
+  memory = @snapshots.write(edit @values, state.memory, store)
+  spec midway = self
+  written = @snapshots.write(edit @values, state.written, Store { ..store, value: unknown })
+  after = State { ..state, memory, written }
+  proof ram.snapshot_is_kept(@snapshots, @values, midway.snapshots, midway.values, memory)
+  prove every model in 0..@fleet.size {
+    view = (old self).view(state, model)
+    if not models.has(model) {
+      @view(after, model) == view
+    } else if view.registers[pointer.base] == base {
+      @view(after, model) == view.store(view.registers[source], pointer)
+    }
+  } by {
+    view = (old self).view(state, model)
+    if not models.has(model) {
+      views.same_parts(@view(after, model), view)
+    } else if view.registers[pointer.base] == base {
+      views.same_parts(@view(after, model), view.store(view.registers[source], pointer))
+    }
+  }
+
+  after
 }
 
 fn Machine.read_image(edit self, pointer: Pointer, state: State) -> Value {
+  claim @extends(old self) and @values.has(result)
+  claim every model in 0..@fleet.size {
+    @values.bits(result, model) == views.read_image(
+      @image,
+      (old self).view(state, model).registers[pointer.base],
+      pointer.offset,
+    )
+  }
+
   @values.combine(state.registers[pointer.base], zero, (base, _) => {
     address = resolve(base, pointer) else return anything
     word = @image.words.get(address) else return anything
@@ -113,25 +391,83 @@ fn Machine.read_image(edit self, pointer: Pointer, state: State) -> Value {
 
 fn resolve(base: KnownBits, pointer: Pointer) -> Address? { (try base.exact()) +% pointer.offset }
 
-fn Machine.exits(edit self, last: Address, models: ModelSet, state: State) -> List<Exit> {
-  next = last +% 1
-  match @image.instruction_at(last) else panic("run stops at an invalid word") {
+fn Machine.exits(
+  edit self,
+  pc: Address,
+  instruction: Instruction,
+  models: ModelSet,
+  state: State,
+) -> List<Exit> {
+  proved require @has(state)
+  claim @extends(old self) and every exit in result { @has(exit.state) }
+  claim every model in 0..@fleet.size {
+    every to: Destination, after: View {
+      @lists(result, model, to, after)
+        == (models.has(model) and (old self).view(state, model).may_go(pc, instruction, to, after))
+    }
+  }
+
+  next = pc +% 1
+  match instruction {
     :halt => []
     :ret => [Exit { to: :caller, models, state }]
-    :jump(pointer) => @exits_through(pointer, models, state, target => :jump(target))
-    :call(pointer) => @exits_through(pointer, models, state, target => :call(target))
+    :jump(pointer) => @exits_through(pointer, models, state, is_call: false)
+    :call(pointer) => @exits_through(pointer, models, state, is_call: true)
     :branch(condition, a, b, target) => [
       @exit_if(condition, a, b, target, models, state),
       @exit_if(condition.opposite(), a, b, next, models, state),
     ]
-    :switch(index, last_case) => List.filled_by(Int(last_case) + 1, skipped => {
-      condition: Condition = if skipped < last_case { :equal } else { :at_least }
-      number = @values.uniform(exactly(u16(skipped)))
-      passing = @where_may_hold(condition, state.registers[index], number, models)
-      Exit { to: :jump(next +% u16(skipped)), models: passing, state }
-    })
+    :switch(index, last_case) => @cases(index, last_case, next, models, state)
     else => [Exit { to: :jump(next), models, state }]
   }
+}
+
+fn Machine.cases(
+  edit self,
+  index: Register,
+  last_case: u16,
+  next: Address,
+  models: ModelSet,
+  state: State,
+) -> List<Exit> {
+  proved require @has(state)
+  claim @extends(old self) and every exit in result { @has(exit.state) }
+  claim every model in 0..@fleet.size {
+    every to: Destination, after: View {
+      view = (old self).view(state, model)
+      @lists(result, model, to, after)
+        == (models.has(model)
+          and to is :jump(address)
+          and view.may_skip(index, last_case, address -% next)
+          and after == view)
+    }
+  }
+
+  var exits = List<Exit>()
+  for skipped in 0..Int(last_case) + 1 {
+    invariant @extends(old self) and exits.size == skipped and @snapshots.fits(@values)
+    invariant every done, exit in exits {
+      exit.to == :jump(next +% u16(done))
+        and exit.state == state
+        and every model in 0..@fleet.size {
+          exit.models.has(model)
+            == (models.has(model)
+              and (old self).view(state, model).may_skip(index, last_case, u16(done)))
+        }
+    }
+
+    condition: Condition = if skipped < last_case { :equal } else { :at_least }
+    number = @values.uniform(exactly(u16(skipped)))
+    passing = @where_may_hold(condition, state.registers[index], number, models)
+    exits.push(Exit { to: :jump(next +% u16(skipped)), models: passing, state })
+  }
+
+  prove every address: Address {
+    if address -% next <= last_case { exits[address -% next].to == :jump(address) }
+  }
+
+  prove every skipped: u16 { (next +% skipped) -% next == skipped }
+  exits
 }
 
 fn Machine.exits_through(
@@ -139,12 +475,35 @@ fn Machine.exits_through(
   pointer: Pointer,
   models: ModelSet,
   state: State,
-  destination: fn(Address) -> Destination,
+  is_call: Bool,
 ) -> List<Exit> {
-  @values.groups(state.registers[pointer.base], models).map(((base, group)) => {
-    to = resolve(base, pointer).map(target => destination(target)) else :unknown
-    Exit { to, models: group, state }
+  claim every exit in result { exit.state == state }
+  claim every model in 0..@fleet.size {
+    every to: Destination, after: View {
+      view = @view(state, model)
+      @lists(result, model, to, after)
+        == (models.has(model) and to == view.target(pointer, is_call) and after == view)
+    }
+  }
+
+  groups = @values.groups(state.registers[pointer.base], models)
+  exits = groups.map(((base, group)) => Exit {
+    to: destination(base, pointer, is_call),
+    models: group,
+    state,
   })
+
+  prove every index, group in groups {
+    exits[index].to == destination(group.0, pointer, is_call)
+      and identical(exits[index].models, group.1)
+  }
+
+  exits
+}
+
+fn destination(base: KnownBits, pointer: Pointer, is_call: Bool) -> Destination {
+  target = resolve(base, pointer) else return :unknown
+  if is_call { :call(target) } else { :jump(target) }
 }
 
 fn Machine.exit_if(
@@ -156,20 +515,50 @@ fn Machine.exit_if(
   models: ModelSet,
   state: State,
 ) -> Exit {
+  proved require @has(state)
+  claim @extends(old self) and @has(result.state) and result.to == :jump(target)
+  claim every model in 0..@fleet.size {
+    view = (old self).view(state, model)
+    result.models.has(model)
+        == (models.has(model) and may_hold(condition, view.registers[a], view.registers[b]))
+      and @view(result.state, model) == view.given(condition, a, b)
+  }
+
   passing = @where_may_hold(condition, state.registers[a], state.registers[b], models)
-  var after = state
-  match condition {
-    :below => after.set(a, @bounded(state.registers[a], state.registers[b], or_equal: false))
-    :at_least => after.set(b, @bounded(state.registers[b], state.registers[a], or_equal: true))
-    :equal | :not_equal => {}
+  after = match condition {
+    :below => @bounded(state, a, b, or_equal: false)
+    :at_least => @bounded(state, b, a, or_equal: true)
+    :equal | :not_equal => state
   }
 
   Exit { to: :jump(target), models: passing, state: after }
 }
 
 // Without this, a loop that fills a buffer would seem able to overwrite every saved test result.
-fn Machine.bounded(edit self, value: Value, bound: Value, or_equal: Bool) -> Value {
-  @values.combine(value, bound, (a, b) => known_bits.bounded(a, b, or_equal))
+fn Machine.bounded(
+  edit self,
+  state: State,
+  register: Register,
+  bound: Register,
+  or_equal: Bool,
+) -> State {
+  proved require @has(state)
+  claim @extends(old self) and @has(result)
+  claim every model in 0..@fleet.size {
+    view = (old self).view(state, model)
+    @view(result, model) == view.set(
+      register,
+      known_bits.bounded(view.registers[register], view.registers[bound], or_equal),
+    )
+  }
+
+  value = @values.combine(
+    state.registers[register],
+    state.registers[bound],
+    (a, b) => known_bits.bounded(a, b, or_equal),
+  )
+  proof register_is_set(self, old self, state, register, value)
+  state.with_register(register, value)
 }
 
 fn Machine.where_may_hold(
@@ -188,23 +577,163 @@ pub fn State.entering(self) -> State { State { ..self, written: ram.zeros } }
 // The state in which a caller carries on. It takes only the words that the callee wrote, since in a
 // shared context the rest are mixed with those of other callers.
 pub fn Machine.resume(edit self, at_call: State, at_return: State) -> State {
+  require @made(at_call), @made(at_return)
+  claim @extends(old self) and @has(result)
+  claim every model in 0..@fleet.size {
+    @view(result, model)
+      == (old self).view(at_call, model).resume((old self).view(at_return, model))
+  }
+
   var state = at_return
   state.registers[first_saved_register..].copy_from(at_call.registers[first_saved_register..])
   written = at_return.written
   state.memory = @snapshots.overlay(edit @values, written, at_return.memory, at_call.memory)
+  spec midway = self
   state.written = @snapshots.overlay(edit @values, written, written, at_call.written)
+  proof ram.snapshot_is_kept(@snapshots, @values, midway.snapshots, midway.values, state.memory)
+  prove every model in 0..@fleet.size {
+    @view(state, model) == (old self).view(at_call, model).resume((old self).view(at_return, model))
+  } by {
+    views.same_parts(
+      @view(state, model),
+      (old self).view(at_call, model).resume((old self).view(at_return, model)),
+    )
+  }
+
   state
 }
 
 // Makes `held` cover `incoming` too, and returns the models of which less is now known.
 pub fn Machine.merge(edit self, meeting: Meeting, edit held: State, incoming: State) -> ModelSet {
-  var widened = ModelSet.new()
-  for register, edit value in held.registers {
-    value = @values.merge(meeting, value, incoming.registers[register], edit widened)
+  require @made(held), @made(incoming)
+  claim @extends(old self) and @has(held)
+  claim every model in 0..@fleet.size {
+    was = (old self).view(old held, model)
+    @view(held, model) == was.merge(
+      meeting.present.has(model),
+      meeting.arriving.has(model),
+      (old self).view(incoming, model),
+    ) and result.has(model) == (meeting.present.has(model) and @view(held, model) != was)
   }
 
-  held.memory = @snapshots.merge(edit @values, meeting, held.memory, incoming.memory, edit widened)
-  held.written =
-    @snapshots.merge(edit @values, meeting, held.written, incoming.written, edit widened)
+  var widened = ModelSet.new()
+  registers =
+    merge_registers(edit @values, meeting, held.registers, incoming.registers, edit widened)
+  spec early = self
+  memory = @snapshots.merge(edit @values, meeting, held.memory, incoming.memory, edit widened)
+  spec midway = self
+  written = @snapshots.merge(edit @values, meeting, held.written, incoming.written, edit widened)
+  held = State { registers, memory, written }
+
+  prove @extends(early)
+    and @extends(midway)
+    and midway.extends(old self)
+    and early.extends(old self)
+  prove every register in 0..16 {
+    every model: Int {
+      @values.bits(registers[register], model) == early.values.bits(registers[register], model)
+    }
+  }
+
+  prove every model in 0..@fleet.size {
+    was = (old self).view(old held, model)
+    @view(held, model) == was.merge(
+      meeting.present.has(model),
+      meeting.arriving.has(model),
+      (old self).view(incoming, model),
+    ) and widened.has(model) == (meeting.present.has(model) and @view(held, model) != was)
+  } by {
+    was = (old self).view(old held, model)
+    now = @view(held, model)
+    wanted = was.merge(
+      meeting.present.has(model),
+      meeting.arriving.has(model),
+      (old self).view(incoming, model),
+    )
+    prove every at in 0..16 { now.registers[at] == wanted.registers[at] }
+    prove every at: u16 { now.memory[at] == wanted.memory[at] }
+    prove every at: u16 { now.written[at] == wanted.written[at] }
+    prove every at in 0..16 {
+      (now.registers[at] == was.registers[at])
+        == (early.values.bits(registers[at], model)
+          == (old @values).bits((old held).registers[at], model))
+    }
+
+    prove every at: u16 {
+      (now.memory[at] == was.memory[at])
+        == (midway.snapshots.bits(midway.values, memory, at, model)
+          == early.snapshots.bits(early.values, (old held).memory, at, model))
+    }
+
+    prove every at: u16 {
+      (now.written[at] == was.written[at])
+        == (@snapshots.bits(@values, written, at, model)
+          == midway.snapshots.bits(midway.values, (old held).written, at, model))
+    }
+
+    views.same_parts(now, wanted)
+    views.same_parts(now, was)
+  }
+
   widened
+}
+
+fn merge_registers(
+  edit values: Values,
+  meeting: Meeting,
+  held: [Value; 16],
+  incoming: [Value; 16],
+  edit widened: ModelSet,
+) -> [Value; 16] {
+  proved require every register in 0..16 {
+    values.has(held[register]) and values.has(incoming[register])
+  }
+
+  claim values.extends(old values) and every value in result { values.has(value) }
+  claim every register in 0..16 {
+    every model in 0..values.model_count {
+      values.bits(result[register], model) == merged(
+        meeting.present.has(model),
+        meeting.arriving.has(model),
+        (old values).bits(held[register], model),
+        (old values).bits(incoming[register], model),
+      )
+    }
+  }
+
+  claim every model in 0..values.model_count {
+    changes = any register in 0..16 {
+      values.bits(result[register], model) != (old values).bits(held[register], model)
+    }
+
+    widened.has(model) == ((old widened).has(model) or (meeting.present.has(model) and changes))
+  }
+
+  var registers = held
+  for register in 0..16 {
+    invariant values.extends(old values)
+      and every done in 0..register { values.has(registers[done]) }
+    invariant every done in 0..register {
+      every model in 0..values.model_count {
+        values.bits(registers[done], model) == merged(
+          meeting.present.has(model),
+          meeting.arriving.has(model),
+          (old values).bits(held[done], model),
+          (old values).bits(incoming[done], model),
+        )
+      }
+    }
+
+    invariant every model in 0..values.model_count {
+      changes = any done in 0..register {
+        values.bits(registers[done], model) != (old values).bits(held[done], model)
+      }
+
+      widened.has(model) == ((old widened).has(model) or (meeting.present.has(model) and changes))
+    }
+
+    registers[register] = values.merge(meeting, held[register], incoming[register], edit widened)
+  }
+
+  registers
 }

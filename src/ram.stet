@@ -4,6 +4,7 @@
 // stored once, so equal parts of two snapshots have the same number, and can be skipped unread.
 part proofs/ram
 
+import bitset { BitSet }
 import ./known_bits { KnownBits, exactly }
 import ./models { ModelSet }
 import ./values { Meeting, Value, Values, merged }
@@ -25,6 +26,8 @@ type ModelSets = Map<List<u64>, ModelSet>
 
 pub type Snapshots {
   branches: Branches,
+  // The branches that are whole snapshots.
+  roots: BitSet = BitSet.of([0]),
   // One change meets the same subtrees in block after block, so these results are cached.
   merges: Map<Merge, Merged> = Map(),
   overlays: Map<Overlay, Tree> = Map(),
@@ -48,9 +51,12 @@ pub spec fn Snapshots.bits(
   word(@branches, values, u32(snapshot), full_height, address, model)
 }
 
-// Each cached result is right for these values.
+// Each root is a whole tree of these values, and each cached result is right for them.
 pub spec fn Snapshots.fits(self, values: Values) -> Bool {
-  merges_are_right(@branches, values, @model_sets, @merges)
+  (every root: u32 {
+    if @roots.has(root) { is_tree(@branches, values, root, full_height) }
+  })
+    and merges_are_right(@branches, values, @model_sets, @merges)
     and overlays_are_right(@branches, values, @overlays)
 }
 
@@ -92,7 +98,18 @@ pub fn Snapshots.new() -> Snapshots {
 
   var branches = Branches()
   branches[[0; 16]] = ()
+  prove every values: Values { is_tree(branches, values, 0, full_height) } by {
+    zero_tree(branches, values, full_height)
+  }
+
   Snapshots { branches }
+}
+
+pub fn Snapshots.made(self, snapshot: Snapshot) -> Bool { @roots.has(u32(snapshot)) }
+
+fn Snapshots.root(edit self, tree: Tree) -> Snapshot {
+  @roots.add(tree)
+  Snapshot(tree)
 }
 
 fn Snapshots.children(self, tree: Tree) -> [Tree; 16] { @branches.key_at(tree) }
@@ -199,7 +216,7 @@ pub fn Snapshots.write(
       }
     }
 
-    return Snapshot(tree)
+    return @root(tree)
   }
 
   var done = Map<Part, Tree>()
@@ -215,7 +232,7 @@ pub fn Snapshots.write(
       == (old self).bits(old values, snapshot, address, model)
   }
 
-  Snapshot(tree)
+  @root(tree)
 }
 
 // A subtree in which to look for some addresses. The digits above it are fixed, and `carries[c]`
@@ -501,7 +518,7 @@ pub fn Snapshots.merge(
   if held == incoming { return held }
   if @merges.size > results_cached { @merges.clear() }
 
-  roots = Merge {
+  tops = Merge {
     held: u32(held),
     incoming: u32(incoming),
     height: full_height,
@@ -510,7 +527,8 @@ pub fn Snapshots.merge(
   }
 
   proof merges_outlast_new_sets(@branches, values, @model_sets, old @model_sets, @merges)
-  Snapshot(merge_in(edit @branches, edit values, @model_sets, edit @merges, roots, edit widened))
+  tree = merge_in(edit @branches, edit values, @model_sets, edit @merges, tops, edit widened)
+  @root(tree)
 }
 
 fn position_of(edit sets: ModelSets, models: ModelSet) -> u32 {
@@ -660,8 +678,9 @@ pub fn Snapshots.overlay(
 
   if @overlays.size > results_cached { @overlays.clear() }
 
-  roots = Overlay { mask: u32(mask), top: u32(top), bottom: u32(bottom), height: full_height }
-  Snapshot(overlay_in(edit @branches, edit values, edit @overlays, roots))
+  tops = Overlay { mask: u32(mask), top: u32(top), bottom: u32(bottom), height: full_height }
+  tree = overlay_in(edit @branches, edit values, edit @overlays, tops)
+  @root(tree)
 }
 
 fn overlay_in(
@@ -738,6 +757,8 @@ pub proof fn snapshot_is_kept(
   snapshot: Snapshot,
 ) {
   require snapshots.extends(values, earlier, earlier_values), earlier.has(earlier_values, snapshot)
+
+  about snapshots.extends(values, earlier, earlier_values), earlier.has(earlier_values, snapshot)
   claim snapshots.has(values, snapshot)
   claim every address: u16, model: Int {
     snapshots.bits(values, snapshot, address, model)

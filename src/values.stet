@@ -160,6 +160,10 @@ pub fn Values.groups(self, value: Value, models: ModelSet) -> List<(KnownBits, M
     }
   }
 
+  claim every later in 0..result.size {
+    every earlier in 0..later { result[earlier].0 != result[later].0 }
+  }
+
   column = @column(value)
   if column is [only] { return [(only, models)] }
 

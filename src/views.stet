@@ -10,6 +10,7 @@ import ./known_bits { KnownBits, anything, bounded, compute, exactly, may_hold }
 import ./machine { Destination }
 import ./processor { Core, Ram }
 import ./ram { Addresses, overlaid, stored }
+import ./values { merged }
 
 // One model's part of a `machine.State`.
 pub spec data View { registers: [KnownBits], memory: [KnownBits], written: [KnownBits] }
@@ -199,6 +200,42 @@ pub spec fn View.join(self, other: View) -> View {
     registers: range_list(0, 16).map(at => @registers[at].join(other.registers[at])),
     memory: range_list(0, 65_536).map(at => @memory[at].join(other.memory[at])),
     written: range_list(0, 65_536).map(at => @written[at].join(other.written[at])),
+  }
+}
+
+// What's known after a merge, of a model that was there already, or that arrives, or both.
+pub spec fn View.merge(self, is_present: Bool, arrives: Bool, incoming: View) -> View {
+  claim every at in 0..16 {
+    result.registers[at] == merged(is_present, arrives, @registers[at], incoming.registers[at])
+  }
+
+  claim every at in 0..65_536 {
+    result.memory[at] == merged(is_present, arrives, @memory[at], incoming.memory[at])
+  }
+
+  claim every at in 0..65_536 {
+    result.written[at] == merged(is_present, arrives, @written[at], incoming.written[at])
+  }
+
+  if is_present == arrives { @join(incoming) } else if is_present { self } else { incoming }
+}
+
+pub proof fn same_parts(a: View, b: View) {
+  claim if (every at in 0..16 { a.registers[at] == b.registers[at] })
+      and (every at: u16 {
+        a.memory[at] == b.memory[at] and a.written[at] == b.written[at]
+      }) {
+    a == b
+  }
+
+  if every at: u16 {
+    a.memory[at] == b.memory[at] and a.written[at] == b.written[at]
+  } {
+    prove every at in 0..65_536 {
+      a.memory[at] == b.memory[at] and a.written[at] == b.written[at]
+    } by {
+      prove a.memory[u16(at)] == b.memory[u16(at)]
+    }
   }
 }
 
