@@ -5,6 +5,12 @@ import ./instructions { Address, Instruction, Pointer }
 
 pub data Block { first: Address, last: Address }
 
+pub spec fn Block.runs_straight(self, image: Image) -> Bool {
+  @first <= @last and every address: Address {
+    if @first <= address < @last { runs_on(image.instruction_at(address)) }
+  }
+}
+
 // The addresses that some instruction names as a place to go, where paths may meet.
 pub type Labels { addresses: BitSet }
 
@@ -28,6 +34,8 @@ pub fn Labels.of(image: Image) -> Labels {
 
 // A computed jump can go anywhere, so `first` needn't be a label, and two blocks may overlap.
 pub fn Labels.block_at(self, image: Image, first: Address) -> Block {
+  claim result.first == first and result.runs_straight(image)
+
   var last = first
   while runs_on(image.instruction_at(last)) and not @addresses.has(last +% 1) { last += 1 }
   Block { first, last }

@@ -37,6 +37,11 @@ pub fn Contexts.enter(
   call: Address,
   models: ModelSet,
 ) -> List<(Context, ModelSet)> {
+  claim every entry in result { entry.0 != outermost }
+  claim every model: Int {
+    models.has(model) == any entry in result { entry.1.has(model) }
+  }
+
   link = Link { call, caller: :one(caller) }
   var refused = copy models
   if @admitted.get(link) is some(earlier) { refused.remove_all(earlier) }

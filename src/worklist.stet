@@ -20,47 +20,122 @@ pub type Worklist {
   // Every context that has a task is here, to be visited once there's no call to work on.
   backlog: Heap<Context> = Heap(),
 }
+  // No task is stranded.
+  claim every context, queue in @queues {
+    every model: Int {
+      if queue.waits_for(model) { queue.is_in_backlog or is_called(@calls, context, model) }
+    }
+  }
+  claim every context, queue in @queues {
+    if queue.is_in_backlog {
+      any listed in @backlog.items() { Int(listed) == context }
+    }
+  }
+
+spec fn is_called(calls: [(Context, ModelSet)], context: Int, model: Int) -> Bool {
+  any call in calls { Int(call.0) == context and call.1.has(model) }
+}
+
+spec fn Queue.waits_for(self, model: Int) -> Bool {
+  any task in @tasks { task.models.has(model) }
+}
+
+pub spec fn Task.has(self, node: NodeId, model: Int) -> Bool {
+  @node == node and @models.has(model)
+}
+
+spec fn Queue.has(self, node: NodeId, model: Int) -> Bool {
+  any task in @tasks { task.has(node, model) }
+}
+
+pub spec fn Worklist.has(self, node: NodeId, model: Int) -> Bool {
+  any queue in @queues { queue.has(node, model) }
+}
 
 pub fn Worklist.new() -> Worklist { Worklist {} }
 
 pub fn Worklist.add(edit self, contexts: Contexts, context: Context, take task: Task) {
-  @queues.grow_to(Int(context) + 1, Queue {})
-  edit queue = @queues[Int(context)]
-  position = queue.tasks.partition_point(queued => queued.address > task.address)
-  if edit queue.tasks.get(position) is some(queued) and queued.node == task.node {
-    queued.models.add_all(task.models)
-  } else {
-    queue.tasks.insert(position, task)
+  claim every node: NodeId, model: Int {
+    if (old self).has(node, model) or (old task).has(node, model) { @has(node, model) }
   }
 
-  if not replace(edit queue.is_in_backlog, true) {
+  @queues.grow_to(Int(context) + 1, Queue {})
+  @queues[Int(context)].add(task)
+  if not replace(edit @queues[Int(context)].is_in_backlog, true) {
     @backlog.push(context, (a, b) => contexts.precedes(a, b))
+  }
+}
+
+fn Queue.add(edit self, take task: Task) {
+  claim @is_in_backlog == old @is_in_backlog
+  claim every node: NodeId, model: Int {
+    if (old self).has(node, model) or (old task).has(node, model) { @has(node, model) }
+  }
+
+  position = @tasks.partition_point(queued => queued.address > task.address)
+  if edit @tasks.get(position) is some(queued) and queued.node == task.node {
+    queued.models.add_all(task.models)
+  } else {
+    @tasks.insert(position, task)
   }
 }
 
 // Puts these models' tasks in the callee ahead of all their others.
 pub fn Worklist.begin_call(edit self, callee: Context, take models: ModelSet) {
+  claim identical(@queues, old @queues)
+
   if not models.is_empty() { @calls.push((callee, models)) }
 }
 
 pub fn Worklist.next(edit self, contexts: Contexts) -> Task? {
+  // A task leaves only by being returned, and none is returned only when none is left.
+  claim every node: NodeId, model: Int {
+    if (old self).has(node, model) {
+      result is some(task) and (task.has(node, model) or @has(node, model))
+    }
+  }
+
   loop {
+    invariant every node: NodeId, model: Int {
+      if (old self).has(node, model) { @has(node, model) }
+    }
+
     if @calls.last() is some((context, models)) {
       if @queues[Int(context)].take_first(models) is some(task) { return task }
       @calls.pop()
     } else {
       context = try @backlog.pop((a, b) => contexts.precedes(a, b))
-      edit queue = @queues[Int(context)]
-      queue.is_in_backlog = false
-      var waiting = ModelSet.new()
-      for task in queue.tasks { waiting.add_all(task.models) }
-      @begin_call(context, waiting)
+      @queues[Int(context)].is_in_backlog = false
+      @calls.push((context, @queues[Int(context)].waiting()))
     }
   }
 }
 
+fn Queue.waiting(self) -> ModelSet {
+  claim every model: Int { result.has(model) == @waits_for(model) }
+
+  var waiting = ModelSet.new()
+  for task in @tasks { waiting.add_all(task.models) }
+  waiting
+}
+
 // Takes these models out of the first task that has any of them.
 fn Queue.take_first(edit self, models: ModelSet) -> Task? {
+  claim @is_in_backlog == old @is_in_backlog
+  claim every model: Int {
+    if @waits_for(model) { (old self).waits_for(model) }
+  }
+
+  claim if result is none {
+    identical(self, old self) and every model: Int { not (models.has(model) and @waits_for(model)) }
+  }
+
+  claim every node: NodeId, model: Int {
+    if (old self).has(node, model) {
+      @has(node, model) or (result is some(task) and task.has(node, model))
+    }
+  }
+
   position = try @tasks.find_last_where(task => task.models.has_any(models))
   if models.has_all(@tasks[position].models) { return @tasks.remove(position) }
 
