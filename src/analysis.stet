@@ -1,20 +1,32 @@
 // Follows every path from reset, for all of the models together, until nothing more is learned.
 import ./blocks { Labels }
 import ./contexts { Context, Contexts, outermost }
-import ./graph { Callee, EdgeKind, Graph, Node, NodeId, Place }
+import ./graph { EdgeKind, Graph, NodeId, Place }
 import ./image { Image }
 import ./instructions { Address }
-import ./machine { Machine, State, at_reset }
+import ./machine { Destination, Exit, Machine, State, at_reset }
 import ./models { Model, ModelSet }
+import ./views { View }
 import ./worklist { Task, Worklist }
 
 type Analysis { graph: Graph, worklist: Worklist = Worklist.new() }
+
+// Whatever is waiting in the graph is on the worklist.
+spec fn Analysis.is_on_track(self) -> Bool {
+  @graph.is_whole() and every id: NodeId, model: Int {
+    if @graph.waits(id, model) { @worklist.has(id, model) }
+  }
+}
 
 pub fn explore(
   image: Image,
   fleet: [Model],
   chains_per_call: u16 = contexts.usual_chains,
 ) -> Graph {
+  // The search stops only when no path is left open.
+  claim result.is_finished()
+  claim identical(result.machine.image, image) and identical(result.machine.fleet, fleet)
+
   var analysis = Analysis {
     graph: Graph {
       labels: Labels.of(image),
@@ -23,99 +35,310 @@ pub fn explore(
     },
   }
 
-  reset = analysis.node_at(Place { context: outermost, address: 0 })
-  analysis.arrive(reset, ModelSet.new().complement(fleet.size), at_reset)
-  while analysis.worklist.next(analysis.graph.contexts) is some(task) { analysis.run(task) }
-  take analysis.graph
+  spec empty = analysis.graph
+  proof machine.reset_is_zeros(analysis.graph.machine)
+  analysis.follow(none, graph.start, ModelSet.new().complement(fleet.size), at_reset)
+  prove every id: NodeId, model: Int { analysis.graph.is_settled(id, model) } by {
+    prove analysis.graph.keeps_node_of(empty, id, model)
+    prove analysis.graph.entry(id, model) is none
+  }
+
+  loop {
+    invariant analysis.is_on_track()
+      and analysis.graph.is_closed()
+      and analysis.graph.machine.extends(empty.machine)
+    invariant every model in 0..fleet.size {
+      analysis.graph.reaches(graph.start, model, views.at_reset())
+    }
+
+    task = analysis.worklist.next(analysis.graph.contexts) else return take analysis.graph
+    analysis.run(task)
+  }
 }
 
 fn Analysis.run(edit self, task: Task) {
-  models = @graph.nodes[task.node].take_changes(edit @graph.machine, task.models)
+  proved require @graph.is_whole() and @graph.is_closed()
+  proved require every id: NodeId, model: Int {
+    if @graph.waits(id, model) { @worklist.has(id, model) or task.has(id, model) }
+  }
+
+  claim @is_on_track() and @graph.is_closed()
+  claim @graph.keeps_arrivals_of(old @graph) and @graph.machine.extends(old @graph.machine)
+
+  models = @graph.take_changes(task.node, task.models)
   if models.is_empty() { return }
 
-  node = @graph.nodes[task.node]
-  context = node.context
-  exits = @graph.machine.run(node.block, models, node.entry.state)
-  for exit in exits {
-    match exit.to {
-      :jump(address) =>
-        @follow(task.node, :jump, Place { context, address }, exit.models, exit.state)
-      :call(address) => @call(task.node, address, exit.models, exit.state)
-      :caller => @return_from(context, exit.models, exit.state)
-      :unknown => @graph.nodes[task.node].lost.add_all(exit.models)
+  spec opened = @graph
+  @leave(task.node, models)
+  prove every id: NodeId, model: Int { @graph.is_settled(id, model) } by {
+    if not (id == task.node and models.has(model)) {
+      graph.stays_settled(@graph, opened, id, model)
     }
   }
 }
 
-fn Analysis.call(edit self, source: NodeId, address: Address, models: ModelSet, state: State) {
-  caller = @graph.nodes[source].context
-  call = @graph.nodes[source].block.last
-  for (context, entering) in @graph.contexts.enter(caller, call, models) {
-    @follow(source, :into_call, Place { context, address }, entering, state.entering())
-    @worklist.begin_call(context, entering)
-
-    edit callee = @graph.callees.get_or_insert_by(context, () => Callee {})
-    callee.callers.get_or_insert(source, ModelSet.new()).add_all(entering)
-
-    var returning = copy entering
-    returning.retain_all(callee.returns.models)
-    if returning.is_empty() { continue }
-    resumed = @graph.machine.resume(state, callee.returns.state)
-    @follow(
-      source,
-      :over_call(context),
-      Place { context: caller, address: call +% 1 },
-      returning,
-      resumed,
-    )
+// Runs the node's block, and follows each way out of it.
+fn Analysis.leave(edit self, id: NodeId, models: ModelSet) {
+  proved require @is_on_track()
+  claim @is_on_track() and @graph.extends(old @graph)
+  claim every model: Int {
+    if models.has(model) { @graph.is_settled(id, model) }
   }
+
+  block = @graph.nodes[id].block
+  entered = copy @graph.nodes[id].entry.state
+  exits = @graph.machine.run(block, models, entered)
+  spec ran = @graph.machine
+  proof graph.same_but_for_machine(@graph, old @graph)
+  for index, exit in exits {
+    invariant @is_on_track() and @graph.extends(old @graph) and @graph.machine.extends(ran)
+    invariant every done in 0..index {
+      every model in 0..ran.fleet.size {
+        if exits[done].models.has(model) {
+          @graph.follows(id, model, exits[done].to, ran.view(exits[done].state, model))
+        }
+      }
+    }
+
+    spec before = @graph
+    prove ran.has(exit.state)
+    @take_exit(id, exit)
+    proof graph.extends_twice(@graph, before, old @graph)
+    prove every done in 0..index {
+      every model in 0..ran.fleet.size {
+        if exits[done].models.has(model) {
+          @graph.follows(id, model, exits[done].to, ran.view(exits[done].state, model))
+        }
+      }
+    } by {
+      graph.stays_followed(
+        @graph,
+        before,
+        id,
+        model,
+        exits[done].to,
+        ran.view(exits[done].state, model),
+      )
+    }
+  }
+
+  prove every model: Int, to: Destination, view: View {
+    if models.has(model) and @graph.may_leave(id, model, to, view) {
+      @graph.follows(id, model, to, view)
+    }
+  } by {
+    prove @graph.keeps_node_of(old @graph, id, model)
+    prove (old @graph.machine).may_leave(block, entered, model, to, view)
+    prove ran.lists(exits, model, to, view)
+  }
+}
+
+fn Analysis.take_exit(edit self, source: NodeId, exit: Exit) {
+  proved require @is_on_track() and @graph.machine.has(exit.state)
+  claim @is_on_track() and @graph.extends(old @graph)
+  claim every model in 0..@graph.machine.fleet.size {
+    if exit.models.has(model) {
+      @graph.follows(source, model, exit.to, (old @graph.machine).view(exit.state, model))
+    }
+  }
+
+  context = @graph.nodes[source].context
+  match exit.to {
+    :jump(address) => @follow((source, :jump), Place { context, address }, exit.models, exit.state)
+    :call(address) => @call(source, address, exit.models, exit.state)
+    :caller if context == outermost => {}  // The processor halts.
+    :caller => @return_from(context, exit.models, exit.state)
+    :unknown => @graph.lose(source, exit.models)
+  }
+
+  prove @graph.keeps_node_of(old @graph, source, 0)
+}
+
+fn Analysis.call(edit self, source: NodeId, target: Address, models: ModelSet, state: State) {
+  proved require @is_on_track() and @graph.machine.has(state)
+  claim @is_on_track() and @graph.extends(old @graph)
+  claim every model in 0..@graph.machine.fleet.size {
+    if models.has(model) {
+      any callee: Context {
+        @graph.follows_call(source, model, target, (old @graph.machine).view(state, model), callee)
+      }
+    }
+  }
+
+  entries =
+    @graph.contexts.enter(@graph.nodes[source].context, @graph.nodes[source].block.last, models)
+  proof graph.same_but_for_machine(@graph, old @graph)
+  for index, (callee, entering) in entries {
+    invariant @is_on_track() and @graph.extends(old @graph)
+    invariant every done in 0..index {
+      every model in 0..@graph.machine.fleet.size {
+        if entries[done].1.has(model) {
+          @graph.follows_call(
+            source,
+            model,
+            target,
+            (old @graph.machine).view(state, model),
+            entries[done].0,
+          )
+        }
+      }
+    }
+
+    spec before = @graph
+    @enter(source, Place { context: callee, address: target }, entering, state)
+    proof graph.extends_twice(@graph, before, old @graph)
+    prove every done in 0..index {
+      every model in 0..@graph.machine.fleet.size {
+        if entries[done].1.has(model) {
+          @graph.follows_call(
+            source,
+            model,
+            target,
+            (old @graph.machine).view(state, model),
+            entries[done].0,
+          )
+        }
+      }
+    } by {
+      graph.call_stays_followed(
+        @graph,
+        before,
+        source,
+        model,
+        target,
+        (old @graph.machine).view(state, model),
+        entries[done].0,
+      )
+    }
+  }
+}
+
+fn Analysis.enter(edit self, source: NodeId, callee: Place, models: ModelSet, state: State) {
+  proved require @is_on_track() and @graph.machine.has(state) and callee.context != outermost
+  claim @is_on_track() and @graph.extends(old @graph)
+  claim every model in 0..@graph.machine.fleet.size {
+    if models.has(model) {
+      @graph.follows_call(
+        source,
+        model,
+        callee.address,
+        (old @graph.machine).view(state, model),
+        callee.context,
+      )
+    }
+  }
+
+  proof machine.entering_clears_written(@graph.machine, state)
+  @follow((source, :into_call), callee, models, state.entering())
+  @worklist.begin_call(callee.context, models)
+
+  spec entered = @graph
+  returning = @graph.add_caller(callee.context, source, models)
+  spec called = @graph
+  @step_over(source, callee.context, returning, state)
+
+  proof graph.extends_twice(@graph, called, entered)
+  proof graph.extends_twice(@graph, entered, old @graph)
+  proof graph.extends_twice(called, entered, old @graph)
+  prove every model in 0..@graph.machine.fleet.size {
+    if models.has(model) {
+      @graph.follows_call(
+        source,
+        model,
+        callee.address,
+        (old @graph.machine).view(state, model),
+        callee.context,
+      )
+    }
+  } by {
+    view = (old @graph.machine).view(state, model)
+    prove called.machine.view(state, model) == view
+    prove @graph.keeps_node_of(called, source, model)
+    prove entered.reaches(callee, model, view.entering())
+    prove @graph.reaches(callee, model, view.entering())
+  }
+}
+
+// Carries on after the call, for the models on which the callee is known to return.
+fn Analysis.step_over(edit self, source: NodeId, callee: Context, models: ModelSet, state: State) {
+  proved require @is_on_track() and @graph.machine.has(state)
+  claim @is_on_track() and @graph.extends(old @graph)
+  claim every model: Int {
+    if models.has(model)
+        and (old @graph).node(source) is some(node)
+        and (old @graph).return_view(callee, model) is some(at_return) {
+      @graph.reaches(
+        node.after_call(),
+        model,
+        (old @graph.machine).view(state, model).resume(at_return),
+      )
+    }
+  }
+
+  if models.is_empty() { return }
+
+  after_call = @graph.nodes[source].after_call()
+  resumed = @graph.machine.resume(state, @graph.callees[callee].returns.state)
+  proof graph.same_but_for_machine(@graph, old @graph)
+  spec ready = @graph
+  @follow((source, :over_call(callee)), after_call, models, resumed)
+  proof graph.extends_twice(@graph, ready, old @graph)
 }
 
 // The callers learn of a new way to return by making their calls again.
 fn Analysis.return_from(edit self, context: Context, models: ModelSet, state: State) {
-  if context == outermost { return }  // The processor halts.
+  proved require @is_on_track() and @graph.machine.has(state)
+  claim @is_on_track() and @graph.extends(old @graph)
+  claim every model in 0..@graph.machine.fleet.size {
+    if models.has(model) {
+      views.has(@graph.return_view(context, model), (old @graph.machine).view(state, model))
+    }
+  }
 
-  changed = @graph.callees[context].returns.add(edit @graph.machine, models, state)
-  if changed.is_empty() { return }
-  for source, entered in @graph.callees[context].callers {
-    var affected = copy entered
-    affected.retain_all(changed)
-    @graph.nodes[source].outdated.add_all(affected)
+  calls = @graph.add_return(context, models, state)
+  for index, (source, affected) in calls {
+    invariant every id: NodeId, model: Int {
+      if (old @worklist).has(id, model)
+          or any done in 0..index { calls[done].0 == id and calls[done].1.has(model) } {
+        @worklist.has(id, model)
+      }
+    }
+
     schedule(edit @worklist, @graph, source, affected)
   }
 }
 
+// `from` is none at reset.
 fn Analysis.follow(
   edit self,
-  source: NodeId,
-  kind: EdgeKind,
+  from: (NodeId, EdgeKind)?,
   place: Place,
   models: ModelSet,
   state: State,
 ) {
-  target = @node_at(place)
-  @graph.nodes[target].add_edge(source, kind, models)
-  @arrive(target, models, state)
-}
+  proved require @is_on_track() and @graph.machine.has(state)
+  claim @is_on_track() and @graph.extends(old @graph)
+  claim every model in 0..@graph.machine.fleet.size {
+    if models.has(model) {
+      @graph.reaches(place, model, (old @graph.machine).view(state, model))
+    }
+  }
 
-fn Analysis.arrive(edit self, id: NodeId, models: ModelSet, state: State) {
-  _ = @graph.nodes[id].arrivals.add(edit @graph.machine, models, state)
-  schedule(edit @worklist, @graph, id, models)
+  target = @graph.node_at(place)
+  spec placed = @graph
+  @graph.arrive(from, target, models, state)
+  proof graph.extends_twice(@graph, placed, old @graph)
+  schedule(edit @worklist, @graph, target, models)
 }
 
 fn schedule(edit worklist: Worklist, graph: Graph, id: NodeId, models: ModelSet) {
+  claim every other: NodeId, model: Int {
+    if (old worklist).has(other, model) or (other == id and models.has(model)) {
+      worklist.has(other, model)
+    }
+  }
+
   if models.is_empty() { return }
   node = graph.nodes[id]
   worklist.add(graph.contexts, node.context, Task { node: id, address: node.block.first, models })
-}
-
-fn Analysis.node_at(edit self, place: Place) -> NodeId {
-  @graph.node_ids.get_or_insert_by(place, () => {
-    @graph.nodes.push(Node {
-      context: place.context,
-      block: @graph.labels.block_at(@graph.machine.image, place.address),
-    })
-
-    NodeId.at(@graph.nodes, @graph.nodes.size - 1)
-  })
 }

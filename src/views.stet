@@ -249,6 +249,16 @@ pub spec fn View.covers(self, core: Core, at_call: Ram) -> Bool {
     }
 }
 
+// It covers every real state that `other` does.
+pub spec fn View.includes(self, other: View) -> Bool {
+  opaque
+  every core: Core, at_call: Ram {
+    if other.covers(core, at_call) { @covers(core, at_call) }
+  }
+}
+
+pub proof fn includes_itself(view: View) { claim view.includes(view) }
+
 pub proof fn reset_is_covered() {
   claim at_reset().covers(processor.cleared(), processor.cleared().ram)
 }
@@ -408,9 +418,35 @@ pub proof fn return_is_covered(
   claim outer.resume(at_return).covers(core.returned_to(caller), at_outer_call)
 }
 
-pub proof fn merge_is_covered(a: View, b: View, core: Core, at_call: Ram) {
+proof fn join_is_covered(a: View, b: View, core: Core, at_call: Ram) {
   require a.covers(core, at_call) or b.covers(core, at_call)
   claim a.join(b).covers(core, at_call)
 
   prove every x: KnownBits, y: KnownBits { (x.join(y).high != 0) == (x.high != 0 or y.high != 0) }
 }
+
+pub proof fn join_includes_both(a: View, b: View) {
+  claim every part: View {
+    if a.includes(part) or b.includes(part) { a.join(b).includes(part) }
+  }
+
+  prove every core: Core, at_call: Ram {
+    if a.covers(core, at_call) or b.covers(core, at_call) { a.join(b).covers(core, at_call) }
+  } by {
+    join_is_covered(a, b, core, at_call)
+  }
+}
+
+// The view at a place that's reached in either of two ways. None stands for a way that's closed.
+pub spec fn either(a: View?, b: View?) -> View? {
+  claim every part: View {
+    if has(a, part) or has(b, part) { has(result, part) }
+  }
+
+  first = a else return b
+  second = b else return a
+  proof join_includes_both(first, second)
+  first.join(second)
+}
+
+pub spec fn has(view: View?, part: View) -> Bool { view is some(known) and known.includes(part) }
