@@ -5,6 +5,9 @@ import ./instructions { Address, Instruction }
 pub const max_words = 1 << 16  // Addresses have 16 bits.
 
 pub type Image { pub readonly words: List<u32>, decoded: List<Instruction?> }
+  claim @decoded.size == @words.size and @words.size <= max_words
+  claim @decoded.size == @words.size
+    and every address, word in @words { @decoded[address] == encoding.decode(word) }
 
 pub type ImageError = empty | partial_word | too_large
 
@@ -20,6 +23,11 @@ pub ImageError is Shown {
 
 pub fn Image.parse(bytes: [u8]) -> Image {
   claim succeeds == (4 <= bytes.size <= 262_144 and bytes.size % 4 == 0)
+  claim if succeeds {
+    result.words.size * 4 == bytes.size and every address, word in result.words {
+      word == little_endian(bytes[4 * address..4 * address + 4])
+    }
+  }
 
   if bytes.is_empty() { fail ImageError.empty }
   if bytes.size > 4 * max_words { fail ImageError.too_large }
@@ -29,7 +37,11 @@ pub fn Image.parse(bytes: [u8]) -> Image {
 }
 
 // Returns none if the word is invalid, or is past the image's end.
-pub fn Image.instruction_at(self, address: Address) -> Instruction? { try @decoded.get(address) }
+pub fn Image.instruction_at(self, address: Address) -> Instruction? {
+  claim result == if @words.get(address) is some(word) { encoding.decode(word) } else { none }
+
+  try @decoded.get(address)
+}
 
 // Visits every word that is an instruction, whether or not anything runs it.
 pub fn Image.each_instruction(self, visit: fn(Address, Instruction)) {

@@ -7,6 +7,7 @@ import ./image { Image }
 import ./instructions { Address, address_text }
 import ./models { Model, ModelSet }
 import ./paths { Finder, Step }
+import ./processor { never_traps }
 import ./verdicts { Hazard, Site, Verdict, find_sites, judge }
 
 pub type Report {
@@ -19,16 +20,23 @@ pub type Report {
 }
 
 pub fn Report.new(image: Image, fleet: [Model]) -> Report {
+  claim result.verdicts.size == fleet.size
+
+  // Whatever its inputs are, an approved model never comes to anything that it can't run.
+  claim every position, model in fleet {
+    if result.verdicts[position] == :safe { never_traps(image, model.features) }
+  }
+
   graph = analysis.explore(image, fleet)
   sites = find_sites(image, graph)
-  Report {
-    image,
-    fleet,
-    guards: guards.find(graph, fleet, sites),
-    verdicts: judge(sites, fleet),
-    graph,
-    sites,
+  judged = judge(sites, fleet)
+  prove every position, model in fleet {
+    if judged[position] == :safe { never_traps(image, model.features) }
+  } by {
+    verdicts.harmless_sites_never_trap(sites, graph, position)
   }
+
+  Report { image, fleet, guards: guards.find(graph, fleet, sites), verdicts: judged, graph, sites }
 }
 
 pub fn Report.write<E>(edit self, write: fn(Str) fails E) {

@@ -1,9 +1,11 @@
 // Finds the places that could stop a model, and judges each model by those that it reaches.
 import ./features { Feature }
-import ./graph { Graph, NodeId }
+import ./graph { Graph, Node, NodeId }
 import ./image { Image }
 import ./instructions { Address }
 import ./models { Model, ModelSet }
+import ./processor { Run, can_run, never_traps }
+import ./soundness { loses, visits }
 
 pub type Hazard = needs(Feature) | invalid_word | unknown_target
 
@@ -21,44 +23,191 @@ pub data Site {
 
 pub type Verdict = safe | unsafe | unknown
 
+// A model that comes to this address would be stopped there, unless it has some feature.
+spec fn is_hazard(image: Image, address: Address) -> Bool {
+  instruction = image.instruction_at(address) else return true
+  instruction.needs() is not none
+}
+
+spec fn needed_at(image: Image, address: Address) -> Feature? {
+  (try image.instruction_at(address)).needs()
+}
+
+// The site names a feature just when its instruction needs one.
+spec fn Site.fits(self, image: Image) -> Bool {
+  needed_at(image, @address) == if @hazard is :needs(feature) { some(feature) } else { none }
+}
+
+spec fn is_listed(sites: [Site], address: Address, model: Int) -> Bool {
+  any site in sites { site.address == address and site.reached_by.has(model) }
+}
+
+// Every optional instruction has a site, and so does each hazard that the graph has a model reach.
+pub spec fn lists_all(sites: [Site], image: Image, graph: Graph) -> Bool {
+  (every site in sites { site.fits(image) })
+    and (every address: Address {
+      needed_at(image, address) is none or any site in sites { site.address == address }
+    })
+    and every address: Address, model: Int {
+      if loses(graph, model, address)
+          or (visits(graph, model, address) and is_hazard(image, address)) {
+        is_listed(sites, address, model)
+      }
+    }
+}
+
 // Returns every optional instruction, reached or not, and each other hazard that is reached.
 // They're in order of address.
 pub fn find_sites(image: Image, graph: Graph) -> List<Site> {
-  var sites = Map<Address, Site>()
-  image.each_instruction((address, instruction) => {
-    if instruction.needs() is some(feature) {
-      sites[address] = Site { address, hazard: :needs(feature) }
-    }
-  })
+  claim lists_all(result, image, graph)
 
+  var sites = optional_sites(image)
   for id: NodeId, node in graph.nodes {
-    for address in node.block.first..=node.block.last {
-      match image.instruction_at(address) {
-        none => record(edit sites, address, :invalid_word, id, node.entry.models)
-        some(instruction) => if instruction.needs() is some(feature) {
-          record(edit sites, address, :needs(feature), id, node.entry.models)
-        }
+    invariant are_keyed(sites, image)
+      and every address: Address { needed_at(image, address) is none or sites.has(address) }
+    invariant every done in 0..Int(id) { records(sites, image, graph.nodes[done]) }
+
+    record_node(edit sites, image, id, node)
+  }
+
+  listed = sites.values().sorted_by(site => site.address)
+  prove every _, site in sites {
+    any other in listed { identical(other, site) }
+  }
+
+  prove every site in listed {
+    any _, other in sites { identical(other, site) }
+  }
+
+  prove every address: Address, model: Int {
+    if has_model(sites, address, model) { is_listed(listed, address, model) }
+  }
+
+  listed
+}
+
+type Sites = Map<Address, Site>
+
+spec fn are_keyed(sites: Sites, image: Image) -> Bool {
+  every address, site in sites { site.address == address and site.fits(image) }
+}
+
+spec fn has_model(sites: Sites, address: Address, model: Int) -> Bool {
+  sites.get(address) is some(site) and site.reached_by.has(model)
+}
+
+spec fn keeps(sites: Sites, earlier: Sites) -> Bool {
+  (every address: Address { sites.has(address) or not earlier.has(address) })
+    and every address: Address, model: Int {
+      if has_model(earlier, address, model) { has_model(sites, address, model) }
+    }
+}
+
+spec fn records(sites: Sites, image: Image, node: Node) -> Bool {
+  every address: Address, model: Int {
+    is_met = node.entry.models.has(model)
+      and node.block.first <= address <= node.block.last
+      and is_hazard(image, address)
+    if is_met or (node.lost.has(model) and address == node.block.last) {
+      has_model(sites, address, model)
+    }
+  }
+}
+
+fn optional_sites(image: Image) -> Sites {
+  claim are_keyed(result, image)
+    and every address: Address { needed_at(image, address) is none or result.has(address) }
+
+  var sites = Sites()
+  for at in 0..image.words.size {
+    invariant are_keyed(sites, image) and every address: Address {
+      address >= at or needed_at(image, address) is none or sites.has(address)
+    }
+
+    address = u16(at)
+    feature = image.instruction_at(address)?.needs() else continue
+    sites[address] = Site { address, hazard: :needs(feature) }
+  }
+
+  sites
+}
+
+fn record_node(edit sites: Sites, image: Image, id: NodeId, node: Node) {
+  proved require are_keyed(sites, image)
+  claim are_keyed(sites, image) and keeps(sites, old sites) and records(sites, image, node)
+
+  for at in Int(node.block.first)..Int(node.block.last) + 1 {
+    invariant are_keyed(sites, image) and keeps(sites, old sites)
+    invariant every address: Address, model: Int {
+      if node.entry.models.has(model)
+          and node.block.first <= address < at
+          and is_hazard(image, address) {
+        has_model(sites, address, model)
       }
     }
 
-    if not node.lost.is_empty() {
-      record(edit sites, node.block.last, :unknown_target, id, node.lost)
+    if hazard_at(image, u16(at)) is some(hazard) {
+      record(edit sites, image, u16(at), hazard, id, node.entry.models)
     }
   }
 
-  sites.values().sorted_by(site => site.address)
+  if not node.lost.is_empty() {
+    record(
+      edit sites,
+      image,
+      node.block.last,
+      hazard_at(image, node.block.last) else :unknown_target,
+      id,
+      node.lost,
+    )
+  }
+}
+
+fn hazard_at(image: Image, address: Address) -> Hazard? {
+  instruction = image.instruction_at(address) else return :invalid_word
+  :needs(try instruction.needs())
 }
 
 fn record(
-  edit sites: Map<Address, Site>,
+  edit sites: Sites,
+  _image: Image,
   address: Address,
   hazard: Hazard,
   node: NodeId,
   models: ModelSet,
 ) {
+  proved require are_keyed(sites, _image) and Site { address, hazard }.fits(_image)
+  claim are_keyed(sites, _image) and keeps(sites, old sites)
+  claim every model: Int {
+    if models.has(model) { has_model(sites, address, model) }
+  }
+
   edit site = sites.get_or_insert(address, Site { address, hazard })
   site.reached_by.add_all(models)
   site.nodes.push(node)
+}
+
+// The rule that an approval rests on.
+pub proof fn harmless_sites_never_trap(sites: [Site], graph: Graph, model: Int) {
+  require graph.is_finished(),
+    lists_all(sites, graph.machine.image, graph),
+    0 <= model < graph.machine.fleet.size
+  require every site in sites { not site.counts_against(model, graph.machine.fleet[model]) }
+  claim never_traps(graph.machine.image, graph.machine.fleet[model].features)
+
+  (image, features) = (graph.machine.image, graph.machine.fleet[model].features)
+  prove every address: Address {
+    if is_listed(sites, address, model) {
+      needed_at(image, address) is some(feature) and features.has(feature)
+    }
+  }
+
+  prove soundness.is_complete_for(graph, model)
+  prove every run: Run {
+    can_run(image, features, processor.after(image, features, run.inputs).pc)
+  } by {
+    soundness.every_run_is_visited(graph, model, run.inputs)
+  }
 }
 
 // Returns true if the model at this position can't be approved because of this site.

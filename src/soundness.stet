@@ -1,0 +1,236 @@
+// Proves that a real run never leaves a finished graph, except by a target that it calls unknown.
+import ./contexts { Context }
+import ./graph { Graph, NodeId, Place }
+import ./instructions { Address }
+import ./machine { Destination }
+import ./processor { Frame, Processor, Ram }
+import ./views { View }
+
+// The model enters a block that has this address.
+pub spec fn visits(found: Graph, model: Int, address: Address) -> Bool {
+  any node in found.nodes {
+    node.entry.models.has(model) and node.block.first <= address <= node.block.last
+  }
+}
+
+pub spec fn loses(found: Graph, model: Int, address: Address) -> Bool {
+  any node in found.nodes { node.lost.has(model) and node.block.last == address }
+}
+
+// The graph is finished, and knows the target of each jump and call that the model reaches.
+pub spec fn is_complete_for(found: Graph, model: Int) -> Bool {
+  found.is_finished() and 0 <= model < found.machine.fleet.size and every address: Address {
+    not (loses(found, model, address)
+      and found.machine.image.instruction_at(address) is some(:jump(_) | :call(_)))
+  }
+}
+
+pub proof fn every_run_is_visited(found: Graph, model: Int, inputs: [u16]) {
+  require is_complete_for(found, model)
+  claim visits(
+    found,
+    model,
+    processor.after(found.machine.image, found.machine.fleet[model].features, inputs).pc,
+  )
+
+  every_run_is_covered(found, model, inputs)
+}
+
+spec fn ram_at_call(stack: [Frame]) -> Ram {
+  if stack.last() is some(frame) { frame.caller.ram } else { processor.cleared().ram }
+}
+
+// The graph follows each call on the stack, and the last one into this context.
+spec fn is_called(found: Graph, model: Int, context: Context, stack: [Frame]) -> Bool {
+  frame = stack.last() else return true
+  outer = stack[..stack.size - 1]
+  0 <= model < found.machine.fleet.size and any id: NodeId {
+    found.node(id) is some(node)
+      and node.block.last == frame.call
+      and is_called(found, model, node.context, outer)
+      and any target: Address, view: View {
+        found.follows_call(id, model, target, view, context)
+          and view.covers(frame.caller, ram_at_call(outer))
+      }
+  }
+}
+
+spec fn is_in(found: Graph, model: Int, id: NodeId, real: Processor) -> Bool {
+  opaque
+  0 <= model < found.machine.fleet.size
+    and found.node(id) is some(node)
+    and found.entry(id, model) is some(entered)
+    and node.block.first <= real.pc <= node.block.last
+    and entered.run(
+      found.machine.image,
+      found.machine.fleet[model].features,
+      node.block.first,
+      real.pc,
+    ).covers(real.core, ram_at_call(real.stack))
+    and is_called(found, model, node.context, real.stack)
+}
+
+spec fn is_covered(found: Graph, model: Int, real: Processor) -> Bool {
+  any id: NodeId { is_in(found, model, id, real) }
+}
+
+proof fn every_run_is_covered(found: Graph, model: Int, inputs: [u16]) {
+  require is_complete_for(found, model)
+  claim is_covered(
+    found,
+    model,
+    processor.after(found.machine.image, found.machine.fleet[model].features, inputs),
+  )
+
+  (image, features) = (found.machine.image, found.machine.fleet[model].features)
+  if inputs.last() is some(input) {
+    earlier = inputs[..inputs.size - 1]
+    real = processor.after(image, features, earlier)
+    every_run_is_covered(found, model, earlier)
+    prove every id: NodeId {
+      if is_in(found, model, id, real) {
+        is_covered(found, model, real.step(image, features, input))
+      }
+    } by {
+      step_is_covered(found, model, id, real, input)
+    }
+  } else {
+    views.reset_is_covered()
+    lands(found, model, graph.start, views.at_reset(), processor.after(image, features, inputs))
+  }
+}
+
+proof fn lands(found: Graph, model: Int, place: Place, view: View, real: Processor) {
+  require is_complete_for(found, model), found.reaches(place, model, view), real.pc == place.address
+  require view.covers(real.core, ram_at_call(real.stack)),
+    is_called(found, model, place.context, real.stack)
+  claim is_covered(found, model, real)
+
+  if found.node_ids.get(place) is some(id) {
+    prove not found.waits(id, model)
+    prove found.entry(id, model) is some(entered)
+      and entered.covers(real.core, ram_at_call(real.stack))
+    prove is_in(found, model, id, real)
+  }
+}
+
+proof fn step_is_covered(found: Graph, model: Int, id: NodeId, real: Processor, input: u16) {
+  require is_complete_for(found, model), is_in(found, model, id, real)
+  claim is_covered(
+    found,
+    model,
+    real.step(found.machine.image, found.machine.fleet[model].features, input),
+  )
+
+  (image, features) = (found.machine.image, found.machine.fleet[model].features)
+  if found.node(id) is some(node)
+      and found.entry(id, model) is some(entered)
+      and image.instruction_at(real.pc) is some(instruction) {
+    before = entered.run(image, features, node.block.first, real.pc)
+    view = entered.run(image, features, node.block.first, real.pc + 1)
+    core = real.core.execute(image, features, instruction, input)
+    at_call = ram_at_call(real.stack)
+    next = real.step(image, features, input)
+    views.instruction_is_covered(before, real.core, at_call, image, features, instruction, input)
+    prove view.covers(core, at_call)
+    prove node.block.runs_straight(image)
+    if real.pc < node.block.last {
+      prove next == Processor { pc: real.pc + 1, core, stack: real.stack }
+      prove is_in(found, model, id, next)
+    } else {
+      prove found.is_settled(id, model)
+      prove every to: Destination, after: View {
+        if view.may_go(real.pc, instruction, to, after) { found.follows(id, model, to, after) }
+      } by {
+        prove found.may_leave(id, model, to, after)
+      }
+
+      prove not view.may_go(real.pc, instruction, :unknown, view) by {
+        prove if found.follows(id, model, :unknown, view) { loses(found, model, real.pc) }
+      }
+
+      match instruction {
+        :halt => {}
+        :ret => {
+          prove found.follows(id, model, :caller, view) by {
+            prove view.may_go(real.pc, instruction, :caller, view)
+          }
+
+          if real.stack.size > 0 { return_is_covered(found, model, id, view, real, next) }
+        }
+        :call(pointer) => {
+          target = core.address(pointer)
+          views.call_is_covered(view, core, at_call, pointer)
+          prove view.may_go(real.pc, instruction, :call(target), view)
+          prove found.follows(id, model, :call(target), view)
+          prove next.stack[..next.stack.size - 1] == real.stack
+            and ram_at_call(next.stack) == core.ram
+          prove every callee: Context {
+            if found.follows_call(id, model, target, view, callee) {
+              is_covered(found, model, next)
+            }
+          } by {
+            prove is_called(found, model, callee, next.stack)
+            lands(found, model, Place { context: callee, address: target }, view.entering(), next)
+          }
+        }
+        else => {
+          views.way_is_covered(view, core, at_call, real.pc, instruction)
+          prove next == Processor { pc: core.next(real.pc, instruction), core, stack: real.stack }
+          prove every after: View {
+            if view.may_go(real.pc, instruction, :jump(next.pc), after)
+                and after.covers(core, at_call) {
+              is_covered(found, model, next)
+            }
+          } by {
+            prove found.follows(id, model, :jump(next.pc), after)
+            lands(found, model, Place { context: node.context, address: next.pc }, after, next)
+          }
+        }
+      }
+    }
+  }
+}
+
+proof fn return_is_covered(
+  found: Graph,
+  model: Int,
+  id: NodeId,
+  view: View,
+  real: Processor,
+  next: Processor,
+) {
+  require is_complete_for(found, model),
+    found.follows(id, model, :caller, view),
+    view.covers(real.core, ram_at_call(real.stack))
+  require found.node(id) is some(node) and is_called(found, model, node.context, real.stack)
+  require real.stack.last() is some(frame)
+    and next == Processor {
+      pc: frame.call +% 1,
+      core: real.core.returned_to(frame.caller),
+      stack: real.stack[..real.stack.size - 1],
+    }
+
+  claim is_covered(found, model, next)
+
+  if found.node(id) is some(callee) and real.stack.last() is some(top) {
+    prove every source: NodeId, target: Address, outer: View {
+      if found.follows_call(source, model, target, outer, callee.context)
+          and found.node(source) is some(caller)
+          and caller.block.last == top.call
+          and outer.covers(top.caller, ram_at_call(next.stack))
+          and is_called(found, model, caller.context, next.stack) {
+        is_covered(found, model, next)
+      }
+    } by {
+      prove views.has(found.return_view(callee.context, model), view)
+        and not found.waits(source, model)
+      if found.return_view(callee.context, model) is some(at_return)
+          and found.node(source) is some(calling) {
+        prove at_return.covers(real.core, top.caller.ram)
+        views.return_is_covered(outer, top.caller, ram_at_call(next.stack), at_return, real.core)
+        lands(found, model, calling.after_call(), outer.resume(at_return), next)
+      }
+    }
+  }
+}
