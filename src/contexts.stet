@@ -25,6 +25,21 @@ pub type Contexts {
   admitted: Map<Link, ModelSet> = Map(),
   chain_counts: Map<Address, List<u16>> = Map(),
 }
+  claim every _, counts in @chain_counts { counts.size == @model_count }
+
+spec fn Contexts.chains(self, call: Address, model: Int) -> Int {
+  if @chain_counts.get(call) is some(counts) and counts.get(model) is some(count) {
+    count
+  } else {
+    0
+  }
+}
+
+spec fn Contexts.admits(self, caller: Context, call: Address, model: Int) -> Bool {
+  0 <= model < @model_count
+    and @admitted.get(Link { call, caller: :one(caller) }) is some(models)
+    and models.has(model)
+}
 
 pub fn Contexts.new(model_count: Size, chains_per_call: u16) -> Contexts {
   Contexts { model_count, chains_per_call }
@@ -42,12 +57,35 @@ pub fn Contexts.enter(
     models.has(model) == any entry in result { entry.1.has(model) }
   }
 
+  // Whether a model gets a chain of its own depends on its own history alone.
+  claim every model in 0..@model_count {
+    is_new = models.has(model)
+      and not (old self).admits(caller, call, model)
+      and (old self).chains(call, model) < @chains_per_call
+    @chains(call, model) == (old self).chains(call, model) + Int(is_new)
+      and (caller == outermost
+        or @admits(caller, call, model) == (is_new or (old self).admits(caller, call, model)))
+  }
+
   link = Link { call, caller: :one(caller) }
   var refused = copy models
   if @admitted.get(link) is some(earlier) { refused.remove_all(earlier) }
 
   edit counts = @chain_counts.get_or_insert_by(call, () => List.filled(@model_count, u16(0)))
-  for model in refused.list() {
+  spec before = counts
+  spec asking = refused
+  listed = refused.list()
+  for index, model in listed {
+    invariant counts.size == before.size and every other in 0..counts.size {
+      is_new = (any done in 0..index { listed[done] == other }) and before[other] < @chains_per_call
+      counts[other] == before[other] + Int(is_new)
+        and refused.has(other) == (asking.has(other) and not is_new)
+    }
+
+    invariant every other: Int {
+      if refused.has(other) { asking.has(other) }
+    }
+
     if counts[model] < @chains_per_call {
       counts[model] += 1
       refused.remove(model)

@@ -5,6 +5,7 @@ import system
 import ./assembler
 import ./image { Image, max_words }
 import ./models
+import ./processor { never_traps }
 import ./report { Report }
 
 // Checks which inverter models can run a firmware image.
@@ -17,6 +18,15 @@ Command is cli.Cli
 type Failure = bad_input(Text) | lost_output(Text)
 
 fn check(image_file: cli.File, models_file: cli.File) -> u8 {
+  // The exit code is 0 only if no model in the table can trap on the image.
+  claim if succeeds and result == 0 {
+    any read_image(_) returned firmware {
+      any models.parse(_) returned listed {
+        every model in listed { never_traps(firmware, model.features) }
+      }
+    }
+  }
+
   image = read_image(image_file)
   table_text = read_text(models_file)
   fleet = models.parse(table_text) catch e { fail Failure.bad_input("{models_file.path()}: {e}") }

@@ -40,6 +40,8 @@ pub fn Report.new(image: Image, fleet: [Model]) -> Report {
 }
 
 pub fn Report.write<E>(edit self, write: fn(Str) fails E) {
+  claim @verdicts == old @verdicts
+
   write("Verdicts\n{@verdict_table()}")
   write("\nOptional instructions\n{@use_table()}")
   var finder = Finder.new()
