@@ -17,6 +17,7 @@ pub const zeros = Snapshot(0)
 // The position of a branch, or at height 0 a Value.
 type Tree = u32
 type Height = Int where 0 <= it <= full_height
+type Level = Height where it > 0  // The height of a branch.
 
 const full_height = 4
 const results_cached = 1 << 16
@@ -116,13 +117,13 @@ fn Snapshots.children(self, tree: Tree) -> [Tree; 16] { @branches.key_at(tree) }
 
 fn branch(edit branches: Branches, children: [Tree; 16]) -> Tree {
   claim starts_with(branches, old branches)
-  claim result < branches.size and branches.key_at(result) == children
+  claim result < branches.size and children_of(branches, result) == children
 
   u32(branches.position_or_insert(children, ()))
 }
 
 // The digit of an address that chooses a child of a branch at this height.
-fn digit(number: u16, height: Height) -> u16 { (number >> (4 * (height - 1))) & 15 }
+fn digit(number: u16, height: Level) -> u16 { (number >> (4 * (height - 1))) & 15 }
 
 pub fn Snapshots.get(self, snapshot: Snapshot, address: u16) -> Value {
   claim u32(result) == leaf(@branches, u32(snapshot), full_height, address)
@@ -254,7 +255,7 @@ fn Part.below(self, addresses: Addresses, index: u16, child: Tree) -> Part {
   }
 }
 
-fn Addresses.carries_into(self, carries: [Bool; 2], height: Height, index: u16) -> [Bool; 2] {
+fn Addresses.carries_into(self, carries: [Bool; 2], height: Level, index: u16) -> [Bool; 2] {
   [@may_have_digit(carries, height, index, 0), @may_have_digit(carries, height, index, 1)]
 }
 
@@ -262,7 +263,7 @@ fn Addresses.carries_into(self, carries: [Bool; 2], height: Height, index: u16) 
 fn Addresses.may_have_digit(
   self,
   carries: [Bool; 2],
-  height: Height,
+  height: Level,
   index: u16,
   carry: u16,
 ) -> Bool {

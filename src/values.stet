@@ -19,8 +19,8 @@ pub type Values {
   claim every model: Int { @everyone.has(model) == (0 <= model < @model_count) }
   claim @model_count > 0 and @columns.size >= 2
   claim @columns.size >= 2
-    and @columns.key_at(0) == [exactly(0)]
-    and @columns.key_at(1) == [anything]
+    and @columns.entry_list()[0].key == [exactly(0)]
+    and @columns.entry_list()[1].key == [anything]
 
 pub fn Values.has(self, value: Value) -> Bool { Int(value) < @columns.size }
 
@@ -28,7 +28,7 @@ pub fn Values.has(self, value: Value) -> Bool { Int(value) < @columns.size }
 // that model's operands alone.
 pub spec fn Values.bits(self, value: Value, model: Int) -> KnownBits {
   if not @has(value) { return anything }
-  column = @columns.key_at(Int(value))
+  column = @columns.entry_list()[Int(value)].key
   column.get(if column.size == 1 { 0 } else { model }) else anything
 }
 
@@ -70,7 +70,7 @@ pub fn Values.per_model(edit self, column: [KnownBits]) -> Value {
 }
 
 fn Values.stored(edit self, column: [KnownBits]) -> Value {
-  claim @extends(old self) and @has(result) and @columns.key_at(Int(result)) == column
+  claim @extends(old self) and @has(result) and @columns.entry_list()[Int(result)].key == column
 
   Value(@columns.position_or_insert(column, ()))
 }

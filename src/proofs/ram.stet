@@ -1,8 +1,12 @@
 // What a tree of branches means, and the lemmas that ram.stet's proofs use.
 part of ram
 
+spec fn children_of(branches: Branches, tree: Int) -> [Tree; 16] {
+  if branches.entry_list().get(tree) is some(entry) { entry.key } else { [0; 16] }
+}
+
 spec fn child(branches: Branches, tree: Tree, index: u16) -> Tree {
-  if tree < branches.size and index < 16 { branches.key_at(tree)[index] } else { 0 }
+  if tree < branches.size and index < 16 { children_of(branches, tree)[index] } else { 0 }
 }
 
 spec fn is_tree(branches: Branches, values: Values, tree: Tree, height: Height) -> Bool {
@@ -30,7 +34,7 @@ spec fn word(
 
 spec fn starts_with(branches: Branches, earlier: Branches) -> Bool {
   branches.size >= earlier.size
-    and every tree in 0..earlier.size { branches.key_at(tree) == earlier.key_at(tree) }
+    and every tree in 0..earlier.size { children_of(branches, tree) == children_of(earlier, tree) }
 }
 
 spec fn has_grown(
@@ -261,7 +265,7 @@ proof fn within_by_children(
 }
 
 spec fn has_zeros(branches: Branches) -> Bool {
-  branches.size > 0 and branches.key_at(0) == [0; 16]
+  branches.size > 0 and children_of(branches, 0) == [0; 16]
 }
 
 proof fn zero_tree(branches: Branches, values: Values, height: Height) {
