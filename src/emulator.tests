@@ -112,7 +112,7 @@ fn input(edit inputs: random.Rng) -> Int {
   inputs.below(if inputs.chance(0.7) { 4 } else { size })
 }
 
-fn is_valid(op: Int, a: Int, b: Int, n: Int) -> Bool {
+pub fn is_valid(op: Int, a: Int, b: Int, n: Int) -> Bool {
   match op {
     0x01 | 0x02 => a + b + n == 0
     0x03 | 0x04 => a == 0
@@ -135,7 +135,7 @@ pub fn needed_bit(word: Int) -> Int? {
   if op >= 0x20 and op % 16 >= 7 { [0, 0, 1, 1, 2, 3, 3, 4, 5][op % 16 - 7] } else { none }
 }
 
-fn arithmetic(operation: Int, x: Int, y: Int) -> Int {
+pub fn arithmetic(operation: Int, x: Int, y: Int) -> Int {
   scale = 1 << (y % 16)
   match operation {
     0 => x + y
