@@ -732,7 +732,11 @@ fn merge_registers(
       widened.has(model) == ((old widened).has(model) or (meeting.present.has(model) and changes))
     }
 
-    registers[register] = values.merge(meeting, held[register], incoming[register], edit widened)
+    registers[register] = if held[register] == incoming[register] {
+      held[register]
+    } else {
+      values.merge(meeting, held[register], incoming[register], edit widened)
+    }
   }
 
   registers

@@ -282,50 +282,47 @@ fn write_in(
   edit done: Map<Part, Tree>,
 ) -> Tree {
   proved require is_tree(branches, values, part.tree, part.height) and values.has(store.value)
+  proved require not part.is_unwanted()
   proved require every earlier, tree in done { is_written(branches, values, store, earlier, tree) }
   claim has_grown(branches, values, old branches, old values)
   claim is_written(branches, values, store, part, result)
   claim every earlier, tree in done { is_written(branches, values, store, earlier, tree) }
 
-  if part.is_unwanted() {
-    proof unwanted_is_written(branches, values, store, part)
-    return part.tree
+  if part.height == 0 {
+    either = values.join(Value(part.tree), store.value)
+    changed = u32(values.select(store.models, either, Value(part.tree)))
+    prove has_grown(branches, values, old branches, old values)
+    prove is_written(branches, values, store, part, changed)
+    return changed
   }
 
   if done.get(part) is some(written) { return written }
 
-  written = if part.height == 0 {
-    either = values.join(Value(part.tree), store.value)
-    tree = u32(values.select(store.models, either, Value(part.tree)))
-    prove has_grown(branches, values, old branches, old values)
-    prove is_written(branches, values, store, part, tree) by {
-      unfold is_written(branches, values, store, part, tree)
+  before = copy branches.key_at(part.tree)
+  var children = copy before
+  for index in u16(0)..16 {
+    invariant has_grown(branches, values, old branches, old values)
+    invariant every earlier, tree in done { is_written(branches, values, store, earlier, tree) }
+    invariant every i in index..16 { children[i] == before[i] }
+    invariant every i in u16(0)..index {
+      is_written(branches, values, store, part.below(store.addresses, i, before[i]), children[i])
     }
 
-    tree
-  } else {
-    before = copy branches.key_at(part.tree)
-    var children = copy before
-    for index in u16(0)..16 {
-      invariant has_grown(branches, values, old branches, old values)
-      invariant every earlier, tree in done { is_written(branches, values, store, earlier, tree) }
-      invariant every i in u16(0)..index {
-        is_written(branches, values, store, part.below(store.addresses, i, before[i]), children[i])
-      }
-
-      below = part.below(store.addresses, index, before[index])
-      prove is_tree(old branches, old values, below.tree, below.height)
-      children[index] = write_in(edit branches, edit values, below, store, edit done)
+    below = part.below(store.addresses, index, before[index])
+    prove is_tree(old branches, old values, below.tree, below.height)
+    if below.is_unwanted() {
+      proof unwanted_is_written(branches, values, store, below)
+      continue
     }
 
-    spec earlier = branches
-    tree = branch(edit branches, children)
-    prove has_grown(branches, values, earlier, values)
-    prove has_grown(branches, values, old branches, old values)
-    proof branch_is_written(branches, values, store, part, tree)
-    tree
+    children[index] = write_in(edit branches, edit values, below, store, edit done)
   }
 
+  spec earlier = branches
+  written = branch(edit branches, children)
+  prove has_grown(branches, values, earlier, values)
+  prove has_grown(branches, values, old branches, old values)
+  proof branch_is_written(branches, values, store, part, written)
   done[part] = written
   written
 }

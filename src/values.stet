@@ -133,8 +133,15 @@ pub fn Values.filter(
   }
 
   var passing = ModelSet.new()
-  for model in 0..@model_count {
-    if models.has(model) and passes(item(left, model), item(right, model)) { passing.add(model) }
+  listed = models.list()
+  for index, model in listed {
+    invariant every other in 0..@model_count {
+      passing.has(other)
+        == ((any done in 0..index { listed[done] == other })
+          and passes(@bits(a, other), @bits(b, other)))
+    }
+
+    if passes(item(left, model), item(right, model)) { passing.add(model) }
   }
 
   passing
