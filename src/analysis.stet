@@ -40,7 +40,6 @@ pub fn explore(
   analysis.follow(none, graph.start, ModelSet.new().complement(fleet.size), at_reset)
   prove every id: NodeId, model: Int { analysis.graph.is_settled(id, model) } by {
     prove analysis.graph.keeps_node_of(empty, id, model)
-    prove analysis.graph.entry(id, model) is none
   }
 
   loop {
@@ -92,6 +91,8 @@ fn Analysis.leave(edit self, id: NodeId, models: ModelSet) {
   proof graph.same_but_for_machine(@graph, old @graph)
   for index, exit in exits {
     invariant @is_on_track() and @graph.extends(old @graph) and @graph.machine.extends(ran)
+
+    // The exits that have been taken stay followed, whatever the later ones change.
     invariant every done in 0..index {
       every model in 0..ran.fleet.size {
         if exits[done].models.has(model) {
@@ -101,7 +102,6 @@ fn Analysis.leave(edit self, id: NodeId, models: ModelSet) {
     }
 
     spec before = @graph
-    prove ran.has(exit.state)
     @take_exit(id, exit)
     proof graph.extends_twice(@graph, before, old @graph)
     prove every done in 0..index {
@@ -128,7 +128,6 @@ fn Analysis.leave(edit self, id: NodeId, models: ModelSet) {
     }
   } by {
     prove @graph.keeps_node_of(old @graph, id, model)
-    prove (old @graph.machine).may_leave(block, entered, model, to, view)
     prove ran.lists(exits, model, to, view)
   }
 }
@@ -169,7 +168,6 @@ fn Analysis.call(edit self, source: NodeId, target: Address, models: ModelSet, s
     @graph.contexts.enter(@graph.nodes[source].context, @graph.nodes[source].block.last, models)
   proof graph.same_but_for_machine(@graph, old @graph)
   for index, (callee, entering) in entries {
-    invariant @is_on_track() and @graph.extends(old @graph)
     invariant every done in 0..index {
       every model in 0..@graph.machine.fleet.size {
         if entries[done].1.has(model) {
@@ -187,29 +185,6 @@ fn Analysis.call(edit self, source: NodeId, target: Address, models: ModelSet, s
     spec before = @graph
     @enter(source, Place { context: callee, address: target }, entering, state)
     proof graph.extends_twice(@graph, before, old @graph)
-    prove every done in 0..index {
-      every model in 0..@graph.machine.fleet.size {
-        if entries[done].1.has(model) {
-          @graph.follows_call(
-            source,
-            model,
-            target,
-            (old @graph.machine).view(state, model),
-            entries[done].0,
-          )
-        }
-      }
-    } by {
-      graph.call_stays_followed(
-        @graph,
-        before,
-        source,
-        model,
-        target,
-        (old @graph.machine).view(state, model),
-        entries[done].0,
-      )
-    }
   }
 }
 
@@ -238,7 +213,6 @@ fn Analysis.enter(edit self, source: NodeId, callee: Place, models: ModelSet, st
   @step_over(source, callee.context, returning, state)
 
   proof graph.extends_twice(@graph, called, entered)
-  proof graph.extends_twice(@graph, entered, old @graph)
   proof graph.extends_twice(called, entered, old @graph)
   prove every model in 0..@graph.machine.fleet.size {
     if models.has(model) {
@@ -251,11 +225,7 @@ fn Analysis.enter(edit self, source: NodeId, callee: Place, models: ModelSet, st
       )
     }
   } by {
-    view = (old @graph.machine).view(state, model)
-    prove called.machine.view(state, model) == view
     prove @graph.keeps_node_of(called, source, model)
-    prove entered.reaches(callee, model, view.entering())
-    prove @graph.reaches(callee, model, view.entering())
   }
 }
 

@@ -223,8 +223,6 @@ pub fn Graph.arrive(
 
   prove every model: Int {
     (old @machine).view(state, model).includes((old @machine).view(state, model))
-  } by {
-    views.includes_itself((old @machine).view(state, model))
   }
 }
 
@@ -236,15 +234,6 @@ pub fn Graph.lose(edit self, id: NodeId, models: ModelSet) {
   }
 
   @nodes[id].lost.add_all(models)
-
-  prove every other: NodeId {
-    if other != id { identical(@node(other), (old self).node(other)) }
-  }
-
-  prove every other: NodeId, model: Int {
-    @entry(other, model) == (old self).entry(other, model)
-      and @arrival(other, model) == (old self).arrival(other, model)
-  }
 }
 
 // Returns those of the models on which the callee is already known to return.
@@ -328,10 +317,6 @@ pub fn Graph.add_return(
         or (@node(id) is not none and lists(affected, id, model)))
   }
 
-  prove every id: NodeId, context: Context, model: Int {
-    @calls(id, context, model) == (old self).calls(id, context, model)
-  }
-
   prove every id: NodeId, model: Int {
     if (old self).calls(id, callee, model) and not @is_outdated(id, model) {
       @return_view(callee, model) == (old self).return_view(callee, model)
@@ -340,8 +325,6 @@ pub fn Graph.add_return(
 
   prove every model: Int {
     (old @machine).view(state, model).includes((old @machine).view(state, model))
-  } by {
-    views.includes_itself((old @machine).view(state, model))
   }
 
   affected
@@ -357,16 +340,7 @@ fn Callee.callers_on(self, models: ModelSet) -> List<(NodeId, ModelSet)> {
   if models.is_empty() { return [] }
 
   var calls = @callers.entry_list().map(entry => (entry.key, entry.value))
-  spec all = calls
-  for index in 0..calls.size {
-    invariant calls.size == all.size and every at in 0..calls.size {
-      calls[at].0 == all[at].0 and every model: Int {
-        if models.has(model) and all[at].1.has(model) { calls[at].1.has(model) }
-      }
-    }
-
-    calls[index].1.retain_all(models)
-  }
+  for index in 0..calls.size { calls[index].1.retain_all(models) }
 
   calls
 }
@@ -386,11 +360,6 @@ fn outdate(edit nodes: List<Node>, calls: [(NodeId, ModelSet)]) {
   }
 
   for index, (source, models) in calls {
-    invariant nodes.size == (old nodes).size
-    invariant every at, node in nodes {
-      identical(node, Node { ..(old nodes)[at], outdated: node.outdated })
-    }
-
     invariant every at, node in nodes {
       every model: Int {
         node.outdated.has(model)
@@ -439,11 +408,7 @@ pub fn Graph.take_changes(edit self, id: NodeId, models: ModelSet) -> ModelSet {
   prove every other: NodeId, model: Int {
     (other == id and changed.has(model)) or @is_settled(other, model)
   } by {
-    if not (other == id and changed.has(model)) {
-      prove (old self).is_settled(other, model)
-      prove @keeps_node_of(old self, other, model)
-      stays_settled(self, old self, other, model)
-    }
+    if not (other == id and changed.has(model)) { stays_settled(self, old self, other, model) }
   }
 
   changed

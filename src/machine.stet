@@ -189,7 +189,6 @@ fn Machine.execute(edit self, instruction: Instruction, models: ModelSet, state:
       return state
   }
 
-  prove @extends(old self) and @values.has(value)
   prove every model in 0..@fleet.size {
     if models.has(model) {
       view = (old self).view(state, model)
@@ -308,7 +307,6 @@ fn Machine.store(
 
   var state = before
   for index, (base, group) in groups {
-    invariant @extends(old self) and @has(state)
     invariant every model in 0..@fleet.size {
       view = (old self).view(before, model)
       is_done = any done in 0..index { groups[done].1.has(model) }
@@ -462,11 +460,6 @@ fn Machine.cases(
     exits.push(Exit { to: :jump(next +% u16(skipped)), models: passing, state })
   }
 
-  prove every address: Address {
-    if address -% next <= last_case { exits[address -% next].to == :jump(address) }
-  }
-
-  prove every skipped: u16 { (next +% skipped) -% next == skipped }
   exits
 }
 
@@ -492,11 +485,6 @@ fn Machine.exits_through(
     models: group,
     state,
   })
-
-  prove every index, group in groups {
-    exits[index].to == destination(group.0, pointer, is_call)
-      and identical(exits[index].models, group.1)
-  }
 
   exits
 }

@@ -99,9 +99,6 @@ pub fn Snapshots.new() -> Snapshots {
 
   var branches = Branches()
   branches[[0; 16]] = ()
-  prove every values: Values { is_tree(branches, values, 0, full_height) } by {
-    zero_tree(branches, values, full_height)
-  }
 
   Snapshots { branches }
 }
@@ -167,7 +164,6 @@ fn set_in(
   spec before = branches
   changed = branch(edit branches, children)
   prove has_grown(branches, values, before, values)
-  prove every i in 0..16 { is_tree(before, values, children[i], height - 1) }
   changed
 }
 
@@ -197,11 +193,8 @@ pub fn Snapshots.write(
     address = base +% store.addresses.offset
     held = @get(snapshot, address)
     changed = values.select(store.models, store.value, held)
-    prove has_grown(@branches, values, @branches, old values)
     prove every other: u16 { store.addresses.has(other) == (other == address) }
-    prove every other: u16 { agree(address, other, full_height) == (other == address) } by {
-      all_digits_agree(address, other)
-    }
+    prove every other: u16 { agree(address, other, full_height) == (other == address) }
 
     if changed == held { return snapshot }
     tree = set_in(edit @branches, values, u32(snapshot), full_height, address, changed)
@@ -291,8 +284,6 @@ fn write_in(
   if part.height == 0 {
     either = values.join(Value(part.tree), store.value)
     changed = u32(values.select(store.models, either, Value(part.tree)))
-    prove has_grown(branches, values, old branches, old values)
-    prove is_written(branches, values, store, part, changed)
     return changed
   }
 
@@ -302,18 +293,13 @@ fn write_in(
   var children = copy before
   for index in u16(0)..16 {
     invariant has_grown(branches, values, old branches, old values)
-    invariant every earlier, tree in done { is_written(branches, values, store, earlier, tree) }
-    invariant every i in index..16 { children[i] == before[i] }
     invariant every i in u16(0)..index {
       is_written(branches, values, store, part.below(store.addresses, i, before[i]), children[i])
     }
 
     below = part.below(store.addresses, index, before[index])
     prove is_tree(old branches, old values, below.tree, below.height)
-    if below.is_unwanted() {
-      proof unwanted_is_written(branches, values, store, below)
-      continue
-    }
+    if below.is_unwanted() { continue }
 
     children[index] = write_in(edit branches, edit values, below, store, edit done)
   }
@@ -321,7 +307,6 @@ fn write_in(
   spec earlier = branches
   written = branch(edit branches, children)
   prove has_grown(branches, values, earlier, values)
-  prove has_grown(branches, values, old branches, old values)
   proof branch_is_written(branches, values, store, part, written)
   done[part] = written
   written
@@ -572,7 +557,6 @@ fn merge_in(
     }
 
     value = u32(values.merge(meeting, Value(merge.held), Value(merge.incoming), edit widened_here))
-    prove has_grown(branches, values, old branches, old values)
     prove is_merged(branches, values, sets, merge, value)
     prove every model in 0..values.model_count {
       widened_here.has(model) == widens(old branches, old values, sets, merge, model)
@@ -585,7 +569,6 @@ fn merge_in(
     for index in u16(0)..16 {
       invariant merges_are_right(branches, values, sets, merges)
         and has_grown(branches, values, old branches, old values)
-      invariant every i in index..16 { children[i] == child(old branches, merge.held, i) }
       invariant every i in u16(0)..index {
         is_merged(branches, values, sets, merge.below(old branches, i), children[i])
       }
@@ -597,7 +580,6 @@ fn merge_in(
       }
 
       spec part = merge.below(old branches, index)
-      prove can_merge(old branches, old values, sets, part)
       prove every model in 0..values.model_count {
         widens(branches, values, sets, part, model)
           == widens(old branches, old values, sets, part, model)
@@ -617,7 +599,6 @@ fn merge_in(
         height: merge.height - 1,
       }
 
-      prove below == part
       children[index] =
         merge_in(edit branches, edit values, sets, edit merges, below, edit widened_here)
     }
@@ -625,8 +606,6 @@ fn merge_in(
     spec earlier = branches
     joined = branch(edit branches, children)
     prove has_grown(branches, values, earlier, values)
-    prove has_grown(branches, values, old branches, old values)
-    prove every i in u16(0)..16 { merge.below(branches, i) == merge.below(old branches, i) }
     proof branch_is_merged(branches, values, sets, merge, joined)
     prove every model in 0..values.model_count {
       widened_here.has(model) == widens(old branches, old values, sets, merge, model)
@@ -643,7 +622,6 @@ fn merge_in(
     widening_is_kept(branches, values, old branches, old values, sets, merge, model)
   }
 
-  prove merges_are_right(branches, values, sets, merges)
   widened.add_all(widened_here)
   merges[merge] = Merged { tree, widened: widened_here }
   tree
@@ -697,7 +675,6 @@ fn overlay_in(
   Overlay { mask, top, bottom, height } = overlay
   if mask == 0 or top == bottom {
     proof zero_tree(branches, values, height)
-    prove is_overlaid(branches, values, overlay, bottom)
     return bottom
   }
 
@@ -715,10 +692,6 @@ fn overlay_in(
     for index in u16(0)..16 {
       invariant overlays_are_right(branches, values, overlays)
         and has_grown(branches, values, old branches, old values)
-      invariant every i in index..16 { children[i] == child(old branches, bottom, i) }
-      invariant every i in u16(0)..index {
-        is_overlaid(branches, values, overlay.below(old branches, i), children[i])
-      }
 
       below = Overlay {
         mask: masks[index],
@@ -727,21 +700,16 @@ fn overlay_in(
         height: height - 1,
       }
 
-      prove below == overlay.below(old branches, index)
-        and can_overlay(old branches, old values, below)
       children[index] = overlay_in(edit branches, edit values, edit overlays, below)
     }
 
     spec earlier = branches
     joined = branch(edit branches, children)
     prove has_grown(branches, values, earlier, values)
-    prove has_grown(branches, values, old branches, old values)
-    prove every i in u16(0)..16 { overlay.below(branches, i) == overlay.below(old branches, i) }
     proof branch_is_overlaid(branches, values, overlay, joined)
     joined
   }
 
-  prove overlays_are_right(branches, values, overlays)
   overlays[overlay] = tree
   tree
 }

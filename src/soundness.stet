@@ -106,12 +106,7 @@ proof fn lands(found: Graph, model: Int, place: Place, view: View, real: Process
     is_called(found, model, place.context, real.stack)
   claim is_covered(found, model, real)
 
-  if found.node_ids.get(place) is some(id) {
-    prove not found.waits(id, model)
-    prove found.entry(id, model) is some(entered)
-      and entered.covers(real.core, ram_at_call(real.stack))
-    prove is_in(found, model, id, real)
-  }
+  if found.node_ids.get(place) is some(id) { prove is_in(found, model, id, real) }
 }
 
 proof fn step_is_covered(found: Graph, model: Int, id: NodeId, real: Processor, input: u16) {
@@ -132,10 +127,8 @@ proof fn step_is_covered(found: Graph, model: Int, id: NodeId, real: Processor, 
     at_call = ram_at_call(real.stack)
     next = real.step(image, features, input)
     views.instruction_is_covered(before, real.core, at_call, image, features, instruction, input)
-    prove view.covers(core, at_call)
     prove node.block.runs_straight(image)
     if real.pc < node.block.last {
-      prove next == Processor { pc: real.pc + 1, core, stack: real.stack }
       prove is_in(found, model, id, next)
     } else {
       prove found.is_settled(id, model)
@@ -152,16 +145,11 @@ proof fn step_is_covered(found: Graph, model: Int, id: NodeId, real: Processor, 
       match instruction {
         :halt => {}
         :ret => {
-          prove found.follows(id, model, :caller, view) by {
-            prove view.may_go(real.pc, instruction, :caller, view)
-          }
-
           if real.stack.size > 0 { return_is_covered(found, model, id, view, real, next) }
         }
         :call(pointer) => {
           target = core.address(pointer)
           views.call_is_covered(view, core, at_call, pointer)
-          prove view.may_go(real.pc, instruction, :call(target), view)
           prove found.follows(id, model, :call(target), view)
           prove next.stack[..next.stack.size - 1] == real.stack
             and ram_at_call(next.stack) == core.ram
@@ -171,19 +159,19 @@ proof fn step_is_covered(found: Graph, model: Int, id: NodeId, real: Processor, 
             }
           } by {
             prove is_called(found, model, callee, next.stack)
+
+            // The run enters the callee in the context that the graph gave this call.
             lands(found, model, Place { context: callee, address: target }, view.entering(), next)
           }
         }
         else => {
           views.way_is_covered(view, core, at_call, real.pc, instruction)
-          prove next == Processor { pc: core.next(real.pc, instruction), core, stack: real.stack }
           prove every after: View {
             if view.may_go(real.pc, instruction, :jump(next.pc), after)
                 and after.covers(core, at_call) {
               is_covered(found, model, next)
             }
           } by {
-            prove found.follows(id, model, :jump(next.pc), after)
             lands(found, model, Place { context: node.context, address: next.pc }, after, next)
           }
         }
@@ -227,7 +215,6 @@ proof fn return_is_covered(
         and not found.waits(source, model)
       if found.return_view(callee.context, model) is some(at_return)
           and found.node(source) is some(calling) {
-        prove at_return.covers(real.core, top.caller.ram)
         views.return_is_covered(outer, top.caller, ram_at_call(next.stack), at_return, real.core)
         lands(found, model, calling.after_call(), outer.resume(at_return), next)
       }

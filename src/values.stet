@@ -254,7 +254,6 @@ pub fn Values.merge(
   offered = @column(incoming)
   var column = List.filled(@model_count, anything)
   for model in 0..@model_count {
-    invariant column.size == @model_count
     invariant every done in 0..model {
       column[done] == merged(
         meeting.present.has(done),

@@ -137,7 +137,6 @@ fn record_node(edit sites: Sites, image: Image, id: NodeId, node: Node) {
   claim are_keyed(sites, image) and keeps(sites, old sites) and records(sites, image, node)
 
   for at in Int(node.block.first)..Int(node.block.last) + 1 {
-    invariant are_keyed(sites, image) and keeps(sites, old sites)
     invariant every address: Address, model: Int {
       if node.entry.models.has(model)
           and node.block.first <= address < at
@@ -202,7 +201,6 @@ pub proof fn harmless_sites_never_trap(sites: [Site], graph: Graph, model: Int) 
     }
   }
 
-  prove soundness.is_complete_for(graph, model)
   prove every run: Run {
     can_run(image, features, processor.after(image, features, run.inputs).pc)
   } by {

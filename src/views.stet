@@ -227,16 +227,6 @@ pub proof fn same_parts(a: View, b: View) {
       }) {
     a == b
   }
-
-  if every at: u16 {
-    a.memory[at] == b.memory[at] and a.written[at] == b.written[at]
-  } {
-    prove every at in 0..65_536 {
-      a.memory[at] == b.memory[at] and a.written[at] == b.written[at]
-    } by {
-      prove a.memory[u16(at)] == b.memory[u16(at)]
-    }
-  }
 }
 
 // The view allows all that the core holds, and each word that it calls unwritten is as it was when
@@ -256,8 +246,6 @@ pub spec fn View.includes(self, other: View) -> Bool {
     if other.covers(core, at_call) { @covers(core, at_call) }
   }
 }
-
-pub proof fn includes_itself(view: View) { claim view.includes(view) }
 
 pub proof fn reset_is_covered() {
   claim at_reset().covers(processor.cleared(), processor.cleared().ram)
@@ -307,8 +295,6 @@ proof fn load_is_covered(view: View, core: Core, at_call: Ram, pointer: Pointer)
   claim view.load(pointer).allows(core.ram[core.address(pointer)])
 
   prove view.addresses(pointer).has(core.address(pointer))
-  prove view.load(pointer).includes(view.load(pointer))
-  prove view.load(pointer).includes(view.memory[core.address(pointer)])
 }
 
 proof fn store_is_covered(
@@ -332,8 +318,6 @@ proof fn store_is_covered(
       address == core.address(pointer)
     }
   }
-
-  prove every bits: KnownBits { bits.join(anything) == anything }
 }
 
 // Whichever way the processor goes, the analysis goes too, or else says that it doesn't know.
@@ -350,7 +334,6 @@ pub proof fn way_is_covered(
       and after.covers(core, at_call)
   }
 
-  to = Destination.jump(core.next(pc, instruction))
   if instruction is :branch(condition, a, b, _) {
     found = if condition.holds(core.registers[a], core.registers[b]) {
       condition
@@ -359,7 +342,6 @@ pub proof fn way_is_covered(
     }
 
     test_is_covered(view, core, at_call, found, a, b)
-    prove view.may_go(pc, instruction, to, view.given(found, a, b))
   } else {
     if instruction is :switch(index, last_case) {
       skipped = min(core.registers[index], last_case)
@@ -370,10 +352,7 @@ pub proof fn way_is_covered(
         core.registers[index],
         skipped,
       )
-      prove core.next(pc, instruction) -% (pc +% 1) == skipped
     }
-
-    prove view.may_go(pc, instruction, :unknown, view) or view.may_go(pc, instruction, to, view)
   }
 }
 
@@ -390,7 +369,6 @@ proof fn test_is_covered(
   claim view.given(condition, a, b).covers(core, at_call)
 
   (x, y) = (core.registers[a], core.registers[b])
-  known_bits.no_possible_branch_is_closed(condition, view.registers[a], view.registers[b], x, y)
   if condition == :below {
     known_bits.bounding_misses_no_number(view.registers[a], view.registers[b], false, x, y)
   }

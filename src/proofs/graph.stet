@@ -198,22 +198,6 @@ pub proof fn extends_twice(graph: Graph, midway: Graph, earlier: Graph) {
   claim graph.extends(earlier)
 }
 
-pub proof fn call_stays_followed(
-  graph: Graph,
-  earlier: Graph,
-  id: NodeId,
-  model: Int,
-  target: Address,
-  view: View,
-  callee: Context,
-) {
-  require graph.keeps_arrivals_of(earlier),
-    graph.keeps_node_of(earlier, id, model),
-    graph.machine.extends(earlier.machine)
-  require earlier.follows_call(id, model, target, view, callee)
-  claim graph.follows_call(id, model, target, view, callee)
-}
-
 pub proof fn stays_followed(
   graph: Graph,
   earlier: Graph,
@@ -227,16 +211,6 @@ pub proof fn stays_followed(
     graph.machine.extends(earlier.machine)
   require earlier.follows(id, model, to, view)
   claim graph.follows(id, model, to, view)
-
-  if to is :call(target) {
-    prove every callee: Context {
-      if earlier.follows_call(id, model, target, view, callee) {
-        graph.follows_call(id, model, target, view, callee)
-      }
-    } by {
-      call_stays_followed(graph, earlier, id, model, target, view, callee)
-    }
-  }
 }
 
 pub proof fn stays_settled(graph: Graph, earlier: Graph, id: NodeId, model: Int) {
@@ -249,7 +223,6 @@ pub proof fn stays_settled(graph: Graph, earlier: Graph, id: NodeId, model: Int)
   prove every to: Destination, view: View {
     if graph.may_leave(id, model, to, view) { graph.follows(id, model, to, view) }
   } by {
-    prove earlier.may_leave(id, model, to, view)
     stays_followed(graph, earlier, id, model, to, view)
   }
 }

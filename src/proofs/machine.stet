@@ -7,16 +7,6 @@ pub proof fn state_is_kept(machine: Machine, earlier: Machine, state: State) {
   about machine.extends(earlier), earlier.has(state)
   claim machine.has(state)
   claim every model: Int { machine.view(state, model) == earlier.view(state, model) }
-
-  ram.snapshot_is_kept(
-    machine.snapshots, machine.values, earlier.snapshots, earlier.values, state.memory,
-  )
-  ram.snapshot_is_kept(
-    machine.snapshots, machine.values, earlier.snapshots, earlier.values, state.written,
-  )
-  prove every model: Int { machine.view(state, model) == earlier.view(state, model) } by {
-    views.same_parts(machine.view(state, model), earlier.view(state, model))
-  }
 }
 
 proof fn register_is_set(
@@ -34,15 +24,6 @@ proof fn register_is_set(
   }
 
   state_is_kept(machine, earlier, state)
-  prove every model: Int {
-    machine.view(state.with_register(register, value), model)
-      == machine.view(state, model).set(register, machine.values.bits(value, model))
-  } by {
-    views.same_parts(
-      machine.view(state.with_register(register, value), model),
-      machine.view(state, model).set(register, machine.values.bits(value, model)),
-    )
-  }
 }
 
 pub proof fn reset_is_zeros(machine: Machine) {
@@ -50,9 +31,6 @@ pub proof fn reset_is_zeros(machine: Machine) {
     and every model: Int { machine.view(at_reset, model) == views.at_reset() }
 
   ram.zeros_are_zero(machine.snapshots, machine.values)
-  prove every model: Int { machine.view(at_reset, model) == views.at_reset() } by {
-    views.same_parts(machine.view(at_reset, model), views.at_reset())
-  }
 }
 
 pub proof fn entering_clears_written(machine: Machine, state: State) {
@@ -63,9 +41,4 @@ pub proof fn entering_clears_written(machine: Machine, state: State) {
   }
 
   ram.zeros_are_zero(machine.snapshots, machine.values)
-  prove every model: Int {
-    machine.view(state.entering(), model) == machine.view(state, model).entering()
-  } by {
-    views.same_parts(machine.view(state.entering(), model), machine.view(state, model).entering())
-  }
 }

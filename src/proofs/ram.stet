@@ -90,10 +90,6 @@ spec fn agree(a: u16, b: u16, height: Height) -> Bool {
   height == 0 or (digit(a, height) == digit(b, height) and agree(a, b, height - 1))
 }
 
-proof fn all_digits_agree(a: u16, b: u16) {
-  claim agree(a, b, full_height) == (a == b) by { unfold agree(a, b, full_height) 5 }
-}
-
 spec fn with_digit(address: u16, height: Height, index: u16) -> u16 {
   require height > 0, index < 16
   claim digit(result, height) == index and agree(result, address, height - 1) by {
@@ -179,13 +175,6 @@ proof fn write_is_kept(
   about has_grown(branches, values, old_branches, old_values),
     is_written(old_branches, old_values, store, part, tree)
   claim is_written(branches, values, store, part, tree)
-}
-
-proof fn unwanted_is_written(branches: Branches, values: Values, store: Store, part: Part) {
-  require part.is_unwanted(),
-    is_tree(branches, values, part.tree, part.height),
-    values.has(store.value)
-  claim is_written(branches, values, store, part, part.tree)
 }
 
 proof fn branch_is_written(
@@ -457,11 +446,6 @@ proof fn equal_trees_merge(branches: Branches, values: Values, sets: ModelSets, 
   require can_merge(branches, values, sets, merge), merge.held == merge.incoming
   claim is_merged(branches, values, sets, merge, merge.held)
   claim every model: Int { not widens(branches, values, sets, merge, model) }
-
-  prove every address: u16, model: Int {
-    merged_word(branches, values, sets, merge, address, model)
-      == word(branches, values, merge.held, merge.height, address, model)
-  }
 }
 
 proof fn branch_is_merged(
@@ -478,7 +462,6 @@ proof fn branch_is_merged(
 
   claim is_merged(branches, values, sets, merge, tree)
 
-  prove is_tree(branches, values, tree, merge.height)
   prove every address: u16 {
     every model in 0..values.model_count {
       word(branches, values, tree, merge.height, address, model)
@@ -527,7 +510,6 @@ proof fn widening_by_children(
     below = merge.below(branches, index)
     full = with_digit(address, merge.height, index)
     agreeing_leaves(branches, below.held, below.height, full, address)
-    agreeing_leaves(branches, below.incoming, below.height, full, address)
     prove merged_word(branches, values, sets, merge, full, model)
       == merged_word(branches, values, sets, below, address, model)
   }
