@@ -56,14 +56,10 @@ pub fn run(
       0x0b => if r[a] >= r[b] { pc = n }
       0x10 => r[a] = ram.get(address) else 0
       0x11 => ram[address] = r[a]
-      0x12 => r[a] = if address < words.size {
-        Int(words[address]) % size
-      } else {
-        input(edit inputs)
-      }
+      0x12 if address < words.size => r[a] = Int(words[address]) % size
       0x18 => r[a] = feature_word
       0x19 => r[a] = (feature_word >> b) % 2
-      0x1a => {
+      0x12 | 0x1a => {
         r[a] = script.get(inputs_read) else input(edit inputs)
         inputs_read += 1
       }
