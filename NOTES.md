@@ -30,8 +30,9 @@
   that it affects. To see another model's, list that one first.
 - In a path, a call that returns is one step. `...` marks steps that are left out, such as more passes
   of a loop. It also appears where the checker lost track of a value, and no real run may go that way.
-- A path without `...` is one that a real run takes, unless it depends on two tests of one input, on
-  how an input steers a call that returns, or on the results of such a call of over 500 blocks.
+- A path without `...` is one that a real run takes, unless it depends on arithmetic with an input, on
+  two tests of one input, on how an input steers a call that returns, or on what such a call does
+  when it takes over 500 blocks or has an unknown target.
 - A model's name is any printable text without `:` or `#`, and its case matters. A name that's listed
   twice, an unknown feature or an empty table is refused.
 - An image has no checksum. One that's cut at a whole word is analyzed as it stands, and is unsafe for
