@@ -18,7 +18,7 @@ spec fn after_steps(sample: Sample, steps: Int) -> Processor {
 }
 
 // Runs a random program on the emulator, with one number for all of its inputs.
-fn sample(seed: u8) -> Sample {
+fn sample(take rng: random.Rng) -> Sample {
   tested claim if result.landing is some(landing) {
     real = after_steps(result, landing.steps_done)
     real.pc == landing.pc
@@ -29,7 +29,6 @@ fn sample(seed: u8) -> Sample {
   tested claim can_run(result.image, result.features, after_steps(result, result.steps - 1).pc)
     != result.trapped
 
-  var rng = random.new(seed)
   image = image_of(random_firmware.source(edit rng, :wild)) catch e { panic("{e}") }
   features = random_firmware.fleet(edit rng, 1)[0].features
   input = u16(rng.below(4))
@@ -47,7 +46,7 @@ fn sample(seed: u8) -> Sample {
 test "the model of the processor goes where the emulator does, and traps where it does" {
   set_time_limit(120s)
   var traps = 0
-  for seed in u8(0)..=255 { traps += Int(sample(seed).trapped) }
+  for seed in 0..256 { traps += Int(sample(random.new(seed)).trapped) }
 
   // Both kinds of run are tried.
   expect 25 < traps < 230
