@@ -141,3 +141,10 @@ test "with inputs and loops, no model that traps is printed as safe, or lets the
 
   expect verdicts_seen.keys().sorted() == ["safe", "unknown", "unsafe"]
 }
+
+test "a comment that ends in a lone CR doesn't hide the next model" with scenarios {
+  with_tool(() => {
+    expect run_check("mul r1, r1, 2\nhalt", "big: mul # rev B\rsmall:\r")
+      == refusal("models: line 1: lines have to end with LF or CR LF")
+  })
+}
