@@ -1,3 +1,4 @@
+import ./fixtures { line_endings }
 import ./image { Image }
 
 test "what the report prints assembles to the same instruction" (instruction: Instruction) {
@@ -23,4 +24,15 @@ test "a mistake is reported with its line" {
   expect problem_in("in r1, mul, 0") == "line 1: 'mul' isn't a device"
   expect problem_in("a:\na = 1") == "line 2: 'a' is defined twice"
   expect problem_in("r1: halt") == "line 1: 'r1' can't be a name"
+}
+
+fn accepted(source: Str) -> List<u8>? {
+  some(assemble(source)) catch _ { none }
+}
+
+test "however its lines end, source text means what it does with LF, or is refused" {
+  rows = ["", "# start", "halt", "a: ret # done", "jump", "7"]
+  lines = [each(rows), each(rows), each(rows)]
+  bytes = accepted("{lines[0]}{each(line_endings)}{lines[1]}{each(line_endings)}{lines[2]}")
+  expect bytes is none or bytes == accepted(lines.join("\n"))
 }

@@ -6,6 +6,18 @@ import ./models { Model }
 // A semicolon stands for a new line.
 pub fn image_of(source: Str) -> Image { Image.parse(assembler.assemble(source.replace(";", "\n"))) }
 
+// Everything that ends a line by Unicode's rules, and so may on someone's screen.
+pub const line_endings: List<Text> = [
+  "\n",
+  "\r\n",
+  "\r",
+  "\u{b}",
+  "\u{c}",
+  "\u{85}",
+  "\u{2028}",
+  "\u{2029}",
+]
+
 pub fn three_models() -> List<Model> { models.parse("basic:\nmiddle: mul\ntop: mul div wifi") }
 
 // Returns the part of a real run that the analysis answers for. That's all of it, or as far as the

@@ -1,3 +1,5 @@
+import ./fixtures { line_endings }
+
 test "a table has a name and a list of features on each line" {
   expect parse("\u{feff}# The fleet\r\nMini 600:\n\n pro : mul  clock div mul # rev B") == [
     Model { name: "Mini 600", features: FeatureSet { word: 0 } },
@@ -15,4 +17,15 @@ test "a mistyped table is refused" {
   expect parse(each("a mul", ": mul", "a\u{1b}[2J: mul")) fails :malformed(1)
   expect parse("a:\nb: wi-fi") fails :unknown_feature(2, "wi-fi")
   expect parse("a: mul\n\na : div") fails :listed_twice(3, "a")
+}
+
+fn accepted(text: Str) -> List<Model>? {
+  some(parse(text)) catch _ { none }
+}
+
+test "however its lines end, a table means what it does with LF, or is refused" {
+  rows = ["", "# fleet", "a:", "b: mul", "c: div # rev B", "wifi"]
+  lines = [each(rows), each(rows), each(rows)]
+  fleet = accepted("{lines[0]}{each(line_endings)}{lines[1]}{each(line_endings)}{lines[2]}")
+  expect fleet is none or fleet == accepted(lines.join("\n"))
 }
