@@ -35,5 +35,7 @@
   when it takes over 500 blocks or has an unknown target.
 - A model's name is any printable text without `:` or `#`, and its case matters. A name that's listed
   twice, an unknown feature or an empty table is refused.
+- Lines end with LF or CR LF. A table or source text whose lines are parted by anything else, such as
+  CR alone, is refused.
 - An image has no checksum. One that's cut at a whole word is analyzed as it stands, and is unsafe for
   each model that runs off its end.

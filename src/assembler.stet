@@ -3,6 +3,7 @@ import ./encoding
 import ./features { Feature }
 import ./image { max_words }
 import ./instructions { Condition, Device, Instruction, Operand, Operation, Pointer, Register }
+import ./lines
 
 pub data SourceError { line: Int, problem: Text }
 
@@ -19,7 +20,7 @@ pub fn assemble(source: Str) -> List<u8> {
   var symbols = Symbols(), statements = List<Statement>()
   for index, text in source.lines() {
     line = index + 1
-    var code = text.cut('#').0.trim()
+    var code = lines.content(text) else fail SourceError { line, problem: lines.odd_ending }
     if code.cut('=') is (name, some(value)) {
       define(edit symbols, line, name.trim(), Parser { line, symbols }.number(value.trim()))
       continue

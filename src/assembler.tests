@@ -32,7 +32,7 @@ fn accepted(source: Str) -> List<u8>? {
 
 test "however its lines end, source text means what it does with LF, or is refused" {
   rows = ["", "# start", "halt", "a: ret # done", "jump", "7"]
-  lines = [each(rows), each(rows), each(rows)]
-  bytes = accepted("{lines[0]}{each(line_endings)}{lines[1]}{each(line_endings)}{lines[2]}")
-  expect bytes is none or bytes == accepted(lines.join("\n"))
+  chosen = [each(rows), each(rows), each(rows)]
+  bytes = accepted("{chosen[0]}{each(line_endings)}{chosen[1]}{each(line_endings)}{chosen[2]}")
+  expect bytes is none or bytes == accepted(chosen.join("\n"))
 }

@@ -2,6 +2,7 @@
 // comment.
 import bitset { BitSet }
 import ./features { Feature, FeatureSet }
+import ./lines
 
 pub data Model { name: Text, features: FeatureSet }
 
@@ -10,6 +11,7 @@ pub type ModelSet = BitSet
 
 pub type TableError =
   | no_models
+  | odd_ending(line: Int)
   | malformed(line: Int)
   | unknown_feature(line: Int, name: Text)
   | listed_twice(line: Int, name: Text)
@@ -18,6 +20,7 @@ pub TableError is Shown {
   fn text(self) -> Text {
     match self {
       :no_models => "no models are listed"
+      :odd_ending(line) => "line {line}: {lines.odd_ending}"
       :malformed(line) => "line {line}: expected a model's name, a colon and its features"
       :unknown_feature(line, name) =>
         "line {line}: '{name}' isn't one of {Feature.all.map(feature => feature.name).join(" ")}"
@@ -29,8 +32,8 @@ pub TableError is Shown {
 pub fn parse(text: Str) -> List<Model> {
   var models = List<Model>(), names = Set<Text>()
   for index, line in text.trim_prefix("\u{feff}").lines() {
-    (row, _) = line.cut('#')
-    if row.is_blank() { continue }
+    row = lines.content(line) else fail TableError.odd_ending(index + 1)
+    if row.is_empty() { continue }
     model = parse_row(row, index + 1)
     if not names.add(model.name) { fail TableError.listed_twice(index + 1, model.name) }
     models.push(model)

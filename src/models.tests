@@ -25,7 +25,7 @@ fn accepted(text: Str) -> List<Model>? {
 
 test "however its lines end, a table means what it does with LF, or is refused" {
   rows = ["", "# fleet", "a:", "b: mul", "c: div # rev B", "wifi"]
-  lines = [each(rows), each(rows), each(rows)]
-  fleet = accepted("{lines[0]}{each(line_endings)}{lines[1]}{each(line_endings)}{lines[2]}")
-  expect fleet is none or fleet == accepted(lines.join("\n"))
+  chosen = [each(rows), each(rows), each(rows)]
+  fleet = accepted("{chosen[0]}{each(line_endings)}{chosen[1]}{each(line_endings)}{chosen[2]}")
+  expect fleet is none or fleet == accepted(chosen.join("\n"))
 }
