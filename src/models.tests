@@ -29,3 +29,7 @@ test "however its lines end, a table means what it does with LF, or is refused" 
   fleet = accepted("{chosen[0]}{each(line_endings)}{chosen[1]}{each(line_endings)}{chosen[2]}")
   expect fleet is none or fleet == accepted(chosen.join("\n"))
 }
+
+test "a model that's in both of two joined files is listed twice" {
+  expect parse("\u{feff}pro: mul\n\u{feff}pro:\n") fails :listed_twice(2, _)
+}
