@@ -1,3 +1,4 @@
+import unicode
 import ./fixtures { line_endings }
 
 test "a table has a name and a list of features on each line" {
@@ -32,4 +33,23 @@ test "however its lines end, a table means what it does with LF, or is refused" 
 
 test "a model that's in both of two joined files is listed twice" {
   expect parse("\u{feff}pro: mul\n\u{feff}pro:\n") fails :listed_twice(2, _)
+}
+
+test "no invisible character or odd space makes a new name, or is one by itself" {
+  for code in u32(0x80)..0xe1000 {
+    char = Char.of(code) else continue
+    if not (char.is_space() or unicode.is_default_ignorable(char)) { continue }
+
+    inside = if char.is_space() { "Mini{char}600" } else { "Mi{char}ni 600" }
+    for twin in [inside, "{char}Mini 600", "Mini 600{char}"] {
+      expect accepted("Mini 600: mul\n{twin}:") is none
+    }
+
+    expect accepted("a:\n{char}:") is none
+  }
+}
+
+test "case and accents make a new name, but how an accent is typed doesn't" {
+  expect parse("cafe:\nCafe:\ncaf\u{e9}:\nca fe:").size == 4
+  expect parse("caf\u{e9}:\ncafe\u{301}:") fails :listed_twice(2, _)
 }
