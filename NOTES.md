@@ -34,7 +34,8 @@
   two tests of one input, on how an input steers a call that returns, or on what such a call does
   when it takes over 500 blocks or has an unknown target.
 - A model's name is any printable text without `:` or `#`, and its case matters. A name that's listed
-  twice, an unknown feature or an empty table is refused.
+  twice, an unknown feature or an empty table is refused. Names are the same if they differ only in
+  invisible characters, in the kind or number of their spaces, or in how an accent is typed.
 - Lines end with LF or CR LF. A table or source text whose lines are parted by anything else, such as
   CR alone, is refused.
 - An image has no checksum. One that's cut at a whole word is analyzed as it stands, and is unsafe for

@@ -1,6 +1,7 @@
 // The table of models. It has a line such as "mini-600: mul relay" for each, and # starts a
 // comment.
 import bitset { BitSet }
+import unicode
 import ./features { Feature, FeatureSet }
 import ./lines
 
@@ -35,7 +36,7 @@ pub fn parse(text: Str) -> List<Model> {
     row = lines.content(line) else fail TableError.odd_ending(index + 1)
     if row.is_empty() { continue }
     model = parse_row(row, index + 1)
-    if not names.add(model.name) { fail TableError.listed_twice(index + 1, model.name) }
+    if not names.add(as_seen(model.name)) { fail TableError.listed_twice(index + 1, model.name) }
     models.push(model)
   }
 
@@ -46,7 +47,7 @@ pub fn parse(text: Str) -> List<Model> {
 fn parse_row(row: Str, line: Int) -> Model {
   (before_colon, some(listed)) = row.cut(':') else fail TableError.malformed(line)
   name = before_colon.trim()
-  if name.is_empty() or name.char_list().any(char => char.is_unsafe_to_print()) {
+  if as_seen(name).is_empty() or name.char_list().any(char => char.is_unsafe_to_print()) {
     fail TableError.malformed(line)
   }
 
@@ -57,4 +58,10 @@ fn parse_row(row: Str, line: Int) -> Model {
   }
 
   Model { name, features }
+}
+
+// Leaves out the differences between names that a reader of the report couldn't see.
+fn as_seen(name: Str) -> Text {
+  visible = unicode.split_where(name, char => unicode.is_default_ignorable(char)).join("")
+  unicode.nfc(unicode.words(visible).join(" "))
 }
