@@ -138,3 +138,18 @@ test "a call isn't a guard just because one model has used up its chains" {
   // Here the first test does guard 70 of the calls.
   expect guards_in("has r1, mul; beq r1, r0, go; {rest}") == [(78, [1, 77])]
 }
+
+test "a computed jump isn't a guard for what the models go on to reach together" {
+  rest = "has r2, mul; beq r2, r0, end; mul r3, r3, 2; end: halt"
+  expect guards_in("has r1, mul; jump r1+2; set r3, 1; {rest}") == [(5, [4])]
+
+  // Here it does guard the use that it skips.
+  expect guards_in("has r1, mul; xor r1, r1, 1; jump r1+3; mul r3, r3, 2; {rest}")
+    == [(3, [2]), (6, [5])]
+}
+
+test "a test isn't a guard if its sides meet again, even once a model has used up its chains" {
+  use = "has r1, mul; beq r1, r0, met; set r2, 1; met: beq r1, r0, end; mul r1, r1, 2; end: ret"
+  calls = "{"call outer;".repeat(70)} go: call outer; halt; outer: call use; ret"
+  expect guards_in("has r1, mul; bne r1, r0, go; {calls}; use: {use}") == [(80, [79])]
+}
