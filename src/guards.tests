@@ -58,10 +58,11 @@ fn parts_them(guard: Int, having: [Visit], lacking: [Visit]) -> Bool {
 
 test "without inputs or loops, the guards are where the models' real runs part" {
   set_time_limit(120s)
+  kind: random_firmware.Kind = each(:tame, :crowded)
   var checked = 0
   for seed in 0..2000 {
     var rng = random.new(seed)
-    image = image_of(random_firmware.source(edit rng, :tame))
+    image = image_of(random_firmware.source(edit rng, kind))
     fleet = random_firmware.fleet(edit rng, 6)
     found = analysis.explore(image, fleet)
     guards = find(found, fleet, verdicts.find_sites(image, found))

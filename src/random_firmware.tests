@@ -1,6 +1,7 @@
 // Random programs and fleets. Each program picks a few registers, offsets and features and keeps to
 // them, so that one instruction often depends on another.
 import random { Rng }
+import ./contexts
 import ./emulator
 import ./features { Feature, FeatureSet }
 import ./instructions { Device, Operation }
@@ -28,18 +29,28 @@ pub fn table_text(edit rng: Rng, listed: [Model]) -> Text {
   text
 }
 
-// A tame program reads no input, and only jumps forward. A wild one has inputs, loops, recursion,
-// computed jumps and jumps between routines. A forked one is tame, except that its first routine
-// branches on inputs, each of which is tested just once.
-pub type Kind = tame | forked | wild
+// A tame program reads no input, and only jumps forward. A wild one has inputs, loops, recursion
+// and jumps to anywhere. A forked one is tame, except that its first routine branches on inputs,
+// each of which is tested just once. A crowded one is tame, and is called by a call whose chains
+// some models have used up.
+pub type Kind = tame | forked | crowded | wild
+
+const crowding_size = Int(contexts.usual_chains) + 8
 
 // `starts` has the address of each routine, and then the address after the last.
 type Plan { starts: List<Int>, registers: List<Int>, offsets: List<Int>, features: List<Feature> }
 
 pub fn source(edit rng: Rng, kind: Kind) -> Text {
-  plan = Plan.draw(edit rng)
+  plan = Plan.draw(edit rng, kind)
   origin = plan.starts[0]
-  var text = if origin == 0 { "" } else { "jump {origin}\n" + "word 0\n".repeat(origin - 1) }
+  var text = if kind == :crowded {
+    plan.crowding(edit rng)
+  } else if origin == 0 {
+    ""
+  } else {
+    "jump {origin}\n" + "word 0\n".repeat(origin - 1)
+  }
+
   for routine in 0..plan.starts.size - 1 {
     var address = plan.starts[routine]
     while address < plan.starts[routine + 1] - 1 {
@@ -50,6 +61,8 @@ pub fn source(edit rng: Rng, kind: Kind) -> Text {
         plan.fork(edit rng, address)
       } else if room > 4 and rng.chance(0.06) {
         plan.guarded_use(edit rng, routine, address)
+      } else if room > 3 and rng.chance(0.04) {
+        plan.computed_step(edit rng, routine, address)
       } else {
         [plan.tame_instruction(edit rng, routine, address)]
       }
@@ -64,7 +77,7 @@ pub fn source(edit rng: Rng, kind: Kind) -> Text {
   text
 }
 
-fn Plan.draw(edit rng: Rng) -> Plan {
+fn Plan.draw(edit rng: Rng, kind: Kind) -> Plan {
   longest = if rng.chance(0.03) { 100 } else { 22 }
   var starts: List<Int> = [0]
   for _ in 0..pick(edit rng, [1, 2, 3, 4, 4, 4, 5, 5]) {
@@ -72,7 +85,13 @@ fn Plan.draw(edit rng: Rng) -> Plan {
   }
 
   // A few programs end at the last address, where the next one is 0.
-  origin = if rng.chance(0.002) { 65_536 - starts[starts.size - 1] } else { 0 }
+  origin = if kind == :crowded {
+    crowding_size
+  } else if rng.chance(0.002) {
+    65_536 - starts[starts.size - 1]
+  } else {
+    0
+  }
 
   // Most offsets are next to one another, on both sides of a place where a sum carries.
   boundary = pick(edit rng, [0, 0, 1, 0x10, 0x100, 0x1000, 0x8000, rng.below(65_536)])
@@ -96,6 +115,10 @@ fn pick_word(edit rng: Rng, choices: Str) -> Text {
 
 fn Plan.register(self, edit rng: Rng) -> Text { "r{pick(edit rng, @registers)}" }
 
+fn Plan.spare_registers(self) -> List<Int> {
+  List.filled_by(16, number => number).filter(number => not @registers.has(number))
+}
+
 // Returns an instruction that needs the feature.
 fn use_of(edit rng: Rng, feature: Feature, a: Str, b: Str, operand: Str) -> Text {
   operations = Operation.all.filter(operation => operation.needs == feature)
@@ -105,8 +128,7 @@ fn use_of(edit rng: Rng, feature: Feature, a: Str, b: Str, operand: Str) -> Text
 
 // Goes either way by an input, and then forgets it, so that no other test depends on it.
 fn Plan.fork(self, edit rng: Rng, address: Int) -> List<Text> {
-  spare = List.filled_by(16, number => number).first_where(number => not @registers.has(number))
-    else panic("a plan has at most five registers")
+  spare = @spare_registers()[0]
   [
     "in r{spare}, timer, 0",
     "beq r{spare}, r0, {address + 4}",
@@ -114,6 +136,26 @@ fn Plan.fork(self, edit rng: Rng, address: Int) -> List<Text> {
     @tame_instruction(edit rng, 0, address + 3),
     "set r{spare}, 0",
   ]
+}
+
+// Jumps or calls to one of two neighboring addresses, by a feature.
+fn Plan.computed_step(self, edit rng: Rng, routine: Int, address: Int) -> List<Text> {
+  spare = @spare_registers()[1]
+  later = @starts[routine + 1..@starts.size - 1]
+  step = if later.is_empty() or rng.chance(0.5) {
+    "jump r{spare}+{address + 2}"
+  } else {
+    "call r{spare}+{pick(edit rng, later)}"
+  }
+
+  ["has r{spare}, {pick(edit rng, @features).name}", step]
+}
+
+// Returns the words that come before a crowded program's first routine.
+fn Plan.crowding(self, edit rng: Rng) -> Text {
+  "has r1, {@features[0].name}\nset r2, idle\n{pick_word(edit rng, "beq bne")} r1, r0, go\n"
+    + "call outer\n".repeat(contexts.usual_chains)
+    + "go: set r2, {@starts[0]}\ncall outer\nhalt\nouter: call r2\nidle: ret\n"
 }
 
 // Chance alone seldom puts a use behind its own test.
