@@ -102,10 +102,18 @@ pub fn Contexts.enter(
   entered
 }
 
-// Returns the contexts that models have entered by this call, of which there are at most two.
-pub fn Contexts.entered_by(self, caller: Context, call: Address) -> List<Context> {
+// Returns the contexts that these models have entered by this call, of which there are at most two.
+pub fn Contexts.entered_by(
+  self,
+  caller: Context,
+  call: Address,
+  models: ModelSet,
+) -> List<Context> {
   links = [Link { call, caller: :one(caller) }, @shared_link(caller, call)]
-  links.filter_map(link => Context((try @admitted.position(link)) + 1))
+  links
+    .filter_map(link => @admitted.position(link))
+    .filter(position => @admitted.value_at(position).has_any(models))
+    .map(position => Context(position + 1))
 }
 
 fn Contexts.link(self, context: Context) -> Link { @admitted.key_at(Int(context) - 1) }

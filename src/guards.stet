@@ -1,7 +1,8 @@
 // Works out which tests keep the models that lack a feature away from its uses.
 //
-// A node is protected if no model that lacks the feature reaches it. On each path to a protected
-// use, the guard is the instruction that ends the last node that isn't protected.
+// On each path to a guarded use, the guard is the last instruction that such a model reaches too,
+// by the same chain of calls.
+import ./contexts { Context }
 import ./features { Feature }
 import ./graph { EdgeKind, Graph, NodeId, Place }
 import ./instructions { Address }
@@ -11,20 +12,21 @@ import ./verdicts { Site }
 // Returns the guards of each guarded use, in order of address.
 pub fn find(graph: Graph, fleet: [Model], sites: [Site]) -> Map<Address, List<Address>> {
   var guards = Map<Address, List<Address>>()
+  starts = block_starts(graph)
   for feature in Feature.all {
     lacking = models_lacking(fleet, feature)
     if lacking.is_empty() { continue }
 
-    var region = Region {}
+    var region = Region { lacking }
     for site in sites {
       if site.hazard == :needs(feature) and not site.reached_by.has_any(lacking) {
         for node in site.nodes {
-          region.nodes.get_or_insert(node, Protected {}).uses.push(site.address)
+          region.nodes.get_or_insert(node, Member {}).uses.push(site.address)
         }
       }
     }
 
-    region.find_entrances(graph, lacking, region.grow_backward(graph, lacking))
+    region.walk_forward(graph, starts, region.grow_backward(graph))
     for guard in region.entrances.keys().sorted() {
       for address in region.uses_behind(guard) { guards.get_or_insert(address, []).push(guard) }
     }
@@ -42,69 +44,99 @@ fn models_lacking(fleet: [Model], feature: Feature) -> ModelSet {
   lacking
 }
 
-// The protected nodes that lead to one feature's uses, and those of them that each guard opens.
-type Region { nodes: Map<NodeId, Protected> = Map(), entrances: Map<Address, List<NodeId>> = Map() }
-type Protected { uses: List<Address> = [], successors: List<(EdgeKind, NodeId)> = [] }
+// For the last address of each block, the addresses at which it's entered. A computed jump can
+// enter one partway.
+type BlockStarts = Map<Address, Set<Address>>
 
-// A model that lacks the feature is at `beside`, as others go on to the protected node `to`.
-type Crossing { beside: NodeId, kind: EdgeKind, to: NodeId }
+fn block_starts(graph: Graph) -> BlockStarts {
+  var starts = BlockStarts()
+  for node in graph.nodes {
+    starts.get_or_insert(node.block.last, Set()).add(node.block.first)
+  }
 
-// Returns the edges that lead into the region.
-fn Region.grow_backward(edit self, graph: Graph, lacking: ModelSet) -> List<Crossing> {
-  var visited = 0, crossings = List<Crossing>()
+  starts
+}
+
+// A node on the way to a use, and the context in which the models that lack its feature run the
+// same call. That needn't be the node's own, since one model may have used up its chains.
+type Stage { node: NodeId, beside: Context }
+
+// The ways to one feature's guarded uses, from the nodes that a model without it enters.
+type Region {
+  lacking: ModelSet,
+  nodes: Map<NodeId, Member> = Map(),
+  // What follows each guard, and what follows each stage that doesn't end with one.
+  entrances: Map<Address, List<Stage>> = Map(),
+  onward: Map<Stage, List<Stage>> = Map(),
+}
+
+type Member { uses: List<Address> = [], successors: List<(EdgeKind, NodeId)> = [] }
+
+// Returns the stages at which the region begins.
+fn Region.grow_backward(edit self, graph: Graph) -> List<Stage> {
+  var visited = 0, border = List<Stage>()
   while visited < @nodes.size {
-    node = @nodes.key_at(visited)
+    id = @nodes.key_at(visited)
     visited += 1
-    for edge in graph.nodes[node].edges_in {
-      if graph.nodes[edge.source].entry.models.has_any(lacking) {
-        crossings.push(Crossing { beside: edge.source, kind: edge.kind, to: node })
-      } else {
-        @nodes.get_or_insert(edge.source, Protected {}).successors.push((edge.kind, node))
-      }
+    node = graph.nodes[id]
+    if node.entry.models.has_any(@lacking) {
+      border.push(Stage { node: id, beside: node.context })
+      continue
+    }
+
+    for edge in node.edges_in {
+      @nodes.get_or_insert(edge.source, Member {}).successors.push((edge.kind, id))
     }
   }
 
-  crossings
+  border
 }
 
-// Two models can make one call and be given different contexts. That turns nobody away, so they're
-// followed side by side to where they really part.
-fn Region.find_entrances(edit self, graph: Graph, lacking: ModelSet, take waiting: List<Crossing>) {
-  var seen = Set<Crossing>()
-  while waiting.pop() is some(crossing) {
-    if not seen.add(crossing) { continue }
-    twins = crossing.twins(graph).filter(id => graph.nodes[id].entry.models.has_any(lacking))
-    if twins.is_empty() {
-      @entrances.get_or_insert(graph.nodes[crossing.beside].block.last, []).push(crossing.to)
-    }
+fn Region.walk_forward(edit self, graph: Graph, starts: BlockStarts, take waiting: List<Stage>) {
+  var seen = Set<Stage>()
+  while waiting.pop() is some(stage) {
+    if not seen.add(stage) { continue }
 
-    for beside in twins {
-      for (kind, to) in @nodes[crossing.to].successors {
-        waiting.push(Crossing { beside, kind, to })
-      }
+    last = graph.nodes[stage.node].block.last
+    is_reached_by_lacking = starts[last].any(first => {
+      graph.node_ids.get(Place { context: stage.beside, address: first }) is some(twin)
+        and graph.nodes[twin].entry.models.has_any(@lacking)
+    })
+
+    next = @stages_after(graph, stage)
+    waiting.extend(next)
+    if is_reached_by_lacking {
+      @entrances.get_or_insert(last, []).append(next)
+    } else {
+      @onward[stage] = next
     }
   }
 }
 
-// Returns the nodes that a model at `beside` would come to if it went the same way.
-fn Crossing.twins(self, graph: Graph) -> List<NodeId> {
-  source = graph.nodes[@beside]
-  contexts = if @kind == :into_call {
-    graph.contexts.entered_by(source.context, source.block.last)
-  } else {
-    [source.context]
+fn Region.stages_after(self, graph: Graph, stage: Stage) -> List<Stage> {
+  var next = List<Stage>()
+  for (kind, node) in @nodes[stage.node].successors {
+    contexts = if kind == :into_call {
+      graph.contexts.entered_by(stage.beside, graph.nodes[stage.node].block.last, @lacking)
+    } else {
+      [stage.beside]
+    }
+
+    for beside in contexts { next.push(Stage { node, beside }) }
+
+    // No model that lacks the feature makes this call.
+    if contexts.is_empty() { next.push(Stage { node, beside: graph.nodes[node].context }) }
   }
 
-  address = graph.nodes[@to].block.first
-  contexts.filter_map(context => graph.node_ids.get(Place { context, address }))
+  next
 }
 
 fn Region.uses_behind(self, guard: Address) -> Set<Address> {
-  var found = Set<Address>(), seen = Set<NodeId>(), waiting = copy @entrances[guard]
-  while waiting.pop() is some(node) {
-    if not seen.add(node) { continue }
-    found.extend(@nodes[node].uses)
-    for (_, successor) in @nodes[node].successors { waiting.push(successor) }
+  var found = Set<Address>(), seen = Set<Stage>(), waiting = copy @entrances[guard]
+  while waiting.pop() is some(stage) {
+    if not seen.add(stage) { continue }
+    found.extend(@nodes[stage.node].uses)
+    if @onward.get(stage) is some(next) { waiting.extend(next) }
   }
 
   found
