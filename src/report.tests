@@ -170,3 +170,11 @@ test "a real run takes each printed path that has no gap" {
 
   expect paths_with_inputs > 500
 }
+
+test "a branch to the next address isn't said to be taken, and either side of it can be followed" {
+  expect report_on("bne r0, r0, 1; mul r1, r1, 2; halt", "a:").lines().last_items(2)[0]
+    == "  0x0000-0x0000  bne r0, r0, 0x0001  to 0x0001"
+
+  source = "in r1, meter, 0; set r2, 4; blt r1, r2, 3; blt r1, r2, 5; mul r1, r1, 2; halt"
+  expect not report_on(source, "a:").contains("...")
+}
