@@ -178,3 +178,12 @@ test "a branch to the next address isn't said to be taken, and either side of it
   source = "in r1, meter, 0; set r2, 4; blt r1, r2, 3; blt r1, r2, 5; mul r1, r1, 2; halt"
   expect not report_on(source, "a:").contains("...")
 }
+
+test "a path never names the wrong side of a branch, wherever its target is" {
+  (a, b) = (each(0..3), each(0..3))
+  (mnemonic, holds) = each(("beq", a == b), ("bne", a != b), ("blt", a < b), ("bge", a >= b))
+  source = "set r1, {a}; set r2, {b}; jump 4; jump 6; {mnemonic} r1, r2, {each(3, 5, 6)};"
+    + "set r3, 1; mul r1, r1, 2; halt"
+  path = printed.parse(report_on(source, "a:")).problems[0].path else panic("it has no loop")
+  expect path[1].last == 4 and path[1].outcome != if holds { "not taken" } else { "taken" }
+}
