@@ -30,6 +30,7 @@
   that it affects. To see another model's, list that one first.
 - In a path, a call that returns is one step. `...` marks steps that are left out, such as more passes
   of a loop. It also appears where the checker lost track of a value, and no real run may go that way.
+- A branch whose target is the next address is shown as going `to` it, and not as taken or not taken.
 - A path without `...` is one that a real run takes, unless it depends on arithmetic with an input, on
   two tests of one input, on how an input steers a call that returns, or on what such a call does
   when it takes over 500 blocks or has an unknown target.

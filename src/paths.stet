@@ -100,9 +100,12 @@ fn Finder.replay(
 ) -> State? {
   (source, kind) = step.from else return state
   address = graph.nodes[step.node].block.first
+  var jumped = Reach {}  // Both sides of a branch may lead there.
   for exit in graph.machine.run(graph.nodes[source].block, only, state) {
     match (kind, exit.to) {
-      (:jump, :jump(target)) if target == address => return exit.state
+      (:jump, :jump(target)) if target == address => {
+        _ = jumped.add(edit graph.machine, only, exit.state)
+      }
       (:into_call, :call(target)) if target == address => return exit.state.entering()
       (:over_call(callee), :call(target)) => {
         call = Call { model, target, state: exit.state }
@@ -118,7 +121,7 @@ fn Finder.replay(
     }
   }
 
-  none
+  if jumped.models.is_empty() { none } else { jumped.state }
 }
 
 fn Call.outcome(self, edit graph: Graph, only: ModelSet) -> Outcome {

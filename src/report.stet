@@ -144,9 +144,15 @@ fn Report.path_table(self, path: [Step], end: Address) -> Text {
 fn Report.outcome(self, address: Address, next: Step) -> Text {
   destination = @graph.nodes[next.node].block.first
   match @image.instruction_at(address) {
-    some(:branch(_, _, _, target)) => if destination == target { "taken" } else { "not taken" }
+    // A branch to the next address goes there on both of its sides.
+    some(:branch(_, _, _, target)) if target != address +% 1 => if destination == target {
+      "taken"
+    } else {
+      "not taken"
+    }
     some(:call(_)) if next.from is some((_, :over_call(_))) => "returns"
-    some(:call(_) | :jump(_) | :switch(_, _)) => "to {address_text(destination)}"
+    some(:call(_) | :jump(_) | :switch(_, _) | :branch(_, _, _, _)) =>
+      "to {address_text(destination)}"
     else => ""
   }
 }

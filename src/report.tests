@@ -117,6 +117,7 @@ fn outcome_of(word: u32, from: Visit, to: Visit) -> Text {
   match word >> 24 {
     0x04 if to.calls == from.calls => "returns"
     0x03..=0x05 => "to 0x{to.address.hex(4)}"
+    0x08..=0x0b if word & 0xffff == (from.address + 1) % 65_536 => "to 0x{to.address.hex(4)}"
     0x08..=0x0b => if to.address == word & 0xffff { "taken" } else { "not taken" }
     else => ""
   }
