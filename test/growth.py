@@ -7,10 +7,20 @@ import sys
 PROGRAM = os.environ["PROGRAM"]
 SECONDS = 10  # Each takes less than one.
 
-# @ stands for the number of the repetition.
+# Between them they have each way to change the flow. @ stands for the number of the repetition.
 PIECES = [
     "switch r0, 65535",
     "set r1, 0; again@: add r1, r1, 1; blt r1, r2, again@",
+    "has r1, div; switch r1, 65535; set r3, 1",
+    "in r1, meter, 0; and r1, r1, 1; switch r1, 65535; set r3, 1",
+    "jump over@; switch r1, 65535; over@: set r3, 1",
+    "in r1, meter, 0; beq r1, r0, over@; set r3, @; over@: store r3, 7",
+    "has r1, div; beq r1, r0, over@; div r3, r3, 2; over@: store r1, @",
+    "has r1, div; jump r1+next@; next@: set r3, 1; set r3, 2",
+    "call idle",
+    "call next@; ret; next@: set r3, 1",
+    "in r1, meter, 0; store r1, r1+@; load r3, r1",
+    "mul r1, r1, 2",
 ]
 
 
