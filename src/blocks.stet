@@ -1,6 +1,6 @@
 // Divides an image into blocks: runs of instructions in which only the last can change the flow.
 import bitset { BitSet }
-import ./image { Image }
+import ./image { Image, max_words }
 import ./instructions { Address, Instruction, Pointer }
 
 pub data Block { first: Address, last: Address }
@@ -22,8 +22,10 @@ pub fn Labels.of(image: Image) -> Labels {
         addresses.add(offset)
       }
       :branch(_, _, _, target) => { addresses.add(target) }
-      :switch(_, last_case) => for skipped in 0..=last_case {
-        addresses.add(address +% 1 +% skipped)
+      :switch(_, last_case) => {
+        end = Int(address) + last_case + 2
+        _ = addresses.add_range(Int(address) + 1, min(end, max_words))
+        if end > max_words { _ = addresses.add_range(0, end - max_words) }
       }
       else => {}
     }

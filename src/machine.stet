@@ -441,16 +441,18 @@ fn Machine.cases(
     }
   }
 
+  (least, greatest) = @values.extremes(state.registers[index])
+  first = Int(min(least, last_case))
   var exits = List<Exit>()
-  for skipped in 0..Int(last_case) + 1 {
-    invariant @extends(old self) and exits.size == skipped and @snapshots.fits(@values)
+  for skipped in first..Int(min(greatest, last_case)) + 1 {
+    invariant @extends(old self) and exits.size == skipped - first and @snapshots.fits(@values)
     invariant every done, exit in exits {
-      exit.to == :jump(next +% u16(done))
+      exit.to == :jump(next +% u16(first + done))
         and exit.state == state
         and every model in 0..@fleet.size {
           exit.models.has(model)
             == (models.has(model)
-              and (old self).view(state, model).may_skip(index, last_case, u16(done)))
+              and (old self).view(state, model).may_skip(index, last_case, u16(first + done)))
         }
     }
 
@@ -458,6 +460,19 @@ fn Machine.cases(
     number = @values.uniform(exactly(u16(skipped)))
     passing = @where_may_hold(condition, state.registers[index], number, models)
     exits.push(Exit { to: :jump(next +% u16(skipped)), models: passing, state })
+  }
+
+  // No model can take a case that was left out.
+  prove every model in 0..@fleet.size {
+    every skipped: u16 {
+      if models.has(model) and (old self).view(state, model).may_skip(index, last_case, skipped) {
+        exits.get(Int(skipped) - first) is some(exit)
+          and exit.to == :jump(next +% skipped)
+          and exit.models.has(model)
+      }
+    }
+  } by {
+    views.case_is_in_range((old self).view(state, model), index, last_case, skipped)
   }
 
   exits

@@ -87,6 +87,22 @@ pub fn Values.on(self, value: Value, model: Int) -> KnownBits {
   item(@column(value), model)
 }
 
+// Returns the least and the greatest number that the value may be, on any model.
+pub fn Values.extremes(self, value: Value) -> (u16, u16) {
+  claim every model in 0..@model_count {
+    result.0 <= @bits(value, model).low and @bits(value, model).high <= result.1
+  }
+
+  var least = u16.max_value(), greatest = u16(0)
+  for model in 0..@model_count {
+    bits = @on(value, model)
+    least = min(least, bits.low)
+    greatest = max(greatest, bits.high)
+  }
+
+  (least, greatest)
+}
+
 pub fn Values.combine(
   edit self,
   a: Value,

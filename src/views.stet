@@ -131,6 +131,12 @@ pub spec fn View.may_skip(self, index: Register, last_case: u16, skipped: u16) -
     )
 }
 
+pub proof fn case_is_in_range(view: View, index: Register, last_case: u16, skipped: u16) {
+  claim if view.may_skip(index, last_case, skipped) {
+    min(view.registers[index].low, last_case) <= skipped <= view.registers[index].high
+  }
+}
+
 // Having executed the instruction at `pc`, the model may go to `to`, where `after` is known.
 pub spec fn View.may_go(
   self,
