@@ -25,17 +25,30 @@ type NotFollowed {}
 pub fn Finder.new() -> Finder { Finder {} }
 
 pub fn Finder.find(edit self, edit graph: Graph, model: Size, target: NodeId) -> List<Step> {
+  require graph.nodes[target].entry.models.has(model)
+
   // These run backward. The steps of `unbroken` are known to replay, and come before `settled`'s.
   var settled = List<Step>(), unbroken = List<Step>()
   var next: NodeId? = target, detoured = Set<NodeId>()
+
+  // Strides double, so a long way takes few replays, and a nearby detour is found cheaply.
+  var stride = 1
   while next is some(node) {
-    way = first_way_to(graph, model, node)
+    way = first_way_to(graph, model, node, stride)
+    if @replays(edit graph, model, copy unbroken + way) {
+      next = way[way.size - 1].source()
+      unbroken.append(way)
+      stride *= 2
+      continue
+    }
+
     usable = List
-      .filled_by(way.size, index => index + 1)
+      .filled_by(way.size - 1, index => index + 1)
       .partition_point(count => { @replays(edit graph, model, copy unbroken + way[..count]) })
 
     unbroken.extend(way[..usable])
-    blocked = way.get(usable) else break
+    blocked = way[usable]
+    stride = 1
 
     // One detour at each node shows one pass of a loop, and ensures that the search ends.
     others = if detoured.add(blocked.node) { steps_into(graph, model, blocked.node) } else { [] }
@@ -66,10 +79,10 @@ fn steps_into(graph: Graph, model: Size, node: NodeId) -> List<Step> {
   steps
 }
 
-// Runs backward, from the target to reset.
-fn first_way_to(graph: Graph, model: Size, target: NodeId) -> List<Step> {
+// Runs backward, from the target toward reset.
+fn first_way_to(graph: Graph, model: Size, target: NodeId, max_steps: Int) -> List<Step> {
   var way = List<Step>(), next: NodeId? = target
-  while next is some(node) {
+  while way.size < max_steps and next is some(node) {
     step = steps_into(graph, model, node)[0]
     way.push(step)
     next = step.source()
@@ -84,7 +97,8 @@ fn Finder.replays(edit self, edit graph: Graph, model: Size, steps: [Step]) -> B
   start = steps[steps.size - 1].source()
   var state = if start is some(node) { graph.nodes[node].entry.state } else { at_reset }
   for step in reverse steps {
-    state = @replay(edit graph, model, only, step, state) else return false
+    state =
+      @replay(edit graph, model, only, step, state, from_reset: start is none) else return false
   }
 
   true
@@ -97,6 +111,7 @@ fn Finder.replay(
   only: ModelSet,
   step: Step,
   state: State,
+  from_reset: Bool,
 ) -> State? {
   (source, kind) = step.from else return state
   address = graph.nodes[step.node].block.first
@@ -117,6 +132,11 @@ fn Finder.replay(
           :not_followed => graph.machine.resume(exit.state, graph.callees[callee].returns.state)
         }
       }
+      // A target that's unknown from partway along may be known once the path reaches further back.
+      (:jump, :unknown) if not from_reset => return exit.state
+      (:into_call, :unknown) if not from_reset => return exit.state.entering()
+      (:over_call(callee), :unknown) if not from_reset =>
+        return graph.machine.resume(exit.state, graph.callees[callee].returns.state)
       else => {}
     }
   }

@@ -85,3 +85,11 @@ test "a call that's too long to replay is still stepped over" {
   helper = "wait: add r2, r2, 1; blt r2, r3, wait; ret"
   expect path_in("set r3, 9000; call wait; mul r1, r1, 2; halt; {helper}") == "0 2"
 }
+
+test "a target that's unknown only on a later pass leaves no gap in a path through the first" {
+  idling = "call idle;".repeat(each(0..6))
+  step = each("jump r1+use", "call r1+use", "call r1+idle")
+  rest = "mul r2, r2, 2; in r1, meter, 0; jump again; idle: ret"
+  expect not path_in("jump start; use: {idling}{rest}; start: {idling}; again: {step}; jump use")
+    .contains("...")
+}
