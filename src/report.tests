@@ -188,3 +188,16 @@ test "a path never names the wrong side of a branch, wherever its target is" {
   path = printed.parse(report_on(source, "a:")).problems[0].path else panic("it has no loop")
   expect path[1].last == 4 and path[1].outcome != if holds { "not taken" } else { "taken" }
 }
+
+test "64 chains of callers are told apart, and a large table changes no verdict at that limit" {
+  callers = each(64, 65, 66)
+  source = "set r1, 2; call ask;".repeat(callers - 1)
+    + "set r1, 1; call ask; beq r1, r0, end; mul r1, r1, 2; end: halt;"
+    + "ask: call pass; ret; pass: call mask; ret; mask: features r2; and r1, r1, r2; ret"
+  alone = printed.parse(report_on(source, "mine: div")).verdicts[0]
+  if callers == 64 { expect alone.verdict == "safe" }
+
+  var rng = random.new(0)
+  others = random_firmware.table_text(edit rng, random_firmware.fleet(edit rng, 1000))
+  expect printed.parse(report_on(source, "{others}mine: div")).verdicts.last() == alone
+}
