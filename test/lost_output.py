@@ -1,0 +1,21 @@
+#!/usr/bin/env python3
+"""Checks that a report or an image that wasn't written never ends with exit code 0."""
+import os
+import signal
+import subprocess
+
+PROGRAM = os.environ["PROGRAM"]
+
+for name, contents in [("source", b"halt"), ("image", b"\0\0\0\1"), ("models", b"a:")]:
+    with open(name, "wb") as file:
+        file.write(contents)
+
+for arguments in [["check", "image", "models"], ["assemble", "source"]]:
+    with open("source") as unwritable:
+        result = subprocess.run([PROGRAM, *arguments], stdout=unwritable, stderr=subprocess.PIPE)
+    assert result.returncode == 3, result
+    assert result.stderr.startswith(b"canrun: output was lost: "), result
+
+    reader, writer = os.pipe()
+    os.close(reader)
+    assert subprocess.run([PROGRAM, *arguments], stdout=writer).returncode == -signal.SIGPIPE
