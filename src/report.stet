@@ -112,7 +112,9 @@ fn Report.status(self, site: Site, lost: ModelSet) -> Text {
     return "no listed model reaches it{if lost.is_empty() { "" } else { doubt }}"
   }
 
-  tests = @guards.get(site.address) else return "every listed model has it"
+  if @fleet.all(model => site.hazard.is_harmless_to(model)) { return "every listed model has it" }
+
+  tests = @guards.get(site.address) else panic("something turned away the models that lack it")
   named = tests.map(guard => "{address_text(guard)} ({@disassemble(guard)})").join(", ")
   is_certain = lost.list().all(position => site.hazard.is_harmless_to(@fleet[position]))
   "guarded by {named}{if is_certain { "" } else { doubt }}"
