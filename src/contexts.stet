@@ -67,6 +67,10 @@ pub fn Contexts.enter(
         or @admits(caller, call, model) == (is_new or (old self).admits(caller, call, model)))
   }
 
+  claim every other: Address, model: Int {
+    if other != call { @chains(other, model) == (old self).chains(other, model) }
+  }
+
   link = Link { call, caller: :one(caller) }
   var refused = copy models
   if @admitted.get(link) is some(earlier) { refused.remove_all(earlier) }

@@ -21,8 +21,10 @@ fn check(image_file: cli.File, models_file: cli.File) -> u8 {
   // The exit code is 0 only if no model in the table can trap on the image.
   claim if succeeds and result == 0 {
     any read_image(_) returned firmware {
-      any models.parse(_) returned listed {
-        every model in listed { never_traps(firmware, model.features) }
+      any read_text(_) returned written {
+        any models.parse(parsed) returned listed {
+          parsed == written and every model in listed { never_traps(firmware, model.features) }
+        }
       }
     }
   }
@@ -59,6 +61,9 @@ fn read_text(file: cli.File) -> Text {
 }
 
 fn main() -> u8 {
+  // A check that fails, or refuses a model, is never reported as a success.
+  claim if result == 0 and check called { check returned 0 }
+
   command = cli.read<Command>("canrun") catch e { return cli.report(e) }
   run(command) catch failure {
     match failure {
