@@ -220,10 +220,6 @@ pub fn Graph.arrive(
   prove every context: Context, model: Int {
     @return_view(context, model) == (old self).return_view(context, model)
   }
-
-  prove every model: Int {
-    (old @machine).view(state, model).includes((old @machine).view(state, model))
-  }
 }
 
 pub fn Graph.lose(edit self, id: NodeId, models: ModelSet) {

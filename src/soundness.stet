@@ -158,8 +158,6 @@ proof fn step_is_covered(found: Graph, model: Int, id: NodeId, real: Processor, 
               is_covered(found, model, next)
             }
           } by {
-            prove is_called(found, model, callee, next.stack)
-
             // The run enters the callee in the context that the graph gave this call.
             lands(found, model, Place { context: callee, address: target }, view.entering(), next)
           }
