@@ -2,9 +2,18 @@ import ./assembler
 import ./graph { Graph }
 import ./image { Image }
 import ./models { Model }
+import ./report { Report }
 
 // A semicolon stands for a new line.
 pub fn image_of(source: Str) -> Image { Image.parse(assembler.assemble(source.replace(";", "\n"))) }
+
+pub fn report_on(source: Str, table_text: Str) -> Text {
+  image = image_of(source)
+  fleet = models.parse(table_text)
+  var report = Report.new(image, fleet), text = ""
+  report.write(piece => text.add(piece))
+  text.trim_end()
+}
 
 // Everything that ends a line by Unicode's rules, and so may on someone's screen.
 pub const line_endings: List<Text> = [

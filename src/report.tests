@@ -1,16 +1,8 @@
 import random
 import ./emulator { Visit }
-import ./fixtures { image_of }
+import ./fixtures { image_of, report_on }
 import ./printed { Stretch }
 import ./random_firmware
-
-fn report_on(source: Str, table_text: Str) -> Text {
-  image = image_of(source)
-  fleet = models.parse(table_text)
-  var report = Report.new(image, fleet), text = ""
-  report.write(piece => text.add(piece))
-  text.trim_end()
-}
 
 test "invalid words and unknown targets get paths too" {
   source = "features r1; switch r1, 2; jump 90; word 7; in r2, serial, 0; call r2"

@@ -1,0 +1,166 @@
+// Tests that a counted loop costs no model its approval, and hides no mistake.
+import ./fixtures { report_on }
+
+test "a loop that counts down leaves a saved result alone" {
+  source = """
+    has r1, mul; store r1, 0x100; set r3, 16
+    loop: sub r3, r3, 1; in r5, meter, 0; store r5, r3+0x200; bne r3, r0, loop; load r1, 0x100
+    beq r1, r0, end; mul r2, r2, 3
+    end: halt
+    """
+  expect report_on(source, "mini-600:\nhome-1500: mul battery") == """
+    Verdicts
+      mini-600   safe
+      home-1500  safe
+
+    Optional instructions
+      0x0009  mul r2, r2, 3  needs mul  guarded by 0x0008 (beq r1, r0, 0x000a)
+    """
+}
+
+test "so does a loop of 256 passes that stops just short of it" {
+  source = """
+    has r1, mul; store r1, 0x100; set r4, 256
+    loop: in r5, meter, 0; store r5, r3; add r3, r3, 1; bne r3, r4, loop; load r1, 0x100
+    beq r1, r0, end; mul r2, r2, 3
+    end: halt
+    """
+  expect report_on(source, "mini-600:\nhome-1500: mul battery") == """
+    Verdicts
+      mini-600   safe
+      home-1500  safe
+
+    Optional instructions
+      0x0009  mul r2, r2, 3  needs mul  guarded by 0x0008 (beq r1, r0, 0x000a)
+    """
+}
+
+test "a helper's loop is counted by its arguments, on each call from an endless loop" {
+  source = """
+    has r1, mul; store r1, 0x100
+    main: in r3, meter, 0; set r1, 0x200; set r2, 8; call fill; set r1, 0x101; set r2, 20
+    call fill; load r1, 0x100; beq r1, r0, main; mul r2, r2, 3; jump main
+    fill: beq r2, r0, done; store r3, r1; add r1, r1, 1; sub r2, r2, 1; jump fill
+    done: ret
+    """
+  expect report_on(source, "mini-600:\nhome-1500: mul battery") == """
+    Verdicts
+      mini-600   safe
+      home-1500  safe
+
+    Optional instructions
+      0x000b  mul r2, r2, 3  needs mul  guarded by 0x000a (beq r1, r0, 0x0002)
+    """
+}
+
+test "a loop may save one result on each pass" {
+  source = """
+    features r1; set r4, 16
+    loop: shr r2, r1, r3; and r2, r2, 1; store r2, r3+0x100; add r3, r3, 1; blt r3, r4, loop
+    load r1, 0x10e; beq r1, r0, next; out r2, wifi, 0
+    next: load r1, 0x100; beq r1, r0, end; mul r2, r2, 3
+    end: halt
+    """
+  expect report_on(source, "mini-600:\nhome-1500: mul battery\nlink-900: wifi") == """
+    Verdicts
+      mini-600   safe
+      home-1500  safe
+      link-900   safe
+
+    Optional instructions
+      0x0009  out r2, wifi, 0  needs wifi  guarded by 0x0008 (beq r1, r0, 0x000a)
+      0x000c  mul r2, r2, 3    needs mul   guarded by 0x000b (beq r1, r0, 0x000d)
+    """
+}
+
+test "a counted loop may call a helper that waits, and an input may end it sooner" {
+  source = """
+    has r1, mul; store r1, 0x100; set r3, 0x101; set r4, 80; set r6, 10
+    loop: call get; beq r5, r6, got; store r5, r3; add r3, r3, 1; sub r4, r4, 1
+    bne r4, r0, loop
+    got: load r1, 0x100; beq r1, r0, end; mul r2, r2, 3
+    end: halt
+    get: in r5, serial, 1; beq r5, r0, get; in r5, serial, 0; ret
+    """
+  expect report_on(source, "mini-600:\nhome-1500: mul battery") == """
+    Verdicts
+      mini-600   safe
+      home-1500  safe
+
+    Optional instructions
+      0x000d  mul r2, r2, 3  needs mul  guarded by 0x000c (beq r1, r0, 0x000e)
+    """
+}
+
+test "nested loops may make more passes on one model than on another" {
+  source = """
+    has r1, mul; store r1, 0x100; set r3, 0x101; has r6, generator; shl r6, r6, 1; add r6, r6, 1
+    phase: set r4, 20
+    loop: in r5, meter, 0; store r5, r3; add r3, r3, 1; sub r4, r4, 1; bne r4, r0, loop
+    sub r6, r6, 1; bne r6, r0, phase; load r1, 0x100; beq r1, r0, end; mul r2, r2, 3
+    end: halt
+    """
+  expect report_on(source, "mini-600:\nhome-1500: mul battery\nfarm-5000: generator") == """
+    Verdicts
+      mini-600   safe
+      home-1500  safe
+      farm-5000  safe
+
+    Optional instructions
+      0x0010  mul r2, r2, 3  needs mul  guarded by 0x000f (beq r1, r0, 0x0011)
+    """
+}
+
+test "a counted loop that overwrites a saved result is unsafe, and its path is short" {
+  source = """
+    has r1, mul; store r1, 0x100; set r3, 16
+    loop: sub r3, r3, 1; in r5, meter, 0; store r5, r3+0x100; bne r3, r0, loop; load r1, 0x100
+    beq r1, r0, end; mul r2, r2, 3
+    end: halt
+    """
+  expect report_on(source, "mini-600:\nhome-1500: mul battery") == """
+    Verdicts
+      mini-600   unsafe  needs mul at 0x0009
+      home-1500  safe
+
+    Optional instructions
+      0x0009  mul r2, r2, 3  needs mul  UNGUARDED
+
+    0x0009  mul r2, r2, 3: needs mul
+      Affects mini-600
+      Path from reset on mini-600:
+      0x0000-0x0002  add r3, r0, 16
+      ...            (some steps left out)
+      0x0003-0x0006  bne r3, r0, 0x0003     taken
+      0x0003-0x0006  bne r3, r0, 0x0003     not taken
+      0x0007-0x0008  beq r1, r0, 0x000a     not taken
+      0x0009-0x0009  mul r2, r2, 3          <- here
+    """
+}
+
+test "a loop isn't cut short before a 257th pass that overwrites a saved result" {
+  source = """
+    has r1, mul; store r1, 0x100; set r4, 257
+    loop: in r5, meter, 0; store r5, r3; add r3, r3, 1; bne r3, r4, loop; load r1, 0x100
+    beq r1, r0, end; mul r2, r2, 3
+    end: halt
+    """
+  expect report_on(source, "mini-600:\nhome-1500: mul battery") == """
+    Verdicts
+      mini-600   unsafe  needs mul at 0x0009
+      home-1500  safe
+
+    Optional instructions
+      0x0009  mul r2, r2, 3  needs mul  UNGUARDED
+
+    0x0009  mul r2, r2, 3: needs mul
+      Affects mini-600
+      Path from reset on mini-600:
+      0x0000-0x0002  add r4, r0, 257
+      ...            (some steps left out)
+      0x0003-0x0006  bne r3, r4, 0x0003     taken
+      0x0003-0x0006  bne r3, r4, 0x0003     not taken
+      0x0007-0x0008  beq r1, r0, 0x000a     not taken
+      0x0009-0x0009  mul r2, r2, 3          <- here
+    """
+}
