@@ -1,5 +1,12 @@
 // Tests that a counted loop costs no model its approval, and hides no mistake.
-import ./fixtures { report_on }
+import random
+import ./counted_firmware
+import ./emulator
+import ./fixtures { image_of, report_on }
+import ./models { Model }
+import ./printed
+import ./report { Report }
+import ./verdicts { Verdict }
 
 test "a loop that counts down leaves a saved result alone" {
   source = """
@@ -163,4 +170,53 @@ test "a loop isn't cut short before a 257th pass that overwrites a saved result"
       0x0007-0x0008  beq r1, r0, 0x000a     not taken
       0x0009-0x0009  mul r2, r2, 3          <- here
     """
+}
+
+const four_models = "a:\nb: div\nc: mul\nd: mul div"
+
+fn verdicts_on(source: Str, fleet: [Model]) -> List<Verdict> {
+  image = image_of(source)
+  Report.new(image, fleet).verdicts
+}
+
+test "a model that's approved with a counted loop's passes written out is approved with the loop" {
+  set_time_limit(120s)
+  fleet = models.parse(four_models)
+  var approved_fleets = 0
+  for seed in 0..500 {
+    wanted = verdicts_on(counted_firmware.source(seed, :written_out), fleet)
+    shown = printed.parse(report_on(counted_firmware.source(seed, :looped), four_models))
+    for position, row in shown.verdicts {
+      if wanted[position] == :safe { expect row.verdict == "safe" }
+    }
+
+    if wanted.all(verdict => verdict == :safe) {
+      expect shown.uses.all(use => use.status.starts_with("guarded by"))
+      approved_fleets += 1
+    }
+  }
+
+  expect approved_fleets > 350
+}
+
+test "with counted loops, no model that traps is approved, and no verdict depends on the table" {
+  set_time_limit(120s)
+  fleet = models.parse(four_models)
+  var traps = 0
+  for seed in 0..300 {
+    var rng = random.new(seed)
+    source = counted_firmware.source(seed, :looped)
+    words = image_of(source).words
+    for position, verdict in verdicts_on(source, fleet)[..2] {
+      expect verdicts_on(source, fleet[position..=position]) == [verdict]
+
+      // A 1 ends every wait, and never ends a loop early.
+      script = List.filled(2000, 1)
+      run = emulator.run(words, fleet[position].features.word, edit rng, 5000, script: script)
+      expect not (run.trapped and verdict == :safe)
+      traps += Int(run.trapped)
+    }
+  }
+
+  expect traps > 30
 }
