@@ -1,0 +1,112 @@
+// Finds an image's loops, wherever their parts are placed.
+import graph { Graph, UnionFind }
+import ./flow
+import ./image { Image }
+import ./instructions { Address }
+
+pub data Stretch { first: Address, last: Address }
+
+pub fn Stretch.has(self, address: Address) -> Bool { @first <= address <= @last }
+
+// Each pass begins at `header`, and the `latches` are the instructions that go back to it. `body`
+// is in order of address, and includes any inner loops, but no helpers.
+pub data Loop { header: Address, latches: List<Address>, body: List<Stretch> }
+
+pub fn Loop.has(self, address: Address) -> Bool {
+  @body.get(@body.partition_point(stretch => stretch.last < address)) is some(nearest)
+    and nearest.has(address)
+}
+
+// An instruction, or the largest loop that's known to begin with it. `entrances` has the source of
+// each edge that leads in, and `exits` counts those that lead out.
+type Region { body: List<Stretch>, entrances: List<Address>, exits: Int }
+
+// `order` is the reverse postorder of the addresses, in which a header comes before the rest of its
+// loop. `ranks` are the positions in it, and `joined` has a set of those for each region.
+type Regions { order: List<u32>, ranks: List<Size>, joined: UnionFind, by_address: List<Region> }
+
+// Inner loops come before those that hold them.
+pub fn find(image: Image) -> List<Loop> {
+  var regions = Regions.new(image, flow.steps(image)), found = List<Loop>()
+  for header in regions.order.reversed() { found.append(regions.loops_at(u16(header))) }
+  found
+}
+
+fn Regions.new(image: Image, steps: Graph) -> Regions {
+  var starts: List<Int> = [0]
+  starts.append(flow.calls(image).map(call => call.1))
+  starts.append(List.filled_by(image.words.size, address => address))
+  // allow(slow-guard): it runs once
+  order = steps.postorder(starts).reversed()
+
+  var ranks = List.filled(order.size, Size(0))
+  for rank, address in order { ranks[address] = rank }
+
+  backward = steps.reversed()
+  by_address = List.filled_by(order.size, address => Region {
+    body: [Stretch { first: u16(address), last: u16(address) }],
+    entrances: backward.successors(address).map(source => u16(source)),
+    exits: steps.successors(address).size,
+  })
+
+  Regions { order, ranks, joined: UnionFind.new(), by_address }
+}
+
+// Several loops may share a header, as when a body begins by waiting for a device. A latch closes
+// an outer loop if every way out of the loop so far leads on to it. Otherwise it's one more way to
+// end the same pass.
+fn Regions.loops_at(edit self, header: Address) -> List<Loop> {
+  latches = @by_address[header].entrances.filter(source => @ranks[source] >= @ranks[header])
+  @by_address[header].entrances.retain(source => @ranks[source] < @ranks[header])
+
+  var found = List<Loop>()
+  for latch in latches {
+    is_outer = @close(header, latch)
+    var own: List<Address> = [latch]
+    if not is_outer and found.pop() is some(same) { own = same.latches + own }
+    found.push(Loop { header, latches: own, body: @by_address[header].body })
+  }
+
+  found
+}
+
+// Adds to the header's region all that leads from there to the latch. Returns true if that takes in
+// every exit that the region had.
+fn Regions.close(edit self, header: Address, latch: Address) -> Bool {
+  var whole = copy @by_address[header], old_exits = whole.exits
+  var added = Set<Size>(), sources: List<Address> = [latch]
+  while sources.pop() is some(source) {
+    if @ranks[source] < @ranks[header] {
+      whole.entrances.push(source)  // It jumps into the middle of the loop.
+      continue
+    }
+
+    whole.exits -= 1
+    rank = @joined.find(@ranks[source])
+    if rank == @ranks[header] {
+      old_exits -= 1
+    } else if added.add(rank) {
+      inner = @by_address[@order[rank]]
+      whole.body.extend(inner.body)
+      whole.exits += inner.exits
+      sources.extend(inner.entrances)
+    }
+  }
+
+  for rank in added { _ = @joined.union(rank, @ranks[header]) }
+  @by_address[header] = Region { ..whole, body: coalesced(whole.body) }
+  old_exits == 0
+}
+
+fn coalesced(stretches: [Stretch]) -> List<Stretch> {
+  var merged = List<Stretch>()
+  for stretch in stretches.sorted_by(listed => listed.first) {
+    if edit merged.last() is some(previous) and previous.last + 1 == stretch.first {
+      previous.last = stretch.last
+    } else {
+      merged.push(stretch)
+    }
+  }
+
+  merged
+}
