@@ -1,15 +1,16 @@
 // Follows every path from reset, for all of the models together, until nothing more is learned.
 import ./blocks { Labels }
-import ./contexts { Context, Contexts, outermost }
+import ./contexts { Context, Contexts, Pass, outermost }
 import ./graph { EdgeKind, Graph, NodeId, Place }
 import ./image { Image }
 import ./instructions { Address }
 import ./machine { Destination, Exit, Machine, State, at_reset }
 import ./models { Model, ModelSet }
+import ./passes { Move, Passes }
 import ./views { View }
 import ./worklist { Task, Worklist }
 
-type Analysis { graph: Graph, worklist: Worklist = Worklist.new() }
+type Analysis { graph: Graph, passes: Passes, worklist: Worklist = Worklist.new() }
 
 // Whatever is waiting in the graph is on the worklist.
 spec fn Analysis.is_on_track(self) -> Bool {
@@ -33,11 +34,12 @@ pub fn explore(
       machine: Machine.new(image, fleet),
       contexts: Contexts.new(fleet.size, chains_per_call),
     },
+    passes: Passes.new(image, fleet.size),
   }
 
   spec empty = analysis.graph
   proof machine.reset_is_zeros(analysis.graph.machine)
-  analysis.follow(none, graph.start, ModelSet.new().complement(fleet.size), at_reset)
+  analysis.arrive(graph.start, none, ModelSet.new().complement(fleet.size), at_reset)
   prove every id: NodeId, model: Int { analysis.graph.is_settled(id, model) } by {
     prove analysis.graph.keeps_node_of(empty, id, model)
   }
@@ -64,6 +66,7 @@ fn Analysis.run(edit self, task: Task) {
   claim @is_on_track() and @graph.is_closed()
   claim @graph.keeps_arrivals_of(old @graph) and @graph.machine.extends(old @graph.machine)
 
+  @passes.charge(@graph, task.node, task.models)
   models = @graph.take_changes(task.node, task.models)
   if models.is_empty() { return }
 
@@ -143,7 +146,11 @@ fn Analysis.take_exit(edit self, source: NodeId, exit: Exit) {
 
   context = @graph.nodes[source].context
   match exit.to {
-    :jump(address) => @follow((source, :jump), Place { context, address }, exit.models, exit.state)
+    :jump(address) => @follow(
+      :jump,
+      Move { source, target: Place { context, address }, state: exit.state },
+      exit.models,
+    )
     :call(address) => @call(source, address, exit.models, exit.state)
     :caller if context == outermost => {}  // The processor halts.
     :caller => @return_from(context, exit.models, exit.state)
@@ -164,8 +171,8 @@ fn Analysis.call(edit self, source: NodeId, target: Address, models: ModelSet, s
     }
   }
 
-  entries =
-    @graph.contexts.enter(@graph.nodes[source].context, @graph.nodes[source].block.last, models)
+  node = @graph.nodes[source]
+  entries = @graph.contexts.enter_during(node.pass, node.context, node.block.last, models)
   proof graph.same_but_for_machine(@graph, old @graph)
   for index, (callee, entering) in entries {
     invariant every done in 0..index {
@@ -204,7 +211,10 @@ fn Analysis.enter(edit self, source: NodeId, callee: Place, models: ModelSet, st
   }
 
   proof machine.entering_clears_written(@graph.machine, state)
-  @follow((source, :into_call), callee, models, state.entering())
+  @graph.add_edge(source, :into_call, callee, models)
+  spec linked = @graph
+  @arrive(callee, @graph.nodes[source].pass, models, state.entering())
+  proof graph.extends_twice(@graph, linked, old @graph)
   @worklist.begin_call(callee.context, models)
 
   spec entered = @graph
@@ -251,7 +261,8 @@ fn Analysis.step_over(edit self, source: NodeId, callee: Context, models: ModelS
   resumed = @graph.machine.resume(state, @graph.callees[callee].returns.state)
   proof graph.same_but_for_machine(@graph, old @graph)
   spec ready = @graph
-  @follow((source, :over_call(callee)), after_call, models, resumed)
+  move = Move { source, target: after_call, state: resumed }
+  @follow(:over_call(@graph.contexts.chain_of(callee)), move, models)
   proof graph.extends_twice(@graph, ready, old @graph)
 }
 
@@ -278,14 +289,39 @@ fn Analysis.return_from(edit self, context: Context, models: ModelSet, state: St
   }
 }
 
-// `from` is none at reset.
-fn Analysis.follow(
-  edit self,
-  from: (NodeId, EdgeKind)?,
-  place: Place,
-  models: ModelSet,
-  state: State,
-) {
+// Goes on within the source's context, in whichever pass each model is then in.
+fn Analysis.follow(edit self, kind: EdgeKind, move: Move, models: ModelSet) {
+  proved require @is_on_track() and @graph.machine.has(move.state)
+  claim @is_on_track() and @graph.extends(old @graph)
+  claim every model in 0..@graph.machine.fleet.size {
+    if models.has(model) {
+      @graph.reaches(move.target, model, (old @graph.machine).view(move.state, model))
+    }
+  }
+
+  @graph.add_edge(move.source, kind, move.target, models)
+  var remaining = copy models
+  while not remaining.is_empty() {
+    invariant @is_on_track() and @graph.extends(old @graph)
+    invariant every model in 0..@graph.machine.fleet.size {
+      if models.has(model) and not remaining.has(model) {
+        @graph.reaches(move.target, model, (old @graph.machine).view(move.state, model))
+      }
+    }
+
+    spec before = @graph
+    var group = copy remaining
+    pass = @passes.after(edit @graph, move, edit group)
+    proof graph.same_but_for_machine(@graph, before)
+    proof graph.extends_twice(@graph, before, old @graph)
+    spec chosen = @graph
+    @arrive(move.target, pass, group, move.state)
+    proof graph.extends_twice(@graph, chosen, old @graph)
+    remaining.remove_all(group)
+  }
+}
+
+fn Analysis.arrive(edit self, place: Place, pass: Pass?, models: ModelSet, state: State) {
   proved require @is_on_track() and @graph.machine.has(state)
   claim @is_on_track() and @graph.extends(old @graph)
   claim every model in 0..@graph.machine.fleet.size {
@@ -294,9 +330,9 @@ fn Analysis.follow(
     }
   }
 
-  target = @graph.node_at(place)
+  target = @graph.node_at(place, pass)
   spec placed = @graph
-  @graph.arrive(from, target, models, state)
+  @graph.arrive(target, models, state)
   proof graph.extends_twice(@graph, placed, old @graph)
   schedule(edit @worklist, @graph, target, models)
 }
@@ -310,5 +346,10 @@ fn schedule(edit worklist: Worklist, graph: Graph, id: NodeId, models: ModelSet)
 
   if models.is_empty() { return }
   node = graph.nodes[id]
-  worklist.add(graph.contexts, node.context, Task { node: id, address: node.block.first, models })
+  worklist.add(graph.contexts, node.context, Task {
+    node: id,
+    pass: node.pass,
+    address: node.block.first,
+    models,
+  })
 }

@@ -1,5 +1,6 @@
 // A helper is analyzed separately for each chain of calls that leads to it, so that what one caller
-// passes isn't mixed with what another does. Such a chain is a context.
+// passes isn't mixed with what another does. Such a chain is a context. So is the copy of one that
+// a later pass of a loop gets, which doesn't count as another chain.
 import ./instructions { Address }
 import ./models { ModelSet }
 
@@ -15,7 +16,15 @@ pub const outermost = Context(0)
 type Link { call: Address, caller: Caller }
 
 // A shared context stands for every chain with the same call before its last.
-type Caller = one(Context) | shared(previous_call: Address)
+type Caller = one(Context) | shared(previous_call: Address) | during(Pass, chain: Context)
+
+// A pass of a loop, other than its first. That one counts as part of the code around the loop.
+pub data Pass { visit: VisitId, repeats: u16 }
+
+// A loop, as it's entered in one context. `outer` is the pass that it's inside, which may be of a
+// caller's loop.
+pub data Visit { context: Context, outer: Pass?, loop_id: Size }
+pub type VisitId = distinct u32
 
 // The link at position n is context n + 1. Chains are counted for each model, since one count for
 // them all would let a model use up another's, and so change its verdict.
@@ -24,6 +33,7 @@ pub type Contexts {
   chains_per_call: u16,
   admitted: Map<Link, ModelSet> = Map(),
   chain_counts: Map<Address, List<u16>> = Map(),
+  visit_depths: Map<Visit, Int> = Map(),
 }
   claim every _, counts in @chain_counts { counts.size == @model_count }
 
@@ -120,6 +130,72 @@ pub fn Contexts.entered_by(
     .map(position => Context(position + 1))
 }
 
+// Does what `enter` does, but gives each pass its own copy of the chain.
+pub fn Contexts.enter_during(
+  edit self,
+  pass: Pass?,
+  caller: Context,
+  call: Address,
+  models: ModelSet,
+) -> List<(Context, ModelSet)> {
+  claim every entry in result { entry.0 != outermost }
+  claim every model: Int {
+    models.has(model) == any entry in result { entry.1.has(model) }
+  }
+
+  var entered = @enter(@chain_of(caller), call, models)
+  current = pass else return entered
+  for index in 0..entered.size {
+    link = Link { call, caller: :during(current, entered[index].0) }
+    entered[index].0 = @admit(link, entered[index].1)
+  }
+
+  entered
+}
+
+pub fn Contexts.chain_of(self, context: Context) -> Context {
+  if context != outermost and @link(context).caller is :during(_, chain) { chain } else { context }
+}
+
+// A shared context may be any number of calls deep.
+pub fn Contexts.is_deeper_than(self, context: Context, calls: Int) -> Bool {
+  var chain = @chain_of(context)
+  for _ in 0..=calls {
+    if chain == outermost { return false }
+    :one(caller) = @link(chain).caller else return true
+    chain = caller
+  }
+
+  true
+}
+
+pub fn Contexts.id_of(edit self, visit: Visit) -> VisitId {
+  VisitId(@visit_depths.position_or_insert(visit, @depth(visit.outer) + 1))
+}
+
+pub fn Contexts.visit(self, id: VisitId) -> Visit { @visit_depths.key_at(Int(id)) }
+
+// Returns none if the pass is of a caller's loop.
+pub fn Contexts.visit_in(self, context: Context, pass: Pass) -> Visit? {
+  visit = @visit(pass.visit)
+  if visit.context == context { visit } else { none }
+}
+
+// Returns the pass and those that it's inside, from the innermost out.
+pub fn Contexts.enclosing(self, innermost: Pass?) -> List<Pass> {
+  var passes = List<Pass>(), next = innermost
+  while next is some(pass) {
+    passes.push(pass)
+    next = @visit(pass.visit).outer
+  }
+
+  passes
+}
+
+fn Contexts.depth(self, pass: Pass?) -> Int {
+  if pass is some(current) { @visit_depths.value_at(Int(current.visit)) } else { 0 }
+}
+
 fn Contexts.link(self, context: Context) -> Link { @admitted.key_at(Int(context) - 1) }
 
 fn Contexts.shared_link(self, caller: Context, call: Address) -> Link {
@@ -146,11 +222,29 @@ pub fn Contexts.precedes(self, first: Context, second: Context) -> Bool {
     if left.call != right.call { return left.call < right.call }
     match (left.caller, right.caller) {
       (:one(x), :one(y)) => (a, b) = (x, y)
-      (:one(_), :shared(_)) => return true
-      (:shared(_), :one(_)) => return false
       (:shared(x), :shared(y)) => return x < y
+      (:during(p, x), :during(q, y)) => if p == q {
+        (a, b) = (x, y)
+      } else {
+        return @pass_precedes(p, q)
+      }
+      (:one(_), _) | (_, :during(_, _)) => return true
+      (_, :one(_)) | (:during(_, _), _) => return false
     }
   }
 
   false
+}
+
+// Orders passes likewise, with inner loops first, and earlier passes before later ones.
+pub fn Contexts.pass_precedes(self, first: Pass?, second: Pass?) -> Bool {
+  p = first else return false
+  q = second else return true
+  if @depth(p) != @depth(q) { return @depth(p) > @depth(q) }
+  if p.visit == q.visit { return p.repeats < q.repeats }
+
+  (a, b) = (@visit(p.visit), @visit(q.visit))
+  if a.outer != b.outer { return @pass_precedes(a.outer, b.outer) }
+  if a.context != b.context { return @precedes(a.context, b.context) }
+  a.loop_id < b.loop_id
 }

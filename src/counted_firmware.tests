@@ -45,7 +45,10 @@ pub fn source(seed: Int, form: Form) -> Text {
 
 // Returns the passes of each loop, from the outermost in. Their product is at most 256.
 fn draw_counts(edit rng: Rng) -> List<Int> {
-  if rng.chance(0.9) { return List.filled_by(1 + rng.below(3), _ => 2 + rng.below(4)) }
+  if rng.chance(0.9) {
+    return List.filled_by(1 + rng.below(3), _ => 2 + rng.below(4))
+  }
+
   largest: List<List<Int>> = [[256], [255], [16, 16], [2, 128], [128, 2], [4, 8, 8]]
   largest[rng.below(largest.size)]
 }
@@ -81,6 +84,8 @@ fn Writer.add_loop(edit self, edit rng: Rng, counts: [Int], depth: Int, name: St
       2 => "in r5, timer, 0; beq r5, r0, {own}other; {again}; jump {done}; {own}other: {again}"
       else => again
     })
+
+    if @form == :written_out { @add("jump {done}") }
   }
 
   if @form == :written_out { @add("{name}_{copies}: halt") }

@@ -1,4 +1,6 @@
+import ./analysis
 import ./assembler
+import ./contexts
 import ./graph { Graph }
 import ./image { Image }
 import ./models { Model }
@@ -6,6 +8,13 @@ import ./report { Report }
 
 // A semicolon stands for a new line.
 pub fn image_of(source: Str) -> Image { Image.parse(assembler.assemble(source.replace(";", "\n"))) }
+
+// Returns the graph that guards and paths are found in.
+pub fn merged_graph(image: Image, fleet: [Model], chains: u16 = contexts.usual_chains) -> Graph {
+  var found = analysis.explore(image, fleet, chains)
+  found.merge_passes()
+  found
+}
 
 pub fn report_on(source: Str, table_text: Str) -> Text {
   image = image_of(source)

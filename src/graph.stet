@@ -1,8 +1,9 @@
-// What the analysis has found: which models reach each block in each context, and from where.
+// What the analysis has found: which models reach each block in each context and pass, and from
+// where.
 part proofs/graph
 
 import ./blocks { Block, Labels }
-import ./contexts { Context, Contexts, outermost }
+import ./contexts { Context, Contexts, Pass, outermost }
 import ./instructions { Address }
 import ./machine { Destination, Machine, State }
 import ./models { ModelSet }
@@ -11,7 +12,7 @@ import ./views { View, either }
 
 pub type NodeId = index of Graph.nodes
 
-// A key for a node.
+// A place has a node for each pass in which it's reached. The one for no pass is their original.
 pub data Place { context: Context, address: Address }
 
 pub data Graph {
@@ -19,7 +20,7 @@ pub data Graph {
   machine: Machine,  // It holds the values and snapshots that the states refer to.
   contexts: Contexts,
   nodes: List<Node> = [],  // The first is the one that runs at reset.
-  node_ids: Map<Place, NodeId> = Map(),
+  node_ids: Map<(Place, Pass?), NodeId> = Map(),
   callees: Map<Context, Callee> = Map(),
 }
 
@@ -28,6 +29,7 @@ pub data Callee { callers: Map<NodeId, ModelSet> = Map(), returns: Reach = Reach
 
 pub data Node {
   context: Context,
+  pass: Pass?,
   block: Block,
   entry: Reach = Reach {},
   // What has yet to be added to `entry`. Models that a test has parted usually meet again here with
@@ -35,7 +37,8 @@ pub data Node {
   arrivals: Reach = Reach {},
   // The models on which the block's callee has a new way to return.
   outdated: ModelSet = ModelSet.new(),
-  // For any one model, these are in the order in which it first took them.
+  // Only originals have these, for all of their passes. For any one model, they're in the order in
+  // which it first took them.
   edges_in: List<Edge> = [],
   // The models on which the block ends by going somewhere unknown.
   lost: ModelSet = ModelSet.new(),
@@ -146,23 +149,24 @@ fn Node.add_edge(edit self, source: NodeId, kind: EdgeKind, models: ModelSet) {
 // The methods below are all of the ways in which the search changes the graph. proofs/graph.stet
 // defines the terms of their claims.
 
-pub fn Graph.node_at(edit self, place: Place) -> NodeId {
+pub fn Graph.node_at(edit self, place: Place, pass: Pass?) -> NodeId {
   proved require @is_whole()
   claim @is_whole() and @extends(old self) and @waits_no_more_than(old self)
-  claim @node_ids.get(place) == result
+  claim @node_ids.get((place, pass)) == result
 
-  if @node_ids.get(place) is some(known) {
+  if @node_ids.get((place, pass)) is some(known) {
     proof same_but_for_machine(self, old self)
     return known
   }
 
   @nodes.push(Node {
     context: place.context,
+    pass,
     block: @labels.block_at(@machine.image, place.address),
   })
 
   id = NodeId.at(@nodes, @nodes.size - 1)
-  @node_ids[place] = id
+  @node_ids[(place, pass)] = id
   proof machine.reset_is_zeros(@machine)
   prove every other: NodeId {
     if other != id { identical(@node(other), (old self).node(other)) }
@@ -180,14 +184,18 @@ pub fn Graph.node_at(edit self, place: Place) -> NodeId {
   id
 }
 
-// `from` is none at reset.
-pub fn Graph.arrive(
-  edit self,
-  from: (NodeId, EdgeKind)?,
-  id: NodeId,
-  models: ModelSet,
-  state: State,
-) {
+pub fn Graph.add_edge(edit self, source: NodeId, kind: EdgeKind, target: Place, models: ModelSet) {
+  proved require @is_whole()
+  claim @is_whole() and @extends(old self) and @waits_no_more_than(old self)
+
+  id = @node_at(Place { ..target, context: @contexts.chain_of(target.context) }, none)
+  spec placed = self
+  from = @original(source)
+  @nodes[id].add_edge(from, kind, models)
+  proof extends_twice(self, placed, old self)
+}
+
+pub fn Graph.arrive(edit self, id: NodeId, models: ModelSet, state: State) {
   proved require @is_whole() and @machine.has(state)
   claim @is_whole() and @extends(old self) and identical(@node_ids, old @node_ids)
   claim every model: Int {
@@ -200,7 +208,6 @@ pub fn Graph.arrive(
     }
   }
 
-  if from is some((source, kind)) { @nodes[id].add_edge(source, kind, models) }
   _ = @nodes[id].arrivals.add(edit @machine, models, state)
 
   prove every other: NodeId {
@@ -408,6 +415,33 @@ pub fn Graph.take_changes(edit self, id: NodeId, models: ModelSet) -> ModelSet {
   }
 
   changed
+}
+
+fn Graph.original(self, id: NodeId) -> NodeId {
+  node = @nodes[id]
+  if node.pass is none { return id }
+  @node_ids[(Place { context: @contexts.chain_of(node.context), address: node.block.first }, none)]
+}
+
+// Moves all that each pass found to the originals, so that guards and paths describe a loop as it's
+// written. A merged state may allow ways on that no pass takes, and that have no edge.
+pub fn Graph.merge_passes(edit self) {
+  for index in 0..@nodes.size {
+    if @nodes[index].pass is none { continue }
+    original = @original(NodeId(index))
+    entry = replace(edit @nodes[index].entry, Reach {})
+    lost = replace(edit @nodes[index].lost, ModelSet.new())
+    _ = @nodes[original].entry.add(edit @machine, entry.models, entry.state)
+    @nodes[original].lost.add_all(lost)
+  }
+
+  for context in @callees.keys() {
+    chain = @contexts.chain_of(context)
+    if chain == context { continue }
+    returns = replace(edit @callees[context].returns, Reach {})
+    _ = @callees.get_or_insert(chain, Callee {}).returns
+      .add(edit @machine, returns.models, returns.state)
+  }
 }
 
 pub fn Graph.precedes(self, first: NodeId, second: NodeId) -> Bool {

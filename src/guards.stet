@@ -99,7 +99,7 @@ fn Region.walk_forward(edit self, graph: Graph, starts: BlockStarts, take waitin
 
     last = graph.nodes[stage.node].block.last
     is_reached_by_lacking = starts[last].any(first => {
-      graph.node_ids.get(Place { context: stage.beside, address: first }) is some(twin)
+      graph.node_ids.get((Place { context: stage.beside, address: first }, none)) is some(twin)
         and graph.nodes[twin].entry.models.has_any(@lacking)
     })
 

@@ -1,14 +1,13 @@
 import random
-import ./analysis
 import ./contexts
 import ./emulator { Visit }
 import ./random_firmware
-import ./fixtures { followed_part, image_of, three_models }
+import ./fixtures { followed_part, image_of, merged_graph, three_models }
 
 fn guards_in(source: Str) -> List<(Address, List<Address>)> {
   image = image_of(source)
   fleet = three_models()
-  found = analysis.explore(image, fleet)
+  found = merged_graph(image, fleet)
   find(found, fleet, verdicts.find_sites(image, found)).into_list()
 }
 
@@ -64,7 +63,7 @@ test "without inputs or loops, the guards are where the models' real runs part" 
     var rng = random.new(seed)
     image = image_of(random_firmware.source(edit rng, kind))
     fleet = random_firmware.fleet(edit rng, 6)
-    found = analysis.explore(image, fleet)
+    found = merged_graph(image, fleet)
     guards = find(found, fleet, verdicts.find_sites(image, found))
     runs = fleet.map(model => {
       run = emulator.run(image.words, model.features.word, edit rng, 100_000, has_traps: false)
@@ -115,7 +114,7 @@ test "a real run passes a named guard on its way to a guarded use" {
     var rng = random.new(seed)
     image = image_of(random_firmware.source(edit rng, :wild))
     fleet = random_firmware.fleet(edit rng, 6)
-    found = analysis.explore(image, fleet, [contexts.usual_chains, 0, 1, 2][seed % 4])
+    found = merged_graph(image, fleet, [contexts.usual_chains, 0, 1, 2][seed % 4])
     for address, named in find(found, fleet, verdicts.find_sites(image, found)) {
       for position, model in fleet {
         run = emulator.run(image.words, model.features.word, edit rng, 400, has_traps: false)

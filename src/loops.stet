@@ -36,6 +36,7 @@ fn Regions.new(image: Image, steps: Graph) -> Regions {
   var starts: List<Int> = [0]
   starts.append(flow.calls(image).map(call => call.1))
   starts.append(List.filled_by(image.words.size, address => address))
+
   // allow(slow-guard): it runs once
   order = steps.postorder(starts).reversed()
 

@@ -1,6 +1,5 @@
 import random
-import ./analysis
-import ./fixtures { image_of, three_models }
+import ./fixtures { image_of, merged_graph, three_models }
 import ./random_firmware
 import ./verdicts { find_sites }
 
@@ -8,7 +7,7 @@ import ./verdicts { find_sites }
 fn path_in(source: Str) -> Text {
   image = image_of(source)
   fleet = three_models()
-  var found = analysis.explore(image, fleet)
+  var found = merged_graph(image, fleet)
   target = find_sites(image, found)[0].nodes[0]
   var finder = Finder.new()
   steps = finder.find(edit found, 0, target)
@@ -61,7 +60,7 @@ test "each hazard that a model reaches has a path from reset, along that model's
     is_wild = seed % 4 != 0
     image = image_of(random_firmware.source(edit rng, if is_wild { :wild } else { :tame }))
     fleet = random_firmware.fleet(edit rng, 3)
-    var found = analysis.explore(image, fleet), finder = Finder.new()
+    var found = merged_graph(image, fleet), finder = Finder.new()
     for site in find_sites(image, found) {
       target = site.nodes.last_where(node => found.nodes[node].entry.models.has(1)) else continue
       var previous: NodeId? = none

@@ -136,6 +136,24 @@ pub fn Snapshots.get(self, snapshot: Snapshot, address: u16) -> Value {
   Value(tree)
 }
 
+// Returns each pair of values that the two snapshots have at an address where they differ.
+pub fn Snapshots.differences(self, first: Snapshot, second: Snapshot) -> List<(Value, Value)> {
+  var pairs = Set.of([(u32(first), u32(second))])
+  for _ in 0..full_height {
+    var below = Set<(Tree, Tree)>()
+    for (a, b) in pairs {
+      (left, right) = (@children(a), @children(b))
+      for index in 0..16 {
+        if left[index] != right[index] { below.add((left[index], right[index])) }
+      }
+    }
+
+    pairs = below
+  }
+
+  pairs.map(((a, b)) => (Value(a), Value(b)))
+}
+
 fn set_in(
   edit branches: Branches,
   values: Values,

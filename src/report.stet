@@ -27,8 +27,8 @@ pub fn Report.new(image: Image, fleet: [Model]) -> Report {
     if result.verdicts[position] == :safe { never_traps(image, model.features) }
   }
 
-  graph = analysis.explore(image, fleet)
-  sites = find_sites(image, graph)
+  var graph = analysis.explore(image, fleet)
+  var sites = find_sites(image, graph)
   judged = judge(sites, fleet)
   prove every position, model in fleet {
     if judged[position] == :safe { never_traps(image, model.features) }
@@ -36,6 +36,8 @@ pub fn Report.new(image: Image, fleet: [Model]) -> Report {
     verdicts.harmless_sites_never_trap(sites, graph, position)
   }
 
+  graph.merge_passes()
+  sites = find_sites(image, graph)
   Report { image, fleet, guards: guards.find(graph, fleet, sites), verdicts: judged, graph, sites }
 }
 

@@ -4,7 +4,7 @@ import ./analysis
 import ./contexts
 import ./emulator
 import ./features { FeatureSet }
-import ./fixtures { followed_part, image_of }
+import ./fixtures { followed_part, image_of, merged_graph }
 import ./graph { Graph }
 import ./image { Image }
 import ./models { Model }
@@ -84,10 +84,10 @@ test "a model gets the same verdict, code and paths when it's listed alone" {
 
     // Some fleets need more than one word of a bit set.
     fleet = random_firmware.fleet(edit rng, if seed % 100 == 0 { 70 } else { 4 })
-    var together = analysis.explore(image, fleet, chains(seed))
+    var together = merged_graph(image, fleet, chains(seed))
     for position, verdict in judge(find_sites(image, together), fleet) {
       only = fleet[position..position + 1]
-      var alone = analysis.explore(image, only, chains(seed))
+      var alone = merged_graph(image, only, chains(seed))
       expect judge(find_sites(image, alone), only) == [verdict]
       expect addresses_reached(alone, 0) == addresses_reached(together, position)
       expect last_path(image, edit alone, 0) == last_path(image, edit together, position)

@@ -1,5 +1,5 @@
 // Proves that a real run never leaves a finished graph, except by a target that it calls unknown.
-import ./contexts { Context }
+import ./contexts { Context, Pass }
 import ./graph { Graph, NodeId, Place }
 import ./instructions { Address }
 import ./machine { Destination }
@@ -106,7 +106,11 @@ proof fn lands(found: Graph, model: Int, place: Place, view: View, real: Process
     is_called(found, model, place.context, real.stack)
   claim is_covered(found, model, real)
 
-  if found.node_ids.get(place) is some(id) { prove is_in(found, model, id, real) }
+  prove every pass: Pass?, id: NodeId {
+    if found.node_ids.get((place, pass)) == id and found.holds(id, model, view) {
+      is_in(found, model, id, real)
+    }
+  }
 }
 
 proof fn step_is_covered(found: Graph, model: Int, id: NodeId, real: Processor, input: u16) {

@@ -2,15 +2,23 @@
 //
 // The order matters, since a computed jump is followed only while its target is still known. So
 // each model's nodes come out in just the order that they would if it were listed alone: a callee's
-// before its caller's, and within a context, the lowest address first.
-import ./contexts { Context, Contexts }
+// before its caller's, and within a context, by pass and then by address.
+import ./contexts { Context, Contexts, Pass }
 import ./graph { NodeId }
 import ./instructions { Address }
 import ./models { ModelSet }
 
-pub data Task { node: NodeId, address: Address, models: ModelSet }
+pub data Task { node: NodeId, pass: Pass? = none, address: Address, models: ModelSet }
 
-// One context's tasks, with the lowest address last.
+fn Task.precedes(self, other: Task, contexts: Contexts) -> Bool {
+  if @pass == other.pass {
+    @address < other.address
+  } else {
+    contexts.pass_precedes(@pass, other.pass)
+  }
+}
+
+// One context's tasks, with the next one last.
 type Queue { tasks: List<Task> = [], is_in_backlog: Bool = false }
 
 pub type Worklist {
@@ -60,19 +68,19 @@ pub fn Worklist.add(edit self, contexts: Contexts, context: Context, take task: 
   }
 
   @queues.grow_to(Int(context) + 1, Queue {})
-  @queues[Int(context)].add(task)
+  @queues[Int(context)].add(contexts, task)
   if not replace(edit @queues[Int(context)].is_in_backlog, true) {
     @backlog.push(context, (a, b) => contexts.precedes(a, b))
   }
 }
 
-fn Queue.add(edit self, take task: Task) {
+fn Queue.add(edit self, contexts: Contexts, take task: Task) {
   claim @is_in_backlog == old @is_in_backlog
   claim every node: NodeId, model: Int {
     if (old self).has(node, model) or (old task).has(node, model) { @has(node, model) }
   }
 
-  position = @tasks.partition_point(queued => queued.address > task.address)
+  position = @tasks.partition_point(queued => task.precedes(queued, contexts))
   if edit @tasks.get(position) is some(queued) and queued.node == task.node {
     queued.models.add_all(task.models)
   } else {

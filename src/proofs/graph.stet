@@ -49,10 +49,10 @@ pub spec fn Graph.is_whole(self) -> Bool {
       and node.block.runs_straight(@machine.image)
   })
     and (every _, callee in @callees { @machine.has(callee.returns.state) })
-    and every place, id in @node_ids {
+    and every key, id in @node_ids {
       @node(id) is some(node)
-        and node.context == place.context
-        and node.block.first == place.address
+        and node.context == key.0.context
+        and node.block.first == key.0.address
     }
 }
 
@@ -62,10 +62,12 @@ pub spec fn Graph.holds(self, id: NodeId, model: Int, view: View) -> Bool {
   views.has(@entry(id, model), view) or views.has(@arrival(id, model), view)
 }
 
-// The model is known to come to this place with all that the view allows.
+// The model is known to come to this place, in some pass, with all that the view allows.
 pub spec fn Graph.reaches(self, place: Place, model: Int, view: View) -> Bool {
   opaque
-  @node_ids.get(place) is some(id) and @holds(id, model, view)
+  any pass: Pass? {
+    @node_ids.get((place, pass)) is some(id) and @holds(id, model, view)
+  }
 }
 
 // The call that ends the node is followed into the callee, and on from each known return.

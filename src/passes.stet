@@ -1,0 +1,141 @@
+// Decides which passes of a loop are analyzed apart, as if they were written out.
+//
+// Only following a loop can show that it's counted. So each one is followed for as long as its
+// passes change some known number. If it turns out not to end, it's abandoned: its next pass is
+// merged with its first, and so are all the rest.
+//
+// No choice that's made here can lose a path. But each has to depend on a model's own history
+// alone, or one model could change another's verdict.
+import ./contexts { Context, Pass, Visit, VisitId }
+import ./effort { Effort }
+import ./flow
+import ./graph { Graph, NodeId, Place }
+import ./image { Image }
+import ./instructions { Address }
+import ./loops { Loop }
+import ./machine { State }
+import ./models { ModelSet }
+
+// A loop that has its test at the top comes back to it once for each pass.
+const max_repeats = 256
+
+// A loop whose body calls its way back to the loop is followed only this many calls deep.
+const max_recursion = 16
+
+pub type Passes {
+  loops: List<Loop>,
+  // The loop that's repeated by a step from a latch to a header.
+  repeated: Map<(Address, Address), Size>,
+  live_registers: List<u16>,
+  // The models that each latch has taken on to a further pass.
+  advanced: Map<(VisitId, Address), ModelSet> = Map(),
+  effort: Effort,
+}
+
+// A step from the end of a node to another address in the same call.
+pub data Move { source: NodeId, target: Place, state: State }
+
+pub fn Passes.new(image: Image, model_count: Size) -> Passes {
+  found = loops.find(image)
+  var repeated = Map<(Address, Address), Size>()
+  for id, cycle in found {
+    for latch in cycle.latches { repeated[(latch, cycle.header)] = id }
+  }
+
+  Passes {
+    loops: found,
+    repeated,
+    live_registers: flow.live_registers(image),
+    effort: Effort.new(model_count),
+  }
+}
+
+// Narrows `models` to some that the move takes to the same pass, and returns that pass.
+pub fn Passes.after(edit self, edit graph: Graph, move: Move, edit models: ModelSet) -> Pass? {
+  (context, last) = (move.target.context, graph.nodes[move.source].block.last)
+  var pass = graph.nodes[move.source].pass
+  while pass is some(current) and graph.contexts.visit_in(context, current) is some(visit) {
+    if @loops[visit.loop_id].has(move.target.address)
+        and not narrow(edit models, @effort.abandoned(current.visit)) {
+      break
+    }
+
+    pass = visit.outer
+  }
+
+  loop_id = @repeated.get((last, move.target.address)) else return pass
+  @repeat(edit graph, move, loop_id, pass, edit models)
+}
+
+fn Passes.repeat(
+  edit self,
+  edit graph: Graph,
+  move: Move,
+  loop_id: Size,
+  pass: Pass?,
+  edit models: ModelSet,
+) -> Pass? {
+  (context, latch) = (move.target.context, graph.nodes[move.source].block.last)
+  var outer = pass, repeats = u16(0)
+  if pass is some(current)
+      and graph.contexts.visit_in(context, current) is some(visit)
+      and visit.loop_id == loop_id {
+    (outer, repeats) = (visit.outer, current.repeats)
+  }
+
+  id = graph.contexts.id_of(Visit { context, outer, loop_id })
+  if repeats == 0 { @effort.begin(graph.contexts, id, models) }
+  if narrow(edit models, @effort.abandoned(id)) { return outer }
+
+  // A latch that has never changed a known number only waits, within the same pass.
+  is_stalled = narrow(edit models, @stalled(graph, move, pass, models))
+  edit advanced = @advanced.get_or_insert((id, latch), ModelSet.new())
+  if is_stalled and not narrow(edit models, advanced) { return pass }
+
+  advanced.add_all(models)
+  if is_stalled or repeats == max_repeats {
+    @effort.abandon(graph.contexts, id, models)
+    return outer
+  }
+
+  Pass { visit: id, repeats: repeats + 1 }
+}
+
+// Call this before a node is run, to charge for it the models that are new to it.
+pub fn Passes.charge(edit self, graph: Graph, id: NodeId, models: ModelSet) {
+  node = graph.nodes[id]
+  pass = node.pass else return
+  if node.entry.models.has_all(models) { return }
+
+  var fresh = copy models
+  fresh.remove_all(node.entry.models)
+  is_repeat = graph.contexts.visit_in(node.context, pass) is some(own)
+    and @loops[own.loop_id].header == node.block.first
+  @effort.charge(graph.contexts, pass, is_repeat, fresh)
+
+  for outer in graph.contexts.enclosing(pass) {
+    visit = graph.contexts.visit(outer.visit)
+    if visit.context != node.context
+        and @loops[visit.loop_id].has(node.block.first)
+        and graph.contexts.is_deeper_than(node.context, max_recursion) {
+      @effort.stop_trying(visit.loop_id, fresh)
+      @effort.abandon(graph.contexts, outer.visit, fresh)
+    }
+  }
+}
+
+// Returns the models on which the move may bring back the state that this pass began with.
+fn Passes.stalled(self, graph: Graph, move: Move, pass: Pass?, models: ModelSet) -> ModelSet {
+  id = graph.node_ids.get((move.target, pass)) else return ModelSet.new()
+  began = graph.nodes[id].entry
+  var compared = copy models
+  compared.retain_all(began.models)
+  graph.machine.may_agree(compared, began.state, move.state, @live_registers[move.target.address])
+}
+
+// If any of the models are in the set, keeps just those and returns true.
+fn narrow(edit models: ModelSet, set: ModelSet) -> Bool {
+  if not models.has_any(set) { return false }
+  models.retain_all(set)
+  true
+}
