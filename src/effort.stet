@@ -6,6 +6,9 @@ import ./models { ModelSet }
 // often.
 const max_nested_repeats = 4096
 
+// Running this many blocks, in a loop and its helpers, makes the loop costly.
+const many_blocks = 1 << 18
+
 // Loops that don't end would multiply too, if they were tried again on every pass of another.
 const max_tries = 8
 
@@ -18,21 +21,29 @@ pub type Effort {
   hopeless: Map<Size, ModelSet> = Map(),
 }
 
-// `repeats` has a count for each model, which includes the loops inside this one.
+// `repeats` and `blocks` have a count for each model, which includes the loops inside this one.
 type Account {
   begun: ModelSet = ModelSet.new(),
   abandoned: ModelSet = ModelSet.new(),
+  costly: ModelSet = ModelSet.new(),
   repeats: List<u32>,
+  blocks: List<u32>,
 }
 
 pub fn Effort.new(model_count: Size) -> Effort { Effort { model_count } }
 
+fn zeros(count: Size) -> List<u32> { List.filled(count, u32(0)) }
+
+pub fn Effort.costly(self, id: VisitId) -> read ModelSet { @accounts[id].costly }
 pub fn Effort.abandoned(self, id: VisitId) -> read ModelSet { @accounts[id].abandoned }
 
 // Decides whether the loop is worth trying, for each model that's new to this visit.
 pub fn Effort.begin(edit self, contexts: Contexts, id: VisitId, models: ModelSet) {
-  edit account =
-    @accounts.get_or_insert_by(id, () => Account { repeats: List.filled(@model_count, u32(0)) })
+  edit account = @accounts.get_or_insert_by(id, () => Account {
+    repeats: zeros(@model_count),
+    blocks: zeros(@model_count),
+  })
+
   if account.begun.has_all(models) { return }
 
   visit = contexts.visit(id)
@@ -59,7 +70,7 @@ pub fn Effort.abandon(edit self, contexts: Contexts, id: VisitId, take models: M
   visit = contexts.visit(id)
   edit failures = @failures.get_or_insert_by(
     (contexts.chain_of(visit.context), visit.loop_id),
-    () => List.filled(@model_count, u32(0)),
+    () => zeros(@model_count),
   )
   for model in models.iter() { failures[model] += 1 }
 
@@ -75,9 +86,11 @@ pub fn Effort.abandon(edit self, contexts: Contexts, id: VisitId, take models: M
 
 // Counts one block of the pass. `is_repeat` says whether it's the one that begins it.
 pub fn Effort.charge(edit self, contexts: Contexts, pass: Pass, is_repeat: Bool, models: ModelSet) {
-  if is_repeat {
-    @each_payer(contexts, pass, models, (edit account, model) => account.repeats[model] += 1)
-  }
+  @each_payer(contexts, pass, models, (edit account, model) => {
+    account.repeats[model] += u32(is_repeat)
+    account.blocks[model] += 1
+    if account.blocks[model] == many_blocks { account.costly.add(model) }
+  })
 
   // An outer loop is judged at its own blocks, once an inner one has ended or been abandoned.
   repeats = @accounts[pass.visit].repeats

@@ -2,7 +2,7 @@
 import graph { Graph, UnionFind }
 import ./flow
 import ./image { Image }
-import ./instructions { Address }
+import ./instructions { Address, Condition, Register }
 
 pub data Stretch { first: Address, last: Address }
 
@@ -15,6 +15,21 @@ pub data Loop { header: Address, latches: List<Address>, body: List<Stretch> }
 pub fn Loop.has(self, address: Address) -> Bool {
   @body.get(@body.partition_point(stretch => stretch.last < address)) is some(nearest)
     and nearest.has(address)
+}
+
+// Returns what's compared by each branch that may leave the loop.
+pub fn Loop.exit_tests(self, image: Image) -> List<(Condition, Register, Register)> {
+  var tests = List<(Condition, Register, Register)>()
+  for stretch in @body {
+    for address in stretch.first..=stretch.last {
+      if image.instruction_at(address) is some(:branch(condition, a, b, target))
+          and not (@has(target) and @has(address +% 1)) {
+        tests.push((condition, a, b))
+      }
+    }
+  }
+
+  tests
 }
 
 // An instruction, or the largest loop that's known to begin with it. `entrances` has the source of

@@ -597,6 +597,11 @@ pub fn Machine.may_agree(
   models
 }
 
+// Returns none if the register isn't fully known.
+pub fn Machine.number_in(self, state: State, register: Register, model: Int) -> u16? {
+  @values.on(state.registers[register], model).exact()
+}
+
 // The state in which a callee begins.
 pub fn State.entering(self) -> State { State { ..self, written: ram.zeros } }
 

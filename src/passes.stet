@@ -11,9 +11,9 @@ import ./effort { Effort }
 import ./flow
 import ./graph { Graph, NodeId, Place }
 import ./image { Image }
-import ./instructions { Address }
+import ./instructions { Address, Register }
 import ./loops { Loop }
-import ./machine { State }
+import ./machine { Machine, State }
 import ./models { ModelSet }
 
 // A loop that has its test at the top comes back to it once for each pass.
@@ -93,7 +93,11 @@ fn Passes.repeat(
   if is_stalled and not narrow(edit models, advanced) { return pass }
 
   advanced.add_all(models)
-  if is_stalled or repeats == max_repeats {
+
+  // Otherwise a main loop that counts its passes would copy the whole program 256 times.
+  is_futile = narrow(edit models, @effort.costly(id))
+    and not narrow(edit models, @nearing_end(graph, move, pass, loop_id, repeats, models))
+  if is_stalled or is_futile or repeats == max_repeats {
     @effort.abandon(graph.contexts, id, models)
     return outer
   }
@@ -131,6 +135,45 @@ fn Passes.stalled(self, graph: Graph, move: Move, pass: Pass?, models: ModelSet)
   var compared = copy models
   compared.retain_all(began.models)
   graph.machine.may_agree(compared, began.state, move.state, @live_registers[move.target.address])
+}
+
+// Returns the models on which some branch will end the loop in time, if the registers that it
+// compares keep changing as they did in this pass.
+fn Passes.nearing_end(
+  self,
+  graph: Graph,
+  move: Move,
+  pass: Pass?,
+  loop_id: Size,
+  repeats: u16,
+  models: ModelSet,
+) -> ModelSet {
+  id = graph.node_ids.get((move.target, pass)) else return ModelSet.new()
+  began = graph.nodes[id].entry.state
+  var nearing = ModelSet.new()
+  for (condition, a, b) in @loops[loop_id].exit_tests(graph.machine.image) {
+    for model in models.iter() {
+      left = trend(graph.machine, began, move.state, a, model) else continue
+      right = trend(graph.machine, began, move.state, b, model) else continue
+      for ahead in 0..=max_repeats + 1 - repeats {
+        if condition.holds(left.after(ahead), right.after(ahead))
+            != condition.holds(left.first, right.first) {
+          nearing.add(model)
+        }
+      }
+    }
+  }
+
+  nearing
+}
+
+type Trend { first: u16, step: u16 }
+
+fn Trend.after(self, passes: u16) -> u16 { @first +% passes *% @step }
+
+fn trend(runner: Machine, before: State, after: State, register: Register, model: Int) -> Trend? {
+  first = try runner.number_in(before, register, model)
+  Trend { first, step: (try runner.number_in(after, register, model)) -% first }
 }
 
 // If any of the models are in the set, keeps just those and returns true.
