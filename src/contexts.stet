@@ -19,7 +19,8 @@ type Link { call: Address, caller: Caller }
 type Caller = one(Context) | shared(previous_call: Address) | during(Pass, chain: Context)
 
 // A pass of a loop, other than its first. That one counts as part of the code around the loop.
-pub data Pass { visit: VisitId, repeats: u16 }
+// A pass `is_leaving` in code that's written inside the loop, but only leads out of it.
+pub data Pass { visit: VisitId, repeats: u16, is_leaving: Bool = false }
 
 // A loop, as it's entered in one context. `outer` is the pass that it's inside, which may be of a
 // caller's loop.
@@ -241,7 +242,7 @@ pub fn Contexts.pass_precedes(self, first: Pass?, second: Pass?) -> Bool {
   p = first else return false
   q = second else return true
   if @depth(p) != @depth(q) { return @depth(p) > @depth(q) }
-  if p.visit == q.visit { return p.repeats < q.repeats }
+  if p.visit == q.visit { return (p.repeats, p.is_leaving) < (q.repeats, q.is_leaving) }
 
   (a, b) = (@visit(p.visit), @visit(q.visit))
   if a.outer != b.outer { return @pass_precedes(a.outer, b.outer) }

@@ -154,6 +154,7 @@ fn Writer.add_piece(edit self, edit rng: Rng, pass: Pass, label: Str) {
       "{poll}; beq r5, r0, {label}far; {label}:"
     }
     8 if rng.chance(0.2) => "set r6, 1000; {label}: sub r6, r6, 1; bne r6, r0, {label}"
+    9 => "{poll}; bne r5, r0, {label}; store r5, {pointer(pass.depth)}; jump {pass.done}; {label}:"
     else => ""
   })
 }

@@ -220,3 +220,18 @@ test "with counted loops, no model that traps is approved, and no verdict depend
 
   expect traps > 30
 }
+
+// Returns the verdict on a model without mul, which it saves at 0x100 and tests at USE.
+fn verdict_after(code: Str) -> Verdict {
+  use = "load r1, 0x100; beq r1, r0, lacks; mul r2, r2, 3; lacks:"
+  verdicts_on("has r1, mul; store r1, 0x100; {code.replace("USE", use)}", models.parse("a:"))[0]
+}
+
+test "code on the way out of a loop knows which pass it's leaving" {
+  ending = each("store r6, r3", "call put", "pad: store r6, r3; add r3, r3, 1; bne r3, r4, pad")
+  (start, verdict) = each((0x101, Verdict.safe), (0xff, Verdict.unsafe))
+  expect verdict_after(
+    "set r3, {start}; set r4, 0x190; set r6, 10; more: in r5, serial, 0; bne r5, r6, keep; {ending};"
+      + "jump done; keep: add r3, r3, 1; bne r3, r4, more; done: USE halt; put: store r6, r3; ret"
+  ) == verdict
+}

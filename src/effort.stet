@@ -80,14 +80,17 @@ pub fn Effort.abandon(edit self, contexts: Contexts, id: VisitId, take models: M
     contexts,
     visit.outer,
     models,
-    (edit account, model) => account.repeats[model] -= spent[model],
+    (payer, edit account, model) => if not payer.is_leaving {
+      account.repeats[model] -= spent[model]
+    },
   )
 }
 
 // Counts one block of the pass. `is_repeat` says whether it's the one that begins it.
 pub fn Effort.charge(edit self, contexts: Contexts, pass: Pass, is_repeat: Bool, models: ModelSet) {
-  @each_payer(contexts, pass, models, (edit account, model) => {
-    account.repeats[model] += u32(is_repeat)
+  @each_payer(contexts, pass, models, (payer, edit account, model) => {
+    // A loop on the way out of another runs once, however many passes may lead to it.
+    account.repeats[model] += u32(is_repeat and not payer.is_leaving)
     account.blocks[model] += 1
     if account.blocks[model] == many_blocks { account.costly.add(model) }
   })
@@ -107,11 +110,11 @@ fn Effort.each_payer(
   contexts: Contexts,
   innermost: Pass?,
   take models: ModelSet,
-  update: fn(edit Account, Int),
+  update: fn(Pass, edit Account, Int),
 ) {
   for pass in contexts.enclosing(innermost) {
     edit account = @accounts[pass.visit]
     models.remove_all(account.abandoned)
-    for model in models.iter() { update(edit account, model) }
+    for model in models.iter() { update(pass, edit account, model) }
   }
 }

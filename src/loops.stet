@@ -2,15 +2,16 @@
 import graph { Graph, UnionFind }
 import ./flow
 import ./image { Image }
-import ./instructions { Address, Condition, Register }
+import ./instructions { Address, Condition, Pointer, Register }
 
 pub data Stretch { first: Address, last: Address }
 
 pub fn Stretch.has(self, address: Address) -> Bool { @first <= address <= @last }
 
 // Each pass begins at `header`, and the `latches` are the instructions that go back to it. `body`
-// is in order of address, and includes any inner loops, but no helpers.
-pub data Loop { header: Address, latches: List<Address>, body: List<Stretch> }
+// is in order of address, and includes any inner loops, but no helpers. `text` is what would be
+// copied to write out a pass, which may include code that only leads out of the loop.
+pub data Loop { header: Address, latches: List<Address>, body: List<Stretch>, text: Stretch }
 
 pub fn Loop.has(self, address: Address) -> Bool {
   @body.get(@body.partition_point(stretch => stretch.last < address)) is some(nearest)
@@ -43,7 +44,7 @@ type Regions { order: List<u32>, ranks: List<Size>, joined: UnionFind, by_addres
 // Inner loops come before those that hold them.
 pub fn find(image: Image) -> List<Loop> {
   var regions = Regions.new(image, flow.steps(image)), found = List<Loop>()
-  for header in regions.order.reversed() { found.append(regions.loops_at(u16(header))) }
+  for header in regions.order.reversed() { found.append(regions.loops_at(image, u16(header))) }
   found
 }
 
@@ -71,7 +72,7 @@ fn Regions.new(image: Image, steps: Graph) -> Regions {
 // Several loops may share a header, as when a body begins by waiting for a device. A latch closes
 // an outer loop if every way out of the loop so far leads on to it. Otherwise it's one more way to
 // end the same pass.
-fn Regions.loops_at(edit self, header: Address) -> List<Loop> {
+fn Regions.loops_at(edit self, image: Image, header: Address) -> List<Loop> {
   latches = @by_address[header].entrances.filter(source => @ranks[source] >= @ranks[header])
   @by_address[header].entrances.retain(source => @ranks[source] < @ranks[header])
 
@@ -80,7 +81,8 @@ fn Regions.loops_at(edit self, header: Address) -> List<Loop> {
     is_outer = @close(header, latch)
     var own: List<Address> = [latch]
     if not is_outer and found.pop() is some(same) { own = same.latches + own }
-    found.push(Loop { header, latches: own, body: @by_address[header].body })
+    body = @by_address[header].body
+    found.push(Loop { header, latches: own, body, text: text_of(image, header, body) })
   }
 
   found
@@ -112,6 +114,21 @@ fn Regions.close(edit self, header: Address, latch: Address) -> Bool {
   for rank in added { _ = @joined.union(rank, @ranks[header]) }
   @by_address[header] = Region { ..whole, body: coalesced(whole.body) }
   old_exits == 0
+}
+
+// The text is what's passed over by the jump that goes furthest back, to the header or before it.
+fn text_of(image: Image, header: Address, body: [Stretch]) -> Stretch {
+  var passed = List<Stretch>()
+  for stretch in reverse body {
+    if image.instruction_at(stretch.last)
+          is some(:branch(_, _, _, first) | :jump(Pointer { base: 0, offset: first }))
+        and body[0].first <= first <= header <= stretch.last {
+      passed.push(Stretch { first, last: stretch.last })
+    }
+  }
+
+  passed.min_by(stretch => stretch.first)
+    else Stretch { first: body[0].first, last: body[body.size - 1].last }
 }
 
 fn coalesced(stretches: [Stretch]) -> List<Stretch> {

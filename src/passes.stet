@@ -52,19 +52,43 @@ pub fn Passes.new(image: Image, model_count: Size) -> Passes {
 
 // Narrows `models` to some that the move takes to the same pass, and returns that pass.
 pub fn Passes.after(edit self, edit graph: Graph, move: Move, edit models: ModelSet) -> Pass? {
-  (context, last) = (move.target.context, graph.nodes[move.source].block.last)
-  var pass = graph.nodes[move.source].pass
-  while pass is some(current) and graph.contexts.visit_in(context, current) is some(visit) {
-    if @loops[visit.loop_id].has(move.target.address)
-        and not narrow(edit models, @effort.abandoned(current.visit)) {
-      break
+  repeated = copy @repeated.get((graph.nodes[move.source].block.last, move.target.address))
+  pass = @remaining(graph, move, repeated, edit models)
+  if repeated is some(loop_id) {
+    @repeat(edit graph, move, loop_id, pass, edit models)
+  } else {
+    pass
+  }
+}
+
+// Returns the innermost pass that the move stays inside.
+fn Passes.remaining(
+  self,
+  graph: Graph,
+  move: Move,
+  repeated: Size?,
+  edit models: ModelSet,
+) -> Pass? {
+  var kept: Pass? = none, next = graph.nodes[move.source].pass
+  while next is some(pass) and graph.contexts.visit_in(move.target.context, pass) is some(visit) {
+    is_leaving = not @loops[visit.loop_id].has(move.target.address)
+    stays = if is_leaving {
+      @loops[visit.loop_id].text.has(move.target.address)
+        and not narrow(edit models, @effort.costly(pass.visit))
+    } else {
+      not pass.is_leaving
     }
 
-    pass = visit.outer
+    if not stays or narrow(edit models, @effort.abandoned(pass.visit)) {
+      kept = none
+    } else if kept is none or repeated == visit.loop_id {
+      kept = Pass { ..pass, is_leaving }
+    }
+
+    next = visit.outer
   }
 
-  loop_id = @repeated.get((last, move.target.address)) else return pass
-  @repeat(edit graph, move, loop_id, pass, edit models)
+  kept else next
 }
 
 fn Passes.repeat(
