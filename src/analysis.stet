@@ -1,6 +1,7 @@
 // Follows every path from reset, for all of the models together, until nothing more is learned.
 import ./blocks { Labels }
 import ./contexts { Context, Contexts, Pass, outermost }
+import ./fleet_loops { FleetLoops }
 import ./graph { EdgeKind, Graph, NodeId, Place }
 import ./image { Image }
 import ./instructions { Address }
@@ -28,13 +29,26 @@ pub fn explore(
   claim result.is_finished()
   claim identical(result.machine.image, image) and identical(result.machine.fleet, fleet)
 
+  // A loop through a computed jump shows only once a search has found the jump's target.
+  var known = FleetLoops.new(image, fleet.size)
+  loop {
+    found = search(image, fleet, chains_per_call, known)
+    if not known.learn(found) { return found }
+  }
+}
+
+fn search(image: Image, fleet: [Model], chains_per_call: u16, known: FleetLoops) -> Graph {
+  from image, fleet
+  claim result.is_finished()
+  claim identical(result.machine.image, image) and identical(result.machine.fleet, fleet)
+
   var analysis = Analysis {
     graph: Graph {
       labels: Labels.of(image),
       machine: Machine.new(image, fleet),
       contexts: Contexts.new(fleet.size, chains_per_call),
     },
-    passes: Passes.new(image, fleet.size),
+    passes: Passes.new(image, known),
   }
 
   spec empty = analysis.graph

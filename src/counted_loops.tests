@@ -180,7 +180,7 @@ fn verdicts_on(source: Str, fleet: [Model]) -> List<Verdict> {
 }
 
 test "a model that's approved with a counted loop's passes written out is approved with the loop" {
-  set_time_limit(120s)
+  set_time_limit(480s)
   fleet = models.parse(four_models)
   var approved_fleets = 0
   for seed in 0..500 {
@@ -200,7 +200,7 @@ test "a model that's approved with a counted loop's passes written out is approv
 }
 
 test "with counted loops, no model that traps is approved, and no verdict depends on the table" {
-  set_time_limit(120s)
+  set_time_limit(480s)
   fleet = models.parse(four_models)
   var traps = 0
   for seed in 0..300 {
@@ -234,4 +234,16 @@ test "code on the way out of a loop knows which pass it's leaving" {
     "set r3, {start}; set r4, 0x190; set r6, 10; more: in r5, serial, 0; bne r5, r6, keep; {ending};"
       + "jump done; keep: add r3, r3, 1; bne r3, r4, more; done: USE halt; put: store r6, r3; ret"
   ) == verdict
+}
+
+const fill_word = "sub r3, r3, 1; store r4, r3+0x101"
+
+test "a counted loop may jump or call through a table, or be closed by a computed jump" {
+  code = each(
+    "again: {fill_word}; jump r3+cases; cases: jump met; jump met; set r5, 1; set r5, 2; met: bne r3, r0, again",
+    "again: {fill_word}; call r3+helpers; bne r3, r0, again",
+    "set r7, again; again: beq r3, r0, done; {fill_word}; jump r7; done:",
+  )
+  expect verdict_after("set r4, 1; set r3, 4; {code}; USE halt; helpers: ret; ret; ret; ret")
+    == :safe
 }

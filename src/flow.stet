@@ -4,9 +4,10 @@ import graph { Graph }
 import ./image { Image }
 import ./instructions { Instruction, Pointer, Register }
 
-// Has a node for each address. A call leads to the instruction after it.
-pub fn steps(image: Image) -> Graph {
-  var edges = List<(Int, Int)>(), last_case = 0
+// Has a node for each address. A call leads to the instruction after it, and a computed jump only
+// to the targets that are given for it.
+pub fn steps(image: Image, computed_jumps: [(Int, Int)] = []) -> Graph {
+  var edges = copy computed_jumps, last_case = 0
   image.each_instruction((address, instruction) => {
     // Each case of a switch leads to the next, since edges to them all could number billions.
     if instruction is :switch(_, count) { last_case = max(last_case, Int(address) + 1 + count) }

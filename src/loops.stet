@@ -18,6 +18,8 @@ pub fn Loop.has(self, address: Address) -> Bool {
     and nearest.has(address)
 }
 
+pub fn Loop.size(self) -> Int { @body.sum(stretch => Int(stretch.last) + 1 - stretch.first) }
+
 // Returns what's compared by each branch that may leave the loop.
 pub fn Loop.exit_tests(self, image: Image) -> List<(Condition, Register, Register)> {
   var tests = List<(Condition, Register, Register)>()
@@ -42,8 +44,8 @@ type Region { body: List<Stretch>, entrances: List<Address>, exits: Int }
 type Regions { order: List<u32>, ranks: List<Size>, joined: UnionFind, by_address: List<Region> }
 
 // Inner loops come before those that hold them.
-pub fn find(image: Image) -> List<Loop> {
-  var regions = Regions.new(image, flow.steps(image)), found = List<Loop>()
+pub fn find(image: Image, computed_jumps: [(Int, Int)] = []) -> List<Loop> {
+  var regions = Regions.new(image, flow.steps(image, computed_jumps)), found = List<Loop>()
   for header in regions.order.reversed() { found.append(regions.loops_at(image, u16(header))) }
   found
 }

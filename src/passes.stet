@@ -8,6 +8,7 @@
 // alone, or one model could change another's verdict.
 import ./contexts { Context, Pass, Visit, VisitId }
 import ./effort { Effort }
+import ./fleet_loops { FleetLoops }
 import ./flow
 import ./graph { Graph, NodeId, Place }
 import ./image { Image }
@@ -24,8 +25,8 @@ const max_recursion = 16
 
 pub type Passes {
   loops: List<Loop>,
-  // The loop that's repeated by a step from a latch to a header.
-  repeated: Map<(Address, Address), Size>,
+  // The loop that's repeated by a step from a latch to a header, and on which models.
+  repeated: Map<(Address, Address), List<(Size, ModelSet)>>,
   live_registers: List<u16>,
   // The models that each latch has taken on to a further pass.
   advanced: Map<(VisitId, Address), ModelSet> = Map(),
@@ -35,30 +36,39 @@ pub type Passes {
 // A step from the end of a node to another address in the same call.
 pub data Move { source: NodeId, target: Place, state: State }
 
-pub fn Passes.new(image: Image, model_count: Size) -> Passes {
-  found = loops.find(image)
-  var repeated = Map<(Address, Address), Size>()
-  for id, cycle in found {
-    for latch in cycle.latches { repeated[(latch, cycle.header)] = id }
+pub fn Passes.new(image: Image, known: FleetLoops) -> Passes {
+  var repeated = Map<(Address, Address), List<(Size, ModelSet)>>()
+  for id, (found, models) in known.loops {
+    for latch in found.latches {
+      repeated.get_or_insert((latch, found.header), []).push((id, ModelSet.of(models)))
+    }
   }
 
   Passes {
-    loops: found,
+    loops: known.loops.map(entry => entry.0),
     repeated,
     live_registers: flow.live_registers(image),
-    effort: Effort.new(model_count),
+    effort: Effort.new(known.model_count),
   }
 }
 
 // Narrows `models` to some that the move takes to the same pass, and returns that pass.
 pub fn Passes.after(edit self, edit graph: Graph, move: Move, edit models: ModelSet) -> Pass? {
-  repeated = copy @repeated.get((graph.nodes[move.source].block.last, move.target.address))
+  repeated = @loop_repeated(graph.nodes[move.source].block.last, move.target.address, edit models)
   pass = @remaining(graph, move, repeated, edit models)
   if repeated is some(loop_id) {
     @repeat(edit graph, move, loop_id, pass, edit models)
   } else {
     pass
   }
+}
+
+fn Passes.loop_repeated(self, from: Address, to: Address, edit models: ModelSet) -> Size? {
+  for (loop_id, having) in try @repeated.get((from, to)) {
+    if narrow(edit models, having) { return loop_id }
+  }
+
+  none
 }
 
 // Returns the innermost pass that the move stays inside.

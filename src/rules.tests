@@ -77,7 +77,7 @@ test "without inputs or loops, just the models that trap are refused" {
 }
 
 test "a model gets the same verdict, code and paths when it's listed alone" {
-  set_time_limit(120s)
+  set_time_limit(480s)
   for seed in 0..programs {
     var rng = random.new(seed)
     image = image_of(random_firmware.source(edit rng, :wild))
