@@ -8,6 +8,7 @@ import ./instructions { Address }
 import ./machine { Destination, Exit, Machine, State, at_reset }
 import ./models { Model, ModelSet }
 import ./passes { Move, Passes }
+import ./verdicts { find_sites, judge }
 import ./views { View }
 import ./worklist { Task, Worklist }
 
@@ -29,18 +30,31 @@ pub fn explore(
   claim result.is_finished()
   claim identical(result.machine.image, image) and identical(result.machine.fleet, fleet)
 
-  // A loop through a computed jump shows only once a search has found the jump's target.
+  // A search can show that a refused model's loops aren't as they seemed.
   var known = FleetLoops.new(image, fleet.size)
   loop {
-    found = search(image, fleet, chains_per_call, known)
-    if not known.learn(found) { return found }
+    searched = search(image, fleet, chains_per_call, known)
+    abandoned = searched.passes.abandoned(searched.graph)
+    if not known.correct(searched.graph, abandoned, refused_by(searched.graph)) {
+      return take searched.graph
+    }
   }
 }
 
-fn search(image: Image, fleet: [Model], chains_per_call: u16, known: FleetLoops) -> Graph {
+fn refused_by(found: Graph) -> ModelSet {
+  var refused = ModelSet.new()
+  for model, verdict in judge(find_sites(found.machine.image, found), found.machine.fleet) {
+    if verdict != :safe { refused.add(model) }
+  }
+
+  refused
+}
+
+fn search(image: Image, fleet: [Model], chains_per_call: u16, known: FleetLoops) -> Analysis {
   from image, fleet
-  claim result.is_finished()
-  claim identical(result.machine.image, image) and identical(result.machine.fleet, fleet)
+  claim result.graph.is_finished()
+  claim identical(result.graph.machine.image, image)
+    and identical(result.graph.machine.fleet, fleet)
 
   var analysis = Analysis {
     graph: Graph {
@@ -48,7 +62,7 @@ fn search(image: Image, fleet: [Model], chains_per_call: u16, known: FleetLoops)
       machine: Machine.new(image, fleet),
       contexts: Contexts.new(fleet.size, chains_per_call),
     },
-    passes: Passes.new(image, known),
+    passes: Passes.new(known),
   }
 
   spec empty = analysis.graph
@@ -66,7 +80,7 @@ fn search(image: Image, fleet: [Model], chains_per_call: u16, known: FleetLoops)
       analysis.graph.reaches(graph.start, model, views.at_reset())
     }
 
-    task = analysis.worklist.next(analysis.graph.contexts) else return take analysis.graph
+    task = analysis.worklist.next(analysis.graph.contexts) else return analysis
     analysis.run(task)
   }
 }

@@ -158,16 +158,21 @@ pub fn Contexts.chain_of(self, context: Context) -> Context {
   if context != outermost and @link(context).caller is :during(_, chain) { chain } else { context }
 }
 
-// A shared context may be any number of calls deep.
-pub fn Contexts.is_deeper_than(self, context: Context, calls: Int) -> Bool {
-  var chain = @chain_of(context)
-  for _ in 0..=calls {
-    if chain == outermost { return false }
-    :one(caller) = @link(chain).caller else return true
-    chain = caller
+// A chain's calls, from the last one back. Unlike its number, they're the same in every search.
+pub data Calls { addresses: List<Address>, is_shared: Bool }
+
+pub fn Contexts.calls_to(self, context: Context) -> Calls {
+  var chain = @chain_of(context), addresses = List<Address>()
+  while chain != outermost {
+    addresses.push(@link(chain).call)
+    match @link(chain).caller {
+      :one(caller) => chain = caller
+      :shared(previous) => return Calls { addresses: addresses + [previous], is_shared: true }
+      :during(_, _) => panic("a chain is made of no copies")
+    }
   }
 
-  true
+  Calls { addresses, is_shared: false }
 }
 
 pub fn Contexts.id_of(edit self, visit: Visit) -> VisitId {
@@ -237,12 +242,13 @@ pub fn Contexts.precedes(self, first: Context, second: Context) -> Bool {
   false
 }
 
-// Orders passes likewise, with inner loops first, and earlier passes before later ones.
+// Orders passes likewise, with inner loops first, and earlier passes before later ones. Those that
+// are leaving come last, since the loop may yet be abandoned.
 pub fn Contexts.pass_precedes(self, first: Pass?, second: Pass?) -> Bool {
   p = first else return false
   q = second else return true
   if @depth(p) != @depth(q) { return @depth(p) > @depth(q) }
-  if p.visit == q.visit { return (p.repeats, p.is_leaving) < (q.repeats, q.is_leaving) }
+  if p.visit == q.visit { return (p.is_leaving, p.repeats) < (q.is_leaving, q.repeats) }
 
   (a, b) = (@visit(p.visit), @visit(q.visit))
   if a.outer != b.outer { return @pass_precedes(a.outer, b.outer) }

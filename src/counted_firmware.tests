@@ -141,7 +141,8 @@ fn Writer.add_body(edit self, edit rng: Rng, counts: [Int], pass: Pass) {
 
 fn Writer.add_piece(edit self, edit rng: Rng, pass: Pass, label: Str) {
   poll = "in r5, serial, 0"
-  @add(match rng.below(14) {
+  retry = "add r14, r14, 1; bne r14, r0, {label}; halt"
+  @add(match rng.below(13) {
     0 => "{label}: {poll}; set r6, 1; bne r5, r6, {label}"
     1 => "{label}: {poll}; set r6, 10; beq r5, r6, {pass.done}; beq r5, r0, {label}"
     2 => "call get"
@@ -156,6 +157,11 @@ fn Writer.add_piece(edit self, edit rng: Rng, pass: Pass, label: Str) {
     8 if rng.chance(0.2) => "set r6, 1000; {label}: sub r6, r6, 1; bne r6, r0, {label}"
     9 => "{poll}; bne r5, r0, {label}; store r5, {pointer(pass.depth)}; jump {pass.done}; {label}:"
     10 => "has r6, div; jump r6+{label}; {label}: out r6, panel, 0; set r6, 0"
+    11 if rng.chance(0.3) => "{label}: {poll}; bne r5, r0, {label}got; {retry}; {label}got:"
+    12 if rng.chance(0.3) => {
+      @distant.add("{label}idle: {retry};")
+      "{label}: {poll}; beq r5, r0, {label}idle"
+    }
     else => ""
   })
 }

@@ -247,3 +247,16 @@ test "a counted loop may jump or call through a table, or be closed by a compute
   expect verdict_after("set r4, 1; set r3, 4; {code}; USE halt; helpers: ret; ret; ret; ret")
     == :safe
 }
+
+test "a counted loop may begin where another loop does, even with a way out of both" {
+  out = each("", "in r5, serial, 1; beq r5, r0, stop")
+  again = "{fill_word}; bne r3, r0, top"
+  code = each(
+    "{again}; USE set r3, 200; jump top",
+    "{again}; set r3, 8; sub r4, r4, 1; bne r4, r0, top; USE halt",
+    "in r5, serial, 0; set r6, 1; bne r5, r6, top; {again}; USE halt",
+    "add r7, r7, 1; in r5, serial, 0; beq r5, r0, top; {again}; USE halt",
+    "sub r4, r4, 1; beq r4, r0, stop; in r5, serial, 0; beq r5, r0, top; set r4, 5; {again}; USE halt",
+  )
+  expect verdict_after("set r4, 5; set r3, 200; top: {out}; {code}; stop: halt") == :safe
+}

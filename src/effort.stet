@@ -16,7 +16,7 @@ pub type Effort {
   model_count: Size,
   accounts: Map<VisitId, Account> = Map(),
   // How often each model has abandoned a loop, by each chain of calls.
-  failures: Map<(Context, Size), List<u32>> = Map(),
+  pub readonly failures: Map<(Context, Size), List<u32>> = Map(),
   // The models that no longer try a loop, by any chain.
   hopeless: Map<Size, ModelSet> = Map(),
 }

@@ -6,33 +6,40 @@ import ./instructions { Address, Condition, Pointer, Register }
 
 pub data Stretch { first: Address, last: Address }
 
+fn Stretch.size(self) -> Int { Int(@last) + 1 - @first }
 pub fn Stretch.has(self, address: Address) -> Bool { @first <= address <= @last }
 
 // Each pass begins at `header`, and the `latches` are the instructions that go back to it. `body`
 // is in order of address, and includes any inner loops, but no helpers. `text` is what would be
 // copied to write out a pass, which may include code that only leads out of the loop.
-pub data Loop { header: Address, latches: List<Address>, body: List<Stretch>, text: Stretch }
+pub data Loop {
+  header: Address,
+  latches: List<Address>,
+  body: List<Stretch>,
+  text: Stretch,
+  certainty: Certainty = :certain,
+}
+
+// An uncertain loop may only be one more way to end a larger loop's pass.
+pub type Certainty = certain | likely | unlikely
 
 pub fn Loop.has(self, address: Address) -> Bool {
   @body.get(@body.partition_point(stretch => stretch.last < address)) is some(nearest)
     and nearest.has(address)
 }
 
-pub fn Loop.size(self) -> Int { @body.sum(stretch => Int(stretch.last) + 1 - stretch.first) }
+pub fn Loop.size(self) -> Int { @body.sum(stretch => stretch.size()) }
 
 // Returns what's compared by each branch that may leave the loop.
 pub fn Loop.exit_tests(self, image: Image) -> List<(Condition, Register, Register)> {
-  var tests = List<(Condition, Register, Register)>()
-  for stretch in @body {
-    for address in stretch.first..=stretch.last {
-      if image.instruction_at(address) is some(:branch(condition, a, b, target))
-          and not (@has(target) and @has(address +% 1)) {
-        tests.push((condition, a, b))
-      }
-    }
-  }
+  addresses_in(@body).filter_map(address => {
+    some(:branch(condition, a, b, target)) = image.instruction_at(address) else return none
+    if @has(target) and @has(address +% 1) { none } else { (condition, a, b) }
+  })
+}
 
-  tests
+fn addresses_in(body: [Stretch]) -> List<Address> {
+  body.flat_map(stretch => List.filled_by(stretch.size(), offset => stretch.first + u16(offset)))
 }
 
 // An instruction, or the largest loop that's known to begin with it. `entrances` has the source of
@@ -41,7 +48,13 @@ type Region { body: List<Stretch>, entrances: List<Address>, exits: Int }
 
 // `order` is the reverse postorder of the addresses, in which a header comes before the rest of its
 // loop. `ranks` are the positions in it, and `joined` has a set of those for each region.
-type Regions { order: List<u32>, ranks: List<Size>, joined: UnionFind, by_address: List<Region> }
+type Regions {
+  backward: Graph,
+  order: List<u32>,
+  ranks: List<Size>,
+  joined: UnionFind,
+  by_address: List<Region>,
+}
 
 // Inner loops come before those that hold them.
 pub fn find(image: Image, computed_jumps: [(Int, Int)] = []) -> List<Loop> {
@@ -68,7 +81,7 @@ fn Regions.new(image: Image, steps: Graph) -> Regions {
     exits: steps.successors(address).size,
   })
 
-  Regions { order, ranks, joined: UnionFind.new(), by_address }
+  Regions { backward, order, ranks, joined: UnionFind.new(), by_address }
 }
 
 // Several loops may share a header, as when a body begins by waiting for a device. A latch closes
@@ -87,7 +100,41 @@ fn Regions.loops_at(edit self, image: Image, header: Address) -> List<Loop> {
     found.push(Loop { header, latches: own, body, text: text_of(image, header, body) })
   }
 
-  found
+  found.filter_map(whole => @uncertain_part(image, whole)) + found
+}
+
+// An inner loop that has a way out of both, such as a wait that can time out, looks like a part of
+// the outer one. Its latch would come first, or be placed out of line.
+fn Regions.uncertain_part(self, image: Image, whole: Loop) -> Loop? {
+  [first, .., last] = whole.latches else return none
+  parts = [first, last].map(latch => {
+    body = @leading_to(latch, whole)
+    Loop {
+      header: whole.header,
+      latches: [latch],
+      text: text_of(image, whole.header, body),
+      certainty: if addresses_in(body).any(at => image.instruction_at(at) is some(:store(_, _))) {
+        :unlikely
+      } else {
+        :likely
+      },
+      body,
+    }
+  })
+
+  parts
+    .filter(part => part.body != whole.body)
+    .min_by(part => (part.certainty != :likely, part.size()))
+}
+
+fn Regions.leading_to(self, latch: Address, whole: Loop) -> List<Stretch> {
+  addresses = graph.reachable([latch], address => {
+    @backward.successors(address)
+      .map(source => u16(source))
+      .filter(source => address != whole.header and whole.has(source))
+  })
+
+  coalesced(addresses.map(address => Stretch { first: address, last: address }))
 }
 
 // Adds to the header's region all that leads from there to the latch. Returns true if that takes in

@@ -1,10 +1,10 @@
 import ./fixtures { image_of }
 
-// Gives each loop's header, latches and body.
+// Gives each loop's header, latches and body, with a ? if it's uncertain.
 fn loops_in(source: Str) -> List<Text> {
   find(image_of(source)).map(found => {
     body = found.body.map(stretch => "{stretch.first}-{stretch.last}").join(" ")
-    "{found.header} {found.latches} {body}"
+    "{found.header} {found.latches} {body}{if found.certainty == :certain { "" } else { "?" }}"
   })
 }
 
@@ -22,11 +22,11 @@ test "a body may lie elsewhere, and a jump back isn't always a loop" {
   expect loops_in("jump 2; halt; call 0; jump 1") == []
 }
 
-test "a wait at a loop's start is an inner loop, and a second way to end a pass isn't" {
+test "a wait at a loop's start is an inner loop, and a second way to end a pass may be" {
   expect loops_in("again: in r1, meter, 0; beq r1, r0, again; bne r2, r0, again; halt")
     == ["0 [1] 0-1", "0 [2] 0-2"]
   expect loops_in("again: beq r2, r0, end; beq r1, r0, again; jump again; end: halt")
-    == ["0 [1, 2] 0-2"]
+    == ["0 [1] 0-1?", "0 [1, 2] 0-2"]
 }
 
 test "a loop that's also entered in its middle lies inside the one around it" {

@@ -574,17 +574,10 @@ fn Machine.where_may_hold(
   @values.filter(models, a, b, (x, y) => may_hold(condition, x, y))
 }
 
-// Returns those of the models on which the two states may have the same RAM, and the same number in
-// each register whose bit is set.
-pub fn Machine.may_agree(
-  self,
-  take models: ModelSet,
-  a: State,
-  b: State,
-  registers: u16,
-) -> ModelSet {
+// Returns those of the models on which the two states may have the same registers and RAM.
+pub fn Machine.may_agree(self, take models: ModelSet, a: State, b: State) -> ModelSet {
   for register in 0..16 {
-    if (registers >> register) & 1 == 1 and a.registers[register] != b.registers[register] {
+    if a.registers[register] != b.registers[register] {
       models = @where_may_hold(:equal, a.registers[register], b.registers[register], models)
     }
   }

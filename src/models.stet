@@ -10,6 +10,11 @@ pub data Model { name: Text, features: FeatureSet }
 // Some of the models, by their positions in the table.
 pub type ModelSet = BitSet
 
+pub fn both(take first: ModelSet, second: ModelSet) -> ModelSet {
+  first.retain_all(second)
+  first
+}
+
 pub type TableError =
   | no_models
   | odd_ending(line: Int)

@@ -6,16 +6,14 @@
 //
 // No choice that's made here can lose a path. But each has to depend on a model's own history
 // alone, or one model could change another's verdict.
-import ./contexts { Context, Pass, Visit, VisitId }
+import ./contexts { Calls, Pass, Visit, VisitId }
 import ./effort { Effort }
-import ./fleet_loops { FleetLoops }
-import ./flow
+import ./fleet_loops { FleetLoops, HeaderModels }
 import ./graph { Graph, NodeId, Place }
-import ./image { Image }
 import ./instructions { Address, Register }
 import ./loops { Loop }
 import ./machine { Machine, State }
-import ./models { ModelSet }
+import ./models { ModelSet, both }
 
 // A loop that has its test at the top comes back to it once for each pass.
 const max_repeats = 256
@@ -27,7 +25,7 @@ pub type Passes {
   loops: List<Loop>,
   // The loop that's repeated by a step from a latch to a header, and on which models.
   repeated: Map<(Address, Address), List<(Size, ModelSet)>>,
-  live_registers: List<u16>,
+  guesses: HeaderModels,
   // The models that each latch has taken on to a further pass.
   advanced: Map<(VisitId, Address), ModelSet> = Map(),
   effort: Effort,
@@ -36,25 +34,25 @@ pub type Passes {
 // A step from the end of a node to another address in the same call.
 pub data Move { source: NodeId, target: Place, state: State }
 
-pub fn Passes.new(image: Image, known: FleetLoops) -> Passes {
+pub fn Passes.new(known: FleetLoops) -> Passes {
   var repeated = Map<(Address, Address), List<(Size, ModelSet)>>()
   for id, (found, models) in known.loops {
     for latch in found.latches {
-      repeated.get_or_insert((latch, found.header), []).push((id, ModelSet.of(models)))
+      repeated.get_or_insert((latch, found.header), []).push((id, models))
     }
   }
 
   Passes {
     loops: known.loops.map(entry => entry.0),
     repeated,
-    live_registers: flow.live_registers(image),
+    guesses: known.guesses,
     effort: Effort.new(known.model_count),
   }
 }
 
 // Narrows `models` to some that the move takes to the same pass, and returns that pass.
 pub fn Passes.after(edit self, edit graph: Graph, move: Move, edit models: ModelSet) -> Pass? {
-  repeated = @loop_repeated(graph.nodes[move.source].block.last, move.target.address, edit models)
+  repeated = @loop_repeated(graph, move, edit models)
   pass = @remaining(graph, move, repeated, edit models)
   if repeated is some(loop_id) {
     @repeat(edit graph, move, loop_id, pass, edit models)
@@ -63,9 +61,15 @@ pub fn Passes.after(edit self, edit graph: Graph, move: Move, edit models: Model
   }
 }
 
-fn Passes.loop_repeated(self, from: Address, to: Address, edit models: ModelSet) -> Size? {
-  for (loop_id, having) in try @repeated.get((from, to)) {
-    if narrow(edit models, having) { return loop_id }
+fn Passes.loop_repeated(self, graph: Graph, move: Move, edit models: ModelSet) -> Size? {
+  header = move.target.address
+  for (loop_id, having) in try @repeated.get((graph.nodes[move.source].block.last, header)) {
+    if @loops[loop_id].certainty == :certain {
+      if narrow(edit models, having) { return loop_id }
+    } else if @guesses.get((graph.contexts.calls_to(move.target.context), header))
+        is some(guessing) {
+      if narrow(edit models, both(having, guessing)) { return loop_id }
+    }
   }
 
   none
@@ -84,6 +88,7 @@ fn Passes.remaining(
     is_leaving = not @loops[visit.loop_id].has(move.target.address)
     stays = if is_leaving {
       @loops[visit.loop_id].text.has(move.target.address)
+        and not (repeated is some(around) and @loops[around].has(@loops[visit.loop_id].header))
         and not narrow(edit models, @effort.costly(pass.visit))
     } else {
       not pass.is_leaving
@@ -155,20 +160,35 @@ pub fn Passes.charge(edit self, graph: Graph, id: NodeId, models: ModelSet) {
     visit = graph.contexts.visit(outer.visit)
     if visit.context != node.context
         and @loops[visit.loop_id].has(node.block.first)
-        and graph.contexts.is_deeper_than(node.context, max_recursion) {
+        and is_deep(graph.contexts.calls_to(node.context)) {
       @effort.stop_trying(visit.loop_id, fresh)
       @effort.abandon(graph.contexts, outer.visit, fresh)
     }
   }
 }
 
+fn is_deep(calls: Calls) -> Bool { calls.is_shared or calls.addresses.size > max_recursion }
+
+// Returns the loops with several latches that each model has abandoned.
+pub fn Passes.abandoned(self, graph: Graph) -> HeaderModels {
+  var found = HeaderModels()
+  for (chain, loop_id), counts in @effort.failures {
+    if @loops[loop_id].latches.size == 1 { continue }
+    edit failing =
+      found.get_or_insert((graph.contexts.calls_to(chain), @loops[loop_id].header), ModelSet.new())
+    for model, count in counts {
+      if count > 0 { failing.add(model) }
+    }
+  }
+
+  found
+}
+
 // Returns the models on which the move may bring back the state that this pass began with.
 fn Passes.stalled(self, graph: Graph, move: Move, pass: Pass?, models: ModelSet) -> ModelSet {
   id = graph.node_ids.get((move.target, pass)) else return ModelSet.new()
   began = graph.nodes[id].entry
-  var compared = copy models
-  compared.retain_all(began.models)
-  graph.machine.may_agree(compared, began.state, move.state, @live_registers[move.target.address])
+  graph.machine.may_agree(both(models, began.models), began.state, move.state)
 }
 
 // Returns the models on which some branch will end the loop in time, if the registers that it
