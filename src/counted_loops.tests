@@ -260,3 +260,56 @@ test "a counted loop may begin where another loop does, even with a way out of b
   )
   expect verdict_after("set r4, 5; set r3, 200; top: {out}; {code}; stop: halt") == :safe
 }
+
+test "any known numbers may count a loop" {
+  code = each(
+    "set r2, 1; top: {fill_word}; shl r2, r2, 1; bne r2, r0, top; USE halt",
+    "top: {fill_word}; and r2, r3, 15; bne r2, r0, top; USE halt",
+    "top: {fill_word}; switch r3, 1; jump done; jump top; done: USE halt",
+    "top: {fill_word}; rom r2, r3+text; bne r2, r0, top; USE halt; text: word 0; {"word 7;".repeat(15)}",
+    "top: {fill_word}; in r2, meter, 0; blt r2, r3, top; USE halt",
+    "top: {fill_word}; call step; jump top; step: beq r3, r0, done; ret; done: USE halt",
+    "jump check; top: call step; check: bne r3, r0, top; USE halt; step: {fill_word}; ret",
+  )
+  expect verdict_after("set r4, 1; set r3, 16; {code}") == :safe
+}
+
+test "a counted loop is followed inside any other, and through shallow recursion" {
+  code = each(
+    "set r8, 1000; top: call fill; sub r8, r8, 1; bne r8, r0, top",
+    "set r8, 200; top: call fill; sub r8, r8, 1; bne r8, r0, top",
+    "top: call fill; add r8, r8, 1; in r5, meter, 0; bne r5, r0, top",
+    "call fill;".repeat(70),
+    "set r3, 14; set r9, 3; call walk",
+  )
+  fill = "fill: set r3, 100; again: call put; bne r3, r0, again; ret; put: {fill_word}; ret"
+  walk =
+    "walk: beq r9, r0, up; sub r9, r9, 1; set r8, 2; child: call put; call walk; sub r8, r8, 1;"
+      + "bne r8, r0, child; up: ret"
+  expect verdict_after("set r4, 1; {code}; USE halt; {fill}; {walk}") == :safe
+}
+
+test "a counted loop's passes use up no chains of callers" {
+  expect verdict_after(
+    "set r8, 200; top: set r1, 1; call ask; sub r8, r8, 1; bne r8, r0, top; set r1, 0; call ask;"
+      + "USE halt; ask: call pass; ret; pass: call save; ret; save: store r1, 0x100; ret"
+  ) == :safe
+}
+
+test "other loops have their passes merged, and are never cut short" {
+  lazy =
+    "top: bne r2, r0, ready; set r2, idle; ready: call r2; {each("", "add r8, r8, 1")}; jump top"
+  expect verdict_after("{lazy}; idle: ret") == :unknown
+
+  ending = each("bne r3, r4, top", "in r5, meter, 0; bne r5, r0, top")
+  expect verdict_after(
+    "set r3, 9000; set r4, 1; top: sub r3, r3, 1; store r4, r3; {ending}; USE halt"
+  ) == :unsafe
+}
+
+test "a model's loop is followed, however many passes it makes on the others" {
+  source = "has r1, mul; store r1, 0x100; features r3; shr r3, r3, 1; set r4, 1; top: {fill_word};"
+    + "bne r3, r0, top; load r1, 0x100; beq r1, r0, end; mul r2, r2, 3; end: halt"
+  fleet = models.parse("257: div relay\n256: relay\n65536:\n3: div sat")
+  expect verdicts_on(source, fleet) == [:safe, :safe, :unsafe, :safe]
+}
