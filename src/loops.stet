@@ -4,6 +4,10 @@ import ./flow
 import ./image { Image }
 import ./instructions { Address, Condition, Pointer, Register }
 
+// Each case of a main loop's switch looks like one more loop around the others, and nested loops
+// are costly to try. So the latches beyond this many loops all go to the outermost.
+const max_per_header = 4
+
 pub data Stretch { first: Address, last: Address }
 
 fn Stretch.size(self) -> Int { Int(@last) + 1 - @first }
@@ -93,7 +97,7 @@ fn Regions.loops_at(edit self, image: Image, header: Address) -> List<Loop> {
 
   var found = List<Loop>()
   for latch in latches {
-    is_outer = @close(header, latch)
+    is_outer = @close(header, latch) and found.size < max_per_header
     var own: List<Address> = [latch]
     if not is_outer and found.pop() is some(same) { own = same.latches + own }
     body = @by_address[header].body

@@ -5,7 +5,7 @@ import subprocess
 import sys
 
 PROGRAM = os.environ["PROGRAM"]
-SECONDS = 10  # Each takes less than one.
+SECONDS = 10  # The row of loops takes two, and the others less than one.
 
 # Between them they have each way to change the flow. @ stands for the number of the repetition.
 PIECES = [

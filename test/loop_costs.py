@@ -38,6 +38,10 @@ PROGRAMS = {
         f"main: {fill(8)}; call large; {USE} {TICK}; jump main; {helper(100_000)}",
     "a long loop with a larger one":
         f"{loop('main', 8, 1000, f'{fill(8)}; call large; {USE}')}; halt; {helper(100_000)}",
+    "a main loop that counts each kind of command":
+        f"main: {fill(8)}; {USE} in r1, serial, 0; switch r1, 199;"
+        + "".join(f"jump case{n};" for n in range(200))
+        + "".join(f"case{n}: {TICK.replace('7', str(n))}; jump main;" for n in range(200)),
     "nested long loops": f"{fill(256, nest(5, 1000))}; {USE} halt",
     "nested counted loops": f"{nest(5, 200)}; {fill(8)}; {USE} halt",
     "loops nested by calls": f"call level0; {fill(8)}; {USE} halt; {nest_by_calls(8, 16)}",
