@@ -1,31 +1,26 @@
 # Notes
 
 ## Open questions
-- SPEC.md says that the processors are invented, and gives no instruction set or file formats. So
-  this project invents them. If the owner has others in mind, they have to replace these.
-- The invented processor has no interrupts or DMA, and clears its RAM at reset. A saved test result
-  can be trusted only because of that. Is it true of the hardware that the owner means?
-- SPEC.md doesn't say what happens at a jump whose target can't be worked out. The model isn't
-  approved, and gets a third verdict, `unknown`, since nothing was shown to be wrong either.
-- Is it acceptable that a good model is refused in the cases that README.md lists? Some are ordinary
-  code, such as clearing a buffer in a loop that counts down. SPEC.md allows it for a test that can't
-  be understood. Following ranges, each pass of a loop or more chains would approve more, and be slower.
-- Should a path be marked when no real run may take it? Two tests of one input can give one that
-  contradicts itself, even where a real path exists. Finding that one would need a solver.
-- Should the checker give up at some limit of time or memory? It has none, and README.md lists images
-  that need a lot. A limit would have to be each model's own, to keep rule 4.
+- Is a loop counted if an input decides its step, as when it takes 1 or 2 from its counter on each
+  pass? It's taken not to be, since its counter is no longer fully known after the first.
+- Is it acceptable that three rare kinds of counted loop are merged? README.md lists them. Only
+  following a loop shows that it's counted, and without these limits an ordinary main loop would cost
+  256 times the whole program.
 
 ## Rules that must always hold
 1. If my model is approved, the firmware never reaches an instruction or a device that it lacks,
-   whatever the inputs are.
+   whatever the inputs are, on any pass of any loop.
 2. A test that the checker can't understand is taken to go both ways.
 3. Every model that I list gets exactly one verdict.
-4. My model's verdict is the same whichever other models I list, and in whatever order.
+4. My model's verdict is the same whichever other models I list, and in whatever order, even if
+   their loops make more passes or fewer.
 5. A feature test still counts as a guard when its result is saved or passed to a helper, within
    the limits that README.md lists.
 6. Every optional instruction in the image is listed, and each unguarded one comes with a path from
    reset.
 7. An image of an impossible size, or a mistyped table, is refused, and never guessed at.
+8. A counted loop never costs my model an approval that it would get with the passes written out,
+   within the limits that README.md lists.
 
 ## Other rules
 - A model is followed on past an instruction that it lacks, so that one run reports all of its uses.
@@ -33,6 +28,8 @@
 - A verdict names the first address for each reason. Every other one is listed below the verdicts.
 - Guards and uses are described for the listed models. A guard is the branch, jump or call that turns
   away the last model that lacks the feature, even if what it tests is another feature.
+- Guards and paths describe a loop as it's written, and not pass by pass. So a guard inside one is
+  the last test on the way that a model without the feature reaches on any pass.
 - A use that's called guarded or unreached has the words "unless an unknown target leads to it" if a
   model that could make that false reaches an unknown target.
 - Each unguarded use, invalid word and unknown target gets one path, for the first model in the table
