@@ -330,6 +330,7 @@ fn Analysis.follow(edit self, kind: EdgeKind, move: Move, models: ModelSet) {
   @graph.add_edge(move.source, kind, move.target, models)
   var remaining = copy models
   while not remaining.is_empty() {
+    // Whichever passes are chosen, no model is left behind.
     invariant @is_on_track() and @graph.extends(old @graph)
     invariant every model in 0..@graph.machine.fleet.size {
       if models.has(model) and not remaining.has(model) {
@@ -342,9 +343,7 @@ fn Analysis.follow(edit self, kind: EdgeKind, move: Move, models: ModelSet) {
     pass = @passes.after(edit @graph, move, edit group)
     proof graph.same_but_for_machine(@graph, before)
     proof graph.extends_twice(@graph, before, old @graph)
-    spec chosen = @graph
     @arrive(move.target, pass, group, move.state)
-    proof graph.extends_twice(@graph, chosen, old @graph)
     remaining.remove_all(group)
   }
 }

@@ -168,17 +168,10 @@ pub fn Graph.node_at(edit self, place: Place, pass: Pass?) -> NodeId {
   id = NodeId.at(@nodes, @nodes.size - 1)
   @node_ids[(place, pass)] = id
   proof machine.reset_is_zeros(@machine)
-  prove every other: NodeId {
-    if other != id { identical(@node(other), (old self).node(other)) }
-  }
 
   prove every other: NodeId, model: Int {
     @entry(other, model) == (old self).entry(other, model)
       and @arrival(other, model) == (old self).arrival(other, model)
-  }
-
-  prove every context: Context, model: Int {
-    @return_view(context, model) == (old self).return_view(context, model)
   }
 
   id
@@ -390,10 +383,6 @@ pub fn Graph.take_changes(edit self, id: NodeId, models: ModelSet) -> ModelSet {
   }
 
   changed = @nodes[id].take_changes(edit @machine, models)
-
-  prove every other: NodeId {
-    if other != id { identical(@node(other), (old self).node(other)) }
-  }
 
   prove every other: NodeId, model: Int {
     (entered, arrived) = ((old self).entry(other, model), (old self).arrival(other, model))

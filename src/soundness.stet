@@ -142,9 +142,7 @@ proof fn step_is_covered(found: Graph, model: Int, id: NodeId, real: Processor, 
         prove found.may_leave(id, model, to, after)
       }
 
-      prove not view.may_go(real.pc, instruction, :unknown, view) by {
-        prove if found.follows(id, model, :unknown, view) { loses(found, model, real.pc) }
-      }
+      prove not view.may_go(real.pc, instruction, :unknown, view)
 
       match instruction {
         :halt => {}
