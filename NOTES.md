@@ -1,19 +1,15 @@
 # Notes
 
 ## Open questions
-- Is a loop counted if an input decides its step, as when it takes 1 or 2 from its counter on each
-  pass? It's taken not to be, since its counter is no longer fully known after the first.
-- Is it acceptable that three rare kinds of counted loop are merged? README.md lists them. Only
-  following a loop shows that it's counted, and without these limits an ordinary main loop would cost
-  256 times the whole program.
+None.
 
 ## Rules that must always hold
 1. If my model is approved, the firmware never reaches an instruction or a device that it lacks,
-   whatever the inputs are, on any pass of any loop.
+   whatever the inputs are, on any pass of any loop and through any target.
 2. A test that the checker can't understand is taken to go both ways.
 3. Every model that I list gets exactly one verdict.
-4. My model's verdict is the same whichever other models I list, and in whatever order, even if
-   their loops make more passes or fewer.
+4. My model's verdict and lists of targets are the same whichever other models I list, and in
+   whatever order, even if their loops make more passes or fewer.
 5. A feature test still counts as a guard when its result is saved or passed to a helper, within
    the limits that README.md lists.
 6. Every optional instruction in the image is listed, and each unguarded one comes with a path from
@@ -21,6 +17,9 @@
 7. An image of an impossible size, or a mistyped table, is refused, and never guessed at.
 8. A counted loop never costs my model an approval that it would get with the passes written out,
    within the limits that README.md lists.
+9. Unless one of my model's lists is `unknown`, every target that a real run on it takes is listed.
+10. A jump or call through a register is followed to each of its targets on my model, and to no
+    address that's only a mix of their bits, within the limits that README.md lists.
 
 ## Other rules
 - A model is followed on past an instruction that it lacks, so that one run reports all of its uses.
@@ -34,8 +33,10 @@
   model that could make that false reaches an unknown target.
 - Each unguarded use, invalid word and unknown target gets one path, for the first model in the table
   that it affects. To see another model's, list that one first.
-- In a path, a call that returns is one step. `...` marks steps that are left out, such as more passes
-  of a loop. It also appears where the checker lost track of a value, and no real run may go that way.
+- In a path, a call that returns is one step. If it's through a register other than r0, it names the
+  target that this path takes, as in `to 0x000c, returns`.
+- `...` marks steps that are left out of a path, such as more passes of a loop. It also appears where
+  the checker lost track of a value, and no real run may go that way.
 - A branch whose target is the next address is shown as going `to` it, and not as taken or not taken.
 - A path without `...` is one that a real run takes, unless it depends on arithmetic with an input, on
   two tests of one input or one against itself, on how an input steers a call that returns, or on what
