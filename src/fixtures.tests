@@ -5,6 +5,7 @@ import ./graph { Graph }
 import ./image { Image }
 import ./models { Model }
 import ./report { Report }
+import ./targets { Targets }
 
 // A semicolon stands for a new line.
 pub fn image_of(source: Str) -> Image { Image.parse(assembler.assemble(source.replace(";", "\n"))) }
@@ -21,6 +22,14 @@ pub fn report_on(source: Str, table_text: Str) -> Text {
   fleet = models.parse(table_text)
   var report = Report.new(image, fleet), text = ""
   report.write(piece => text.add(piece))
+  text.trim_end()
+}
+
+pub fn targets_in(source: Str, table_text: Str) -> Text {
+  image = image_of(source)
+  fleet = models.parse(table_text)
+  var text = ""
+  Targets.new(image, fleet).write(piece => text.add(piece))
   text.trim_end()
 }
 

@@ -1,6 +1,6 @@
 // A firmware image, decoded.
 import ./encoding
-import ./instructions { Address, Instruction }
+import ./instructions { Address, Instruction, Register }
 
 pub const max_words = 1 << 16  // Addresses have 16 bits.
 
@@ -41,6 +41,12 @@ pub fn Image.instruction_at(self, address: Address) -> Instruction? {
   claim result == if @words.get(address) is some(word) { encoding.decode(word) } else { none }
 
   try @decoded.get(address)
+}
+
+// Returns the register that a jump or a call goes through, unless that's r0.
+pub fn Image.steering_register(self, address: Address) -> Register? {
+  some(:jump(pointer) | :call(pointer)) = @instruction_at(address) else return none
+  if pointer.base == 0 { none } else { pointer.base }
 }
 
 // Visits every word that is an instruction, whether or not anything runs it.

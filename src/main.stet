@@ -7,11 +7,13 @@ import ./image { Image, max_words }
 import ./models
 import ./processor { never_traps }
 import ./report { Report }
+import ./targets { Targets }
 
 // Checks which inverter models can run a firmware image.
 type Command =
-  | check(image: cli.File, models: cli.File)  // give each model a verdict
-  | assemble(source: cli.File)                // write an image to standard output
+  | check(image: cli.File, models: cli.File)    // give each model a verdict
+  | targets(image: cli.File, models: cli.File)  // list where jumps and calls through registers lead
+  | assemble(source: cli.File)                  // write an image to standard output
 
 Command is cli.Cli
 
@@ -39,6 +41,19 @@ fn check(image_file: cli.File, models_file: cli.File) -> u8 {
   }
 
   if report.verdicts.all(verdict => verdict == :safe) { 0 } else { 1 }
+}
+
+fn list_targets(image_file: cli.File, models_file: cli.File) -> u8 {
+  image = read_image(image_file)
+  table_text = read_text(models_file)
+  fleet = models.parse(table_text) catch e { fail Failure.bad_input("{models_file.path()}: {e}") }
+
+  found = Targets.new(image, fleet)
+  io.with_stdout(write => found.write(text => write(text))) catch e {
+    fail Failure.lost_output("{e}")
+  }
+
+  if found.are_all_known() { 0 } else { 1 }
 }
 
 fn assemble(source: cli.File) -> u8 {
@@ -77,6 +92,7 @@ fn main() -> u8 {
 fn run(command: Command) -> u8 {
   match command {
     :check(image_file, models_file) => check(image_file, models_file)
+    :targets(image_file, models_file) => list_targets(image_file, models_file)
     :assemble(source) => assemble(source)
   }
 }

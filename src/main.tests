@@ -49,6 +49,22 @@ test "a damaged image or a mistyped table gets no verdicts" with scenarios {
   })
 }
 
+fn run_targets(source: Str, table_text: Str) -> CommandResult {
+  write_file("image", assembler.assemble(source))
+  write_file("models", table_text)
+  run_command("targets image models")
+}
+
+test "targets exits with 1 for an unknown list, but not for an unsafe model" with scenarios {
+  with_tool(() => {
+    expect run_targets("mul r1, r1, 2\nhalt", "a:") == CommandResult { stdout: "none\n" }
+    expect run_targets("in r1, serial, 0\njump r1", "a:")
+      == CommandResult { exit_code: 1, stdout: "0x0001  jump r1\n  a: unknown\n" }
+    expect run_targets("halt", "a:\na: mul") == refusal("models: line 2: 'a' is listed twice")
+    expect run_targets("", "a:") == refusal("image: the image is empty")
+  })
+}
+
 const demo_source: Str = embed "../demo/firmware.asm"
 const demo_models: Str = embed "../demo/models.txt"
 const demo_report: Str = embed "../demo/report.txt"

@@ -1,5 +1,5 @@
 #!/usr/bin/env python3
-"""Checks that a report or an image that wasn't written never ends with exit code 0."""
+"""Checks that a report, a list or an image that wasn't written never ends with exit code 0."""
 import os
 import signal
 import subprocess
@@ -10,7 +10,7 @@ for name, contents in [("source", b"halt"), ("image", b"\0\0\0\1"), ("models", b
     with open(name, "wb") as file:
         file.write(contents)
 
-for arguments in [["check", "image", "models"], ["assemble", "source"]]:
+for arguments in [["check", "image", "models"], ["targets", "image", "models"], ["assemble", "source"]]:
     with open("source") as unwritable:
         result = subprocess.run([PROGRAM, *arguments], stdout=unwritable, stderr=subprocess.PIPE)
     assert result.returncode == 3, result
