@@ -200,7 +200,8 @@ fn Analysis.call(edit self, source: NodeId, target: Address, models: ModelSet, s
   }
 
   node = @graph.nodes[source]
-  entries = @graph.contexts.enter_during(node.pass, node.context, node.block.last, models)
+  chosen = @graph.machine.image.steering_register(node.block.last).map(_ => target)
+  entries = @graph.contexts.enter_during(node.pass, node.context, node.block.last, chosen, models)
   proof graph.same_but_for_machine(@graph, old @graph)
   for index, (callee, entering) in entries {
     invariant every done in 0..index {
@@ -290,7 +291,7 @@ fn Analysis.step_over(edit self, source: NodeId, callee: Context, models: ModelS
   proof graph.same_but_for_machine(@graph, old @graph)
   spec ready = @graph
   move = Move { source, target: after_call, state: resumed }
-  @follow(:over_call(@graph.contexts.chain_of(callee)), move, models)
+  @follow(:over_call(@graph.contexts.without_pass(callee)), move, models)
   proof graph.extends_twice(@graph, ready, old @graph)
 }
 

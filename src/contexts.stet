@@ -1,6 +1,7 @@
 // A helper is analyzed separately for each chain of calls that leads to it, so that what one caller
 // passes isn't mixed with what another does. Such a chain is a context. So is the copy of one that
-// a later pass of a loop gets, which doesn't count as another chain.
+// a later pass of a loop gets, or each target of a call through a register. Copies don't count as
+// other chains.
 import ./instructions { Address }
 import ./models { ModelSet }
 
@@ -16,7 +17,11 @@ pub const outermost = Context(0)
 type Link { call: Address, caller: Caller }
 
 // A shared context stands for every chain with the same call before its last.
-type Caller = one(Context) | shared(previous_call: Address) | during(Pass, chain: Context)
+type Caller =
+  | one(Context)
+  | shared(previous_call: Address)
+  | toward(target: Address, chain: Context)
+  | during(Pass, copied: Context)
 
 // A pass of a loop, other than its first. That one counts as part of the code around the loop.
 // A pass `is_leaving` in code that's written inside the loop, but only leads out of it.
@@ -131,12 +136,13 @@ pub fn Contexts.entered_by(
     .map(position => Context(position + 1))
 }
 
-// Does what `enter` does, but gives each pass its own copy of the chain.
+// Does what `enter` does, but gives each pass and each chosen target its own copy of the chain.
 pub fn Contexts.enter_during(
   edit self,
   pass: Pass?,
   caller: Context,
   call: Address,
+  chosen: Address?,
   models: ModelSet,
 ) -> List<(Context, ModelSet)> {
   claim every entry in result { entry.0 != outermost }
@@ -145,17 +151,38 @@ pub fn Contexts.enter_during(
   }
 
   var entered = @enter(@chain_of(caller), call, models)
-  current = pass else return entered
   for index in 0..entered.size {
-    link = Link { call, caller: :during(current, entered[index].0) }
-    entered[index].0 = @admit(link, entered[index].1)
+    var callee = entered[index].0
+    if chosen is some(target) {
+      callee = @admit(Link { call, caller: :toward(target, callee) }, entered[index].1)
+    }
+
+    if pass is some(current) {
+      callee = @admit(Link { call, caller: :during(current, callee) }, entered[index].1)
+    }
+
+    entered[index].0 = callee
   }
 
   entered
 }
 
+pub fn Contexts.without_pass(self, context: Context) -> Context {
+  if context != outermost and @link(context).caller is :during(_, copied) {
+    copied
+  } else {
+    context
+  }
+}
+
 pub fn Contexts.chain_of(self, context: Context) -> Context {
-  if context != outermost and @link(context).caller is :during(_, chain) { chain } else { context }
+  copied = @without_pass(context)
+  if copied != outermost and @link(copied).caller is :toward(_, chain) { chain } else { copied }
+}
+
+// Returns none unless the context's call is through a register.
+pub fn Contexts.chosen_target(self, callee: Context) -> Address? {
+  if @link(@without_pass(callee)).caller is :toward(target, _) { target } else { none }
 }
 
 // A chain's calls, from the last one back. Unlike its number, they're the same in every search.
@@ -168,7 +195,7 @@ pub fn Contexts.calls_to(self, context: Context) -> Calls {
     match @link(chain).caller {
       :one(caller) => chain = caller
       :shared(previous) => return Calls { addresses: addresses + [previous], is_shared: true }
-      :during(_, _) => panic("a chain is made of no copies")
+      :toward(_, _) | :during(_, _) => panic("a chain is made of no copies")
     }
   }
 
@@ -234,8 +261,9 @@ pub fn Contexts.precedes(self, first: Context, second: Context) -> Bool {
       } else {
         return @pass_precedes(p, q)
       }
-      (:one(_), _) | (_, :during(_, _)) => return true
-      (_, :one(_)) | (:during(_, _), _) => return false
+      (:toward(s, x), :toward(t, y)) => if x == y { return s < t } else { (a, b) = (x, y) }
+      (:one(_), _) | (_, :during(_, _)) | (:shared(_), :toward(_, _)) => return true
+      (_, :one(_)) | (:during(_, _), _) | (:toward(_, _), :shared(_)) => return false
     }
   }
 

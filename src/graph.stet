@@ -12,7 +12,8 @@ import ./views { View, either }
 
 pub type NodeId = index of Graph.nodes
 
-// A place has a node for each pass in which it's reached. The one for no pass is their original.
+// A place has a node for each pass in which it's reached. The one for no pass, in the chain that
+// its context may be a copy of, is their original.
 pub data Place { context: Context, address: Address }
 
 pub data Graph {
@@ -408,27 +409,29 @@ pub fn Graph.take_changes(edit self, id: NodeId, models: ModelSet) -> ModelSet {
 
 fn Graph.original(self, id: NodeId) -> NodeId {
   node = @nodes[id]
-  if node.pass is none { return id }
-  @node_ids[(Place { context: @contexts.chain_of(node.context), address: node.block.first }, none)]
+  chain = @contexts.chain_of(node.context)
+  if node.pass is none and chain == node.context { return id }
+  @node_ids[(Place { context: chain, address: node.block.first }, none)]
 }
 
 // Moves all that each pass found to the originals, so that guards and paths describe a loop as it's
 // written. A merged state may allow ways on that no pass takes, and that have no edge.
 pub fn Graph.merge_passes(edit self) {
   for index in 0..@nodes.size {
-    if @nodes[index].pass is none { continue }
     original = @original(NodeId(index))
+    if Int(original) == index { continue }
     entry = replace(edit @nodes[index].entry, Reach {})
     lost = replace(edit @nodes[index].lost, ModelSet.new())
     _ = @nodes[original].entry.add(edit @machine, entry.models, entry.state)
     @nodes[original].lost.add_all(lost)
   }
 
+  // Each target keeps its own way to return, so that a path can name the one that it needs.
   for context in @callees.keys() {
-    chain = @contexts.chain_of(context)
-    if chain == context { continue }
+    copied = @contexts.without_pass(context)
+    if copied == context { continue }
     returns = replace(edit @callees[context].returns, Reach {})
-    _ = @callees.get_or_insert(chain, Callee {}).returns
+    _ = @callees.get_or_insert(copied, Callee {}).returns
       .add(edit @machine, returns.models, returns.state)
   }
 }

@@ -122,7 +122,8 @@ fn Finder.replay(
         _ = jumped.add(edit graph.machine, only, exit.state)
       }
       (:into_call, :call(target)) if target == address => return exit.state.entering()
-      (:over_call(callee), :call(target)) => {
+      (:over_call(callee), :call(target))
+          if (graph.contexts.chosen_target(callee) else target) == target => {
         call = Call { model, target, state: exit.state }
         outcome = @replayed_calls.get_or_insert_by(call, () => call.outcome(edit graph, only))
         return match outcome {

@@ -154,7 +154,10 @@ fn Report.outcome(self, address: Address, next: Step) -> Text {
     } else {
       "not taken"
     }
-    some(:call(_)) if next.from is some((_, :over_call(_))) => "returns"
+    some(:call(_)) if next.from is some((_, :over_call(callee))) => {
+      target = @graph.contexts.chosen_target(callee) else return "returns"
+      "to {address_text(target)}, returns"
+    }
     some(:call(_) | :jump(_) | :switch(_, _) | :branch(_, _, _, _)) =>
       "to {address_text(destination)}"
     else => ""

@@ -42,6 +42,15 @@ test "a use isn't called guarded just because no model lacks its feature" {
     .ends_with("needs mul  every listed model has it")
 }
 
+test "a call through a register that returns names its target, and a plain one doesn't" {
+  source = "has r1, div; call r1+idle; call idle; mul r1, r1, 2; halt; idle: ret; ret"
+  expect report_on(source, "a: div\nb:").lines().last_items(3) == [
+    "  0x0000-0x0001  call r1+0x0005  to 0x0006, returns",
+    "  0x0002-0x0002  call 0x0005     returns",
+    "  0x0003-0x0003  mul r1, r1, 2   <- here",
+  ]
+}
+
 test "a gap in a path is shown" {
   source = "set r2, 90; again: add r1, r1, 1; blt r1, r2, again; mul r1, r1, 2; halt"
   expect report_on(source, "a:").lines().last_items(5) == [
@@ -104,10 +113,14 @@ fn inputs_for(words: [u32], path: [Stretch]) -> List<Int> {
     .map(stretch => Int(stretch.outcome != "taken"))
 }
 
-// Says what the instruction at `from` did, if the path went on at `to`.
-fn outcome_of(word: u32, from: Visit, to: Visit) -> Text {
+// Says what the instruction at `from` did, if the path went on at `to`. No step comes twice.
+fn outcome_of(word: u32, from: Visit, to: Visit, steps: [Visit]) -> Text {
   match word >> 24 {
-    0x04 if to.calls == from.calls => "returns"
+    0x04 if to.calls == from.calls and (word >> 16) & 15 == 0 => "returns"
+    0x04 if to.calls == from.calls => {
+      called = steps.find(from) else panic("the path is made of these steps")
+      "to 0x{steps[called + 1].address.hex(4)}, returns"
+    }
     0x03..=0x05 => "to 0x{to.address.hex(4)}"
     0x08..=0x0b if word & 0xffff == (from.address + 1) % 65_536 => "to 0x{to.address.hex(4)}"
     0x08..=0x0b => if to.address == word & 0xffff { "taken" } else { "not taken" }
@@ -115,7 +128,8 @@ fn outcome_of(word: u32, from: Visit, to: Visit) -> Text {
   }
 }
 
-fn is_shown_by(words: [u32], way: [Visit], path: [Stretch]) -> Bool {
+fn is_shown_by(words: [u32], steps: [Visit], path: [Stretch]) -> Bool {
+  way = emulator.outline(steps)
   var at = 0
   for stretch in path {
     for address in stretch.first..=stretch.last {
@@ -126,7 +140,7 @@ fn is_shown_by(words: [u32], way: [Visit], path: [Stretch]) -> Bool {
     outcome = if at == way.size {
       "<- here"
     } else {
-      outcome_of(words[stretch.last], way[at - 1], way[at])
+      outcome_of(words[stretch.last], way[at - 1], way[at], steps)
     }
 
     if stretch.outcome != outcome { return false }
@@ -153,8 +167,7 @@ test "a real run takes each printed path that has no gap" {
       run = emulator.run(words, model.features.word, edit rng, 100_000, has_traps: false, script)
       visits = emulator.visits(words, run.trail)
       expect any end in 0..visits.size {
-        visits[end].address == problem.address
-          and is_shown_by(words, emulator.outline(visits[..=end]), path)
+        visits[end].address == problem.address and is_shown_by(words, visits[..=end], path)
       }
 
       paths_with_inputs += Int(not script.is_empty())
