@@ -4,7 +4,8 @@ part proofs/machine
 import ./blocks { Block }
 import ./image { Image }
 import ./instructions { Address, Condition, Instruction, Operand, Operation, Pointer, Register }
-import ./known_bits { KnownBits, anything, exactly, may_hold }
+import ./knowledge { Known, Side, anything, exactly, may_hold }
+import ./known_bits
 import ./models { Model, ModelSet }
 import ./ram { Addresses, Snapshot, Snapshots, Store }
 import ./values { Meeting, Value, Values, merged, unknown, zero }
@@ -32,8 +33,12 @@ pub type Machine {
   pub readonly fleet: [Model],
   values: Values,
   snapshots: Snapshots,
+  feature_words: Value,
 }
   claim @values.model_count == @fleet.size and @snapshots.fits(@values)
+  claim @values.has(@feature_words) and every position, model in @fleet {
+    @values.known(@feature_words, position) == exactly(model.features.word)
+  }
 
 // All that the state refers to is stored here.
 pub spec fn Machine.has(self, state: State) -> Bool {
@@ -56,22 +61,23 @@ pub spec fn Machine.view(self, state: State, model: Int) -> View {
   opaque
 
   claim every register in 0..16 {
-    result.registers[register] == @values.bits(state.registers[register], model)
+    result.registers[register] == @values.known(state.registers[register], model)
   }
 
   claim every address in 0..65_536 {
-    result.memory[address] == @snapshots.bits(@values, state.memory, u16(address), model)
+    result.memory[address] == @snapshots.known(@values, state.memory, u16(address), model)
   }
 
   claim every address in 0..65_536 {
-    result.written[address] == @snapshots.bits(@values, state.written, u16(address), model)
+    result.written[address] == @snapshots.known(@values, state.written, u16(address), model)
   }
 
   View {
-    registers: range_list(0, 16).map(at => @values.bits(state.registers[at], model)),
-    memory: range_list(0, 65_536).map(at => @snapshots.bits(@values, state.memory, u16(at), model)),
+    registers: range_list(0, 16).map(at => @values.known(state.registers[at], model)),
+    memory: range_list(0, 65_536)
+      .map(at => @snapshots.known(@values, state.memory, u16(at), model)),
     written: range_list(0, 65_536)
-      .map(at => @snapshots.bits(@values, state.written, u16(at), model)),
+      .map(at => @snapshots.known(@values, state.written, u16(at), model)),
   }
 }
 
@@ -105,7 +111,9 @@ pub spec fn Machine.lists(self, exits: [Exit], model: Int, to: Destination, afte
 pub fn Machine.new(image: Image, fleet: [Model]) -> Machine {
   claim identical(result.image, image) and identical(result.fleet, fleet)
 
-  Machine { image, fleet, values: Values.new(fleet.size), snapshots: Snapshots.new() }
+  var values = Values.new(fleet.size)
+  feature_words = values.per_model(fleet.map(model => model.features.word))
+  Machine { image, fleet, values, snapshots: Snapshots.new(), feature_words }
 }
 
 // A model runs on past an instruction that it lacks, so that its later uses are found too.
@@ -178,9 +186,8 @@ fn Machine.execute(edit self, instruction: Instruction, models: ModelSet, state:
 
   (register, value) = match instruction {
     :compute(operation, a, b, operand) => (a, @compute(operation, b, operand, state))
-    :features(a) => (a, @values.per_model(@fleet.map(model => exactly(model.features.word))))
-    :has(a, feature) =>
-      (a, @values.per_model(@fleet.map(model => exactly(u16(model.features.has(feature))))))
+    :features(a) => (a, @feature_words)
+    :has(a, feature) => (a, @values.derive(:has(feature), @feature_words, zero))
     :input(a, _, _) => (a, unknown)
     :load(a, pointer) => (a, @load(pointer, models, state))
     :rom(a, pointer) => (a, @read_image(pointer, state))
@@ -192,7 +199,7 @@ fn Machine.execute(edit self, instruction: Instruction, models: ModelSet, state:
   prove every model in 0..@fleet.size {
     if models.has(model) {
       view = (old self).view(state, model)
-      view.set(register, @values.bits(value, model))
+      view.set(register, @values.known(value, model))
         == view.execute(@image, @fleet[model].features, instruction)
     }
   }
@@ -211,11 +218,7 @@ fn Machine.compute(
   proved require @has(state)
   claim @extends(old self) and @values.has(result)
   claim every model in 0..@fleet.size {
-    registers = (old self).view(state, model).registers
-    @values.bits(result, model) == known_bits.compute(operation, registers[left], match right {
-      :register(register) => registers[register]
-      :number(number) => exactly(number)
-    })
+    @values.known(result, model) == (old self).view(state, model).compute(operation, left, right)
   }
 
   operand = match right {
@@ -223,7 +226,7 @@ fn Machine.compute(
     :number(number) => @values.uniform(exactly(number))
   }
 
-  @values.combine(state.registers[left], operand, (x, y) => known_bits.compute(operation, x, y))
+  @values.derive(:compute(operation, right == :register(left)), state.registers[left], operand)
 }
 
 fn Machine.load(edit self, pointer: Pointer, models: ModelSet, state: State) -> Value {
@@ -231,7 +234,7 @@ fn Machine.load(edit self, pointer: Pointer, models: ModelSet, state: State) -> 
   claim @extends(old self) and @values.has(result)
   claim every model in 0..@fleet.size {
     if models.has(model) {
-      @values.bits(result, model) == (old self).view(state, model).load(pointer)
+      @values.known(result, model) == (old self).view(state, model).load(pointer)
     }
   }
 
@@ -245,7 +248,7 @@ fn Machine.load(edit self, pointer: Pointer, models: ModelSet, state: State) -> 
     invariant every done in 0..index {
       every model in 0..@fleet.size {
         if groups[done].1.has(model) {
-          @values.bits(loaded, model) == (old self).view(state, model).load(pointer)
+          @values.known(loaded, model) == (old self).view(state, model).load(pointer)
         }
       }
     }
@@ -257,29 +260,36 @@ fn Machine.load(edit self, pointer: Pointer, models: ModelSet, state: State) -> 
   loaded
 }
 
-fn Machine.load_at(edit self, base: KnownBits, pointer: Pointer, state: State) -> Value {
+fn Machine.load_at(edit self, base: Known, pointer: Pointer, state: State) -> Value {
   proved require @has(state)
   claim @extends(old self) and @values.has(result) and identical(@snapshots, old @snapshots)
   claim every model in 0..@fleet.size {
     view = (old self).view(state, model)
-    if view.registers[pointer.base] == base { @values.bits(result, model) == view.load(pointer) }
+    if view.registers[pointer.base] == base { @values.known(result, model) == view.load(pointer) }
   }
 
-  value = @snapshots.read(edit @values, state.memory, Addresses { base, offset: pointer.offset })
+  if base.choices() is some(bases) {
+    return @snapshots.read_each(edit @values, state.memory, bases, pointer.offset)
+  }
+
+  addresses = Addresses { base: base.bits, offset: pointer.offset }
+  words = @snapshots.read(edit @values, state.memory, addresses)
   prove every model in 0..@fleet.size {
     view = (old self).view(state, model)
-    if view.registers[pointer.base] == base { @values.bits(value, model) == view.load(pointer) }
+    if view.registers[pointer.base] == base {
+      @values.known(words, model).bits == view.bits_at(pointer)
+    }
   } by {
     view = (old self).view(state, model)
     if view.registers[pointer.base] == base {
-      prove view.load(pointer).includes(view.load(pointer))
-        and @values.bits(value, model).includes(@values.bits(value, model))
-      prove view.load(pointer).includes(@values.bits(value, model))
-      prove @values.bits(value, model).includes(view.load(pointer))
+      bits = @values.known(words, model).bits
+      prove view.bits_at(pointer).includes(view.bits_at(pointer)) and bits.includes(bits)
+      prove view.bits_at(pointer).includes(bits)
+      prove bits.includes(view.bits_at(pointer))
     }
   }
 
-  value
+  @values.derive(:read_widely, words, state.registers[pointer.base])
 }
 
 fn Machine.store(
@@ -324,7 +334,7 @@ fn Machine.store(
 fn Machine.store_at(
   edit self,
   source: Register,
-  base: KnownBits,
+  base: Known,
   pointer: Pointer,
   models: ModelSet,
   state: State,
@@ -342,7 +352,7 @@ fn Machine.store_at(
 
   store = Store {
     value: state.registers[source],
-    addresses: Addresses { base, offset: pointer.offset },
+    addresses: Addresses { base: base.bits, offset: pointer.offset },
     models,
   }
 
@@ -373,21 +383,21 @@ fn Machine.store_at(
 fn Machine.read_image(edit self, pointer: Pointer, state: State) -> Value {
   claim @extends(old self) and @values.has(result)
   claim every model in 0..@fleet.size {
-    @values.bits(result, model) == views.read_image(
+    @values.known(result, model) == views.read_image(
       @image,
       (old self).view(state, model).registers[pointer.base],
       pointer.offset,
     )
   }
 
-  @values.combine(state.registers[pointer.base], zero, (base, _) => {
+  @values.map(state.registers[pointer.base], base => {
     address = resolve(base, pointer) else return anything
     word = @image.words.get(address) else return anything
     exactly(u16.wrap(word))
   })
 }
 
-fn resolve(base: KnownBits, pointer: Pointer) -> Address? { (try base.exact()) +% pointer.offset }
+fn resolve(base: Known, pointer: Pointer) -> Address? { (try base.bits.exact()) +% pointer.offset }
 
 fn Machine.exits(
   edit self,
@@ -504,7 +514,7 @@ fn Machine.exits_through(
   exits
 }
 
-fn destination(base: KnownBits, pointer: Pointer, is_call: Bool) -> Destination {
+fn destination(base: Known, pointer: Pointer, is_call: Bool) -> Destination {
   target = resolve(base, pointer) else return :unknown
   if is_call { :call(target) } else { :jump(target) }
 }
@@ -528,38 +538,28 @@ fn Machine.exit_if(
   }
 
   passing = @where_may_hold(condition, state.registers[a], state.registers[b], models)
-  after = match condition {
-    :below => @bounded(state, a, b, or_equal: false)
-    :at_least => @bounded(state, b, a, or_equal: true)
-    :equal | :not_equal => state
-  }
-
+  halfway = @narrowed(state, a, condition, :left, state.registers[b])
+  after = @narrowed(halfway, b, condition, :right, state.registers[a])
   Exit { to: :jump(target), models: passing, state: after }
 }
 
 // Without this, a loop that fills a buffer would seem able to overwrite every saved test result.
-fn Machine.bounded(
+fn Machine.narrowed(
   edit self,
   state: State,
   register: Register,
-  bound: Register,
-  or_equal: Bool,
+  condition: Condition,
+  side: Side,
+  other: Value,
 ) -> State {
   proved require @has(state)
   claim @extends(old self) and @has(result)
   claim every model in 0..@fleet.size {
-    view = (old self).view(state, model)
-    @view(result, model) == view.set(
-      register,
-      known_bits.bounded(view.registers[register], view.registers[bound], or_equal),
-    )
+    @view(result, model) == (old self).view(state, model)
+      .narrowed(register, condition, side, (old @values).known(other, model))
   }
 
-  value = @values.combine(
-    state.registers[register],
-    state.registers[bound],
-    (a, b) => known_bits.bounded(a, b, or_equal),
-  )
+  value = @values.derive(:given(condition, side), state.registers[register], other)
   proof register_is_set(self, old self, state, register, value)
   state.with_register(register, value)
 }
@@ -578,21 +578,26 @@ fn Machine.where_may_hold(
 pub fn Machine.may_agree(self, take models: ModelSet, a: State, b: State) -> ModelSet {
   for register in 0..16 {
     if a.registers[register] != b.registers[register] {
-      models = @where_may_hold(:equal, a.registers[register], b.registers[register], models)
+      models = @where_bits_agree(a.registers[register], b.registers[register], models)
     }
   }
 
   if models.is_empty() { return models }
   for (x, y) in @snapshots.differences(a.memory, b.memory) {
-    models = @where_may_hold(:equal, x, y, models)
+    models = @where_bits_agree(x, y, models)
   }
 
   models
 }
 
+// Lists are left out, or a wait that tests an input would seem to change a known number.
+fn Machine.where_bits_agree(self, a: Value, b: Value, models: ModelSet) -> ModelSet {
+  @values.filter(models, a, b, (x, y) => known_bits.may_hold(:equal, x.bits, y.bits))
+}
+
 // Returns none if the register isn't fully known.
 pub fn Machine.number_in(self, state: State, register: Register, model: Int) -> u16? {
-  @values.on(state.registers[register], model).exact()
+  @values.on(state.registers[register], model).bits.exact()
 }
 
 // The state in which a callee begins.
@@ -655,7 +660,7 @@ pub fn Machine.merge(edit self, meeting: Meeting, edit held: State, incoming: St
     and early.extends(old self)
   prove every register in 0..16 {
     every model: Int {
-      @values.bits(registers[register], model) == early.values.bits(registers[register], model)
+      @values.known(registers[register], model) == early.values.known(registers[register], model)
     }
   }
 
@@ -679,20 +684,20 @@ pub fn Machine.merge(edit self, meeting: Meeting, edit held: State, incoming: St
     prove every at: u16 { now.written[at] == wanted.written[at] }
     prove every at in 0..16 {
       (now.registers[at] == was.registers[at])
-        == (early.values.bits(registers[at], model)
-          == (old @values).bits((old held).registers[at], model))
+        == (early.values.known(registers[at], model)
+          == (old @values).known((old held).registers[at], model))
     }
 
     prove every at: u16 {
       (now.memory[at] == was.memory[at])
-        == (midway.snapshots.bits(midway.values, memory, at, model)
-          == early.snapshots.bits(early.values, (old held).memory, at, model))
+        == (midway.snapshots.known(midway.values, memory, at, model)
+          == early.snapshots.known(early.values, (old held).memory, at, model))
     }
 
     prove every at: u16 {
       (now.written[at] == was.written[at])
-        == (@snapshots.bits(@values, written, at, model)
-          == midway.snapshots.bits(midway.values, (old held).written, at, model))
+        == (@snapshots.known(@values, written, at, model)
+          == midway.snapshots.known(midway.values, (old held).written, at, model))
     }
 
     views.same_parts(now, wanted)
@@ -716,18 +721,18 @@ fn merge_registers(
   claim values.extends(old values) and every value in result { values.has(value) }
   claim every register in 0..16 {
     every model in 0..values.model_count {
-      values.bits(result[register], model) == merged(
+      values.known(result[register], model) == merged(
         meeting.present.has(model),
         meeting.arriving.has(model),
-        (old values).bits(held[register], model),
-        (old values).bits(incoming[register], model),
+        (old values).known(held[register], model),
+        (old values).known(incoming[register], model),
       )
     }
   }
 
   claim every model in 0..values.model_count {
     changes = any register in 0..16 {
-      values.bits(result[register], model) != (old values).bits(held[register], model)
+      values.known(result[register], model) != (old values).known(held[register], model)
     }
 
     widened.has(model) == ((old widened).has(model) or (meeting.present.has(model) and changes))
@@ -739,18 +744,18 @@ fn merge_registers(
       and every done in 0..register { values.has(registers[done]) }
     invariant every done in 0..register {
       every model in 0..values.model_count {
-        values.bits(registers[done], model) == merged(
+        values.known(registers[done], model) == merged(
           meeting.present.has(model),
           meeting.arriving.has(model),
-          (old values).bits(held[done], model),
-          (old values).bits(incoming[done], model),
+          (old values).known(held[done], model),
+          (old values).known(incoming[done], model),
         )
       }
     }
 
     invariant every model in 0..values.model_count {
       changes = any done in 0..register {
-        values.bits(registers[done], model) != (old values).bits(held[done], model)
+        values.known(registers[done], model) != (old values).known(held[done], model)
       }
 
       widened.has(model) == ((old widened).has(model) or (meeting.present.has(model) and changes))

@@ -41,14 +41,20 @@ test "r0 stays 0" {
   expect exits_of("set r0, 5; jump 9") == [(:jump(9), [0, 1, 2])]
 }
 
+fn may_be(known: Known, number: Int) -> Bool {
+  list = known.listing else return known.bits.allows(u16(number))
+  known.bits.allows(u16(number))
+    and list.numbers.spans.any(span => span.first <= number <= span.last)
+}
+
 fn Machine.covers(self, state: State, model: Int, real: Landing) -> Bool {
   for register, number in real.registers {
-    if not @values.on(state.registers[register], model).allows(u16(number)) { return false }
+    if not may_be(@values.on(state.registers[register], model), number) { return false }
   }
 
   (real.ram.keys() + [0, 1, 2]).all(address => {
     value = @snapshots.get(state.memory, u16(address))
-    @values.on(value, model).allows(u16(real.ram.get(address) else 0))
+    may_be(@values.on(value, model), real.ram.get(address) else 0)
   })
 }
 

@@ -5,9 +5,10 @@
 part proofs/ram
 
 import bitset { BitSet }
-import ./known_bits { KnownBits, exactly }
+import ./knowledge { Known, anything, exactly }
+import ./known_bits { KnownBits }
 import ./models { ModelSet }
-import ./values { Meeting, Value, Values, merged }
+import ./values { Meeting, Value, Values, merged, unknown }
 
 pub type Snapshot = distinct u32
 
@@ -42,13 +43,13 @@ pub spec fn Snapshots.has(self, values: Values, snapshot: Snapshot) -> Bool {
 }
 
 // What's known of one word on one model.
-pub spec fn Snapshots.bits(
+pub spec fn Snapshots.known(
   self,
   values: Values,
   snapshot: Snapshot,
   address: u16,
   model: Int,
-) -> KnownBits {
+) -> Known {
   word(@branches, values, u32(snapshot), full_height, address, model)
 }
 
@@ -84,12 +85,7 @@ pub spec fn Addresses.has(self, address: u16) -> Bool { @base.allows(address -% 
 pub data Store { value: Value, addresses: Addresses, models: read ModelSet }
 
 // What a store leaves in one word.
-pub spec fn stored(
-  addresses: Addresses,
-  address: u16,
-  held: KnownBits,
-  value: KnownBits,
-) -> KnownBits {
+pub spec fn stored(addresses: Addresses, address: u16, held: Known, value: Known) -> Known {
   if not addresses.has(address) { return held }
   if addresses.base.low == addresses.base.high { value } else { held.join(value) }
 }
@@ -197,10 +193,10 @@ pub fn Snapshots.write(
   claim @fits(values) and @extends(values, old self, old values) and @has(values, result)
   claim every address: u16 {
     every model in 0..values.model_count {
-      held = (old self).bits(old values, snapshot, address, model)
-      @bits(values, result, address, model)
+      held = (old self).known(old values, snapshot, address, model)
+      @known(values, result, address, model)
         == if store.models.has(model) {
-          stored(store.addresses, address, held, (old values).bits(store.value, model))
+          stored(store.addresses, address, held, (old values).known(store.value, model))
         } else {
           held
         }
@@ -221,9 +217,9 @@ pub fn Snapshots.write(
       every model in 0..values.model_count {
         word(@branches, values, tree, full_height, other, model)
           == if other == address {
-            values.bits(changed, model)
+            values.known(changed, model)
           } else {
-            (old self).bits(old values, snapshot, other, model)
+            (old self).known(old values, snapshot, other, model)
           }
       }
     }
@@ -241,7 +237,7 @@ pub fn Snapshots.write(
   tree = write_in(edit @branches, edit values, whole(snapshot), store, edit done)
   prove every address: u16, model: Int {
     word(@branches, values, u32(snapshot), full_height, address, model)
-      == (old self).bits(old values, snapshot, address, model)
+      == (old self).known(old values, snapshot, address, model)
   }
 
   @root(tree)
@@ -330,7 +326,42 @@ fn write_in(
   written
 }
 
-// Returns the least value that covers what's at each of the addresses.
+// Joins the words at the sum of `offset` and each base, from the first base on.
+pub fn Snapshots.read_each(
+  self,
+  edit values: Values,
+  snapshot: Snapshot,
+  bases: [u16],
+  offset: u16,
+) -> Value {
+  proved require @has(values, snapshot)
+  claim values.extends(old values) and values.has(result)
+  claim every model in 0..values.model_count {
+    values.known(result, model)
+      == join_all(bases.map(base => @known(old values, snapshot, base +% offset, model)))
+  }
+
+  var covering = unknown
+  for index, base in bases {
+    word = @get(snapshot, base +% offset)
+    covering = if index == 0 { word } else { values.join(covering, word) }
+  }
+
+  covering
+}
+
+pub spec fn join_all(words: [Known]) -> Known {
+  claim every word in words {
+    every number: u16 {
+      if word.allows(number) { result.allows(number) }
+    }
+  }
+
+  last = words.last() else return anything
+  if words.size == 1 { last } else { join_all(words[..words.size - 1]).join(last) }
+}
+
+// Returns a value with the most bits known that covers what's at each of the addresses.
 pub fn Snapshots.read(
   self,
   edit values: Values,
@@ -341,8 +372,10 @@ pub fn Snapshots.read(
   claim values.extends(old values) and values.has(result)
   claim every bound: KnownBits {
     every model in 0..values.model_count {
-      bound.includes(values.bits(result, model)) == every address: u16 {
-        if addresses.has(address) { bound.includes(@bits(old values, snapshot, address, model)) }
+      bound.includes(values.known(result, model).bits) == every address: u16 {
+        if addresses.has(address) {
+          bound.includes(@known(old values, snapshot, address, model).bits)
+        }
       }
     }
   }
@@ -352,12 +385,7 @@ pub fn Snapshots.read(
   prove has_grown(@branches, values, @branches, values)
   prove addresses.has(first)
   prove every model in 0..values.model_count {
-    values.bits(covering, model) == @bits(values, snapshot, first, model)
-  }
-
-  if addresses.base.exact() is not none {
-    prove every address: u16 { addresses.has(address) == (address == first) }
-    return covering
+    values.known(covering, model).bits == @known(values, snapshot, first, model).bits
   }
 
   var done = Set<Part>()
@@ -394,7 +422,7 @@ fn read_in(
   proved require every earlier in done {
     every bound: KnownBits {
       every model in 0..values.model_count {
-        if bound.includes(values.bits(covering, model)) {
+        if bound.includes(values.known(covering, model).bits) {
           is_within(branches, start, addresses, earlier, model, bound)
         }
       }
@@ -404,8 +432,8 @@ fn read_in(
   claim values.extends(old values) and values.has(covering)
   claim every bound: KnownBits {
     every model in 0..values.model_count {
-      bound.includes(values.bits(covering, model))
-        == (bound.includes((old values).bits(old covering, model))
+      bound.includes(values.known(covering, model).bits)
+        == (bound.includes((old values).known(old covering, model).bits)
           and is_within(branches, start, addresses, part, model, bound))
     }
   }
@@ -413,7 +441,7 @@ fn read_in(
   claim every earlier in done {
     every bound: KnownBits {
       every model in 0..values.model_count {
-        if bound.includes(values.bits(covering, model)) {
+        if bound.includes(values.known(covering, model).bits) {
           is_within(branches, start, addresses, earlier, model, bound)
         }
       }
@@ -423,18 +451,18 @@ fn read_in(
   if part.is_unwanted() or done.has(part) { return }
 
   if part.height == 0 {
-    covering = values.join(covering, Value(part.tree))
+    covering = values.derive(:join_bits, covering, Value(part.tree))
     prove every bound: KnownBits {
       every model in 0..values.model_count {
-        bound.includes(values.bits(covering, model))
-          == (bound.includes((old values).bits(old covering, model))
-            and bound.includes(start.bits(Value(part.tree), model)))
+        bound.includes(values.known(covering, model).bits)
+          == (bound.includes((old values).known(old covering, model).bits)
+            and bound.includes(start.known(Value(part.tree), model).bits))
       }
     } by {
       known_bits.join_is_least(
         bound,
-        (old values).bits(old covering, model),
-        start.bits(Value(part.tree), model),
+        (old values).known(old covering, model).bits,
+        start.known(Value(part.tree), model).bits,
       )
     }
   } else {
@@ -444,7 +472,7 @@ fn read_in(
       invariant every earlier in done {
         every bound: KnownBits {
           every model in 0..values.model_count {
-            if bound.includes(values.bits(covering, model)) {
+            if bound.includes(values.known(covering, model).bits) {
               is_within(branches, start, addresses, earlier, model, bound)
             }
           }
@@ -453,8 +481,8 @@ fn read_in(
 
       invariant every bound: KnownBits {
         every model in 0..values.model_count {
-          bound.includes(values.bits(covering, model))
-            == (bound.includes((old values).bits(old covering, model))
+          bound.includes(values.known(covering, model).bits)
+            == (bound.includes((old values).known(old covering, model).bits)
               and every i in u16(0)..index {
                 is_within(
                   branches,
@@ -499,18 +527,18 @@ pub fn Snapshots.merge(
   claim @fits(values) and @extends(values, old self, old values) and @has(values, result)
   claim every address: u16 {
     every model in 0..values.model_count {
-      @bits(values, result, address, model) == merged(
+      @known(values, result, address, model) == merged(
         meeting.present.has(model),
         meeting.arriving.has(model),
-        (old self).bits(old values, held, address, model),
-        (old self).bits(old values, incoming, address, model),
+        (old self).known(old values, held, address, model),
+        (old self).known(old values, incoming, address, model),
       )
     }
   }
 
   claim every model in 0..values.model_count {
     changes = any address: u16 {
-      @bits(values, result, address, model) != (old self).bits(old values, held, address, model)
+      @known(values, result, address, model) != (old self).known(old values, held, address, model)
     }
 
     widened.has(model) == ((old widened).has(model) or (meeting.present.has(model) and changes))
@@ -646,8 +674,8 @@ fn merge_in(
 }
 
 // What an overlay leaves in one word.
-pub spec fn overlaid(mask: KnownBits, top: KnownBits, bottom: KnownBits) -> KnownBits {
-  if mask.high != 0 { top } else { bottom }
+pub spec fn overlaid(mask: Known, top: Known, bottom: Known) -> Known {
+  if mask.bits.high != 0 { top } else { bottom }
 }
 
 // Returns `top` wherever `mask` isn't zero, and `bottom` elsewhere.
@@ -662,10 +690,10 @@ pub fn Snapshots.overlay(
   claim @fits(values) and @extends(values, old self, old values) and @has(values, result)
   claim every address: u16 {
     every model in 0..values.model_count {
-      @bits(values, result, address, model) == overlaid(
-        (old self).bits(old values, mask, address, model),
-        (old self).bits(old values, top, address, model),
-        (old self).bits(old values, bottom, address, model),
+      @known(values, result, address, model) == overlaid(
+        (old self).known(old values, mask, address, model),
+        (old self).known(old values, top, address, model),
+        (old self).known(old values, bottom, address, model),
       )
     }
   }
@@ -745,8 +773,8 @@ pub proof fn snapshot_is_kept(
   about snapshots.extends(values, earlier, earlier_values), earlier.has(earlier_values, snapshot)
   claim snapshots.has(values, snapshot)
   claim every address: u16, model: Int {
-    snapshots.bits(values, snapshot, address, model)
-      == earlier.bits(earlier_values, snapshot, address, model)
+    snapshots.known(values, snapshot, address, model)
+      == earlier.known(earlier_values, snapshot, address, model)
   }
 }
 
@@ -762,7 +790,7 @@ pub proof fn new_values_fit(snapshots: Snapshots, values: Values, earlier: Value
 pub proof fn zeros_are_zero(snapshots: Snapshots, values: Values) {
   claim snapshots.has(values, zeros)
   claim every address: u16, model: Int {
-    snapshots.bits(values, zeros, address, model) == exactly(0)
+    snapshots.known(values, zeros, address, model) == exactly(0)
   }
 
   zero_tree(snapshots.branches, values, full_height)

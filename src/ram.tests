@@ -1,5 +1,4 @@
-import ./known_bits { exactly }
-import ./values { unknown, zero }
+import ./values { zero }
 
 fn Snapshots.set(
   edit self,
@@ -18,7 +17,7 @@ test "a write changes just the addresses that a pointer may have" (
   probes: List<u16>,
 ) {
   var snapshots = Snapshots.new(), values = Values.new(1)
-  base = exactly(a).join(exactly(b))
+  base = exactly(a).join(exactly(b)).bits
   updated = snapshots.write(edit values, zeros, Store {
     value: unknown,
     addresses: Addresses { base, offset },
@@ -58,7 +57,7 @@ test "a read covers every word that it may be of" {
     offset: 0xff,
   })
 
-  expect values.on(value, 0) == KnownBits { low: 0x11, high: 0x13 }
+  expect values.on(value, 0).bits == KnownBits { low: 0x11, high: 0x13 }
 }
 
 test "a merge keeps the models apart" {
@@ -70,7 +69,7 @@ test "a merge keeps the models apart" {
   merged =
     snapshots.merge(edit values, Meeting { present, arriving }, zeros, incoming, edit widened)
   expect [0, 1, 2].map(model => values.on(snapshots.get(merged, 0x1234), model))
-    == [exactly(0), KnownBits { low: 0, high: 1 }, exactly(1)]
+    == [exactly(0), Known { bits: KnownBits { low: 0, high: 1 } }, exactly(1)]
   expect widened.list() == [1]
   expect snapshots.set(values, merged, 0x1234, zero) == zeros
 }

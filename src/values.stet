@@ -2,7 +2,8 @@
 //
 // Each distinct value is stored once, so a value is copied and compared as one number. No operation
 // lets what one model holds affect what another does.
-import ./known_bits { KnownBits, anything, exactly }
+import ./cells { Cell, Cells, Rule, results_cached }
+import ./knowledge { Known, exactly }
 import ./models { ModelSet }
 
 pub type Value = distinct u32
@@ -10,26 +11,45 @@ pub type Value = distinct u32
 pub const zero = Value(0)
 pub const unknown = Value(1)
 
-// A column has an item for each model, or else just one if it's the same for them all, as most are.
+// A column has a cell for each model, or else just one if it's the same for them all, as most are.
+type Columns = Map<List<Cell>, ()>
+
 pub type Values {
   pub readonly model_count: Size,
   pub readonly everyone: ModelSet,
-  columns: Map<List<KnownBits>, ()>,
+  cells: Cells,
+  columns: Columns,
+  results: Map<(Rule, Value, Value), Value> = Map(),
 }
   claim every model: Int { @everyone.has(model) == (0 <= model < @model_count) }
   claim @model_count > 0 and @columns.size >= 2
   claim @columns.size >= 2
-    and @columns.entry_list()[0].key == [exactly(0)]
-    and @columns.entry_list()[1].key == [anything]
+    and @columns.entry_list()[0].key == [cells.zero]
+    and @columns.entry_list()[1].key == [cells.unknown]
+  claim every value: Value, model: Int { @cells.has(cell_in(@columns, value, model)) }
+  claim every key, value in @results {
+    Int(key.1) < @columns.size
+      and Int(key.2) < @columns.size
+      and Int(value) < @columns.size
+      and every model in 0..@model_count {
+        @cells.known(cell_in(@columns, value, model)) == key.0.apply(
+          @cells.known(cell_in(@columns, key.1, model)),
+          @cells.known(cell_in(@columns, key.2, model)),
+        )
+      }
+  }
+
+spec fn cell_in(columns: Columns, value: Value, model: Int) -> Cell {
+  column = columns.entry_list().get(Int(value)) else return cells.unknown
+  column.key.get(if column.key.size == 1 { 0 } else { model }) else cells.unknown
+}
 
 pub fn Values.has(self, value: Value) -> Bool { Int(value) < @columns.size }
 
 // What's known of the value on one model. The claims below give each result in these terms, from
 // that model's operands alone.
-pub spec fn Values.bits(self, value: Value, model: Int) -> KnownBits {
-  if not @has(value) { return anything }
-  column = @columns.entry_list()[Int(value)].key
-  column.get(if column.size == 1 { 0 } else { model }) else anything
+pub spec fn Values.known(self, value: Value, model: Int) -> Known {
+  @cells.known(cell_in(@columns, value, model))
 }
 
 // Every earlier value still means what it did.
@@ -37,7 +57,7 @@ pub spec fn Values.extends(self, earlier: Values) -> Bool {
   @model_count == earlier.model_count
     and @columns.size >= earlier.columns.size
     and every value: Value, model: Int {
-      if earlier.has(value) { @bits(value, model) == earlier.bits(value, model) }
+      if earlier.has(value) { @known(value, model) == earlier.known(value, model) }
     }
 }
 
@@ -48,54 +68,70 @@ pub fn Values.new(model_count: Size) -> Values {
   require model_count > 0
   claim result.model_count == model_count
 
-  var columns = Map<List<KnownBits>, ()>()
-  columns[[exactly(0)]] = ()
-  columns[[anything]] = ()
-  Values { model_count, everyone: ModelSet.new().complement(model_count), columns }
+  var columns = Columns()
+  columns[[cells.zero]] = ()
+  columns[[cells.unknown]] = ()
+  everyone = ModelSet.new().complement(model_count)
+  Values { model_count, everyone, cells: Cells.new(), columns }
 }
 
-pub fn Values.uniform(edit self, bits: KnownBits) -> Value {
+pub fn Values.uniform(edit self, known: Known) -> Value {
   claim @extends(old self) and @has(result)
-  claim every model in 0..@model_count { @bits(result, model) == bits }
+  claim every model in 0..@model_count { @known(result, model) == known }
 
-  @stored([bits])
+  cell = @cells.store(known)
+  @stored([cell])
 }
 
-pub fn Values.per_model(edit self, column: [KnownBits]) -> Value {
-  require column.size == @model_count
+pub fn Values.per_model(edit self, numbers: [u16]) -> Value {
+  require numbers.size == @model_count
   claim @extends(old self) and @has(result)
-  claim every model in 0..@model_count { @bits(result, model) == column[model] }
+  claim every model in 0..@model_count { @known(result, model) == exactly(numbers[model]) }
 
-  if column.all(bits => bits == column[0]) { @uniform(column[0]) } else { @stored(column) }
+  var column = List<Cell>()
+  for model, number in numbers {
+    invariant @extends(old self) and column.size == model
+    invariant every done, cell in column {
+      @cells.has(cell) and @cells.known(cell) == exactly(numbers[done])
+    }
+
+    column.push(@cells.store(exactly(number)))
+  }
+
+  @stored(column)
 }
 
-fn Values.stored(edit self, column: [KnownBits]) -> Value {
-  claim @extends(old self) and @has(result) and @columns.entry_list()[Int(result)].key == column
+fn Values.stored(edit self, column: [Cell]) -> Value {
+  proved require (column.size == 1 or column.size == @model_count)
+    and every cell in column { @cells.has(cell) }
+  claim @extends(old self) and @has(result) and identical(@cells, old @cells)
+  claim every model in 0..@model_count { cell_in(@columns, result, model) == item(column, model) }
 
-  Value(@columns.position_or_insert(column, ()))
+  is_uniform = column.all(cell => cell == column[0])
+  Value(@columns.position_or_insert(if is_uniform { column[..1] } else { column }, ()))
 }
 
-fn Values.column(self, value: Value) -> [KnownBits] { @columns.key_at(Int(value)) }
+fn Values.column(self, value: Value) -> [Cell] { @columns.key_at(Int(value)) }
 
-fn item(column: [KnownBits], model: Int) -> KnownBits {
+fn item(column: [Cell], model: Int) -> Cell {
   if column is [only] { only } else { column[model] }
 }
 
-pub fn Values.on(self, value: Value, model: Int) -> KnownBits {
-  claim result == @bits(value, model)
+pub fn Values.on(self, value: Value, model: Int) -> read Known {
+  claim result == @known(value, model)
 
-  item(@column(value), model)
+  @cells.get(item(@column(value), model))
 }
 
-// Returns the least and the greatest number that the value may be, on any model.
+// Returns bounds on the numbers that the value may be, on any model.
 pub fn Values.extremes(self, value: Value) -> (u16, u16) {
   claim every model in 0..@model_count {
-    result.0 <= @bits(value, model).low and @bits(value, model).high <= result.1
+    result.0 <= @known(value, model).bits.low and @known(value, model).bits.high <= result.1
   }
 
   var least = u16.max_value(), greatest = u16(0)
   for model in 0..@model_count {
-    bits = @on(value, model)
+    bits = @on(value, model).bits
     least = min(least, bits.low)
     greatest = max(greatest, bits.high)
   }
@@ -103,31 +139,67 @@ pub fn Values.extremes(self, value: Value) -> (u16, u16) {
   (least, greatest)
 }
 
-pub fn Values.combine(
-  edit self,
-  a: Value,
-  b: Value,
-  f: fn(KnownBits, KnownBits) -> KnownBits,
-) -> Value {
+pub fn Values.derive(edit self, rule: Rule, a: Value, b: Value) -> Value {
   claim @extends(old self) and @has(result)
   claim every model in 0..@model_count {
-    @bits(result, model) == f((old self).bits(a, model), (old self).bits(b, model))
+    @known(result, model) == rule.apply((old self).known(a, model), (old self).known(b, model))
   }
 
-  left = @column(a)
-  right = @column(b)
-  if left is [x] and right is [y] { return @uniform(f(x, y)) }
-  @per_model(List.filled_by(@model_count, model => f(item(left, model), item(right, model))))
+  if @results.get((rule, a, b)) is some(cached) { return cached }
+  if @results.size > results_cached { @results.clear() }
+
+  (left, right) = (copy @column(a), copy @column(b))
+  var column = List<Cell>()
+  for model in 0..if left.size == 1 and right.size == 1 { 1 } else { @model_count } {
+    invariant @extends(old self) and column.size == model
+    invariant every done, cell in column {
+      @cells.has(cell)
+        and @cells.known(cell) == rule.apply((old self).known(a, done), (old self).known(b, done))
+    }
+
+    column.push(@cells.derive(rule, item(left, model), item(right, model)))
+  }
+
+  value = @stored(column)
+  @results[(rule, a, b)] = value
+  value
+}
+
+// Calls `f` once for each thing that the value is on some model.
+pub fn Values.map(edit self, value: Value, f: fn(Known) -> Known) -> Value {
+  claim @extends(old self) and @has(result)
+  claim every model in 0..@model_count {
+    @known(result, model) == f((old self).known(value, model))
+  }
+
+  operands = copy @column(value)
+  var column = List<Cell>(), results = Map<Cell, Cell>()
+  for model in 0..if operands.size == 1 { 1 } else { @model_count } {
+    invariant @extends(old self) and column.size == model
+    invariant every operand, cell in results {
+      @cells.has(cell) and @cells.known(cell) == f((old @cells).known(operand))
+    }
+
+    invariant every done, cell in column {
+      @cells.has(cell) and @cells.known(cell) == f((old self).known(value, done))
+    }
+
+    operand = operands[model]
+    if not results.has(operand) { results[operand] = @cells.store(f(@cells.get(operand))) }
+    column.push(results[operand])
+  }
+
+  @stored(column)
 }
 
 pub fn Values.join(edit self, a: Value, b: Value) -> Value {
   require @has(a)
   claim @extends(old self) and @has(result)
   claim every model in 0..@model_count {
-    @bits(result, model) == (old self).bits(a, model).join((old self).bits(b, model))
+    @known(result, model) == (old self).known(a, model).join((old self).known(b, model))
   }
 
-  if a == b { a } else { @combine(a, b, (x, y) => x.join(y)) }
+  if a == b { a } else { @derive(:join, a, b) }
 }
 
 // Returns those of the models on which the two values pass the test.
@@ -136,16 +208,16 @@ pub fn Values.filter(
   models: ModelSet,
   a: Value,
   b: Value,
-  passes: fn(KnownBits, KnownBits) -> Bool,
+  passes: fn(Known, Known) -> Bool,
 ) -> ModelSet {
   claim every model in 0..@model_count {
-    result.has(model) == (models.has(model) and passes(@bits(a, model), @bits(b, model)))
+    result.has(model) == (models.has(model) and passes(@known(a, model), @known(b, model)))
   }
 
   left = @column(a)
   right = @column(b)
   if left is [x] and right is [y] {
-    return if passes(x, y) { models } else { ModelSet.new() }
+    return if passes(@cells.get(x), @cells.get(y)) { models } else { ModelSet.new() }
   }
 
   var passing = ModelSet.new()
@@ -154,26 +226,28 @@ pub fn Values.filter(
     invariant every other in 0..@model_count {
       passing.has(other)
         == ((any done in 0..index { listed[done] == other })
-          and passes(@bits(a, other), @bits(b, other)))
+          and passes(@known(a, other), @known(b, other)))
     }
 
-    if passes(item(left, model), item(right, model)) { passing.add(model) }
+    if passes(@cells.get(item(left, model)), @cells.get(item(right, model))) { passing.add(model) }
   }
 
   passing
 }
 
 pub fn Values.maybe_nonzero(self, value: Value) -> ModelSet {
-  claim every model in 0..@model_count { result.has(model) == (@bits(value, model).high != 0) }
+  claim every model in 0..@model_count {
+    result.has(model) == (@known(value, model).bits.high != 0)
+  }
 
-  @filter(@everyone, value, zero, (bits, _) => bits.high != 0)
+  @filter(@everyone, value, zero, (known, _) => known.bits.high != 0)
 }
 
 // Divides the models by what the value is on each.
-pub fn Values.groups(self, value: Value, models: ModelSet) -> List<(KnownBits, ModelSet)> {
+pub fn Values.groups(self, value: Value, models: ModelSet) -> List<(Known, ModelSet)> {
   claim every group in result {
     every model in 0..@model_count {
-      group.1.has(model) == (models.has(model) and @bits(value, model) == group.0)
+      group.1.has(model) == (models.has(model) and @known(value, model) == group.0)
     }
   }
 
@@ -188,18 +262,19 @@ pub fn Values.groups(self, value: Value, models: ModelSet) -> List<(KnownBits, M
   }
 
   column = @column(value)
-  if column is [only] { return [(only, models)] }
+  if column is [only] { return [(@cells.get(only), models)] }
 
-  var groups = Map<KnownBits, ModelSet>()
+  var groups = Map<Cell, ModelSet>()
   for model in 0..@model_count {
-    invariant every bits, group in groups {
-      every other in 0..@model_count {
-        group.has(other) == (other < model and models.has(other) and @bits(value, other) == bits)
+    invariant every cell, group in groups {
+      @cells.has(cell) and every other in 0..@model_count {
+        group.has(other)
+          == (other < model and models.has(other) and cell_in(@columns, value, other) == cell)
       }
     }
 
     invariant every other in 0..model {
-      if models.has(other) { groups.has(@bits(value, other)) }
+      if models.has(other) { groups.has(cell_in(@columns, value, other)) }
     }
 
     if models.has(model) {
@@ -207,7 +282,7 @@ pub fn Values.groups(self, value: Value, models: ModelSet) -> List<(KnownBits, M
     }
   }
 
-  groups.into_list()
+  groups.into_list().map(((cell, group)) => (copy @cells.get(cell), group))
 }
 
 // Returns a value that is `inside` on these models, and `outside` on the others.
@@ -215,26 +290,23 @@ pub fn Values.select(edit self, models: ModelSet, inside: Value, outside: Value)
   require @has(inside) and @has(outside)
   claim @extends(old self) and @has(result)
   claim every model in 0..@model_count {
-    @bits(result, model) == (old self).bits(if models.has(model) { inside } else { outside }, model)
+    @known(result, model)
+      == (old self).known(if models.has(model) { inside } else { outside }, model)
   }
 
   if inside == outside or models.is_empty() { return outside }
   if models.has_all(@everyone) { return inside }
-  @per_model(
+  (chosen, others) = (@column(inside), @column(outside))
+  @stored(
     List.filled_by(
       @model_count,
-      model => @on(if models.has(model) { inside } else { outside }, model),
+      model => item(if models.has(model) { chosen } else { others }, model),
     )
   )
 }
 
 // What a merge leaves on one model.
-pub spec fn merged(
-  is_present: Bool,
-  arrives: Bool,
-  held: KnownBits,
-  incoming: KnownBits,
-) -> KnownBits {
+pub spec fn merged(is_present: Bool, arrives: Bool, held: Known, incoming: Known) -> Known {
   if is_present == arrives { held.join(incoming) } else if is_present { held } else { incoming }
 }
 
@@ -250,53 +322,54 @@ pub fn Values.merge(
   require @has(held) and @has(incoming)
   claim @extends(old self) and @has(result)
   claim every model in 0..@model_count {
-    @bits(result, model) == merged(
+    @known(result, model) == merged(
       meeting.present.has(model),
       meeting.arriving.has(model),
-      (old self).bits(held, model),
-      (old self).bits(incoming, model),
+      (old self).known(held, model),
+      (old self).known(incoming, model),
     )
   }
 
   claim every model in 0..@model_count {
     widened.has(model)
       == ((old widened).has(model)
-        or (meeting.present.has(model) and @bits(result, model) != @bits(held, model)))
+        or (meeting.present.has(model) and @known(result, model) != @known(held, model)))
   }
 
   if held == incoming { return held }
 
-  before = @column(held)
-  offered = @column(incoming)
-  var column = List.filled(@model_count, anything)
+  // Any value would do for a model that's on neither side. Joining keeps a uniform column uniform.
+  joined = @derive(:join, held, incoming)
+  (before, offered, both) = (@column(held), @column(incoming), @column(joined))
+  var column = List.filled(@model_count, cells.unknown)
   for model in 0..@model_count {
+    invariant every cell in column { @cells.has(cell) }
     invariant every done in 0..model {
-      column[done] == merged(
+      @cells.known(column[done]) == merged(
         meeting.present.has(done),
         meeting.arriving.has(done),
-        @bits(held, done),
-        @bits(incoming, done),
+        @known(held, done),
+        @known(incoming, done),
       )
     }
 
     invariant every other in 0..@model_count {
       widened.has(other)
         == ((old widened).has(other)
-          or (other < model and meeting.present.has(other) and column[other] != @bits(held, other)))
+          or (other < model
+            and meeting.present.has(other)
+            and @cells.known(column[other]) != @known(held, other)))
     }
 
-    (was, comes) = (item(before, model), item(offered, model))
     is_present = meeting.present.has(model)
     if is_present != meeting.arriving.has(model) {
-      column[model] = if is_present { was } else { comes }
+      column[model] = item(if is_present { before } else { offered }, model)
       continue
     }
 
-    // Any value would do for a model that's on neither side. Joining keeps a uniform column
-    // uniform.
-    column[model] = was.join(comes)
-    if is_present and column[model] != was { widened.add(model) }
+    column[model] = item(both, model)
+    if is_present and column[model] != item(before, model) { widened.add(model) }
   }
 
-  @per_model(column)
+  @stored(column)
 }

@@ -1,8 +1,10 @@
+import ./knowledge { anything }
+
 // With so few numbers, columns are often uniform or equal.
 type Small = u16 where it < 3
 
 fn Values.of(edit self, numbers: [Small; 3]) -> Value {
-  @per_model(numbers.map(number => exactly(number)))
+  @per_model(numbers.map(number => u16(number)))
 }
 
 fn set_of(members: [Bool; 3]) -> ModelSet {
@@ -29,12 +31,14 @@ test "each operation works on one model at a time" (
   var values = Values.new(3)
   a = values.of(xs)
   b = values.of(ys)
-  total = values.combine(a, b, (x, y) => known_bits.compute(:add, x, y))
+  total = values.derive(:compute(:add, false), a, b)
+  doubled = values.map(a, x => exactly(2 * x.bits.low))
   selected = values.select(set_of(chosen), a, b)
-  smaller = values.filter(set_of(chosen), a, b, (x, y) => x.low < y.low)
+  smaller = values.filter(set_of(chosen), a, b, (x, y) => x.bits.low < y.bits.low)
   groups = values.groups(a, set_of(chosen))
   for model in 0..3 {
     expect values.on(total, model) == exactly(xs[model] + ys[model])
+    expect values.on(doubled, model) == exactly(2 * xs[model])
     expect values.on(selected, model) == exactly(if chosen[model] { xs[model] } else { ys[model] })
     expect smaller.has(model) == (chosen[model] and xs[model] < ys[model])
     expect groups.filter(group => group.1.has(model)).map(group => group.0)

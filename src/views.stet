@@ -5,74 +5,90 @@
 import ./blocks { Block }
 import ./features { FeatureSet }
 import ./image { Image }
-import ./instructions { Address, Condition, Instruction, Pointer, Register }
-import ./known_bits { KnownBits, anything, bounded, compute, exactly, may_hold }
+import ./instructions { Address, Condition, Instruction, Operand, Operation, Pointer, Register }
+import ./knowledge { Known, Side, anything, exactly, may_hold, read_widely }
+import ./known_bits { KnownBits }
 import ./machine { Destination }
 import ./processor { Core, Ram }
-import ./ram { Addresses, overlaid, stored }
+import ./ram { Addresses, join_all, overlaid, stored }
 import ./values { merged }
 
 // One model's part of a `machine.State`.
-pub spec data View { registers: [KnownBits], memory: [KnownBits], written: [KnownBits] }
+pub spec data View { registers: [Known], memory: [Known], written: [Known] }
   where registers.size == 16 and memory.size == 65_536 and written.size == 65_536
 
-pub spec fn View.set(self, register: Register, bits: KnownBits) -> View {
+pub spec fn View.set(self, register: Register, known: Known) -> View {
   if register == 0 {
     self
   } else {
-    View { ..self, registers: @registers.with_item_at(register, bits) }
+    View { ..self, registers: @registers.with_item_at(register, known) }
   }
 }
 
 pub spec fn View.addresses(self, pointer: Pointer) -> Addresses {
-  Addresses { base: @registers[pointer.base], offset: pointer.offset }
+  Addresses { base: @registers[pointer.base].bits, offset: pointer.offset }
 }
 
-// Joins the words at those of the addresses that are below `end`, and at the one with the least
+// Joins the bits at those of the addresses that are below `end`, and at the one with the least
 // base.
-spec fn joined(memory: [KnownBits], addresses: Addresses, end: Int) -> KnownBits {
+spec fn joined(memory: [Known], addresses: Addresses, end: Int) -> KnownBits {
   require memory.size == 65_536, 0 <= end <= 65_536
   claim every bound: KnownBits {
     bound.includes(result)
-      == (bound.includes(memory[addresses.base.low +% addresses.offset]) and every address: u16 {
-        if address < end and addresses.has(address) { bound.includes(memory[address]) }
-      })
+      == (bound.includes(memory[addresses.base.low +% addresses.offset].bits)
+        and every address: u16 {
+          if address < end and addresses.has(address) { bound.includes(memory[address].bits) }
+        })
   }
 
-  if end == 0 { return memory[addresses.base.low +% addresses.offset] }
+  if end == 0 { return memory[addresses.base.low +% addresses.offset].bits }
   lower = joined(memory, addresses, end - 1)
-  if addresses.has(u16(end - 1)) { lower.join(memory[end - 1]) } else { lower }
+  if addresses.has(u16(end - 1)) { lower.join(memory[end - 1].bits) } else { lower }
 }
 
-pub spec fn View.load(self, pointer: Pointer) -> KnownBits {
+pub spec fn View.bits_at(self, pointer: Pointer) -> KnownBits {
   opaque
 
   claim every bound: KnownBits {
     bound.includes(result) == every address: u16 {
-      if @addresses(pointer).has(address) { bound.includes(@memory[address]) }
+      if @addresses(pointer).has(address) { bound.includes(@memory[address].bits) }
     }
   }
 
-  prove @addresses(pointer).has(@registers[pointer.base].low +% pointer.offset)
+  prove @addresses(pointer).has(@registers[pointer.base].bits.low +% pointer.offset)
 
   joined(@memory, @addresses(pointer), 65_536)
 }
 
-pub spec fn View.store(self, bits: KnownBits, pointer: Pointer) -> View {
+pub spec fn View.load(self, pointer: Pointer) -> Known {
+  opaque
+  index = @registers[pointer.base]
+  bases = index.choices() else return read_widely(@bits_at(pointer), index)
+  join_all(bases.map(base => @memory[base +% pointer.offset]))
+}
+
+pub spec fn View.store(self, known: Known, pointer: Pointer) -> View {
   View {
     registers: @registers,
     memory: range_list(0, 65_536)
-      .map(at => stored(@addresses(pointer), u16(at), @memory[at], bits)),
+      .map(at => stored(@addresses(pointer), u16(at), @memory[at], known)),
     written: range_list(0, 65_536)
       .map(at => stored(@addresses(pointer), u16(at), @written[at], anything)),
   }
 }
 
-pub spec fn read_image(image: Image, base: KnownBits, offset: u16) -> KnownBits {
-  if base.exact() is some(number) and image.words.get(number +% offset) is some(word) {
+pub spec fn read_image(image: Image, base: Known, offset: u16) -> Known {
+  if base.bits.exact() is some(number) and image.words.get(number +% offset) is some(word) {
     exactly(u16.wrap(word))
   } else {
     anything
+  }
+}
+
+pub spec fn View.compute(self, operation: Operation, left: Register, right: Operand) -> Known {
+  match right {
+    :register(n) => knowledge.compute(operation, @registers[left], @registers[n], n == left)
+    :number(n) => knowledge.compute(operation, @registers[left], exactly(n), false)
   }
 }
 
@@ -83,9 +99,7 @@ pub spec fn View.execute(
   instruction: Instruction,
 ) -> View {
   match instruction {
-    :compute(operation, a, b, :register(n)) =>
-      @set(a, compute(operation, @registers[b], @registers[n]))
-    :compute(operation, a, b, :number(n)) => @set(a, compute(operation, @registers[b], exactly(n)))
+    :compute(operation, a, b, operand) => @set(a, @compute(operation, b, operand))
     :features(a) => @set(a, exactly(features.word))
     :has(a, feature) => @set(a, exactly(u16(features.has(feature))))
     :input(a, _, _) => @set(a, anything)
@@ -108,17 +122,23 @@ pub spec fn View.run(self, image: Image, features: FeatureSet, first: Address, e
   before.execute(image, features, instruction)
 }
 
+pub spec fn View.narrowed(
+  self,
+  register: Register,
+  condition: Condition,
+  side: Side,
+  other: Known,
+) -> View {
+  @set(register, @registers[register].given(condition, side, other))
+}
+
 // What's known once the condition is found to hold.
 pub spec fn View.given(self, condition: Condition, a: Register, b: Register) -> View {
-  match condition {
-    :below => @set(a, bounded(@registers[a], @registers[b], false))
-    :at_least => @set(b, bounded(@registers[b], @registers[a], true))
-    :equal | :not_equal => self
-  }
+  @narrowed(a, condition, :left, @registers[b]).narrowed(b, condition, :right, @registers[a])
 }
 
 pub spec fn View.target(self, pointer: Pointer, is_call: Bool) -> Destination {
-  base = @registers[pointer.base].exact() else return :unknown
+  base = @registers[pointer.base].bits.exact() else return :unknown
   if is_call { :call(base +% pointer.offset) } else { :jump(base +% pointer.offset) }
 }
 
@@ -133,7 +153,7 @@ pub spec fn View.may_skip(self, index: Register, last_case: u16, skipped: u16) -
 
 pub proof fn case_is_in_range(view: View, index: Register, last_case: u16, skipped: u16) {
   claim if view.may_skip(index, last_case, skipped) {
-    min(view.registers[index].low, last_case) <= skipped <= view.registers[index].high
+    min(view.registers[index].bits.low, last_case) <= skipped <= view.registers[index].bits.high
   }
 }
 
@@ -182,7 +202,7 @@ pub spec fn View.may_leave(
       .may_go(block.last, instruction, to, after)
 }
 
-spec fn zeros(count: Int) -> [KnownBits] { range_list(0, count).map(_ => exactly(0)) }
+spec fn zeros(count: Int) -> [Known] { range_list(0, count).map(_ => exactly(0)) }
 
 pub spec fn at_reset() -> View {
   View { registers: zeros(16), memory: zeros(65_536), written: zeros(65_536) }
@@ -241,7 +261,7 @@ pub spec fn View.covers(self, core: Core, at_call: Ram) -> Bool {
   (every register in 0..16 { @registers[register].allows(core.registers[register]) })
     and every address: u16 {
       @memory[address].allows(core.ram[address])
-        and (@written[address].high != 0 or core.ram[address] == at_call[address])
+        and (@written[address].bits.high != 0 or core.ram[address] == at_call[address])
     }
 }
 
@@ -269,26 +289,6 @@ pub proof fn instruction_is_covered(
   require view.covers(core, at_call)
   claim view.execute(image, features, instruction)
     .covers(core.execute(image, features, instruction, input), at_call)
-
-  if instruction is :compute(operation, _, b, :register(n)) {
-    known_bits.compute_misses_no_result(
-      operation,
-      view.registers[b],
-      view.registers[n],
-      core.registers[b],
-      core.registers[n],
-    )
-  }
-
-  if instruction is :compute(operation, _, b, :number(n)) {
-    known_bits.compute_misses_no_result(
-      operation,
-      view.registers[b],
-      exactly(n),
-      core.registers[b],
-      n,
-    )
-  }
 
   if instruction is :load(_, pointer) { load_is_covered(view, core, at_call, pointer) }
   if instruction is :store(a, pointer) {
@@ -348,17 +348,6 @@ pub proof fn way_is_covered(
     }
 
     test_is_covered(view, core, at_call, found, a, b)
-  } else {
-    if instruction is :switch(index, last_case) {
-      skipped = min(core.registers[index], last_case)
-      known_bits.no_possible_branch_is_closed(
-        if skipped < last_case { :equal } else { :at_least },
-        view.registers[index],
-        exactly(skipped),
-        core.registers[index],
-        skipped,
-      )
-    }
   }
 }
 
@@ -373,15 +362,6 @@ proof fn test_is_covered(
   require view.covers(core, at_call), condition.holds(core.registers[a], core.registers[b])
   claim may_hold(condition, view.registers[a], view.registers[b])
   claim view.given(condition, a, b).covers(core, at_call)
-
-  (x, y) = (core.registers[a], core.registers[b])
-  if condition == :below {
-    known_bits.bounding_misses_no_number(view.registers[a], view.registers[b], false, x, y)
-  }
-
-  if condition == :at_least {
-    known_bits.bounding_misses_no_number(view.registers[b], view.registers[a], true, y, x)
-  }
 }
 
 pub proof fn call_is_covered(view: View, core: Core, at_call: Ram, pointer: Pointer) {

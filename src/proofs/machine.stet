@@ -20,7 +20,7 @@ proof fn register_is_set(
   claim machine.has(state.with_register(register, value))
   claim every model: Int {
     machine.view(state.with_register(register, value), model)
-      == earlier.view(state, model).set(register, machine.values.bits(value, model))
+      == earlier.view(state, model).set(register, machine.values.known(value, model))
   }
 
   state_is_kept(machine, earlier, state)

@@ -28,8 +28,8 @@ spec fn word(
   height: Height,
   address: u16,
   model: Int,
-) -> KnownBits {
-  values.bits(Value(leaf(branches, tree, height, address)), model)
+) -> Known {
+  values.known(Value(leaf(branches, tree, height, address)), model)
 }
 
 spec fn starts_with(branches: Branches, earlier: Branches) -> Bool {
@@ -155,7 +155,7 @@ spec fn is_written(
         is_hit =
           store.models.has(model) and is_wanted(store.addresses, part.carries, part.height, address)
         word(branches, values, tree, part.height, address, model)
-          == if is_hit { held.join(values.bits(store.value, model)) } else { held }
+          == if is_hit { held.join(values.known(store.value, model)) } else { held }
       }
     }
 }
@@ -209,7 +209,7 @@ spec fn is_within(
 ) -> Bool {
   every address: u16 {
     if is_wanted(addresses, part.carries, part.height, address) {
-      bound.includes(word(branches, values, part.tree, part.height, address, model))
+      bound.includes(word(branches, values, part.tree, part.height, address, model).bits)
     }
   }
 }
@@ -239,7 +239,7 @@ proof fn within_by_children(
       every address: u16 {
         below = part.below(addresses, index, child(branches, part.tree, index))
         if is_wanted(addresses, below.carries, below.height, address) {
-          bound.includes(word(branches, values, below.tree, below.height, address, model))
+          bound.includes(word(branches, values, below.tree, below.height, address, model).bits)
         }
       }
     } by {
@@ -299,7 +299,7 @@ spec fn merged_word(
   merge: Merge,
   address: u16,
   model: Int,
-) -> KnownBits {
+) -> Known {
   merged(
     is_in(sets, merge.present, model),
     is_in(sets, merge.arriving, model),
