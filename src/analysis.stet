@@ -1,18 +1,25 @@
 // Follows every path from reset, for all of the models together, until nothing more is learned.
 import ./blocks { Labels }
 import ./contexts { Context, Contexts, Pass, outermost }
+import ./detail { Detail }
 import ./fleet_loops { FleetLoops }
 import ./graph { EdgeKind, Graph, NodeId, Place }
 import ./image { Image }
 import ./instructions { Address }
 import ./machine { Destination, Exit, Machine, State, at_reset }
-import ./models { Model, ModelSet }
+import ./models { Model, ModelSet, both }
 import ./passes { Move, Passes }
 import ./verdicts { find_sites, judge }
 import ./views { View }
 import ./worklist { Task, Worklist }
 
-type Analysis { graph: Graph, passes: Passes, worklist: Worklist = Worklist.new() }
+type Analysis {
+  graph: Graph,
+  passes: Passes,
+  worklist: Worklist = Worklist.new(),
+  // The models that came to an unknown target for want of a list.
+  unlisted: ModelSet = ModelSet.new(),
+}
 
 // Whatever is waiting in the graph is on the worklist.
 spec fn Analysis.is_on_track(self) -> Bool {
@@ -30,14 +37,17 @@ pub fn explore(
   claim result.is_finished()
   claim identical(result.machine.image, image) and identical(result.machine.fleet, fleet)
 
-  // A search can show that a refused model's loops aren't as they seemed.
-  var known = FleetLoops.new(image, fleet.size)
+  // A search can show that a refused model's loops aren't as they seemed. If that doesn't help, it
+  // may need more detail.
+  var known = FleetLoops.new(image, fleet.size), details = List.filled(fleet.size, Detail.bits)
   loop {
-    searched = search(image, fleet, chains_per_call, known)
+    searched = search(image, fleet, chains_per_call, known, details)
     abandoned = searched.passes.abandoned(searched.graph)
-    if not known.correct(searched.graph, abandoned, refused_by(searched.graph)) {
-      return take searched.graph
-    }
+    refused = refused_by(searched.graph)
+    uncorrected = known.correct(searched.graph, abandoned, refused)
+    raised = detail.raise(edit details, both(searched.unlisted, uncorrected))
+    if uncorrected.has_all(refused) and raised.is_empty() { return take searched.graph }
+    known.forget_guesses(raised)
   }
 }
 
@@ -50,7 +60,13 @@ fn refused_by(found: Graph) -> ModelSet {
   refused
 }
 
-fn search(image: Image, fleet: [Model], chains_per_call: u16, known: FleetLoops) -> Analysis {
+fn search(
+  image: Image,
+  fleet: [Model],
+  chains_per_call: u16,
+  known: FleetLoops,
+  details: [Detail],
+) -> Analysis {
   from image, fleet
   claim result.graph.is_finished()
   claim identical(result.graph.machine.image, image)
@@ -59,7 +75,7 @@ fn search(image: Image, fleet: [Model], chains_per_call: u16, known: FleetLoops)
   var analysis = Analysis {
     graph: Graph {
       labels: Labels.of(image),
-      machine: Machine.new(image, fleet),
+      machine: Machine.new(image, fleet, details.map(chosen => chosen.step_limit)),
       contexts: Contexts.new(fleet.size, chains_per_call),
     },
     passes: Passes.new(known),
@@ -182,7 +198,12 @@ fn Analysis.take_exit(edit self, source: NodeId, exit: Exit) {
     :call(address) => @call(source, address, exit.models, exit.state)
     :caller if context == outermost => {}  // The processor halts.
     :caller => @return_from(context, exit.models, exit.state)
-    :unknown => @graph.lose(source, exit.models)
+    :unknown => {
+      register = @graph.machine.image.steering_register(@graph.nodes[source].block.last)
+        else panic("r0 is always known")
+      @unlisted.add_all(@graph.machine.unlisted(exit.state, register, exit.models))
+      @graph.lose(source, exit.models)
+    }
   }
 
   prove @graph.keeps_node_of(old @graph, source, 0)

@@ -18,6 +18,7 @@ pub type Rule =
   | compute(Operation, is_same: Bool)
   | given(Condition, Side)
   | read_widely   // The operands are the words that were read, and the index.
+  | keep          // The second operand is the limit on a list's steps.
   | has(Feature)  // The first operand is the feature word.
 
 pub fn Rule.apply(self, a: Known, b: Known) -> Known {
@@ -27,6 +28,7 @@ pub fn Rule.apply(self, a: Known, b: Known) -> Known {
     :compute(operation, is_same) => knowledge.compute(operation, a, b, is_same)
     :given(condition, side) => a.given(condition, side, b)
     :read_widely => knowledge.read_widely(a.bits, b)
+    :keep => a.kept(b.bits.low)
     :has(feature) => exactly(u16(FeatureSet { word: a.bits.low }.has(feature)))
   }
 }

@@ -297,9 +297,9 @@ test "a counted loop's passes use up no chains of callers" {
 }
 
 test "other loops have their passes merged, and are never cut short" {
-  lazy =
-    "top: bne r2, r0, ready; set r2, idle; ready: call r2; {each("", "add r8, r8, 1")}; jump top"
-  expect verdict_after("{lazy}; idle: ret") == :unknown
+  // The two registers are equal on each pass, but that's lost once passes are merged.
+  paired = "top: bne r2, r3, spoil; set r2, 1; set r3, 1; {each("", "add r8, r8, 1")}; jump top"
+  expect verdict_after("{paired}; spoil: mul r2, r2, 3; halt") == :unsafe
 
   ending = each("bne r3, r4, top", "in r5, meter, 0; bne r5, r0, top")
   expect verdict_after(

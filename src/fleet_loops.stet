@@ -25,18 +25,23 @@ pub fn FleetLoops.new(image: Image, model_count: Size) -> FleetLoops {
 }
 
 // Makes one kind of correction for each refused model, the surest first, since one misread loop can
-// make others fail too. Returns false if there's none left to make.
+// make others fail too. Returns the models that have none left to make.
 pub fn FleetLoops.correct(
   edit self,
   found: Graph,
   abandoned: HeaderModels,
   refused: ModelSet,
-) -> Bool {
+) -> ModelSet {
   var unchanged = copy refused
   unchanged.remove_all(@add_jumps(found, unchanged))
   unchanged.remove_all(@add_guesses(:likely, abandoned, unchanged))
   unchanged.remove_all(@add_guesses(:unlikely, abandoned, unchanged))
-  not unchanged.has_all(refused)
+  unchanged
+}
+
+// A loop that was abandoned before may be followed once more is known.
+pub fn FleetLoops.forget_guesses(edit self, models: ModelSet) {
+  for _, edit guessing in @guesses { guessing.remove_all(models) }
 }
 
 // Adds the computed jumps that these models took, and returns those whose loops that changes.

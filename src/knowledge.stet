@@ -44,6 +44,19 @@ pub fn any_input() -> Known {
   listed(known_bits.anything, all_numbers())
 }
 
+pub fn one_of(numbers: [u16]) -> Known {
+  claim every number in numbers { result.allows(number) }
+
+  var bits = known_bits.exactly(numbers.first() else 0)
+  for index, number in numbers {
+    invariant every done in 0..index { bits.allows(numbers[done]) }
+
+    bits = bits.join(known_bits.exactly(number))
+  }
+
+  listed(bits, NumberSet.of(numbers))
+}
+
 pub spec fn Known.allows(self, number: u16) -> Bool {
   @bits.allows(number) and if @listing is some(list) { list.numbers.has(number) } else { true }
 }

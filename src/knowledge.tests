@@ -1,9 +1,3 @@
-fn one_of(numbers: [u16]) -> Known {
-  var known = exactly(numbers[0]).kept(1)
-  for number in numbers { known = known.join(exactly(number)) }
-  known
-}
-
 fn range(first: Int, end: Int) -> List<u16> { List.filled_by(end - first, at => u16(first + at)) }
 
 fn with_number(operation: Operation, a: Known, number: u16) -> Known {
@@ -12,6 +6,7 @@ fn with_number(operation: Operation, a: Known, number: u16) -> Known {
 
 test "a mix of two numbers' bits is no choice" {
   expect one_of([10, 5]).choices() == [5, 10]
+  expect one_of([10]).join(exactly(5)) == one_of([10, 5])
   expect exactly(4).join(exactly(5)).choices() is none
 }
 

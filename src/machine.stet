@@ -4,7 +4,7 @@ part proofs/machine
 import ./blocks { Block }
 import ./image { Image }
 import ./instructions { Address, Condition, Instruction, Operand, Operation, Pointer, Register }
-import ./knowledge { Known, Side, anything, exactly, may_hold }
+import ./knowledge { Known, Side, any_input, exactly, may_hold, one_of, read_widely }
 import ./known_bits
 import ./models { Model, ModelSet }
 import ./ram { Addresses, Snapshot, Snapshots, Store }
@@ -34,8 +34,10 @@ pub type Machine {
   values: Values,
   snapshots: Snapshots,
   feature_words: Value,
+  step_limits: Value,
 }
   claim @values.model_count == @fleet.size and @snapshots.fits(@values)
+  claim @values.has(@step_limits)
   claim @values.has(@feature_words) and every position, model in @fleet {
     @values.known(@feature_words, position) == exactly(model.features.word)
   }
@@ -81,10 +83,15 @@ pub spec fn Machine.view(self, state: State, model: Int) -> View {
   }
 }
 
+pub spec fn Machine.step_limit(self, model: Int) -> u16 {
+  @values.known(@step_limits, model).bits.low
+}
+
 // It has only stored more, which changes no earlier state.
 pub spec fn Machine.extends(self, earlier: Machine) -> Bool {
   identical(@image, earlier.image)
     and identical(@fleet, earlier.fleet)
+    and @step_limits == earlier.step_limits
     and @snapshots.extends(@values, earlier.snapshots, earlier.values)
 }
 
@@ -98,7 +105,8 @@ pub spec fn Machine.may_leave(
   after: View,
 ) -> Bool {
   0 <= model < @fleet.size
-    and @view(on_entry, model).may_leave(@image, @fleet[model].features, block, to, after)
+    and @view(on_entry, model)
+      .may_leave(@image, @fleet[model].features, @step_limit(model), block, to, after)
 }
 
 // One of the exits takes the model to `to`, with this view.
@@ -108,12 +116,15 @@ pub spec fn Machine.lists(self, exits: [Exit], model: Int, to: Destination, afte
   }
 }
 
-pub fn Machine.new(image: Image, fleet: [Model]) -> Machine {
+// Each model has a limit for `Known.kept`. With a limit of 0, it keeps no lists at all.
+pub fn Machine.new(image: Image, fleet: [Model], step_limits: [u16]) -> Machine {
+  from image, fleet
   claim identical(result.image, image) and identical(result.fleet, fleet)
 
   var values = Values.new(fleet.size)
   feature_words = values.per_model(fleet.map(model => model.features.word))
-  Machine { image, fleet, values, snapshots: Snapshots.new(), feature_words }
+  limits = values.per_model(step_limits)
+  Machine { image, fleet, values, snapshots: Snapshots.new(), feature_words, step_limits: limits }
 }
 
 // A model runs on past an instruction that it lacks, so that its later uses are found too.
@@ -137,7 +148,7 @@ pub fn Machine.run(edit self, block: Block, models: ModelSet, on_entry: State) -
     invariant every model in 0..@fleet.size {
       if models.has(model) {
         @view(state, model) == (old self).view(on_entry, model)
-          .run(@image, @fleet[model].features, block.first, address)
+          .run(@image, @fleet[model].features, @step_limit(model), block.first, address)
       }
     }
 
@@ -179,16 +190,16 @@ fn Machine.execute(edit self, instruction: Instruction, models: ModelSet, state:
   claim @extends(old self) and @has(result)
   claim every model in 0..@fleet.size {
     if models.has(model) {
-      @view(result, model)
-        == (old self).view(state, model).execute(@image, @fleet[model].features, instruction)
+      @view(result, model) == (old self).view(state, model)
+        .execute(@image, @fleet[model].features, @step_limit(model), instruction)
     }
   }
 
-  (register, value) = match instruction {
+  (register, found) = match instruction {
     :compute(operation, a, b, operand) => (a, @compute(operation, b, operand, state))
     :features(a) => (a, @feature_words)
     :has(a, feature) => (a, @values.derive(:has(feature), @feature_words, zero))
-    :input(a, _, _) => (a, unknown)
+    :input(a, _, _) => (a, @values.uniform(any_input()))
     :load(a, pointer) => (a, @load(pointer, models, state))
     :rom(a, pointer) => (a, @read_image(pointer, state))
     :store(a, pointer) => return @store(a, pointer, models, state)
@@ -196,11 +207,12 @@ fn Machine.execute(edit self, instruction: Instruction, models: ModelSet, state:
       return state
   }
 
+  value = @values.derive(:keep, found, @step_limits)
   prove every model in 0..@fleet.size {
     if models.has(model) {
       view = (old self).view(state, model)
       view.set(register, @values.known(value, model))
-        == view.execute(@image, @fleet[model].features, instruction)
+        == view.execute(@image, @fleet[model].features, @step_limit(model), instruction)
     }
   }
 
@@ -391,13 +403,12 @@ fn Machine.read_image(edit self, pointer: Pointer, state: State) -> Value {
   }
 
   @values.map(state.registers[pointer.base], base => {
-    address = resolve(base, pointer) else return anything
-    word = @image.words.get(address) else return anything
-    exactly(u16.wrap(word))
+    bases = base.choices() else return read_widely(known_bits.anything, base)
+    addresses = bases.map(number => number +% pointer.offset)
+    if addresses.any(address => address >= @image.words.size) { return any_input() }
+    one_of(addresses.map(address => u16.wrap(@image.words[address])))
   })
 }
-
-fn resolve(base: Known, pointer: Pointer) -> Address? { (try base.bits.exact()) +% pointer.offset }
 
 fn Machine.exits(
   edit self,
@@ -488,35 +499,37 @@ fn Machine.cases(
   exits
 }
 
+// Models that have the same target take it together, whatever their other targets are.
 fn Machine.exits_through(
-  self,
+  edit self,
   pointer: Pointer,
   models: ModelSet,
   state: State,
   is_call: Bool,
 ) -> List<Exit> {
-  claim every exit in result { exit.state == state }
+  proved require @has(state)
+  claim @extends(old self) and every exit in result { @has(exit.state) }
   claim every model in 0..@fleet.size {
     every to: Destination, after: View {
-      view = @view(state, model)
       @lists(result, model, to, after)
-        == (models.has(model) and to == view.target(pointer, is_call) and after == view)
+        == (models.has(model)
+          and (old self).view(state, model).may_go_through(pointer, is_call, to, after))
     }
   }
 
-  groups = @values.groups(state.registers[pointer.base], models)
-  exits = groups.map(((base, group)) => Exit {
-    to: destination(base, pointer, is_call),
-    models: group,
-    state,
-  })
+  (choosers, lost) = @values.choosers(state.registers[pointer.base], models)
+  var exits: List<Exit> = [Exit { to: :unknown, models: lost, state }]
+  for base in choosers.keys().sorted() {
+    number = @values.uniform(exactly(base))
+    target = base +% pointer.offset
+    exits.push(Exit {
+      to: if is_call { :call(target) } else { :jump(target) },
+      models: choosers[base],
+      state: @narrowed(state, pointer.base, :equal, :left, number),
+    })
+  }
 
   exits
-}
-
-fn destination(base: Known, pointer: Pointer, is_call: Bool) -> Destination {
-  target = resolve(base, pointer) else return :unknown
-  if is_call { :call(target) } else { :jump(target) }
 }
 
 fn Machine.exit_if(
@@ -593,6 +606,11 @@ pub fn Machine.may_agree(self, take models: ModelSet, a: State, b: State) -> Mod
 // Lists are left out, or a wait that tests an input would seem to change a known number.
 fn Machine.where_bits_agree(self, a: Value, b: Value, models: ModelSet) -> ModelSet {
   @values.filter(models, a, b, (x, y) => known_bits.may_hold(:equal, x.bits, y.bits))
+}
+
+// Returns those of the models on which only bits of the register are known.
+pub fn Machine.unlisted(self, state: State, register: Register, models: ModelSet) -> ModelSet {
+  @values.filter(models, state.registers[register], zero, (known, _) => known.listing is none)
 }
 
 // Returns none if the register isn't fully known.

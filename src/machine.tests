@@ -9,7 +9,7 @@ import ./fixtures { followed_part, image_of, three_models }
 fn exits_of(source: Str) -> List<(Destination, List<Size>)> {
   image = image_of(source)
   fleet = three_models()
-  var machine = Machine.new(image, fleet)
+  var machine = Machine.new(image, fleet, [0, 0, 0])
   exits = machine.run(Labels.of(image).block_at(image, 0), ModelSet.of([0, 1, 2]), at_reset)
   exits.map(exit => (exit.to, exit.models.list()))
 }
@@ -29,12 +29,12 @@ test "each model has its own target for a computed jump" {
   expect exits_of("has r1, mul; rom r1, r1+3; call r1; word 20; word 30")
     == [(:call(20), [0]), (:call(30), [1, 2])]
   expect exits_of("has r1, mul; in r2, meter, 0; and r1, r1, r2; jump r1+7")
-    == [(:jump(7), [0]), (:unknown, [1, 2])]
+    == [(:unknown, [1, 2]), (:jump(7), [0])]
 }
 
 test "each model loads and stores at its own address" {
   expect exits_of("has r1, mul; set r2, 9; store r2, r1+4; has r1, div; load r3, r1+4; jump r3")
-    == [(:jump(9), [0, 2]), (:jump(0), [1])]
+    == [(:jump(0), [1]), (:jump(9), [0, 2])]
 }
 
 test "r0 stays 0" {

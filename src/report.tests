@@ -63,7 +63,7 @@ test "a gap in a path is shown" {
 }
 
 test "a use isn't called guarded or unreached outright if an unknown target could lead to it" {
-  source = "has r1, mul; xor r1, r1, 1; in r2, meter, 0; and r1, r1, r2; jump r1+5;"
+  source = "has r1, mul; sub r1, r1, 1; in r2, meter, 0; and r1, r1, r2; jump r1+5;"
     + "mul r1, r1, 2; halt; div r1, r1, 2"
   expect printed.parse(report_on(source, "a:\nb: mul")).uses.map(use => use.status) == [
     "guarded by 0x0004 (jump r1+0x0005), unless an unknown target leads to it",

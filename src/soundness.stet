@@ -64,6 +64,7 @@ spec fn is_in(found: Graph, model: Int, id: NodeId, real: Processor) -> Bool {
     and entered.run(
       found.machine.image,
       found.machine.fleet[model].features,
+      found.machine.step_limit(model),
       node.block.first,
       real.pc,
     ).covers(real.core, ram_at_call(real.stack))
@@ -125,12 +126,15 @@ proof fn step_is_covered(found: Graph, model: Int, id: NodeId, real: Processor, 
   if found.node(id) is some(node)
       and found.entry(id, model) is some(entered)
       and image.instruction_at(real.pc) is some(instruction) {
-    before = entered.run(image, features, node.block.first, real.pc)
-    view = entered.run(image, features, node.block.first, real.pc + 1)
+    step_limit = found.machine.step_limit(model)
+    before = entered.run(image, features, step_limit, node.block.first, real.pc)
+    view = entered.run(image, features, step_limit, node.block.first, real.pc + 1)
     core = real.core.execute(image, features, instruction, input)
     at_call = ram_at_call(real.stack)
     next = real.step(image, features, input)
-    views.instruction_is_covered(before, real.core, at_call, image, features, instruction, input)
+    views.instruction_is_covered(
+      before, real.core, at_call, image, features, step_limit, instruction, input,
+    )
     prove node.block.runs_straight(image)
     if real.pc < node.block.last {
       prove is_in(found, model, id, next)
@@ -151,17 +155,18 @@ proof fn step_is_covered(found: Graph, model: Int, id: NodeId, real: Processor, 
         }
         :call(pointer) => {
           target = core.address(pointer)
+          aimed = view.toward(pointer, target)
           views.call_is_covered(view, core, at_call, pointer)
-          prove found.follows(id, model, :call(target), view)
+          prove found.follows(id, model, :call(target), aimed)
           prove next.stack[..next.stack.size - 1] == real.stack
             and ram_at_call(next.stack) == core.ram
           prove every callee: Context {
-            if found.follows_call(id, model, target, view, callee) {
+            if found.follows_call(id, model, target, aimed, callee) {
               is_covered(found, model, next)
             }
           } by {
             // The run enters the callee in the context that the graph gave this call.
-            lands(found, model, Place { context: callee, address: target }, view.entering(), next)
+            lands(found, model, Place { context: callee, address: target }, aimed.entering(), next)
           }
         }
         else => {

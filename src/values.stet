@@ -285,6 +285,35 @@ pub fn Values.groups(self, value: Value, models: ModelSet) -> List<(Known, Model
   groups.into_list().map(((cell, group)) => (copy @cells.get(cell), group))
 }
 
+// Returns the models on which the value has each choice, and those on which it has too many.
+pub fn Values.choosers(self, value: Value, models: ModelSet) -> (Map<u16, ModelSet>, ModelSet) {
+  claim every model in 0..@model_count {
+    result.1.has(model) == (models.has(model) and @known(value, model).choices() is none)
+  }
+
+  claim every model in 0..@model_count {
+    every number: u16 {
+      (result.0.get(number) is some(choosing) and choosing.has(model))
+        == (models.has(model)
+          and @known(value, model).choices() is some(choices)
+          and choices.has(number))
+    }
+  }
+
+  var choosers = Map<u16, ModelSet>(), lost = ModelSet.new()
+  for (known, group) in @groups(value, models) {
+    if known.choices() is some(choices) {
+      for number in choices {
+        choosers.get_or_insert(number, ModelSet.new()).add_all(group)
+      }
+    } else {
+      lost.add_all(group)
+    }
+  }
+
+  (choosers, lost)
+}
+
 // Returns a value that is `inside` on these models, and `outside` on the others.
 pub fn Values.select(edit self, models: ModelSet, inside: Value, outside: Value) -> Value {
   require @has(inside) and @has(outside)

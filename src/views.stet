@@ -6,7 +6,7 @@ import ./blocks { Block }
 import ./features { FeatureSet }
 import ./image { Image }
 import ./instructions { Address, Condition, Instruction, Operand, Operation, Pointer, Register }
-import ./knowledge { Known, Side, anything, exactly, may_hold, read_widely }
+import ./knowledge { Known, Side, any_input, anything, exactly, may_hold, one_of, read_widely }
 import ./known_bits { KnownBits }
 import ./machine { Destination }
 import ./processor { Core, Ram }
@@ -78,11 +78,9 @@ pub spec fn View.store(self, known: Known, pointer: Pointer) -> View {
 }
 
 pub spec fn read_image(image: Image, base: Known, offset: u16) -> Known {
-  if base.bits.exact() is some(number) and image.words.get(number +% offset) is some(word) {
-    exactly(u16.wrap(word))
-  } else {
-    anything
-  }
+  bases = base.choices() else return read_widely(known_bits.anything, base)
+  if any number in bases { number +% offset >= image.words.size } { return any_input() }
+  one_of(bases.map(number => u16.wrap(image.words.get(number +% offset) else 0)))
 }
 
 pub spec fn View.compute(self, operation: Operation, left: Register, right: Operand) -> Known {
@@ -96,30 +94,40 @@ pub spec fn View.execute(
   self,
   image: Image,
   features: FeatureSet,
+  step_limit: u16,
   instruction: Instruction,
 ) -> View {
-  match instruction {
-    :compute(operation, a, b, operand) => @set(a, @compute(operation, b, operand))
-    :features(a) => @set(a, exactly(features.word))
-    :has(a, feature) => @set(a, exactly(u16(features.has(feature))))
-    :input(a, _, _) => @set(a, anything)
-    :load(a, pointer) => @set(a, @load(pointer))
-    :store(a, pointer) => @store(@registers[a], pointer)
-    :rom(a, pointer) => @set(a, read_image(image, @registers[pointer.base], pointer.offset))
+  (register, found) = match instruction {
+    :compute(operation, a, b, operand) => (a, @compute(operation, b, operand))
+    :features(a) => (a, exactly(features.word))
+    :has(a, feature) => (a, exactly(u16(features.has(feature))))
+    :input(a, _, _) => (a, any_input())
+    :load(a, pointer) => (a, @load(pointer))
+    :rom(a, pointer) => (a, read_image(image, @registers[pointer.base], pointer.offset))
+    :store(a, pointer) => return @store(@registers[a], pointer)
     :output(_, _, _) | :halt | :ret | :jump(_) | :call(_) | :switch(_, _) | :branch(_, _, _, _) =>
-      self
+      return self
   }
+
+  @set(register, found.kept(step_limit))
 }
 
 // Executes the instructions from `first` up to, but not including, `end`.
-pub spec fn View.run(self, image: Image, features: FeatureSet, first: Address, end: Int) -> View {
+pub spec fn View.run(
+  self,
+  image: Image,
+  features: FeatureSet,
+  step_limit: u16,
+  first: Address,
+  end: Int,
+) -> View {
   require end <= 65_536
   decreases max(end, 0)
 
   if end <= first { return self }
-  before = @run(image, features, first, end - 1)
+  before = @run(image, features, step_limit, first, end - 1)
   instruction = image.instruction_at(u16(end - 1)) else return before
-  before.execute(image, features, instruction)
+  before.execute(image, features, step_limit, instruction)
 }
 
 pub spec fn View.narrowed(
@@ -137,9 +145,23 @@ pub spec fn View.given(self, condition: Condition, a: Register, b: Register) -> 
   @narrowed(a, condition, :left, @registers[b]).narrowed(b, condition, :right, @registers[a])
 }
 
-pub spec fn View.target(self, pointer: Pointer, is_call: Bool) -> Destination {
-  base = @registers[pointer.base].bits.exact() else return :unknown
-  if is_call { :call(base +% pointer.offset) } else { :jump(base +% pointer.offset) }
+// What's known once the pointer is found to lead to the target.
+pub spec fn View.toward(self, pointer: Pointer, target: Address) -> View {
+  @narrowed(pointer.base, :equal, :left, exactly(target -% pointer.offset))
+}
+
+pub spec fn View.may_go_through(
+  self,
+  pointer: Pointer,
+  is_call: Bool,
+  to: Destination,
+  after: View,
+) -> Bool {
+  bases = @registers[pointer.base].choices() else return to == :unknown and after == self
+  :jump(target) | :call(target) = to else return false
+  (to is :call(_)) == is_call
+    and bases.has(target -% pointer.offset)
+    and after == @toward(pointer, target)
 }
 
 pub spec fn View.may_skip(self, index: Register, last_case: u16, skipped: u16) -> Bool {
@@ -169,8 +191,8 @@ pub spec fn View.may_go(
   match instruction {
     :halt => false
     :ret => to == :caller and after == self
-    :jump(pointer) => to == @target(pointer, false) and after == self
-    :call(pointer) => to == @target(pointer, true) and after == self
+    :jump(pointer) => @may_go_through(pointer, false, to, after)
+    :call(pointer) => @may_go_through(pointer, true, to, after)
     :branch(condition, a, b, target) => {
       opposite = condition.opposite()
       (to == :jump(target)
@@ -191,6 +213,7 @@ pub spec fn View.may_leave(
   self,
   image: Image,
   features: FeatureSet,
+  step_limit: u16,
   block: Block,
   to: Destination,
   after: View,
@@ -198,7 +221,7 @@ pub spec fn View.may_leave(
   opaque
   (every address in Int(block.first)..block.last { image.instruction_at(u16(address)) is not none })
     and image.instruction_at(block.last) is some(instruction)
-    and @run(image, features, block.first, block.last + 1)
+    and @run(image, features, step_limit, block.first, block.last + 1)
       .may_go(block.last, instruction, to, after)
 }
 
@@ -283,11 +306,12 @@ pub proof fn instruction_is_covered(
   at_call: Ram,
   image: Image,
   features: FeatureSet,
+  step_limit: u16,
   instruction: Instruction,
   input: u16,
 ) {
   require view.covers(core, at_call)
-  claim view.execute(image, features, instruction)
+  claim view.execute(image, features, step_limit, instruction)
     .covers(core.execute(image, features, instruction, input), at_call)
 
   if instruction is :load(_, pointer) { load_is_covered(view, core, at_call, pointer) }
@@ -366,9 +390,15 @@ proof fn test_is_covered(
 
 pub proof fn call_is_covered(view: View, core: Core, at_call: Ram, pointer: Pointer) {
   require view.covers(core, at_call)
-  claim view.target(pointer, true) == :unknown
-    or view.target(pointer, true) == :call(core.address(pointer))
-  claim view.entering().covers(core, core.ram)
+  claim view.may_go_through(pointer, true, :unknown, view)
+    or view.may_go_through(
+      pointer,
+      true,
+      :call(core.address(pointer)),
+      view.toward(pointer, core.address(pointer)),
+    )
+  claim view.toward(pointer, core.address(pointer)).covers(core, at_call)
+  claim view.toward(pointer, core.address(pointer)).entering().covers(core, core.ram)
 }
 
 pub proof fn return_is_covered(

@@ -107,7 +107,14 @@ pub spec fn Graph.may_leave(self, id: NodeId, model: Int, to: Destination, view:
   @node(id) is some(node)
     and 0 <= model < @machine.fleet.size
     and @entry(id, model) is some(entered)
-    and entered.may_leave(@machine.image, @machine.fleet[model].features, node.block, to, view)
+    and entered.may_leave(
+      @machine.image,
+      @machine.fleet[model].features,
+      @machine.step_limit(model),
+      node.block,
+      to,
+      view,
+    )
 }
 
 pub spec fn Graph.is_settled(self, id: NodeId, model: Int) -> Bool {

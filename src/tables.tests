@@ -1,0 +1,175 @@
+// Tests that jumps and calls through tables and pointers are followed to just their targets.
+import ./fixtures { report_on, targets_in }
+
+const inverters = "mini-600:\nhome-1500: mul battery\nsolar-3000: mul div battery fan wifi"
+
+test "a table in the image is followed as far as its bound, and no further" {
+  source = """
+    has r1, mul; store r1, 0x100
+    main: in r1, serial, 0; set r4, 3; bge r1, r4, main; rom r2, r1+table; call r2; jump main
+    status: out r3, panel, 0; ret
+    scale: load r1, 0x100; beq r1, r0, scaled; mul r3, r3, 10
+    scaled: ret
+    cool: has r1, fan; beq r1, r0, cooled; out r3, fan, 0
+    cooled: ret
+    table: word status; word scale; word cool; word 0x7777
+    """
+  expect report_on(source, inverters) == """
+    Verdicts
+      mini-600    safe
+      home-1500   safe
+      solar-3000  safe
+
+    Optional instructions
+      0x000c  mul r3, r3, 10  needs mul  guarded by 0x000b (beq r1, r0, 0x000d)
+      0x0010  out r3, fan, 0  needs fan  guarded by 0x000f (beq r1, r0, 0x0011)
+    """
+}
+
+test "a bound that lets in one command too many is unsafe" {
+  source = """
+    in r1, serial, 0; set r4, 2; blt r4, r1, done; rom r2, r1+table; call r2
+    done: halt
+    status: out r3, panel, 0; ret
+    reset: out r0, bridge, 0; ret
+    upload: out r3, wifi, 0; ret
+    table: word status; word reset; word upload
+    """
+  expect report_on(source, inverters) == """
+    Verdicts
+      mini-600    unsafe  needs wifi at 0x000a
+      home-1500   unsafe  needs wifi at 0x000a
+      solar-3000  safe
+
+    Optional instructions
+      0x000a  out r3, wifi, 0  needs wifi  UNGUARDED
+
+    0x000a  out r3, wifi, 0: needs wifi
+      Affects mini-600, home-1500
+      Path from reset on mini-600:
+      0x0000-0x0002  blt r4, r1, 0x0005  not taken
+      0x0003-0x0004  call r2             to 0x000a
+      0x000a-0x000a  out r3, wifi, 0     <- here
+    """
+}
+
+test "a path names the target that overwrites a saved result" {
+  source = """
+    has r1, mul; store r1, 0x100; in r1, serial, 0; and r1, r1, 1; rom r2, r1+table; call r2
+    load r1, 0x100; beq r1, r0, done; mul r3, r3, 10
+    done: halt
+    status: out r3, panel, 0; ret
+    enable: set r1, 1; store r1, 0x100; ret
+    table: word status; word enable
+    """
+  expect report_on(source, inverters) == """
+    Verdicts
+      mini-600    unsafe  needs mul at 0x0008
+      home-1500   safe
+      solar-3000  safe
+
+    Optional instructions
+      0x0008  mul r3, r3, 10  needs mul  UNGUARDED
+
+    0x0008  mul r3, r3, 10: needs mul
+      Affects mini-600
+      Path from reset on mini-600:
+      0x0000-0x0005  call r2             to 0x000c, returns
+      0x0006-0x0007  beq r1, r0, 0x0009  not taken
+      0x0008-0x0008  mul r3, r3, 10      <- here
+    """
+}
+
+test "each model may fill its own table in RAM, and skip the empty slots" {
+  source = """
+    set r2, status; store r2, 0x200; has r1, battery; beq r1, r0, next; set r2, charge
+    store r2, 0x201
+    next: has r1, wifi; beq r1, r0, main; set r2, upload; store r2, 0x202
+    main: in r1, serial, 0; set r4, 3; bge r1, r4, main; load r2, r1+0x200; beq r2, r0, main
+    call r2; jump main
+    status: out r3, panel, 0; ret
+    charge: out r3, battery, 0; ret
+    upload: out r3, wifi, 0; ret
+    """
+  expect report_on(source, inverters) == """
+    Verdicts
+      mini-600    safe
+      home-1500   safe
+      solar-3000  safe
+
+    Optional instructions
+      0x0013  out r3, battery, 0  needs battery  guarded by 0x000f (call r2)
+      0x0015  out r3, wifi, 0     needs wifi     guarded by 0x000f (call r2)
+    """
+}
+
+test "a state machine's pointer has just the states that each model comes to" {
+  source = """
+    set r1, idle; store r1, 0x100
+    main: load r2, 0x100; call r2; jump main
+    idle: in r1, meter, 0; beq r1, r0, stay; set r1, run; store r1, 0x100
+    stay: ret
+    run: set r2, idle; has r1, battery; beq r1, r0, chosen; set r2, charge
+    chosen: store r2, 0x100; ret
+    charge: out r3, battery, 0; set r1, idle; store r1, 0x100; ret
+    """
+  expect targets_in(source, inverters) == """
+    0x0003  call r2
+      mini-600: 0x0005 0x000a
+      home-1500, solar-3000: 0x0005 0x000a 0x0010
+    """
+}
+
+test "an index may have a bound on each side, entries of two words and a helper" {
+  source = """
+    main: in r1, serial, 0; set r4, 65; blt r1, r4, main; has r4, wifi; add r4, r4, 67
+    bge r1, r4, main; sub r1, r1, 65; shl r1, r1, 1; rom r2, r1+table; call apply; jump main
+    apply: jump r2
+    status: out r3, panel, 0; ret
+    reset: out r0, bridge, 0; ret
+    upload: out r3, wifi, 0; ret
+    table: word reset; word 100; word status; word 100; word upload; word 100
+    """
+  expect targets_in(source, inverters) == """
+    0x000b  jump r2
+      mini-600, home-1500: 0x000c 0x000e
+      solar-3000: 0x000c 0x000e 0x0010
+    """
+}
+
+test "an index may count and wrap in an endless loop" {
+  source = """
+    main: load r1, 0x100; rom r2, r1+tasks; add r1, r1, 1; set r4, 3; bne r1, r4, save; set r1, 0
+    save: store r1, 0x100; call r2; jump main
+    feed: out r0, watchdog, 0; ret
+    show: out r3, panel, 0; ret
+    share: div r3, r3, 6; ret
+    tasks: word feed; word show; word share; word 0x7777
+    """
+  expect targets_in(source, inverters) == """
+    0x0007  call r2
+      mini-600, home-1500, solar-3000: 0x0009 0x000b 0x000d
+    """
+}
+
+test "a call into a row is followed, and a call to an input isn't" {
+  source = """
+    in r1, serial, 0; and r1, r1, 1; call r1+table; has r1, wifi; beq r1, r0, done
+    in r2, wifi, 0; call r2
+    done: halt
+    table: jump status; jump status
+    status: out r3, panel, 0; ret
+    """
+  expect targets_in(source, inverters) == """
+    0x0002  call r1+0x0008
+      mini-600, home-1500, solar-3000: 0x0008 0x0009
+    0x0006  call r2
+      solar-3000: unknown
+    """
+}
+
+test "a pointer that's set only on an endless loop's first pass has one target" {
+  source = "top: bne r2, r0, ready; set r2, idle; ready: call r2; {each("", "add r8, r8, 1")};"
+  expect targets_in("jump top; idle: ret; {source} jump top", "a:")
+    == "0x0004  call r2\n  a: 0x0001"
+}
