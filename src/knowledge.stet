@@ -126,6 +126,19 @@ pub fn Known.choices(self) -> List<u16>? {
   if list.numbers.count() > max_choices { none } else { allowed(@bits, list.numbers, max_choices) }
 }
 
+// Returns the choices only if they rule out more than the bits do.
+pub fn Known.narrow_choices(self) -> List<u16>? {
+  claim if result is some(found) {
+    every x: u16 {
+      if @allows(x) { found.has(x) }
+    }
+  }
+
+  if @bits.exact() is not none { return none }
+  choices = try @choices()
+  if choices.size < @bits.count() { choices } else { none }
+}
+
 // A long list may have numbers that the bits rule out. This drops them if that makes it short.
 fn tightened(bits: KnownBits, take numbers: NumberSet) -> Known {
   claim every x: u16 {

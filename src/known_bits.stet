@@ -19,6 +19,9 @@ fn all_but(number: u16, unknown: u16) -> KnownBits {
 
 fn KnownBits.unknown(self) -> u16 { @low ^ @high }
 
+// Returns how many numbers are allowed.
+pub fn KnownBits.count(self) -> Int { 1 << @unknown().count_ones() }
+
 pub fn KnownBits.allows(self, number: u16) -> Bool { @low & ~number == 0 and number & ~@high == 0 }
 
 // Every number that `other` allows is allowed by this too.

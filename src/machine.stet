@@ -368,7 +368,12 @@ fn Machine.store_at(
     models,
   }
 
-  memory = @snapshots.write(edit @values, state.memory, store)
+  memory = if base.narrow_choices() is some(bases) {
+    @snapshots.write_each(edit @values, state.memory, store, bases)
+  } else {
+    @snapshots.write(edit @values, state.memory, store)
+  }
+
   spec midway = self
   written = @snapshots.write(edit @values, state.written, Store { ..store, value: unknown })
   after = State { ..state, memory, written }

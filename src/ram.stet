@@ -243,6 +243,36 @@ pub fn Snapshots.write(
   @root(tree)
 }
 
+// Does what `write` does at an uncertain address, but only where the base is one of these.
+pub fn Snapshots.write_each(
+  edit self,
+  edit values: Values,
+  snapshot: Snapshot,
+  store: Store,
+  bases: [u16],
+) -> Snapshot {
+  proved require @fits(values) and @has(values, snapshot) and values.has(store.value)
+  claim @fits(values) and @extends(values, old self, old values) and @has(values, result)
+  claim every address: u16 {
+    every model in 0..values.model_count {
+      held = (old self).known(old values, snapshot, address, model)
+      is_hit = store.models.has(model) and bases.has(address -% store.addresses.offset)
+      @known(values, result, address, model)
+        == if is_hit { held.join((old values).known(store.value, model)) } else { held }
+    }
+  }
+
+  offset = store.addresses.offset
+  var changed = snapshot
+  for base in bases {
+    value = values.join(@get(snapshot, base +% offset), store.value)
+    addresses = Addresses { base: known_bits.exactly(base), offset }
+    changed = @write(edit values, changed, Store { value, addresses, models: store.models })
+  }
+
+  changed
+}
+
 // A subtree in which to look for some addresses. The digits above it are fixed, and `carries[c]`
 // says whether they're those of a wanted address if the sum of the lower digits carries c.
 type Part { tree: Tree, height: Height, carries: [Bool; 2] }

@@ -173,3 +173,20 @@ test "a pointer that's set only on an endless loop's first pass has one target" 
   expect targets_in("jump top; idle: ret; {source} jump top", "a:")
     == "0x0004  call r2\n  a: 0x0001"
 }
+
+// Returns the list of the code's last jump or call, on one model. The row begins at 0x100.
+fn list_after(code: Str) -> Text {
+  row = "halt;".repeat(0x100 - 1) + "ret;".repeat(600)
+  lines = targets_in("jump start; {row} start: {code}", "a: mul div").lines()
+  lines[lines.size - 1].trim_prefix("  a: ")
+}
+
+fn row_at(offsets: [Int]) -> Text {
+  offsets.map(offset => "0x{(0x100 + offset).hex(4)}").join(" ")
+}
+
+test "a store by a bounded index changes just the slots that it can hit" {
+  filling = "in r1, serial, 0; set r2, 3; bge r1, r2, 1; set r2, 7; store r2, r1+0x200"
+  (slot, offsets): (Int, List<Int>) = each((2, [0, 7]), (3, [0]))
+  expect list_after("{filling}; load r1, {0x200 + slot}; call r1+0x100; halt") == row_at(offsets)
+}

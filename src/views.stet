@@ -67,11 +67,18 @@ pub spec fn View.load(self, pointer: Pointer) -> Known {
   join_all(bases.map(base => @memory[base +% pointer.offset]))
 }
 
+// What a store leaves in one word.
+pub spec fn View.stored_at(self, known: Known, pointer: Pointer, address: u16) -> Known {
+  held = @memory[address]
+  bases = @registers[pointer.base].narrow_choices()
+    else return stored(@addresses(pointer), address, held, known)
+  if bases.has(address -% pointer.offset) { held.join(known) } else { held }
+}
+
 pub spec fn View.store(self, known: Known, pointer: Pointer) -> View {
   View {
     registers: @registers,
-    memory: range_list(0, 65_536)
-      .map(at => stored(@addresses(pointer), u16(at), @memory[at], known)),
+    memory: range_list(0, 65_536).map(at => @stored_at(known, pointer, u16(at))),
     written: range_list(0, 65_536)
       .map(at => stored(@addresses(pointer), u16(at), @written[at], anything)),
   }
