@@ -47,7 +47,6 @@ pub fn explore(
     uncorrected = known.correct(searched.graph, abandoned, refused)
     raised = detail.raise(edit details, both(searched.unlisted, uncorrected))
     if uncorrected.has_all(refused) and raised.is_empty() { return take searched.graph }
-    known.forget_guesses(raised)
   }
 }
 
@@ -115,7 +114,13 @@ fn Analysis.run(edit self, task: Task) {
   if models.is_empty() { return }
 
   spec opened = @graph
+  earlier_calls = @worklist.calls_in_progress()
   @leave(task.node, models)
+  node = @graph.nodes[task.node]
+  if @graph.machine.image.steering_register(node.block.last) is not none {
+    @worklist.favor_new_targets(node.context, earlier_calls)
+  }
+
   prove every id: NodeId, model: Int { @graph.is_settled(id, model) } by {
     if not (id == task.node and models.has(model)) {
       graph.stays_settled(@graph, opened, id, model)

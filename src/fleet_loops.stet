@@ -39,11 +39,6 @@ pub fn FleetLoops.correct(
   unchanged
 }
 
-// A loop that was abandoned before may be followed once more is known.
-pub fn FleetLoops.forget_guesses(edit self, models: ModelSet) {
-  for _, edit guessing in @guesses { guessing.remove_all(models) }
-}
-
 // Adds the computed jumps that these models took, and returns those whose loops that changes.
 fn FleetLoops.add_jumps(edit self, found: Graph, models: ModelSet) -> ModelSet {
   image = found.machine.image

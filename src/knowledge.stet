@@ -202,7 +202,17 @@ pub fn compute(operation: Operation, a: Known, b: Known, is_same: Bool) -> Known
 
   bits = known_bits.compute(operation, a.bits, b.bits)
   if bits.exact() is not none { return Known { bits } }
-  (some(left), some(right)) = (a.numbers(), b.numbers()) else return Known { bits }
+
+  // A counter that has lost its list is as good as an input, once all that's left of it is a mask.
+  is_all_of_mask = bits.low == 0 and (a.bits.exact() == bits.high or b.bits.exact() == bits.high)
+  (some(left), some(right)) = (a.numbers(), b.numbers()) else {
+    return if operation == :bit_and and is_all_of_mask {
+      tightened(bits, all_numbers())
+    } else {
+      Known { bits }
+    }
+  }
+
   numbers = results(operation, left, right, is_same) else return tightened(bits, all_numbers())
 
   is_mask = operation is :bit_and | :rem

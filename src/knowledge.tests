@@ -52,6 +52,11 @@ test "a counter's list stops growing, and is dropped at a limit if it's never te
   expect passes < if step_limit == many_steps { 30 } else { 300 }
 }
 
+test "a mask gives a list back to a counter, but not to a mix of pointers" {
+  expect with_number(:bit_and, anything, 6).choices() == [0, 2, 4, 6]
+  expect with_number(:bit_and, exactly(5).join(exactly(10)), 0xfffe).choices() is none
+}
+
 type Some = List<u16> where it.size > 0
 
 fn distinct_of(numbers: [u16]) -> List<u16> { Set.of(numbers).keys().sorted() }

@@ -1,12 +1,12 @@
 // The nodes that have to be run again, and for which models.
 //
-// The order matters, since a computed jump is followed only while its target is still known. So
+// The order matters, since a computed jump is followed only while its targets are still known. So
 // each model's nodes come out in just the order that they would if it were listed alone: a callee's
 // before its caller's, and within a context, by pass and then by address.
 import ./contexts { Context, Contexts, Pass }
 import ./graph { NodeId }
 import ./instructions { Address }
-import ./models { ModelSet }
+import ./models { ModelSet, both }
 
 pub data Task { node: NodeId, pass: Pass? = none, address: Address, models: ModelSet }
 
@@ -27,6 +27,10 @@ pub type Worklist {
   calls: List<(Context, ModelSet)> = [],
   // Every context that has a task is here, to be visited once there's no call to work on.
   backlog: Heap<Context> = Heap(),
+  // The models that have begun each target of a call through a register.
+  begun: Map<Context, ModelSet> = Map(),
+  // The models that have found a new target since each caller last ran out of tasks.
+  finding: Map<Context, ModelSet> = Map(),
 }
   // No task is stranded.
   claim every context, queue in @queues {
@@ -95,6 +99,33 @@ pub fn Worklist.begin_call(edit self, callee: Context, take models: ModelSet) {
   if not models.is_empty() { @calls.push((callee, models)) }
 }
 
+pub fn Worklist.calls_in_progress(self) -> Size { @calls.size }
+
+// The calls from position `first` on are one instruction's targets. While a model keeps finding new
+// ones, they and their caller go ahead of the old ones. Otherwise an index that counts through 256
+// tasks would have each of them analyzed again for each that follows it.
+pub fn Worklist.favor_new_targets(edit self, caller: Context, first: Size) {
+  claim identical(@queues, old @queues)
+
+  var new_calls = copy @calls[first..]
+  var calling = ModelSet.new(), having_several = ModelSet.new(), having_old = ModelSet.new()
+  edit finding = @finding.get_or_insert(caller, ModelSet.new())
+  for edit call in new_calls {
+    having_several.add_all(both(call.1, calling))
+    calling.add_all(call.1)
+
+    edit earlier = @begun.get_or_insert(call.0, ModelSet.new())
+    having_old.add_all(both(call.1, earlier))
+    call.1.remove_all(earlier)
+    finding.add_all(call.1)
+    earlier.add_all(call.1)
+  }
+
+  favored = both(both(having_several, having_old), finding)
+  @begin_call(caller, favored)
+  for (callee, models) in new_calls { @begin_call(callee, both(models, favored)) }
+}
+
 pub fn Worklist.next(edit self, contexts: Contexts) -> Task? {
   // A task leaves only by being returned, and none is returned only when none is left.
   claim every node: NodeId, model: Int {
@@ -110,6 +141,7 @@ pub fn Worklist.next(edit self, contexts: Contexts) -> Task? {
 
     if @calls.last() is some((context, models)) {
       if @queues[Int(context)].take_first(models) is some(task) { return task }
+      if edit @finding.get(context) is some(finding) { finding.remove_all(models) }
       @calls.pop()
     } else {
       context = try @backlog.pop((a, b) => contexts.precedes(a, b))
