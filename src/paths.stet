@@ -15,6 +15,9 @@ pub data Step { node: NodeId, from: (NodeId, EdgeKind)?, follows_gap: Bool = fal
 // A call that returns is replayed too, unless it takes more blocks than this.
 const blocks_per_call = 500
 
+// Each try replays the rest of the path, so only this many calls have their other targets tried.
+const calls_retargeted = 16
+
 // Paths share most of their calls, so what each does is cached.
 pub type Finder { replayed_calls: Map<Call, Outcome> = Map() }
 
@@ -50,6 +53,12 @@ pub fn Finder.find(edit self, edit graph: Graph, model: Size, target: NodeId) ->
     blocked = way[usable]
     stride = 1
 
+    if @retargeted(edit graph, model, copy unbroken + [blocked], is_forced: false) is some(steps) {
+      unbroken = steps
+      next = blocked.source()
+      continue
+    }
+
     // One detour at each node shows one pass of a loop, and ensures that the search ends.
     others = if detoured.add(blocked.node) { steps_into(graph, model, blocked.node) } else { [] }
     if others.first_where(step => @replays(edit graph, model, copy unbroken + [step]))
@@ -57,6 +66,12 @@ pub fn Finder.find(edit self, edit graph: Graph, model: Size, target: NodeId) ->
       unbroken.push(detour)
       next = detour.source()
     } else {
+      // After a gap, a call still names a target that brings about what follows.
+      if @retargeted(edit graph, model, copy unbroken + [blocked], is_forced: true) is some(steps)
+          and @replays(edit graph, model, steps[..unbroken.size]) {
+        unbroken = steps[..unbroken.size]
+      }
+
       settled.append(replace(edit unbroken, []))
       settled.push(Step { ..blocked, follows_gap: true })
       next = blocked.source()
@@ -67,6 +82,12 @@ pub fn Finder.find(edit self, edit graph: Graph, model: Size, target: NodeId) ->
 }
 
 fn Step.source(self) -> NodeId? { (try @from).0 }
+
+// Returns none unless the step is over a call through a register.
+pub fn Step.chosen_target(self, graph: Graph) -> Address? {
+  some((_, :over_call(callee))) = @from else return none
+  graph.contexts.chosen_target(callee)
+}
 
 // They're in the order in which the model first took them.
 fn steps_into(graph: Graph, model: Size, node: NodeId) -> List<Step> {
@@ -91,14 +112,47 @@ fn first_way_to(graph: Graph, model: Size, target: NodeId, max_steps: Int) -> Li
   way
 }
 
-// Returns true if the model can take all of these steps, from the last to the first.
-fn Finder.replays(edit self, edit graph: Graph, model: Size, steps: [Step]) -> Bool {
+// Returns the steps with one call's target changed, if that makes them replay.
+fn Finder.retargeted(
+  edit self,
+  edit graph: Graph,
+  model: Size,
+  steps: [Step],
+  is_forced: Bool,
+) -> List<Step>? {
+  var calls_left = calls_retargeted
+  for index, step in reverse steps {
+    if step.chosen_target(graph) is none { continue }
+    choices = steps_into(graph, model, step.node).filter(other => other.source() == step.source())
+    if choices.size == 1 { continue }
+    if calls_left == 0 { break }
+    calls_left -= 1
+
+    for other in choices {
+      var changed = copy steps
+      changed[index] = other
+      if @replays(edit graph, model, changed, is_forced) { return changed }
+    }
+  }
+
+  none
+}
+
+// Returns true if the model can take all of these steps, from the last to the first. With
+// `is_forced`, a call that returns goes to its step's target, whatever its register holds.
+fn Finder.replays(
+  edit self,
+  edit graph: Graph,
+  model: Size,
+  steps: [Step],
+  is_forced: Bool = false,
+) -> Bool {
   only = ModelSet.of([model])
   start = steps[steps.size - 1].source()
   var state = if start is some(node) { graph.nodes[node].entry.state } else { at_reset }
   for step in reverse steps {
-    state =
-      @replay(edit graph, model, only, step, state, from_reset: start is none) else return false
+    state = @replay(edit graph, model, only, step, state, from_reset: start is none, is_forced)
+      else return false
   }
 
   true
@@ -112,6 +166,7 @@ fn Finder.replay(
   step: Step,
   state: State,
   from_reset: Bool,
+  is_forced: Bool,
 ) -> State? {
   (source, kind) = step.from else return state
   address = graph.nodes[step.node].block.first
@@ -122,8 +177,10 @@ fn Finder.replay(
         _ = jumped.add(edit graph.machine, only, exit.state)
       }
       (:into_call, :call(target)) if target == address => return exit.state.entering()
-      (:over_call(callee), :call(target))
-          if (graph.contexts.chosen_target(callee) else target) == target => {
+      (:over_call(callee), :call(called)) => {
+        target = step.chosen_target(graph) else called
+        if target != called and not is_forced { continue }
+
         call = Call { model, target, state: exit.state }
         outcome = @replayed_calls.get_or_insert_by(call, () => call.outcome(edit graph, only))
         return match outcome {

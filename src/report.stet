@@ -154,8 +154,8 @@ fn Report.outcome(self, address: Address, next: Step) -> Text {
     } else {
       "not taken"
     }
-    some(:call(_)) if next.from is some((_, :over_call(callee))) => {
-      target = @graph.contexts.chosen_target(callee) else return "returns"
+    some(:call(_)) if next.from is some((_, :over_call(_))) => {
+      target = next.chosen_target(@graph) else return "returns"
       "to {address_text(target)}, returns"
     }
     some(:call(_) | :jump(_) | :switch(_, _) | :branch(_, _, _, _)) =>

@@ -190,3 +190,35 @@ test "a store by a bounded index changes just the slots that it can hit" {
   (slot, offsets): (Int, List<Int>) = each((2, [0, 7]), (3, [0]))
   expect list_after("{filling}; load r1, {0x200 + slot}; call r1+0x100; halt") == row_at(offsets)
 }
+
+// Returns what each call does on the path to a model's first unguarded use, and any gaps.
+fn calls_on_path(source: Str) -> List<Text> {
+  report_on(source, "a:")
+    .lines()
+    .filter(line => line.contains("  call ") and line.contains("-0x") or line.starts_with("  ..."))
+    .map(line => "{line.split_text("  ").last() else ""}".trim())
+}
+
+test "in a main loop, a path names the handler that spoils a result, even a long one" {
+  wait = each("", "set r3, 9000; again: sub r3, r3, 1; bne r3, r0, again")
+  expect calls_on_path(
+    "has r1, mul; store r1, 0x100; main: in r1, serial, 0; and r1, r1, 3; call r1+row; jump main;"
+      + "row: jump scale; ret; jump enable; ret;"
+      + "scale: load r1, 0x100; beq r1, r0, done; mul r3, r3, 10; done: ret;"
+      + "enable: {wait}; set r1, 1; store r1, 0x100; ret"
+  ) == ["to 0x0008, returns", "to 0x0006"]
+}
+
+test "a path names each pass's own target" {
+  expect calls_on_path(
+    "set r8, 2; again: call r8+5; sub r8, r8, 1; bne r8, r0, again; mul r1, r1, 2; halt; ret; ret"
+  ) == ["to 0x0007, returns", "to 0x0006, returns"]
+}
+
+test "after a gap, a path names the state that leads on to the next" {
+  expect calls_on_path(
+    "main: load r2, 0x100; call r2+row; jump main; row: jump idle; jump run; mul r1, r1, 2; halt;"
+      + "idle: in r1, meter, 0; beq r1, r0, stay; set r1, 1; store r1, 0x100; stay: ret;"
+      + "run: set r1, 2; store r1, 0x100; ret"
+  ) == ["(some steps left out)", "to 0x0004, returns", "to 0x0005"]
+}

@@ -17,6 +17,8 @@ PIECES = [
     "in r1, meter, 0; beq r1, r0, over@; set r3, @; over@: store r3, 7",
     "has r1, div; beq r1, r0, over@; div r3, r3, 2; over@: store r1, @",
     "has r1, div; jump r1+next@; next@: set r3, 1; set r3, 2",
+    "in r1, meter, 0; and r1, r1, 1; jump r1+next@; next@: set r3, 1; set r3, 2",
+    "in r1, meter, 0; and r1, r1, 1; call r1+pair@; jump over@; pair@: ret; ret; over@: set r3, 1",
     "call idle",
     "call next@; ret; next@: set r3, 1",
     "in r1, meter, 0; store r1, r1+@; load r3, r1",
