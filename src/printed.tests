@@ -53,3 +53,17 @@ fn parse_stretch(line: Str) -> Stretch {
   row = cells(line)
   Stretch { first: address(row[0]), last: address(row[0][7..]), outcome: row.get(2) else "" }
 }
+
+// Reads what `targets` prints. For each address, it returns the list of each model that's there.
+pub fn parse_targets(text: Str) -> Map<Int, Map<Text, Text>> {
+  var lists = Map<Int, Map<Text, Text>>(), current = 0
+  for line in text.lines() {
+    if line.starts_with("0x") { current = address(line) }
+    (names, some(list)) = line.cut(':') else continue
+    for name in names.trim().split_text(", ") {
+      lists.get_or_insert(current, Map())[name] = list.trim()
+    }
+  }
+
+  lists
+}

@@ -1,5 +1,8 @@
 // Tests that jumps and calls through tables and pointers are followed to just their targets.
+import random
 import ./fixtures { report_on, targets_in }
+import ./printed
+import ./table_firmware
 
 const inverters = "mini-600:\nhome-1500: mul battery\nsolar-3000: mul div battery fan wifi"
 
@@ -177,7 +180,7 @@ test "a pointer that's set only on an endless loop's first pass has one target" 
 // Returns the list of the code's last jump or call, on one model. The row begins at 0x100.
 fn list_after(code: Str) -> Text {
   row = "halt;".repeat(0x100 - 1) + "ret;".repeat(600)
-  lines = targets_in("jump start; {row} start: {code}", "a: mul div").lines()
+  lines = targets_in("jump start; {row} start:; {code}", "a: mul div").lines()
   lines[lines.size - 1].trim_prefix("  a: ")
 }
 
@@ -221,4 +224,76 @@ test "after a gap, a path names the state that leads on to the next" {
       + "idle: in r1, meter, 0; beq r1, r0, stay; set r1, 1; store r1, 0x100; stay: ret;"
       + "run: set r1, 2; store r1, 0x100; ret"
   ) == ["(some steps left out)", "to 0x0004, returns", "to 0x0005"]
+}
+
+fn list_text(targets: [Int]) -> Text { targets.map(target => "0x{target.hex(4)}").join(" ") }
+
+test "each kind of index and table leads to just its own targets, and its models are approved" {
+  set_time_limit(480s)
+  for seed in 0..200 {
+    var rng = random.new(seed)
+    firmware = table_firmware.draw(edit rng)
+    lists = printed.parse_targets(targets_in(firmware.source, "a:\nb: mul div")).values()
+    expect lists.map(on => (on["a"], on["b"]))
+      == [(list_text(firmware.basic), list_text(firmware.full))]
+    verdicts = printed.parse(report_on(firmware.source, "a:\nb: mul div")).verdicts
+    expect verdicts.map(row => row.verdict) == ["safe", "safe"]
+  }
+}
+
+test "an index or a pointer may have 256 values where it's used, and no more" {
+  (count, list): (Int, Text) = each((256, row_at(List.filled_by(256, at => at))), (257, "unknown"))
+  bounded = "in r1, serial, 0; set r4, {count}; bge r1, r4, 1"
+  words = List.filled_by(count, at => "word {0x100 + at}").join(";")
+  code = each(
+    "{bounded}; call r1+0x100; halt",
+    "{bounded}; rom r2, r1+table; call r2; halt; table: {words}",
+    "in r1, serial, 0; set r4, {count}; blt r4, r1, 1; beq r1, r4, 1; jump r1+0x100",
+    "again: call r8+0x100; in r1, timer, 0; beq r1, r0, same; add r8, r8, 1; same: set r4, {count};"
+      + "bne r8, r4, again; set r8, 0; jump again",
+  )
+  expect list_after(code) == list
+}
+
+test "a table is unknown if its index has too many values, or an entry may be past the end" {
+  code = each(
+    "in r1, serial, 0; and r1, r1, 3; rom r2, r1+table; call r2; halt; table: word 1; word 1; word 1",
+    "in r1, serial, 0; and r1, r1, 511; rom r2, r1; call r2; halt",
+    "set r2, 0x101; store r2, 7; in r1, serial, 0; load r2, r1; beq r2, r0, 1; call r2; halt",
+    "again: add r8, r8, 1; call r8+0x100; jump again",
+  )
+  expect list_after(code) == "unknown"
+}
+
+test "an empty slot that isn't tested leads to address 0" {
+  expect list_after(
+    "set r2, 0x100; store r2, 7; in r1, serial, 0; and r1, r1, 1; load r2, r1+7; jump r2"
+  ) == "0x0000 0x0100"
+}
+
+test "a full table may have an empty slot too, and a command may wait in a large buffer" {
+  slots =
+    List.filled_by(256, at => "in r1, timer, 0; beq r1, r0, no{at}; set r2, {0x100 + at}; no{at}:")
+  expect list_after("{slots.join(";")} beq r2, r0, 1; jump r2")
+    == row_at(List.filled_by(256, at => at))
+
+  buffer = "in r1, serial, 0; and r1, r1, 255; in r3, timer, 0; store r1, r3; load r1, r3"
+  expect list_after("{buffer}; set r4, 3; bge r1, r4, 1; jump r1+0x100") == row_at([0, 1, 2])
+}
+
+test "a row's target knows its own index" {
+  source = "main: load r1, 7; jump r1+row; row: jump next; jump next; store r0, 7; jump main;"
+    + "next: in r2, meter, 0; beq r2, r0, main; add r1, r1, 1; store r1, 7; jump main"
+  expect targets_in(source, "a:") == "0x0001  jump r1+0x0002\n  a: 0x0002 0x0003 0x0004"
+}
+
+test "each target has its own counted loops, even in code that it shares with another" {
+  dispatch = "main: in r1, serial, 0; and r1, r1, 1; call r1+row; load r1, 0x100; beq r1, r0, main"
+  handlers = "row: jump short; set r3, 20; jump fill; short: set r3, 9;"
+    + "fill: store r4, r2+0x101; add r2, r2, 1; sub r3, r3, 1; bne r3, r0, fill; set r2, 0; ret"
+  report = report_on(
+    "has r1, mul; store r1, 0x100; set r4, 1; {dispatch}; mul r1, r1, 2; halt; {handlers}",
+    "a:",
+  )
+  expect printed.parse(report).verdicts[0].verdict == "safe"
 }

@@ -1,4 +1,9 @@
-import ./fixtures { targets_in }
+import random
+import ./emulator
+import ./fixtures { image_of, targets_in }
+import ./random_firmware
+import ./table_firmware
+import ./verdicts { find_sites, judge }
 
 test "only a jump or call through a register that some model reaches is listed" {
   expect targets_in("call 2; halt; jump 4; call r1; ret", "a:") == "none"
@@ -29,4 +34,62 @@ test "one unknown way makes a model's whole list unknown" {
   source = "call go; has r1, wifi; beq r1, r0, end; in r1, wifi, 0; call go; end: halt;"
     + "go: jump r1+7; ret"
   expect targets_in(source, "a: wifi\nb:") == "0x0006  jump r1+0x0007\n  a: unknown\n  b: 0x0007"
+}
+
+// A few chains are enough to share contexts, and keep tangled recursion quick.
+fn search(image: Image, fleet: [Model], seed: Int) -> Graph {
+  analysis.explore(image, fleet, u16(seed % 3))
+}
+
+fn lists_on(by_address: Map<Address, Ways>, model: Int) -> Map<Address, Text> {
+  Map.of_pairs(by_address.filter_map((address, ways) => (address, try ways.list_on(model))))
+}
+
+test "unless one of a model's lists is unknown, each target that a real run takes is listed" {
+  set_time_limit(480s)
+  var choices_taken = 0
+  for seed in 0..1500 {
+    var rng = random.new(seed)
+    image = image_of(table_firmware.wild_source(edit rng))
+    fleet = random_firmware.fleet(edit rng, 3)
+    by_address = find(search(image, fleet, seed))
+    for position, model in fleet {
+      lists = lists_on(by_address, position)
+      if lists.any((_, list) => list == "unknown") { continue }
+      trail = emulator.run(image.words, model.features.word, edit rng, 400, has_traps: false).trail
+      for step in 1..trail.size {
+        word = image.words[trail[step - 1]]
+        if word >> 24 is not 0x03 | 0x04 or (word >> 16) & 15 == 0 { continue }
+        list = lists[u16(trail[step - 1])]
+        expect list.contains("0x{trail[step].hex(4)}")
+        choices_taken += Int(list.contains(" "))
+      }
+    }
+  }
+
+  expect choices_taken > 1000
+}
+
+test "a model gets the same verdict and lists when it's listed alone" {
+  set_time_limit(480s)
+  for seed in 0..1500 {
+    var rng = random.new(seed)
+    source = if seed % 30 == 0 {
+      table_firmware.draw(edit rng).source
+    } else {
+      table_firmware.wild_source(edit rng)
+    }
+
+    image = image_of(source)
+    fleet = random_firmware.fleet(edit rng, 3)
+    together = search(image, fleet, seed)
+    verdicts = judge(find_sites(image, together), fleet)
+    by_address = find(together)
+    for position in 0..fleet.size {
+      only = fleet[position..=position]
+      alone = search(image, only, seed)
+      expect judge(find_sites(image, alone), only) == [verdicts[position]]
+      expect lists_on(find(alone), 0) == lists_on(by_address, position)
+    }
+  }
 }
