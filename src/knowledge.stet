@@ -126,6 +126,10 @@ pub fn Known.choices(self) -> List<u16>? {
   if list.numbers.count() > max_choices { none } else { allowed(@bits, list.numbers, max_choices) }
 }
 
+pub spec fn Known.may_choose(self, number: u16) -> Bool {
+  @choices() is some(found) and found.has(number)
+}
+
 // Returns the choices only if they rule out more than the bits do.
 pub fn Known.narrow_choices(self) -> List<u16>? {
   claim if result is some(found) {

@@ -8,7 +8,7 @@ import ./knowledge { Known, Side, any_input, exactly, may_hold, one_of, read_wid
 import ./known_bits
 import ./models { Model, ModelSet }
 import ./ram { Addresses, Snapshot, Snapshots, Store }
-import ./values { Meeting, Value, Values, merged, unknown, zero }
+import ./values { Meeting, Value, Values, chooses, merged, unknown, zero }
 import ./views { View }
 
 const first_saved_register = 8
@@ -407,12 +407,17 @@ fn Machine.read_image(edit self, pointer: Pointer, state: State) -> Value {
     )
   }
 
-  @values.map(state.registers[pointer.base], base => {
-    bases = base.choices() else return read_widely(known_bits.anything, base)
-    addresses = bases.map(number => number +% pointer.offset)
-    if addresses.any(address => address >= @image.words.size) { return any_input() }
-    one_of(addresses.map(address => u16.wrap(@image.words[address])))
-  })
+  @values.map(state.registers[pointer.base], base => words_at(@image, base, pointer.offset))
+}
+
+fn words_at(image: Image, base: Known, offset: u16) -> Known {
+  claim result == views.read_image(image, base, offset)
+
+  bases = base.choices() else return read_widely(known_bits.anything, base)
+  if bases.any(number => number +% offset >= image.words.size) { return any_input() }
+  words = bases.map(number => u16.wrap(image.words[number +% offset]))
+  prove words == bases.map(number => u16.wrap(image.words.get(number +% offset) else 0))
+  one_of(words)
 }
 
 fn Machine.exits(
@@ -523,18 +528,83 @@ fn Machine.exits_through(
   }
 
   (choosers, lost) = @values.choosers(state.registers[pointer.base], models)
+  spec unsure = lost
   var exits: List<Exit> = [Exit { to: :unknown, models: lost, state }]
-  for base in choosers.keys().sorted() {
+  bases = choosers.keys().sorted()
+  prove every base: u16 { choosers.has(base) == bases.has(base) }
+  for index, base in bases {
+    invariant @extends(old self) and @snapshots.fits(@values) and exits.size == index + 1
+    invariant exits[0].to == :unknown
+      and identical(exits[0].models, unsure)
+      and exits[0].state == state
+    invariant every exit in exits { @has(exit.state) }
+    invariant every done in 0..index {
+      exit = exits[done + 1]
+      target = bases[done] +% pointer.offset
+      exit.to == destination(target, is_call) and every model in 0..@fleet.size {
+        exit.models.has(model) == chooses(choosers, bases[done], model)
+          and @view(exit.state, model) == (old self).view(state, model).toward(pointer, target)
+      }
+    }
+
+    spec before = self
     number = @values.uniform(exactly(base))
-    target = base +% pointer.offset
+    proof state_is_kept(self, old self, state)
+    aimed = @narrowed(state, pointer.base, :equal, :left, number)
+    prove @extends(before) and base +% pointer.offset -% pointer.offset == base
     exits.push(Exit {
-      to: if is_call { :call(target) } else { :jump(target) },
+      to: destination(base +% pointer.offset, is_call),
       models: choosers[base],
-      state: @narrowed(state, pointer.base, :equal, :left, number),
+      state: aimed,
     })
   }
 
+  proof state_is_kept(self, old self, state)
+  prove every model in 0..@fleet.size {
+    every to: Destination, after: View {
+      @lists(exits, model, to, after)
+        == (models.has(model)
+          and (old self).view(state, model).may_go_through(pointer, is_call, to, after))
+    }
+  } by {
+    view = (old self).view(state, model)
+    prove view.registers[pointer.base] == (old @values).known(state.registers[pointer.base], model)
+    prove every at in 0..exits.size {
+      if exits[at].models.has(model)
+          and exits[at].to == to
+          and @view(exits[at].state, model) == after {
+        models.has(model) and view.may_go_through(pointer, is_call, to, after)
+      }
+    } by {
+      if at > 0 {
+        prove exits[at - 1 + 1].to == destination(bases[at - 1] +% pointer.offset, is_call)
+        prove bases[at - 1] +% pointer.offset -% pointer.offset == bases[at - 1]
+        prove chooses(choosers, bases[at - 1], model)
+      }
+    }
+
+    if models.has(model) and view.may_go_through(pointer, is_call, to, after) {
+      if to is :jump(target) | :call(target) {
+        prove chooses(choosers, target -% pointer.offset, model)
+        prove every at in 0..bases.size {
+          if bases[at] == target -% pointer.offset { @lists(exits, model, to, after) }
+        } by {
+          prove bases[at] +% pointer.offset == target
+          prove exits[at + 1].to == to and exits[at + 1].models.has(model)
+        }
+      } else {
+        prove exits[0].models.has(model)
+      }
+
+      prove @lists(exits, model, to, after)
+    }
+  }
+
   exits
+}
+
+fn destination(target: Address, is_call: Bool) -> Destination {
+  if is_call { :call(target) } else { :jump(target) }
 }
 
 fn Machine.exit_if(

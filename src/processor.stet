@@ -104,6 +104,12 @@ pub spec fn can_run(image: Image, features: FeatureSet, address: Address) -> Boo
   if instruction.needs() is some(feature) { features.has(feature) } else { true }
 }
 
+// Where the processor is about to jump or call, if it's through a register other than r0.
+pub spec fn Processor.chosen_target(self, image: Image) -> Address? {
+  some(:jump(pointer) | :call(pointer)) = image.instruction_at(@pc) else return none
+  if pointer.base == 0 { none } else { @core.address(pointer) }
+}
+
 // The inputs of a run of any length.
 pub spec data Run { inputs: [u16] }
 

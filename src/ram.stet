@@ -264,9 +264,31 @@ pub fn Snapshots.write_each(
 
   offset = store.addresses.offset
   var changed = snapshot
-  for base in bases {
+  for index, base in bases {
+    invariant @fits(values) and @extends(values, old self, old values) and @has(values, changed)
+    invariant every address: u16 {
+      every model in 0..values.model_count {
+        held = (old self).known(old values, snapshot, address, model)
+        is_hit = store.models.has(model)
+          and any done in 0..index { bases[done] == address -% offset }
+        @known(values, changed, address, model)
+          == if is_hit { held.join((old values).known(store.value, model)) } else { held }
+      }
+    }
+
+    proof tree_is_kept(@branches, values, old @branches, old values, u32(snapshot), full_height)
+    spec earlier = values
     value = values.join(@get(snapshot, base +% offset), store.value)
+    proof new_values_fit(self, values, earlier)
+    proof snapshot_is_kept(self, values, self, earlier, changed)
+    prove every model in 0..values.model_count {
+      values.known(value, model)
+        == (old self).known(old values, snapshot, base +% offset, model)
+          .join((old values).known(store.value, model))
+    }
+
     addresses = Addresses { base: known_bits.exactly(base), offset }
+    prove every address: u16 { addresses.has(address) == (base == address -% offset) }
     changed = @write(edit values, changed, Store { value, addresses, models: store.models })
   }
 
@@ -368,27 +390,36 @@ pub fn Snapshots.read_each(
   claim values.extends(old values) and values.has(result)
   claim every model in 0..values.model_count {
     values.known(result, model)
-      == join_all(bases.map(base => @known(old values, snapshot, base +% offset, model)))
+      == join_first(bases.map(at => @known(old values, snapshot, at +% offset, model)), bases.size)
   }
 
   var covering = unknown
+  proof tree_is_kept(@branches, values, @branches, values, u32(snapshot), full_height)
   for index, base in bases {
+    invariant values.extends(old values) and values.has(covering)
+    invariant every model in 0..values.model_count {
+      values.known(covering, model)
+        == join_first(bases.map(at => @known(old values, snapshot, at +% offset, model)), index)
+    }
+
     word = @get(snapshot, base +% offset)
+    prove (old values).has(word)
     covering = if index == 0 { word } else { values.join(covering, word) }
   }
 
   covering
 }
 
-pub spec fn join_all(words: [Known]) -> Known {
-  claim every word in words {
+pub spec fn join_first(words: [Known], count: Int) -> Known {
+  require 0 <= count <= words.size
+  claim every at in 0..count {
     every number: u16 {
-      if word.allows(number) { result.allows(number) }
+      if words[at].allows(number) { result.allows(number) }
     }
   }
 
-  last = words.last() else return anything
-  if words.size == 1 { last } else { join_all(words[..words.size - 1]).join(last) }
+  if count == 0 { return anything }
+  if count == 1 { words[0] } else { join_first(words, count - 1).join(words[count - 1]) }
 }
 
 // Returns a value with the most bits known that covers what's at each of the addresses.

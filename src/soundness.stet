@@ -36,6 +36,76 @@ pub proof fn every_run_is_visited(found: Graph, model: Int, inputs: [u16]) {
   every_run_is_covered(found, model, inputs)
 }
 
+// The node's block may end by taking the model to this target.
+pub spec fn leads_to(found: Graph, id: NodeId, model: Int, target: Address) -> Bool {
+  any view: View {
+    found.may_leave(id, model, :jump(target), view)
+      or found.may_leave(id, model, :call(target), view)
+  }
+}
+
+pub proof fn every_target_is_found(found: Graph, model: Int, inputs: [u16]) {
+  require is_complete_for(found, model)
+  claim {
+    real = processor.after(found.machine.image, found.machine.fleet[model].features, inputs)
+    if real.chosen_target(found.machine.image) is some(target) {
+      any id: NodeId {
+        found.node(id) is some(node)
+          and node.block.last == real.pc
+          and leads_to(found, id, model, target)
+      }
+    } else {
+      true
+    }
+  }
+
+  real = processor.after(found.machine.image, found.machine.fleet[model].features, inputs)
+  every_run_is_covered(found, model, inputs)
+  if real.chosen_target(found.machine.image) is some(target) {
+    prove every id: NodeId {
+      if is_in(found, model, id, real) {
+        found.node(id) is some(node)
+          and node.block.last == real.pc
+          and leads_to(found, id, model, target)
+      }
+    } by {
+      target_is_found(found, model, id, real, target)
+    }
+  }
+}
+
+proof fn target_is_found(found: Graph, model: Int, id: NodeId, real: Processor, target: Address) {
+  require is_complete_for(found, model), is_in(found, model, id, real)
+  require real.chosen_target(found.machine.image) == target
+  claim found.node(id) is some(node)
+    and node.block.last == real.pc
+    and leads_to(found, id, model, target)
+
+  (image, features) = (found.machine.image, found.machine.fleet[model].features)
+  if found.node(id) is some(node)
+      and found.entry(id, model) is some(entered)
+      and image.instruction_at(real.pc) is some(instruction)
+      and instruction is :jump(pointer) | :call(pointer) {
+    prove node.block.runs_straight(image)
+    prove node.block.last == real.pc
+    step_limit = found.machine.step_limit(model)
+    view = entered.run(image, features, step_limit, node.block.first, real.pc + 1)
+    prove view == entered.run(image, features, step_limit, node.block.first, real.pc)
+    prove every to: Destination, after: View {
+      if view.may_go(real.pc, instruction, to, after) { found.may_leave(id, model, to, after) }
+    }
+
+    prove found.is_settled(id, model)
+    prove not found.follows(id, model, :unknown, view)
+    prove not view.may_go(real.pc, instruction, :unknown, view)
+    prove view.registers[pointer.base].allows(real.core.registers[pointer.base])
+    prove target -% pointer.offset == real.core.registers[pointer.base]
+    aimed = view.toward(pointer, target)
+    prove view.may_go(real.pc, instruction, :jump(target), aimed)
+      or view.may_go(real.pc, instruction, :call(target), aimed)
+  }
+}
+
 spec fn ram_at_call(stack: [Frame]) -> Ram {
   if stack.last() is some(frame) { frame.caller.ram } else { processor.cleared().ram }
 }

@@ -1,41 +1,133 @@
 // Lists where each jump or call through a register leads, on each model.
+part proofs/targets
+
 import ./analysis
-import ./graph { Graph }
+import ./features { FeatureSet }
+import ./graph { Graph, Node, NodeId }
 import ./image { Image }
 import ./instructions { Address, address_text }
-import ./machine { Exit }
+import ./machine { Destination, Exit }
 import ./models { Model, ModelSet }
+import ./processor { Run }
+import ./soundness { leads_to }
+import ./views { View }
 
-pub type Targets { image: read Image, fleet: [Model], by_address: Map<Address, Ways> }
+pub type Targets { image: read Image, fleet: [Model], by_address: ByAddress }
+
+type ByAddress = Map<Address, Ways>
 
 // The models that go from one instruction to each target, and to one that isn't known.
 type Ways { known: Map<Address, ModelSet> = Map(), unknown: ModelSet = ModelSet.new() }
 
-pub fn Targets.new(image: Image, fleet: [Model]) -> Targets {
-  Targets { image, fleet, by_address: find(analysis.explore(image, fleet)) }
+spec fn lists(by_address: ByAddress, address: Address, model: Int, target: Address) -> Bool {
+  by_address.get(address) is some(ways)
+    and ways.known.get(target) is some(models)
+    and models.has(model)
 }
 
-fn find(take graph: Graph) -> Map<Address, Ways> {
-  var by_address = Map<Address, Ways>()
-  for node in graph.nodes {
-    if node.entry.models.is_empty()
-        or graph.machine.image.steering_register(node.block.last) is none {
+spec fn is_unknown(by_address: ByAddress, address: Address, model: Int) -> Bool {
+  by_address.get(address) is some(ways) and ways.unknown.has(model)
+}
+
+spec fn lists_every_target(
+  by_address: ByAddress,
+  image: Image,
+  model: Int,
+  features: FeatureSet,
+) -> Bool {
+  every run: Run {
+    real = processor.after(image, features, run.inputs)
+    if real.chosen_target(image) is some(target) { lists(by_address, real.pc, model, target) }
+  }
+}
+
+pub fn Targets.new(image: Image, fleet: [Model]) -> Targets {
+  // Unless one of a model's lists is unknown, each target that any run on it takes is listed.
+  claim every position, model in fleet {
+    (any address: Address { is_unknown(result.by_address, address, position) })
+      or lists_every_target(result.by_address, image, position, model.features)
+  }
+
+  graph = analysis.explore(image, fleet)
+  spec found = graph
+  by_address = find(graph)
+  prove every position, model in fleet {
+    if every address: Address { not is_unknown(by_address, address, position) } {
+      lists_every_target(by_address, image, position, model.features)
+    }
+  } by {
+    no_target_is_missed(by_address, found, position)
+  }
+
+  Targets { image, fleet, by_address }
+}
+
+fn find(take graph: Graph) -> ByAddress {
+  proved require graph.is_whole()
+  claim every id: NodeId { records(result, old graph, id) }
+  claim every node in (old graph).nodes { records_lost(result, node) }
+
+  spec found = graph
+  var by_address = ByAddress(), runner = take graph.machine
+  for id: NodeId, node in graph.nodes {
+    invariant runner.extends(found.machine)
+    invariant every done in 0..Int(id) { records_lost(by_address, found.nodes[done]) }
+    invariant every done: NodeId {
+      if Int(done) < Int(id) { records(by_address, found, done) }
+    }
+
+    if not node.lost.is_empty() { add_unknown(edit by_address, node.block.last, node.lost) }
+    if node.entry.models.is_empty() or runner.image.steering_register(node.block.last) is none {
       continue
     }
 
-    edit ways = by_address.get_or_insert(node.block.last, Ways {})
-    ways.unknown.add_all(node.lost)
-    for exit in graph.machine.run(node.block, node.entry.models, node.entry.state) {
-      ways.add(exit)
+    spec before = runner
+    exits = runner.run(node.block, node.entry.models, node.entry.state)
+    add_exits(edit by_address, node.block.last, exits)
+    prove every model: Int, to: Destination, view: View {
+      if found.may_leave(id, model, to, view) { runner.lists(exits, model, to, view) }
+    } by {
+      machine.state_is_kept(before, found.machine, node.entry.state)
     }
+
+    prove records(by_address, found, id)
   }
 
   by_address
 }
 
-fn Ways.add(edit self, exit: Exit) {
-  if exit.to is :jump(target) | :call(target) {
-    @known.get_or_insert(target, ModelSet.new()).add_all(exit.models)
+fn add_unknown(edit by_address: ByAddress, address: Address, models: ModelSet) {
+  claim keeps(by_address, old by_address)
+  claim every model: Int {
+    if models.has(model) { is_unknown(by_address, address, model) }
+  }
+
+  by_address.get_or_insert(address, Ways {}).unknown.add_all(models)
+}
+
+fn add_exits(edit by_address: ByAddress, address: Address, exits: [Exit]) {
+  claim keeps(by_address, old by_address)
+  claim every exit in exits {
+    every model: Int {
+      if exit.models.has(model) and exit.to is :jump(target) | :call(target) {
+        lists(by_address, address, model, target)
+      }
+    }
+  }
+
+  for index, exit in exits {
+    invariant keeps(by_address, old by_address)
+    invariant every done in 0..index {
+      every model: Int {
+        if exits[done].models.has(model) and exits[done].to is :jump(target) | :call(target) {
+          lists(by_address, address, model, target)
+        }
+      }
+    }
+
+    :jump(target) | :call(target) = exit.to else continue
+    edit ways = by_address.get_or_insert(address, Ways {})
+    ways.known.get_or_insert(target, ModelSet.new()).add_all(exit.models)
   }
 }
 

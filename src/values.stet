@@ -105,13 +105,20 @@ fn Values.stored(edit self, column: [Cell]) -> Value {
   proved require (column.size == 1 or column.size == @model_count)
     and every cell in column { @cells.has(cell) }
   claim @extends(old self) and @has(result) and identical(@cells, old @cells)
-  claim every model in 0..@model_count { cell_in(@columns, result, model) == item(column, model) }
+  claim every model in 0..@model_count {
+    cell_in(@columns, result, model) == column[if column.size == 1 { 0 } else { model }]
+  }
 
   is_uniform = column.all(cell => cell == column[0])
   Value(@columns.position_or_insert(if is_uniform { column[..1] } else { column }, ()))
 }
 
-fn Values.column(self, value: Value) -> [Cell] { @columns.key_at(Int(value)) }
+fn Values.column(self, value: Value) -> [Cell] {
+  claim @has(value) and result == @columns.entry_list()[Int(value)].key
+  claim every model, cell in result { cell == cell_in(@columns, value, model) and @cells.has(cell) }
+
+  @columns.key_at(Int(value))
+}
 
 fn item(column: [Cell], model: Int) -> Cell {
   if column is [only] { only } else { column[model] }
@@ -185,7 +192,17 @@ pub fn Values.map(edit self, value: Value, f: fn(Known) -> Known) -> Value {
     }
 
     operand = operands[model]
-    if not results.has(operand) { results[operand] = @cells.store(f(@cells.get(operand))) }
+    prove operand == cell_in(old @columns, value, model)
+    prove (old @cells).has(operand)
+    prove @cells.known(operand) == (old @cells).known(operand)
+    if not results.has(operand) {
+      spec before = @cells
+      cell = @cells.store(f(@cells.get(operand)))
+      prove @cells.known(cell) == f((old @cells).known(operand))
+      prove every _, earlier in results { @cells.known(earlier) == before.known(earlier) }
+      results[operand] = cell
+    }
+
     column.push(results[operand])
   }
 
@@ -278,40 +295,75 @@ pub fn Values.groups(self, value: Value, models: ModelSet) -> List<(Known, Model
     }
 
     if models.has(model) {
-      groups.get_or_insert(column[model], ModelSet.new()).add(model)
+      cell = column[model]
+      prove cell == cell_in(@columns, value, model)
+      groups.get_or_insert(cell, ModelSet.new()).add(model)
     }
   }
 
   groups.into_list().map(((cell, group)) => (copy @cells.get(cell), group))
 }
 
+// The models on which an index or a pointer may be each number.
+pub type Choosers = Map<u16, ModelSet>
+
+pub spec fn chooses(choosers: Choosers, number: u16, model: Int) -> Bool {
+  choosers.get(number) is some(models) and models.has(model)
+}
+
 // Returns the models on which the value has each choice, and those on which it has too many.
-pub fn Values.choosers(self, value: Value, models: ModelSet) -> (Map<u16, ModelSet>, ModelSet) {
+pub fn Values.choosers(self, value: Value, models: ModelSet) -> (Choosers, ModelSet) {
   claim every model in 0..@model_count {
     result.1.has(model) == (models.has(model) and @known(value, model).choices() is none)
   }
 
   claim every model in 0..@model_count {
     every number: u16 {
-      (result.0.get(number) is some(choosing) and choosing.has(model))
-        == (models.has(model)
-          and @known(value, model).choices() is some(choices)
-          and choices.has(number))
+      chooses(result.0, number, model)
+        == (models.has(model) and @known(value, model).may_choose(number))
     }
   }
 
-  var choosers = Map<u16, ModelSet>(), lost = ModelSet.new()
-  for (known, group) in @groups(value, models) {
-    if known.choices() is some(choices) {
-      for number in choices {
-        choosers.get_or_insert(number, ModelSet.new()).add_all(group)
+  var choosers = Choosers(), lost = ModelSet.new()
+  groups = @groups(value, models)
+  for index, (known, group) in groups {
+    invariant every model in 0..@model_count {
+      is_done = any done in 0..index { groups[done].1.has(model) }
+      lost.has(model) == (is_done and @known(value, model).choices() is none)
+    }
+
+    invariant every model in 0..@model_count {
+      every number: u16 {
+        is_done = any done in 0..index { groups[done].1.has(model) }
+        chooses(choosers, number, model) == (is_done and @known(value, model).may_choose(number))
       }
+    }
+
+    if known.choices() is some(choices) {
+      add_choices(edit choosers, choices, group)
     } else {
       lost.add_all(group)
     }
   }
 
   (choosers, lost)
+}
+
+fn add_choices(edit choosers: Choosers, choices: [u16], models: ModelSet) {
+  claim every number: u16, model: Int {
+    chooses(choosers, number, model)
+      == (chooses(old choosers, number, model) or (models.has(model) and choices.has(number)))
+  }
+
+  for index, choice in choices {
+    invariant every number: u16, model: Int {
+      chooses(choosers, number, model)
+        == (chooses(old choosers, number, model)
+          or (models.has(model) and any done in 0..index { choices[done] == number }))
+    }
+
+    choosers.get_or_insert(choice, ModelSet.new()).add_all(models)
+  }
 }
 
 // Returns a value that is `inside` on these models, and `outside` on the others.

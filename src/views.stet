@@ -10,7 +10,7 @@ import ./knowledge { Known, Side, any_input, anything, exactly, may_hold, one_of
 import ./known_bits { KnownBits }
 import ./machine { Destination }
 import ./processor { Core, Ram }
-import ./ram { Addresses, join_all, overlaid, stored }
+import ./ram { Addresses, join_first, overlaid, stored }
 import ./values { merged }
 
 // One model's part of a `machine.State`.
@@ -64,7 +64,7 @@ pub spec fn View.load(self, pointer: Pointer) -> Known {
   opaque
   index = @registers[pointer.base]
   bases = index.choices() else return read_widely(@bits_at(pointer), index)
-  join_all(bases.map(base => @memory[base +% pointer.offset]))
+  join_first(bases.map(base => @memory[base +% pointer.offset]), bases.size)
 }
 
 // What a store leaves in one word.
@@ -331,7 +331,18 @@ proof fn load_is_covered(view: View, core: Core, at_call: Ram, pointer: Pointer)
   require view.covers(core, at_call)
   claim view.load(pointer).allows(core.ram[core.address(pointer)])
 
-  prove view.addresses(pointer).has(core.address(pointer))
+  address = core.address(pointer)
+  if view.registers[pointer.base].choices() is some(bases) {
+    words = bases.map(base => view.memory[base +% pointer.offset])
+    prove bases.has(core.registers[pointer.base])
+    prove any at in 0..bases.size { words[at] == view.memory[address] }
+    prove join_first(words, bases.size).allows(core.ram[address])
+  } else {
+    prove view.addresses(pointer).has(address)
+    prove view.bits_at(pointer).includes(view.bits_at(pointer))
+    prove view.bits_at(pointer).includes(view.memory[address].bits)
+    prove view.bits_at(pointer).allows(core.ram[address])
+  }
 }
 
 proof fn store_is_covered(
