@@ -155,10 +155,7 @@ pub fn Graph.node_at(edit self, place: Place, pass: Pass?) -> NodeId {
   claim @is_whole() and @extends(old self) and @waits_no_more_than(old self)
   claim @node_ids.get((place, pass)) == result
 
-  if @node_ids.get((place, pass)) is some(known) {
-    proof same_but_for_machine(self, old self)
-    return known
-  }
+  if @node_ids.get((place, pass)) is some(known) { return known }
 
   @nodes.push(Node {
     context: place.context,

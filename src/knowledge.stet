@@ -48,11 +48,7 @@ pub fn one_of(numbers: [u16]) -> Known {
   claim every number in numbers { result.allows(number) }
 
   var bits = known_bits.exactly(numbers.first() else 0)
-  for index, number in numbers {
-    invariant every done in 0..index { bits.allows(numbers[done]) }
-
-    bits = bits.join(known_bits.exactly(number))
-  }
+  for number in numbers { bits = bits.join(known_bits.exactly(number)) }
 
   listed(bits, NumberSet.of(numbers))
 }
@@ -88,21 +84,8 @@ fn allowed(bits: KnownBits, numbers: NumberSet, limit: u32) -> List<u16>? {
   }
 
   var found = List<u16>()
-  for index, span in numbers.spans {
-    invariant found.size <= limit
-    invariant every done in 0..index {
-      every x: u16 {
-        if numbers.spans[done].has(x) and bits.allows(x) { found.has(x) }
-      }
-    }
-
-    spec before = found
+  for span in numbers.spans {
     for number in Int(span.first)..Int(span.last) + 1 {
-      invariant found.size <= limit and before.is_prefix_of(found)
-      invariant every x: u16 {
-        if span.first <= x < number and bits.allows(x) { found.has(x) }
-      }
-
       if not bits.allows(u16(number)) { continue }
       if found.size == limit { return none }
       found.push(u16(number))
@@ -244,7 +227,6 @@ fn results(operation: Operation, left: NumberSet, right: NumberSet, is_same: Boo
   ys = try allowed(known_bits.anything, right, u32(max_pairs / max(xs.size, 1)))
   var found = List<u16>()
   for index, y in ys {
-    invariant found.size <= index * max_pairs
     invariant every done in 0..index {
       every x in xs { found.has(operation.apply(x, ys[done])) }
     }
@@ -278,8 +260,6 @@ fn Known.may_be_in(self, bounds: Span) -> Bool {
 pub fn may_hold(condition: Condition, a: Known, b: Known) -> Bool {
   claim every x: u16, y: u16 {
     if a.allows(x) and b.allows(y) and condition.holds(x, y) { result }
-  } by {
-    known_bits.no_possible_branch_is_closed(condition, a.bits, b.bits, x, y)
   }
 
   if not known_bits.may_hold(condition, a.bits, b.bits) { return false }
@@ -308,10 +288,6 @@ pub fn Known.given(self, condition: Condition, side: Side, other: Known) -> Know
   } by {
     if condition == :below and side == :left {
       known_bits.bounding_misses_no_number(@bits, other.bits, false, x, y)
-    }
-
-    if condition == :at_least and side == :right {
-      known_bits.bounding_misses_no_number(@bits, other.bits, true, x, y)
     }
   }
 

@@ -416,7 +416,6 @@ fn words_at(image: Image, base: Known, offset: u16) -> Known {
   bases = base.choices() else return read_widely(known_bits.anything, base)
   if bases.any(number => number +% offset >= image.words.size) { return any_input() }
   words = bases.map(number => u16.wrap(image.words[number +% offset]))
-  prove words == bases.map(number => u16.wrap(image.words.get(number +% offset) else 0))
   one_of(words)
 }
 
@@ -531,7 +530,6 @@ fn Machine.exits_through(
   spec unsure = lost
   var exits: List<Exit> = [Exit { to: :unknown, models: lost, state }]
   bases = choosers.keys().sorted()
-  prove every base: u16 { choosers.has(base) == bases.has(base) }
   for index, base in bases {
     invariant @extends(old self) and @snapshots.fits(@values) and exits.size == index + 1
     invariant exits[0].to == :unknown
@@ -549,7 +547,6 @@ fn Machine.exits_through(
 
     spec before = self
     number = @values.uniform(exactly(base))
-    proof state_is_kept(self, old self, state)
     aimed = @narrowed(state, pointer.base, :equal, :left, number)
     prove @extends(before) and base +% pointer.offset -% pointer.offset == base
     exits.push(Exit {
@@ -588,9 +585,6 @@ fn Machine.exits_through(
         prove chooses(choosers, target -% pointer.offset, model)
         prove every at in 0..bases.size {
           if bases[at] == target -% pointer.offset { @lists(exits, model, to, after) }
-        } by {
-          prove bases[at] +% pointer.offset == target
-          prove exits[at + 1].to == to and exits[at + 1].models.has(model)
         }
       } else {
         prove exits[0].models.has(model)

@@ -40,7 +40,6 @@ fn coalesced(take spans: List<Span>) -> NumberSet {
   spans.sort_by_int(span => span.first)
   var kept = List<Span>()
   for index, span in spans {
-    invariant kept.size <= max_spans
     invariant every done in 0..index {
       spans[done].first > spans[done].last or any wider in kept {
         wider.first <= spans[done].first and spans[done].last <= wider.last
@@ -64,11 +63,7 @@ fn coalesced(take spans: List<Span>) -> NumberSet {
 
 pub fn NumberSet.count(self) -> Int {
   var count = 0
-  for index, span in @spans {
-    invariant 0 <= count <= index * 65_536
-
-    count += max(Int(span.last) + 1 - span.first, 0)
-  }
+  for span in @spans { count += max(Int(span.last) + 1 - span.first, 0) }
 
   count
 }
@@ -80,11 +75,7 @@ pub fn NumberSet.hull(self) -> Span {
   }
 
   var hull = Span { first: u16.max_value(), last: 0 }
-  for index, span in @spans {
-    invariant every done in 0..index {
-      hull.first <= @spans[done].first and @spans[done].last <= hull.last
-    }
-
+  for span in @spans {
     hull = Span { first: min(hull.first, span.first), last: max(hull.last, span.last) }
   }
 

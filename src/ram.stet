@@ -213,16 +213,6 @@ pub fn Snapshots.write(
     if changed == held { return snapshot }
     tree = set_in(edit @branches, values, u32(snapshot), full_height, address, changed)
     prove has_grown(@branches, values, old @branches, old values)
-    prove every other: u16 {
-      every model in 0..values.model_count {
-        word(@branches, values, tree, full_height, other, model)
-          == if other == address {
-            values.known(changed, model)
-          } else {
-            (old self).known(old values, snapshot, other, model)
-          }
-      }
-    }
 
     return @root(tree)
   }
@@ -235,10 +225,6 @@ pub fn Snapshots.write(
   }
 
   tree = write_in(edit @branches, edit values, whole(snapshot), store, edit done)
-  prove every address: u16, model: Int {
-    word(@branches, values, u32(snapshot), full_height, address, model)
-      == (old self).known(old values, snapshot, address, model)
-  }
 
   @root(tree)
 }
@@ -265,7 +251,6 @@ pub fn Snapshots.write_each(
   offset = store.addresses.offset
   var changed = snapshot
   for index, base in bases {
-    invariant @fits(values) and @extends(values, old self, old values) and @has(values, changed)
     invariant every address: u16 {
       every model in 0..values.model_count {
         held = (old self).known(old values, snapshot, address, model)
@@ -279,7 +264,6 @@ pub fn Snapshots.write_each(
     proof tree_is_kept(@branches, values, old @branches, old values, u32(snapshot), full_height)
     spec earlier = values
     value = values.join(@get(snapshot, base +% offset), store.value)
-    proof new_values_fit(self, values, earlier)
     proof snapshot_is_kept(self, values, self, earlier, changed)
     prove every model in 0..values.model_count {
       values.known(value, model)

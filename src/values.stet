@@ -193,13 +193,9 @@ pub fn Values.map(edit self, value: Value, f: fn(Known) -> Known) -> Value {
 
     operand = operands[model]
     prove operand == cell_in(old @columns, value, model)
-    prove (old @cells).has(operand)
     prove @cells.known(operand) == (old @cells).known(operand)
     if not results.has(operand) {
-      spec before = @cells
       cell = @cells.store(f(@cells.get(operand)))
-      prove @cells.known(cell) == f((old @cells).known(operand))
-      prove every _, earlier in results { @cells.known(earlier) == before.known(earlier) }
       results[operand] = cell
     }
 

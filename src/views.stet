@@ -333,14 +333,9 @@ proof fn load_is_covered(view: View, core: Core, at_call: Ram, pointer: Pointer)
 
   address = core.address(pointer)
   if view.registers[pointer.base].choices() is some(bases) {
-    words = bases.map(base => view.memory[base +% pointer.offset])
     prove bases.has(core.registers[pointer.base])
-    prove any at in 0..bases.size { words[at] == view.memory[address] }
-    prove join_first(words, bases.size).allows(core.ram[address])
   } else {
     prove view.addresses(pointer).has(address)
-    prove view.bits_at(pointer).includes(view.bits_at(pointer))
-    prove view.bits_at(pointer).includes(view.memory[address].bits)
     prove view.bits_at(pointer).allows(core.ram[address])
   }
 }

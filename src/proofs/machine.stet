@@ -22,8 +22,6 @@ proof fn register_is_set(
     machine.view(state.with_register(register, value), model)
       == earlier.view(state, model).set(register, machine.values.known(value, model))
   }
-
-  state_is_kept(machine, earlier, state)
 }
 
 pub proof fn reset_is_zeros(machine: Machine) {

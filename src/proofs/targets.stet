@@ -38,7 +38,6 @@ proof fn no_target_is_missed(by_address: ByAddress, graph: Graph, model: Int) {
   )
 
   (image, features) = (graph.machine.image, graph.machine.fleet[model].features)
-  prove soundness.is_complete_for(graph, model)
   prove every run: Run {
     real = processor.after(image, features, run.inputs)
     if real.chosen_target(image) is some(target) { lists(by_address, real.pc, model, target) }
@@ -47,15 +46,6 @@ proof fn no_target_is_missed(by_address: ByAddress, graph: Graph, model: Int) {
     real = processor.after(image, features, run.inputs)
     if real.chosen_target(image) is some(target) {
       prove image.steering_register(real.pc) is not none
-      prove every id: NodeId {
-        if graph.node(id) is some(node)
-            and node.block.last == real.pc
-            and leads_to(graph, id, model, target) {
-          lists(by_address, real.pc, model, target)
-        }
-      } by {
-        prove records(by_address, graph, id)
-      }
     }
   }
 }
