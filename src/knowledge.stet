@@ -15,6 +15,11 @@ pub const max_choices = 256
 // a test will rule out, such as an empty slot's 0.
 const long_list = max_choices + 16
 
+// A long list that keeps growing is a counter's, and could take 65,536 passes to stop. After a few
+// growths it's taken to go as far as any number that it's tested against, and after more, anywhere.
+const few_growths = 2
+const max_growths = 8
+
 // Arithmetic on two lists tries every pair, if there are no more than this.
 const max_pairs = 1 << 16
 
@@ -24,15 +29,15 @@ pub const many_steps: u16 = 16
 pub data Known { bits: KnownBits, listing: Listing? = none }
 
 // `steps` counts the operations since the number was last tested or masked. They keep rising in a
-// counter that never wraps.
-pub data Listing { numbers: NumberSet, steps: u16 = 0 }
+// counter that never wraps. `growths` counts the joins that have added to a long list.
+pub data Listing { numbers: NumberSet, steps: u16 = 0, growths: u8 = 0 }
 
 pub const anything = Known { bits: known_bits.anything }
 
 pub fn exactly(number: u16) -> Known { Known { bits: known_bits.exactly(number) } }
 
-fn listed(bits: KnownBits, take numbers: NumberSet, steps: u16 = 0) -> Known {
-  Known { bits, listing: Listing { numbers, steps } }
+fn listed(bits: KnownBits, take numbers: NumberSet, steps: u16 = 0, growths: u8 = 0) -> Known {
+  Known { bits, listing: Listing { numbers, steps, growths } }
 }
 
 fn all_numbers() -> NumberSet { NumberSet.between(0, 0xffff) }
@@ -73,6 +78,7 @@ fn Known.numbers(self) -> NumberSet? {
 }
 
 fn Known.steps(self) -> u16 { @listing?.steps else 0 }
+fn Known.growths(self) -> u8 { @listing?.growths else 0 }
 
 // Returns, in order, the numbers of the set that the bits allow, unless there are more than
 // `limit`.
@@ -168,12 +174,11 @@ pub fn Known.join(self, other: Known) -> Known {
   (some(left), some(right)) = (@numbers(), other.numbers()) else return Known { bits }
 
   both = left.union(right)
-  if both == left { return listed(bits, both, @steps()) }
-  if both == right { return listed(bits, both, other.steps()) }
+  if both == left { return listed(bits, both, @steps(), @growths()) }
+  if @growths() >= max_growths { return listed(bits, all_numbers()) }
 
-  // Otherwise a counter's list would take 65,536 passes to stop growing.
-  if left.count() > long_list and right.count() > long_list { return listed(bits, all_numbers()) }
-  listed(bits, both, max(@steps(), other.steps()))
+  steps = if both == right { other.steps() } else { max(@steps(), other.steps()) }
+  listed(bits, both, steps, if left.count() > long_list { @growths() + 1 } else { 0 })
 }
 
 // With `is_same`, the operands are one register, and so are equal.
@@ -202,12 +207,9 @@ pub fn compute(operation: Operation, a: Known, b: Known, is_same: Bool) -> Known
 
   numbers = results(operation, left, right, is_same) else return tightened(bits, all_numbers())
 
-  is_mask = operation is :bit_and | :rem
-  listed(
-    bits,
-    numbers,
-    if is_mask { 0 } else { min(max(a.steps(), b.steps()), many_steps - 1) + 1 },
-  )
+  if operation is :bit_and | :rem { return listed(bits, numbers) }
+  steps = min(max(a.steps(), b.steps()), many_steps - 1) + 1
+  listed(bits, numbers, steps, if numbers.count() > long_list { a.growths() } else { 0 })
 }
 
 // Returns none if there are too many pairs to try.
@@ -298,8 +300,15 @@ pub fn Known.given(self, condition: Condition, side: Side, other: Known) -> Know
     else => @bits
   }
 
-  numbers = (@listing else return Known { bits }).numbers
+  list = @listing else return Known { bits }
   Span { first, last } = other.hull()
+  numbers = if list.growths >= few_growths and first == last {
+    own = list.numbers.hull()
+    NumberSet.between(min(own.first, first), max(own.last, last))
+  } else {
+    list.numbers
+  }
+
   bounds = match (condition, side) {
     (:not_equal, _) =>
       return listed(bits, if first == last { numbers.without(first) } else { numbers })

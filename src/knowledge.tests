@@ -52,6 +52,19 @@ test "a counter's list stops growing, and is dropped at a limit if it's never te
   expect passes < if step_limit == many_steps { 30 } else { 300 }
 }
 
+test "a tested counter's list stops growing too, though each pass's includes the last's" {
+  var counter = one_of([0]), passes = 0
+  loop {
+    stepped =
+      with_number(:add, counter, 1).kept(many_steps).given(:not_equal, :left, exactly(50_000))
+    next = counter.join(stepped.join(exactly(0)))
+    if next == counter { break }
+    (counter, passes) = (next, passes + 1)
+  }
+
+  expect passes < 300 and counter.hull() == Span { first: 0, last: 49_999 }
+}
+
 test "a mask gives a list back to a counter, but not to a mix of pointers" {
   expect with_number(:bit_and, anything, 6).choices() == [0, 2, 4, 6]
   expect with_number(:bit_and, exactly(5).join(exactly(10)), 0xfffe).choices() is none

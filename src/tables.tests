@@ -297,3 +297,14 @@ test "each target has its own counted loops, even in code that it shares with an
   )
   expect printed.parse(report).verdicts[0].verdict == "safe"
 }
+
+test "an index may be taken from a longer counter that wraps" {
+  pick = "shr r1, r8, 8; call r1+0x100"
+  code = each(
+    "main: add r8, r8, 1; bne r8, r9, fits; set r8, 0; fits: {pick}; jump main",
+    "main: {pick}; add r8, r8, 1; blt r8, r9, main; set r8, 0; jump main",
+    "main: bne r8, r0, fits; set r8, r9; fits: sub r8, r8, 1; {pick}; jump main",
+  )
+  (limit, count) = each((600, 3), (768, 3), (769, 4), (40_000, 157))
+  expect list_after("set r9, {limit}; {code}") == row_at(List.filled_by(count, at => at))
+}
