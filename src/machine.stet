@@ -467,7 +467,7 @@ fn Machine.cases(
         == (models.has(model)
           and to is :jump(address)
           and view.may_skip(index, last_case, address -% next)
-          and after == view)
+          and after == view.skipping(index, last_case, address -% next))
     }
   }
 
@@ -477,19 +477,38 @@ fn Machine.cases(
   for skipped in first..Int(min(greatest, last_case)) + 1 {
     invariant @extends(old self) and exits.size == skipped - first and @snapshots.fits(@values)
     invariant every done, exit in exits {
-      exit.to == :jump(next +% u16(first + done))
-        and exit.state == state
-        and every model in 0..@fleet.size {
-          exit.models.has(model)
-            == (models.has(model)
-              and (old self).view(state, model).may_skip(index, last_case, u16(first + done)))
-        }
+      exit.to == :jump(next +% u16(first + done)) and every model in 0..@fleet.size {
+        exit.models.has(model)
+          == (models.has(model)
+            and (old self).view(state, model).may_skip(index, last_case, u16(first + done)))
+      }
     }
 
+    invariant every done, exit in exits {
+      @has(exit.state) and every model in 0..@fleet.size {
+        @view(exit.state, model)
+          == (old self).view(state, model).skipping(index, last_case, u16(first + done))
+      }
+    }
+
+    spec before = self
     condition: Condition = if skipped < last_case { :equal } else { :at_least }
     number = @values.uniform(exactly(u16(skipped)))
     passing = @where_may_hold(condition, state.registers[index], number, models)
-    exits.push(Exit { to: :jump(next +% u16(skipped)), models: passing, state })
+    proof state_is_kept(self, old self, state)
+    prove every model in 0..@fleet.size {
+      passing.has(model)
+        == (models.has(model)
+          and (old self).view(state, model).may_skip(index, last_case, u16(skipped)))
+    }
+
+    after = @narrowed(state, index, condition, :left, number)
+    prove @extends(before)
+    prove every model in 0..@fleet.size {
+      @view(after, model) == (old self).view(state, model).skipping(index, last_case, u16(skipped))
+    }
+
+    exits.push(Exit { to: :jump(next +% u16(skipped)), models: passing, state: after })
   }
 
   // No model can take a case that was left out.

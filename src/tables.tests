@@ -308,3 +308,11 @@ test "an index may be taken from a longer counter that wraps" {
   (limit, count) = each((600, 3), (768, 3), (769, 4), (40_000, 157))
   expect list_after("set r9, {limit}; {code}") == row_at(List.filled_by(count, at => at))
 }
+
+test "a switch may bound an index, or wrap a counter" {
+  code = each(
+    "main: in r1, serial, 0; switch r1, 2; jump go; jump go; jump main; go: jump r1+0x100",
+    "main: switch r8, 1; set r8, 2; sub r8, r8, 1; call r8+0x100; jump main",
+  )
+  expect list_after(code) == row_at([0, 1])
+}

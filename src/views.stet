@@ -180,6 +180,11 @@ pub spec fn View.may_skip(self, index: Register, last_case: u16, skipped: u16) -
     )
 }
 
+// What's known once a switch is found to skip this many instructions.
+pub spec fn View.skipping(self, index: Register, last_case: u16, skipped: u16) -> View {
+  @narrowed(index, if skipped < last_case { :equal } else { :at_least }, :left, exactly(skipped))
+}
+
 pub proof fn case_is_in_range(view: View, index: Register, last_case: u16, skipped: u16) {
   claim if view.may_skip(index, last_case, skipped) {
     min(view.registers[index].bits.low, last_case) <= skipped <= view.registers[index].bits.high
@@ -209,8 +214,9 @@ pub spec fn View.may_go(
           and may_hold(opposite, @registers[a], @registers[b])
           and after == @given(opposite, a, b))
     }
-    :switch(index, last_case) =>
-      to is :jump(address) and @may_skip(index, last_case, address -% next) and after == self
+    :switch(index, last_case) => to is :jump(address)
+      and @may_skip(index, last_case, address -% next)
+      and after == @skipping(index, last_case, address -% next)
     else => to == :jump(next) and after == self
   }
 }
