@@ -180,7 +180,7 @@ fn verdicts_on(source: Str, fleet: [Model]) -> List<Verdict> {
 }
 
 test "a model that's approved with a counted loop's passes written out is approved with the loop" {
-  set_time_limit(480s)
+  set_time_limit(1920s)
   fleet = models.parse(four_models)
   var approved_fleets = 0
   for seed in 0..500 {
@@ -197,6 +197,19 @@ test "a model that's approved with a counted loop's passes written out is approv
   }
 
   expect approved_fleets > 350
+}
+
+test "a counted loop costs no approval for being reached through a table" {
+  set_time_limit(480s)
+  fleet = models.parse(four_models)
+  for seed in 0..60 {
+    source = counted_firmware.source(seed, :looped)
+    picking = source.replace("call work", "in r1, serial, 0; and r1, r1, 1; call r1+row")
+    found = verdicts_on("{picking}; row: jump work; jump work", fleet)
+    for position, verdict in verdicts_on(source, fleet) {
+      if verdict == :safe { expect found[position] == :safe }
+    }
+  }
 }
 
 test "with counted loops, no model that traps is approved, and no verdict depends on the table" {

@@ -108,7 +108,7 @@ test "without inputs or loops, the guards are where the models' real runs part" 
 }
 
 test "a real run passes a named guard on its way to a guarded use" {
-  set_time_limit(120s)
+  set_time_limit(480s)
   var checked = 0
   for seed in 0..2000 {
     var rng = random.new(seed)

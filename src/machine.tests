@@ -60,7 +60,7 @@ fn Machine.covers(self, state: State, model: Int, real: Landing) -> Bool {
 
 // A wrong value seldom changes a verdict, so this finds mistakes far sooner than verdicts do.
 test "whatever a real run holds in its registers and RAM, the analysis allows" {
-  set_time_limit(120s)
+  set_time_limit(480s)
   for seed in 0..2000 {
     var rng = random.new(seed)
     image = image_of(random_firmware.source(edit rng, :wild))

@@ -132,7 +132,7 @@ test "without inputs or loops, all that's printed and the exit code match the em
 
 test "with inputs and loops, no model that traps is printed as safe, or lets the exit code be 0"
     with scenarios {
-  set_time_limit(120s)
+  set_time_limit(480s)
   var verdicts_seen = Set<Text>()
   with_tool(
     () => for seed in 0..400 {

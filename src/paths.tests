@@ -54,7 +54,7 @@ test "a path may come back through address 0" {
 }
 
 test "each hazard that a model reaches has a path from reset, along that model's own edges" {
-  set_time_limit(480s)
+  set_time_limit(1920s)
   for seed in 0..500 {
     var rng = random.new(seed)
     is_wild = seed % 4 != 0

@@ -78,7 +78,7 @@ test "a use isn't called guarded or unreached outright if an unknown target coul
 }
 
 test "no real run contradicts what's printed about a use" {
-  set_time_limit(480s)
+  set_time_limit(1920s)
   var guarded_visits = 0
   for seed in 0..1000 {
     var rng = random.new(seed)

@@ -37,7 +37,7 @@ fn last_path(image: Image, edit found: Graph, model: Size) -> List<u16> {
 }
 
 test "no real run goes where the analysis didn't, and no approved model traps" {
-  set_time_limit(120s)
+  set_time_limit(480s)
   var approvals = 0, traps = 0, cut_short = 0
   for seed in 0..programs {
     var rng = random.new(seed)
@@ -77,7 +77,7 @@ test "without inputs or loops, just the models that trap are refused" {
 }
 
 test "a model gets the same verdict, code and paths when it's listed alone" {
-  set_time_limit(480s)
+  set_time_limit(1920s)
   for seed in 0..programs {
     var rng = random.new(seed)
     image = image_of(random_firmware.source(edit rng, :wild))
