@@ -1,7 +1,11 @@
 # Notes
 
 ## Open questions
-None.
+- Is it acceptable that an index taken from a counter of over 256 values may get extra targets?
+  README.md gives the two cases. Following such a counter number by number would take up to 65,536
+  rounds of the main loop. An extra target can refuse a good model, but can't approve a bad one.
+- Does the limit on a table's cost cover a counter that picks by a `jump`? It's met for a `call` with
+  any index, and for a `jump` by an input, but that case takes over six times as long as a `switch`.
 
 ## Rules that must always hold
 1. If my model is approved, the firmware never reaches an instruction or a device that it lacks,
@@ -22,6 +26,10 @@ None.
     address that's only a mix of their bits, within the limits that README.md lists.
 
 ## Other rules
+- Exact bounds and ruled-out numbers apply only to a model that would otherwise have an unknown target.
+  Any other model's verdict rests on known bits alone.
+- A row's target that's past the image's end is followed, and is unsafe. Only a table's entry there
+  is unknown.
 - A model is followed on past an instruction that it lacks, so that one run reports all of its uses.
   So a path may pass one, where a real run would already have trapped.
 - A verdict names the first address for each reason. Every other one is listed below the verdicts.
@@ -39,8 +47,8 @@ None.
   the checker lost track of a value, and no real run may go that way.
 - A branch whose target is the next address is shown as going `to` it, and not as taken or not taken.
 - A path without `...` is one that a real run takes, unless it depends on arithmetic with an input, on
-  two tests of one input or one against itself, on how an input steers a call that returns, or on what
-  such a call does when it takes over 500 blocks or has an unknown target.
+  two tests of one input or one against itself, on how an input steers a call that returns, on what such
+  a call does when it takes over 500 blocks or has an unknown target, or on which entry an index picks.
 - A model's name is any printable text without `:` or `#`, and its case matters. A name that's listed
   twice, an unknown feature or an empty table is refused. Names are the same if they differ only in
   invisible characters, in the kind or number of their spaces, or in how an accent is typed.
