@@ -5,7 +5,7 @@
   README.md gives the two cases. Following such a counter number by number would take up to 65,536
   rounds of the main loop. An extra target can refuse a good model, but can't approve a bad one.
 - Does the limit on a table's cost cover a counter that picks by a `jump`? It's met for a `call` with
-  any index, and for a `jump` by an input, but that case takes over six times as long as a `switch`.
+  any index, and for a `jump` by an input, but that case takes eight times as long as a `switch`.
 
 ## Rules that must always hold
 1. If my model is approved, the firmware never reaches an instruction or a device that it lacks,
