@@ -1,17 +1,14 @@
 # Notes
 
 ## Open questions
-- Is it acceptable that an index taken from a counter of over 256 values may get extra targets?
-  README.md gives the two cases. Following such a counter number by number would take up to 65,536
-  rounds of the main loop. An extra target can refuse a good model, but can't approve a bad one.
-- Does the limit on a table's cost cover a counter that picks by a `jump`? It's met for a `call` with
-  any index, and for a `jump` by an input, but that case takes eight times as long as a `switch`.
+None.
 
 ## Rules that must always hold
 1. If my model is approved, the firmware never reaches an instruction or a device that it lacks,
-   whatever the inputs are, on any pass of any loop and through any target.
+   whatever the inputs are, on any pass of any loop and through any target. That holds for every
+   unit, whichever of the marked features it has.
 2. A test that the checker can't understand is taken to go both ways.
-3. Every model that I list gets exactly one verdict.
+3. Every model that I list gets exactly one verdict, however its units differ.
 4. My model's verdict and lists of targets are the same whichever other models I list, and in
    whatever order, even if their loops make more passes or fewer.
 5. A feature test still counts as a guard when its result is saved or passed to a helper, within
@@ -21,11 +18,20 @@
 7. An image of an impossible size, or a mistyped table, is refused, and never guessed at.
 8. A counted loop never costs my model an approval that it would get with the passes written out,
    within the limits that README.md lists.
-9. Unless one of my model's lists is `unknown`, every target that a real run on it takes is listed.
+9. Unless one of my model's lists is `unknown`, every target that a real run on any of its units
+   takes is listed.
 10. A jump or call through a register is followed to each of its targets on my model, and to no
     address that's only a mix of their bits, within the limits that README.md lists.
+11. A table without marks gets exactly the answers that it got before there were marks, as quickly.
+12. A mistyped mark is refused, and never guessed at.
 
 ## Other rules
+- Marks are independent: a model is taken to have units with every mix of its marked features.
+- A model with marks is `unsafe` if any of its units is, or else `unknown` if any is. Its reasons are
+  those of all of its units, and its list is `unknown` if any unit's is.
+- A marked feature counts as one that a listed model has, and also as one that a listed model lacks.
+- A path on a model with marks is one unit's. That's the unit with none of the marked features, if the
+  problem affects it. The order of the marks on the line makes no difference.
 - Exact bounds and ruled-out numbers apply only to a model that would otherwise have an unknown target.
   Any other model's verdict rests on known bits alone.
 - A row's target that's past the image's end is followed, and is unsafe. Only a table's entry there
