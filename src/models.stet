@@ -5,9 +5,13 @@ import unicode
 import ./features { Feature, FeatureSet }
 import ./lines
 
+// A line of the table. All of its units have `features`, and only some have each of `marked`.
+pub data Row { name: Text, features: FeatureSet, marked: FeatureSet = FeatureSet { word: 0 } }
+
+// What the analysis follows: those of a row's units that have just these features.
 pub data Model { name: Text, features: FeatureSet }
 
-// Some of the models, by their positions in the table.
+// Some of the models, by their positions in the list that's analyzed.
 pub type ModelSet = BitSet
 
 pub fn both(take first: ModelSet, second: ModelSet) -> ModelSet {
