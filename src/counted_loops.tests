@@ -3,7 +3,8 @@ import random
 import ./counted_firmware
 import ./emulator
 import ./fixtures { image_of, report_on }
-import ./models { Model }
+import ./fleets { Fleet }
+import ./models { Row }
 import ./printed
 import ./report { Report }
 import ./verdicts { Verdict }
@@ -174,8 +175,9 @@ test "a loop isn't cut short before a 257th pass that overwrites a saved result"
 
 const four_models = "a:\nb: div\nc: mul\nd: mul div"
 
-fn verdicts_on(source: Str, fleet: [Model]) -> List<Verdict> {
+fn verdicts_on(source: Str, rows: [Row]) -> List<Verdict> {
   image = image_of(source)
+  fleet = Fleet.new(rows)
   Report.new(image, fleet).verdicts
 }
 

@@ -1,6 +1,7 @@
 import ./analysis
 import ./assembler
 import ./contexts
+import ./fleets { Fleet }
 import ./graph { Graph }
 import ./image { Image }
 import ./models { Model }
@@ -19,7 +20,8 @@ pub fn merged_graph(image: Image, fleet: [Model], chains: u16 = contexts.usual_c
 
 pub fn report_on(source: Str, table_text: Str) -> Text {
   image = image_of(source)
-  fleet = models.parse(table_text)
+  rows = models.parse(table_text)
+  fleet = Fleet.new(rows)
   var report = Report.new(image, fleet), text = ""
   report.write(piece => text.add(piece))
   text.trim_end()
@@ -27,7 +29,8 @@ pub fn report_on(source: Str, table_text: Str) -> Text {
 
 pub fn targets_in(source: Str, table_text: Str) -> Text {
   image = image_of(source)
-  fleet = models.parse(table_text)
+  rows = models.parse(table_text)
+  fleet = Fleet.new(rows)
   var text = ""
   Targets.new(image, fleet).write(piece => text.add(piece))
   text.trim_end()
@@ -45,7 +48,10 @@ pub const line_endings: List<Text> = [
   "\u{2029}",
 ]
 
-pub fn three_models() -> List<Model> { models.parse("basic:\nmiddle: mul\ntop: mul div wifi") }
+pub fn three_models() -> List<Model> {
+  rows = models.parse("basic:\nmiddle: mul\ntop: mul div wifi")
+  Fleet.new(rows).variants
+}
 
 // Returns the part of a real run that the analysis answers for. That's all of it, or as far as the
 // first jump or call that it reports as having an unknown target on this model.

@@ -32,3 +32,10 @@ fn mixes(row: Row) -> List<FeatureSet> {
 
   sets
 }
+
+// Names the rows that these variants belong to, once each. The positions have to be in order.
+pub fn Fleet.names_of(self, positions: [Size]) -> List<Text> {
+  var names = positions.map(position => @variants[position].name)
+  names.dedup()
+  names
+}

@@ -3,10 +3,10 @@ import cli
 import io
 import system
 import ./assembler
+import ./fleets { Fleet }
 import ./image { Image, max_words }
 import ./models
-import ./processor { never_traps }
-import ./report { Report }
+import ./report { Report, no_unit_traps }
 import ./targets { Targets }
 
 // Checks which inverter models can run a firmware image.
@@ -20,12 +20,12 @@ Command is cli.Cli
 type Failure = bad_input(Text) | lost_output(Text)
 
 fn check(image_file: cli.File, models_file: cli.File) -> u8 {
-  // The exit code is 0 only if no model in the table can trap on the image.
+  // The exit code is 0 only if no unit of any model in the table can trap on the image.
   claim if succeeds and result == 0 {
     any read_image(_) returned firmware {
       any read_text(_) returned written {
         any models.parse(parsed) returned listed {
-          parsed == written and every model in listed { never_traps(firmware, model.features) }
+          parsed == written and every row in listed { no_unit_traps(firmware, row) }
         }
       }
     }
@@ -33,7 +33,8 @@ fn check(image_file: cli.File, models_file: cli.File) -> u8 {
 
   image = read_image(image_file)
   table_text = read_text(models_file)
-  fleet = models.parse(table_text) catch e { fail Failure.bad_input("{models_file.path()}: {e}") }
+  rows = models.parse(table_text) catch e { fail Failure.bad_input("{models_file.path()}: {e}") }
+  fleet = Fleet.new(rows)
 
   var report = Report.new(image, fleet)
   io.with_stdout(write => report.write(text => write(text))) catch e {
@@ -46,7 +47,8 @@ fn check(image_file: cli.File, models_file: cli.File) -> u8 {
 fn list_targets(image_file: cli.File, models_file: cli.File) -> u8 {
   image = read_image(image_file)
   table_text = read_text(models_file)
-  fleet = models.parse(table_text) catch e { fail Failure.bad_input("{models_file.path()}: {e}") }
+  rows = models.parse(table_text) catch e { fail Failure.bad_input("{models_file.path()}: {e}") }
+  fleet = Fleet.new(rows)
 
   found = Targets.new(image, fleet)
   io.with_stdout(write => found.write(text => write(text))) catch e {

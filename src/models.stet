@@ -8,6 +8,17 @@ import ./lines
 // A line of the table. All of its units have `features`, and only some have each of `marked`.
 pub data Row { name: Text, features: FeatureSet, marked: FeatureSet = FeatureSet { word: 0 } }
 
+// Some unit may have just these features.
+pub spec fn Row.allows(self, unit: FeatureSet) -> Bool {
+  every feature: Feature {
+    if @features.has(feature) {
+      unit.has(feature)
+    } else {
+      @marked.has(feature) or not unit.has(feature)
+    }
+  }
+}
+
 // What the analysis follows: those of a row's units that have just these features.
 pub data Model { name: Text, features: FeatureSet }
 
@@ -39,22 +50,22 @@ pub TableError is Shown {
   }
 }
 
-pub fn parse(text: Str) -> List<Model> {
-  var models = List<Model>(), names = Set<Text>()
+pub fn parse(text: Str) -> List<Row> {
+  var rows = List<Row>(), names = Set<Text>()
   for index, line in text.trim_prefix("\u{feff}").lines() {
-    row = lines.content(line) else fail TableError.odd_ending(index + 1)
-    if row.is_empty() { continue }
-    model = parse_row(row, index + 1)
-    if not names.add(as_seen(model.name)) { fail TableError.listed_twice(index + 1, model.name) }
-    models.push(model)
+    content = lines.content(line) else fail TableError.odd_ending(index + 1)
+    if content.is_empty() { continue }
+    row = parse_row(content, index + 1)
+    if not names.add(as_seen(row.name)) { fail TableError.listed_twice(index + 1, row.name) }
+    rows.push(row)
   }
 
-  if models.is_empty() { fail TableError.no_models }
-  models
+  if rows.is_empty() { fail TableError.no_models }
+  rows
 }
 
-fn parse_row(row: Str, line: Int) -> Model {
-  (before_colon, some(listed)) = row.cut(':') else fail TableError.malformed(line)
+fn parse_row(content: Str, line: Int) -> Row {
+  (before_colon, some(listed)) = content.cut(':') else fail TableError.malformed(line)
   name = before_colon.trim()
   if as_seen(name).is_empty() or name.char_list().any(char => char.is_unsafe_to_print()) {
     fail TableError.malformed(line)
@@ -66,7 +77,7 @@ fn parse_row(row: Str, line: Int) -> Model {
     features = features.plus(feature)
   }
 
-  Model { name, features }
+  Row { name, features }
 }
 
 // Leaves out the differences between names that a reader of the report couldn't see.

@@ -3,8 +3,8 @@ import ./fixtures { line_endings }
 
 test "a table has a name and a list of features on each line" {
   expect parse("\u{feff}# The fleet\r\nMini 600:\n\n pro : mul  clock div mul # rev B") == [
-    Model { name: "Mini 600", features: FeatureSet { word: 0 } },
-    Model { name: "pro", features: FeatureSet { word: 0x8003 } },
+    Row { name: "Mini 600", features: FeatureSet { word: 0 } },
+    Row { name: "pro", features: FeatureSet { word: 0x8003 } },
   ]
 }
 
@@ -20,7 +20,7 @@ test "a mistyped table is refused" {
   expect parse("a: mul\n\na : div") fails :listed_twice(3, "a")
 }
 
-fn accepted(text: Str) -> List<Model>? {
+fn accepted(text: Str) -> List<Row>? {
   some(parse(text)) catch _ { none }
 }
 

@@ -1,36 +1,44 @@
 // Checks an image against a table, and words the result.
 import unicode
 import ./analysis
+import ./features { FeatureSet }
+import ./fleets { Fleet }
 import ./graph { Graph }
 import ./guards
 import ./image { Image }
 import ./instructions { Address, address_text }
-import ./models { Model, ModelSet }
+import ./models { ModelSet, Row }
 import ./paths { Finder, Step }
 import ./processor { never_traps }
-import ./verdicts { Hazard, Site, Verdict, find_sites, judge }
+import ./verdicts { Hazard, Site, Verdict, find_sites, judge, worst }
 
 pub type Report {
   image: read Image,
-  fleet: [Model],
+  fleet: read Fleet,
   graph: Graph,
   sites: List<Site>,
   guards: Map<Address, List<Address>>,
-  pub readonly verdicts: List<Verdict>,
+  pub readonly verdicts: List<Verdict>,  // One for each row.
 }
 
-pub fn Report.new(image: Image, fleet: [Model]) -> Report {
-  claim result.verdicts.size == fleet.size
+pub spec fn no_unit_traps(image: Image, row: Row) -> Bool {
+  every unit: FeatureSet {
+    if row.allows(unit) { never_traps(image, unit) }
+  }
+}
 
-  // Whatever its inputs are, an approved model never comes to anything that it can't run.
-  claim every position, model in fleet {
-    if result.verdicts[position] == :safe { never_traps(image, model.features) }
+pub fn Report.new(image: Image, fleet: Fleet) -> Report {
+  claim result.verdicts.size == fleet.rows.size
+
+  // Whatever its inputs are, no unit of an approved model comes to anything that it can't run.
+  claim every index, row in fleet.rows {
+    if result.verdicts[index] == :safe { no_unit_traps(image, row) }
   }
 
-  var graph = analysis.explore(image, fleet)
+  var graph = analysis.explore(image, fleet.variants)
   var sites = find_sites(image, graph)
-  judged = judge(sites, fleet)
-  prove every position, model in fleet {
+  judged = judge(sites, fleet.variants)
+  prove every position, model in fleet.variants {
     if judged[position] == :safe { never_traps(image, model.features) }
   } by {
     verdicts.harmless_sites_never_trap(sites, graph, position)
@@ -38,7 +46,14 @@ pub fn Report.new(image: Image, fleet: [Model]) -> Report {
 
   graph.merge_passes()
   sites = find_sites(image, graph)
-  Report { image, fleet, guards: guards.find(graph, fleet, sites), verdicts: judged, graph, sites }
+  Report {
+    image,
+    fleet,
+    guards: guards.find(graph, fleet.variants, sites),
+    verdicts: fleet.positions.map(positions => worst(positions.map(position => judged[position]))),
+    graph,
+    sites,
+  }
 }
 
 pub fn Report.write<E>(edit self, write: fn(Str) fails E) {
@@ -54,24 +69,25 @@ pub fn Report.write<E>(edit self, write: fn(Str) fails E) {
     write(
       "\n{address_text(site.address)}  {@disassemble(site.address)}: {hazard_text(site.hazard)}\n"
     )
-    write("  Affects {stopped.map(position => @fleet[position].name).join(", ")}\n")
-    write("  Path from reset on {@fleet[model].name}:\n{@path_table(path, site.address)}")
+    write("  Affects {@fleet.names_of(stopped).join(", ")}\n")
+    write("  Path from reset on {@fleet.variants[model].name}:\n{@path_table(path, site.address)}")
   }
 }
 
 fn Report.verdict_table(self) -> Text {
-  aligned(List.filled_by(@fleet.size, position => {
-    [@fleet[position].name, @verdicts[position].name, @reasons_against(position).join(", ")]
+  aligned(List.filled_by(@fleet.rows.size, row => {
+    [@fleet.rows[row].name, @verdicts[row].name, @reasons_against(row).join(", ")]
   }))
 }
 
-// Names the first site of each hazard.
-fn Report.reasons_against(self, position: Int) -> List<Text> {
+// Names the first site of each hazard, on any of the row's variants.
+fn Report.reasons_against(self, row: Int) -> List<Text> {
   var first_sites = Map<Hazard, Address>()
   for site in @sites {
-    if site.counts_against(position, @fleet[position]) and not first_sites.has(site.hazard) {
-      first_sites[site.hazard] = site.address
-    }
+    is_stopped = @fleet.positions[row].any(
+      position => site.counts_against(position, @fleet.variants[position])
+    )
+    if is_stopped and not first_sites.has(site.hazard) { first_sites[site.hazard] = site.address }
   }
 
   first_sites.map((hazard, address) => "{hazard_text(hazard)} at {address_text(address)}")
@@ -114,16 +130,19 @@ fn Report.status(self, site: Site, lost: ModelSet) -> Text {
     return "no listed model reaches it{if lost.is_empty() { "" } else { doubt }}"
   }
 
-  if @fleet.all(model => site.hazard.is_harmless_to(model)) { return "every listed model has it" }
+  if @fleet.variants.all(model => site.hazard.is_harmless_to(model)) {
+    return "every listed model has it"
+  }
 
   tests = @guards.get(site.address) else panic("something turned away the models that lack it")
   named = tests.map(guard => "{address_text(guard)} ({@disassemble(guard)})").join(", ")
-  is_certain = lost.list().all(position => site.hazard.is_harmless_to(@fleet[position]))
+  is_certain = lost.list().all(position => site.hazard.is_harmless_to(@fleet.variants[position]))
   "guarded by {named}{if is_certain { "" } else { doubt }}"
 }
 
 fn Report.models_stopped_by(self, site: Site) -> List<Size> {
-  site.reached_by.list().filter(position => site.counts_against(position, @fleet[position]))
+  site.reached_by.list()
+    .filter(position => site.counts_against(position, @fleet.variants[position]))
 }
 
 // Each row is a run of addresses, its last instruction, and what that does on this path.

@@ -3,16 +3,17 @@ part proofs/targets
 
 import ./analysis
 import ./features { FeatureSet }
+import ./fleets { Fleet }
 import ./graph { Graph, Node, NodeId }
 import ./image { Image }
 import ./instructions { Address, address_text }
 import ./machine { Destination, Exit }
-import ./models { Model, ModelSet }
+import ./models { ModelSet }
 import ./processor { Run }
 import ./soundness { leads_to }
 import ./views { View }
 
-pub type Targets { image: read Image, fleet: [Model], by_address: ByAddress }
+pub type Targets { image: read Image, fleet: read Fleet, by_address: ByAddress }
 
 type ByAddress = Map<Address, Ways>
 
@@ -41,17 +42,17 @@ spec fn lists_every_target(
   }
 }
 
-pub fn Targets.new(image: Image, fleet: [Model]) -> Targets {
+pub fn Targets.new(image: Image, fleet: Fleet) -> Targets {
   // Unless one of a model's lists is unknown, each target that any run on it takes is listed.
-  claim every position, model in fleet {
+  claim every position, model in fleet.variants {
     (any address: Address { is_unknown(result.by_address, address, position) })
       or lists_every_target(result.by_address, image, position, model.features)
   }
 
-  graph = analysis.explore(image, fleet)
+  graph = analysis.explore(image, fleet.variants)
   spec found = graph
   by_address = find(graph)
-  prove every position, model in fleet {
+  prove every position, model in fleet.variants {
     if every address: Address { not is_unknown(by_address, address, position) } {
       lists_every_target(by_address, image, position, model.features)
     }
@@ -140,18 +141,18 @@ pub fn Targets.write<E>(self, write: fn(Str) fails E) {
     write("{address_text(address)}  {instruction}\n")
 
     var sharing = Map<Text, List<Text>>()
-    for position, model in @fleet {
-      list = @by_address[address].list_on(position) else continue
-      sharing.get_or_insert(list, []).push(model.name)
+    for index, row in @fleet.rows {
+      list = @by_address[address].list_on(@fleet.positions[index]) else continue
+      sharing.get_or_insert(list, []).push(row.name)
     }
 
     for list, names in sharing { write("  {names.join(", ")}: {list}\n") }
   }
 }
 
-// Returns none if the model doesn't reach the instruction.
-fn Ways.list_on(self, model: Int) -> Text? {
-  if @unknown.has(model) { return "unknown" }
-  taken = @known.keys().filter(target => @known[target].has(model)).sorted()
+// Returns one list for all of a row's variants, or none if they don't reach the instruction.
+fn Ways.list_on(self, variants: [Size]) -> Text? {
+  if variants.any(model => @unknown.has(model)) { return "unknown" }
+  taken = @known.keys().filter(target => variants.any(model => @known[target].has(model))).sorted()
   if taken.is_empty() { none } else { taken.map(target => address_text(target)).join(" ") }
 }

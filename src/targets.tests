@@ -1,6 +1,7 @@
 import random
 import ./emulator
 import ./fixtures { image_of, targets_in }
+import ./models { Model }
 import ./random_firmware
 import ./table_firmware
 import ./verdicts { find_sites, judge }
@@ -41,8 +42,8 @@ fn search(image: Image, fleet: [Model], seed: Int) -> Graph {
   analysis.explore(image, fleet, u16(seed % 3))
 }
 
-fn lists_on(by_address: Map<Address, Ways>, model: Int) -> Map<Address, Text> {
-  Map.of_pairs(by_address.filter_map((address, ways) => (address, try ways.list_on(model))))
+fn lists_on(by_address: Map<Address, Ways>, model: Size) -> Map<Address, Text> {
+  Map.of_pairs(by_address.filter_map((address, ways) => (address, try ways.list_on([model]))))
 }
 
 test "unless one of a model's lists is unknown, each target that a real run takes is listed" {

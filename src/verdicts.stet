@@ -228,7 +228,7 @@ pub fn Site.first_node(self, graph: Graph, position: Int) -> NodeId {
   candidates[0]
 }
 
-// Returns the models' verdicts, in the order of the table.
+// Returns the models' verdicts, in order.
 pub fn judge(sites: [Site], fleet: [Model]) -> List<Verdict> {
   claim result.size == fleet.size
   claim every position, model in fleet {
@@ -240,6 +240,11 @@ pub fn judge(sites: [Site], fleet: [Model]) -> List<Verdict> {
   }
 
   List.filled_by(fleet.size, position => verdict(sites, position, fleet[position]))
+}
+
+// A row's verdict, from those of its variants.
+pub fn worst(verdicts: [Verdict]) -> Verdict {
+  if verdicts.has(:unsafe) { :unsafe } else if verdicts.has(:unknown) { :unknown } else { :safe }
 }
 
 fn verdict(sites: [Site], position: Int, model: Model) -> Verdict {
