@@ -65,6 +65,32 @@ test "targets exits with 1 for an unknown list, but not for an unsafe model" wit
   })
 }
 
+test "a marked feature gives the exit code of the model's worst unit" with scenarios {
+  with_tool(() => {
+    expect run_check("has r1, wifi\nbeq r1, r0, 3\nout r2, wifi, 0\nhalt", "a: wifi?").exit_code
+      == 0
+    expect run_check("out r2, wifi, 0\nhalt", "a: wifi?").exit_code == 1
+    expect run_targets("has r1, wifi\njump r1+2\nhalt\nhalt", "a: wifi?").exit_code == 0
+    expect run_targets(
+      "has r1, wifi\nin r2, meter, 0\nmul r1, r1, r2\njump r1+4\nhalt",
+      "a: mul wifi?",
+    ).exit_code == 1
+  })
+}
+
+test "both commands refuse a mistyped mark, and name its line" with scenarios {
+  (line, message) = each(
+    ("site-8000: fan? display? can? rs485? wifi?", "at most 4 features may be marked with a ?"),
+    ("link-900: wifi mul wifi?", "'wifi' is listed both with and without a ?"),
+    ("link-900: wifi ?", "'?' isn't a feature's name with one ? directly after it"),
+  )
+
+  with_tool(() => {
+    expect run_check("halt", "home-1500: wifi?\n{line}\n") == refusal("models: line 2: {message}")
+    expect run_targets("halt", "home-1500: wifi?\n{line}\n") == refusal("models: line 2: {message}")
+  })
+}
+
 const demo_source: Str = embed "../demo/firmware.asm"
 const demo_models: Str = embed "../demo/models.txt"
 const demo_report: Str = embed "../demo/report.txt"

@@ -1,9 +1,11 @@
 // The table of models. It has a line such as "mini-600: mul relay" for each, and # starts a
-// comment.
+// comment. A mark, as in "wifi?", says that only some units have that feature.
 import bitset { BitSet }
 import unicode
 import ./features { Feature, FeatureSet }
 import ./lines
+
+const max_marks = 4
 
 // A line of the table. All of its units have `features`, and only some have each of `marked`.
 pub data Row { name: Text, features: FeatureSet, marked: FeatureSet = FeatureSet { word: 0 } }
@@ -35,6 +37,9 @@ pub type TableError =
   | odd_ending(line: Int)
   | malformed(line: Int)
   | unknown_feature(line: Int, name: Text)
+  | misplaced_mark(line: Int, word: Text)
+  | marked_and_plain(line: Int, name: Text)
+  | too_many_marks(line: Int)
   | listed_twice(line: Int, name: Text)
 
 pub TableError is Shown {
@@ -45,6 +50,10 @@ pub TableError is Shown {
       :malformed(line) => "line {line}: expected a model's name, a colon and its features"
       :unknown_feature(line, name) =>
         "line {line}: '{name}' isn't one of {Feature.all.map(feature => feature.name).join(" ")}"
+      :misplaced_mark(line, word) =>
+        "line {line}: '{word}' isn't a feature's name with one ? directly after it"
+      :marked_and_plain(line, name) => "line {line}: '{name}' is listed both with and without a ?"
+      :too_many_marks(line) => "line {line}: at most {max_marks} features may be marked with a ?"
       :listed_twice(line, name) => "line {line}: '{name}' is listed twice"
     }
   }
@@ -71,13 +80,29 @@ fn parse_row(content: Str, line: Int) -> Row {
     fail TableError.malformed(line)
   }
 
-  var features = FeatureSet { word: 0 }
+  var features = FeatureSet { word: 0 }, marked = FeatureSet { word: 0 }
   for word in listed.words() {
-    feature = Feature.from_name(word) else fail TableError.unknown_feature(line, word)
-    features = features.plus(feature)
+    feature = parse_feature(word, line)
+    if word.ends_with("?") {
+      marked = marked.plus(feature)
+    } else {
+      features = features.plus(feature)
+    }
+
+    if features.has(feature) and marked.has(feature) {
+      fail TableError.marked_and_plain(line, feature.name)
+    }
   }
 
-  Row { name, features }
+  if marked.word.count_ones() > max_marks { fail TableError.too_many_marks(line) }
+  Row { name, features, marked }
+}
+
+// Reads a feature's name, which may have a mark.
+fn parse_feature(word: Str, line: Int) -> Feature {
+  name = word.strip_suffix("?") else word
+  if name.is_empty() or name.has('?') { fail TableError.misplaced_mark(line, word) }
+  Feature.from_name(name) else fail TableError.unknown_feature(line, name)
 }
 
 // Leaves out the differences between names that a reader of the report couldn't see.

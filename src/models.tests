@@ -53,3 +53,52 @@ test "case and accents make a new name, but how an accent is typed doesn't" {
   expect parse("cafe:\nCafe:\ncaf\u{e9}:\nca fe:").size == 4
   expect parse("caf\u{e9}:\ncafe\u{301}:") fails :listed_twice(2, _)
 }
+
+test "any feature may be marked, and one that's marked twice counts once" {
+  feature = each(Feature.all)
+  expect parse("a: {feature.name}? {feature.name}?# rev B?") == [
+    Row {
+      name: "a",
+      features: FeatureSet { word: 0 },
+      marked: FeatureSet { word: 1 << Int(feature) },
+    },
+  ]
+}
+
+test "a line may have four marked features, but not five" {
+  expect parse("a: mul? rot div? clock? mul? sat?\nb: fan?").map(row => row.marked.word)
+    == [0x8007, 0x0400]
+  expect parse("a:\nb: mul? div? clock? sat? rot?") fails :too_many_marks(2)
+}
+
+test "a mistyped mark is refused" {
+  words = each(
+    "?",
+    "??",
+    "wifi ?",
+    "wifi? ?",
+    "wifi??",
+    "?wifi",
+    "? wifi",
+    "wi?fi",
+    "wifi?mul",
+    "wifi?mul?",
+  )
+  expect parse("a: wifi?\nb: {words}") fails :misplaced_mark(2, _)
+}
+
+test "a mark doesn't make a feature of what isn't one" {
+  expect parse(
+    "a: {each("WiFi?", "meter?", "wifi\u{ff1f}", "wifi\u{200b}?", "wifi\u{a0}?")}"
+  ) fails :unknown_feature(1, _)
+}
+
+test "a feature can't be both marked and plain on one line" {
+  expect parse("a: {each("wifi mul wifi?", "wifi? mul wifi")}") fails :marked_and_plain(1, "wifi")
+  expect parse("a: wifi\nb: wifi?").size == 2
+}
+
+test "a ? in a name is part of the name" {
+  expect parse("a?:\na:\n?:\nwifi? :").map(row => (row.name, row.marked.word))
+    == [("a?", 0), ("a", 0), ("?", 0), ("wifi?", 0)]
+}
