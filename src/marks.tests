@@ -1,6 +1,9 @@
 // Tests tables that mark the features that only some units have.
-import ./fixtures { report_on, targets_in }
+import random { Rng }
+import ./emulator
+import ./fixtures { image_of, report_on, targets_in }
 import ./printed
+import ./random_firmware
 
 test "a use of a marked feature is guarded by a test of it" {
   source = "in r2, meter, 0; has r1, wifi; beq r1, r0, done; out r2, wifi, 0; done: halt"
@@ -108,4 +111,113 @@ test "a unit may have any mix of the marked features, and two tests of one agree
 test "a path is on the unit with none of the marked features, if that's affected" {
   source = "has r1, fan; beq r1, r0, 3; set r2, 1; out r2, wifi, 0; halt"
   expect report_on(source, "a: {each("wifi? fan?", "fan? wifi?")}") == report_on(source, "a:")
+}
+
+// A model's features as the table gives them, and the feature word of each kind of unit.
+type Drawn { name: Text, written: Text, units: List<Int> }
+
+// Most of its marks are on features that the firmware tests.
+fn draw_model(edit rng: Rng, name: Str, source: Str) -> Drawn {
+  names = emulator.feature_names.words().list()
+  var written = "", units: List<Int> = [0]
+  for bit in rng.sample(List.filled_by(16, at => at), 16) {
+    if units.size < 16 and rng.chance(if source.contains(", {names[bit]}") { 0.5 } else { 0.05 }) {
+      written.add(" {names[bit]}?")
+      units = units.flat_map(word => [word, word + (1 << bit)])
+    } else if rng.chance(0.75) {
+      written.add(" {names[bit]}")
+      units = units.map(word => word + (1 << bit))
+    }
+  }
+
+  Drawn { name, written, units }
+}
+
+fn marked_table(fleet: [Drawn]) -> Text {
+  fleet.map(model => "{model.name}:{model.written}").join("\n")
+}
+
+test "without inputs or loops, a marked model is refused just where some unit traps" {
+  set_time_limit(120s)
+  var approved = 0, mixed = 0
+  for seed in 0..600 {
+    var rng = random.new(seed)
+    source = random_firmware.source(edit rng, :tame)
+    fleet = ["a", "b", "c"].map(name => draw_model(edit rng, name, source))
+    shown = printed.parse(report_on(source, marked_table(fleet)))
+    words = image_of(source).words
+    expect shown.verdicts.map(row => row.model) == ["a", "b", "c"]
+    for position, model in fleet {
+      traps = model.units.map(unit => {
+        emulator.run(words, unit, edit rng, 100_000, has_traps: false).trail
+          .filter(address => emulator.lacks(unit, words[address]))
+      })
+
+      is_safe = traps.all(found => found.is_empty())
+      expect shown.verdicts[position].verdict == if is_safe { "safe" } else { "unsafe" }
+      reported = shown.problems.filter(problem => problem.affects.has(model.name))
+      expect Set.of(reported.map(problem => problem.address))
+        == Set.of(traps.flat_map(found => found))
+      approved += Int(is_safe and model.units.size > 1)
+      mixed += Int(not is_safe and traps.any(found => found.is_empty()))
+    }
+  }
+
+  expect approved > 200 and mixed > 200
+}
+
+// Gives each unit a line with no marks. Model a's are named a0, a1 and so on.
+fn unit_table(fleet: [Drawn]) -> Text {
+  var text = ""
+  for model in fleet {
+    for index, unit in model.units {
+      text.add("{model.name}{index}:")
+      for bit, feature in emulator.feature_names.words().list() {
+        if (unit >> bit) & 1 == 1 { text.add(" {feature}") }
+      }
+
+      text.add("\n")
+    }
+  }
+
+  text
+}
+
+test "with inputs and loops, a marked model gets what its units get when each is listed" {
+  set_time_limit(480s)
+  var mixed_verdicts = 0, mixed_lists = 0
+  for seed in 0..300 {
+    var rng = random.new(seed)
+    source = random_firmware.source(edit rng, :wild)
+    fleet = ["a", "b"].map(name => draw_model(edit rng, name, source))
+    shown = printed.parse(report_on(source, marked_table(fleet)))
+    apart = printed.parse(report_on(source, unit_table(fleet)))
+    expect shown.uses == apart.uses
+    expect shown.problems.map(problem => (problem.address, problem.affects))
+      == apart.problems.map(problem => {
+        (problem.address, Set.of(problem.affects.map(name => "{name[..1]}")).keys())
+      })
+
+    lists = printed.parse_targets(targets_in(source, marked_table(fleet)))
+    unit_lists = printed.parse_targets(targets_in(source, unit_table(fleet)))
+    expect lists.keys() == unit_lists.keys()
+    for position, model in fleet {
+      verdicts = Set.of(
+        apart.verdicts.filter(row => row.model.starts_with(model.name)).map(row => row.verdict)
+      )
+      expect shown.verdicts[position].verdict
+        == ["unsafe", "unknown", "safe"].first_where(verdict => verdicts.has(verdict))
+      mixed_verdicts += Int(verdicts.size > 1)
+
+      for address, by_unit in unit_lists {
+        own = by_unit.keys().filter(name => name.starts_with(model.name)).map(name => by_unit[name])
+        taken = Set.of(own.join(" ").words().map(word => "{word}")).keys().sorted().join(" ")
+        expect (lists[address].get(model.name) else "")
+          == if own.has("unknown") { "unknown" } else { taken }
+        mixed_lists += Int(Set.of(own).size > 1)
+      }
+    }
+  }
+
+  expect mixed_verdicts > 30 and mixed_lists > 30
 }
