@@ -49,6 +49,20 @@ pub fn Targets.new(image: Image, fleet: Fleet) -> Targets {
       or lists_every_target(result.by_address, image, position, model.features)
   }
 
+  // So unless one of a row's is, each unit that it allows has its targets in one of the row's
+  // lists.
+  claim every index, row in fleet.rows {
+    positions = fleet.positions[index]
+    (any position in positions {
+      any address: Address { is_unknown(result.by_address, address, position) }
+    })
+      or every unit: FeatureSet {
+        if row.allows(unit) {
+          any position in positions { lists_every_target(result.by_address, image, position, unit) }
+        }
+      }
+  }
+
   graph = analysis.explore(image, fleet.variants)
   spec found = graph
   by_address = find(graph)

@@ -244,6 +244,9 @@ pub fn judge(sites: [Site], fleet: [Model]) -> List<Verdict> {
 
 // A row's verdict, from those of its variants.
 pub fn worst(verdicts: [Verdict]) -> Verdict {
+  claim (result == :safe) == every verdict in verdicts { verdict == :safe }
+  claim (result == :unsafe) == any verdict in verdicts { verdict == :unsafe }
+
   if verdicts.has(:unsafe) { :unsafe } else if verdicts.has(:unknown) { :unknown } else { :safe }
 }
 
