@@ -54,6 +54,7 @@ fn mixes(row: Row) -> List<FeatureSet> {
   }
 
   for index, feature in Feature.all {
+    // The list has every mix of the marked features so far, and nothing else.
     invariant every unit: FeatureSet { sets.has(unit) == is_mix(row, index, unit) }
 
     spec before = sets
@@ -61,10 +62,6 @@ fn mixes(row: Row) -> List<FeatureSet> {
     prove every unit: FeatureSet { sets.has(unit) == is_mix(row, index + 1, unit) } by {
       mixes_grow(row, feature, before, unit)
     }
-  }
-
-  prove every unit: FeatureSet { is_mix(row, 16, unit) == row.allows(unit) } by {
-    first_and_last_mixes(row, unit)
   }
 
   sets

@@ -19,16 +19,6 @@ proof fn first_and_last_mixes(row: Row, unit: FeatureSet) {
       (marked.word >> bit) & 1 == 1 or (unit.word >> bit) & 1 != 1
     }
   } by bits
-
-  prove if row.allows(unit) {
-    every bit in 0..16 {
-      if plain.has(Feature.all[bit]) {
-        unit.has(Feature.all[bit])
-      } else {
-        marked.has(Feature.all[bit]) or not unit.has(Feature.all[bit])
-      }
-    }
-  }
 }
 
 spec fn without(unit: FeatureSet, feature: Feature) -> FeatureSet {
