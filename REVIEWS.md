@@ -97,3 +97,126 @@ README.md names or implies each of these gaps. I tried them, and they could hurt
 
 Two gaps that the owner has already accepted are still there. Two tests of one input can refuse a good
 model, with a path that contradicts itself. So can a loop that counts down through a 512-word buffer.
+
+## 2027-01-08, a second review, at 1b8b58b
+I found six more bugs. Each refuses a good model. I saw no wrong approval and no crash, but didn't
+compare with an emulator, as the first review did.
+
+What I tried:
+- 3,000 random nests of counted loops, each laid out in order and in shuffled pieces, and 8,000 with one
+  piece moved to the end. None was refused in order, and 13 were when moved. Also 30 loops by hand.
+- 6,000 random tangles of branches, counters, calls and jump tables, on eight models. In 5,979 of them I
+  also listed three models alone, and their verdicts and lists were the same. The rest were slow.
+- About 50 more kinds of index, most of them with arithmetic before or after the bound.
+- The cost of software multiplication, division and CRCs beside a table. None took over 5 s.
+- Pipes, a link, a folder, swapped files, lost output, odd names and 22 odd pieces of source text.
+
+### Bugs
+In these sources, `;` stands for a new line. The table is `mini:`.
+
+**1. An index that's taken from the sum of two readings gets false targets, or is unknown.** Each
+reading is below 600, and the total picks one of five bands.
+
+    in r1, meter, 0; set r3, 600; bge r1, r3, end
+    in r2, meter, 1; bge r2, r3, end
+    add r1, r1, r2; shr r1, r1, 8; call r1+row
+    end: halt
+    row: ret; ret; ret; ret; ret; mul r1, r1, 3; ret
+
+- Right: `safe`, with the targets 0x0009 to 0x000d, since the sum is at most 1,198. Rule 10 of NOTES.md
+  rules out a mix of the targets' bits, and none of README.md's limits applies. One reading that's
+  below 1,199 gets just its five targets.
+- Printed: `mini  unsafe  needs mul at 0x000e, no instruction at 0x0010`, and eight targets.
+- With 257 for 600 and a shift of 7, the index is still 0 to 4, but the target is `unknown`. With 256
+  it's `safe`.
+
+**2. An index that's scaled and then masked is unknown.** It picks one of 32 handlers of 16 words each.
+`ret` is written 512 times.
+
+    in r1, serial, 0; shl r1, r1, 4; and r1, r1, 0x1ff; call r1+row; halt
+    row: ret
+
+- Right: `safe`, with 32 targets. It's an input bounded by a mask, and has far fewer than 256 values.
+  The mask 0x1f0 gives the same index, and gets that answer.
+- Printed: `mini  unknown  unknown target at 0x0003`. So it is with a shift of 1 or 2, or with
+  `and r1, r1, 0xfffc` in place of the shift.
+
+**3. A counted loop costs an approval if its first pass may skip its first step.**
+
+    has r1, mul; store r1, 0x100; set r8, 4
+    in r1, timer, 0; bne r1, r0, kick; jump read
+    kick: out r0, watchdog, 0
+    read: in r1, meter, 0; store r1, r8+0x1ff; sub r8, r8, 1; bne r8, r0, kick
+    load r1, 0x100; beq r1, r0, end; mul r1, r1, 3
+    end: halt
+
+- Right: `safe`, as it is with the four passes written out (rule 8). The count is 4 by both ways in,
+  and it writes only 0x200 to 0x203.
+- Printed: `mini  unsafe  needs mul at 0x000d`. With the same test written as `beq r1, r0, read`, and
+  no `jump`, it's `safe`.
+
+**4. Nested counted loops cost an approval if a patch moves one instruction to the image's end.** Each
+loop makes two passes.
+
+    has r1, mul; store r1, 0x100
+    main: set r8, 2
+    outer: set r9, 2; jump inner
+    back: sub r9, r9, 1; bne r9, r0, inner
+    in r1, serial, 0; beq r1, r0, done
+    in r1, meter, 0; store r1, r8+0x1ff; sub r8, r8, 1; bne r8, r0, outer
+    done: load r1, 0x100; beq r1, r0, end; mul r1, r1, 3
+    end: jump main
+    inner: out r0, watchdog, 0; jump back
+
+- Right: `safe`, as it is with the passes written out (rule 8), or with the `out` in place of
+  `jump inner`. It writes only 0x200 and 0x201.
+- Printed: `mini  unsafe  needs mul at 0x000f`.
+
+**5. An input's bounds are lost if it may lie in any of three wide ranges.** A register number is
+checked against three blocks, and the first three of the second block have handlers.
+
+    in r1, serial, 0
+    set r2, 1000; blt r1, r2, end; set r2, 2000; blt r1, r2, ok
+    set r2, 3000; blt r1, r2, end; set r2, 4000; blt r1, r2, ok
+    set r2, 5000; blt r1, r2, end; set r2, 6000; blt r1, r2, ok
+    jump end
+    ok: set r2, 2000; blt r1, r2, end; set r2, 3003; bge r1, r2, end
+    sub r1, r1, 3000; call r1+row
+    end: halt
+    row: ret; ret; ret
+
+- Right: `safe`, with the targets 0x0015 to 0x0017. README.md says that a bound is exact, and makes an
+  exception only for a counter. This has no counter and no loop.
+- Printed: `mini  unknown  unknown target at 0x0013`. Without the third block's line, it's `safe`.
+
+**6. A pointer's old value is still followed, if it's replaced through an index that a test has fixed.**
+
+    set r2, fast; store r2, 0x401
+    in r1, serial, 0; set r2, 1; bne r1, r2, end
+    set r2, slow; store r2, r1+0x400; load r3, 0x401; call r3
+    end: halt
+    fast: mul r1, r1, 3
+    slow: ret
+
+- Right: `safe`, with the one target 0x000b (rule 10). r1 can only be 1, so the store's address isn't
+  uncertain. With `store r2, 0x401` in its place, it gets that answer.
+- Printed: `mini  unsafe  needs mul at 0x000a`, and `targets` gives `mini: 0x000a 0x000b`. In a case of
+  a `switch`, a store through its index likewise leaves an empty slot's 0 as a target.
+
+### For the owner to decide
+README.md or NOTES.md names or implies each of these gaps. I tried them, and they could hurt a user.
+1. **Should a bound be exact even if no target is unknown?** This runs the first n of five tasks, where
+   n is an input of at most 5: `in r9, serial, 0; set r2, 5; blt r2, r9, end; top: bge r8, r9, end;
+   call r8+row; add r8, r8, 1; jump top; end: halt; row: ret; ret; ret; ret; ret; mul r1, r1, 3; ret`.
+   It's `unsafe`, and `targets` lists seven. Put an unrelated table call before it, such as
+   `in r1, serial, 1; and r1, r1, 1; call r1+row`, and it's `safe`, with five.
+2. **Should a fault routine that restarts the firmware count as recursion?** A loop of four passes
+   loses its approval if its body may `call fault`, and `fault` ends with `jump 0`. With `jump fault`
+   it's approved.
+3. **Should the limit of 64 chains lose a result that no helper touches?** I wrote
+   `has r5, mul; call log; beq r5, r0, skip; mul r1, r1, 3` 70 times, with `div` in every other one.
+   `log` calls a helper that calls a third, and none writes a register. `home: mul` is `unsafe`. README.md
+   warns only of an argument that's passed down.
+4. **Is it all right that a small image without recursion can take minutes?** Six of the random tangles,
+   of 128 to 213 words, took over 20 s for eight models. One took 137 s, and I stopped another at 150 s.
+   I found no everyday firmware that does this.
