@@ -328,3 +328,21 @@ test "a model's loop is followed, however many passes it makes on the others" {
   fleet = models.parse("257: div relay\n256: relay\n65536:\n3: div sat")
   expect verdicts_on(source, fleet) == [:safe, :safe, :unsafe, :safe]
 }
+
+test "a counted loop may try a pass again for two reasons" {
+  reasons = each(
+    "in r1, timer, 0; beq r1, r0, top; in r1, meter, 0; set r2, 5; blt r1, r2, top",
+    "in r1, meter, 0; set r2, 5; blt r1, r2, top; set r2, 600; bge r1, r2, top",
+  )
+  source = "has r1, mul; store r1, 0x100; set r7, 4; top: beq r7, r0, done; {reasons};"
+    + "store r1, r7+0x200; sub r7, r7, 1; jump top;"
+    + "done: load r1, 0x100; beq r1, r0, end; mul r1, r1, 3; end: halt"
+  expect report_on(source, "mini:\nhome: mul") == """
+    Verdicts
+      mini  safe
+      home  safe
+
+    Optional instructions
+      0x000e  mul r1, r1, 3  needs mul  guarded by 0x000d (beq r1, r0, 0x000f)
+    """
+}
