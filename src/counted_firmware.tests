@@ -4,8 +4,11 @@ import random { Rng }
 
 pub type Form = looped | written_out
 
+// What each loop's body has besides its usual pieces.
+pub type Extra = nothing | retries
+
 // `distant` is the code that's placed after the program's end.
-type Writer { form: Form, code: Text = "", distant: Text = "" }
+type Writer { form: Form, extra: Extra, code: Text = "", distant: Text = "" }
 
 // Code that sets a counter, steps it, and readies it for a branch that stays or one that leaves.
 type Counter { start: Text, step: Text, ready: Text, stay: Text, leave: Text }
@@ -13,8 +16,8 @@ type Counter { start: Text, step: Text, ready: Text, stay: Text, leave: Text }
 // `name` makes a pass's labels its own. `next` and `done` label the next pass and the loop's end.
 type Pass { depth: Int, name: Text, next: Text, done: Text }
 
-pub fn source(seed: Int, form: Form) -> Text {
-  var rng = random.new(seed), writer = Writer { form }
+pub fn source(seed: Int, form: Form, extra: Extra = :nothing) -> Text {
+  var rng = random.new(seed), writer = Writer { form, extra }
   counts = draw_counts(edit rng)
 
   // A result is saved at each end of each buffer. A few are just inside it.
@@ -134,6 +137,10 @@ fn Writer.draw_counter(edit self, edit rng: Rng, count: Int, depth: Int, name: S
 fn Writer.add_body(edit self, edit rng: Rng, counts: [Int], pass: Pass) {
   @add_piece(edit rng, pass, "{pass.name}x")
   if pass.depth + 1 < counts.size { @add_loop(edit rng, counts, pass.depth + 1, "{pass.name}i") }
+  if @extra == :retries {
+    for reason in 0..1 + rng.below(6) { @add_retry(edit rng, pass, reason) }
+  }
+
   at = pointer(pass.depth)
   @add("in r5, meter, 0; store r5, {at}; add {at}, {at}, 1")
   @add_piece(edit rng, pass, "{pass.name}y")
@@ -163,5 +170,27 @@ fn Writer.add_piece(edit self, edit rng: Rng, pass: Pass, label: Str) {
       "{label}: {poll}; beq r5, r0, {label}idle"
     }
     else => ""
+  })
+}
+
+// Adds one way to go back to the start of the pass.
+fn Writer.add_retry(edit self, edit rng: Rng, pass: Pass, reason: Int) {
+  (label, again) = ("{pass.name}r{reason}", pass.name)
+  poll = "in r5, serial, 0"
+  errors = 0x20 + 8 * pass.depth + reason
+  tally = "load r6, {errors}; add r6, r6, 1; store r6, {errors}"
+  @add(match rng.below(9) {
+    0 => "{poll}; beq r5, r0, {again}"
+    1 => "{poll}; set r6, {5 + reason}; blt r5, r6, {again}"
+    2 => "{poll}; store r5, {pointer(pass.depth)}; set r6, 600; bge r5, r6, {again}"
+    3 => "{poll}; beq r5, r0, {pass.done}; set r6, 1; bne r5, r6, {again}"
+    4 => "{poll}; bne r5, r0, {label}; add r14, r14, 1; jump {again}; {label}:"
+    5 => "{poll}; bne r5, r0, {label}; {tally}; jump {again}; {label}:"
+    6 => "{poll}; bne r5, r0, {label}; {tally}; set r5, 3; blt r6, r5, {again}; halt; {label}:"
+    7 => "{poll}; switch r5, 2; jump {again}; jump {again}"
+    else => {
+      @distant.add("{label}: set r7, {reason}; call get; jump {again};")
+      "{poll}; beq r5, r0, {label}"
+    }
   })
 }

@@ -1,6 +1,6 @@
 // Tests that a counted loop costs no model its approval, and hides no mistake.
 import random
-import ./counted_firmware
+import ./counted_firmware { Extra }
 import ./emulator
 import ./fixtures { image_of, report_on }
 import ./fleets { Fleet }
@@ -181,13 +181,13 @@ fn verdicts_on(source: Str, rows: [Row]) -> List<Verdict> {
   Report.new(image, fleet).verdicts
 }
 
-test "a model that's approved with a counted loop's passes written out is approved with the loop" {
-  set_time_limit(1920s)
+// Returns how many of the programs have every model approved.
+fn compare_with_written_out(programs: Int, extra: Extra) -> Int {
   fleet = models.parse(four_models)
   var approved_fleets = 0
-  for seed in 0..500 {
-    wanted = verdicts_on(counted_firmware.source(seed, :written_out), fleet)
-    shown = printed.parse(report_on(counted_firmware.source(seed, :looped), four_models))
+  for seed in 0..programs {
+    wanted = verdicts_on(counted_firmware.source(seed, :written_out, extra), fleet)
+    shown = printed.parse(report_on(counted_firmware.source(seed, :looped, extra), four_models))
     for position, row in shown.verdicts {
       if wanted[position] == :safe { expect row.verdict == "safe" }
     }
@@ -198,7 +198,17 @@ test "a model that's approved with a counted loop's passes written out is approv
     }
   }
 
-  expect approved_fleets > 350
+  approved_fleets
+}
+
+test "a model that's approved with a counted loop's passes written out is approved with the loop" {
+  set_time_limit(1920s)
+  expect compare_with_written_out(500, :nothing) > 350
+}
+
+test "so is one whose loops may each try a pass again for up to six reasons" {
+  set_time_limit(960s)
+  expect compare_with_written_out(100, :retries) > 70
 }
 
 test "a counted loop costs no approval for being reached through a table" {
