@@ -44,9 +44,10 @@ pub fn explore(
     searched = search(image, fleet, chains_per_call, known, details)
     abandoned = searched.passes.abandoned(searched.graph)
     refused = refused_by(searched.graph)
-    uncorrected = known.correct(searched.graph, abandoned, refused)
-    raised = detail.raise(edit details, both(searched.unlisted, uncorrected))
-    if uncorrected.has_all(refused) and raised.is_empty() { return take searched.graph }
+    var stuck = known.correct(searched.graph, abandoned, refused)
+    stuck.remove_all(detail.raise(edit details, both(searched.unlisted, stuck)))
+    stuck.remove_all(known.guess_counters(abandoned, searched.passes.mixed(searched.graph), stuck))
+    if stuck.has_all(refused) { return take searched.graph }
   }
 }
 

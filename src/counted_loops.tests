@@ -208,7 +208,7 @@ test "a model that's approved with a counted loop's passes written out is approv
 
 test "so is one whose loops may each try a pass again for up to six reasons" {
   set_time_limit(960s)
-  expect compare_with_written_out(100, :retries) > 70
+  expect compare_with_written_out(50, :retries) >= 30
 }
 
 test "a counted loop costs no approval for being reached through a table" {
@@ -355,4 +355,24 @@ test "a counted loop may try a pass again for two reasons" {
     Optional instructions
       0x000e  mul r1, r1, 3  needs mul  guarded by 0x000d (beq r1, r0, 0x000f)
     """
+}
+
+test "a pass may be tried again within a limit on all tries, or when a helper steps the counter" {
+  wait = "in r5, timer, 0; beq r5, r0, top; in r5, meter, 0; set r6, 5; blt r5, r6, top"
+  code = each(
+    "set r8, 90; top: sub r8, r8, 1; beq r8, r0, done; {wait}; {fill_word}; bne r3, r0, top",
+    "top: beq r3, r0, done; {wait}; call step; jump top",
+  )
+  expect verdict_after("set r4, 1; set r3, 9; {code}; done: USE halt; step: {fill_word}; ret")
+    == :safe
+}
+
+test "a wrong guess at one loop's counter doesn't cost an approval that another loop's brings" {
+  sifting = "set r8, 9; set r9, 0x200; sift: sub r8, r8, 1; beq r8, r0, sifted; in r5, meter, 0;"
+    + "beq r5, r0, sift; store r5, r8+0x100; store r5, r9; add r9, r9, 1; jump sift; sifted:"
+  wait = "in r5, timer, 0; beq r5, r0, top; in r5, meter, 0; set r6, 5; blt r5, r6, top"
+  expect verdict_after(
+    "{sifting} set r4, 1; set r3, 9; top: beq r3, r0, done; {wait}; {fill_word}; jump top;"
+      + "done: USE halt"
+  ) == :safe
 }

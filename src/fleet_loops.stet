@@ -12,13 +12,37 @@ pub type FleetLoops {
   // Each comes with the models that have it. Inner ones are first, in an order that doesn't depend
   // on which models are listed.
   pub readonly loops: List<(Loop, ModelSet)> = [],
-  // The models on which an uncertain loop is taken for a real one.
-  pub readonly guesses: HeaderModels = Map(),
+  pub readonly guesses: Guesses = Guesses {},
   computed_jumps: Map<(Int, Int), ModelSet> = Map(),
 }
 
 // Some models for each header, as it's reached by each chain of calls.
 pub type HeaderModels = Map<(Calls, Address), ModelSet>
+
+// The models on which an uncertain loop is taken for a real one.
+pub type Guesses { parts: HeaderModels = Map(), counters: Map<(Calls, Address), Tries> = Map() }
+
+// The models that have ever guessed at a loop's counter, and those that now hold each guess.
+type Tries { begun: ModelSet = ModelSet.new(), holding: List<ModelSet> = [] }
+
+// Returns the models on which the loop is real, when it's reached by these calls.
+pub fn Guesses.taking(self, uncertain: Loop, calls: Calls) -> ModelSet {
+  key = (calls, uncertain.header)
+  if uncertain.certainty is :retries(guess) {
+    return @counters.get(key)?.holding.get(guess) else ModelSet.new()
+  }
+
+  var taking = @parts.get(key) else ModelSet.new()
+  taking.remove_all(@trying_a_counter(key))
+  taking
+}
+
+fn Guesses.trying_a_counter(self, key: (Calls, Address)) -> ModelSet {
+  var trying = ModelSet.new()
+  tries = @counters.get(key) else return trying
+  for holding in tries.holding { trying.add_all(holding) }
+  trying
+}
 
 pub fn FleetLoops.new(image: Image, model_count: Size) -> FleetLoops {
   FleetLoops { model_count, loops: FleetLoops { model_count }.find(image) }
@@ -82,13 +106,81 @@ fn FleetLoops.add_guesses(
   }
 
   for key, failing in abandoned {
-    able = offered.get(key.1) else continue
+    var able = copy (offered.get(key.1) else continue)
+    able.remove_all(@guesses.trying_a_counter(key))
     for model in both(able, failing).list() {
-      if @guesses.get_or_insert(key, ModelSet.new()).add(model) { changed.add(model) }
+      if @guesses.parts.get_or_insert(key, ModelSet.new()).add(model) { changed.add(model) }
     }
   }
 
   changed
+}
+
+// Guesses at the counter of each loop that was abandoned or `mixed`. As with other corrections, a
+// model makes one kind at a time. Returns the models that this changes.
+pub fn FleetLoops.guess_counters(
+  edit self,
+  abandoned: HeaderModels,
+  mixed: HeaderModels,
+  models: ModelSet,
+) -> ModelSet {
+  var offered = Map<Address, List<ModelSet>>(), changed = ModelSet.new()
+  for (listed, having) in @loops {
+    :retries(guess) = listed.certainty else continue
+    edit able = offered.get_or_insert(listed.header, [])
+    able.grow_to(guess + 1, ModelSet.new())
+    able[guess].add_all(having)
+  }
+
+  var doubted = copy mixed
+  for key, failing in abandoned { doubted.get_or_insert(key, ModelSet.new()).add_all(failing) }
+
+  for turn in Turn.all {
+    var waiting = copy models
+    waiting.remove_all(changed)
+    for key, failing in if turn == :first { doubted } else { abandoned } {
+      able = offered.get(key.1) else continue
+      edit tries = @guesses.counters.get_or_insert(key, Tries {})
+      changed.add_all(tries.take_turn(turn, able, both(copy failing, waiting)))
+    }
+
+    // One of these loops may be all that was wrong with another, which was then split for nothing.
+    if turn == :first {
+      for key, edit guessing in @guesses.parts {
+        var doubting = copy changed
+        if offered.get(key.1) is some(able) { doubting.remove_all(able[0]) }
+        guessing.remove_all(doubting)
+      }
+    }
+  }
+
+  changed
+}
+
+// A loop gets its first guess, or its next, or goes back to having none.
+type Turn = first | next | undo
+
+// `able` has the models that have each guess to make. Returns the models that take the turn.
+fn Tries.take_turn(edit self, turn: Turn, able: [ModelSet], models: ModelSet) -> ModelSet {
+  @holding.grow_to(able.size, ModelSet.new())
+  var moved = ModelSet.new()
+  for model in models.iter() {
+    held = @holding.find_where(holders => holders.has(model))
+    next = if held is some(guess) { guess + 1 } else { 0 }
+    has_next = able.get(next) is some(having) and having.has(model)
+    is_due = match turn {
+      :first => has_next and @begun.add(model)
+      :next => has_next and held is not none
+      :undo => held is not none
+    }
+
+    if not is_due { continue }
+    if held is some(guess) { @holding[guess].remove(model) }
+    if has_next { @holding[next].add(model) }
+    moved.add(model)
+  }
+
+  moved
 }
 
 fn FleetLoops.find(self, image: Image) -> List<(Loop, ModelSet)> {

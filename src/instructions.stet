@@ -130,6 +130,35 @@ pub fn Instruction.needs(self) -> Feature? {
   }
 }
 
+// The register that this instruction sets, unless that's r0.
+pub fn Instruction.written(self) -> Register? {
+  register = match self {
+    :load(a, _) | :rom(a, _) | :features(a) | :has(a, _) | :input(a, _, _) => a
+    :compute(_, a, _, _) => a
+    :halt | :ret | :jump(_) | :call(_) | :switch(_, _) | :branch(_, _, _, _) => 0
+    :store(_, _) | :output(_, _, _) => 0
+  }
+
+  if register == 0 { none } else { register }
+}
+
+// The registers that this instruction reads.
+pub fn Instruction.operands(self) -> List<Register> {
+  match self {
+    :halt | :ret | :features(_) | :has(_, _) | :input(_, _, _) => []
+    :jump(pointer) | :call(pointer) | :load(_, pointer) | :rom(_, pointer) => [pointer.base]
+    :store(a, pointer) => [a, pointer.base]
+    :switch(a, _) | :output(a, _, _) | :compute(_, _, a, :number(_)) => [a]
+    :branch(_, a, b, _) | :compute(_, _, a, :register(b)) => [a, b]
+  }
+}
+
+pub fn Instruction.pointer(self) -> Pointer? {
+  :jump(used) | :call(used) | :load(_, used) | :store(_, used) | :rom(_, used) =
+    self else return none
+  used
+}
+
 pub fn address_text(address: Address) -> Text { "0x{address.hex(4)}" }
 
 pub Pointer is Shown {

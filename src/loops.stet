@@ -1,5 +1,6 @@
 // Finds an image's loops, wherever their parts are placed.
 import graph { Graph, UnionFind }
+import ./counters { Body }
 import ./flow
 import ./image { Image }
 import ./instructions { Address, Condition, Pointer, Register }
@@ -7,6 +8,9 @@ import ./instructions { Address, Condition, Pointer, Register }
 // Each case of a main loop's switch looks like one more loop around the others, and nested loops
 // are costly to try. So the latches beyond this many loops all go to the outermost.
 const max_per_header = 4
+
+// Each guess at a loop's counter can cost a search.
+const max_guesses = 3
 
 pub data Stretch { first: Address, last: Address }
 
@@ -25,25 +29,26 @@ pub data Loop {
 }
 
 // An uncertain loop may only be one more way to end a larger loop's pass.
-pub type Certainty = certain | likely | unlikely
+// One that `retries` is made of all the ways to try its pass again, by one guess at its counter.
+pub type Certainty = certain | likely | unlikely | retries(guess: Size)
 
 pub fn Loop.has(self, address: Address) -> Bool {
   @body.get(@body.partition_point(stretch => stretch.last < address)) is some(nearest)
     and nearest.has(address)
 }
 
+pub fn Loop.addresses(self) -> List<Address> {
+  @body.flat_map(stretch => List.filled_by(stretch.size(), offset => stretch.first + u16(offset)))
+}
+
 pub fn Loop.size(self) -> Int { @body.sum(stretch => stretch.size()) }
 
 // Returns what's compared by each branch that may leave the loop.
 pub fn Loop.exit_tests(self, image: Image) -> List<(Condition, Register, Register)> {
-  addresses_in(@body).filter_map(address => {
+  @addresses().filter_map(address => {
     some(:branch(condition, a, b, target)) = image.instruction_at(address) else return none
     if @has(target) and @has(address +% 1) { none } else { (condition, a, b) }
   })
-}
-
-fn addresses_in(body: [Stretch]) -> List<Address> {
-  body.flat_map(stretch => List.filled_by(stretch.size(), offset => stretch.first + u16(offset)))
 }
 
 // An instruction, or the largest loop that's known to begin with it. `entrances` has the source of
@@ -53,6 +58,7 @@ type Region { body: List<Stretch>, entrances: List<Address>, exits: Int }
 // `order` is the reverse postorder of the addresses, in which a header comes before the rest of its
 // loop. `ranks` are the positions in it, and `joined` has a set of those for each region.
 type Regions {
+  forward: Graph,
   backward: Graph,
   order: List<u32>,
   ranks: List<Size>,
@@ -85,7 +91,7 @@ fn Regions.new(image: Image, steps: Graph) -> Regions {
     exits: steps.successors(address).size,
   })
 
-  Regions { backward, order, ranks, joined: UnionFind.new(), by_address }
+  Regions { forward: steps, backward, order, ranks, joined: UnionFind.new(), by_address }
 }
 
 // Several loops may share a header, as when a body begins by waiting for a device. A latch closes
@@ -104,7 +110,9 @@ fn Regions.loops_at(edit self, image: Image, header: Address) -> List<Loop> {
     found.push(Loop { header, latches: own, body, text: text_of(image, header, body) })
   }
 
-  found.filter_map(whole => @uncertain_part(image, whole)) + found
+  found.filter_map(whole => @uncertain_part(image, whole))
+    + found.flat_map(whole => @retrying_parts(image, whole))
+    + found
 }
 
 // An inner loop that has a way out of both, such as a wait that can time out, looks like a part of
@@ -112,18 +120,9 @@ fn Regions.loops_at(edit self, image: Image, header: Address) -> List<Loop> {
 fn Regions.uncertain_part(self, image: Image, whole: Loop) -> Loop? {
   [first, .., last] = whole.latches else return none
   parts = [first, last].map(latch => {
-    body = @leading_to(latch, whole)
-    Loop {
-      header: whole.header,
-      latches: [latch],
-      text: text_of(image, whole.header, body),
-      certainty: if addresses_in(body).any(at => image.instruction_at(at) is some(:store(_, _))) {
-        :unlikely
-      } else {
-        :likely
-      },
-      body,
-    }
+    part = @part(image, whole, [latch])
+    stores = part.addresses().any(at => image.instruction_at(at) is some(:store(_, _)))
+    Loop { ..part, certainty: if stores { :unlikely } else { :likely } }
   })
 
   parts
@@ -131,8 +130,42 @@ fn Regions.uncertain_part(self, image: Image, whole: Loop) -> Loop? {
     .min_by(part => (part.certainty != :likely, part.size()))
 }
 
-fn Regions.leading_to(self, latch: Address, whole: Loop) -> List<Stretch> {
-  addresses = graph.reachable([latch], address => {
+// Returns the ways to part the latches that try a pass again from those that end it, the likeliest
+// first. A counter is often an index, and is mostly used as one once a pass has stopped trying.
+fn Regions.retrying_parts(self, image: Image, whole: Loop) -> List<Loop> {
+  if whole.latches.size == 1 { return [] }
+
+  body = Body { image, steps: @forward, whole }
+  var choices = List<(Bool, Loop)>()
+  for counter in body.counters() {
+    latches = body.retries(counter)
+    if 0 < latches.size < whole.latches.size
+        and choices.all(((_, part)) => part.latches != latches) {
+      choices.push((counter.is_index, @part(image, whole, latches)))
+    }
+  }
+
+  choices.sort_by(((is_index, part)) => {
+    (not is_index, part.addresses().count(at => is_indexed(image, at)))
+  })
+
+  List.filled_by(min(choices.size, max_guesses), guess => {
+    Loop { ..choices[guess].1, certainty: :retries(guess) }
+  })
+}
+
+fn is_indexed(image: Image, address: Address) -> Bool {
+  image.instruction_at(address)?.pointer() is some(pointer) and pointer.base != 0
+}
+
+// Returns the loop that's made of all that leads to these latches.
+fn Regions.part(self, image: Image, whole: Loop, latches: [Address]) -> Loop {
+  body = @leading_to(latches, whole)
+  Loop { header: whole.header, latches, text: text_of(image, whole.header, body), body }
+}
+
+fn Regions.leading_to(self, latches: [Address], whole: Loop) -> List<Stretch> {
+  addresses = graph.reachable(latches, address => {
     @backward.successors(address)
       .map(source => u16(source))
       .filter(source => address != whole.header and whole.has(source))

@@ -34,3 +34,9 @@ test "a loop that's also entered in its middle lies inside the one around it" {
     "main: beq r1, r0, side; again: set r1, 1; middle: bne r2, r0, again; jump main; side: jump middle"
   ).last() == "0 [3] 0-4"
 }
+
+test "the ways back that leave a counter alone may all be tries of one pass" {
+  waits = "in r1, timer, 0; beq r1, r0, top; in r1, meter, 0; beq r1, r0, top"
+  expect loops_in("top: beq r7, r0, end; {waits}; sub r7, r7, 1; jump top; end: halt")
+    == ["0 [2] 0-2?", "0 [2, 4] 0-4?", "0 [2, 4, 6] 0-6"]
+}

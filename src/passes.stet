@@ -8,7 +8,7 @@
 // alone, or one model could change another's verdict.
 import ./contexts { Calls, Pass, Visit, VisitId }
 import ./effort { Effort }
-import ./fleet_loops { FleetLoops, HeaderModels }
+import ./fleet_loops { FleetLoops, Guesses, HeaderModels }
 import ./graph { Graph, NodeId, Place }
 import ./instructions { Address, Register }
 import ./loops { Loop }
@@ -25,7 +25,7 @@ pub type Passes {
   loops: List<Loop>,
   // The loop that's repeated by a step from a latch to a header, and on which models.
   repeated: Map<(Address, Address), List<(Size, ModelSet)>>,
-  guesses: HeaderModels,
+  guesses: Guesses,
   // The models that each latch has taken on to a further pass.
   advanced: Map<(VisitId, Address), ModelSet> = Map(),
   effort: Effort,
@@ -66,9 +66,10 @@ fn Passes.loop_repeated(self, graph: Graph, move: Move, edit models: ModelSet) -
   for (loop_id, having) in try @repeated.get((graph.nodes[move.source].block.last, header)) {
     if @loops[loop_id].certainty == :certain {
       if narrow(edit models, having) { return loop_id }
-    } else if @guesses.get((graph.contexts.calls_to(move.target.context), header))
-        is some(guessing) {
-      if narrow(edit models, both(having, guessing)) { return loop_id }
+    } else {
+      calls = graph.contexts.calls_to(move.target.context)
+      guessing = @guesses.taking(@loops[loop_id], calls)
+      if narrow(edit models, both(guessing, having)) { return loop_id }
     }
   }
 
@@ -91,19 +92,26 @@ fn Passes.remaining(
         and not (repeated is some(around) and @loops[around].has(@loops[visit.loop_id].header))
         and not narrow(edit models, @effort.costly(pass.visit))
     } else {
-      not pass.is_leaving
+      not pass.is_leaving and not (repeated is some(around) and @is_around(around, visit.loop_id))
     }
 
-    if not stays or narrow(edit models, @effort.abandoned(pass.visit)) {
+    // An inner loop finishes its passes, even if the loop around it has just been abandoned.
+    if not stays {
       kept = none
     } else if kept is none or repeated == visit.loop_id {
-      kept = Pass { ..pass, is_leaving }
+      is_abandoned = narrow(edit models, @effort.abandoned(pass.visit))
+      kept = if is_abandoned { none } else { Pass { ..pass, is_leaving } }
     }
 
     next = visit.outer
   }
 
   kept else next
+}
+
+// Returns true if both loops begin at one place, and the first holds the second.
+fn Passes.is_around(self, outer: Size, inner: Size) -> Bool {
+  outer > inner and @loops[outer].header == @loops[inner].header
 }
 
 fn Passes.repeat(
@@ -173,12 +181,28 @@ fn is_deep(calls: Calls) -> Bool { calls.is_shared or calls.addresses.size > max
 pub fn Passes.abandoned(self, graph: Graph) -> HeaderModels {
   var found = HeaderModels()
   for (chain, loop_id), counts in @effort.failures {
-    if @loops[loop_id].latches.size == 1 { continue }
+    if @loops[loop_id].latches.size == 1 or @loops[loop_id].certainty != :certain { continue }
     edit failing =
       found.get_or_insert((graph.contexts.calls_to(chain), @loops[loop_id].header), ModelSet.new())
     for model, count in counts {
       if count > 0 { failing.add(model) }
     }
+  }
+
+  found
+}
+
+// Returns the loops in which two latches have taken each model on to further passes.
+pub fn Passes.mixed(self, graph: Graph) -> HeaderModels {
+  var found = HeaderModels(), seen = Map<VisitId, ModelSet>()
+  for (id, _), models in @advanced {
+    visit = graph.contexts.visit(id)
+    repeated = @loops[visit.loop_id]
+    if repeated.latches.size == 1 or repeated.certainty != :certain { continue }
+    edit earlier = seen.get_or_insert(id, ModelSet.new())
+    found.get_or_insert((graph.contexts.calls_to(visit.context), repeated.header), ModelSet.new())
+      .add_all(both(copy earlier, models))
+    earlier.add_all(models)
   }
 
   found
