@@ -376,3 +376,22 @@ test "a wrong guess at one loop's counter doesn't cost an approval that another 
       + "done: USE halt"
   ) == :safe
 }
+
+test "a counted loop may hold a loop that only an input ends" {
+  source = """
+    has r1, mul; store r1, 0x100; set r7, 32
+    next: in r2, serial, 0; shr r2, r2, 8; set r3, 0
+    byte: bge r3, r2, save; in r4, serial, 1; add r3, r3, 1; jump byte
+    save: store r2, r7+0x200; sub r7, r7, 1; bne r7, r0, next
+    load r1, 0x100; beq r1, r0, end; mul r1, r1, 3
+    end: halt
+    """
+  expect report_on(source, "mini:\nhome: mul") == """
+    Verdicts
+      mini  safe
+      home  safe
+
+    Optional instructions
+      0x000f  mul r1, r1, 3  needs mul  guarded by 0x000e (beq r1, r0, 0x0010)
+    """
+}
