@@ -5,7 +5,7 @@ import random { Rng }
 pub type Form = looped | written_out
 
 // What each loop's body has besides its usual pieces.
-pub type Extra = nothing | retries
+pub type Extra = nothing | retries | packets
 
 // `distant` is the code that's placed after the program's end.
 type Writer { form: Form, extra: Extra, code: Text = "", distant: Text = "" }
@@ -18,7 +18,7 @@ type Pass { depth: Int, name: Text, next: Text, done: Text }
 
 pub fn source(seed: Int, form: Form, extra: Extra = :nothing) -> Text {
   var rng = random.new(seed), writer = Writer { form, extra }
-  counts = draw_counts(edit rng)
+  counts = if extra == :packets { draw_packet_counts(edit rng) } else { draw_counts(edit rng) }
 
   // A result is saved at each end of each buffer. A few are just inside it.
   var saved = List<Int>()
@@ -54,6 +54,12 @@ fn draw_counts(edit rng: Rng) -> List<Int> {
 
   largest: List<List<Int>> = [[256], [255], [16, 16], [2, 128], [128, 2], [4, 8, 8]]
   largest[rng.below(largest.size)]
+}
+
+// With a packet's bytes on each innermost pass, these come to more than nested counted loops may.
+fn draw_packet_counts(edit rng: Rng) -> List<Int> {
+  choices: List<List<Int>> = [[20], [32], [2, 20], [3, 8], [2, 3, 4]]
+  choices[rng.below(choices.size)]
 }
 
 fn buffer(depth: Int) -> Int { 0x1000 * (depth + 1) + 1 }
@@ -141,6 +147,7 @@ fn Writer.add_body(edit self, edit rng: Rng, counts: [Int], pass: Pass) {
     for reason in 0..1 + rng.below(6) { @add_retry(edit rng, pass, reason) }
   }
 
+  if @extra == :packets and pass.depth + 1 == counts.size { @add_packet(edit rng, pass) }
   at = pointer(pass.depth)
   @add("in r5, meter, 0; store r5, {at}; add {at}, {at}, 1")
   @add_piece(edit rng, pass, "{pass.name}y")
@@ -193,4 +200,29 @@ fn Writer.add_retry(edit self, edit rng: Rng, pass: Pass, reason: Int) {
       "{poll}; beq r5, r0, {label}"
     }
   })
+}
+
+// Adds a loop of up to 255 passes, whose count is an input.
+fn Writer.add_packet(edit self, edit rng: Rng, pass: Pass) {
+  label = "{pass.name}p"
+  length = ["shr r2, r2, 8", "and r2, r2, 255", "and r2, r2, 127; add r2, r2, 128"][rng.below(3)]
+  byte = ["in r5, serial, 1", "call get", "store r5, r15; add r15, r15, 1"][rng.below(3)]
+  body = "{byte}; add r6, r6, 1"
+  reading = match rng.below(4) {
+    0 => "{label}: bge r6, r2, {label}end; {body}; jump {label}; {label}end:"
+    1 => "{label}: {body}; blt r6, r2, {label}"
+    2 => "{label}: in r5, timer, 0; beq r5, r0, {label}end; {body}; blt r6, r2, {label}; {label}end:"
+    else => {
+      @distant.add("{label}more: set r5, 0; bge r6, r2, {label}no; set r5, 1; {label}no: ret;")
+      "{label}: {body}; call {label}more; bne r5, r0, {label}"
+    }
+  }
+
+  code = "in r2, serial, 0; {length}; set r6, 0; set r15, 0x8000; {reading}"
+  if rng.chance(0.7) {
+    @add(code)
+  } else {
+    @add("call {label}read")
+    @distant.add("{label}read: {code}; ret;")
+  }
 }

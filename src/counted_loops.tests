@@ -211,6 +211,11 @@ test "so is one whose loops may each try a pass again for up to six reasons" {
   expect compare_with_written_out(50, :retries) >= 30
 }
 
+test "so is one whose loops hold a loop that only an input ends" {
+  set_time_limit(960s)
+  expect compare_with_written_out(20, :packets) >= 10
+}
+
 test "a counted loop costs no approval for being reached through a table" {
   set_time_limit(480s)
   fleet = models.parse(four_models)
