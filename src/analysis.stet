@@ -46,6 +46,7 @@ pub fn explore(
     refused = refused_by(searched.graph)
     var stuck = known.correct(searched.graph, abandoned, refused)
     stuck.remove_all(detail.raise(edit details, both(searched.unlisted, stuck)))
+    stuck.remove_all(known.make_patient(both(searched.passes.crowded(searched.graph), stuck)))
     stuck.remove_all(known.guess_counters(abandoned, searched.passes.mixed(searched.graph), stuck))
     if stuck.has_all(refused) { return take searched.graph }
   }

@@ -211,7 +211,8 @@ fn Writer.add_packet(edit self, edit rng: Rng, pass: Pass) {
   reading = match rng.below(4) {
     0 => "{label}: bge r6, r2, {label}end; {body}; jump {label}; {label}end:"
     1 => "{label}: {body}; blt r6, r2, {label}"
-    2 => "{label}: in r5, timer, 0; beq r5, r0, {label}end; {body}; blt r6, r2, {label}; {label}end:"
+    2 =>
+      "{label}: in r5, timer, 0; beq r5, r0, {label}end; {body}; blt r6, r2, {label}; {label}end:"
     else => {
       @distant.add("{label}more: set r5, 0; bge r6, r2, {label}no; set r5, 1; {label}no: ret;")
       "{label}: {body}; call {label}more; bne r5, r0, {label}"

@@ -19,11 +19,10 @@ pub data Body { image: read Image, steps: read Graph, whole: read Loop }
 
 // Returns what may count the passes, the likeliest first. Nothing does if the loop has no way out.
 pub fn Body.counters(self) -> List<Counter> {
-  addresses = @whole.addresses()
-  if not addresses.any(address => @may_leave(address)) { return [] }
+  if @whole.is_endless(@steps) { return [] }
 
   var changes = Map<Holder, List<Address>>(), loads = Map<Pointer, List<(Register, Address)>>()
-  for address in addresses {
+  for address in @whole.addresses() {
     instruction = @image.instruction_at(address) else continue
     if instruction is :load(a, pointer) { loads.get_or_insert(pointer, []).push((a, address)) }
     holder: Holder = match instruction {
@@ -66,7 +65,7 @@ fn Body.counter(self, changes: [Address], copies: [(Register, List<Address>)]) -
       if not instruction.operands().has(register) and instruction is not :call(_) { continue }
       is_read = true
       if instruction.pointer()?.base == register { counter.is_index = true }
-      if @may_leave(address) { counter.is_tested = true }
+      if @whole.may_leave(@steps, address) { counter.is_tested = true }
     }
   }
 
@@ -84,8 +83,4 @@ fn Body.after_keeping(self, register: Register, address: Address) -> List<Addres
   instruction = @image.instruction_at(address) else return []
   is_replaced = instruction.written() == register and not instruction.operands().has(register)
   if is_replaced { [] } else { @after(address) }
-}
-
-fn Body.may_leave(self, address: Address) -> Bool {
-  @steps.successors(address).any(next => not @whole.has(u16(next)))
 }

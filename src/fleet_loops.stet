@@ -13,6 +13,8 @@ pub type FleetLoops {
   // on which models are listed.
   pub readonly loops: List<(Loop, ModelSet)> = [],
   pub readonly guesses: Guesses = Guesses {},
+  // The models that don't charge a loop for the repeats of uncounted ones inside it.
+  pub readonly patient: ModelSet = ModelSet.new(),
   computed_jumps: Map<(Int, Int), ModelSet> = Map(),
 }
 
@@ -116,6 +118,19 @@ fn FleetLoops.add_guesses(
   changed
 }
 
+// Returns the models that weren't patient already.
+pub fn FleetLoops.make_patient(edit self, take models: ModelSet) -> ModelSet {
+  models.remove_all(@patient)
+  @patient.add_all(models)
+  @forget_parts(models)
+  models
+}
+
+// What's just been corrected may be all that was wrong with a loop that was then split for nothing.
+fn FleetLoops.forget_parts(edit self, models: ModelSet) {
+  for _, edit guessing in @guesses.parts { guessing.remove_all(models) }
+}
+
 // Guesses at the counter of each loop that was abandoned or `mixed`. As with other corrections, a
 // model makes one kind at a time. Returns the models that this changes.
 pub fn FleetLoops.guess_counters(
@@ -144,14 +159,7 @@ pub fn FleetLoops.guess_counters(
       changed.add_all(tries.take_turn(turn, able, both(copy failing, waiting)))
     }
 
-    // One of these loops may be all that was wrong with another, which was then split for nothing.
-    if turn == :first {
-      for key, edit guessing in @guesses.parts {
-        var doubting = copy changed
-        if offered.get(key.1) is some(able) { doubting.remove_all(able[0]) }
-        guessing.remove_all(doubting)
-      }
-    }
+    if turn == :first { @forget_parts(changed) }
   }
 
   changed

@@ -43,6 +43,14 @@ pub fn Loop.addresses(self) -> List<Address> {
 
 pub fn Loop.size(self) -> Int { @body.sum(stretch => stretch.size()) }
 
+pub fn Loop.may_leave(self, steps: Graph, address: Address) -> Bool {
+  steps.successors(address).any(next => not @has(u16(next)))
+}
+
+pub fn Loop.is_endless(self, steps: Graph) -> Bool {
+  not @addresses().any(address => @may_leave(steps, address))
+}
+
 // Returns what's compared by each branch that may leave the loop.
 pub fn Loop.exit_tests(self, image: Image) -> List<(Condition, Register, Register)> {
   @addresses().filter_map(address => {

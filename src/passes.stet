@@ -9,6 +9,7 @@
 import ./contexts { Calls, Pass, Visit, VisitId }
 import ./effort { Effort }
 import ./fleet_loops { FleetLoops, Guesses, HeaderModels }
+import ./flow
 import ./graph { Graph, NodeId, Place }
 import ./instructions { Address, Register }
 import ./loops { Loop }
@@ -46,7 +47,7 @@ pub fn Passes.new(known: FleetLoops) -> Passes {
     loops: known.loops.map(entry => entry.0),
     repeated,
     guesses: known.guesses,
-    effort: Effort.new(known.model_count),
+    effort: Effort.new(known.model_count, known.patient),
   }
 }
 
@@ -54,10 +55,29 @@ pub fn Passes.new(known: FleetLoops) -> Passes {
 pub fn Passes.after(edit self, edit graph: Graph, move: Move, edit models: ModelSet) -> Pass? {
   repeated = @loop_repeated(graph, move, edit models)
   pass = @remaining(graph, move, repeated, edit models)
-  if repeated is some(loop_id) {
+  next = if repeated is some(loop_id) {
     @repeat(edit graph, move, loop_id, pass, edit models)
   } else {
     pass
+  }
+
+  @note_ways_out(graph, move, models)
+  next
+}
+
+// Tells the effort of each inner loop that the move leaves.
+fn Passes.note_ways_out(edit self, graph: Graph, move: Move, models: ModelSet) {
+  source = graph.nodes[move.source]
+  var next = source.pass
+  while next is some(pass)
+      and graph.contexts.visit_in(source.context, pass) is some(visit)
+      and visit.outer is not none {
+    left = @loops[visit.loop_id]
+    if not left.has(move.target.address) and left.has(source.block.last) and not pass.is_leaving {
+      @effort.leave(graph.contexts, pass, source.block.last, models)
+    }
+
+    next = visit.outer
   }
 }
 
@@ -187,6 +207,20 @@ pub fn Passes.abandoned(self, graph: Graph) -> HeaderModels {
     for model, count in counts {
       if count > 0 { failing.add(model) }
     }
+  }
+
+  found
+}
+
+// Returns the models that may have given up on a counted loop for the repeats of an uncounted one.
+pub fn Passes.crowded(self, graph: Graph) -> ModelSet {
+  var found = ModelSet.new(), by_loop = @effort.crowded(graph.contexts)
+  by_loop.retain((_, models) => not models.is_empty())
+  if by_loop.is_empty() { return found }
+
+  steps = flow.steps(graph.machine.image)
+  for loop_id, models in by_loop {
+    if not @loops[loop_id].is_endless(steps) { found.add_all(models) }
   }
 
   found

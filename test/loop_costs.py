@@ -26,6 +26,13 @@ def nest_by_calls(depth, passes):
                     for n in range(depth)) + f"; level{depth}: ret"
 
 
+def packet(name, register, body=""):
+    """A loop of up to 255 passes, which only an input ends."""
+    length, count = f"r{register}", f"r{register + 1}"
+    return (f"in {length}, serial, 0; shr {length}, {length}, 8; set {count}, 0; {name}:; {body};"
+            f"add {count}, {count}, 1; blt {count}, {length}, {name}")
+
+
 def helper(blocks):
     return "large:;" + "call small;" * (blocks // 100) + "ret; small:;" + "call idle;" * 50 + "idle: ret"
 
@@ -44,6 +51,11 @@ PROGRAMS = {
         + "".join(f"case{n}: {TICK.replace('7', str(n))}; jump main;" for n in range(200)),
     "nested long loops": f"{fill(256, nest(5, 1000))}; {USE} halt",
     "nested counted loops": f"{nest(5, 200)}; {fill(8)}; {USE} halt",
+    "a counted loop around one that an input ends": f"{fill(256, packet('byte', 8))}; {USE} halt",
+    "the same, around two": f"{fill(256, packet('field', 8, packet('byte', 10)))}; {USE} halt",
+    "the same, beside nested counted loops that an input may end sooner":
+        f"{fill(256, packet('byte', 8))}; {USE}"
+        + nest(5, 200).replace("; sub", "; in r1, timer, 0; beq r1, r0, end; sub") + "; end: halt",
     "loops nested by calls": f"call level0; {fill(8)}; {USE} halt; {nest_by_calls(8, 16)}",
     "recursion from a loop": f"call down; {fill(8)}; {USE} halt; down: in r1, meter, 0;"
                              f"beq r1, r0, up; {loop('again', 8, 200, 'call down;' * 10)}; up: ret",
