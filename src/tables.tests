@@ -316,3 +316,33 @@ test "a switch may bound an index, or wrap a counter" {
   )
   expect list_after(code) == row_at([0, 1])
 }
+
+test "handlers that end in the same code keep their own tests, though it calls a helper" {
+  source = """
+    in r1, serial, 0; and r1, r1, 1; rom r2, r1+table; call r2; halt
+    table: word cmd0; word cmd1
+    cmd0: has r1, mul; set r7, do_mul; jump run_if
+    cmd1: has r1, div; set r7, do_div
+    run_if: call kick; beq r1, r0, skip; call r7
+    skip: ret
+    kick: out r0, watchdog, 0; ret
+    do_mul: mul r3, r3, 3; ret
+    do_div: div r3, r3, 3; ret
+    """
+  expect report_on(source, "home: mul") == """
+    Verdicts
+      home  safe
+
+    Optional instructions
+      0x0012  mul r3, r3, 3  needs mul  every listed model has it
+      0x0014  div r3, r3, 3  needs div  no listed model reaches it
+    """
+  expect targets_in(source, "mini:\nhome: mul\nsolar: div\nsite: mul div") == """
+    0x0003  call r2
+      mini, home, solar, site: 0x0007 0x000a
+    0x000e  call r7
+      home: 0x0012
+      solar: 0x0014
+      site: 0x0012 0x0014
+    """
+}
