@@ -116,3 +116,50 @@ pub fn wild_source(edit rng: Rng) -> Text {
 
   lines.join("\n")
 }
+
+pub type Dispatch = by_table | by_name
+
+// Returns handlers that each test a feature of their own, and end in code that calls helpers before
+// it acts on the result. They're at the same addresses however they're called.
+pub fn sharing_source(seed: Int, dispatch: Dispatch) -> Text {
+  var rng = random.new(seed)
+  (count, depth) = if rng.chance(0.05) { (256, 1) } else { (2 + rng.below(7), 1 + rng.below(4)) }
+  (save, restore) = [
+    ("", ""),
+    ("store r1, 0x100; store r7, 0x101", "load r1, 0x100; load r7, 0x101"),
+    ("set r8, r1; set r9, r7", "set r1, r8; set r7, r9"),
+  ][rng.below(3)]
+
+  var source = "jump main; use_mul: mul r3, r3, 3; ret; use_div: div r3, r3, 3; ret;"
+  source.add("shared: {save}; {call_to(edit rng, 0)}; {restore}; beq r1, r0, skip; call r7; skip: ret;")
+  for level in 0..depth {
+    inner = if level + 1 < depth { call_to(edit rng, level + 1) } else { "out r0, watchdog, 0" }
+    work = ["", "store r1, 0x100", "set r4, 3; wait{level}: sub r4, r4, 1; bne r4, r0, wait{level}"]
+    source.add("helper{level}: {work[rng.below(3)]}; {inner}; ret;")
+  }
+
+  var cases = "", words = ""
+  for number in 0..count {
+    feature = ["mul", "div"][rng.below(2)]
+    ending = if rng.chance(0.8) { "jump shared" } else { "call shared; ret" }
+    source.add("handler{number}: has r1, {feature}; set r7, use_{feature}; {ending};")
+    cases.add("call handler{number}; jump met;")
+    words.add("word handler{number};")
+  }
+
+  picking = match dispatch {
+    :by_table => "rom r2, r5+table; call r2; jump met; table: {words}"
+    :by_name => "add r5, r5, r5; switch r5, {2 * count - 2}; {cases}"
+  }
+
+  "{source} main: in r5, serial, 0; set r6, {count}; bge r5, r6, main; {picking} met:"
+    + ["halt", "jump main"][rng.below(2)]
+}
+
+fn call_to(edit rng: Rng, level: Int) -> Text {
+  match rng.below(4) {
+    0 => "set r2, helper{level}; call r2"
+    1 => "call helper{level}; call helper{level}"
+    else => "call helper{level}"
+  }
+}

@@ -346,3 +346,25 @@ test "handlers that end in the same code keep their own tests, though it calls a
       site: 0x0012 0x0014
     """
 }
+
+test "a table's handlers get each approval and list that they get when they're called by name" {
+  set_time_limit(480s)
+  table_text = "a:\nb: div\nc: mul\nd: mul div"
+  var approvals = 0
+  for seed in 0..150 {
+    by_name = table_firmware.sharing_source(seed, :by_name)
+    by_table = table_firmware.sharing_source(seed, :by_table)
+    if printed.parse(report_on(by_name, table_text)).verdicts.any(row => row.verdict != "safe") {
+      continue
+    }
+
+    approvals += 1
+    expect printed.parse(report_on(by_table, table_text)).verdicts.all(row => row.verdict == "safe")
+    lists = printed.parse_targets(targets_in(by_table, table_text))
+    for address, wanted in printed.parse_targets(targets_in(by_name, table_text)) {
+      expect lists[address] == wanted
+    }
+  }
+
+  expect approvals > 120
+}
