@@ -319,7 +319,7 @@ fn Analysis.step_over(edit self, source: NodeId, callee: Context, models: ModelS
   proof graph.same_but_for_machine(@graph, old @graph)
   spec ready = @graph
   move = Move { source, target: after_call, state: resumed }
-  @follow(:over_call(@graph.contexts.without_pass(callee)), move, models)
+  @follow(:over_call(@graph.contexts.as_written(callee)), move, models)
   proof graph.extends_twice(@graph, ready, old @graph)
 }
 

@@ -1,9 +1,9 @@
 // A helper is analyzed separately for each chain of calls that leads to it, so that what one caller
 // passes isn't mixed with what another does. Such a chain is a context. So is the copy of one that
-// a later pass of a loop gets, or each target of a call through a register. Copies don't count as
-// other chains.
+// a later pass of a loop gets, or each target of a call through a register, or a helper of code
+// that such targets share. Copies don't count as other chains.
 import ./instructions { Address }
-import ./models { ModelSet }
+import ./models { ModelSet, both }
 
 // Chains multiply with depth, and recursion makes them endless. So once a model has reached a call
 // by this many, the rest are told apart only by their last two calls. That loses detail, but no
@@ -21,6 +21,7 @@ type Caller =
   | one(Context)
   | shared(previous_call: Address)
   | toward(target: Address, chain: Context)
+  | under(calling_copy: Context, copied: Context)
   | during(Pass, copied: Context)
 
 // A pass of a loop, other than its first. That one counts as part of the code around the loop.
@@ -40,6 +41,10 @@ pub type Contexts {
   admitted: Map<Link, ModelSet> = Map(),
   chain_counts: Map<Address, List<u16>> = Map(),
   visit_depths: Map<Visit, Int> = Map(),
+  // The first target to make a call needs no copy of the callee, and most have no rival.
+  first_targets: Quota = Quota {},
+  // Copies of copies multiply as chains do, so they have the same limit.
+  deeper_copies: Quota = Quota {},
 }
   claim every _, counts in @chain_counts { counts.size == @model_count }
 
@@ -136,7 +141,8 @@ pub fn Contexts.entered_by(
     .map(position => Context(position + 1))
 }
 
-// Does what `enter` does, but gives each pass and each chosen target its own copy of the chain.
+// Does what `enter` does, but gives each pass, each chosen target and each copy of the caller its
+// own copy of the chain.
 pub fn Contexts.enter_during(
   edit self,
   pass: Pass?,
@@ -150,11 +156,50 @@ pub fn Contexts.enter_during(
     models.has(model) == any entry in result { entry.1.has(model) }
   }
 
-  var entered = @enter(@chain_of(caller), call, models)
+  var entered = List<(Context, ModelSet)>(), rest = copy models
+  (route, written, chain) = (@without_pass(caller), @as_written(caller), @chain_of(caller))
+  if route != written {
+    own = @deeper_copies.admit((outermost, call), route, rest, @chains_per_call)
+    entered.append(@enter_copy(pass, route, chain, call, chosen, both(own, rest)))
+    rest.remove_all(own)
+  }
+
+  if written != chain {
+    var later = copy rest
+    later.remove_all(@first_targets.admit((chain, call), written, rest, 1))
+    entered.append(@enter_copy(pass, written, chain, call, chosen, later))
+    rest.remove_all(later)
+  }
+
+  entered.append(@enter_copy(pass, none, chain, call, chosen, rest))
+  entered
+}
+
+fn Contexts.enter_copy(
+  edit self,
+  pass: Pass?,
+  calling_copy: Context?,
+  chain: Context,
+  call: Address,
+  chosen: Address?,
+  models: ModelSet,
+) -> List<(Context, ModelSet)> {
+  claim every entry in result { entry.0 != outermost }
+  claim every model: Int {
+    models.has(model) == any entry in result { entry.1.has(model) }
+  }
+
+  if models.is_empty() { return [] }
+
+  var entered = @enter(chain, call, models)
   for index in 0..entered.size {
     var callee = entered[index].0
     if chosen is some(target) {
       callee = @admit(Link { call, caller: :toward(target, callee) }, entered[index].1)
+    }
+
+    if calling_copy is some(calling) {
+      callee = @admit(Link { call, caller: :under(calling, callee) }, entered[index].1)
     }
 
     if pass is some(current) {
@@ -167,7 +212,32 @@ pub fn Contexts.enter_during(
   entered
 }
 
-pub fn Contexts.without_pass(self, context: Context) -> Context {
+// Which callers have been let make each call, and how many have on each model.
+type Quota {
+  admitted: Map<(Context, Address), ModelSet> = Map(),
+  counts: Map<(Context, Address), List<u16>> = Map(),
+}
+
+// Returns the models on which the caller is one of the first to make the call, of those that are
+// counted with it.
+fn Quota.admit(
+  edit self,
+  counted_with: (Context, Address),
+  caller: Context,
+  models: ModelSet,
+  limit: u16,
+) -> ModelSet {
+  edit admitted = @admitted.get_or_insert((caller, counted_with.1), ModelSet.new())
+  edit counts = @counts.get_or_insert(counted_with, [])
+  for model in models.iter() {
+    counts.grow_to(model + 1, 0)
+    if counts[model] < limit and admitted.add(model) { counts[model] += 1 }
+  }
+
+  both(copy admitted, models)
+}
+
+fn Contexts.without_pass(self, context: Context) -> Context {
   if context != outermost and @link(context).caller is :during(_, copied) {
     copied
   } else {
@@ -175,14 +245,20 @@ pub fn Contexts.without_pass(self, context: Context) -> Context {
   }
 }
 
+// Returns the chain, or its copy for the target if its last call is through a register.
+pub fn Contexts.as_written(self, context: Context) -> Context {
+  route = @without_pass(context)
+  if route != outermost and @link(route).caller is :under(_, copied) { copied } else { route }
+}
+
 pub fn Contexts.chain_of(self, context: Context) -> Context {
-  copied = @without_pass(context)
-  if copied != outermost and @link(copied).caller is :toward(_, chain) { chain } else { copied }
+  written = @as_written(context)
+  if written != outermost and @link(written).caller is :toward(_, chain) { chain } else { written }
 }
 
 // Returns none unless the context's call is through a register.
 pub fn Contexts.chosen_target(self, callee: Context) -> Address? {
-  if @link(@without_pass(callee)).caller is :toward(target, _) { target } else { none }
+  if @link(@as_written(callee)).caller is :toward(target, _) { target } else { none }
 }
 
 // A chain's calls, from the last one back. Unlike its number, they're the same in every search.
@@ -195,7 +271,7 @@ pub fn Contexts.calls_to(self, context: Context) -> Calls {
     match @link(chain).caller {
       :one(caller) => chain = caller
       :shared(previous) => return Calls { addresses: addresses + [previous], is_shared: true }
-      :toward(_, _) | :during(_, _) => panic("a chain is made of no copies")
+      :toward(_, _) | :under(_, _) | :during(_, _) => panic("a chain is made of no copies")
     }
   }
 
@@ -262,12 +338,22 @@ pub fn Contexts.precedes(self, first: Context, second: Context) -> Bool {
         return @pass_precedes(p, q)
       }
       (:toward(s, x), :toward(t, y)) => if x == y { return s < t } else { (a, b) = (x, y) }
-      (:one(_), _) | (_, :during(_, _)) | (:shared(_), :toward(_, _)) => return true
-      (_, :one(_)) | (:during(_, _), _) | (:toward(_, _), :shared(_)) => return false
+      (:under(r, x), :under(s, y)) => (a, b) = if r == s { (x, y) } else { (r, s) }
+      else => return left.caller.rank() < right.caller.rank()
     }
   }
 
   false
+}
+
+fn Caller.rank(self) -> Int {
+  match self {
+    :one(_) => 0
+    :shared(_) => 1
+    :toward(_, _) => 2
+    :under(_, _) => 3
+    :during(_, _) => 4
+  }
 }
 
 // Orders passes likewise, with inner loops first, and earlier passes before later ones. Those that

@@ -425,7 +425,7 @@ pub fn Graph.merge_passes(edit self) {
 
   // Each target keeps its own way to return, so that a path can name the one that it needs.
   for context in @callees.keys() {
-    copied = @contexts.without_pass(context)
+    copied = @contexts.as_written(context)
     if copied == context { continue }
     returns = replace(edit @callees[context].returns, Reach {})
     _ = @callees.get_or_insert(copied, Callee {}).returns

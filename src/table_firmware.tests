@@ -131,7 +131,9 @@ pub fn sharing_source(seed: Int, dispatch: Dispatch) -> Text {
   ][rng.below(3)]
 
   var source = "jump main; use_mul: mul r3, r3, 3; ret; use_div: div r3, r3, 3; ret;"
-  source.add("shared: {save}; {call_to(edit rng, 0)}; {restore}; beq r1, r0, skip; call r7; skip: ret;")
+  source.add(
+    "shared: {save}; {call_to(edit rng, 0)}; {restore}; beq r1, r0, skip; call r7; skip: ret;"
+  )
   for level in 0..depth {
     inner = if level + 1 < depth { call_to(edit rng, level + 1) } else { "out r0, watchdog, 0" }
     work = ["", "store r1, 0x100", "set r4, 3; wait{level}: sub r4, r4, 1; bne r4, r0, wait{level}"]
