@@ -59,7 +59,8 @@ def check(model_count, main_loop="", helpers="", shrink=1):
     for layer, count in enumerate(layers):
         for number in range(count):
             lines += routine(rng, layers, layer, number)
-    lines += ["word 0"] * (65_534 - len(lines)) + ["mistake: div r3, r3, 5", "jump loop"]
+    words = sum(not line.endswith(":") for line in lines)
+    lines += ["word 0"] * (65_534 - words) + ["mistake: div r3, r3, 5", "jump loop"]
 
     fleet = [[feature for feature in FEATURES if rng.random() < 0.5] for _ in range(model_count)]
     with open("source", "w") as file:
