@@ -9,6 +9,7 @@ import ./instructions { Address }
 import ./machine { Destination, Exit, Machine, State, at_reset }
 import ./models { Model, ModelSet, both }
 import ./passes { Move, Passes }
+import ./rests { Rests }
 import ./verdicts { find_sites, judge }
 import ./views { View }
 import ./worklist { Task, Worklist }
@@ -16,6 +17,7 @@ import ./worklist { Task, Worklist }
 type Analysis {
   graph: Graph,
   passes: Passes,
+  rests: Rests,
   worklist: Worklist = Worklist.new(),
   // The models that came to an unknown target for want of a list.
   unlisted: ModelSet = ModelSet.new(),
@@ -80,6 +82,7 @@ fn search(
       contexts: Contexts.new(fleet.size, chains_per_call),
     },
     passes: Passes.new(known),
+    rests: Rests.new(image, fleet.size, detail.listing(details)),
   }
 
   spec empty = analysis.graph
@@ -272,12 +275,16 @@ fn Analysis.enter(edit self, source: NodeId, callee: Place, models: ModelSet, st
   spec linked = @graph
   @arrive(callee, @graph.nodes[source].pass, models, state.entering())
   proof graph.extends_twice(@graph, linked, old @graph)
-  @worklist.begin_call(callee.context, models)
+  resting = @rests.count(source, callee, models)
+  var eager = copy models
+  eager.remove_all(resting)
+  @worklist.begin_call(callee.context, eager)
+  @worklist.postpone(callee.context, resting)
 
   spec entered = @graph
   returning = @graph.add_caller(callee.context, source, models)
   spec called = @graph
-  @step_over(source, callee.context, returning, state)
+  @step_over(source, callee, returning, resting, state)
 
   proof graph.extends_twice(@graph, called, entered)
   proof graph.extends_twice(called, entered, old @graph)
@@ -297,13 +304,20 @@ fn Analysis.enter(edit self, source: NodeId, callee: Place, models: ModelSet, st
 }
 
 // Carries on after the call, for the models on which the callee is known to return.
-fn Analysis.step_over(edit self, source: NodeId, callee: Context, models: ModelSet, state: State) {
+fn Analysis.step_over(
+  edit self,
+  source: NodeId,
+  callee: Place,
+  models: ModelSet,
+  resting: ModelSet,
+  state: State,
+) {
   proved require @is_on_track() and @graph.machine.has(state)
   claim @is_on_track() and @graph.extends(old @graph)
   claim every model: Int {
     if models.has(model)
         and (old @graph).node(source) is some(node)
-        and (old @graph).return_view(callee, model) is some(at_return) {
+        and (old @graph).return_view(callee.context, model) is some(at_return) {
       @graph.reaches(
         node.after_call(),
         model,
@@ -315,12 +329,20 @@ fn Analysis.step_over(edit self, source: NodeId, callee: Context, models: ModelS
   if models.is_empty() { return }
 
   after_call = @graph.nodes[source].after_call()
-  resumed = @graph.machine.resume(state, @graph.callees[callee].returns.state)
+  resumed = @graph.machine.resume(state, @graph.callees[callee.context].returns.state)
   proof graph.same_but_for_machine(@graph, old @graph)
   spec ready = @graph
   move = Move { source, target: after_call, state: resumed }
-  @follow(:over_call(@graph.contexts.as_written(callee)), move, models)
+  kind = EdgeKind.over_call(@graph.contexts.as_written(callee.context))
+  @follow(kind, move, models)
   proof graph.extends_twice(@graph, ready, old @graph)
+  if not models.has_any(resting) { return }
+
+  // A counter in one of these registers needn't wait for the callee to hand it back.
+  ahead = resumed.with_registers_of(state, @rests.left_alone(callee.address))
+  if ahead != resumed {
+    @follow(kind, Move { ..move, state: ahead }, both(copy models, resting))
+  }
 }
 
 // The callers learn of a new way to return by making their calls again.
@@ -333,7 +355,9 @@ fn Analysis.return_from(edit self, context: Context, models: ModelSet, state: St
     }
   }
 
+  before = copy @graph.callees[context].returns
   calls = @graph.add_return(context, models, state)
+  after = @graph.callees[context].returns.state
   for index, (source, affected) in calls {
     invariant every id: NodeId, model: Int {
       if (old @worklist).has(id, model)
@@ -343,6 +367,14 @@ fn Analysis.return_from(edit self, context: Context, models: ModelSet, state: St
     }
 
     schedule(edit @worklist, @graph, source, affected)
+    rested = @rests.wake(source, context, affected, (asked, overlooked) => {
+      var changing = copy asked
+      changing.remove_all(before.models)
+      changing.add_all(@graph.machine.differ_on_return(asked, before.state, after, overlooked))
+      changing
+    })
+
+    @worklist.postpone(@graph.nodes[source].context, rested)
   }
 }
 

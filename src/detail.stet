@@ -20,3 +20,13 @@ pub fn raise(edit details: List<Detail>, models: ModelSet) -> ModelSet {
 
   raised
 }
+
+// Returns the models that keep lists.
+pub fn listing(details: [Detail]) -> ModelSet {
+  var found = ModelSet.new()
+  for model, chosen in details {
+    if chosen != :bits { found.add(model) }
+  }
+
+  found
+}

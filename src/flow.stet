@@ -1,8 +1,9 @@
 // Where each instruction may lead within its routine, as far as the image's text shows. It only
 // guides which states are kept apart, so a mistake here can cost an approval, but can't give one.
+import bitset { BitSet }
 import graph { Graph }
 import ./image { Image }
-import ./instructions { Pointer }
+import ./instructions { Pointer, Register }
 
 // Has a node for each address. A call leads to the instruction after it, and a computed jump only
 // to the targets that are given for it.
@@ -34,4 +35,22 @@ pub fn calls(image: Image) -> List<(Int, Int)> {
   })
 
   found
+}
+
+// Returns, for each register, the addresses from which a routine or its helpers may read or set it.
+// A jump or call through a register may lead to anything.
+pub fn users(image: Image, registers: [Register]) -> List<(Register, BitSet)> {
+  backward = steps(image, calls(image)).reversed()
+  registers.map(register => {
+    var using = List<Int>()
+    image.each_instruction((address, instruction) => {
+      if instruction.written() == register
+          or instruction.operands().has(register)
+          or image.steering_register(address) is not none {
+        using.push(address)
+      }
+    })
+
+    (register, BitSet.of(backward.postorder(using).map(address => Size(address))))
+  })
 }

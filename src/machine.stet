@@ -11,7 +11,7 @@ import ./ram { Addresses, Snapshot, Snapshots, Store }
 import ./values { Meeting, Value, Values, chooses, merged, unknown, zero }
 import ./views { View }
 
-const first_saved_register = 8
+pub const first_saved_register = 8
 
 // `written` is zero at each address that the current call hasn't stored to.
 pub type State { registers: [Value; 16], memory: Snapshot, written: Snapshot }
@@ -684,7 +684,7 @@ pub fn Machine.may_agree(self, take models: ModelSet, a: State, b: State) -> Mod
   }
 
   if models.is_empty() { return models }
-  for (x, y) in @snapshots.differences(a.memory, b.memory) {
+  for (x, y, _) in @snapshots.differences(a.memory, b.memory) {
     models = @where_bits_agree(x, y, models)
   }
 
@@ -694,6 +694,37 @@ pub fn Machine.may_agree(self, take models: ModelSet, a: State, b: State) -> Mod
 // Lists are left out, or a wait that tests an input would seem to change a known number.
 fn Machine.where_bits_agree(self, a: Value, b: Value, models: ModelSet) -> ModelSet {
   @values.filter(models, a, b, (x, y) => known_bits.may_hold(:equal, x.bits, y.bits))
+}
+
+// Returns those of the models on which a caller would see a difference between two ways to return,
+// other than in these registers.
+pub fn Machine.differ_on_return(
+  self,
+  models: ModelSet,
+  before: State,
+  after: State,
+  overlooked: [Register],
+) -> ModelSet {
+  var differing = ModelSet.new()
+  for register in u8(1)..first_saved_register {
+    if overlooked.has(register) { continue }
+    (x, y) = (before.registers[register], after.registers[register])
+    differing.add_all(@values.filter(models, x, y, (a, b) => a != b))
+  }
+
+  for (x, y, mask) in @snapshots.differences(before.memory, after.memory, after.written) {
+    writing = @values.filter(models, mask, zero, (written, _) => written.bits.high != 0)
+    differing.add_all(@values.filter(writing, x, y, (a, b) => a != b))
+  }
+
+  differing
+}
+
+// Returns this state, with some registers as they are in the other.
+pub fn State.with_registers_of(self, other: State, registers: [Register]) -> State {
+  var state = self
+  for register in registers { state.registers[register] = other.registers[register] }
+  state
 }
 
 // Returns those of the models on which only bits of the register are known.

@@ -132,22 +132,28 @@ pub fn Snapshots.get(self, snapshot: Snapshot, address: u16) -> Value {
   Value(tree)
 }
 
-// Returns each pair of values that the two snapshots have at an address where they differ.
-pub fn Snapshots.differences(self, first: Snapshot, second: Snapshot) -> List<(Value, Value)> {
-  var pairs = Set.of([(u32(first), u32(second))])
+// Returns each pair of values that the two snapshots have at an address where they differ, and what
+// a third has there.
+pub fn Snapshots.differences(
+  self,
+  first: Snapshot,
+  second: Snapshot,
+  beside: Snapshot = zeros,
+) -> List<(Value, Value, Value)> {
+  var found = Set.of([(u32(first), u32(second), u32(beside))])
   for _ in 0..full_height {
-    var below = Set<(Tree, Tree)>()
-    for (a, b) in pairs {
-      (left, right) = (@children(a), @children(b))
+    var below = Set<(Tree, Tree, Tree)>()
+    for (a, b, c) in found {
+      (left, right, third) = (@children(a), @children(b), @children(c))
       for index in 0..16 {
-        if left[index] != right[index] { below.add((left[index], right[index])) }
+        if left[index] != right[index] { below.add((left[index], right[index], third[index])) }
       }
     }
 
-    pairs = below
+    found = below
   }
 
-  pairs.map(((a, b)) => (Value(a), Value(b)))
+  found.map(((a, b, c)) => (Value(a), Value(b), Value(c)))
 }
 
 fn set_in(

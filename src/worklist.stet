@@ -27,6 +27,8 @@ pub type Worklist {
   calls: List<(Context, ModelSet)> = [],
   // Every context that has a task is here, to be visited once there's no call to work on.
   backlog: Heap<Context> = Heap(),
+  // These go ahead of the backlog, all together, once there's no call to work on.
+  postponed: Map<Context, ModelSet> = Map(),
   // The models that have begun each target of a call through a register.
   begun: Map<Context, ModelSet> = Map(),
   // The models that have found a new target since each caller last ran out of tasks.
@@ -99,6 +101,15 @@ pub fn Worklist.begin_call(edit self, callee: Context, take models: ModelSet) {
   if not models.is_empty() { @calls.push((callee, models)) }
 }
 
+// Puts these models' tasks in the context behind those of the calls in progress.
+pub fn Worklist.postpone(edit self, context: Context, models: ModelSet) {
+  claim identical(@queues, old @queues)
+
+  if not models.is_empty() {
+    @postponed.get_or_insert(context, ModelSet.new()).add_all(models)
+  }
+}
+
 pub fn Worklist.calls_in_progress(self) -> Size { @calls.size }
 
 // The calls from position `first` on are one instruction's targets. While a model keeps finding new
@@ -143,6 +154,9 @@ pub fn Worklist.next(edit self, contexts: Contexts) -> Task? {
       if @queues[Int(context)].take_first(models) is some(task) { return task }
       if edit @finding.get(context) is some(finding) { finding.remove_all(models) }
       @calls.pop()
+    } else if not @postponed.is_empty() {
+      @calls = replace(edit @postponed, Map()).into_list()
+      @calls.sort_with((a, b) => contexts.precedes(a.0, b.0))
     } else {
       context = try @backlog.pop((a, b) => contexts.precedes(a, b))
       @queues[Int(context)].is_in_backlog = false

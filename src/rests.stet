@@ -1,0 +1,80 @@
+// Decides when a callee can wait to be analyzed again.
+//
+// A counter's list gains one number in each round of its loop, and may take 280 to settle. Most
+// callees only carry it along. So once a call has had more rounds than known bits need, its callee
+// rests unless it keeps changing something for its caller. The loop goes on with what the callee
+// has returned so far, and the callee catches up afterward.
+//
+// This changes only the order of the work, so no list is any less exact for it.
+import bitset { BitSet }
+import ./contexts { Context }
+import ./flow
+import ./graph { NodeId, Place }
+import ./image { Image }
+import ./instructions { Address, Register }
+import ./machine { first_saved_register }
+import ./models { ModelSet, both }
+
+// A call is made twice in a round: with a new state, and again when its callee has returned.
+const calls_before_rest: u8 = 2 * 20
+const calls_after_change: u8 = 2 * 4
+
+pub type Rests {
+  listing: ModelSet,  // Only these models keep lists, and so only they rest.
+  model_count: Size,
+  // For each register that carries results, the addresses from which a routine may go on to use it.
+  users: List<(Register, BitSet)>,
+  calls: Map<(NodeId, Context), Call> = Map(),
+}
+
+// `left` says how many more times each model makes the call before its callee rests.
+type Call { target: Address, left: List<u8>, rested: ModelSet = ModelSet.new() }
+
+pub fn Rests.new(image: Image, model_count: Size, listing: ModelSet) -> Rests {
+  carriers: List<Register> = List.filled_by(first_saved_register - 1, at => Register(at + 1))
+  users = if listing.is_empty() { [] } else { flow.users(image, carriers) }
+  Rests { listing, model_count, users }
+}
+
+// Counts a call, and returns the models on which its callee rests.
+pub fn Rests.count(edit self, source: NodeId, callee: Place, models: ModelSet) -> ModelSet {
+  var resting = ModelSet.new()
+  if not models.has_any(@listing) { return resting }
+
+  edit call = @calls.get_or_insert_by((source, callee.context), () => Call {
+    target: callee.address,
+    left: List.filled(@model_count, calls_before_rest),
+  })
+
+  for model in both(copy models, @listing).list() {
+    if call.left[model] == 0 { resting.add(model) } else { call.left[model] -= 1 }
+  }
+
+  call.rested.add_all(resting)
+  resting
+}
+
+// Returns the registers that come back from the routine just as they went in.
+pub fn Rests.left_alone(self, routine: Address) -> List<Register> {
+  @users.filter_map(((register, using)) => if using.has(routine) { none } else { register })
+}
+
+// Call this when a callee has a new way to return. Of the models that have ever let it rest, it
+// wakes those that `changing` returns, given the registers to overlook. Returns them all.
+pub fn Rests.wake(
+  edit self,
+  source: NodeId,
+  callee: Context,
+  models: ModelSet,
+  changing: fn(ModelSet, [Register]) -> ModelSet,
+) -> ModelSet {
+  known = @calls.get((source, callee)) else return ModelSet.new()
+  rested = both(copy known.rested, models)
+  if rested.is_empty() { return rested }
+
+  for model in changing(rested, @left_alone(known.target)).list() {
+    @calls[(source, callee)].left[model] = calls_after_change
+  }
+
+  rested
+}
