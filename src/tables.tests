@@ -368,3 +368,26 @@ test "a table's handlers get each approval and list that they get when they're c
 
   expect approvals > 120
 }
+
+fn first_tasks(most: Int) -> Text {
+  "in r6, serial, 0; set r2, {most}; blt r2, r6, end; top: bge r7, r6, end; call r7+row;"
+    + "add r7, r7, 1; jump top; end: halt; row: ret; ret; ret; ret; ret; mul r1, r1, 3; ret"
+}
+
+test "running the first n of five tasks leads to just those five" {
+  expect report_on(first_tasks(5), "mini:") == """
+    Verdicts
+      mini  safe
+
+    Optional instructions
+      0x000d  mul r1, r1, 3  needs mul  no listed model reaches it
+    """
+  expect targets_in(first_tasks(5), "mini:\nhome: mul") == """
+    0x0004  call r7+0x0008
+      mini, home: 0x0008 0x0009 0x000a 0x000b 0x000c
+    """
+  expect targets_in(first_tasks(6), "mini:\nhome: mul") == """
+    0x0004  call r7+0x0008
+      mini, home: 0x0008 0x0009 0x000a 0x000b 0x000c 0x000d
+    """
+}
