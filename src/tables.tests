@@ -391,3 +391,23 @@ test "running the first n of five tasks leads to just those five" {
       mini, home: 0x0008 0x0009 0x000a 0x000b 0x000c 0x000d
     """
 }
+
+test "a target's bound is exact, whether or not the image has another table" {
+  (least, most) = (each(0, 3), each(3, 5, 6, 8, 11, 100))
+  bounded = each(
+    "in r6, serial, 0; set r2, {most}; blt r2, r6, 1",
+    "in r6, serial, 0; set r2, {most + 1}; bge r6, r2, 1; store r6, 7; set r6, 0; load r6, 7",
+    "set r6, 0; in r1, timer, 0; beq r1, r0, chosen; set r6, {most}; chosen:",
+  )
+  running = each(
+    "set r7, {least}; top: bge r7, r6, 1; call r7+0x100; add r7, r7, 1; jump top",
+    "set r7, {least}; top: bge r7, r6, 1; call task; add r7, r7, 1; jump top; task: jump r7+0x100",
+    "set r7, 120; set r8, {least}; top: sub r7, r7, 1; bge r7, r6, next; call r7+0x100;"
+      + "next: bne r7, r8, top; halt",
+  )
+  other = each("", "in r1, serial, 1; and r1, r1, 1; call r1+0x100")
+  if least < most {
+    expect list_after("{other}; {bounded}; {running}")
+      == row_at(List.filled_by(most - least, at => least + at))
+  }
+}
