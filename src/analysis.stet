@@ -1,13 +1,13 @@
 // Follows every path from reset, for all of the models together, until nothing more is learned.
 import ./blocks { Labels }
 import ./contexts { Context, Contexts, Pass, outermost }
-import ./detail { Detail }
+import ./detail { Details }
 import ./fleet_loops { FleetLoops }
 import ./graph { EdgeKind, Graph, NodeId, Place }
 import ./image { Image }
 import ./instructions { Address }
 import ./machine { Destination, Exit, Machine, State, at_reset }
-import ./models { Model, ModelSet, both }
+import ./models { Model, ModelSet, both, without }
 import ./passes { Move, Passes }
 import ./rests { Rests }
 import ./verdicts { find_sites, judge }
@@ -19,7 +19,9 @@ type Analysis {
   passes: Passes,
   rests: Rests,
   worklist: Worklist = Worklist.new(),
-  // The models that came to an unknown target for want of a list.
+  // The models that came to a jump or a call through a register, and those whose target was
+  // unknown for want of a list.
+  steered: ModelSet = ModelSet.new(),
   unlisted: ModelSet = ModelSet.new(),
 }
 
@@ -39,19 +41,29 @@ pub fn explore(
   claim result.is_finished()
   claim identical(result.machine.image, image) and identical(result.machine.fleet, fleet)
 
-  // A search can show that a refused model's loops aren't as they seemed. If that doesn't help, it
-  // may need more detail.
-  var known = FleetLoops.new(image, fleet.size), details = List.filled(fleet.size, Detail.bits)
+  var known = FleetLoops.new(image, fleet.size), details = Details.new(fleet.size)
   loop {
     searched = search(image, fleet, chains_per_call, known, details)
-    abandoned = searched.passes.abandoned(searched.graph)
-    refused = refused_by(searched.graph)
-    var stuck = known.correct(searched.graph, abandoned, refused)
-    stuck.remove_all(detail.raise(edit details, both(searched.unlisted, stuck)))
-    stuck.remove_all(known.make_patient(both(searched.passes.crowded(searched.graph), stuck)))
-    stuck.remove_all(known.guess_counters(abandoned, searched.passes.mixed(searched.graph), stuck))
-    if stuck.has_all(refused) { return take searched.graph }
+    if searched.revise(edit known, edit details).is_empty() { return take searched.graph }
   }
+}
+
+// A search can show that a refused model's loops aren't as they seemed, or that a model needs more
+// detail. Makes one kind of change for each such model, and returns those to be searched again.
+fn Analysis.revise(self, edit known: FleetLoops, edit details: Details) -> ModelSet {
+  (abandoned, refused) = (@passes.abandoned(@graph), refused_by(@graph))
+  var revised = known.correct(@graph, abandoned, refused)
+  revised.add_all(details.raise(without(copy @unlisted, revised)))
+  revised.add_all(details.begin_lists(without(copy @steered, revised), refused))
+  revised.add_all(known.make_patient(without(both(@passes.crowded(@graph), refused), revised)))
+  revised.add_all(
+    known.guess_counters(abandoned, @passes.mixed(@graph), without(copy refused, revised))
+  )
+
+  falling = details.fall_back(without(refused, revised))
+  known.start_over(@graph.machine.image, falling)
+  revised.add_all(falling)
+  revised
 }
 
 fn refused_by(found: Graph) -> ModelSet {
@@ -68,7 +80,7 @@ fn search(
   fleet: [Model],
   chains_per_call: u16,
   known: FleetLoops,
-  details: [Detail],
+  details: Details,
 ) -> Analysis {
   from image, fleet
   claim result.graph.is_finished()
@@ -78,11 +90,11 @@ fn search(
   var analysis = Analysis {
     graph: Graph {
       labels: Labels.of(image),
-      machine: Machine.new(image, fleet, details.map(chosen => chosen.step_limit)),
+      machine: Machine.new(image, fleet, details.step_limits()),
       contexts: Contexts.new(fleet.size, chains_per_call),
     },
     passes: Passes.new(known),
-    rests: Rests.new(image, fleet.size, detail.listing(details)),
+    rests: Rests.new(image, fleet.size, details.listing()),
   }
 
   spec empty = analysis.graph
@@ -123,6 +135,7 @@ fn Analysis.run(edit self, task: Task) {
   @leave(task.node, models)
   node = @graph.nodes[task.node]
   if @graph.machine.image.steering_register(node.block.last) is not none {
+    @steered.add_all(models)
     @worklist.favor_new_targets(node.context, earlier_calls)
   }
 
@@ -270,15 +283,13 @@ fn Analysis.enter(edit self, source: NodeId, callee: Place, models: ModelSet, st
     }
   }
 
+  resting = @rests.count(source, callee, models, @worklist.waiting_in(callee.context))
   proof machine.entering_clears_written(@graph.machine, state)
   @graph.add_edge(source, :into_call, callee, models)
   spec linked = @graph
   @arrive(callee, @graph.nodes[source].pass, models, state.entering())
   proof graph.extends_twice(@graph, linked, old @graph)
-  resting = @rests.count(source, callee, models)
-  var eager = copy models
-  eager.remove_all(resting)
-  @worklist.begin_call(callee.context, eager)
+  @worklist.begin_call(callee.context, without(copy models, resting))
   @worklist.postpone(callee.context, resting)
 
   spec entered = @graph
@@ -368,8 +379,7 @@ fn Analysis.return_from(edit self, context: Context, models: ModelSet, state: St
 
     schedule(edit @worklist, @graph, source, affected)
     rested = @rests.wake(source, context, affected, (asked, overlooked) => {
-      var changing = copy asked
-      changing.remove_all(before.models)
+      var changing = without(copy asked, before.models)
       changing.add_all(@graph.machine.differ_on_return(asked, before.state, after, overlooked))
       changing
     })

@@ -158,13 +158,16 @@ pub fn Contexts.enter_during(
 
   var entered = List<(Context, ModelSet)>(), rest = copy models
   (route, written, chain) = (@without_pass(caller), @as_written(caller), @chain_of(caller))
-  if route != written {
+
+  // Past the limit on chains, as in recursion, a callee is told apart by its last two calls alone.
+  is_copy = route != chain and not @calls_to(chain).is_shared
+  if is_copy and route != written {
     own = @deeper_copies.admit((outermost, call), route, rest, @chains_per_call)
     entered.append(@enter_copy(pass, route, chain, call, chosen, both(own, rest)))
     rest.remove_all(own)
   }
 
-  if written != chain {
+  if is_copy and written != chain {
     var later = copy rest
     later.remove_all(@first_targets.admit((chain, call), written, rest, 1))
     entered.append(@enter_copy(pass, written, chain, call, chosen, later))

@@ -400,3 +400,12 @@ test "a counted loop may hold a loop that only an input ends" {
       0x000f  mul r1, r1, 3  needs mul  guarded by 0x000e (beq r1, r0, 0x0010)
     """
 }
+
+test "a model that's approved by known bits stays so, if lists put a loop over the limit" {
+  // Only a list shows that the inner loop makes 100 passes.
+  inner = "in r5, serial, 0; and r5, r5, 1; rom r5, r5+counts; nap: sub r5, r5, 1; bne r5, r0, nap"
+  expect verdict_after(
+    "set r7, idle; call r7; set r3, 100; set r4, 0x101; top: {inner}; store r4, r4; add r4, r4, 1;"
+      + "sub r3, r3, 1; bne r3, r0, top; USE halt; idle: ret; counts: word 100; word 100"
+  ) == :safe
+}

@@ -5,7 +5,7 @@ import ./graph { Graph }
 import ./image { Image }
 import ./instructions { Address }
 import ./loops { Certainty, Loop }
-import ./models { ModelSet, both }
+import ./models { ModelSet, both, without }
 
 pub type FleetLoops {
   pub readonly model_count: Size,
@@ -51,7 +51,7 @@ pub fn FleetLoops.new(image: Image, model_count: Size) -> FleetLoops {
 }
 
 // Makes one kind of correction for each refused model, the surest first, since one misread loop can
-// make others fail too. Returns the models that have none left to make.
+// make others fail too. Returns the models that had one to make.
 pub fn FleetLoops.correct(
   edit self,
   found: Graph,
@@ -62,7 +62,22 @@ pub fn FleetLoops.correct(
   unchanged.remove_all(@add_jumps(found, unchanged))
   unchanged.remove_all(@add_guesses(:likely, abandoned, unchanged))
   unchanged.remove_all(@add_guesses(:unlikely, abandoned, unchanged))
-  unchanged
+  without(copy refused, unchanged)
+}
+
+// Forgets all of these models' corrections.
+pub fn FleetLoops.start_over(edit self, image: Image, models: ModelSet) {
+  if models.is_empty() { return }
+
+  @patient.remove_all(models)
+  @forget_parts(_ => models)
+  for _, edit tries in @guesses.counters {
+    tries.begun.remove_all(models)
+    for edit holding in tries.holding { holding.remove_all(models) }
+  }
+
+  for _, edit jumping in @computed_jumps { jumping.remove_all(models) }
+  @loops = @find(image)
 }
 
 // Adds the computed jumps that these models took, and returns those whose loops that changes.
@@ -122,13 +137,13 @@ fn FleetLoops.add_guesses(
 pub fn FleetLoops.make_patient(edit self, take models: ModelSet) -> ModelSet {
   models.remove_all(@patient)
   @patient.add_all(models)
-  @forget_parts(models)
+  @forget_parts(_ => models)
   models
 }
 
 // What's just been corrected may be all that was wrong with a loop that was then split for nothing.
-fn FleetLoops.forget_parts(edit self, models: ModelSet) {
-  for _, edit guessing in @guesses.parts { guessing.remove_all(models) }
+fn FleetLoops.forget_parts(edit self, models_at: fn(Address) -> ModelSet) {
+  for key, edit guessing in @guesses.parts { guessing.remove_all(models_at(key.1)) }
 }
 
 // Guesses at the counter of each loop that was abandoned or `mixed`. As with other corrections, a
@@ -159,7 +174,12 @@ pub fn FleetLoops.guess_counters(
       changed.add_all(tries.take_turn(turn, able, both(copy failing, waiting)))
     }
 
-    if turn == :first { @forget_parts(changed) }
+    // A loop that has guesses at its counter is put right by those.
+    if turn == :first {
+      @forget_parts(
+        header => without(copy changed, offered.get(header)?.first() else ModelSet.new())
+      )
+    }
   }
 
   changed

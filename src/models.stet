@@ -32,6 +32,11 @@ pub fn both(take first: ModelSet, second: ModelSet) -> ModelSet {
   first
 }
 
+pub fn without(take first: ModelSet, second: ModelSet) -> ModelSet {
+  first.remove_all(second)
+  first
+}
+
 pub type TableError =
   | no_models
   | odd_ending(line: Int)

@@ -36,8 +36,15 @@ pub fn Rests.new(image: Image, model_count: Size, listing: ModelSet) -> Rests {
   Rests { listing, model_count, users }
 }
 
-// Counts a call, and returns the models on which its callee rests.
-pub fn Rests.count(edit self, source: NodeId, callee: Place, models: ModelSet) -> ModelSet {
+// Returns the models on which the callee rests. The call isn't counted on those that are still
+// `behind` with an earlier one, since it adds nothing to their work.
+pub fn Rests.count(
+  edit self,
+  source: NodeId,
+  callee: Place,
+  models: ModelSet,
+  behind: ModelSet,
+) -> ModelSet {
   var resting = ModelSet.new()
   if not models.has_any(@listing) { return resting }
 
@@ -47,7 +54,11 @@ pub fn Rests.count(edit self, source: NodeId, callee: Place, models: ModelSet) -
   })
 
   for model in both(copy models, @listing).list() {
-    if call.left[model] == 0 { resting.add(model) } else { call.left[model] -= 1 }
+    if call.left[model] == 0 {
+      resting.add(model)
+    } else if not behind.has(model) {
+      call.left[model] -= 1
+    }
   }
 
   call.rested.add_all(resting)

@@ -110,6 +110,11 @@ pub fn Worklist.postpone(edit self, context: Context, models: ModelSet) {
   }
 }
 
+// Returns the models that have a task in the context.
+pub fn Worklist.waiting_in(self, context: Context) -> ModelSet {
+  @queues.get(Int(context))?.waiting() else ModelSet.new()
+}
+
 pub fn Worklist.calls_in_progress(self) -> Size { @calls.size }
 
 // The calls from position `first` on are one instruction's targets. While a model keeps finding new
