@@ -10,6 +10,9 @@ import ./models { ModelSet, both }
 // path.
 pub const usual_chains: u16 = 64
 
+// A loop whose body calls its way back to the loop is followed only this many calls deep.
+const max_recursion = 16
+
 pub type Context = distinct u32
 
 pub const outermost = Context(0)
@@ -266,6 +269,8 @@ pub fn Contexts.chosen_target(self, callee: Context) -> Address? {
 
 // A chain's calls, from the last one back. Unlike its number, they're the same in every search.
 pub data Calls { addresses: List<Address>, is_shared: Bool }
+
+pub fn Calls.is_deep(self) -> Bool { @is_shared or @addresses.size > max_recursion }
 
 pub fn Contexts.calls_to(self, context: Context) -> Calls {
   var chain = @chain_of(context), addresses = List<Address>()

@@ -251,6 +251,18 @@ test "with counted loops, no model that traps is approved, and no verdict depend
   expect traps > 30
 }
 
+test "no verdict depends on the table where passes are tried again, or read packets" {
+  set_time_limit(960s)
+  fleet = models.parse(four_models)
+  extra = each(Extra.retries, Extra.packets)
+  for seed in 0..8 {
+    source = counted_firmware.source(seed, :looped, extra)
+    for position, verdict in verdicts_on(source, fleet)[..2] {
+      expect verdicts_on(source, fleet[position..=position]) == [verdict]
+    }
+  }
+}
+
 // Returns the verdict on a model without mul, which it saves at 0x100 and tests at USE.
 fn verdict_after(code: Str) -> Verdict {
   use = "load r1, 0x100; beq r1, r0, lacks; mul r2, r2, 3; lacks:"
@@ -362,11 +374,17 @@ test "a counted loop may try a pass again for two reasons" {
     """
 }
 
-test "a pass may be tried again within a limit on all tries, or when a helper steps the counter" {
+fn undoing(reason: Int) -> Text {
+  "in r5, timer, {reason}; bne r5, r0, ok{reason}; add r3, r3, 1; jump top; ok{reason}:;"
+}
+
+test "a pass may be tried again however its counter is kept, and within a limit on all tries" {
   wait = "in r5, timer, 0; beq r5, r0, top; in r5, meter, 0; set r6, 5; blt r5, r6, top"
   code = each(
     "set r8, 90; top: sub r8, r8, 1; beq r8, r0, done; {wait}; {fill_word}; bne r3, r0, top",
     "top: beq r3, r0, done; {wait}; call step; jump top",
+    "top: beq r3, r0, done; store r3, 7; set r3, 0; load r3, 7; {wait}; {fill_word}; jump top",
+    "top: beq r3, r0, done; {fill_word}; {undoing(1)} {undoing(2)} {"out r4, panel, 0;".repeat(3)} jump top",
   )
   expect verdict_after("set r4, 1; set r3, 9; {code}; done: USE halt; step: {fill_word}; ret")
     == :safe
@@ -407,5 +425,13 @@ test "a model that's approved by known bits stays so, if lists put a loop over t
   expect verdict_after(
     "set r7, idle; call r7; set r3, 100; set r4, 0x101; top: {inner}; store r4, r4; add r4, r4, 1;"
       + "sub r3, r3, 1; bne r3, r0, top; USE halt; idle: ret; counts: word 100; word 100"
+  ) == :safe
+}
+
+test "a loop that tries passes again is followed however many callers it has" {
+  wait = "in r5, timer, 0; beq r5, r0, top; in r5, meter, 0; set r6, 5; blt r5, r6, top"
+  expect verdict_after(
+    "set r4, 1; {"call outer;".repeat(70)} USE halt; outer: call middle; ret; middle: call fill; ret;"
+      + "fill: set r3, 9; top: beq r3, r0, done; {wait}; {fill_word}; jump top; done: ret"
   ) == :safe
 }

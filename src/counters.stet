@@ -50,10 +50,19 @@ pub fn Body.counters(self) -> List<Counter> {
   found
 }
 
-// Returns the latches that no change of the counter leads to.
+// Returns the latches that no change of the counter leads to. If there are none, one change may
+// undo another, as when the counter is saved and restored. Then the longest way is taken to end the
+// pass.
 pub fn Body.retries(self, counter: Counter) -> List<Address> {
-  changed = graph.reachable(counter.changes, address => @after(address))
-  @whole.latches.filter(latch => not changed.has(latch))
+  later = graph.reachable(counter.changes.flat_map(at => @after(at)), address => @after(address))
+  unchanged =
+    @whole.latches.filter(latch => not later.has(latch) and not counter.changes.has(latch))
+  if not unchanged.is_empty() or not counter.changes.any(at => later.has(at)) { return unchanged }
+
+  latches = Set.of(@whole.latches)
+  by_distance = graph.reachable([@whole.header], address => @after(address)).keys()
+  farthest = by_distance.last_where(address => latches.has(address))
+  @whole.latches.filter(latch => latch != farthest)
 }
 
 // `copies` has each register that holds it, and from where. Returns none if nothing reads them.

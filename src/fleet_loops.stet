@@ -165,6 +165,9 @@ pub fn FleetLoops.guess_counters(
   var doubted = copy mixed
   for key, failing in abandoned { doubted.get_or_insert(key, ModelSet.new()).add_all(failing) }
 
+  tangled = in_deep_recursion(doubted)
+  for key, edit failing in doubted { failing.remove_all(tangled.get(key.1) else continue) }
+
   for turn in Turn.all {
     var waiting = copy models
     waiting.remove_all(changed)
@@ -183,6 +186,24 @@ pub fn FleetLoops.guess_counters(
   }
 
   changed
+}
+
+// Returns the models that reach each header by a deep chain, unless that's plainly for its many
+// callers. In tangled recursion a guess seldom helps, and each search finds more chains to guess for.
+fn in_deep_recursion(reached: HeaderModels) -> Map<Address, ModelSet> {
+  var deep = Map<Address, ModelSet>(), plain = Map<Address, ModelSet>()
+  for (calls, header), models in reached {
+    edit kind = if calls.is_deep() { deep } else { plain }
+    kind.get_or_insert(header, ModelSet.new()).add_all(models)
+  }
+
+  for (calls, header), models in reached {
+    is_recursive = Set.of(calls.addresses).size < calls.addresses.size
+    if is_recursive and edit plain.get(header) is some(others) { others.remove_all(models) }
+  }
+
+  for header, edit models in deep { models.remove_all(plain.get(header) else continue) }
+  deep
 }
 
 // A loop gets its first guess, or its next, or goes back to having none.

@@ -6,7 +6,7 @@
 //
 // No choice that's made here can lose a path. But each has to depend on a model's own history
 // alone, or one model could change another's verdict.
-import ./contexts { Calls, Pass, Visit, VisitId }
+import ./contexts { Pass, Visit, VisitId }
 import ./effort { Effort }
 import ./fleet_loops { FleetLoops, Guesses, HeaderModels }
 import ./flow
@@ -18,9 +18,6 @@ import ./models { ModelSet, both }
 
 // A loop that has its test at the top comes back to it once for each pass.
 const max_repeats = 256
-
-// A loop whose body calls its way back to the loop is followed only this many calls deep.
-const max_recursion = 16
 
 pub type Passes {
   loops: List<Loop>,
@@ -188,14 +185,12 @@ pub fn Passes.charge(edit self, graph: Graph, id: NodeId, models: ModelSet) {
     visit = graph.contexts.visit(outer.visit)
     if visit.context != node.context
         and @loops[visit.loop_id].has(node.block.first)
-        and is_deep(graph.contexts.calls_to(node.context)) {
+        and graph.contexts.calls_to(node.context).is_deep() {
       @effort.stop_trying(visit.loop_id, fresh)
       @effort.abandon(graph.contexts, outer.visit, fresh)
     }
   }
 }
-
-fn is_deep(calls: Calls) -> Bool { calls.is_shared or calls.addresses.size > max_recursion }
 
 // Returns the loops with several latches that each model has abandoned.
 pub fn Passes.abandoned(self, graph: Graph) -> HeaderModels {
