@@ -17,13 +17,18 @@ None.
    reset.
 7. An image of an impossible size, or a mistyped table, is refused, and never guessed at.
 8. A counted loop never costs my model an approval that it would get with the passes written out,
-   within the limits that README.md lists.
+   within the limits that README.md lists. It may try a pass again for any number of reasons, and
+   hold a loop that only an input ends.
 9. Unless one of my model's lists is `unknown`, every target that a real run on any of its units
    takes is listed.
 10. A jump or call through a register is followed to each of its targets on my model, and to no
-    address that's only a mix of their bits, within the limits that README.md lists.
-11. A table without marks gets exactly the answers that it got before there were marks, as quickly.
-12. A mistyped mark is refused, and never guessed at.
+    address that's only a mix of their bits, within the limits that README.md lists. Within those, a
+    target's bound is exact whatever else the image holds, and whether or not my model is approved.
+11. A table's handlers that share code get what they'd get if they were called by name, within the
+    limit on chains of callers.
+12. A counter that no target depends on makes the full-size image with a table take at most three
+    times as long.
+13. A mistyped mark is refused, and never guessed at.
 
 ## Other rules
 - Marks are independent: a model is taken to have units with every mix of its marked features.
@@ -32,8 +37,10 @@ None.
 - A marked feature counts as one that a listed model has, and also as one that a listed model lacks.
 - A path on a model with marks is one unit's. That's the unit with none of the marked features, if the
   problem affects it. The order of the marks on the line makes no difference.
-- Exact bounds and ruled-out numbers apply only to a model that would otherwise have an unknown target.
-  Any other model's verdict rests on known bits alone.
+- Exact bounds and ruled-out numbers apply to every value of a model that reaches a jump or a call
+  through a register other than r0. Any other model's verdict rests on known bits alone.
+- If known bits approve a model and exact bounds don't, as when they show that a loop is counted and so
+  put another over a limit, the approval stands. That model's lists then rest on known bits.
 - A row's target that's past the image's end is followed, and is unsafe. Only a table's entry there
   is unknown.
 - A model is followed on past an instruction that it lacks, so that one run reports all of its uses.
