@@ -435,3 +435,11 @@ test "a loop that tries passes again is followed however many callers it has" {
       + "fill: set r3, 9; top: beq r3, r0, done; {wait}; {fill_word}; jump top; done: ret"
   ) == :safe
 }
+
+test "nested loops are followed though a patch has moved the inner one's start" {
+  expect verdict_after(
+    "main: set r8, 2; outer: set r9, 2; jump inner; back: sub r9, r9, 1; bne r9, r0, inner;"
+      + "in r1, serial, 0; beq r1, r0, done; store r1, r8+0x1ff; sub r8, r8, 1; bne r8, r0, outer;"
+      + "done: USE jump main; inner: out r0, watchdog, 0; jump back"
+  ) == :safe
+}

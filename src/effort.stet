@@ -1,7 +1,7 @@
 // What following each loop has cost each model, and which loops it has given up on.
 import ./contexts { Context, Contexts, Pass, Visit, VisitId }
 import ./instructions { Address }
-import ./models { ModelSet, both }
+import ./models { ModelSet, both, without }
 
 // Nested loops multiply, so a loop is abandoned once it and those inside it have repeated this
 // often.
@@ -173,8 +173,7 @@ fn Effort.pass_on_repeats(
 pub fn Effort.crowded(self, contexts: Contexts) -> Map<Size, ModelSet> {
   var found = Map<Size, ModelSet>()
   for id, account in @accounts {
-    var uncounted = copy account.uncounted
-    uncounted.remove_all(account.abandoned)
+    uncounted = without(copy account.uncounted, account.abandoned)
     if uncounted.is_empty() { continue }
     for pass in contexts.enclosing(contexts.visit(id).outer) {
       found.get_or_insert(contexts.visit(pass.visit).loop_id, ModelSet.new())

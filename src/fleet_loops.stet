@@ -34,9 +34,7 @@ pub fn Guesses.taking(self, uncertain: Loop, calls: Calls) -> ModelSet {
     return @counters.get(key)?.holding.get(guess) else ModelSet.new()
   }
 
-  var taking = @parts.get(key) else ModelSet.new()
-  taking.remove_all(@trying_a_counter(key))
-  taking
+  without(@parts.get(key) else ModelSet.new(), @trying_a_counter(key))
 }
 
 fn Guesses.trying_a_counter(self, key: (Calls, Address)) -> ModelSet {
@@ -123,8 +121,7 @@ fn FleetLoops.add_guesses(
   }
 
   for key, failing in abandoned {
-    var able = copy (offered.get(key.1) else continue)
-    able.remove_all(@guesses.trying_a_counter(key))
+    able = without(copy (offered.get(key.1) else continue), @guesses.trying_a_counter(key))
     for model in both(able, failing).list() {
       if @guesses.parts.get_or_insert(key, ModelSet.new()).add(model) { changed.add(model) }
     }
@@ -169,8 +166,7 @@ pub fn FleetLoops.guess_counters(
   for key, edit failing in doubted { failing.remove_all(tangled.get(key.1) else continue) }
 
   for turn in Turn.all {
-    var waiting = copy models
-    waiting.remove_all(changed)
+    waiting = without(copy models, changed)
     for key, failing in if turn == :first { doubted } else { abandoned } {
       able = offered.get(key.1) else continue
       edit tries = @guesses.counters.get_or_insert(key, Tries {})
@@ -189,7 +185,8 @@ pub fn FleetLoops.guess_counters(
 }
 
 // Returns the models that reach each header by a deep chain, unless that's plainly for its many
-// callers. In tangled recursion a guess seldom helps, and each search finds more chains to guess for.
+// callers. In tangled recursion a guess seldom helps, and each search finds more chains to guess
+// for.
 fn in_deep_recursion(reached: HeaderModels) -> Map<Address, ModelSet> {
   var deep = Map<Address, ModelSet>(), plain = Map<Address, ModelSet>()
   for (calls, header), models in reached {

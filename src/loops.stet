@@ -153,6 +153,7 @@ fn Regions.retrying_parts(self, image: Image, whole: Loop) -> List<Loop> {
     }
   }
 
+  choices.retain(((_, part)) => part.body != whole.body)
   choices.sort_by(((is_index, part)) => {
     (not is_index, part.addresses().count(at => is_indexed(image, at)))
   })
