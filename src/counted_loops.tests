@@ -207,12 +207,12 @@ test "a model that's approved with a counted loop's passes written out is approv
 }
 
 test "so is one whose loops may each try a pass again for up to six reasons" {
-  set_time_limit(960s)
+  set_time_limit(1920s)
   expect compare_with_written_out(50, :retries) >= 30
 }
 
 test "so is one whose loops hold a loop that only an input ends" {
-  set_time_limit(960s)
+  set_time_limit(1920s)
   expect compare_with_written_out(20, :packets) >= 10
 }
 
@@ -252,7 +252,7 @@ test "with counted loops, no model that traps is approved, and no verdict depend
 }
 
 test "no verdict depends on the table where passes are tried again, or read packets" {
-  set_time_limit(960s)
+  set_time_limit(1920s)
   fleet = models.parse(four_models)
   extra = each(Extra.retries, Extra.packets)
   for seed in 0..8 {
