@@ -8,52 +8,48 @@ None.
    whatever the inputs are, on any pass of any loop and through any target. That holds for every
    unit, whichever of the marked features it has.
 2. A test that the checker can't understand is taken to go both ways.
-3. Every model that I list gets exactly one verdict, however its units differ.
-4. My model's verdict and lists of targets are the same whichever other models I list, and in
-   whatever order, even if their loops make more passes or fewer.
-5. A feature test still counts as a guard when its result is saved or passed to a helper, within
-   the limits that README.md lists.
-6. Every optional instruction in the image is listed, and each unguarded one comes with a path from
+3. Every model that I list gets exactly one verdict, however its units differ. Its verdict and its
+   lists of targets are the same whichever other models I list, and in whatever order, even if their
+   loops make more passes or fewer.
+4. Every optional instruction in the image is listed, and each unguarded one comes with a path from
    reset.
-7. An image of an impossible size, or a mistyped table, is refused, and never guessed at.
-8. A counted loop never costs my model an approval that it would get with the passes written out,
-   within the limits that README.md lists. It may try a pass again for any number of reasons, and
-   hold a loop that only an input ends.
-9. Unless one of my model's lists is `unknown`, every target that a real run on any of its units
+5. An image of an impossible size, or a table with a mistyped line or mark, is refused, and never
+   guessed at.
+6. Unless one of my model's lists is `unknown`, every target that a real run on any of its units
    takes is listed.
-10. A jump or call through a register is followed to each of its targets on my model, and to no
-    address that's only a mix of their bits, within the limits that README.md lists. Within those, a
-    target's bound is exact whatever else the image holds, and whether or not my model is approved.
-11. A table's handlers that share code get what they'd get if they were called by name, within the
-    limit on chains of callers.
-12. A counter that no target depends on makes the full-size image with a table take at most three
+
+The rest hold within the limits that README.md gives.
+
+7. A feature test still counts as a guard when its result is saved or passed to a helper.
+8. A counted loop never costs my model an approval that it would get with the passes written out. It
+   may try a pass again for any number of reasons, and hold a loop that only an input ends.
+9. A jump or call through a register is followed to each of its targets on my model, and to no
+   address that's only a mix of their bits. A target's bound is exact whatever else the image holds,
+   and whether or not my model is approved. Targets that share code get what they'd get if they were
+   called by name.
+10. One counter that no target depends on makes the full-size image with a table take at most three
     times as long.
-13. A mistyped mark is refused, and never guessed at.
 
 ## Other rules
-- Marks are independent: a model is taken to have units with every mix of its marked features.
-- A model with marks is `unsafe` if any of its units is, or else `unknown` if any is. Its reasons are
-  those of all of its units, and its list is `unknown` if any unit's is.
-- A marked feature counts as one that a listed model has, and also as one that a listed model lacks.
-- A path on a model with marks is one unit's. That's the unit with none of the marked features, if the
-  problem affects it. The order of the marks on the line makes no difference.
-- Exact bounds and ruled-out numbers apply to every value of a model that reaches a jump or a call
-  through a register other than r0. Any other model's verdict rests on known bits alone.
 - If known bits approve a model and exact bounds don't, as when they show that a loop is counted and so
   put another over a limit, the approval stands. That model's lists then rest on known bits.
-- A row's target that's past the image's end is followed, and is unsafe. Only a table's entry there
-  is unknown.
+- A jump into a row of instructions is followed even to a target that's past the image's end, and is
+  then unsafe.
 - A model is followed on past an instruction that it lacks, so that one run reports all of its uses.
   So a path may pass one, where a real run would already have trapped.
-- A verdict names the first address for each reason. Every other one is listed below the verdicts.
+- A verdict names the first address for each reason, on any of the model's units. Every other one is
+  listed below the verdicts.
 - Guards and uses are described for the listed models. A guard is the branch, jump or call that turns
-  away the last model that lacks the feature, even if what it tests is another feature.
+  away the last model that lacks the feature, even if what it tests is another feature. A marked
+  feature counts as one that a listed model has, and also as one that a listed model lacks.
 - Guards and paths describe a loop as it's written, and not pass by pass. So a guard inside one is
   the last test on the way that a model without the feature reaches on any pass.
 - A use that's called guarded or unreached has the words "unless an unknown target leads to it" if a
   model that could make that false reaches an unknown target.
 - Each unguarded use, invalid word and unknown target gets one path, for the first model in the table
-  that it affects. To see another model's, list that one first.
+  that it affects. To see another model's, list that one first. On a model with marks, it's the path
+  of the unit with none of the marked features, if the problem affects that unit. The order of the
+  marks on the line makes no difference.
 - In a path, a call that returns is one step. If it's through a register other than r0, it names the
   target that this path takes, as in `to 0x000c, returns`.
 - `...` marks steps that are left out of a path, such as more passes of a loop. It also appears where
