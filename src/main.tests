@@ -22,6 +22,29 @@ test "assemble writes an image, or says what's wrong" with scenarios {
   })
 }
 
+test "assemble takes labels, constants, comments and data" with scenarios {
+  with_tool(() => {
+    write_file(
+      "good",
+      """
+        flag = 0x10  # Where the result is kept.
+        start: has r1, fan
+        store r1, flag
+        set r2, start
+        jump r2+1
+        word 7
+        """,
+    )
+    write_file("bad", "halt\njump nowhere\n")
+    expect run_command("assemble good") == CommandResult {
+      stdout: "\0\0\u{1a}\u{19}\u{10}\0\u{10}\u{11}\0\0 0\u{1}\0\u{2}\u{3}\u{7}\0\0\0",
+    }
+
+    expect run_command("assemble bad")
+      == refusal("bad: line 2: 'nowhere' isn't a number or a defined name")
+  })
+}
+
 fn run_check(source: Str, table_text: Str) -> CommandResult {
   write_file("image", assembler.assemble(source))
   write_file("models", table_text)
@@ -42,6 +65,8 @@ test "the exit code is 0 only if every model is safe" with scenarios {
 test "a damaged image or a mistyped table gets no verdicts" with scenarios {
   with_tool(() => {
     expect run_check("halt", "a:\na: mul") == refusal("models: line 2: 'a' is listed twice")
+    expect run_check("halt", "# Site list\nhome: mul\nlink: wfi\n")
+      == refusal("models: line 3: 'wfi' isn't one of {emulator.feature_names}")
     expect run_check("", "a:") == refusal("image: the image is empty")
     write_file("image", "12345")
     expect run_command("check image models")
@@ -62,6 +87,9 @@ test "targets exits with 1 for an unknown list, but not for an unsafe model" wit
       == CommandResult { exit_code: 1, stdout: "0x0001  jump r1\n  a: unknown\n" }
     expect run_targets("halt", "a:\na: mul") == refusal("models: line 2: 'a' is listed twice")
     expect run_targets("", "a:") == refusal("image: the image is empty")
+    write_file("image", "\0\0\0\u{1}\0\0")
+    expect run_command("targets image models")
+      == refusal("image: the image ends partway through a 4-byte word")
   })
 }
 
@@ -88,6 +116,97 @@ test "both commands refuse a mistyped mark, and name its line" with scenarios {
   with_tool(() => {
     expect run_check("halt", "home-1500: wifi?\n{line}\n") == refusal("models: line 2: {message}")
     expect run_targets("halt", "home-1500: wifi?\n{line}\n") == refusal("models: line 2: {message}")
+  })
+}
+
+test "a guard is in doubt if a model that lacks the feature reaches an unknown target"
+    with scenarios {
+  source = "has r1, mul\nbeq r1, r0, wait\nmul r2, r2, 3\nwait: in r3, serial, 0\njump r3"
+  report = """
+    Verdicts
+      mini  unknown  unknown target at 0x0004
+      home  unknown  unknown target at 0x0004
+
+    Optional instructions
+      0x0002  mul r2, r2, 3  needs mul  guarded by 0x0001 (beq r1, r0, 0x0003), unless an unknown target leads to it
+
+    0x0004  jump r3: unknown target
+      Affects mini, home
+      Path from reset on mini:
+      0x0000-0x0001  beq r1, r0, 0x0003  taken
+      0x0003-0x0004  jump r3             <- here
+    """
+  with_tool(() => {
+    expect run_check(source, "mini:\nhome: mul\n")
+      == CommandResult { exit_code: 1, stdout: "{report}\n" }
+  })
+}
+
+test "a switch may take one model to data, and another past the image's end" with scenarios {
+  source = "features r1\nand r1, r1, 3\nswitch r1, 2\nhalt\njump 90\nword 7"
+  report = """
+    Verdicts
+      mini  safe
+      home  unsafe  no instruction at 0x005a
+      site  unsafe  no instruction at 0x0005
+
+    Optional instructions
+      none
+
+    0x0005  invalid word 0x00000007: no instruction
+      Affects site
+      Path from reset on site:
+      0x0000-0x0002  switch r1, 2             to 0x0005
+      0x0005-0x0005  invalid word 0x00000007  <- here
+
+    0x005a  past the end of the image: no instruction
+      Affects home
+      Path from reset on home:
+      0x0000-0x0002  switch r1, 2               to 0x0004
+      0x0004-0x0004  jump 0x005a                to 0x005a
+      0x005a-0x005a  past the end of the image  <- here
+    """
+  with_tool(() => {
+    expect run_check(source, "mini:\nhome: mul\nsite: mul div\n")
+      == CommandResult { exit_code: 1, stdout: "{report}\n" }
+  })
+}
+
+test "a verdict names each missing feature once, and every use of one gets a path" with scenarios {
+  source = "call scale\nout r1, fan, 0\nmul r1, r1, 2\nhalt\nscale: mul r1, r1, 10\nret"
+  report = """
+    Verdicts
+      home   unsafe  needs fan at 0x0001
+      mini   unsafe  needs fan at 0x0001, needs mul at 0x0002
+      solar  safe
+
+    Optional instructions
+      0x0001  out r1, fan, 0  needs fan  UNGUARDED
+      0x0002  mul r1, r1, 2   needs mul  UNGUARDED
+      0x0004  mul r1, r1, 10  needs mul  UNGUARDED
+
+    0x0001  out r1, fan, 0: needs fan
+      Affects home, mini
+      Path from reset on home:
+      0x0000-0x0000  call 0x0004     returns
+      0x0001-0x0001  out r1, fan, 0  <- here
+
+    0x0002  mul r1, r1, 2: needs mul
+      Affects mini
+      Path from reset on mini:
+      0x0000-0x0000  call 0x0004    returns
+      0x0001-0x0002  mul r1, r1, 2  <- here
+
+    0x0004  mul r1, r1, 10: needs mul
+      Affects mini
+      Path from reset on mini:
+      0x0000-0x0000  call 0x0004     to 0x0004
+      0x0004-0x0004  mul r1, r1, 10  <- here
+    """
+  with_tool(() => {
+    expect run_check(source, "home: mul\nmini:\nsolar: mul fan\n")
+      == CommandResult { exit_code: 1, stdout: "{report}\n" }
+    expect run_targets(source, "mini:\n") == CommandResult { stdout: "none\n" }
   })
 }
 
