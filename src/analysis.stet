@@ -1,4 +1,4 @@
-// Follows every path from reset, for all of the models together, until nothing more is learned.
+// Follows every path from reset, for all of the variants together, until nothing more is learned.
 import ./blocks { Labels }
 import ./contexts { Context, Contexts, Pass, outermost }
 import ./detail { Details }
@@ -7,9 +7,9 @@ import ./graph { EdgeKind, Graph, NodeId, Place }
 import ./image { Image }
 import ./instructions { Address }
 import ./machine { Destination, Exit, Machine, State, at_reset }
-import ./models { Model, ModelSet, both, without }
 import ./passes { Move, Passes }
 import ./rests { Rests }
+import ./variants { Variant, VariantSet, both, without }
 import ./verdicts { find_sites, judge }
 import ./views { View }
 import ./worklist { Task, Worklist }
@@ -19,22 +19,22 @@ type Analysis {
   passes: Passes,
   rests: Rests,
   worklist: Worklist = Worklist.new(),
-  // The models that came to a jump or a call through a register, and those whose target was
+  // The variants that came to a jump or a call through a register, and those whose target was
   // unknown for want of a list.
-  steered: ModelSet = ModelSet.new(),
-  unlisted: ModelSet = ModelSet.new(),
+  steered: VariantSet = VariantSet.new(),
+  unlisted: VariantSet = VariantSet.new(),
 }
 
 // Whatever is waiting in the graph is on the worklist.
 spec fn Analysis.is_on_track(self) -> Bool {
-  @graph.is_whole() and every id: NodeId, model: Int {
-    if @graph.waits(id, model) { @worklist.has(id, model) }
+  @graph.is_whole() and every id: NodeId, variant: Int {
+    if @graph.waits(id, variant) { @worklist.has(id, variant) }
   }
 }
 
 pub fn explore(
   image: Image,
-  fleet: [Model],
+  fleet: [Variant],
   chains_per_call: u16 = contexts.usual_chains,
 ) -> Graph {
   // The search stops only when no path is left open.
@@ -48,9 +48,10 @@ pub fn explore(
   }
 }
 
-// A search can show that a refused model's loops aren't as they seemed, or that a model needs more
-// detail. Makes one kind of change for each such model, and returns those to be searched again.
-fn Analysis.revise(self, edit known: FleetLoops, edit details: Details) -> ModelSet {
+// A search can show that a refused variant's loops aren't as they seemed, or that a variant needs
+// more detail. Makes one kind of change for each such variant, and returns those to be searched
+// again.
+fn Analysis.revise(self, edit known: FleetLoops, edit details: Details) -> VariantSet {
   (abandoned, refused) = (@passes.abandoned(@graph), refused_by(@graph))
   var revised = known.correct(@graph, abandoned, refused)
   revised.add_all(details.raise(without(copy @unlisted, revised)))
@@ -66,10 +67,10 @@ fn Analysis.revise(self, edit known: FleetLoops, edit details: Details) -> Model
   revised
 }
 
-fn refused_by(found: Graph) -> ModelSet {
-  var refused = ModelSet.new()
-  for model, verdict in judge(find_sites(found.machine.image, found), found.machine.fleet) {
-    if verdict != :safe { refused.add(model) }
+fn refused_by(found: Graph) -> VariantSet {
+  var refused = VariantSet.new()
+  for variant, verdict in judge(find_sites(found.machine.image, found), found.machine.fleet) {
+    if verdict != :safe { refused.add(variant) }
   }
 
   refused
@@ -77,7 +78,7 @@ fn refused_by(found: Graph) -> ModelSet {
 
 fn search(
   image: Image,
-  fleet: [Model],
+  fleet: [Variant],
   chains_per_call: u16,
   known: FleetLoops,
   details: Details,
@@ -99,17 +100,17 @@ fn search(
 
   spec empty = analysis.graph
   proof machine.reset_is_zeros(analysis.graph.machine)
-  analysis.arrive(graph.start, none, ModelSet.new().complement(fleet.size), at_reset)
-  prove every id: NodeId, model: Int { analysis.graph.is_settled(id, model) } by {
-    prove analysis.graph.keeps_node_of(empty, id, model)
+  analysis.arrive(graph.start, none, VariantSet.new().complement(fleet.size), at_reset)
+  prove every id: NodeId, variant: Int { analysis.graph.is_settled(id, variant) } by {
+    prove analysis.graph.keeps_node_of(empty, id, variant)
   }
 
   loop {
     invariant analysis.is_on_track()
       and analysis.graph.is_closed()
       and analysis.graph.machine.extends(empty.machine)
-    invariant every model in 0..fleet.size {
-      analysis.graph.reaches(graph.start, model, views.at_reset())
+    invariant every variant in 0..fleet.size {
+      analysis.graph.reaches(graph.start, variant, views.at_reset())
     }
 
     task = analysis.worklist.next(analysis.graph.contexts) else return analysis
@@ -119,44 +120,44 @@ fn search(
 
 fn Analysis.run(edit self, task: Task) {
   proved require @graph.is_whole() and @graph.is_closed()
-  proved require every id: NodeId, model: Int {
-    if @graph.waits(id, model) { @worklist.has(id, model) or task.has(id, model) }
+  proved require every id: NodeId, variant: Int {
+    if @graph.waits(id, variant) { @worklist.has(id, variant) or task.has(id, variant) }
   }
 
   claim @is_on_track() and @graph.is_closed()
   claim @graph.keeps_arrivals_of(old @graph) and @graph.machine.extends(old @graph.machine)
 
-  @passes.charge(@graph, task.node, task.models)
-  models = @graph.take_changes(task.node, task.models)
-  if models.is_empty() { return }
+  @passes.charge(@graph, task.node, task.variants)
+  variants = @graph.take_changes(task.node, task.variants)
+  if variants.is_empty() { return }
 
   spec opened = @graph
   earlier_calls = @worklist.calls_in_progress()
-  @leave(task.node, models)
+  @leave(task.node, variants)
   node = @graph.nodes[task.node]
   if @graph.machine.image.steering_register(node.block.last) is not none {
-    @steered.add_all(models)
+    @steered.add_all(variants)
     @worklist.favor_new_targets(node.context, earlier_calls)
   }
 
-  prove every id: NodeId, model: Int { @graph.is_settled(id, model) } by {
-    if not (id == task.node and models.has(model)) {
-      graph.stays_settled(@graph, opened, id, model)
+  prove every id: NodeId, variant: Int { @graph.is_settled(id, variant) } by {
+    if not (id == task.node and variants.has(variant)) {
+      graph.stays_settled(@graph, opened, id, variant)
     }
   }
 }
 
 // Runs the node's block, and follows each way out of it.
-fn Analysis.leave(edit self, id: NodeId, models: ModelSet) {
+fn Analysis.leave(edit self, id: NodeId, variants: VariantSet) {
   proved require @is_on_track()
   claim @is_on_track() and @graph.extends(old @graph)
-  claim every model: Int {
-    if models.has(model) { @graph.is_settled(id, model) }
+  claim every variant: Int {
+    if variants.has(variant) { @graph.is_settled(id, variant) }
   }
 
   block = @graph.nodes[id].block
   entered = copy @graph.nodes[id].entry.state
-  exits = @graph.machine.run(block, models, entered)
+  exits = @graph.machine.run(block, variants, entered)
   spec ran = @graph.machine
   proof graph.same_but_for_machine(@graph, old @graph)
   for index, exit in exits {
@@ -164,9 +165,9 @@ fn Analysis.leave(edit self, id: NodeId, models: ModelSet) {
 
     // The exits that have been taken stay followed, whatever the later ones change.
     invariant every done in 0..index {
-      every model in 0..ran.fleet.size {
-        if exits[done].models.has(model) {
-          @graph.follows(id, model, exits[done].to, ran.view(exits[done].state, model))
+      every variant in 0..ran.fleet.size {
+        if exits[done].variants.has(variant) {
+          @graph.follows(id, variant, exits[done].to, ran.view(exits[done].state, variant))
         }
       }
     }
@@ -175,9 +176,9 @@ fn Analysis.leave(edit self, id: NodeId, models: ModelSet) {
     @take_exit(id, exit)
     proof graph.extends_twice(@graph, before, old @graph)
     prove every done in 0..index {
-      every model in 0..ran.fleet.size {
-        if exits[done].models.has(model) {
-          @graph.follows(id, model, exits[done].to, ran.view(exits[done].state, model))
+      every variant in 0..ran.fleet.size {
+        if exits[done].variants.has(variant) {
+          @graph.follows(id, variant, exits[done].to, ran.view(exits[done].state, variant))
         }
       }
     } by {
@@ -185,29 +186,29 @@ fn Analysis.leave(edit self, id: NodeId, models: ModelSet) {
         @graph,
         before,
         id,
-        model,
+        variant,
         exits[done].to,
-        ran.view(exits[done].state, model),
+        ran.view(exits[done].state, variant),
       )
     }
   }
 
-  prove every model: Int, to: Destination, view: View {
-    if models.has(model) and @graph.may_leave(id, model, to, view) {
-      @graph.follows(id, model, to, view)
+  prove every variant: Int, to: Destination, view: View {
+    if variants.has(variant) and @graph.may_leave(id, variant, to, view) {
+      @graph.follows(id, variant, to, view)
     }
   } by {
-    prove @graph.keeps_node_of(old @graph, id, model)
-    prove ran.lists(exits, model, to, view)
+    prove @graph.keeps_node_of(old @graph, id, variant)
+    prove ran.lists(exits, variant, to, view)
   }
 }
 
 fn Analysis.take_exit(edit self, source: NodeId, exit: Exit) {
   proved require @is_on_track() and @graph.machine.has(exit.state)
   claim @is_on_track() and @graph.extends(old @graph)
-  claim every model in 0..@graph.machine.fleet.size {
-    if exit.models.has(model) {
-      @graph.follows(source, model, exit.to, (old @graph.machine).view(exit.state, model))
+  claim every variant in 0..@graph.machine.fleet.size {
+    if exit.variants.has(variant) {
+      @graph.follows(source, variant, exit.to, (old @graph.machine).view(exit.state, variant))
     }
   }
 
@@ -216,46 +217,52 @@ fn Analysis.take_exit(edit self, source: NodeId, exit: Exit) {
     :jump(address) => @follow(
       :jump,
       Move { source, target: Place { context, address }, state: exit.state },
-      exit.models,
+      exit.variants,
     )
-    :call(address) => @call(source, address, exit.models, exit.state)
+    :call(address) => @call(source, address, exit.variants, exit.state)
     :caller if context == outermost => {}  // The processor halts.
-    :caller => @return_from(context, exit.models, exit.state)
+    :caller => @return_from(context, exit.variants, exit.state)
     :unknown => {
       register = @graph.machine.image.steering_register(@graph.nodes[source].block.last)
         else panic("r0 is always known")
-      @unlisted.add_all(@graph.machine.unlisted(exit.state, register, exit.models))
-      @graph.lose(source, exit.models)
+      @unlisted.add_all(@graph.machine.unlisted(exit.state, register, exit.variants))
+      @graph.lose(source, exit.variants)
     }
   }
 
   prove @graph.keeps_node_of(old @graph, source, 0)
 }
 
-fn Analysis.call(edit self, source: NodeId, target: Address, models: ModelSet, state: State) {
+fn Analysis.call(edit self, source: NodeId, target: Address, variants: VariantSet, state: State) {
   proved require @is_on_track() and @graph.machine.has(state)
   claim @is_on_track() and @graph.extends(old @graph)
-  claim every model in 0..@graph.machine.fleet.size {
-    if models.has(model) {
+  claim every variant in 0..@graph.machine.fleet.size {
+    if variants.has(variant) {
       any callee: Context {
-        @graph.follows_call(source, model, target, (old @graph.machine).view(state, model), callee)
+        @graph.follows_call(
+          source,
+          variant,
+          target,
+          (old @graph.machine).view(state, variant),
+          callee,
+        )
       }
     }
   }
 
   node = @graph.nodes[source]
   chosen = @graph.machine.image.steering_register(node.block.last).map(_ => target)
-  entries = @graph.contexts.enter_during(node.pass, node.context, node.block.last, chosen, models)
+  entries = @graph.contexts.enter_during(node.pass, node.context, node.block.last, chosen, variants)
   proof graph.same_but_for_machine(@graph, old @graph)
   for index, (callee, entering) in entries {
     invariant every done in 0..index {
-      every model in 0..@graph.machine.fleet.size {
-        if entries[done].1.has(model) {
+      every variant in 0..@graph.machine.fleet.size {
+        if entries[done].1.has(variant) {
           @graph.follows_call(
             source,
-            model,
+            variant,
             target,
-            (old @graph.machine).view(state, model),
+            (old @graph.machine).view(state, variant),
             entries[done].0,
           )
         }
@@ -268,76 +275,76 @@ fn Analysis.call(edit self, source: NodeId, target: Address, models: ModelSet, s
   }
 }
 
-fn Analysis.enter(edit self, source: NodeId, callee: Place, models: ModelSet, state: State) {
+fn Analysis.enter(edit self, source: NodeId, callee: Place, variants: VariantSet, state: State) {
   proved require @is_on_track() and @graph.machine.has(state) and callee.context != outermost
   claim @is_on_track() and @graph.extends(old @graph)
-  claim every model in 0..@graph.machine.fleet.size {
-    if models.has(model) {
+  claim every variant in 0..@graph.machine.fleet.size {
+    if variants.has(variant) {
       @graph.follows_call(
         source,
-        model,
+        variant,
         callee.address,
-        (old @graph.machine).view(state, model),
+        (old @graph.machine).view(state, variant),
         callee.context,
       )
     }
   }
 
-  resting = @rests.count(source, callee, models, @worklist.waiting_in(callee.context))
+  resting = @rests.count(source, callee, variants, @worklist.waiting_in(callee.context))
   proof machine.entering_clears_written(@graph.machine, state)
-  @graph.add_edge(source, :into_call, callee, models)
+  @graph.add_edge(source, :into_call, callee, variants)
   spec linked = @graph
-  @arrive(callee, @graph.nodes[source].pass, models, state.entering())
+  @arrive(callee, @graph.nodes[source].pass, variants, state.entering())
   proof graph.extends_twice(@graph, linked, old @graph)
-  @worklist.begin_call(callee.context, without(copy models, resting))
+  @worklist.begin_call(callee.context, without(copy variants, resting))
   @worklist.postpone(callee.context, resting)
 
   spec entered = @graph
-  returning = @graph.add_caller(callee.context, source, models)
+  returning = @graph.add_caller(callee.context, source, variants)
   spec called = @graph
   @step_over(source, callee, returning, resting, state)
 
   proof graph.extends_twice(@graph, called, entered)
   proof graph.extends_twice(called, entered, old @graph)
-  prove every model in 0..@graph.machine.fleet.size {
-    if models.has(model) {
+  prove every variant in 0..@graph.machine.fleet.size {
+    if variants.has(variant) {
       @graph.follows_call(
         source,
-        model,
+        variant,
         callee.address,
-        (old @graph.machine).view(state, model),
+        (old @graph.machine).view(state, variant),
         callee.context,
       )
     }
   } by {
-    prove @graph.keeps_node_of(called, source, model)
+    prove @graph.keeps_node_of(called, source, variant)
   }
 }
 
-// Carries on after the call, for the models on which the callee is known to return.
+// Carries on after the call, for the variants on which the callee is known to return.
 fn Analysis.step_over(
   edit self,
   source: NodeId,
   callee: Place,
-  models: ModelSet,
-  resting: ModelSet,
+  variants: VariantSet,
+  resting: VariantSet,
   state: State,
 ) {
   proved require @is_on_track() and @graph.machine.has(state)
   claim @is_on_track() and @graph.extends(old @graph)
-  claim every model: Int {
-    if models.has(model)
+  claim every variant: Int {
+    if variants.has(variant)
         and (old @graph).node(source) is some(node)
-        and (old @graph).return_view(callee.context, model) is some(at_return) {
+        and (old @graph).return_view(callee.context, variant) is some(at_return) {
       @graph.reaches(
         node.after_call(),
-        model,
-        (old @graph.machine).view(state, model).resume(at_return),
+        variant,
+        (old @graph.machine).view(state, variant).resume(at_return),
       )
     }
   }
 
-  if models.is_empty() { return }
+  if variants.is_empty() { return }
 
   after_call = @graph.nodes[source].after_call()
   resumed = @graph.machine.resume(state, @graph.callees[callee.context].returns.state)
@@ -345,41 +352,41 @@ fn Analysis.step_over(
   spec ready = @graph
   move = Move { source, target: after_call, state: resumed }
   kind = EdgeKind.over_call(@graph.contexts.as_written(callee.context))
-  @follow(kind, move, models)
+  @follow(kind, move, variants)
   proof graph.extends_twice(@graph, ready, old @graph)
-  if not models.has_any(resting) { return }
+  if not variants.has_any(resting) { return }
 
   // A counter in one of these registers needn't wait for the callee to hand it back.
   ahead = resumed.with_registers_of(state, @rests.left_alone(callee.address))
   if ahead != resumed {
-    @follow(kind, Move { ..move, state: ahead }, both(copy models, resting))
+    @follow(kind, Move { ..move, state: ahead }, both(copy variants, resting))
   }
 }
 
 // The callers learn of a new way to return by making their calls again.
-fn Analysis.return_from(edit self, context: Context, models: ModelSet, state: State) {
+fn Analysis.return_from(edit self, context: Context, variants: VariantSet, state: State) {
   proved require @is_on_track() and @graph.machine.has(state)
   claim @is_on_track() and @graph.extends(old @graph)
-  claim every model in 0..@graph.machine.fleet.size {
-    if models.has(model) {
-      views.has(@graph.return_view(context, model), (old @graph.machine).view(state, model))
+  claim every variant in 0..@graph.machine.fleet.size {
+    if variants.has(variant) {
+      views.has(@graph.return_view(context, variant), (old @graph.machine).view(state, variant))
     }
   }
 
   before = copy @graph.callees[context].returns
-  calls = @graph.add_return(context, models, state)
+  calls = @graph.add_return(context, variants, state)
   after = @graph.callees[context].returns.state
   for index, (source, affected) in calls {
-    invariant every id: NodeId, model: Int {
-      if (old @worklist).has(id, model)
-          or any done in 0..index { calls[done].0 == id and calls[done].1.has(model) } {
-        @worklist.has(id, model)
+    invariant every id: NodeId, variant: Int {
+      if (old @worklist).has(id, variant)
+          or any done in 0..index { calls[done].0 == id and calls[done].1.has(variant) } {
+        @worklist.has(id, variant)
       }
     }
 
     schedule(edit @worklist, @graph, source, affected)
     rested = @rests.wake(source, context, affected, (asked, overlooked) => {
-      var changing = without(copy asked, before.models)
+      var changing = without(copy asked, before.variants)
       changing.add_all(@graph.machine.differ_on_return(asked, before.state, after, overlooked))
       changing
     })
@@ -388,24 +395,24 @@ fn Analysis.return_from(edit self, context: Context, models: ModelSet, state: St
   }
 }
 
-// Goes on within the source's context, in whichever pass each model is then in.
-fn Analysis.follow(edit self, kind: EdgeKind, move: Move, models: ModelSet) {
+// Goes on within the source's context, in whichever pass each variant is then in.
+fn Analysis.follow(edit self, kind: EdgeKind, move: Move, variants: VariantSet) {
   proved require @is_on_track() and @graph.machine.has(move.state)
   claim @is_on_track() and @graph.extends(old @graph)
-  claim every model in 0..@graph.machine.fleet.size {
-    if models.has(model) {
-      @graph.reaches(move.target, model, (old @graph.machine).view(move.state, model))
+  claim every variant in 0..@graph.machine.fleet.size {
+    if variants.has(variant) {
+      @graph.reaches(move.target, variant, (old @graph.machine).view(move.state, variant))
     }
   }
 
-  @graph.add_edge(move.source, kind, move.target, models)
-  var remaining = copy models
+  @graph.add_edge(move.source, kind, move.target, variants)
+  var remaining = copy variants
   while not remaining.is_empty() {
-    // Whichever passes are chosen, no model is left behind.
+    // Whichever passes are chosen, no variant is left behind.
     invariant @is_on_track() and @graph.extends(old @graph)
-    invariant every model in 0..@graph.machine.fleet.size {
-      if models.has(model) and not remaining.has(model) {
-        @graph.reaches(move.target, model, (old @graph.machine).view(move.state, model))
+    invariant every variant in 0..@graph.machine.fleet.size {
+      if variants.has(variant) and not remaining.has(variant) {
+        @graph.reaches(move.target, variant, (old @graph.machine).view(move.state, variant))
       }
     }
 
@@ -419,35 +426,35 @@ fn Analysis.follow(edit self, kind: EdgeKind, move: Move, models: ModelSet) {
   }
 }
 
-fn Analysis.arrive(edit self, place: Place, pass: Pass?, models: ModelSet, state: State) {
+fn Analysis.arrive(edit self, place: Place, pass: Pass?, variants: VariantSet, state: State) {
   proved require @is_on_track() and @graph.machine.has(state)
   claim @is_on_track() and @graph.extends(old @graph)
-  claim every model in 0..@graph.machine.fleet.size {
-    if models.has(model) {
-      @graph.reaches(place, model, (old @graph.machine).view(state, model))
+  claim every variant in 0..@graph.machine.fleet.size {
+    if variants.has(variant) {
+      @graph.reaches(place, variant, (old @graph.machine).view(state, variant))
     }
   }
 
   target = @graph.node_at(place, pass)
   spec placed = @graph
-  @graph.arrive(target, models, state)
+  @graph.arrive(target, variants, state)
   proof graph.extends_twice(@graph, placed, old @graph)
-  schedule(edit @worklist, @graph, target, models)
+  schedule(edit @worklist, @graph, target, variants)
 }
 
-fn schedule(edit worklist: Worklist, graph: Graph, id: NodeId, models: ModelSet) {
-  claim every other: NodeId, model: Int {
-    if (old worklist).has(other, model) or (other == id and models.has(model)) {
-      worklist.has(other, model)
+fn schedule(edit worklist: Worklist, graph: Graph, id: NodeId, variants: VariantSet) {
+  claim every other: NodeId, variant: Int {
+    if (old worklist).has(other, variant) or (other == id and variants.has(variant)) {
+      worklist.has(other, variant)
     }
   }
 
-  if models.is_empty() { return }
+  if variants.is_empty() { return }
   node = graph.nodes[id]
   worklist.add(graph.contexts, node.context, Task {
     node: id,
     pass: node.pass,
     address: node.block.first,
-    models,
+    variants,
   })
 }

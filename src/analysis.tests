@@ -1,22 +1,22 @@
-import ./fixtures { image_of, three_models }
+import ./fixtures { image_of, three_variants }
 
-// Returns the models that reach the instruction written as HERE.
+// Returns the variants that reach the instruction written as HERE.
 fn reaching(source: Str) -> Text {
   image = image_of(source.replace("HERE", "out r0, panel, 99"))
-  fleet = three_models()
-  var reached = ModelSet.new()
+  fleet = three_variants()
+  var reached = VariantSet.new()
   for node in explore(image, fleet).nodes {
     for address in node.block.first..=node.block.last {
       if image.instruction_at(address) == :output(0, :panel, 99) {
-        reached.add_all(node.entry.models)
+        reached.add_all(node.entry.variants)
       }
     }
   }
 
-  reached.list().map(model => fleet[model].name).join(" ")
+  reached.list().map(variant => fleet[variant].name).join(" ")
 }
 
-// Returns the models on which r1 may not be 0 after `code`.
+// Returns the variants on which r1 may not be 0 after `code`.
 fn with_r1_set(code: Str, helpers: Str = "") -> Text {
   reaching("{code}; beq r1, r0, end; HERE; end: halt; {helpers}")
 }

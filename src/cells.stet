@@ -1,5 +1,5 @@
-// What one model holds in one register or word. Each distinct cell is stored once, and what a rule
-// gives is cached, since a list is slow to work on and many models have the same one.
+// What one variant holds in one register or word. Each distinct cell is stored once, and what a
+// rule gives is cached, since a list is slow to work on and many variants have the same one.
 import ./features { Feature, FeatureSet }
 import ./instructions { Condition, Operation }
 import ./knowledge { Known, Side, anything, exactly }

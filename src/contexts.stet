@@ -3,11 +3,11 @@
 // a later pass of a loop gets, or each target of a call through a register, or a helper of code
 // that such targets share. Copies don't count as other chains.
 import ./instructions { Address }
-import ./models { ModelSet, both }
+import ./variants { VariantSet, both }
 
-// Chains multiply with depth, and recursion makes them endless. So once a model has reached a call
-// by this many, the rest are told apart only by their last two calls. That loses detail, but no
-// path.
+// Chains multiply with depth, and recursion makes them endless. So once a variant has reached a
+// call by this many, the rest are told apart only by their last two calls. That loses detail, but
+// no path.
 pub const usual_chains: u16 = 64
 
 // A loop whose body calls its way back to the loop is followed only this many calls deep.
@@ -36,12 +36,12 @@ pub data Pass { visit: VisitId, repeats: u16, is_leaving: Bool = false }
 pub data Visit { context: Context, outer: Pass?, loop_id: Size }
 pub type VisitId = distinct u32
 
-// The link at position n is context n + 1. Chains are counted for each model, since one count for
-// them all would let a model use up another's, and so change its verdict.
+// The link at position n is context n + 1. Chains are counted for each variant, since one count for
+// them all would let a variant use up another's, and so change its verdict.
 pub type Contexts {
-  model_count: Size,
+  variant_count: Size,
   chains_per_call: u16,
-  admitted: Map<Link, ModelSet> = Map(),
+  admitted: Map<Link, VariantSet> = Map(),
   chain_counts: Map<Address, List<u16>> = Map(),
   visit_depths: Map<Visit, Int> = Map(),
   // The first target to make a call needs no copy of the callee, and most have no rival.
@@ -49,61 +49,61 @@ pub type Contexts {
   // Copies of copies multiply as chains do, so they have the same limit.
   deeper_copies: Quota = Quota {},
 }
-  claim every _, counts in @chain_counts { counts.size == @model_count }
+  claim every _, counts in @chain_counts { counts.size == @variant_count }
 
-spec fn Contexts.chains(self, call: Address, model: Int) -> Int {
-  if @chain_counts.get(call) is some(counts) and counts.get(model) is some(count) {
+spec fn Contexts.chains(self, call: Address, variant: Int) -> Int {
+  if @chain_counts.get(call) is some(counts) and counts.get(variant) is some(count) {
     count
   } else {
     0
   }
 }
 
-spec fn Contexts.admits(self, caller: Context, call: Address, model: Int) -> Bool {
-  0 <= model < @model_count
-    and @admitted.get(Link { call, caller: :one(caller) }) is some(models)
-    and models.has(model)
+spec fn Contexts.admits(self, caller: Context, call: Address, variant: Int) -> Bool {
+  0 <= variant < @variant_count
+    and @admitted.get(Link { call, caller: :one(caller) }) is some(variants)
+    and variants.has(variant)
 }
 
-pub fn Contexts.new(model_count: Size, chains_per_call: u16) -> Contexts {
-  Contexts { model_count, chains_per_call }
+pub fn Contexts.new(variant_count: Size, chains_per_call: u16) -> Contexts {
+  Contexts { variant_count, chains_per_call }
 }
 
-// Returns the context in which each of the models makes this call, which is the same every time.
+// Returns the context in which each of the variants makes this call, which is the same every time.
 pub fn Contexts.enter(
   edit self,
   caller: Context,
   call: Address,
-  models: ModelSet,
-) -> List<(Context, ModelSet)> {
+  variants: VariantSet,
+) -> List<(Context, VariantSet)> {
   claim every entry in result { entry.0 != outermost }
-  claim every model: Int {
-    models.has(model) == any entry in result { entry.1.has(model) }
+  claim every variant: Int {
+    variants.has(variant) == any entry in result { entry.1.has(variant) }
   }
 
-  // Whether a model gets a chain of its own depends on its own history alone.
-  claim every model in 0..@model_count {
-    is_new = models.has(model)
-      and not (old self).admits(caller, call, model)
-      and (old self).chains(call, model) < @chains_per_call
-    @chains(call, model) == (old self).chains(call, model) + Int(is_new)
+  // Whether a variant gets a chain of its own depends on its own history alone.
+  claim every variant in 0..@variant_count {
+    is_new = variants.has(variant)
+      and not (old self).admits(caller, call, variant)
+      and (old self).chains(call, variant) < @chains_per_call
+    @chains(call, variant) == (old self).chains(call, variant) + Int(is_new)
       and (caller == outermost
-        or @admits(caller, call, model) == (is_new or (old self).admits(caller, call, model)))
+        or @admits(caller, call, variant) == (is_new or (old self).admits(caller, call, variant)))
   }
 
-  claim every other: Address, model: Int {
-    if other != call { @chains(other, model) == (old self).chains(other, model) }
+  claim every other: Address, variant: Int {
+    if other != call { @chains(other, variant) == (old self).chains(other, variant) }
   }
 
   link = Link { call, caller: :one(caller) }
-  var refused = copy models
+  var refused = copy variants
   if @admitted.get(link) is some(earlier) { refused.remove_all(earlier) }
 
-  edit counts = @chain_counts.get_or_insert_by(call, () => List.filled(@model_count, u16(0)))
+  edit counts = @chain_counts.get_or_insert_by(call, () => List.filled(@variant_count, u16(0)))
   spec before = counts
   spec asking = refused
   listed = refused.list()
-  for index, model in listed {
+  for index, variant in listed {
     invariant counts.size == before.size and every other in 0..counts.size {
       is_new = (any done in 0..index { listed[done] == other }) and before[other] < @chains_per_call
       counts[other] == before[other] + Int(is_new)
@@ -114,13 +114,13 @@ pub fn Contexts.enter(
       if refused.has(other) { asking.has(other) }
     }
 
-    if counts[model] < @chains_per_call {
-      counts[model] += 1
-      refused.remove(model)
+    if counts[variant] < @chains_per_call {
+      counts[variant] += 1
+      refused.remove(variant)
     }
   }
 
-  var accepted = copy models, entered = List<(Context, ModelSet)>()
+  var accepted = copy variants, entered = List<(Context, VariantSet)>()
   accepted.remove_all(refused)
   if not accepted.is_empty() { entered.push((@admit(link, accepted), accepted)) }
   if not refused.is_empty() {
@@ -130,17 +130,18 @@ pub fn Contexts.enter(
   entered
 }
 
-// Returns the contexts that these models have entered by this call, of which there are at most two.
+// Returns the contexts that these variants have entered by this call, of which there are at most
+// two.
 pub fn Contexts.entered_by(
   self,
   caller: Context,
   call: Address,
-  models: ModelSet,
+  variants: VariantSet,
 ) -> List<Context> {
   links = [Link { call, caller: :one(caller) }, @shared_link(caller, call)]
   links
     .filter_map(link => @admitted.position(link))
-    .filter(position => @admitted.value_at(position).has_any(models))
+    .filter(position => @admitted.value_at(position).has_any(variants))
     .map(position => Context(position + 1))
 }
 
@@ -152,14 +153,14 @@ pub fn Contexts.enter_during(
   caller: Context,
   call: Address,
   chosen: Address?,
-  models: ModelSet,
-) -> List<(Context, ModelSet)> {
+  variants: VariantSet,
+) -> List<(Context, VariantSet)> {
   claim every entry in result { entry.0 != outermost }
-  claim every model: Int {
-    models.has(model) == any entry in result { entry.1.has(model) }
+  claim every variant: Int {
+    variants.has(variant) == any entry in result { entry.1.has(variant) }
   }
 
-  var entered = List<(Context, ModelSet)>(), rest = copy models
+  var entered = List<(Context, VariantSet)>(), rest = copy variants
   (route, written, chain) = (@without_pass(caller), @as_written(caller), @chain_of(caller))
 
   // Past the limit on chains, as in recursion, a callee is told apart by its last two calls alone.
@@ -188,16 +189,16 @@ fn Contexts.enter_copy(
   chain: Context,
   call: Address,
   chosen: Address?,
-  models: ModelSet,
-) -> List<(Context, ModelSet)> {
+  variants: VariantSet,
+) -> List<(Context, VariantSet)> {
   claim every entry in result { entry.0 != outermost }
-  claim every model: Int {
-    models.has(model) == any entry in result { entry.1.has(model) }
+  claim every variant: Int {
+    variants.has(variant) == any entry in result { entry.1.has(variant) }
   }
 
-  if models.is_empty() { return [] }
+  if variants.is_empty() { return [] }
 
-  var entered = @enter(chain, call, models)
+  var entered = @enter(chain, call, variants)
   for index in 0..entered.size {
     var callee = entered[index].0
     if chosen is some(target) {
@@ -218,29 +219,29 @@ fn Contexts.enter_copy(
   entered
 }
 
-// Which callers have been let make each call, and how many have on each model.
+// Which callers have been let make each call, and how many have on each variant.
 type Quota {
-  admitted: Map<(Context, Address), ModelSet> = Map(),
+  admitted: Map<(Context, Address), VariantSet> = Map(),
   counts: Map<(Context, Address), List<u16>> = Map(),
 }
 
-// Returns the models on which the caller is one of the first to make the call, of those that are
+// Returns the variants on which the caller is one of the first to make the call, of those that are
 // counted with it.
 fn Quota.admit(
   edit self,
   counted_with: (Context, Address),
   caller: Context,
-  models: ModelSet,
+  variants: VariantSet,
   limit: u16,
-) -> ModelSet {
-  edit admitted = @admitted.get_or_insert((caller, counted_with.1), ModelSet.new())
+) -> VariantSet {
+  edit admitted = @admitted.get_or_insert((caller, counted_with.1), VariantSet.new())
   edit counts = @counts.get_or_insert(counted_with, [])
-  for model in models.iter() {
-    counts.grow_to(model + 1, 0)
-    if counts[model] < limit and admitted.add(model) { counts[model] += 1 }
+  for variant in variants.iter() {
+    counts.grow_to(variant + 1, 0)
+    if counts[variant] < limit and admitted.add(variant) { counts[variant] += 1 }
   }
 
-  both(copy admitted, models)
+  both(copy admitted, variants)
 }
 
 fn Contexts.without_pass(self, context: Context) -> Context {
@@ -322,13 +323,13 @@ fn Contexts.shared_link(self, caller: Context, call: Address) -> Link {
   }
 }
 
-fn Contexts.admit(edit self, link: Link, models: ModelSet) -> Context {
-  position = @admitted.position_or_insert(link, ModelSet.new())
-  @admitted.value_at(position).add_all(models)
+fn Contexts.admit(edit self, link: Link, variants: VariantSet) -> Context {
+  position = @admitted.position_or_insert(link, VariantSet.new())
+  @admitted.value_at(position).add_all(variants)
   Context(position + 1)
 }
 
-// Orders contexts by their calls. Their numbers won't do, since those depend on which models are
+// Orders contexts by their calls. Their numbers won't do, since those depend on which variants are
 // listed.
 pub fn Contexts.precedes(self, first: Context, second: Context) -> Bool {
   var a = first, b = second

@@ -1,5 +1,5 @@
-fn Contexts.enter_alone(edit self, caller: Context, call: Address, model: Size = 0) -> Context {
-  @enter(caller, call, ModelSet.of([model]))[0].0
+fn Contexts.enter_alone(edit self, caller: Context, call: Address, variant: Size = 0) -> Context {
+  @enter(caller, call, VariantSet.of([variant]))[0].0
 }
 
 test "each chain of calls has its own context" {
@@ -15,12 +15,12 @@ test "each chain of calls has its own context" {
   }
 }
 
-test "recursion ends in a shared context, and uses up no other model's chains" {
+test "recursion ends in a shared context, and uses up no other variant's chains" {
   var contexts = Contexts.new(2, usual_chains), deepest = outermost
   for _ in 0..=usual_chains { deepest = contexts.enter_alone(deepest, 5) }
   expect contexts.enter_alone(deepest, 5) == deepest
 
-  entered = contexts.enter(deepest, 5, ModelSet.of([0, 1]))
-  expect entered.map(((context, models)) => (context == deepest, models.list()))
+  entered = contexts.enter(deepest, 5, VariantSet.of([0, 1]))
+  expect entered.map(((context, variants)) => (context == deepest, variants.list()))
     == [(false, [1]), (true, [0])]
 }

@@ -1,7 +1,7 @@
-// How much is kept of each model's values. Lists cost more than bits, and a counter's can take
-// hundreds of passes to settle. So a model gets them only if it comes to a target.
+// How much is kept of each variant's values. Lists cost more than bits, and a counter's can take
+// hundreds of passes to settle. So a variant gets them only if it comes to a target.
 import ./knowledge { many_steps }
-import ./models { ModelSet, both }
+import ./variants { VariantSet, both }
 
 // With `lists`, a number loses its list once it looks like a counter that never wraps.
 table Detail | step_limit: u16 {
@@ -10,51 +10,55 @@ table Detail | step_limit: u16 {
   every_list | 0xffff
 }
 
-pub type Details { levels: List<Detail>, approved_by_bits: ModelSet = ModelSet.new() }
+pub type Details { levels: List<Detail>, approved_by_bits: VariantSet = VariantSet.new() }
 
-pub fn Details.new(model_count: Size) -> Details {
-  Details { levels: List.filled(model_count, Detail.bits) }
+pub fn Details.new(variant_count: Size) -> Details {
+  Details { levels: List.filled(variant_count, Detail.bits) }
 }
 
 pub fn Details.step_limits(self) -> List<u16> { @levels.map(level => level.step_limit) }
 
-// Returns the models that keep lists.
-pub fn Details.listing(self) -> ModelSet {
-  var found = ModelSet.new()
-  for model, level in @levels {
-    if level != :bits { found.add(model) }
+// Returns the variants that keep lists.
+pub fn Details.listing(self) -> VariantSet {
+  var found = VariantSet.new()
+  for variant, level in @levels {
+    if level != :bits { found.add(variant) }
   }
 
   found
 }
 
-// Gives each of these models the next level, and returns those for which there is one.
-pub fn Details.raise(edit self, models: ModelSet) -> ModelSet {
-  var raised = ModelSet.new()
-  for model in models.iter() {
-    @levels[model] = Detail.all.get(Int(@levels[model]) + 1) else continue
-    raised.add(model)
+// Gives each of these variants the next level, and returns those for which there is one.
+pub fn Details.raise(edit self, variants: VariantSet) -> VariantSet {
+  var raised = VariantSet.new()
+  for variant in variants.iter() {
+    @levels[variant] = Detail.all.get(Int(@levels[variant]) + 1) else continue
+    raised.add(variant)
   }
 
   raised
 }
 
-// Gives lists to those of the models that have never had them, and returns those. Bits alone can
+// Gives lists to those of the variants that have never had them, and returns those. Bits alone can
 // know each of a loop's targets, and yet let it make too many passes.
-pub fn Details.begin_lists(edit self, take models: ModelSet, refused: ModelSet) -> ModelSet {
-  models.remove_all(@listing())
-  models.remove_all(@approved_by_bits)
-  for model in models.iter() {
-    if not refused.has(model) { @approved_by_bits.add(model) }
+pub fn Details.begin_lists(
+  edit self,
+  take variants: VariantSet,
+  refused: VariantSet,
+) -> VariantSet {
+  variants.remove_all(@listing())
+  variants.remove_all(@approved_by_bits)
+  for variant in variants.iter() {
+    if not refused.has(variant) { @approved_by_bits.add(variant) }
   }
 
-  @raise(models)
+  @raise(variants)
 }
 
 // Lists can show that a loop is counted, and so put the one around it over a limit. That mustn't
-// cost an approval. Returns those of the refused models that go back to bits.
-pub fn Details.fall_back(edit self, refused: ModelSet) -> ModelSet {
+// cost an approval. Returns those of the refused variants that go back to bits.
+pub fn Details.fall_back(edit self, refused: VariantSet) -> VariantSet {
   falling = both(both(@listing(), @approved_by_bits), refused)
-  for model in falling.iter() { @levels[model] = :bits }
+  for variant in falling.iter() { @levels[variant] = :bits }
   falling
 }

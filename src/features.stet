@@ -18,7 +18,7 @@ pub type Feature =
   | wifi
   | clock
 
-// A model's features, as the processor's feature word.
+// A unit's features, as the processor's feature word.
 pub data FeatureSet { word: u16 }
 
 pub fn FeatureSet.has(self, feature: Feature) -> Bool { (@word >> Int(feature)) & 1 == 1 }

@@ -4,15 +4,16 @@ import ./contexts
 import ./fleets { Fleet }
 import ./graph { Graph }
 import ./image { Image }
-import ./models { Model }
+import ./models
 import ./report { Report }
 import ./targets { Targets }
+import ./variants { Variant }
 
 // A semicolon stands for a new line.
 pub fn image_of(source: Str) -> Image { Image.parse(assembler.assemble(source.replace(";", "\n"))) }
 
 // Returns the graph that guards and paths are found in.
-pub fn merged_graph(image: Image, fleet: [Model], chains: u16 = contexts.usual_chains) -> Graph {
+pub fn merged_graph(image: Image, fleet: [Variant], chains: u16 = contexts.usual_chains) -> Graph {
   var found = analysis.explore(image, fleet, chains)
   found.merge_passes()
   found
@@ -48,15 +49,15 @@ pub const line_endings: List<Text> = [
   "\u{2029}",
 ]
 
-pub fn three_models() -> List<Model> {
+pub fn three_variants() -> List<Variant> {
   rows = models.parse("basic:\nmiddle: mul\ntop: mul div wifi")
   Fleet.new(rows).variants
 }
 
 // Returns the part of a real run that the analysis answers for. That's all of it, or as far as the
-// first jump or call that it reports as having an unknown target on this model.
-pub fn followed_part(found: Graph, model: Int, trail: [Int]) -> [Int] {
-  unknown = found.nodes.filter(node => node.lost.has(model)).map(node => Int(node.block.last))
+// first jump or call that it reports as having an unknown target on this variant.
+pub fn followed_part(found: Graph, variant: Int, trail: [Int]) -> [Int] {
+  unknown = found.nodes.filter(node => node.lost.has(variant)).map(node => Int(node.block.last))
   last = trail.find_where(address => unknown.has(address)) else return trail
   trail[..=last]
 }

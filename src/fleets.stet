@@ -1,15 +1,16 @@
 // Spells out the kinds of unit that a table stands for.
 //
 // A unit's features don't change while it runs. So a row has a variant for each mix of its marked
-// features, and the analysis follows each variant as a model of its own.
+// features.
 part proofs/fleets
 
 import ./features { Feature, FeatureSet }
-import ./models { Model, Row }
+import ./models { Row }
+import ./variants { Variant }
 
 pub type Fleet {
   pub readonly rows: [Row],
-  pub readonly variants: List<Model>,
+  pub readonly variants: List<Variant>,
   // Where each row's variants are in that list.
   pub readonly positions: List<List<Size>>,
 }
@@ -17,7 +18,7 @@ pub type Fleet {
   claim every index, row in @rows { spells_out(row, @positions[index], @variants) }
 
 // The variants at these positions are just the units that the row allows.
-pub spec fn spells_out(row: Row, positions: [Size], variants: [Model]) -> Bool {
+pub spec fn spells_out(row: Row, positions: [Size], variants: [Variant]) -> Bool {
   (every position in positions {
     position < variants.size and row.allows(variants[position].features)
   })
@@ -32,12 +33,12 @@ pub spec fn spells_out(row: Row, positions: [Size], variants: [Model]) -> Bool {
 pub fn Fleet.new(rows: [Row]) -> Fleet {
   claim identical(result.rows, rows)
 
-  var variants = List<Model>(), positions = List<List<Size>>()
+  var variants = List<Variant>(), positions = List<List<Size>>()
   for index, row in rows {
     invariant positions.size == index
     invariant every done in 0..index { spells_out(rows[done], positions[done], variants) }
 
-    added = mixes(row).map(features => Model { name: row.name, features })
+    added = mixes(row).map(features => Variant { name: row.name, features })
     positions.push(List.filled_by(added.size, offset => variants.size + offset))
     variants.append(added)
   }

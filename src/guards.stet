@@ -1,20 +1,20 @@
-// Works out which tests keep the models that lack a feature away from its uses.
+// Works out which tests keep the variants that lack a feature away from its uses.
 //
-// On each path to a guarded use, the guard is the last instruction that such a model reaches too,
+// On each path to a guarded use, the guard is the last instruction that such a variant reaches too,
 // by the same chain of calls.
 import ./contexts { Context }
 import ./features { Feature }
 import ./graph { EdgeKind, Graph, NodeId, Place }
 import ./instructions { Address }
-import ./models { Model, ModelSet }
+import ./variants { Variant, VariantSet }
 import ./verdicts { Site }
 
 // Returns the guards of each guarded use, in order of address.
-pub fn find(graph: Graph, fleet: [Model], sites: [Site]) -> Map<Address, List<Address>> {
+pub fn find(graph: Graph, fleet: [Variant], sites: [Site]) -> Map<Address, List<Address>> {
   var guards = Map<Address, List<Address>>()
   starts = block_starts(graph)
   for feature in Feature.all {
-    lacking = models_lacking(fleet, feature)
+    lacking = variants_lacking(fleet, feature)
     if lacking.is_empty() { continue }
 
     var region = Region { lacking }
@@ -35,10 +35,10 @@ pub fn find(graph: Graph, fleet: [Model], sites: [Site]) -> Map<Address, List<Ad
   guards
 }
 
-fn models_lacking(fleet: [Model], feature: Feature) -> ModelSet {
-  var lacking = ModelSet.new()
-  for position, model in fleet {
-    if not model.features.has(feature) { lacking.add(position) }
+fn variants_lacking(fleet: [Variant], feature: Feature) -> VariantSet {
+  var lacking = VariantSet.new()
+  for position, variant in fleet {
+    if not variant.features.has(feature) { lacking.add(position) }
   }
 
   lacking
@@ -57,13 +57,13 @@ fn block_starts(graph: Graph) -> BlockStarts {
   starts
 }
 
-// A node on the way to a use, and the context in which the models that lack its feature run the
-// same call. That needn't be the node's own, since one model may have used up its chains.
+// A node on the way to a use, and the context in which the variants that lack its feature run the
+// same call. That needn't be the node's own, since one variant may have used up its chains.
 type Stage { node: NodeId, beside: Context }
 
-// The ways to one feature's guarded uses, from the nodes that a model without it enters.
+// The ways to one feature's guarded uses, from the nodes that a variant without it enters.
 type Region {
-  lacking: ModelSet,
+  lacking: VariantSet,
   nodes: Map<NodeId, Member> = Map(),
   // What follows each guard, and what follows each stage that doesn't end with one.
   entrances: Map<Address, List<Stage>> = Map(),
@@ -79,7 +79,7 @@ fn Region.grow_backward(edit self, graph: Graph) -> List<Stage> {
     id = @nodes.key_at(visited)
     visited += 1
     node = graph.nodes[id]
-    if node.entry.models.has_any(@lacking) {
+    if node.entry.variants.has_any(@lacking) {
       border.push(Stage { node: id, beside: node.context })
       continue
     }
@@ -100,7 +100,7 @@ fn Region.walk_forward(edit self, graph: Graph, starts: BlockStarts, take waitin
     last = graph.nodes[stage.node].block.last
     is_reached_by_lacking = starts[last].any(first => {
       graph.node_ids.get((Place { context: stage.beside, address: first }, none)) is some(twin)
-        and graph.nodes[twin].entry.models.has_any(@lacking)
+        and graph.nodes[twin].entry.variants.has_any(@lacking)
     })
 
     next = @stages_after(graph, stage)
@@ -124,7 +124,7 @@ fn Region.stages_after(self, graph: Graph, stage: Stage) -> List<Stage> {
 
     for beside in contexts { next.push(Stage { node, beside }) }
 
-    // No model that lacks the feature makes this call.
+    // No variant that lacks the feature makes this call.
     if contexts.is_empty() { next.push(Stage { node, beside: graph.nodes[node].context }) }
   }
 

@@ -2,11 +2,11 @@ import random
 import ./contexts
 import ./emulator { Visit }
 import ./random_firmware
-import ./fixtures { followed_part, image_of, merged_graph, three_models }
+import ./fixtures { followed_part, image_of, merged_graph, three_variants }
 
 fn guards_in(source: Str) -> List<(Address, List<Address>)> {
   image = image_of(source)
-  fleet = three_models()
+  fleet = three_variants()
   found = merged_graph(image, fleet)
   find(found, fleet, verdicts.find_sites(image, found)).into_list()
 }
@@ -65,8 +65,8 @@ test "without inputs or loops, the guards are where the models' real runs part" 
     fleet = random_firmware.fleet(edit rng, 6)
     found = merged_graph(image, fleet)
     guards = find(found, fleet, verdicts.find_sites(image, found))
-    runs = fleet.map(model => {
-      run = emulator.run(image.words, model.features.word, edit rng, 100_000, has_traps: false)
+    runs = fleet.map(variant => {
+      run = emulator.run(image.words, variant.features.word, edit rng, 100_000, has_traps: false)
       emulator.visits(image.words, run.trail)
     })
 
@@ -116,11 +116,11 @@ test "a real run passes a named guard on its way to a guarded use" {
     fleet = random_firmware.fleet(edit rng, 6)
     found = merged_graph(image, fleet, [contexts.usual_chains, 0, 1, 2][seed % 4])
     for address, named in find(found, fleet, verdicts.find_sites(image, found)) {
-      for position, model in fleet {
-        run = emulator.run(image.words, model.features.word, edit rng, 400, has_traps: false)
+      for position, variant in fleet {
+        run = emulator.run(image.words, variant.features.word, edit rng, 400, has_traps: false)
         trail = followed_part(found, position, run.trail)
         first = trail.find(Int(address)) else continue
-        expect not emulator.lacks(model.features.word, image.words[address])
+        expect not emulator.lacks(variant.features.word, image.words[address])
         expect named.any(guard => trail[..first].has(Int(guard)))
         checked += 1
       }

@@ -1,4 +1,4 @@
-// What is known about a 16-bit number on one model: its bits, and maybe a list of what it can be.
+// What is known about a 16-bit number on one variant: its bits, and maybe a list of what it can be.
 //
 // The bits are worked out as if there were no list. So a list only rules numbers out, and can be
 // dropped at any time. The main claims say that nothing rules out a number that could really occur.

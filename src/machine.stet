@@ -1,4 +1,4 @@
-// Runs one block of code on many models at once, with what's known in place of real numbers.
+// Runs one block of code on many variants at once, with what's known in place of real numbers.
 part proofs/machine
 
 import ./blocks { Block }
@@ -6,9 +6,9 @@ import ./image { Image }
 import ./instructions { Address, Condition, Instruction, Operand, Operation, Pointer, Register }
 import ./knowledge { Known, Side, any_input, exactly, may_hold, one_of, read_widely }
 import ./known_bits
-import ./models { Model, ModelSet }
 import ./ram { Addresses, Snapshot, Snapshots, Store }
 import ./values { Meeting, Value, Values, chooses, merged, unknown, zero }
+import ./variants { Variant, VariantSet }
 import ./views { View }
 
 pub const first_saved_register = 8
@@ -24,22 +24,22 @@ fn State.with_register(self, register: Register, value: Value) -> State {
   state
 }
 
-// A way out of a block, and the models that may take it.
-pub data Exit { to: Destination, models: ModelSet, state: State }
+// A way out of a block, and the variants that may take it.
+pub data Exit { to: Destination, variants: VariantSet, state: State }
 pub type Destination = jump(Address) | call(Address) | caller | unknown
 
 pub type Machine {
   pub readonly image: read Image,
-  pub readonly fleet: [Model],
+  pub readonly fleet: [Variant],
   values: Values,
   snapshots: Snapshots,
   feature_words: Value,
   step_limits: Value,
 }
-  claim @values.model_count == @fleet.size and @snapshots.fits(@values)
+  claim @values.variant_count == @fleet.size and @snapshots.fits(@values)
   claim @values.has(@step_limits)
-  claim @values.has(@feature_words) and every position, model in @fleet {
-    @values.known(@feature_words, position) == exactly(model.features.word)
+  claim @values.has(@feature_words) and every position, variant in @fleet {
+    @values.known(@feature_words, position) == exactly(variant.features.word)
   }
 
 // All that the state refers to is stored here.
@@ -58,33 +58,33 @@ pub fn Machine.made(self, state: State) -> Bool {
     and @snapshots.made(state.written)
 }
 
-// One model's part of a state. The claims below give each result from that model's part alone.
-pub spec fn Machine.view(self, state: State, model: Int) -> View {
+// One variant's part of a state. The claims below give each result from that variant's part alone.
+pub spec fn Machine.view(self, state: State, variant: Int) -> View {
   opaque
 
   claim every register in 0..16 {
-    result.registers[register] == @values.known(state.registers[register], model)
+    result.registers[register] == @values.known(state.registers[register], variant)
   }
 
   claim every address in 0..65_536 {
-    result.memory[address] == @snapshots.known(@values, state.memory, u16(address), model)
+    result.memory[address] == @snapshots.known(@values, state.memory, u16(address), variant)
   }
 
   claim every address in 0..65_536 {
-    result.written[address] == @snapshots.known(@values, state.written, u16(address), model)
+    result.written[address] == @snapshots.known(@values, state.written, u16(address), variant)
   }
 
   View {
-    registers: range_list(0, 16).map(at => @values.known(state.registers[at], model)),
+    registers: range_list(0, 16).map(at => @values.known(state.registers[at], variant)),
     memory: range_list(0, 65_536)
-      .map(at => @snapshots.known(@values, state.memory, u16(at), model)),
+      .map(at => @snapshots.known(@values, state.memory, u16(at), variant)),
     written: range_list(0, 65_536)
-      .map(at => @snapshots.known(@values, state.written, u16(at), model)),
+      .map(at => @snapshots.known(@values, state.written, u16(at), variant)),
   }
 }
 
-pub spec fn Machine.step_limit(self, model: Int) -> u16 {
-  @values.known(@step_limits, model).bits.low
+pub spec fn Machine.step_limit(self, variant: Int) -> u16 {
+  @values.known(@step_limits, variant).bits.low
 }
 
 // It has only stored more, which changes no earlier state.
@@ -95,46 +95,46 @@ pub spec fn Machine.extends(self, earlier: Machine) -> Bool {
     and @snapshots.extends(@values, earlier.snapshots, earlier.values)
 }
 
-// The model may leave the block for `to`, where `after` is known.
+// The variant may leave the block for `to`, where `after` is known.
 pub spec fn Machine.may_leave(
   self,
   block: Block,
   on_entry: State,
-  model: Int,
+  variant: Int,
   to: Destination,
   after: View,
 ) -> Bool {
-  0 <= model < @fleet.size
-    and @view(on_entry, model)
-      .may_leave(@image, @fleet[model].features, @step_limit(model), block, to, after)
+  0 <= variant < @fleet.size
+    and @view(on_entry, variant)
+      .may_leave(@image, @fleet[variant].features, @step_limit(variant), block, to, after)
 }
 
-// One of the exits takes the model to `to`, with this view.
-pub spec fn Machine.lists(self, exits: [Exit], model: Int, to: Destination, after: View) -> Bool {
+// One of the exits takes the variant to `to`, with this view.
+pub spec fn Machine.lists(self, exits: [Exit], variant: Int, to: Destination, after: View) -> Bool {
   any exit in exits {
-    exit.models.has(model) and exit.to == to and @view(exit.state, model) == after
+    exit.variants.has(variant) and exit.to == to and @view(exit.state, variant) == after
   }
 }
 
-// Each model has a limit for `Known.kept`. With a limit of 0, it keeps no lists at all.
-pub fn Machine.new(image: Image, fleet: [Model], step_limits: [u16]) -> Machine {
+// Each variant has a limit for `Known.kept`. With a limit of 0, it keeps no lists at all.
+pub fn Machine.new(image: Image, fleet: [Variant], step_limits: [u16]) -> Machine {
   from image, fleet
   claim identical(result.image, image) and identical(result.fleet, fleet)
 
   var values = Values.new(fleet.size)
-  feature_words = values.per_model(fleet.map(model => model.features.word))
-  limits = values.per_model(step_limits)
+  feature_words = values.per_variant(fleet.map(variant => variant.features.word))
+  limits = values.per_variant(step_limits)
   Machine { image, fleet, values, snapshots: Snapshots.new(), feature_words, step_limits: limits }
 }
 
-// A model runs on past an instruction that it lacks, so that its later uses are found too.
-pub fn Machine.run(edit self, block: Block, models: ModelSet, on_entry: State) -> List<Exit> {
+// A variant runs on past an instruction that it lacks, so that its later uses are found too.
+pub fn Machine.run(edit self, block: Block, variants: VariantSet, on_entry: State) -> List<Exit> {
   require @made(on_entry), block.first <= block.last
   claim @extends(old self) and every exit in result { @has(exit.state) }
-  claim every model in 0..@fleet.size {
+  claim every variant in 0..@fleet.size {
     every to: Destination, after: View {
-      @lists(result, model, to, after)
-        == (models.has(model) and (old self).may_leave(block, on_entry, model, to, after))
+      @lists(result, variant, to, after)
+        == (variants.has(variant) and (old self).may_leave(block, on_entry, variant, to, after))
     }
   }
 
@@ -145,25 +145,25 @@ pub fn Machine.run(edit self, block: Block, models: ModelSet, on_entry: State) -
       @image.instruction_at(u16(earlier)) is not none
     }
 
-    invariant every model in 0..@fleet.size {
-      if models.has(model) {
-        @view(state, model) == (old self).view(on_entry, model)
-          .run(@image, @fleet[model].features, @step_limit(model), block.first, address)
+    invariant every variant in 0..@fleet.size {
+      if variants.has(variant) {
+        @view(state, variant) == (old self).view(on_entry, variant)
+          .run(@image, @fleet[variant].features, @step_limit(variant), block.first, address)
       }
     }
 
     instruction = @image.instruction_at(u16(address)) else return []
-    state = @execute(instruction, models, state)
+    state = @execute(instruction, variants, state)
   }
 
   last = @image.instruction_at(block.last) else panic("it was just executed")
   spec before = self
-  exits = @exits(block.last, last, models, state)
-  prove every model in 0..@fleet.size {
+  exits = @exits(block.last, last, variants, state)
+  prove every variant in 0..@fleet.size {
     every to: Destination, after: View {
-      if models.has(model) {
-        (old self).may_leave(block, on_entry, model, to, after)
-          == before.view(state, model).may_go(block.last, last, to, after)
+      if variants.has(variant) {
+        (old self).may_leave(block, on_entry, variant, to, after)
+          == before.view(state, variant).may_go(block.last, last, to, after)
       }
     }
   }
@@ -171,27 +171,32 @@ pub fn Machine.run(edit self, block: Block, models: ModelSet, on_entry: State) -
   taken(self, exits)
 }
 
-// Leaves out the exits that no model takes.
+// Leaves out the exits that no variant takes.
 fn taken(_machine: Machine, take exits: List<Exit>) -> List<Exit> {
   claim every exit in result {
     any other in old exits { identical(exit, other) }
   }
 
-  claim every model: Int, to: Destination, after: View {
-    _machine.lists(result, model, to, after) == _machine.lists(old exits, model, to, after)
+  claim every variant: Int, to: Destination, after: View {
+    _machine.lists(result, variant, to, after) == _machine.lists(old exits, variant, to, after)
   }
 
-  exits.retain(exit => not exit.models.is_empty())
+  exits.retain(exit => not exit.variants.is_empty())
   exits
 }
 
-fn Machine.execute(edit self, instruction: Instruction, models: ModelSet, state: State) -> State {
+fn Machine.execute(
+  edit self,
+  instruction: Instruction,
+  variants: VariantSet,
+  state: State,
+) -> State {
   proved require @has(state)
   claim @extends(old self) and @has(result)
-  claim every model in 0..@fleet.size {
-    if models.has(model) {
-      @view(result, model) == (old self).view(state, model)
-        .execute(@image, @fleet[model].features, @step_limit(model), instruction)
+  claim every variant in 0..@fleet.size {
+    if variants.has(variant) {
+      @view(result, variant) == (old self).view(state, variant)
+        .execute(@image, @fleet[variant].features, @step_limit(variant), instruction)
     }
   }
 
@@ -200,19 +205,19 @@ fn Machine.execute(edit self, instruction: Instruction, models: ModelSet, state:
     :features(a) => (a, @feature_words)
     :has(a, feature) => (a, @values.derive(:has(feature), @feature_words, zero))
     :input(a, _, _) => (a, @values.uniform(any_input()))
-    :load(a, pointer) => (a, @load(pointer, models, state))
+    :load(a, pointer) => (a, @load(pointer, variants, state))
     :rom(a, pointer) => (a, @read_image(pointer, state))
-    :store(a, pointer) => return @store(a, pointer, models, state)
+    :store(a, pointer) => return @store(a, pointer, variants, state)
     :output(_, _, _) | :halt | :ret | :jump(_) | :call(_) | :switch(_, _) | :branch(_, _, _, _) =>
       return state
   }
 
   value = @values.derive(:keep, found, @step_limits)
-  prove every model in 0..@fleet.size {
-    if models.has(model) {
-      view = (old self).view(state, model)
-      view.set(register, @values.known(value, model))
-        == view.execute(@image, @fleet[model].features, @step_limit(model), instruction)
+  prove every variant in 0..@fleet.size {
+    if variants.has(variant) {
+      view = (old self).view(state, variant)
+      view.set(register, @values.known(value, variant))
+        == view.execute(@image, @fleet[variant].features, @step_limit(variant), instruction)
     }
   }
 
@@ -229,8 +234,9 @@ fn Machine.compute(
 ) -> Value {
   proved require @has(state)
   claim @extends(old self) and @values.has(result)
-  claim every model in 0..@fleet.size {
-    @values.known(result, model) == (old self).view(state, model).compute(operation, left, right)
+  claim every variant in 0..@fleet.size {
+    @values.known(result, variant)
+      == (old self).view(state, variant).compute(operation, left, right)
   }
 
   operand = match right {
@@ -241,26 +247,26 @@ fn Machine.compute(
   @values.derive(:compute(operation, right == :register(left)), state.registers[left], operand)
 }
 
-fn Machine.load(edit self, pointer: Pointer, models: ModelSet, state: State) -> Value {
+fn Machine.load(edit self, pointer: Pointer, variants: VariantSet, state: State) -> Value {
   proved require @has(state)
   claim @extends(old self) and @values.has(result)
-  claim every model in 0..@fleet.size {
-    if models.has(model) {
-      @values.known(result, model) == (old self).view(state, model).load(pointer)
+  claim every variant in 0..@fleet.size {
+    if variants.has(variant) {
+      @values.known(result, variant) == (old self).view(state, variant).load(pointer)
     }
   }
 
   var loaded = unknown
-  groups = @values.groups(state.registers[pointer.base], models)
+  groups = @values.groups(state.registers[pointer.base], variants)
   for index, (base, group) in groups {
     invariant @extends(old self)
       and @values.has(loaded)
       and identical(@snapshots, old @snapshots)
       and @snapshots.fits(@values)
     invariant every done in 0..index {
-      every model in 0..@fleet.size {
-        if groups[done].1.has(model) {
-          @values.known(loaded, model) == (old self).view(state, model).load(pointer)
+      every variant in 0..@fleet.size {
+        if groups[done].1.has(variant) {
+          @values.known(loaded, variant) == (old self).view(state, variant).load(pointer)
         }
       }
     }
@@ -275,9 +281,9 @@ fn Machine.load(edit self, pointer: Pointer, models: ModelSet, state: State) -> 
 fn Machine.load_at(edit self, base: Known, pointer: Pointer, state: State) -> Value {
   proved require @has(state)
   claim @extends(old self) and @values.has(result) and identical(@snapshots, old @snapshots)
-  claim every model in 0..@fleet.size {
-    view = (old self).view(state, model)
-    if view.registers[pointer.base] == base { @values.known(result, model) == view.load(pointer) }
+  claim every variant in 0..@fleet.size {
+    view = (old self).view(state, variant)
+    if view.registers[pointer.base] == base { @values.known(result, variant) == view.load(pointer) }
   }
 
   if base.choices() is some(bases) {
@@ -286,15 +292,15 @@ fn Machine.load_at(edit self, base: Known, pointer: Pointer, state: State) -> Va
 
   addresses = Addresses { base: base.bits, offset: pointer.offset }
   words = @snapshots.read(edit @values, state.memory, addresses)
-  prove every model in 0..@fleet.size {
-    view = (old self).view(state, model)
+  prove every variant in 0..@fleet.size {
+    view = (old self).view(state, variant)
     if view.registers[pointer.base] == base {
-      @values.known(words, model).bits == view.bits_at(pointer)
+      @values.known(words, variant).bits == view.bits_at(pointer)
     }
   } by {
-    view = (old self).view(state, model)
+    view = (old self).view(state, variant)
     if view.registers[pointer.base] == base {
-      bits = @values.known(words, model).bits
+      bits = @values.known(words, variant).bits
       prove view.bits_at(pointer).includes(view.bits_at(pointer)) and bits.includes(bits)
       prove view.bits_at(pointer).includes(bits)
       prove bits.includes(view.bits_at(pointer))
@@ -308,31 +314,31 @@ fn Machine.store(
   edit self,
   source: Register,
   pointer: Pointer,
-  models: ModelSet,
+  variants: VariantSet,
   before: State,
 ) -> State {
   proved require @has(before)
   claim @extends(old self) and @has(result)
-  claim every model in 0..@fleet.size {
-    view = (old self).view(before, model)
-    if models.has(model) {
-      @view(result, model) == view.store(view.registers[source], pointer)
+  claim every variant in 0..@fleet.size {
+    view = (old self).view(before, variant)
+    if variants.has(variant) {
+      @view(result, variant) == view.store(view.registers[source], pointer)
     }
   }
 
-  groups = @values.groups(before.registers[pointer.base], models)
+  groups = @values.groups(before.registers[pointer.base], variants)
 
-  // Storing on the models that aren't here too keeps a uniform column uniform.
+  // Storing on the variants that aren't here too keeps a uniform column uniform.
   if groups is [(base, _)] {
     return @store_at(source, base, pointer, copy @values.everyone, before)
   }
 
   var state = before
   for index, (base, group) in groups {
-    invariant every model in 0..@fleet.size {
-      view = (old self).view(before, model)
-      is_done = any done in 0..index { groups[done].1.has(model) }
-      @view(state, model)
+    invariant every variant in 0..@fleet.size {
+      view = (old self).view(before, variant)
+      is_done = any done in 0..index { groups[done].1.has(variant) }
+      @view(state, variant)
         == if is_done { view.store(view.registers[source], pointer) } else { view }
     }
 
@@ -348,24 +354,24 @@ fn Machine.store_at(
   source: Register,
   base: Known,
   pointer: Pointer,
-  models: ModelSet,
+  variants: VariantSet,
   state: State,
 ) -> State {
   proved require @has(state)
   claim @extends(old self) and @has(result)
-  claim every model in 0..@fleet.size {
-    view = (old self).view(state, model)
-    if not models.has(model) {
-      @view(result, model) == view
+  claim every variant in 0..@fleet.size {
+    view = (old self).view(state, variant)
+    if not variants.has(variant) {
+      @view(result, variant) == view
     } else if view.registers[pointer.base] == base {
-      @view(result, model) == view.store(view.registers[source], pointer)
+      @view(result, variant) == view.store(view.registers[source], pointer)
     }
   }
 
   store = Store {
     value: state.registers[source],
     addresses: Addresses { base: base.bits, offset: pointer.offset },
-    models,
+    variants,
   }
 
   memory = if base.narrow_choices() is some(bases) {
@@ -378,19 +384,19 @@ fn Machine.store_at(
   written = @snapshots.write(edit @values, state.written, Store { ..store, value: unknown })
   after = State { ..state, memory, written }
   proof ram.snapshot_is_kept(@snapshots, @values, midway.snapshots, midway.values, memory)
-  prove every model in 0..@fleet.size {
-    view = (old self).view(state, model)
-    if not models.has(model) {
-      @view(after, model) == view
+  prove every variant in 0..@fleet.size {
+    view = (old self).view(state, variant)
+    if not variants.has(variant) {
+      @view(after, variant) == view
     } else if view.registers[pointer.base] == base {
-      @view(after, model) == view.store(view.registers[source], pointer)
+      @view(after, variant) == view.store(view.registers[source], pointer)
     }
   } by {
-    view = (old self).view(state, model)
-    if not models.has(model) {
-      views.same_parts(@view(after, model), view)
+    view = (old self).view(state, variant)
+    if not variants.has(variant) {
+      views.same_parts(@view(after, variant), view)
     } else if view.registers[pointer.base] == base {
-      views.same_parts(@view(after, model), view.store(view.registers[source], pointer))
+      views.same_parts(@view(after, variant), view.store(view.registers[source], pointer))
     }
   }
 
@@ -399,10 +405,10 @@ fn Machine.store_at(
 
 fn Machine.read_image(edit self, pointer: Pointer, state: State) -> Value {
   claim @extends(old self) and @values.has(result)
-  claim every model in 0..@fleet.size {
-    @values.known(result, model) == views.read_image(
+  claim every variant in 0..@fleet.size {
+    @values.known(result, variant) == views.read_image(
       @image,
-      (old self).view(state, model).registers[pointer.base],
+      (old self).view(state, variant).registers[pointer.base],
       pointer.offset,
     )
   }
@@ -423,30 +429,31 @@ fn Machine.exits(
   edit self,
   pc: Address,
   instruction: Instruction,
-  models: ModelSet,
+  variants: VariantSet,
   state: State,
 ) -> List<Exit> {
   proved require @has(state)
   claim @extends(old self) and every exit in result { @has(exit.state) }
-  claim every model in 0..@fleet.size {
+  claim every variant in 0..@fleet.size {
     every to: Destination, after: View {
-      @lists(result, model, to, after)
-        == (models.has(model) and (old self).view(state, model).may_go(pc, instruction, to, after))
+      @lists(result, variant, to, after)
+        == (variants.has(variant)
+          and (old self).view(state, variant).may_go(pc, instruction, to, after))
     }
   }
 
   next = pc +% 1
   match instruction {
     :halt => []
-    :ret => [Exit { to: :caller, models, state }]
-    :jump(pointer) => @exits_through(pointer, models, state, is_call: false)
-    :call(pointer) => @exits_through(pointer, models, state, is_call: true)
+    :ret => [Exit { to: :caller, variants, state }]
+    :jump(pointer) => @exits_through(pointer, variants, state, is_call: false)
+    :call(pointer) => @exits_through(pointer, variants, state, is_call: true)
     :branch(condition, a, b, target) => [
-      @exit_if(condition, a, b, target, models, state),
-      @exit_if(condition.opposite(), a, b, next, models, state),
+      @exit_if(condition, a, b, target, variants, state),
+      @exit_if(condition.opposite(), a, b, next, variants, state),
     ]
-    :switch(index, last_case) => @cases(index, last_case, next, models, state)
-    else => [Exit { to: :jump(next), models, state }]
+    :switch(index, last_case) => @cases(index, last_case, next, variants, state)
+    else => [Exit { to: :jump(next), variants, state }]
   }
 }
 
@@ -455,16 +462,16 @@ fn Machine.cases(
   index: Register,
   last_case: u16,
   next: Address,
-  models: ModelSet,
+  variants: VariantSet,
   state: State,
 ) -> List<Exit> {
   proved require @has(state)
   claim @extends(old self) and every exit in result { @has(exit.state) }
-  claim every model in 0..@fleet.size {
+  claim every variant in 0..@fleet.size {
     every to: Destination, after: View {
-      view = (old self).view(state, model)
-      @lists(result, model, to, after)
-        == (models.has(model)
+      view = (old self).view(state, variant)
+      @lists(result, variant, to, after)
+        == (variants.has(variant)
           and to is :jump(address)
           and view.may_skip(index, last_case, address -% next)
           and after == view.skipping(index, last_case, address -% next))
@@ -477,90 +484,92 @@ fn Machine.cases(
   for skipped in first..Int(min(greatest, last_case)) + 1 {
     invariant @extends(old self) and exits.size == skipped - first and @snapshots.fits(@values)
     invariant every done, exit in exits {
-      exit.to == :jump(next +% u16(first + done)) and every model in 0..@fleet.size {
-        exit.models.has(model)
-          == (models.has(model)
-            and (old self).view(state, model).may_skip(index, last_case, u16(first + done)))
+      exit.to == :jump(next +% u16(first + done)) and every variant in 0..@fleet.size {
+        exit.variants.has(variant)
+          == (variants.has(variant)
+            and (old self).view(state, variant).may_skip(index, last_case, u16(first + done)))
       }
     }
 
     invariant every done, exit in exits {
-      @has(exit.state) and every model in 0..@fleet.size {
-        @view(exit.state, model)
-          == (old self).view(state, model).skipping(index, last_case, u16(first + done))
+      @has(exit.state) and every variant in 0..@fleet.size {
+        @view(exit.state, variant)
+          == (old self).view(state, variant).skipping(index, last_case, u16(first + done))
       }
     }
 
     spec before = self
     condition: Condition = if skipped < last_case { :equal } else { :at_least }
     number = @values.uniform(exactly(u16(skipped)))
-    passing = @where_may_hold(condition, state.registers[index], number, models)
+    passing = @where_may_hold(condition, state.registers[index], number, variants)
     proof state_is_kept(self, old self, state)
-    prove every model in 0..@fleet.size {
-      passing.has(model)
-        == (models.has(model)
-          and (old self).view(state, model).may_skip(index, last_case, u16(skipped)))
+    prove every variant in 0..@fleet.size {
+      passing.has(variant)
+        == (variants.has(variant)
+          and (old self).view(state, variant).may_skip(index, last_case, u16(skipped)))
     }
 
     after = @narrowed(state, index, condition, :left, number)
     prove @extends(before)
-    prove every model in 0..@fleet.size {
-      @view(after, model) == (old self).view(state, model).skipping(index, last_case, u16(skipped))
+    prove every variant in 0..@fleet.size {
+      @view(after, variant)
+        == (old self).view(state, variant).skipping(index, last_case, u16(skipped))
     }
 
-    exits.push(Exit { to: :jump(next +% u16(skipped)), models: passing, state: after })
+    exits.push(Exit { to: :jump(next +% u16(skipped)), variants: passing, state: after })
   }
 
-  // No model can take a case that was left out.
-  prove every model in 0..@fleet.size {
+  // No variant can take a case that was left out.
+  prove every variant in 0..@fleet.size {
     every skipped: u16 {
-      if models.has(model) and (old self).view(state, model).may_skip(index, last_case, skipped) {
+      if variants.has(variant)
+          and (old self).view(state, variant).may_skip(index, last_case, skipped) {
         exits.get(Int(skipped) - first) is some(exit)
           and exit.to == :jump(next +% skipped)
-          and exit.models.has(model)
+          and exit.variants.has(variant)
       }
     }
   } by {
-    views.case_is_in_range((old self).view(state, model), index, last_case, skipped)
+    views.case_is_in_range((old self).view(state, variant), index, last_case, skipped)
   }
 
   exits
 }
 
-// Models that have the same target take it together, whatever their other targets are.
+// Variants that have the same target take it together, whatever their other targets are.
 fn Machine.exits_through(
   edit self,
   pointer: Pointer,
-  models: ModelSet,
+  variants: VariantSet,
   state: State,
   is_call: Bool,
 ) -> List<Exit> {
   proved require @has(state)
   claim @extends(old self) and every exit in result { @has(exit.state) }
-  claim every model in 0..@fleet.size {
+  claim every variant in 0..@fleet.size {
     every to: Destination, after: View {
-      @lists(result, model, to, after)
-        == (models.has(model)
-          and (old self).view(state, model).may_go_through(pointer, is_call, to, after))
+      @lists(result, variant, to, after)
+        == (variants.has(variant)
+          and (old self).view(state, variant).may_go_through(pointer, is_call, to, after))
     }
   }
 
-  (choosers, lost) = @values.choosers(state.registers[pointer.base], models)
+  (choosers, lost) = @values.choosers(state.registers[pointer.base], variants)
   spec unsure = lost
-  var exits: List<Exit> = [Exit { to: :unknown, models: lost, state }]
+  var exits: List<Exit> = [Exit { to: :unknown, variants: lost, state }]
   bases = choosers.keys().sorted()
   for index, base in bases {
     invariant @extends(old self) and @snapshots.fits(@values) and exits.size == index + 1
     invariant exits[0].to == :unknown
-      and identical(exits[0].models, unsure)
+      and identical(exits[0].variants, unsure)
       and exits[0].state == state
     invariant every exit in exits { @has(exit.state) }
     invariant every done in 0..index {
       exit = exits[done + 1]
       target = bases[done] +% pointer.offset
-      exit.to == destination(target, is_call) and every model in 0..@fleet.size {
-        exit.models.has(model) == chooses(choosers, bases[done], model)
-          and @view(exit.state, model) == (old self).view(state, model).toward(pointer, target)
+      exit.to == destination(target, is_call) and every variant in 0..@fleet.size {
+        exit.variants.has(variant) == chooses(choosers, bases[done], variant)
+          and @view(exit.state, variant) == (old self).view(state, variant).toward(pointer, target)
       }
     }
 
@@ -570,46 +579,47 @@ fn Machine.exits_through(
     prove @extends(before) and base +% pointer.offset -% pointer.offset == base
     exits.push(Exit {
       to: destination(base +% pointer.offset, is_call),
-      models: choosers[base],
+      variants: choosers[base],
       state: aimed,
     })
   }
 
   proof state_is_kept(self, old self, state)
-  prove every model in 0..@fleet.size {
+  prove every variant in 0..@fleet.size {
     every to: Destination, after: View {
-      @lists(exits, model, to, after)
-        == (models.has(model)
-          and (old self).view(state, model).may_go_through(pointer, is_call, to, after))
+      @lists(exits, variant, to, after)
+        == (variants.has(variant)
+          and (old self).view(state, variant).may_go_through(pointer, is_call, to, after))
     }
   } by {
-    view = (old self).view(state, model)
-    prove view.registers[pointer.base] == (old @values).known(state.registers[pointer.base], model)
+    view = (old self).view(state, variant)
+    prove view.registers[pointer.base]
+      == (old @values).known(state.registers[pointer.base], variant)
     prove every at in 0..exits.size {
-      if exits[at].models.has(model)
+      if exits[at].variants.has(variant)
           and exits[at].to == to
-          and @view(exits[at].state, model) == after {
-        models.has(model) and view.may_go_through(pointer, is_call, to, after)
+          and @view(exits[at].state, variant) == after {
+        variants.has(variant) and view.may_go_through(pointer, is_call, to, after)
       }
     } by {
       if at > 0 {
         prove exits[at - 1 + 1].to == destination(bases[at - 1] +% pointer.offset, is_call)
         prove bases[at - 1] +% pointer.offset -% pointer.offset == bases[at - 1]
-        prove chooses(choosers, bases[at - 1], model)
+        prove chooses(choosers, bases[at - 1], variant)
       }
     }
 
-    if models.has(model) and view.may_go_through(pointer, is_call, to, after) {
+    if variants.has(variant) and view.may_go_through(pointer, is_call, to, after) {
       if to is :jump(target) | :call(target) {
-        prove chooses(choosers, target -% pointer.offset, model)
+        prove chooses(choosers, target -% pointer.offset, variant)
         prove every at in 0..bases.size {
-          if bases[at] == target -% pointer.offset { @lists(exits, model, to, after) }
+          if bases[at] == target -% pointer.offset { @lists(exits, variant, to, after) }
         }
       } else {
-        prove exits[0].models.has(model)
+        prove exits[0].variants.has(variant)
       }
 
-      prove @lists(exits, model, to, after)
+      prove @lists(exits, variant, to, after)
     }
   }
 
@@ -626,22 +636,22 @@ fn Machine.exit_if(
   a: Register,
   b: Register,
   target: Address,
-  models: ModelSet,
+  variants: VariantSet,
   state: State,
 ) -> Exit {
   proved require @has(state)
   claim @extends(old self) and @has(result.state) and result.to == :jump(target)
-  claim every model in 0..@fleet.size {
-    view = (old self).view(state, model)
-    result.models.has(model)
-        == (models.has(model) and may_hold(condition, view.registers[a], view.registers[b]))
-      and @view(result.state, model) == view.given(condition, a, b)
+  claim every variant in 0..@fleet.size {
+    view = (old self).view(state, variant)
+    result.variants.has(variant)
+        == (variants.has(variant) and may_hold(condition, view.registers[a], view.registers[b]))
+      and @view(result.state, variant) == view.given(condition, a, b)
   }
 
-  passing = @where_may_hold(condition, state.registers[a], state.registers[b], models)
+  passing = @where_may_hold(condition, state.registers[a], state.registers[b], variants)
   halfway = @narrowed(state, a, condition, :left, state.registers[b])
   after = @narrowed(halfway, b, condition, :right, state.registers[a])
-  Exit { to: :jump(target), models: passing, state: after }
+  Exit { to: :jump(target), variants: passing, state: after }
 }
 
 // Without this, a loop that fills a buffer would seem able to overwrite every saved test result.
@@ -655,9 +665,9 @@ fn Machine.narrowed(
 ) -> State {
   proved require @has(state)
   claim @extends(old self) and @has(result)
-  claim every model in 0..@fleet.size {
-    @view(result, model) == (old self).view(state, model)
-      .narrowed(register, condition, side, (old @values).known(other, model))
+  claim every variant in 0..@fleet.size {
+    @view(result, variant) == (old self).view(state, variant)
+      .narrowed(register, condition, side, (old @values).known(other, variant))
   }
 
   value = @values.derive(:given(condition, side), state.registers[register], other)
@@ -670,50 +680,50 @@ fn Machine.where_may_hold(
   condition: Condition,
   a: Value,
   b: Value,
-  models: ModelSet,
-) -> ModelSet {
-  @values.filter(models, a, b, (x, y) => may_hold(condition, x, y))
+  variants: VariantSet,
+) -> VariantSet {
+  @values.filter(variants, a, b, (x, y) => may_hold(condition, x, y))
 }
 
-// Returns those of the models on which the two states may have the same registers and RAM.
-pub fn Machine.may_agree(self, take models: ModelSet, a: State, b: State) -> ModelSet {
+// Returns those of the variants on which the two states may have the same registers and RAM.
+pub fn Machine.may_agree(self, take variants: VariantSet, a: State, b: State) -> VariantSet {
   for register in 0..16 {
     if a.registers[register] != b.registers[register] {
-      models = @where_bits_agree(a.registers[register], b.registers[register], models)
+      variants = @where_bits_agree(a.registers[register], b.registers[register], variants)
     }
   }
 
-  if models.is_empty() { return models }
+  if variants.is_empty() { return variants }
   for (x, y, _) in @snapshots.differences(a.memory, b.memory) {
-    models = @where_bits_agree(x, y, models)
+    variants = @where_bits_agree(x, y, variants)
   }
 
-  models
+  variants
 }
 
 // Lists are left out, or a wait that tests an input would seem to change a known number.
-fn Machine.where_bits_agree(self, a: Value, b: Value, models: ModelSet) -> ModelSet {
-  @values.filter(models, a, b, (x, y) => known_bits.may_hold(:equal, x.bits, y.bits))
+fn Machine.where_bits_agree(self, a: Value, b: Value, variants: VariantSet) -> VariantSet {
+  @values.filter(variants, a, b, (x, y) => known_bits.may_hold(:equal, x.bits, y.bits))
 }
 
-// Returns those of the models on which a caller would see a difference between two ways to return,
-// other than in these registers.
+// Returns those of the variants on which a caller would see a difference between two ways to
+// return, other than in these registers.
 pub fn Machine.differ_on_return(
   self,
-  models: ModelSet,
+  variants: VariantSet,
   before: State,
   after: State,
   overlooked: [Register],
-) -> ModelSet {
-  var differing = ModelSet.new()
+) -> VariantSet {
+  var differing = VariantSet.new()
   for register in u8(1)..first_saved_register {
     if overlooked.has(register) { continue }
     (x, y) = (before.registers[register], after.registers[register])
-    differing.add_all(@values.filter(models, x, y, (a, b) => a != b))
+    differing.add_all(@values.filter(variants, x, y, (a, b) => a != b))
   }
 
   for (x, y, mask) in @snapshots.differences(before.memory, after.memory, after.written) {
-    writing = @values.filter(models, mask, zero, (written, _) => written.bits.high != 0)
+    writing = @values.filter(variants, mask, zero, (written, _) => written.bits.high != 0)
     differing.add_all(@values.filter(writing, x, y, (a, b) => a != b))
   }
 
@@ -727,14 +737,19 @@ pub fn State.with_registers_of(self, other: State, registers: [Register]) -> Sta
   state
 }
 
-// Returns those of the models on which only bits of the register are known.
-pub fn Machine.unlisted(self, state: State, register: Register, models: ModelSet) -> ModelSet {
-  @values.filter(models, state.registers[register], zero, (known, _) => known.listing is none)
+// Returns those of the variants on which only bits of the register are known.
+pub fn Machine.unlisted(
+  self,
+  state: State,
+  register: Register,
+  variants: VariantSet,
+) -> VariantSet {
+  @values.filter(variants, state.registers[register], zero, (known, _) => known.listing is none)
 }
 
 // Returns none if the register isn't fully known.
-pub fn Machine.number_in(self, state: State, register: Register, model: Int) -> u16? {
-  @values.on(state.registers[register], model).bits.exact()
+pub fn Machine.number_in(self, state: State, register: Register, variant: Int) -> u16? {
+  @values.on(state.registers[register], variant).bits.exact()
 }
 
 // The state in which a callee begins.
@@ -745,9 +760,9 @@ pub fn State.entering(self) -> State { State { ..self, written: ram.zeros } }
 pub fn Machine.resume(edit self, at_call: State, at_return: State) -> State {
   require @made(at_call), @made(at_return)
   claim @extends(old self) and @has(result)
-  claim every model in 0..@fleet.size {
-    @view(result, model)
-      == (old self).view(at_call, model).resume((old self).view(at_return, model))
+  claim every variant in 0..@fleet.size {
+    @view(result, variant)
+      == (old self).view(at_call, variant).resume((old self).view(at_return, variant))
   }
 
   var state = at_return
@@ -757,32 +772,33 @@ pub fn Machine.resume(edit self, at_call: State, at_return: State) -> State {
   spec midway = self
   state.written = @snapshots.overlay(edit @values, written, written, at_call.written)
   proof ram.snapshot_is_kept(@snapshots, @values, midway.snapshots, midway.values, state.memory)
-  prove every model in 0..@fleet.size {
-    @view(state, model) == (old self).view(at_call, model).resume((old self).view(at_return, model))
+  prove every variant in 0..@fleet.size {
+    @view(state, variant)
+      == (old self).view(at_call, variant).resume((old self).view(at_return, variant))
   } by {
     views.same_parts(
-      @view(state, model),
-      (old self).view(at_call, model).resume((old self).view(at_return, model)),
+      @view(state, variant),
+      (old self).view(at_call, variant).resume((old self).view(at_return, variant)),
     )
   }
 
   state
 }
 
-// Makes `held` cover `incoming` too, and returns the models of which less is now known.
-pub fn Machine.merge(edit self, meeting: Meeting, edit held: State, incoming: State) -> ModelSet {
+// Makes `held` cover `incoming` too, and returns the variants of which less is now known.
+pub fn Machine.merge(edit self, meeting: Meeting, edit held: State, incoming: State) -> VariantSet {
   require @made(held), @made(incoming)
   claim @extends(old self) and @has(held)
-  claim every model in 0..@fleet.size {
-    was = (old self).view(old held, model)
-    @view(held, model) == was.merge(
-      meeting.present.has(model),
-      meeting.arriving.has(model),
-      (old self).view(incoming, model),
-    ) and result.has(model) == (meeting.present.has(model) and @view(held, model) != was)
+  claim every variant in 0..@fleet.size {
+    was = (old self).view(old held, variant)
+    @view(held, variant) == was.merge(
+      meeting.present.has(variant),
+      meeting.arriving.has(variant),
+      (old self).view(incoming, variant),
+    ) and result.has(variant) == (meeting.present.has(variant) and @view(held, variant) != was)
   }
 
-  var widened = ModelSet.new()
+  var widened = VariantSet.new()
   registers =
     merge_registers(edit @values, meeting, held.registers, incoming.registers, edit widened)
   spec early = self
@@ -796,45 +812,46 @@ pub fn Machine.merge(edit self, meeting: Meeting, edit held: State, incoming: St
     and midway.extends(old self)
     and early.extends(old self)
   prove every register in 0..16 {
-    every model: Int {
-      @values.known(registers[register], model) == early.values.known(registers[register], model)
+    every variant: Int {
+      @values.known(registers[register], variant)
+        == early.values.known(registers[register], variant)
     }
   }
 
-  prove every model in 0..@fleet.size {
-    was = (old self).view(old held, model)
-    @view(held, model) == was.merge(
-      meeting.present.has(model),
-      meeting.arriving.has(model),
-      (old self).view(incoming, model),
-    ) and widened.has(model) == (meeting.present.has(model) and @view(held, model) != was)
+  prove every variant in 0..@fleet.size {
+    was = (old self).view(old held, variant)
+    @view(held, variant) == was.merge(
+      meeting.present.has(variant),
+      meeting.arriving.has(variant),
+      (old self).view(incoming, variant),
+    ) and widened.has(variant) == (meeting.present.has(variant) and @view(held, variant) != was)
   } by {
-    was = (old self).view(old held, model)
-    now = @view(held, model)
+    was = (old self).view(old held, variant)
+    now = @view(held, variant)
     wanted = was.merge(
-      meeting.present.has(model),
-      meeting.arriving.has(model),
-      (old self).view(incoming, model),
+      meeting.present.has(variant),
+      meeting.arriving.has(variant),
+      (old self).view(incoming, variant),
     )
     prove every at in 0..16 { now.registers[at] == wanted.registers[at] }
     prove every at: u16 { now.memory[at] == wanted.memory[at] }
     prove every at: u16 { now.written[at] == wanted.written[at] }
     prove every at in 0..16 {
       (now.registers[at] == was.registers[at])
-        == (early.values.known(registers[at], model)
-          == (old @values).known((old held).registers[at], model))
+        == (early.values.known(registers[at], variant)
+          == (old @values).known((old held).registers[at], variant))
     }
 
     prove every at: u16 {
       (now.memory[at] == was.memory[at])
-        == (midway.snapshots.known(midway.values, memory, at, model)
-          == early.snapshots.known(early.values, (old held).memory, at, model))
+        == (midway.snapshots.known(midway.values, memory, at, variant)
+          == early.snapshots.known(early.values, (old held).memory, at, variant))
     }
 
     prove every at: u16 {
       (now.written[at] == was.written[at])
-        == (@snapshots.known(@values, written, at, model)
-          == midway.snapshots.known(midway.values, (old held).written, at, model))
+        == (@snapshots.known(@values, written, at, variant)
+          == midway.snapshots.known(midway.values, (old held).written, at, variant))
     }
 
     views.same_parts(now, wanted)
@@ -849,7 +866,7 @@ fn merge_registers(
   meeting: Meeting,
   held: [Value; 16],
   incoming: [Value; 16],
-  edit widened: ModelSet,
+  edit widened: VariantSet,
 ) -> [Value; 16] {
   proved require every register in 0..16 {
     values.has(held[register]) and values.has(incoming[register])
@@ -857,22 +874,23 @@ fn merge_registers(
 
   claim values.extends(old values) and every value in result { values.has(value) }
   claim every register in 0..16 {
-    every model in 0..values.model_count {
-      values.known(result[register], model) == merged(
-        meeting.present.has(model),
-        meeting.arriving.has(model),
-        (old values).known(held[register], model),
-        (old values).known(incoming[register], model),
+    every variant in 0..values.variant_count {
+      values.known(result[register], variant) == merged(
+        meeting.present.has(variant),
+        meeting.arriving.has(variant),
+        (old values).known(held[register], variant),
+        (old values).known(incoming[register], variant),
       )
     }
   }
 
-  claim every model in 0..values.model_count {
+  claim every variant in 0..values.variant_count {
     changes = any register in 0..16 {
-      values.known(result[register], model) != (old values).known(held[register], model)
+      values.known(result[register], variant) != (old values).known(held[register], variant)
     }
 
-    widened.has(model) == ((old widened).has(model) or (meeting.present.has(model) and changes))
+    widened.has(variant)
+      == ((old widened).has(variant) or (meeting.present.has(variant) and changes))
   }
 
   var registers = held
@@ -880,22 +898,23 @@ fn merge_registers(
     invariant values.extends(old values)
       and every done in 0..register { values.has(registers[done]) }
     invariant every done in 0..register {
-      every model in 0..values.model_count {
-        values.known(registers[done], model) == merged(
-          meeting.present.has(model),
-          meeting.arriving.has(model),
-          (old values).known(held[done], model),
-          (old values).known(incoming[done], model),
+      every variant in 0..values.variant_count {
+        values.known(registers[done], variant) == merged(
+          meeting.present.has(variant),
+          meeting.arriving.has(variant),
+          (old values).known(held[done], variant),
+          (old values).known(incoming[done], variant),
         )
       }
     }
 
-    invariant every model in 0..values.model_count {
+    invariant every variant in 0..values.variant_count {
       changes = any done in 0..register {
-        values.known(registers[done], model) != (old values).known(held[done], model)
+        values.known(registers[done], variant) != (old values).known(held[done], variant)
       }
 
-      widened.has(model) == ((old widened).has(model) or (meeting.present.has(model) and changes))
+      widened.has(variant)
+        == ((old widened).has(variant) or (meeting.present.has(variant) and changes))
     }
 
     registers[register] = if held[register] == incoming[register] {

@@ -242,11 +242,11 @@ test "without inputs or loops, all that's printed and the exit code match the em
       outcome = run_check(source, random_firmware.table_text(edit rng, fleet))
       shown = printed.parse(outcome.stdout)
       words = image_of(source).words
-      traps = fleet.map(model => traps_of(words, model.features.word))
+      traps = fleet.map(variant => traps_of(words, variant.features.word))
 
       expect outcome.exit_code == if traps.all(found => found.is_empty()) { 0 } else { 1 }
       if outcome.exit_code == 0 { approved_fleets += 1 } else { refused_fleets += 1 }
-      expect shown.verdicts.map(row => row.model) == fleet.map(model => model.name)
+      expect shown.verdicts.map(row => row.model) == fleet.map(variant => variant.name)
       for position, row in shown.verdicts {
         var first_traps = Map<Str, Int>()
         for address in traps[position] {
@@ -289,7 +289,7 @@ test "with inputs and loops, no model that traps is printed as safe, or lets the
       words = image_of(source).words
 
       expect outcome.exit_code == if rows.all(row => row.verdict == "safe") { 0 } else { 1 }
-      expect rows.map(row => row.model) == fleet.map(model => model.name)
+      expect rows.map(row => row.model) == fleet.map(variant => variant.name)
       for position, row in rows {
         verdicts_seen.add(row.verdict)
         for _ in 0..5 {

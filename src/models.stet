@@ -1,6 +1,5 @@
 // The table of models. It has a line such as "mini-600: mul relay" for each, and # starts a
 // comment. A mark, as in "wifi?", says that only some units have that feature.
-import bitset { BitSet }
 import unicode
 import ./features { Feature, FeatureSet }
 import ./lines
@@ -19,22 +18,6 @@ pub spec fn Row.allows(self, unit: FeatureSet) -> Bool {
       @marked.has(feature) or not unit.has(feature)
     }
   }
-}
-
-// What the analysis follows: those of a row's units that have just these features.
-pub data Model { name: Text, features: FeatureSet }
-
-// Some of the models, by their positions in the list that's analyzed.
-pub type ModelSet = BitSet
-
-pub fn both(take first: ModelSet, second: ModelSet) -> ModelSet {
-  first.retain_all(second)
-  first
-}
-
-pub fn without(take first: ModelSet, second: ModelSet) -> ModelSet {
-  first.remove_all(second)
-  first
 }
 
 pub type TableError =

@@ -1,12 +1,12 @@
 import random
-import ./fixtures { image_of, merged_graph, three_models }
+import ./fixtures { image_of, merged_graph, three_variants }
 import ./random_firmware
 import ./verdicts { find_sites }
 
-// Lists where each block begins on the basic model's path to the first hazard.
+// Lists where each block begins on the basic variant's path to the first hazard.
 fn path_in(source: Str) -> Text {
   image = image_of(source)
-  fleet = three_models()
+  fleet = three_variants()
   var found = merged_graph(image, fleet)
   target = find_sites(image, found)[0].nodes[0]
   var finder = Finder.new()
@@ -53,7 +53,7 @@ test "a path may come back through address 0" {
   expect path_in("bne r1, r0, 3; set r1, 1; jump 0; mul r1, r1, 2; halt") == "0 1 0 3"
 }
 
-test "each hazard that a model reaches has a path from reset, along that model's own edges" {
+test "each hazard that a variant reaches has a path from reset, along that variant's own edges" {
   set_time_limit(1920s)
   for seed in 0..500 {
     var rng = random.new(seed)
@@ -62,12 +62,14 @@ test "each hazard that a model reaches has a path from reset, along that model's
     fleet = random_firmware.fleet(edit rng, 3)
     var found = merged_graph(image, fleet), finder = Finder.new()
     for site in find_sites(image, found) {
-      target = site.nodes.last_where(node => found.nodes[node].entry.models.has(1)) else continue
+      target = site.nodes.last_where(node => found.nodes[node].entry.variants.has(1)) else continue
       var previous: NodeId? = none
       for step in finder.find(edit found, 1, target) {
         expect step.source() == previous and (is_wild or not step.follows_gap)
         expect if previous is some(source) {
-          found.nodes[step.node].edges_in.any(edge => edge.source == source and edge.models.has(1))
+          found.nodes[step.node].edges_in.any(
+            edge => edge.source == source and edge.variants.has(1)
+          )
         } else {
           Int(step.node) == 0
         }

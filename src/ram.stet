@@ -7,8 +7,8 @@ part proofs/ram
 import bitset { BitSet }
 import ./knowledge { Known, anything, exactly }
 import ./known_bits { KnownBits }
-import ./models { ModelSet }
 import ./values { Meeting, Value, Values, merged, unknown }
+import ./variants { VariantSet }
 
 pub type Snapshot = distinct u32
 
@@ -24,7 +24,7 @@ const full_height = 4
 const results_cached = 1 << 16
 
 type Branches = Map<[Tree; 16], ()>
-type ModelSets = Map<List<u64>, ModelSet>
+type VariantSets = Map<List<u64>, VariantSet>
 
 pub type Snapshots {
   branches: Branches,
@@ -33,7 +33,7 @@ pub type Snapshots {
   // One change meets the same subtrees in block after block, so these results are cached.
   merges: Map<Merge, Merged> = Map(),
   overlays: Map<Overlay, Tree> = Map(),
-  model_sets: ModelSets = Map(),
+  variant_sets: VariantSets = Map(),
 }
   claim has_zeros(@branches)
 
@@ -42,15 +42,15 @@ pub spec fn Snapshots.has(self, values: Values, snapshot: Snapshot) -> Bool {
   is_tree(@branches, values, u32(snapshot), full_height)
 }
 
-// What's known of one word on one model.
+// What's known of one word on one variant.
 pub spec fn Snapshots.known(
   self,
   values: Values,
   snapshot: Snapshot,
   address: u16,
-  model: Int,
+  variant: Int,
 ) -> Known {
-  word(@branches, values, u32(snapshot), full_height, address, model)
+  word(@branches, values, u32(snapshot), full_height, address, variant)
 }
 
 // Each root is a whole tree of these values, and each cached result is right for them.
@@ -58,7 +58,7 @@ pub spec fn Snapshots.fits(self, values: Values) -> Bool {
   (every root: u32 {
     if @roots.has(root) { is_tree(@branches, values, root, full_height) }
   })
-    and merges_are_right(@branches, values, @model_sets, @merges)
+    and merges_are_right(@branches, values, @variant_sets, @merges)
     and overlays_are_right(@branches, values, @overlays)
 }
 
@@ -72,9 +72,9 @@ pub spec fn Snapshots.extends(
   has_grown(@branches, values, earlier.branches, earlier_values)
 }
 
-// `present` and `arriving` are positions in `model_sets`.
+// `present` and `arriving` are positions in `variant_sets`.
 type Merge { held: Tree, incoming: Tree, height: Height, present: u32, arriving: u32 }
-type Merged { tree: Tree, widened: ModelSet }
+type Merged { tree: Tree, widened: VariantSet }
 type Overlay { mask: Tree, top: Tree, bottom: Tree, height: Height }
 
 // Every sum of `offset` and a number that `base` allows.
@@ -82,7 +82,7 @@ pub data Addresses { base: KnownBits, offset: u16 }
 
 pub spec fn Addresses.has(self, address: u16) -> Bool { @base.allows(address -% @offset) }
 
-pub data Store { value: Value, addresses: Addresses, models: read ModelSet }
+pub data Store { value: Value, addresses: Addresses, variants: read VariantSet }
 
 // What a store leaves in one word.
 pub spec fn stored(addresses: Addresses, address: u16, held: Known, value: Known) -> Known {
@@ -187,7 +187,7 @@ fn set_in(
   changed
 }
 
-// Stores the value on these models. If the address is uncertain, each word that it may be could
+// Stores the value on these variants. If the address is uncertain, each word that it may be could
 // also keep what it holds.
 pub fn Snapshots.write(
   edit self,
@@ -198,11 +198,11 @@ pub fn Snapshots.write(
   proved require @fits(values) and @has(values, snapshot) and values.has(store.value)
   claim @fits(values) and @extends(values, old self, old values) and @has(values, result)
   claim every address: u16 {
-    every model in 0..values.model_count {
-      held = (old self).known(old values, snapshot, address, model)
-      @known(values, result, address, model)
-        == if store.models.has(model) {
-          stored(store.addresses, address, held, (old values).known(store.value, model))
+    every variant in 0..values.variant_count {
+      held = (old self).known(old values, snapshot, address, variant)
+      @known(values, result, address, variant)
+        == if store.variants.has(variant) {
+          stored(store.addresses, address, held, (old values).known(store.value, variant))
         } else {
           held
         }
@@ -212,7 +212,7 @@ pub fn Snapshots.write(
   if store.addresses.base.exact() is some(base) {
     address = base +% store.addresses.offset
     held = @get(snapshot, address)
-    changed = values.select(store.models, store.value, held)
+    changed = values.select(store.variants, store.value, held)
     prove every other: u16 { store.addresses.has(other) == (other == address) }
     prove every other: u16 { agree(address, other, full_height) == (other == address) }
 
@@ -246,11 +246,11 @@ pub fn Snapshots.write_each(
   proved require @fits(values) and @has(values, snapshot) and values.has(store.value)
   claim @fits(values) and @extends(values, old self, old values) and @has(values, result)
   claim every address: u16 {
-    every model in 0..values.model_count {
-      held = (old self).known(old values, snapshot, address, model)
-      is_hit = store.models.has(model) and bases.has(address -% store.addresses.offset)
-      @known(values, result, address, model)
-        == if is_hit { held.join((old values).known(store.value, model)) } else { held }
+    every variant in 0..values.variant_count {
+      held = (old self).known(old values, snapshot, address, variant)
+      is_hit = store.variants.has(variant) and bases.has(address -% store.addresses.offset)
+      @known(values, result, address, variant)
+        == if is_hit { held.join((old values).known(store.value, variant)) } else { held }
     }
   }
 
@@ -258,12 +258,12 @@ pub fn Snapshots.write_each(
   var changed = snapshot
   for index, base in bases {
     invariant every address: u16 {
-      every model in 0..values.model_count {
-        held = (old self).known(old values, snapshot, address, model)
-        is_hit = store.models.has(model)
+      every variant in 0..values.variant_count {
+        held = (old self).known(old values, snapshot, address, variant)
+        is_hit = store.variants.has(variant)
           and any done in 0..index { bases[done] == address -% offset }
-        @known(values, changed, address, model)
-          == if is_hit { held.join((old values).known(store.value, model)) } else { held }
+        @known(values, changed, address, variant)
+          == if is_hit { held.join((old values).known(store.value, variant)) } else { held }
       }
     }
 
@@ -271,15 +271,15 @@ pub fn Snapshots.write_each(
     spec earlier = values
     value = values.join(@get(snapshot, base +% offset), store.value)
     proof snapshot_is_kept(self, values, self, earlier, changed)
-    prove every model in 0..values.model_count {
-      values.known(value, model)
-        == (old self).known(old values, snapshot, base +% offset, model)
-          .join((old values).known(store.value, model))
+    prove every variant in 0..values.variant_count {
+      values.known(value, variant)
+        == (old self).known(old values, snapshot, base +% offset, variant)
+          .join((old values).known(store.value, variant))
     }
 
     addresses = Addresses { base: known_bits.exactly(base), offset }
     prove every address: u16 { addresses.has(address) == (base == address -% offset) }
-    changed = @write(edit values, changed, Store { value, addresses, models: store.models })
+    changed = @write(edit values, changed, Store { value, addresses, variants: store.variants })
   }
 
   changed
@@ -339,7 +339,7 @@ fn write_in(
 
   if part.height == 0 {
     either = values.join(Value(part.tree), store.value)
-    changed = u32(values.select(store.models, either, Value(part.tree)))
+    changed = u32(values.select(store.variants, either, Value(part.tree)))
     return changed
   }
 
@@ -378,18 +378,20 @@ pub fn Snapshots.read_each(
 ) -> Value {
   proved require @has(values, snapshot)
   claim values.extends(old values) and values.has(result)
-  claim every model in 0..values.model_count {
-    values.known(result, model)
-      == join_first(bases.map(at => @known(old values, snapshot, at +% offset, model)), bases.size)
+  claim every variant in 0..values.variant_count {
+    values.known(result, variant) == join_first(
+      bases.map(at => @known(old values, snapshot, at +% offset, variant)),
+      bases.size,
+    )
   }
 
   var covering = unknown
   proof tree_is_kept(@branches, values, @branches, values, u32(snapshot), full_height)
   for index, base in bases {
     invariant values.extends(old values) and values.has(covering)
-    invariant every model in 0..values.model_count {
-      values.known(covering, model)
-        == join_first(bases.map(at => @known(old values, snapshot, at +% offset, model)), index)
+    invariant every variant in 0..values.variant_count {
+      values.known(covering, variant)
+        == join_first(bases.map(at => @known(old values, snapshot, at +% offset, variant)), index)
     }
 
     word = @get(snapshot, base +% offset)
@@ -422,10 +424,10 @@ pub fn Snapshots.read(
   proved require @has(values, snapshot)
   claim values.extends(old values) and values.has(result)
   claim every bound: KnownBits {
-    every model in 0..values.model_count {
-      bound.includes(values.known(result, model).bits) == every address: u16 {
+    every variant in 0..values.variant_count {
+      bound.includes(values.known(result, variant).bits) == every address: u16 {
         if addresses.has(address) {
-          bound.includes(@known(old values, snapshot, address, model).bits)
+          bound.includes(@known(old values, snapshot, address, variant).bits)
         }
       }
     }
@@ -435,8 +437,8 @@ pub fn Snapshots.read(
   var covering = @get(snapshot, first)
   prove has_grown(@branches, values, @branches, values)
   prove addresses.has(first)
-  prove every model in 0..values.model_count {
-    values.known(covering, model).bits == @known(values, snapshot, first, model).bits
+  prove every variant in 0..values.variant_count {
+    values.known(covering, variant).bits == @known(values, snapshot, first, variant).bits
   }
 
   var done = Set<Part>()
@@ -472,9 +474,9 @@ fn read_in(
     and values.has(covering)
   proved require every earlier in done {
     every bound: KnownBits {
-      every model in 0..values.model_count {
-        if bound.includes(values.known(covering, model).bits) {
-          is_within(branches, start, addresses, earlier, model, bound)
+      every variant in 0..values.variant_count {
+        if bound.includes(values.known(covering, variant).bits) {
+          is_within(branches, start, addresses, earlier, variant, bound)
         }
       }
     }
@@ -482,18 +484,18 @@ fn read_in(
 
   claim values.extends(old values) and values.has(covering)
   claim every bound: KnownBits {
-    every model in 0..values.model_count {
-      bound.includes(values.known(covering, model).bits)
-        == (bound.includes((old values).known(old covering, model).bits)
-          and is_within(branches, start, addresses, part, model, bound))
+    every variant in 0..values.variant_count {
+      bound.includes(values.known(covering, variant).bits)
+        == (bound.includes((old values).known(old covering, variant).bits)
+          and is_within(branches, start, addresses, part, variant, bound))
     }
   }
 
   claim every earlier in done {
     every bound: KnownBits {
-      every model in 0..values.model_count {
-        if bound.includes(values.known(covering, model).bits) {
-          is_within(branches, start, addresses, earlier, model, bound)
+      every variant in 0..values.variant_count {
+        if bound.includes(values.known(covering, variant).bits) {
+          is_within(branches, start, addresses, earlier, variant, bound)
         }
       }
     }
@@ -504,16 +506,16 @@ fn read_in(
   if part.height == 0 {
     covering = values.derive(:join_bits, covering, Value(part.tree))
     prove every bound: KnownBits {
-      every model in 0..values.model_count {
-        bound.includes(values.known(covering, model).bits)
-          == (bound.includes((old values).known(old covering, model).bits)
-            and bound.includes(start.known(Value(part.tree), model).bits))
+      every variant in 0..values.variant_count {
+        bound.includes(values.known(covering, variant).bits)
+          == (bound.includes((old values).known(old covering, variant).bits)
+            and bound.includes(start.known(Value(part.tree), variant).bits))
       }
     } by {
       known_bits.join_is_least(
         bound,
-        (old values).known(old covering, model).bits,
-        start.known(Value(part.tree), model).bits,
+        (old values).known(old covering, variant).bits,
+        start.known(Value(part.tree), variant).bits,
       )
     }
   } else {
@@ -522,25 +524,25 @@ fn read_in(
       invariant values.extends(old values) and values.has(covering)
       invariant every earlier in done {
         every bound: KnownBits {
-          every model in 0..values.model_count {
-            if bound.includes(values.known(covering, model).bits) {
-              is_within(branches, start, addresses, earlier, model, bound)
+          every variant in 0..values.variant_count {
+            if bound.includes(values.known(covering, variant).bits) {
+              is_within(branches, start, addresses, earlier, variant, bound)
             }
           }
         }
       }
 
       invariant every bound: KnownBits {
-        every model in 0..values.model_count {
-          bound.includes(values.known(covering, model).bits)
-            == (bound.includes((old values).known(old covering, model).bits)
+        every variant in 0..values.variant_count {
+          bound.includes(values.known(covering, variant).bits)
+            == (bound.includes((old values).known(old covering, variant).bits)
               and every i in u16(0)..index {
                 is_within(
                   branches,
                   start,
                   addresses,
                   part.below(addresses, i, children[i]),
-                  model,
+                  variant,
                   bound,
                 )
               })
@@ -552,13 +554,20 @@ fn read_in(
     }
 
     prove every bound: KnownBits {
-      every model in 0..values.model_count {
-        is_within(branches, start, addresses, part, model, bound) == every i in u16(0)..16 {
-          is_within(branches, start, addresses, part.below(addresses, i, children[i]), model, bound)
+      every variant in 0..values.variant_count {
+        is_within(branches, start, addresses, part, variant, bound) == every i in u16(0)..16 {
+          is_within(
+            branches,
+            start,
+            addresses,
+            part.below(addresses, i, children[i]),
+            variant,
+            bound,
+          )
         }
       }
     } by {
-      within_by_children(branches, start, addresses, part, model, bound)
+      within_by_children(branches, start, addresses, part, variant, bound)
     }
   }
 
@@ -572,27 +581,29 @@ pub fn Snapshots.merge(
   meeting: Meeting,
   held: Snapshot,
   incoming: Snapshot,
-  edit widened: ModelSet,
+  edit widened: VariantSet,
 ) -> Snapshot {
   proved require @fits(values) and @has(values, held) and @has(values, incoming)
   claim @fits(values) and @extends(values, old self, old values) and @has(values, result)
   claim every address: u16 {
-    every model in 0..values.model_count {
-      @known(values, result, address, model) == merged(
-        meeting.present.has(model),
-        meeting.arriving.has(model),
-        (old self).known(old values, held, address, model),
-        (old self).known(old values, incoming, address, model),
+    every variant in 0..values.variant_count {
+      @known(values, result, address, variant) == merged(
+        meeting.present.has(variant),
+        meeting.arriving.has(variant),
+        (old self).known(old values, held, address, variant),
+        (old self).known(old values, incoming, address, variant),
       )
     }
   }
 
-  claim every model in 0..values.model_count {
+  claim every variant in 0..values.variant_count {
     changes = any address: u16 {
-      @known(values, result, address, model) != (old self).known(old values, held, address, model)
+      @known(values, result, address, variant)
+        != (old self).known(old values, held, address, variant)
     }
 
-    widened.has(model) == ((old widened).has(model) or (meeting.present.has(model) and changes))
+    widened.has(variant)
+      == ((old widened).has(variant) or (meeting.present.has(variant) and changes))
   }
 
   if held == incoming { return held }
@@ -602,43 +613,46 @@ pub fn Snapshots.merge(
     held: u32(held),
     incoming: u32(incoming),
     height: full_height,
-    present: position_of(edit @model_sets, meeting.present),
-    arriving: position_of(edit @model_sets, meeting.arriving),
+    present: position_of(edit @variant_sets, meeting.present),
+    arriving: position_of(edit @variant_sets, meeting.arriving),
   }
 
-  proof merges_outlast_new_sets(@branches, values, @model_sets, old @model_sets, @merges)
-  tree = merge_in(edit @branches, edit values, @model_sets, edit @merges, tops, edit widened)
+  proof merges_outlast_new_sets(@branches, values, @variant_sets, old @variant_sets, @merges)
+  tree = merge_in(edit @branches, edit values, @variant_sets, edit @merges, tops, edit widened)
   @root(tree)
 }
 
-fn position_of(edit sets: ModelSets, models: ModelSet) -> u32 {
+fn position_of(edit sets: VariantSets, variants: VariantSet) -> u32 {
   claim starts_with_sets(sets, old sets) and result < sets.size
-  claim every model: Int { sets.value_at(result).has(model) == models.has(model) }
+  claim every variant: Int { sets.value_at(result).has(variant) == variants.has(variant) }
 
-  position = sets.position(models.key()) else sets.position_or_insert(models.key(), models)
+  position = sets.position(variants.key()) else sets.position_or_insert(variants.key(), variants)
 
   // Proofs can't see that only equal sets share a key.
   found = sets.value_at(position)
-  if not (found.has_all(models) and models.has_all(found)) { panic("two sets have the same key") }
+  if not (found.has_all(variants) and variants.has_all(found)) {
+    panic("two sets have the same key")
+  }
+
   u32(position)
 }
 
 fn merge_in(
   edit branches: Branches,
   edit values: Values,
-  sets: ModelSets,
+  sets: VariantSets,
   edit merges: Map<Merge, Merged>,
   merge: Merge,
-  edit widened: ModelSet,
+  edit widened: VariantSet,
 ) -> Tree {
   proved require merges_are_right(branches, values, sets, merges)
     and can_merge(branches, values, sets, merge)
   claim merges_are_right(branches, values, sets, merges)
     and has_grown(branches, values, old branches, old values)
   claim is_merged(branches, values, sets, merge, result)
-  claim every model in 0..values.model_count {
-    widened.has(model)
-      == ((old widened).has(model) or widens(old branches, old values, sets, merge, model))
+  claim every variant in 0..values.variant_count {
+    widened.has(variant)
+      == ((old widened).has(variant) or widens(old branches, old values, sets, merge, variant))
   }
 
   if merges.get(merge) is some(known) {
@@ -646,7 +660,7 @@ fn merge_in(
     return known.tree
   }
 
-  var widened_here = ModelSet.new()
+  var widened_here = VariantSet.new()
   tree = if merge.height == 0 {
     meeting = Meeting {
       present: sets.value_at(merge.present),
@@ -655,8 +669,8 @@ fn merge_in(
 
     value = u32(values.merge(meeting, Value(merge.held), Value(merge.incoming), edit widened_here))
     prove is_merged(branches, values, sets, merge, value)
-    prove every model in 0..values.model_count {
-      widened_here.has(model) == widens(old branches, old values, sets, merge, model)
+    prove every variant in 0..values.variant_count {
+      widened_here.has(variant) == widens(old branches, old values, sets, merge, variant)
     }
 
     value
@@ -670,18 +684,18 @@ fn merge_in(
         is_merged(branches, values, sets, merge.below(old branches, i), children[i])
       }
 
-      invariant every model in 0..values.model_count {
-        widened_here.has(model) == any i in u16(0)..index {
-          widens(old branches, old values, sets, merge.below(old branches, i), model)
+      invariant every variant in 0..values.variant_count {
+        widened_here.has(variant) == any i in u16(0)..index {
+          widens(old branches, old values, sets, merge.below(old branches, i), variant)
         }
       }
 
       spec part = merge.below(old branches, index)
-      prove every model in 0..values.model_count {
-        widens(branches, values, sets, part, model)
-          == widens(old branches, old values, sets, part, model)
+      prove every variant in 0..values.variant_count {
+        widens(branches, values, sets, part, variant)
+          == widens(old branches, old values, sets, part, variant)
       } by {
-        widening_is_kept(branches, values, old branches, old values, sets, part, model)
+        widening_is_kept(branches, values, old branches, old values, sets, part, variant)
       }
 
       if children[index] == offered[index] {
@@ -704,19 +718,19 @@ fn merge_in(
     joined = branch(edit branches, children)
     prove has_grown(branches, values, earlier, values)
     proof branch_is_merged(branches, values, sets, merge, joined)
-    prove every model in 0..values.model_count {
-      widened_here.has(model) == widens(old branches, old values, sets, merge, model)
+    prove every variant in 0..values.variant_count {
+      widened_here.has(variant) == widens(old branches, old values, sets, merge, variant)
     } by {
-      widening_by_children(old branches, old values, sets, merge, model)
+      widening_by_children(old branches, old values, sets, merge, variant)
     }
 
     joined
   }
 
-  prove every model in 0..values.model_count {
-    widened_here.has(model) == widens(branches, values, sets, merge, model)
+  prove every variant in 0..values.variant_count {
+    widened_here.has(variant) == widens(branches, values, sets, merge, variant)
   } by {
-    widening_is_kept(branches, values, old branches, old values, sets, merge, model)
+    widening_is_kept(branches, values, old branches, old values, sets, merge, variant)
   }
 
   widened.add_all(widened_here)
@@ -740,11 +754,11 @@ pub fn Snapshots.overlay(
   proved require @fits(values) and @has(values, mask) and @has(values, top) and @has(values, bottom)
   claim @fits(values) and @extends(values, old self, old values) and @has(values, result)
   claim every address: u16 {
-    every model in 0..values.model_count {
-      @known(values, result, address, model) == overlaid(
-        (old self).known(old values, mask, address, model),
-        (old self).known(old values, top, address, model),
-        (old self).known(old values, bottom, address, model),
+    every variant in 0..values.variant_count {
+      @known(values, result, address, variant) == overlaid(
+        (old self).known(old values, mask, address, variant),
+        (old self).known(old values, top, address, variant),
+        (old self).known(old values, bottom, address, variant),
       )
     }
   }
@@ -823,9 +837,9 @@ pub proof fn snapshot_is_kept(
 
   about snapshots.extends(values, earlier, earlier_values), earlier.has(earlier_values, snapshot)
   claim snapshots.has(values, snapshot)
-  claim every address: u16, model: Int {
-    snapshots.known(values, snapshot, address, model)
-      == earlier.known(earlier_values, snapshot, address, model)
+  claim every address: u16, variant: Int {
+    snapshots.known(values, snapshot, address, variant)
+      == earlier.known(earlier_values, snapshot, address, variant)
   }
 }
 
@@ -840,8 +854,8 @@ pub proof fn new_values_fit(snapshots: Snapshots, values: Values, earlier: Value
 
 pub proof fn zeros_are_zero(snapshots: Snapshots, values: Values) {
   claim snapshots.has(values, zeros)
-  claim every address: u16, model: Int {
-    snapshots.known(values, zeros, address, model) == exactly(0)
+  claim every address: u16, variant: Int {
+    snapshots.known(values, zeros, address, variant) == exactly(0)
   }
 
   zero_tree(snapshots.branches, values, full_height)

@@ -21,7 +21,7 @@ test "a write changes just the addresses that a pointer may have" (
   updated = snapshots.write(edit values, zeros, Store {
     value: unknown,
     addresses: Addresses { base, offset },
-    models: ModelSet.of([0]),
+    variants: VariantSet.of([0]),
   })
 
   for probe in probes + [a, b, a & b, a | b, a +% 1, b -% 1, a +% 16, b -% 256] {
@@ -37,7 +37,7 @@ test "a buffer may cross any boundary, and its neighbors are left alone" {
   updated = snapshots.write(edit values, zeros, Store {
     value: unknown,
     addresses: buffer,
-    models: ModelSet.of([0]),
+    variants: VariantSet.of([0]),
   })
 
   for address in 0..65_536 {
@@ -60,15 +60,15 @@ test "a read covers every word that it may be of" {
   expect values.on(value, 0).bits == KnownBits { low: 0x11, high: 0x13 }
 }
 
-test "a merge keeps the models apart" {
-  var snapshots = Snapshots.new(), values = Values.new(3), widened = ModelSet.new()
+test "a merge keeps the variants apart" {
+  var snapshots = Snapshots.new(), values = Values.new(3), widened = VariantSet.new()
   one = values.uniform(exactly(1))
   incoming = snapshots.set(values, zeros, 0x1234, one)
-  present = ModelSet.of([0, 1])
-  arriving = ModelSet.of([1, 2])
+  present = VariantSet.of([0, 1])
+  arriving = VariantSet.of([1, 2])
   merged =
     snapshots.merge(edit values, Meeting { present, arriving }, zeros, incoming, edit widened)
-  expect [0, 1, 2].map(model => values.on(snapshots.get(merged, 0x1234), model))
+  expect [0, 1, 2].map(variant => values.on(snapshots.get(merged, 0x1234), variant))
     == [exactly(0), Known { bits: KnownBits { low: 0, high: 1 } }, exactly(1)]
   expect widened.list() == [1]
   expect snapshots.set(values, merged, 0x1234, zero) == zeros

@@ -5,25 +5,25 @@ import ./contexts
 import ./emulator
 import ./features { Feature, FeatureSet }
 import ./instructions { Device, Operation }
-import ./models { Model }
+import ./variants { Variant }
 
-pub fn fleet(edit rng: Rng, size: Size) -> List<Model> {
-  List.filled_by(size, position => Model {
+pub fn fleet(edit rng: Rng, size: Size) -> List<Variant> {
+  List.filled_by(size, position => Variant {
     name: "m{position}",
     features: FeatureSet { word: u16.wrap(rng.next() | rng.next()) },
   })
 }
 
 // Writes the fleet as a person might, with comments, blank lines and features in any order.
-pub fn table_text(edit rng: Rng, listed: [Model]) -> Text {
+pub fn table_text(edit rng: Rng, listed: [Variant]) -> Text {
   names = emulator.feature_names.words().list()
   var text = ""
-  for model in listed {
-    var bits = List.filled_by(16, bit => bit).filter(bit => (model.features.word >> bit) & 1 == 1)
+  for variant in listed {
+    var bits = List.filled_by(16, bit => bit).filter(bit => (variant.features.word >> bit) & 1 == 1)
     rng.shuffle(edit bits)
     gap = " ".repeat(1 + rng.below(2))
     ending = ["\n", "\r\n", " # wifi: clock\n", "\n\n"][rng.below(4)]
-    text.add("{model.name}:{gap}{bits.map(bit => names[bit]).join(gap)}{ending}")
+    text.add("{variant.name}:{gap}{bits.map(bit => names[bit]).join(gap)}{ending}")
   }
 
   text
@@ -32,7 +32,7 @@ pub fn table_text(edit rng: Rng, listed: [Model]) -> Text {
 // A tame program reads no input, and only jumps forward. A wild one has inputs, loops, recursion
 // and jumps to anywhere. A forked one is tame, except that its first routine branches on inputs,
 // each of which is tested just once. A crowded one is tame, and is called by a call whose chains
-// some models have used up.
+// some variants have used up.
 pub type Kind = tame | forked | crowded | wild
 
 const crowding_size = Int(contexts.usual_chains) + 8

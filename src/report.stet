@@ -7,9 +7,10 @@ import ./graph { Graph }
 import ./guards
 import ./image { Image }
 import ./instructions { Address, address_text }
-import ./models { ModelSet, Row }
+import ./models { Row }
 import ./paths { Finder, Step }
 import ./processor { never_traps }
+import ./variants { VariantSet }
 import ./verdicts { Hazard, Site, Verdict, find_sites, judge, worst }
 
 pub type Report {
@@ -38,8 +39,8 @@ pub fn Report.new(image: Image, fleet: Fleet) -> Report {
   var graph = analysis.explore(image, fleet.variants)
   var sites = find_sites(image, graph)
   judged = judge(sites, fleet.variants)
-  prove every position, model in fleet.variants {
-    if judged[position] == :safe { never_traps(image, model.features) }
+  prove every position, variant in fleet.variants {
+    if judged[position] == :safe { never_traps(image, variant.features) }
   } by {
     verdicts.harmless_sites_never_trap(sites, graph, position)
   }
@@ -63,14 +64,16 @@ pub fn Report.write<E>(edit self, write: fn(Str) fails E) {
   write("\nOptional instructions\n{@use_table()}")
   var finder = Finder.new()
   for site in @sites {
-    stopped = @models_stopped_by(site)
-    model = stopped.first() else continue
-    path = finder.find(edit @graph, model, site.first_node(@graph, model))
+    stopped = @variants_stopped_by(site)
+    variant = stopped.first() else continue
+    path = finder.find(edit @graph, variant, site.first_node(@graph, variant))
     write(
       "\n{address_text(site.address)}  {@disassemble(site.address)}: {hazard_text(site.hazard)}\n"
     )
     write("  Affects {@fleet.names_of(stopped).join(", ")}\n")
-    write("  Path from reset on {@fleet.variants[model].name}:\n{@path_table(path, site.address)}")
+    write(
+      "  Path from reset on {@fleet.variants[variant].name}:\n{@path_table(path, site.address)}"
+    )
   }
 }
 
@@ -102,7 +105,7 @@ fn hazard_text(hazard: Hazard) -> Text {
 }
 
 fn Report.use_table(self) -> Text {
-  var lost = ModelSet.new()
+  var lost = VariantSet.new()
   for site in @sites {
     if site.hazard == :unknown_target { lost.add_all(site.reached_by) }
   }
@@ -121,16 +124,16 @@ fn Report.use_table(self) -> Text {
   if rows.is_empty() { "  none\n" } else { aligned(rows) }
 }
 
-// A model that's `lost` reaches an unknown target, which could be this site.
-fn Report.status(self, site: Site, lost: ModelSet) -> Text {
-  if not @models_stopped_by(site).is_empty() { return "UNGUARDED" }
+// A variant that's `lost` reaches an unknown target, which could be this site.
+fn Report.status(self, site: Site, lost: VariantSet) -> Text {
+  if not @variants_stopped_by(site).is_empty() { return "UNGUARDED" }
 
   doubt = ", unless an unknown target leads to it"
   if site.reached_by.is_empty() {
     return "no listed model reaches it{if lost.is_empty() { "" } else { doubt }}"
   }
 
-  if @fleet.variants.all(model => site.hazard.is_harmless_to(model)) {
+  if @fleet.variants.all(variant => site.hazard.is_harmless_to(variant)) {
     return "every listed model has it"
   }
 
@@ -140,7 +143,7 @@ fn Report.status(self, site: Site, lost: ModelSet) -> Text {
   "guarded by {named}{if is_certain { "" } else { doubt }}"
 }
 
-fn Report.models_stopped_by(self, site: Site) -> List<Size> {
+fn Report.variants_stopped_by(self, site: Site) -> List<Size> {
   site.reached_by.list()
     .filter(position => site.counts_against(position, @fleet.variants[position]))
 }

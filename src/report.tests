@@ -86,12 +86,12 @@ test "no real run contradicts what's printed about a use" {
     fleet = random_firmware.fleet(edit rng, 4)
     uses = printed.parse(report_on(source, random_firmware.table_text(edit rng, fleet))).uses
     words = image_of(source).words
-    for model in fleet {
-      trail = emulator.run(words, model.features.word, edit rng, 400, has_traps: false).trail
+    for variant in fleet {
+      trail = emulator.run(words, variant.features.word, edit rng, 400, has_traps: false).trail
       for use in uses {
         if not trail.has(use.address) or use.status.contains("unless") { continue }
         expect use.status != "no listed model reaches it"
-        if emulator.lacks(model.features.word, words[use.address]) {
+        if emulator.lacks(variant.features.word, words[use.address]) {
           expect use.status == "UNGUARDED"
         }
 
@@ -162,9 +162,9 @@ test "a real run takes each printed path that has no gap" {
     ).problems {
       expect problem.path is not none or seed % 8 != 0
       path = problem.path else continue
-      model = fleet.first_where(listed => listed.name == problem.model) else panic("it's listed")
+      variant = fleet.first_where(listed => listed.name == problem.model) else panic("it's listed")
       script = inputs_for(words, path)
-      run = emulator.run(words, model.features.word, edit rng, 100_000, has_traps: false, script)
+      run = emulator.run(words, variant.features.word, edit rng, 100_000, has_traps: false, script)
       visits = emulator.visits(words, run.trail)
       expect any end in 0..visits.size {
         visits[end].address == problem.address and is_shown_by(words, visits[..=end], path)

@@ -13,51 +13,51 @@ import ./graph { NodeId, Place }
 import ./image { Image }
 import ./instructions { Address, Register }
 import ./machine { first_saved_register }
-import ./models { ModelSet, both }
+import ./variants { VariantSet, both }
 
 // A call is made twice in a round: with a new state, and again when its callee has returned.
 const calls_before_rest: u8 = 2 * 20
 const calls_after_change: u8 = 2 * 4
 
 pub type Rests {
-  listing: ModelSet,  // Only these models keep lists, and so only they rest.
-  model_count: Size,
+  listing: VariantSet,  // Only these variants keep lists, and so only they rest.
+  variant_count: Size,
   // For each register that carries results, the addresses from which a routine may go on to use it.
   users: List<(Register, BitSet)>,
   calls: Map<(NodeId, Context), Call> = Map(),
 }
 
-// `left` says how many more times each model makes the call before its callee rests.
-type Call { target: Address, left: List<u8>, rested: ModelSet = ModelSet.new() }
+// `left` says how many more times each variant makes the call before its callee rests.
+type Call { target: Address, left: List<u8>, rested: VariantSet = VariantSet.new() }
 
-pub fn Rests.new(image: Image, model_count: Size, listing: ModelSet) -> Rests {
+pub fn Rests.new(image: Image, variant_count: Size, listing: VariantSet) -> Rests {
   carriers: List<Register> = List.filled_by(first_saved_register - 1, at => Register(at + 1))
   users = if listing.is_empty() { [] } else { flow.users(image, carriers) }
-  Rests { listing, model_count, users }
+  Rests { listing, variant_count, users }
 }
 
-// Returns the models on which the callee rests. The call isn't counted on those that are still
+// Returns the variants on which the callee rests. The call isn't counted on those that are still
 // `behind` with an earlier one, since it adds nothing to their work.
 pub fn Rests.count(
   edit self,
   source: NodeId,
   callee: Place,
-  models: ModelSet,
-  behind: ModelSet,
-) -> ModelSet {
-  var resting = ModelSet.new()
-  if not models.has_any(@listing) { return resting }
+  variants: VariantSet,
+  behind: VariantSet,
+) -> VariantSet {
+  var resting = VariantSet.new()
+  if not variants.has_any(@listing) { return resting }
 
   edit call = @calls.get_or_insert_by((source, callee.context), () => Call {
     target: callee.address,
-    left: List.filled(@model_count, calls_before_rest),
+    left: List.filled(@variant_count, calls_before_rest),
   })
 
-  for model in both(copy models, @listing).list() {
-    if call.left[model] == 0 {
-      resting.add(model)
-    } else if not behind.has(model) {
-      call.left[model] -= 1
+  for variant in both(copy variants, @listing).list() {
+    if call.left[variant] == 0 {
+      resting.add(variant)
+    } else if not behind.has(variant) {
+      call.left[variant] -= 1
     }
   }
 
@@ -70,21 +70,21 @@ pub fn Rests.left_alone(self, routine: Address) -> List<Register> {
   @users.filter_map(((register, using)) => if using.has(routine) { none } else { register })
 }
 
-// Call this when a callee has a new way to return. Of the models that have ever let it rest, it
+// Call this when a callee has a new way to return. Of the variants that have ever let it rest, it
 // wakes those that `changing` returns, given the registers to overlook. Returns them all.
 pub fn Rests.wake(
   edit self,
   source: NodeId,
   callee: Context,
-  models: ModelSet,
-  changing: fn(ModelSet, [Register]) -> ModelSet,
-) -> ModelSet {
-  known = @calls.get((source, callee)) else return ModelSet.new()
-  rested = both(copy known.rested, models)
+  variants: VariantSet,
+  changing: fn(VariantSet, [Register]) -> VariantSet,
+) -> VariantSet {
+  known = @calls.get((source, callee)) else return VariantSet.new()
+  rested = both(copy known.rested, variants)
   if rested.is_empty() { return rested }
 
-  for model in changing(rested, @left_alone(known.target)).list() {
-    @calls[(source, callee)].left[model] = calls_after_change
+  for variant in changing(rested, @left_alone(known.target)).list() {
+    @calls[(source, callee)].left[variant] = calls_after_change
   }
 
   rested

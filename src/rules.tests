@@ -7,9 +7,9 @@ import ./features { FeatureSet }
 import ./fixtures { followed_part, image_of, merged_graph }
 import ./graph { Graph }
 import ./image { Image }
-import ./models { Model }
 import ./paths
 import ./random_firmware
+import ./variants { Variant }
 import ./verdicts { find_sites, judge }
 
 const programs = 4000
@@ -17,22 +17,22 @@ const programs = 4000
 // Small programs seldom share a context unless the limit is small too.
 fn chains(seed: Int) -> u16 { [contexts.usual_chains, 0, 1, 2][seed % 4] }
 
-fn addresses_reached(found: Graph, model: Int) -> Set<Int> {
+fn addresses_reached(found: Graph, variant: Int) -> Set<Int> {
   var reached = Set<Int>()
   for node in found.nodes {
-    if not node.entry.models.has(model) { continue }
+    if not node.entry.variants.has(variant) { continue }
     for address in node.block.first..=node.block.last { reached.add(address) }
   }
 
   reached
 }
 
-// Returns where each block begins on the path to the last site that the model reaches.
-fn last_path(image: Image, edit found: Graph, model: Size) -> List<u16> {
+// Returns where each block begins on the path to the last site that the variant reaches.
+fn last_path(image: Image, edit found: Graph, variant: Size) -> List<u16> {
   sites = find_sites(image, found)
-  site = sites.last_where(candidate => candidate.reached_by.has(model)) else return []
+  site = sites.last_where(candidate => candidate.reached_by.has(variant)) else return []
   var finder = paths.Finder.new()
-  steps = finder.find(edit found, model, site.first_node(found, model))
+  steps = finder.find(edit found, variant, site.first_node(found, variant))
   steps.map(step => found.nodes[step.node].block.first)
 }
 
@@ -101,7 +101,7 @@ test "a model isn't approved for a word that it traps on" (
   feature_word: u16,
 ) {
   image = Image.parse([fields[0], fields[1], fields[2], opcode, 0, 0, 0, 1])
-  fleet = [Model { name: "only", features: FeatureSet { word: feature_word } }]
+  fleet = [Variant { name: "only", features: FeatureSet { word: feature_word } }]
   var rng = random.new(0)
   if emulator.run(image.words, feature_word, edit rng, 10).trapped {
     expect judge(find_sites(image, analysis.explore(image, fleet)), fleet) == [:unsafe]

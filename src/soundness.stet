@@ -6,97 +6,97 @@ import ./machine { Destination }
 import ./processor { Frame, Processor, Ram }
 import ./views { View }
 
-// The model enters a block that has this address.
-pub spec fn visits(found: Graph, model: Int, address: Address) -> Bool {
+// The variant enters a block that has this address.
+pub spec fn visits(found: Graph, variant: Int, address: Address) -> Bool {
   any node in found.nodes {
-    node.entry.models.has(model) and node.block.first <= address <= node.block.last
+    node.entry.variants.has(variant) and node.block.first <= address <= node.block.last
   }
 }
 
-pub spec fn loses(found: Graph, model: Int, address: Address) -> Bool {
-  any node in found.nodes { node.lost.has(model) and node.block.last == address }
+pub spec fn loses(found: Graph, variant: Int, address: Address) -> Bool {
+  any node in found.nodes { node.lost.has(variant) and node.block.last == address }
 }
 
-// The graph is finished, and knows the target of each jump and call that the model reaches.
-pub spec fn is_complete_for(found: Graph, model: Int) -> Bool {
-  found.is_finished() and 0 <= model < found.machine.fleet.size and every address: Address {
-    not (loses(found, model, address)
+// The graph is finished, and knows the target of each jump and call that the variant reaches.
+pub spec fn is_complete_for(found: Graph, variant: Int) -> Bool {
+  found.is_finished() and 0 <= variant < found.machine.fleet.size and every address: Address {
+    not (loses(found, variant, address)
       and found.machine.image.instruction_at(address) is some(:jump(_) | :call(_)))
   }
 }
 
-pub proof fn every_run_is_visited(found: Graph, model: Int, inputs: [u16]) {
-  require is_complete_for(found, model)
+pub proof fn every_run_is_visited(found: Graph, variant: Int, inputs: [u16]) {
+  require is_complete_for(found, variant)
   claim visits(
     found,
-    model,
-    processor.after(found.machine.image, found.machine.fleet[model].features, inputs).pc,
+    variant,
+    processor.after(found.machine.image, found.machine.fleet[variant].features, inputs).pc,
   )
 
-  every_run_is_covered(found, model, inputs)
+  every_run_is_covered(found, variant, inputs)
 }
 
-// The node's block may end by taking the model to this target.
-pub spec fn leads_to(found: Graph, id: NodeId, model: Int, target: Address) -> Bool {
+// The node's block may end by taking the variant to this target.
+pub spec fn leads_to(found: Graph, id: NodeId, variant: Int, target: Address) -> Bool {
   any view: View {
-    found.may_leave(id, model, :jump(target), view)
-      or found.may_leave(id, model, :call(target), view)
+    found.may_leave(id, variant, :jump(target), view)
+      or found.may_leave(id, variant, :call(target), view)
   }
 }
 
-pub proof fn every_target_is_found(found: Graph, model: Int, inputs: [u16]) {
-  require is_complete_for(found, model)
+pub proof fn every_target_is_found(found: Graph, variant: Int, inputs: [u16]) {
+  require is_complete_for(found, variant)
   claim {
-    real = processor.after(found.machine.image, found.machine.fleet[model].features, inputs)
+    real = processor.after(found.machine.image, found.machine.fleet[variant].features, inputs)
     if real.chosen_target(found.machine.image) is some(target) {
       any id: NodeId {
         found.node(id) is some(node)
           and node.block.last == real.pc
-          and leads_to(found, id, model, target)
+          and leads_to(found, id, variant, target)
       }
     } else {
       true
     }
   }
 
-  real = processor.after(found.machine.image, found.machine.fleet[model].features, inputs)
-  every_run_is_covered(found, model, inputs)
+  real = processor.after(found.machine.image, found.machine.fleet[variant].features, inputs)
+  every_run_is_covered(found, variant, inputs)
   if real.chosen_target(found.machine.image) is some(target) {
     prove every id: NodeId {
-      if is_in(found, model, id, real) {
+      if is_in(found, variant, id, real) {
         found.node(id) is some(node)
           and node.block.last == real.pc
-          and leads_to(found, id, model, target)
+          and leads_to(found, id, variant, target)
       }
     } by {
-      target_is_found(found, model, id, real, target)
+      target_is_found(found, variant, id, real, target)
     }
   }
 }
 
-proof fn target_is_found(found: Graph, model: Int, id: NodeId, real: Processor, target: Address) {
-  require is_complete_for(found, model), is_in(found, model, id, real)
+proof fn target_is_found(found: Graph, variant: Int, id: NodeId, real: Processor, target: Address) {
+  require is_complete_for(found, variant), is_in(found, variant, id, real)
   require real.chosen_target(found.machine.image) == target
   claim found.node(id) is some(node)
     and node.block.last == real.pc
-    and leads_to(found, id, model, target)
+    and leads_to(found, id, variant, target)
 
-  (image, features) = (found.machine.image, found.machine.fleet[model].features)
+  (image, features) = (found.machine.image, found.machine.fleet[variant].features)
   if found.node(id) is some(node)
-      and found.entry(id, model) is some(entered)
+      and found.entry(id, variant) is some(entered)
       and image.instruction_at(real.pc) is some(instruction)
       and instruction is :jump(pointer) | :call(pointer) {
     prove node.block.runs_straight(image)
     prove node.block.last == real.pc
-    step_limit = found.machine.step_limit(model)
+    step_limit = found.machine.step_limit(variant)
     view = entered.run(image, features, step_limit, node.block.first, real.pc + 1)
     prove view == entered.run(image, features, step_limit, node.block.first, real.pc)
     prove every to: Destination, after: View {
-      if view.may_go(real.pc, instruction, to, after) { found.may_leave(id, model, to, after) }
+      if view.may_go(real.pc, instruction, to, after) { found.may_leave(id, variant, to, after) }
     }
 
-    prove found.is_settled(id, model)
-    prove not found.follows(id, model, :unknown, view)
+    prove found.is_settled(id, variant)
+    prove not found.follows(id, variant, :unknown, view)
     prove not view.may_go(real.pc, instruction, :unknown, view)
     prove view.registers[pointer.base].allows(real.core.registers[pointer.base])
     prove target -% pointer.offset == real.core.registers[pointer.base]
@@ -111,92 +111,94 @@ spec fn ram_at_call(stack: [Frame]) -> Ram {
 }
 
 // The graph follows each call on the stack, and the last one into this context.
-spec fn is_called(found: Graph, model: Int, context: Context, stack: [Frame]) -> Bool {
+spec fn is_called(found: Graph, variant: Int, context: Context, stack: [Frame]) -> Bool {
   frame = stack.last() else return true
   outer = stack[..stack.size - 1]
-  0 <= model < found.machine.fleet.size and any id: NodeId {
+  0 <= variant < found.machine.fleet.size and any id: NodeId {
     found.node(id) is some(node)
       and node.block.last == frame.call
-      and is_called(found, model, node.context, outer)
+      and is_called(found, variant, node.context, outer)
       and any target: Address, view: View {
-        found.follows_call(id, model, target, view, context)
+        found.follows_call(id, variant, target, view, context)
           and view.covers(frame.caller, ram_at_call(outer))
       }
   }
 }
 
-spec fn is_in(found: Graph, model: Int, id: NodeId, real: Processor) -> Bool {
+spec fn is_in(found: Graph, variant: Int, id: NodeId, real: Processor) -> Bool {
   opaque
-  0 <= model < found.machine.fleet.size
+  0 <= variant < found.machine.fleet.size
     and found.node(id) is some(node)
-    and found.entry(id, model) is some(entered)
+    and found.entry(id, variant) is some(entered)
     and node.block.first <= real.pc <= node.block.last
     and entered.run(
       found.machine.image,
-      found.machine.fleet[model].features,
-      found.machine.step_limit(model),
+      found.machine.fleet[variant].features,
+      found.machine.step_limit(variant),
       node.block.first,
       real.pc,
     ).covers(real.core, ram_at_call(real.stack))
-    and is_called(found, model, node.context, real.stack)
+    and is_called(found, variant, node.context, real.stack)
 }
 
-spec fn is_covered(found: Graph, model: Int, real: Processor) -> Bool {
-  any id: NodeId { is_in(found, model, id, real) }
+spec fn is_covered(found: Graph, variant: Int, real: Processor) -> Bool {
+  any id: NodeId { is_in(found, variant, id, real) }
 }
 
-proof fn every_run_is_covered(found: Graph, model: Int, inputs: [u16]) {
-  require is_complete_for(found, model)
+proof fn every_run_is_covered(found: Graph, variant: Int, inputs: [u16]) {
+  require is_complete_for(found, variant)
   claim is_covered(
     found,
-    model,
-    processor.after(found.machine.image, found.machine.fleet[model].features, inputs),
+    variant,
+    processor.after(found.machine.image, found.machine.fleet[variant].features, inputs),
   )
 
-  (image, features) = (found.machine.image, found.machine.fleet[model].features)
+  (image, features) = (found.machine.image, found.machine.fleet[variant].features)
   if inputs.last() is some(input) {
     earlier = inputs[..inputs.size - 1]
     real = processor.after(image, features, earlier)
-    every_run_is_covered(found, model, earlier)
+    every_run_is_covered(found, variant, earlier)
     prove every id: NodeId {
-      if is_in(found, model, id, real) {
-        is_covered(found, model, real.step(image, features, input))
+      if is_in(found, variant, id, real) {
+        is_covered(found, variant, real.step(image, features, input))
       }
     } by {
-      step_is_covered(found, model, id, real, input)
+      step_is_covered(found, variant, id, real, input)
     }
   } else {
     views.reset_is_covered()
-    lands(found, model, graph.start, views.at_reset(), processor.after(image, features, inputs))
+    lands(found, variant, graph.start, views.at_reset(), processor.after(image, features, inputs))
   }
 }
 
-proof fn lands(found: Graph, model: Int, place: Place, view: View, real: Processor) {
-  require is_complete_for(found, model), found.reaches(place, model, view), real.pc == place.address
+proof fn lands(found: Graph, variant: Int, place: Place, view: View, real: Processor) {
+  require is_complete_for(found, variant),
+    found.reaches(place, variant, view),
+    real.pc == place.address
   require view.covers(real.core, ram_at_call(real.stack)),
-    is_called(found, model, place.context, real.stack)
-  claim is_covered(found, model, real)
+    is_called(found, variant, place.context, real.stack)
+  claim is_covered(found, variant, real)
 
   prove every pass: Pass?, id: NodeId {
-    if found.node_ids.get((place, pass)) == id and found.holds(id, model, view) {
-      is_in(found, model, id, real)
+    if found.node_ids.get((place, pass)) == id and found.holds(id, variant, view) {
+      is_in(found, variant, id, real)
     }
   }
 }
 
-proof fn step_is_covered(found: Graph, model: Int, id: NodeId, real: Processor, input: u16) {
-  require is_complete_for(found, model), is_in(found, model, id, real)
+proof fn step_is_covered(found: Graph, variant: Int, id: NodeId, real: Processor, input: u16) {
+  require is_complete_for(found, variant), is_in(found, variant, id, real)
   claim is_covered(
     found,
-    model,
-    real.step(found.machine.image, found.machine.fleet[model].features, input),
+    variant,
+    real.step(found.machine.image, found.machine.fleet[variant].features, input),
   )
 
-  (image, features) = (found.machine.image, found.machine.fleet[model].features)
+  (image, features) = (found.machine.image, found.machine.fleet[variant].features)
   if found.node(id) is some(node)
-      and found.entry(id, model) is some(entered)
+      and found.entry(id, variant) is some(entered)
       and image.instruction_at(real.pc) is some(instruction) {
-    step_limit = found.machine.step_limit(model)
+    step_limit = found.machine.step_limit(variant)
     before = entered.run(image, features, step_limit, node.block.first, real.pc)
     view = entered.run(image, features, step_limit, node.block.first, real.pc + 1)
     core = real.core.execute(image, features, instruction, input)
@@ -207,13 +209,13 @@ proof fn step_is_covered(found: Graph, model: Int, id: NodeId, real: Processor, 
     )
     prove node.block.runs_straight(image)
     if real.pc < node.block.last {
-      prove is_in(found, model, id, next)
+      prove is_in(found, variant, id, next)
     } else {
-      prove found.is_settled(id, model)
+      prove found.is_settled(id, variant)
       prove every to: Destination, after: View {
-        if view.may_go(real.pc, instruction, to, after) { found.follows(id, model, to, after) }
+        if view.may_go(real.pc, instruction, to, after) { found.follows(id, variant, to, after) }
       } by {
-        prove found.may_leave(id, model, to, after)
+        prove found.may_leave(id, variant, to, after)
       }
 
       prove not view.may_go(real.pc, instruction, :unknown, view)
@@ -221,22 +223,28 @@ proof fn step_is_covered(found: Graph, model: Int, id: NodeId, real: Processor, 
       match instruction {
         :halt => {}
         :ret => {
-          if real.stack.size > 0 { return_is_covered(found, model, id, view, real, next) }
+          if real.stack.size > 0 { return_is_covered(found, variant, id, view, real, next) }
         }
         :call(pointer) => {
           target = core.address(pointer)
           aimed = view.toward(pointer, target)
           views.call_is_covered(view, core, at_call, pointer)
-          prove found.follows(id, model, :call(target), aimed)
+          prove found.follows(id, variant, :call(target), aimed)
           prove next.stack[..next.stack.size - 1] == real.stack
             and ram_at_call(next.stack) == core.ram
           prove every callee: Context {
-            if found.follows_call(id, model, target, aimed, callee) {
-              is_covered(found, model, next)
+            if found.follows_call(id, variant, target, aimed, callee) {
+              is_covered(found, variant, next)
             }
           } by {
             // The run enters the callee in the context that the graph gave this call.
-            lands(found, model, Place { context: callee, address: target }, aimed.entering(), next)
+            lands(
+              found,
+              variant,
+              Place { context: callee, address: target },
+              aimed.entering(),
+              next,
+            )
           }
         }
         else => {
@@ -244,10 +252,10 @@ proof fn step_is_covered(found: Graph, model: Int, id: NodeId, real: Processor, 
           prove every after: View {
             if view.may_go(real.pc, instruction, :jump(next.pc), after)
                 and after.covers(core, at_call) {
-              is_covered(found, model, next)
+              is_covered(found, variant, next)
             }
           } by {
-            lands(found, model, Place { context: node.context, address: next.pc }, after, next)
+            lands(found, variant, Place { context: node.context, address: next.pc }, after, next)
           }
         }
       }
@@ -257,16 +265,16 @@ proof fn step_is_covered(found: Graph, model: Int, id: NodeId, real: Processor, 
 
 proof fn return_is_covered(
   found: Graph,
-  model: Int,
+  variant: Int,
   id: NodeId,
   view: View,
   real: Processor,
   next: Processor,
 ) {
-  require is_complete_for(found, model),
-    found.follows(id, model, :caller, view),
+  require is_complete_for(found, variant),
+    found.follows(id, variant, :caller, view),
     view.covers(real.core, ram_at_call(real.stack))
-  require found.node(id) is some(node) and is_called(found, model, node.context, real.stack)
+  require found.node(id) is some(node) and is_called(found, variant, node.context, real.stack)
   require real.stack.last() is some(frame)
     and next == Processor {
       pc: frame.call +% 1,
@@ -274,24 +282,24 @@ proof fn return_is_covered(
       stack: real.stack[..real.stack.size - 1],
     }
 
-  claim is_covered(found, model, next)
+  claim is_covered(found, variant, next)
 
   if found.node(id) is some(callee) and real.stack.last() is some(top) {
     prove every source: NodeId, target: Address, outer: View {
-      if found.follows_call(source, model, target, outer, callee.context)
+      if found.follows_call(source, variant, target, outer, callee.context)
           and found.node(source) is some(caller)
           and caller.block.last == top.call
           and outer.covers(top.caller, ram_at_call(next.stack))
-          and is_called(found, model, caller.context, next.stack) {
-        is_covered(found, model, next)
+          and is_called(found, variant, caller.context, next.stack) {
+        is_covered(found, variant, next)
       }
     } by {
-      prove views.has(found.return_view(callee.context, model), view)
-        and not found.waits(source, model)
-      if found.return_view(callee.context, model) is some(at_return)
+      prove views.has(found.return_view(callee.context, variant), view)
+        and not found.waits(source, variant)
+      if found.return_view(callee.context, variant) is some(at_return)
           and found.node(source) is some(calling) {
         views.return_is_covered(outer, top.caller, ram_at_call(next.stack), at_return, real.core)
-        lands(found, model, calling.after_call(), outer.resume(at_return), next)
+        lands(found, variant, calling.after_call(), outer.resume(at_return), next)
       }
     }
   }

@@ -8,45 +8,45 @@ import ./graph { Graph, Node, NodeId }
 import ./image { Image }
 import ./instructions { Address, address_text }
 import ./machine { Destination, Exit }
-import ./models { ModelSet }
 import ./processor { Run }
 import ./soundness { leads_to }
+import ./variants { VariantSet }
 import ./views { View }
 
 pub type Targets { image: read Image, fleet: read Fleet, by_address: ByAddress }
 
 type ByAddress = Map<Address, Ways>
 
-// The models that go from one instruction to each target, and to one that isn't known.
-type Ways { known: Map<Address, ModelSet> = Map(), unknown: ModelSet = ModelSet.new() }
+// The variants that go from one instruction to each target, and to one that isn't known.
+type Ways { known: Map<Address, VariantSet> = Map(), unknown: VariantSet = VariantSet.new() }
 
-spec fn lists(by_address: ByAddress, address: Address, model: Int, target: Address) -> Bool {
+spec fn lists(by_address: ByAddress, address: Address, variant: Int, target: Address) -> Bool {
   by_address.get(address) is some(ways)
-    and ways.known.get(target) is some(models)
-    and models.has(model)
+    and ways.known.get(target) is some(variants)
+    and variants.has(variant)
 }
 
-spec fn is_unknown(by_address: ByAddress, address: Address, model: Int) -> Bool {
-  by_address.get(address) is some(ways) and ways.unknown.has(model)
+spec fn is_unknown(by_address: ByAddress, address: Address, variant: Int) -> Bool {
+  by_address.get(address) is some(ways) and ways.unknown.has(variant)
 }
 
 spec fn lists_every_target(
   by_address: ByAddress,
   image: Image,
-  model: Int,
+  variant: Int,
   features: FeatureSet,
 ) -> Bool {
   every run: Run {
     real = processor.after(image, features, run.inputs)
-    if real.chosen_target(image) is some(target) { lists(by_address, real.pc, model, target) }
+    if real.chosen_target(image) is some(target) { lists(by_address, real.pc, variant, target) }
   }
 }
 
 pub fn Targets.new(image: Image, fleet: Fleet) -> Targets {
-  // Unless one of a model's lists is unknown, each target that any run on it takes is listed.
-  claim every position, model in fleet.variants {
+  // Unless one of a variant's lists is unknown, each target that any run on it takes is listed.
+  claim every position, variant in fleet.variants {
     (any address: Address { is_unknown(result.by_address, address, position) })
-      or lists_every_target(result.by_address, image, position, model.features)
+      or lists_every_target(result.by_address, image, position, variant.features)
   }
 
   // So unless one of a row's is, each unit that it allows has its targets in one of the row's
@@ -66,9 +66,9 @@ pub fn Targets.new(image: Image, fleet: Fleet) -> Targets {
   graph = analysis.explore(image, fleet.variants)
   spec found = graph
   by_address = find(graph)
-  prove every position, model in fleet.variants {
+  prove every position, variant in fleet.variants {
     if every address: Address { not is_unknown(by_address, address, position) } {
-      lists_every_target(by_address, image, position, model.features)
+      lists_every_target(by_address, image, position, variant.features)
     }
   } by {
     no_target_is_missed(by_address, found, position)
@@ -92,15 +92,15 @@ fn find(take graph: Graph) -> ByAddress {
     }
 
     if not node.lost.is_empty() { add_unknown(edit by_address, node.block.last, node.lost) }
-    if node.entry.models.is_empty() or runner.image.steering_register(node.block.last) is none {
+    if node.entry.variants.is_empty() or runner.image.steering_register(node.block.last) is none {
       continue
     }
 
     spec before = runner
-    exits = runner.run(node.block, node.entry.models, node.entry.state)
+    exits = runner.run(node.block, node.entry.variants, node.entry.state)
     add_exits(edit by_address, node.block.last, exits)
-    prove every model: Int, to: Destination, view: View {
-      if found.may_leave(id, model, to, view) { runner.lists(exits, model, to, view) }
+    prove every variant: Int, to: Destination, view: View {
+      if found.may_leave(id, variant, to, view) { runner.lists(exits, variant, to, view) }
     } by {
       machine.state_is_kept(before, found.machine, node.entry.state)
     }
@@ -111,21 +111,21 @@ fn find(take graph: Graph) -> ByAddress {
   by_address
 }
 
-fn add_unknown(edit by_address: ByAddress, address: Address, models: ModelSet) {
+fn add_unknown(edit by_address: ByAddress, address: Address, variants: VariantSet) {
   claim keeps(by_address, old by_address)
-  claim every model: Int {
-    if models.has(model) { is_unknown(by_address, address, model) }
+  claim every variant: Int {
+    if variants.has(variant) { is_unknown(by_address, address, variant) }
   }
 
-  by_address.get_or_insert(address, Ways {}).unknown.add_all(models)
+  by_address.get_or_insert(address, Ways {}).unknown.add_all(variants)
 }
 
 fn add_exits(edit by_address: ByAddress, address: Address, exits: [Exit]) {
   claim keeps(by_address, old by_address)
   claim every exit in exits {
-    every model: Int {
-      if exit.models.has(model) and exit.to is :jump(target) | :call(target) {
-        lists(by_address, address, model, target)
+    every variant: Int {
+      if exit.variants.has(variant) and exit.to is :jump(target) | :call(target) {
+        lists(by_address, address, variant, target)
       }
     }
   }
@@ -133,16 +133,16 @@ fn add_exits(edit by_address: ByAddress, address: Address, exits: [Exit]) {
   for index, exit in exits {
     invariant keeps(by_address, old by_address)
     invariant every done in 0..index {
-      every model: Int {
-        if exits[done].models.has(model) and exits[done].to is :jump(target) | :call(target) {
-          lists(by_address, address, model, target)
+      every variant: Int {
+        if exits[done].variants.has(variant) and exits[done].to is :jump(target) | :call(target) {
+          lists(by_address, address, variant, target)
         }
       }
     }
 
     :jump(target) | :call(target) = exit.to else continue
     edit ways = by_address.get_or_insert(address, Ways {})
-    ways.known.get_or_insert(target, ModelSet.new()).add_all(exit.models)
+    ways.known.get_or_insert(target, VariantSet.new()).add_all(exit.variants)
   }
 }
 
@@ -166,7 +166,8 @@ pub fn Targets.write<E>(self, write: fn(Str) fails E) {
 
 // Returns one list for all of a row's variants, or none if they don't reach the instruction.
 fn Ways.list_on(self, variants: [Size]) -> Text? {
-  if variants.any(model => @unknown.has(model)) { return "unknown" }
-  taken = @known.keys().filter(target => variants.any(model => @known[target].has(model))).sorted()
+  if variants.any(variant => @unknown.has(variant)) { return "unknown" }
+  taken =
+    @known.keys().filter(target => variants.any(variant => @known[target].has(variant))).sorted()
   if taken.is_empty() { none } else { taken.map(target => address_text(target)).join(" ") }
 }

@@ -1,9 +1,9 @@
 import random
 import ./emulator
 import ./fixtures { image_of, targets_in }
-import ./models { Model }
 import ./random_firmware
 import ./table_firmware
+import ./variants { Variant }
 import ./verdicts { find_sites, judge }
 
 test "only a jump or call through a register that some model reaches is listed" {
@@ -38,12 +38,12 @@ test "one unknown way makes a model's whole list unknown" {
 }
 
 // A few chains are enough to share contexts, and keep tangled recursion quick.
-fn search(image: Image, fleet: [Model], seed: Int) -> Graph {
+fn search(image: Image, fleet: [Variant], seed: Int) -> Graph {
   analysis.explore(image, fleet, u16(seed % 3))
 }
 
-fn lists_on(by_address: Map<Address, Ways>, model: Size) -> Map<Address, Text> {
-  Map.of_pairs(by_address.filter_map((address, ways) => (address, try ways.list_on([model]))))
+fn lists_on(by_address: Map<Address, Ways>, variant: Size) -> Map<Address, Text> {
+  Map.of_pairs(by_address.filter_map((address, ways) => (address, try ways.list_on([variant]))))
 }
 
 test "unless one of a model's lists is unknown, each target that a real run takes is listed" {
@@ -54,10 +54,11 @@ test "unless one of a model's lists is unknown, each target that a real run take
     image = image_of(table_firmware.wild_source(edit rng))
     fleet = random_firmware.fleet(edit rng, 3)
     by_address = find(search(image, fleet, seed))
-    for position, model in fleet {
+    for position, variant in fleet {
       lists = lists_on(by_address, position)
       if lists.any((_, list) => list == "unknown") { continue }
-      trail = emulator.run(image.words, model.features.word, edit rng, 400, has_traps: false).trail
+      trail =
+        emulator.run(image.words, variant.features.word, edit rng, 400, has_traps: false).trail
       for step in 1..trail.size {
         word = image.words[trail[step - 1]]
         if word >> 24 is not 0x03 | 0x04 or (word >> 16) & 15 == 0 { continue }

@@ -1,29 +1,29 @@
-// Finds the places that could stop a model, and judges each model by those that it reaches.
+// Finds the places that could stop a variant, and judges each variant by those that it reaches.
 import ./features { Feature }
 import ./graph { Graph, Node, NodeId }
 import ./image { Image }
 import ./instructions { Address }
-import ./models { Model, ModelSet }
 import ./processor { Run, can_run, never_traps }
 import ./soundness { loses, visits }
+import ./variants { Variant, VariantSet }
 
 pub type Hazard = needs(Feature) | invalid_word | unknown_target
 
-pub fn Hazard.is_harmless_to(self, model: Model) -> Bool {
-  self is :needs(feature) and model.features.has(feature)
+pub fn Hazard.is_harmless_to(self, variant: Variant) -> Bool {
+  self is :needs(feature) and variant.features.has(feature)
 }
 
-// `nodes` are those in which the models of `reached_by` meet the hazard.
+// `nodes` are those in which the variants of `reached_by` meet the hazard.
 pub data Site {
   address: Address,
   hazard: Hazard,
-  reached_by: ModelSet = ModelSet.new(),
+  reached_by: VariantSet = VariantSet.new(),
   nodes: List<NodeId> = [],
 }
 
 pub type Verdict = safe | unsafe | unknown
 
-// A model that comes to this address would be stopped there, unless it has some feature.
+// A variant that comes to this address would be stopped there, unless it has some feature.
 spec fn is_hazard(image: Image, address: Address) -> Bool {
   instruction = image.instruction_at(address) else return true
   instruction.needs() is not none
@@ -38,20 +38,21 @@ spec fn Site.fits(self, image: Image) -> Bool {
   needed_at(image, @address) == if @hazard is :needs(feature) { some(feature) } else { none }
 }
 
-spec fn is_listed(sites: [Site], address: Address, model: Int) -> Bool {
-  any site in sites { site.address == address and site.reached_by.has(model) }
+spec fn is_listed(sites: [Site], address: Address, variant: Int) -> Bool {
+  any site in sites { site.address == address and site.reached_by.has(variant) }
 }
 
-// Every optional instruction has a site, and so does each hazard that the graph has a model reach.
+// Every optional instruction has a site, and so does each hazard that the graph has a variant
+// reach.
 pub spec fn lists_all(sites: [Site], image: Image, graph: Graph) -> Bool {
   (every site in sites { site.fits(image) })
     and (every address: Address {
       needed_at(image, address) is none or any site in sites { site.address == address }
     })
-    and every address: Address, model: Int {
-      if loses(graph, model, address)
-          or (visits(graph, model, address) and is_hazard(image, address)) {
-        is_listed(sites, address, model)
+    and every address: Address, variant: Int {
+      if loses(graph, variant, address)
+          or (visits(graph, variant, address) and is_hazard(image, address)) {
+        is_listed(sites, address, variant)
       }
     }
 }
@@ -79,8 +80,8 @@ pub fn find_sites(image: Image, graph: Graph) -> List<Site> {
     any _, other in sites { identical(other, site) }
   }
 
-  prove every address: Address, model: Int {
-    if has_model(sites, address, model) { is_listed(listed, address, model) }
+  prove every address: Address, variant: Int {
+    if has_variant(sites, address, variant) { is_listed(listed, address, variant) }
   }
 
   listed
@@ -92,24 +93,24 @@ spec fn are_keyed(sites: Sites, image: Image) -> Bool {
   every address, site in sites { site.address == address and site.fits(image) }
 }
 
-spec fn has_model(sites: Sites, address: Address, model: Int) -> Bool {
-  sites.get(address) is some(site) and site.reached_by.has(model)
+spec fn has_variant(sites: Sites, address: Address, variant: Int) -> Bool {
+  sites.get(address) is some(site) and site.reached_by.has(variant)
 }
 
 spec fn keeps(sites: Sites, earlier: Sites) -> Bool {
   (every address: Address { sites.has(address) or not earlier.has(address) })
-    and every address: Address, model: Int {
-      if has_model(earlier, address, model) { has_model(sites, address, model) }
+    and every address: Address, variant: Int {
+      if has_variant(earlier, address, variant) { has_variant(sites, address, variant) }
     }
 }
 
 spec fn records(sites: Sites, image: Image, node: Node) -> Bool {
-  every address: Address, model: Int {
-    is_met = node.entry.models.has(model)
+  every address: Address, variant: Int {
+    is_met = node.entry.variants.has(variant)
       and node.block.first <= address <= node.block.last
       and is_hazard(image, address)
-    if is_met or (node.lost.has(model) and address == node.block.last) {
-      has_model(sites, address, model)
+    if is_met or (node.lost.has(variant) and address == node.block.last) {
+      has_variant(sites, address, variant)
     }
   }
 }
@@ -137,16 +138,16 @@ fn record_node(edit sites: Sites, image: Image, id: NodeId, node: Node) {
   claim are_keyed(sites, image) and keeps(sites, old sites) and records(sites, image, node)
 
   for at in Int(node.block.first)..Int(node.block.last) + 1 {
-    invariant every address: Address, model: Int {
-      if node.entry.models.has(model)
+    invariant every address: Address, variant: Int {
+      if node.entry.variants.has(variant)
           and node.block.first <= address < at
           and is_hazard(image, address) {
-        has_model(sites, address, model)
+        has_variant(sites, address, variant)
       }
     }
 
     if hazard_at(image, u16(at)) is some(hazard) {
-      record(edit sites, image, u16(at), hazard, id, node.entry.models)
+      record(edit sites, image, u16(at), hazard, id, node.entry.variants)
     }
   }
 
@@ -173,30 +174,33 @@ fn record(
   address: Address,
   hazard: Hazard,
   node: NodeId,
-  models: ModelSet,
+  variants: VariantSet,
 ) {
   proved require are_keyed(sites, _image) and Site { address, hazard }.fits(_image)
   claim are_keyed(sites, _image) and keeps(sites, old sites)
-  claim every model: Int {
-    if models.has(model) { has_model(sites, address, model) }
+  claim every variant: Int {
+    if variants.has(variant) { has_variant(sites, address, variant) }
   }
 
   edit site = sites.get_or_insert(address, Site { address, hazard })
-  site.reached_by.add_all(models)
+  site.reached_by.add_all(variants)
   site.nodes.push(node)
 }
 
 // The rule that an approval rests on.
-pub proof fn harmless_sites_never_trap(sites: [Site], graph: Graph, model: Int) {
+pub proof fn harmless_sites_never_trap(sites: [Site], graph: Graph, variant: Int) {
   require graph.is_finished(),
     lists_all(sites, graph.machine.image, graph),
-    0 <= model < graph.machine.fleet.size
-  require every site in sites { not site.counts_against(model, graph.machine.fleet[model]) }
-  claim never_traps(graph.machine.image, graph.machine.fleet[model].features)
+    0 <= variant < graph.machine.fleet.size
+  require every site in sites {
+    not site.counts_against(variant, graph.machine.fleet[variant])
+  }
 
-  (image, features) = (graph.machine.image, graph.machine.fleet[model].features)
+  claim never_traps(graph.machine.image, graph.machine.fleet[variant].features)
+
+  (image, features) = (graph.machine.image, graph.machine.fleet[variant].features)
   prove every address: Address {
-    if is_listed(sites, address, model) {
+    if is_listed(sites, address, variant) {
       needed_at(image, address) is some(feature) and features.has(feature)
     }
   }
@@ -204,23 +208,23 @@ pub proof fn harmless_sites_never_trap(sites: [Site], graph: Graph, model: Int) 
   prove every run: Run {
     can_run(image, features, processor.after(image, features, run.inputs).pc)
   } by {
-    soundness.every_run_is_visited(graph, model, run.inputs)
+    soundness.every_run_is_visited(graph, variant, run.inputs)
   }
 }
 
-// Returns true if the model at this position can't be approved because of this site.
-pub fn Site.counts_against(self, position: Int, model: Model) -> Bool {
-  @reached_by.has(position) and not @hazard.is_harmless_to(model)
+// Returns true if the variant at this position can't be approved because of this site.
+pub fn Site.counts_against(self, position: Int, variant: Variant) -> Bool {
+  @reached_by.has(position) and not @hazard.is_harmless_to(variant)
 }
 
-// Chooses a node in which the model meets the hazard. It's the same whichever others are listed.
+// Chooses a node in which the variant meets the hazard. It's the same whichever others are listed.
 pub fn Site.first_node(self, graph: Graph, position: Int) -> NodeId {
   var candidates = @nodes.filter(id => {
     node = graph.nodes[id]
     if @hazard == :unknown_target {
       node.lost.has(position)
     } else {
-      node.entry.models.has(position)
+      node.entry.variants.has(position)
     }
   })
 
@@ -228,13 +232,13 @@ pub fn Site.first_node(self, graph: Graph, position: Int) -> NodeId {
   candidates[0]
 }
 
-// Returns the models' verdicts, in order.
-pub fn judge(sites: [Site], fleet: [Model]) -> List<Verdict> {
+// Returns the variants' verdicts, in order.
+pub fn judge(sites: [Site], fleet: [Variant]) -> List<Verdict> {
   claim result.size == fleet.size
-  claim every position, model in fleet {
+  claim every position, variant in fleet {
     (result[position] == :safe) == every site in sites {
       if site.reached_by.has(position) {
-        site.hazard is :needs(feature) and model.features.has(feature)
+        site.hazard is :needs(feature) and variant.features.has(feature)
       }
     }
   }
@@ -250,15 +254,15 @@ pub fn worst(verdicts: [Verdict]) -> Verdict {
   if verdicts.has(:unsafe) { :unsafe } else if verdicts.has(:unknown) { :unknown } else { :safe }
 }
 
-fn verdict(sites: [Site], position: Int, model: Model) -> Verdict {
-  // A model is never called unsafe just because the analysis lost its way.
+fn verdict(sites: [Site], position: Int, variant: Variant) -> Verdict {
+  // A variant is never called unsafe just because the analysis lost its way.
   claim (result == :unsafe) == any site in sites {
-    site.counts_against(position, model) and site.hazard != :unknown_target
+    site.counts_against(position, variant) and site.hazard != :unknown_target
   }
 
-  if sites.any(site => site.counts_against(position, model) and site.hazard != :unknown_target) {
+  if sites.any(site => site.counts_against(position, variant) and site.hazard != :unknown_target) {
     :unsafe
-  } else if sites.any(site => site.counts_against(position, model)) {
+  } else if sites.any(site => site.counts_against(position, variant)) {
     :unknown
   } else {
     :safe

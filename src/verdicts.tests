@@ -1,12 +1,12 @@
 import ./analysis
-import ./fixtures { image_of, three_models }
+import ./fixtures { image_of, three_variants }
 
 fn sites_in(source: Str) -> List<Site> {
   image = image_of(source)
-  find_sites(image, analysis.explore(image, three_models()))
+  find_sites(image, analysis.explore(image, three_variants()))
 }
 
-fn verdicts_on(source: Str) -> List<Verdict> { judge(sites_in(source), three_models()) }
+fn verdicts_on(source: Str) -> List<Verdict> { judge(sites_in(source), three_variants()) }
 
 test "a model is unsafe if it reaches an instruction or a device that it lacks" {
   expect verdicts_on("in r1, meter, 0; halt") == [:safe, :safe, :safe]

@@ -1,7 +1,7 @@
-// What the analysis does for one model, with no sharing and no other models. It's never built.
+// What the analysis does for one variant, with no sharing and no other variants. It's never built.
 //
-// The machine is proved to do just this for each model, whatever the others hold. The lemmas at the
-// end show that it covers what the real processor does.
+// The machine is proved to do just this for each variant, whatever the others hold. The lemmas at
+// the end show that it covers what the real processor does.
 import ./blocks { Block }
 import ./features { FeatureSet }
 import ./image { Image }
@@ -13,7 +13,7 @@ import ./processor { Core, Ram }
 import ./ram { Addresses, join_first, overlaid, stored }
 import ./values { merged }
 
-// One model's part of a `machine.State`.
+// One variant's part of a `machine.State`.
 pub spec data View { registers: [Known], memory: [Known], written: [Known] }
   where registers.size == 16 and memory.size == 65_536 and written.size == 65_536
 
@@ -191,7 +191,7 @@ pub proof fn case_is_in_range(view: View, index: Register, last_case: u16, skipp
   }
 }
 
-// Having executed the instruction at `pc`, the model may go to `to`, where `after` is known.
+// Having executed the instruction at `pc`, the variant may go to `to`, where `after` is known.
 pub spec fn View.may_go(
   self,
   pc: Address,
@@ -221,7 +221,7 @@ pub spec fn View.may_go(
   }
 }
 
-// A model that enters the block with this view may leave it for `to`, where `after` is known.
+// A variant that enters the block with this view may leave it for `to`, where `after` is known.
 pub spec fn View.may_leave(
   self,
   image: Image,
@@ -265,7 +265,7 @@ pub spec fn View.join(self, other: View) -> View {
   }
 }
 
-// What's known after a merge, of a model that was there already, or that arrives, or both.
+// What's known after a merge, of a variant that was there already, or that arrives, or both.
 pub spec fn View.merge(self, is_present: Bool, arrives: Bool, incoming: View) -> View {
   claim every at in 0..16 {
     result.registers[at] == merged(is_present, arrives, @registers[at], incoming.registers[at])

@@ -1,14 +1,14 @@
-// The nodes that have to be run again, and for which models.
+// The nodes that have to be run again, and for which variants.
 //
 // The order matters, since a computed jump is followed only while its targets are still known. So
-// each model's nodes come out in just the order that they would if it were listed alone: a callee's
-// before its caller's, and within a context, by pass and then by address.
+// each variant's nodes come out in just the order that they would if it were listed alone: a
+// callee's before its caller's, and within a context, by pass and then by address.
 import ./contexts { Context, Contexts, Pass }
 import ./graph { NodeId }
 import ./instructions { Address }
-import ./models { ModelSet, both }
+import ./variants { VariantSet, both }
 
-pub data Task { node: NodeId, pass: Pass? = none, address: Address, models: ModelSet }
+pub data Task { node: NodeId, pass: Pass? = none, address: Address, variants: VariantSet }
 
 fn Task.precedes(self, other: Task, contexts: Contexts) -> Bool {
   if @pass == other.pass {
@@ -23,21 +23,21 @@ type Queue { tasks: List<Task> = [], is_in_backlog: Bool = false }
 
 pub type Worklist {
   queues: List<Queue> = [],
-  // The calls that are being worked on, innermost last, with the models that made each.
-  calls: List<(Context, ModelSet)> = [],
+  // The calls that are being worked on, innermost last, with the variants that made each.
+  calls: List<(Context, VariantSet)> = [],
   // Every context that has a task is here, to be visited once there's no call to work on.
   backlog: Heap<Context> = Heap(),
   // These go ahead of the backlog, all together, once there's no call to work on.
-  postponed: Map<Context, ModelSet> = Map(),
-  // The models that have begun each target of a call through a register.
-  begun: Map<Context, ModelSet> = Map(),
-  // The models that have found a new target since each caller last ran out of tasks.
-  finding: Map<Context, ModelSet> = Map(),
+  postponed: Map<Context, VariantSet> = Map(),
+  // The variants that have begun each target of a call through a register.
+  begun: Map<Context, VariantSet> = Map(),
+  // The variants that have found a new target since each caller last ran out of tasks.
+  finding: Map<Context, VariantSet> = Map(),
 }
   // No task is stranded.
   claim every context, queue in @queues {
-    every model: Int {
-      if queue.waits_for(model) { queue.is_in_backlog or is_called(@calls, context, model) }
+    every variant: Int {
+      if queue.waits_for(variant) { queue.is_in_backlog or is_called(@calls, context, variant) }
     }
   }
   claim every context, queue in @queues {
@@ -46,31 +46,31 @@ pub type Worklist {
     }
   }
 
-spec fn is_called(calls: [(Context, ModelSet)], context: Int, model: Int) -> Bool {
-  any call in calls { Int(call.0) == context and call.1.has(model) }
+spec fn is_called(calls: [(Context, VariantSet)], context: Int, variant: Int) -> Bool {
+  any call in calls { Int(call.0) == context and call.1.has(variant) }
 }
 
-spec fn Queue.waits_for(self, model: Int) -> Bool {
-  any task in @tasks { task.models.has(model) }
+spec fn Queue.waits_for(self, variant: Int) -> Bool {
+  any task in @tasks { task.variants.has(variant) }
 }
 
-pub spec fn Task.has(self, node: NodeId, model: Int) -> Bool {
-  @node == node and @models.has(model)
+pub spec fn Task.has(self, node: NodeId, variant: Int) -> Bool {
+  @node == node and @variants.has(variant)
 }
 
-spec fn Queue.has(self, node: NodeId, model: Int) -> Bool {
-  any task in @tasks { task.has(node, model) }
+spec fn Queue.has(self, node: NodeId, variant: Int) -> Bool {
+  any task in @tasks { task.has(node, variant) }
 }
 
-pub spec fn Worklist.has(self, node: NodeId, model: Int) -> Bool {
-  any queue in @queues { queue.has(node, model) }
+pub spec fn Worklist.has(self, node: NodeId, variant: Int) -> Bool {
+  any queue in @queues { queue.has(node, variant) }
 }
 
 pub fn Worklist.new() -> Worklist { Worklist {} }
 
 pub fn Worklist.add(edit self, contexts: Contexts, context: Context, take task: Task) {
-  claim every node: NodeId, model: Int {
-    if (old self).has(node, model) or (old task).has(node, model) { @has(node, model) }
+  claim every node: NodeId, variant: Int {
+    if (old self).has(node, variant) or (old task).has(node, variant) { @has(node, variant) }
   }
 
   @queues.grow_to(Int(context) + 1, Queue {})
@@ -82,55 +82,55 @@ pub fn Worklist.add(edit self, contexts: Contexts, context: Context, take task: 
 
 fn Queue.add(edit self, contexts: Contexts, take task: Task) {
   claim @is_in_backlog == old @is_in_backlog
-  claim every node: NodeId, model: Int {
-    if (old self).has(node, model) or (old task).has(node, model) { @has(node, model) }
+  claim every node: NodeId, variant: Int {
+    if (old self).has(node, variant) or (old task).has(node, variant) { @has(node, variant) }
   }
 
   position = @tasks.partition_point(queued => task.precedes(queued, contexts))
   if edit @tasks.get(position) is some(queued) and queued.node == task.node {
-    queued.models.add_all(task.models)
+    queued.variants.add_all(task.variants)
   } else {
     @tasks.insert(position, task)
   }
 }
 
-// Puts these models' tasks in the callee ahead of all their others.
-pub fn Worklist.begin_call(edit self, callee: Context, take models: ModelSet) {
+// Puts these variants' tasks in the callee ahead of all their others.
+pub fn Worklist.begin_call(edit self, callee: Context, take variants: VariantSet) {
   claim identical(@queues, old @queues)
 
-  if not models.is_empty() { @calls.push((callee, models)) }
+  if not variants.is_empty() { @calls.push((callee, variants)) }
 }
 
-// Puts these models' tasks in the context behind those of the calls in progress.
-pub fn Worklist.postpone(edit self, context: Context, models: ModelSet) {
+// Puts these variants' tasks in the context behind those of the calls in progress.
+pub fn Worklist.postpone(edit self, context: Context, variants: VariantSet) {
   claim identical(@queues, old @queues)
 
-  if not models.is_empty() {
-    @postponed.get_or_insert(context, ModelSet.new()).add_all(models)
+  if not variants.is_empty() {
+    @postponed.get_or_insert(context, VariantSet.new()).add_all(variants)
   }
 }
 
-// Returns the models that have a task in the context.
-pub fn Worklist.waiting_in(self, context: Context) -> ModelSet {
-  @queues.get(Int(context))?.waiting() else ModelSet.new()
+// Returns the variants that have a task in the context.
+pub fn Worklist.waiting_in(self, context: Context) -> VariantSet {
+  @queues.get(Int(context))?.waiting() else VariantSet.new()
 }
 
 pub fn Worklist.calls_in_progress(self) -> Size { @calls.size }
 
-// The calls from position `first` on are one instruction's targets. While a model keeps finding new
-// ones, they and their caller go ahead of the old ones. Otherwise an index that counts through 256
-// tasks would have each of them analyzed again for each that follows it.
+// The calls from position `first` on are one instruction's targets. While a variant keeps finding
+// new ones, they and their caller go ahead of the old ones. Otherwise an index that counts through
+// 256 tasks would have each of them analyzed again for each that follows it.
 pub fn Worklist.favor_new_targets(edit self, caller: Context, first: Size) {
   claim identical(@queues, old @queues)
 
   var new_calls = copy @calls[first..]
-  var calling = ModelSet.new(), having_several = ModelSet.new(), having_old = ModelSet.new()
-  edit finding = @finding.get_or_insert(caller, ModelSet.new())
+  var calling = VariantSet.new(), having_several = VariantSet.new(), having_old = VariantSet.new()
+  edit finding = @finding.get_or_insert(caller, VariantSet.new())
   for edit call in new_calls {
     having_several.add_all(both(call.1, calling))
     calling.add_all(call.1)
 
-    edit earlier = @begun.get_or_insert(call.0, ModelSet.new())
+    edit earlier = @begun.get_or_insert(call.0, VariantSet.new())
     having_old.add_all(both(call.1, earlier))
     call.1.remove_all(earlier)
     finding.add_all(call.1)
@@ -139,25 +139,25 @@ pub fn Worklist.favor_new_targets(edit self, caller: Context, first: Size) {
 
   favored = both(both(having_several, having_old), finding)
   @begin_call(caller, favored)
-  for (callee, models) in new_calls { @begin_call(callee, both(models, favored)) }
+  for (callee, variants) in new_calls { @begin_call(callee, both(variants, favored)) }
 }
 
 pub fn Worklist.next(edit self, contexts: Contexts) -> Task? {
   // A task leaves only by being returned, and none is returned only when none is left.
-  claim every node: NodeId, model: Int {
-    if (old self).has(node, model) {
-      result is some(task) and (task.has(node, model) or @has(node, model))
+  claim every node: NodeId, variant: Int {
+    if (old self).has(node, variant) {
+      result is some(task) and (task.has(node, variant) or @has(node, variant))
     }
   }
 
   loop {
-    invariant every node: NodeId, model: Int {
-      if (old self).has(node, model) { @has(node, model) }
+    invariant every node: NodeId, variant: Int {
+      if (old self).has(node, variant) { @has(node, variant) }
     }
 
-    if @calls.last() is some((context, models)) {
-      if @queues[Int(context)].take_first(models) is some(task) { return task }
-      if edit @finding.get(context) is some(finding) { finding.remove_all(models) }
+    if @calls.last() is some((context, variants)) {
+      if @queues[Int(context)].take_first(variants) is some(task) { return task }
+      if edit @finding.get(context) is some(finding) { finding.remove_all(variants) }
       @calls.pop()
     } else if not @postponed.is_empty() {
       @calls = replace(edit @postponed, Map()).into_list()
@@ -170,36 +170,37 @@ pub fn Worklist.next(edit self, contexts: Contexts) -> Task? {
   }
 }
 
-fn Queue.waiting(self) -> ModelSet {
-  claim every model: Int { result.has(model) == @waits_for(model) }
+fn Queue.waiting(self) -> VariantSet {
+  claim every variant: Int { result.has(variant) == @waits_for(variant) }
 
-  var waiting = ModelSet.new()
-  for task in @tasks { waiting.add_all(task.models) }
+  var waiting = VariantSet.new()
+  for task in @tasks { waiting.add_all(task.variants) }
   waiting
 }
 
-// Takes these models out of the first task that has any of them.
-fn Queue.take_first(edit self, models: ModelSet) -> Task? {
+// Takes these variants out of the first task that has any of them.
+fn Queue.take_first(edit self, variants: VariantSet) -> Task? {
   claim @is_in_backlog == old @is_in_backlog
-  claim every model: Int {
-    if @waits_for(model) { (old self).waits_for(model) }
+  claim every variant: Int {
+    if @waits_for(variant) { (old self).waits_for(variant) }
   }
 
   claim if result is none {
-    identical(self, old self) and every model: Int { not (models.has(model) and @waits_for(model)) }
+    identical(self, old self)
+      and every variant: Int { not (variants.has(variant) and @waits_for(variant)) }
   }
 
-  claim every node: NodeId, model: Int {
-    if (old self).has(node, model) {
-      @has(node, model) or (result is some(task) and task.has(node, model))
+  claim every node: NodeId, variant: Int {
+    if (old self).has(node, variant) {
+      @has(node, variant) or (result is some(task) and task.has(node, variant))
     }
   }
 
-  position = try @tasks.find_last_where(task => task.models.has_any(models))
-  if models.has_all(@tasks[position].models) { return @tasks.remove(position) }
+  position = try @tasks.find_last_where(task => task.variants.has_any(variants))
+  if variants.has_all(@tasks[position].variants) { return @tasks.remove(position) }
 
   var taken = copy @tasks[position]
-  taken.models.retain_all(models)
-  @tasks[position].models.remove_all(models)
+  taken.variants.retain_all(variants)
+  @tasks[position].variants.remove_all(variants)
   taken
 }

@@ -1,31 +1,31 @@
 import random
 import ./analysis
 import ./contexts { outermost }
-import ./fixtures { image_of, three_models }
+import ./fixtures { image_of, three_variants }
 
-// Gives model 0 a task inside each of six calls, and returns the order in which they come out.
-fn order_after(other_models_calls: [Address]) -> List<Address> {
+// Gives variant 0 a task inside each of six calls, and returns the order in which they come out.
+fn order_after(other_variants_calls: [Address]) -> List<Address> {
   image = image_of("halt")
-  fleet = three_models()
+  fleet = three_variants()
   node = analysis.explore(image, fleet).node_ids.value_at(0)
 
   var chains = Contexts.new(2, 1), worklist = Worklist.new()
-  for (model, call) in other_models_calls.map(at => (1, at))
+  for (variant, call) in other_variants_calls.map(at => (1, at))
       + List.filled_by(6, at => (0, u16(at))) {
-    models = ModelSet.of([Size(model)])
-    callee = chains.enter(outermost, call, models)[0].0
-    worklist.add(chains, callee, Task { node, address: call, models })
+    variants = VariantSet.of([Size(variant)])
+    callee = chains.enter(outermost, call, variants)[0].0
+    worklist.add(chains, callee, Task { node, address: call, variants })
   }
 
   var order = List<Address>()
   while worklist.next(chains) is some(task) {
-    if task.models.has(0) { order.push(task.address) }
+    if task.variants.has(0) { order.push(task.address) }
   }
 
   order
 }
 
-test "a model's waiting calls are taken in the same order, whichever another model made first" (
+test "a variant's waiting calls are taken in the same order, whichever another variant made first" (
   seed: u64,
 ) {
   var rng = random.new(seed)

@@ -6,7 +6,7 @@ pub proof fn state_is_kept(machine: Machine, earlier: Machine, state: State) {
 
   about machine.extends(earlier), earlier.has(state)
   claim machine.has(state)
-  claim every model: Int { machine.view(state, model) == earlier.view(state, model) }
+  claim every variant: Int { machine.view(state, variant) == earlier.view(state, variant) }
 }
 
 proof fn register_is_set(
@@ -18,15 +18,15 @@ proof fn register_is_set(
 ) {
   require machine.extends(earlier), earlier.has(state), machine.values.has(value)
   claim machine.has(state.with_register(register, value))
-  claim every model: Int {
-    machine.view(state.with_register(register, value), model)
-      == earlier.view(state, model).set(register, machine.values.known(value, model))
+  claim every variant: Int {
+    machine.view(state.with_register(register, value), variant)
+      == earlier.view(state, variant).set(register, machine.values.known(value, variant))
   }
 }
 
 pub proof fn reset_is_zeros(machine: Machine) {
   claim machine.has(at_reset)
-    and every model: Int { machine.view(at_reset, model) == views.at_reset() }
+    and every variant: Int { machine.view(at_reset, variant) == views.at_reset() }
 
   ram.zeros_are_zero(machine.snapshots, machine.values)
 }
@@ -34,8 +34,8 @@ pub proof fn reset_is_zeros(machine: Machine) {
 pub proof fn entering_clears_written(machine: Machine, state: State) {
   require machine.has(state)
   claim machine.has(state.entering())
-  claim every model: Int {
-    machine.view(state.entering(), model) == machine.view(state, model).entering()
+  claim every variant: Int {
+    machine.view(state.entering(), variant) == machine.view(state, variant).entering()
   }
 
   ram.zeros_are_zero(machine.snapshots, machine.values)

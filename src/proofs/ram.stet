@@ -27,9 +27,9 @@ spec fn word(
   tree: Tree,
   height: Height,
   address: u16,
-  model: Int,
+  variant: Int,
 ) -> Known {
-  values.known(Value(leaf(branches, tree, height, address)), model)
+  values.known(Value(leaf(branches, tree, height, address)), variant)
 }
 
 spec fn starts_with(branches: Branches, earlier: Branches) -> Bool {
@@ -150,12 +150,12 @@ spec fn is_written(
     and is_tree(branches, values, tree, part.height)
     and values.has(store.value)
     and every address: u16 {
-      every model in 0..values.model_count {
-        held = word(branches, values, part.tree, part.height, address, model)
-        is_hit =
-          store.models.has(model) and is_wanted(store.addresses, part.carries, part.height, address)
-        word(branches, values, tree, part.height, address, model)
-          == if is_hit { held.join(values.known(store.value, model)) } else { held }
+      every variant in 0..values.variant_count {
+        held = word(branches, values, part.tree, part.height, address, variant)
+        is_hit = store.variants.has(variant)
+          and is_wanted(store.addresses, part.carries, part.height, address)
+        word(branches, values, tree, part.height, address, variant)
+          == if is_hit { held.join(values.known(store.value, variant)) } else { held }
       }
     }
 }
@@ -198,18 +198,18 @@ proof fn branch_is_written(
   claim is_written(branches, values, store, part, tree)
 }
 
-// On this model, `bound` includes each wanted word of the part.
+// On this variant, `bound` includes each wanted word of the part.
 spec fn is_within(
   branches: Branches,
   values: Values,
   addresses: Addresses,
   part: Part,
-  model: Int,
+  variant: Int,
   bound: KnownBits,
 ) -> Bool {
   every address: u16 {
     if is_wanted(addresses, part.carries, part.height, address) {
-      bound.includes(word(branches, values, part.tree, part.height, address, model).bits)
+      bound.includes(word(branches, values, part.tree, part.height, address, variant).bits)
     }
   }
 }
@@ -219,27 +219,27 @@ proof fn within_by_children(
   values: Values,
   addresses: Addresses,
   part: Part,
-  model: Int,
+  variant: Int,
   bound: KnownBits,
 ) {
   require part.height > 0
-  claim is_within(branches, values, addresses, part, model, bound) == every index in u16(0)..16 {
+  claim is_within(branches, values, addresses, part, variant, bound) == every index in u16(0)..16 {
     is_within(
       branches,
       values,
       addresses,
       part.below(addresses, index, child(branches, part.tree, index)),
-      model,
+      variant,
       bound,
     )
   }
 
-  if is_within(branches, values, addresses, part, model, bound) {
+  if is_within(branches, values, addresses, part, variant, bound) {
     prove every index in u16(0)..16 {
       every address: u16 {
         below = part.below(addresses, index, child(branches, part.tree, index))
         if is_wanted(addresses, below.carries, below.height, address) {
-          bound.includes(word(branches, values, below.tree, below.height, address, model).bits)
+          bound.includes(word(branches, values, below.tree, below.height, address, variant).bits)
         }
       }
     } by {
@@ -267,13 +267,13 @@ proof fn zero_tree(branches: Branches, values: Values, height: Height) {
 
 // Merges
 
-spec fn starts_with_sets(sets: ModelSets, earlier: ModelSets) -> Bool {
+spec fn starts_with_sets(sets: VariantSets, earlier: VariantSets) -> Bool {
   sets.size >= earlier.size
     and every at in 0..earlier.size { identical(sets.value_at(at), earlier.value_at(at)) }
 }
 
-spec fn is_in(sets: ModelSets, position: u32, model: Int) -> Bool {
-  position < sets.size and sets.value_at(position).has(model)
+spec fn is_in(sets: VariantSets, position: u32, variant: Int) -> Bool {
+  position < sets.size and sets.value_at(position).has(variant)
 }
 
 spec fn Merge.below(self, branches: Branches, index: u16) -> Merge {
@@ -285,7 +285,7 @@ spec fn Merge.below(self, branches: Branches, index: u16) -> Merge {
   }
 }
 
-spec fn can_merge(branches: Branches, values: Values, sets: ModelSets, merge: Merge) -> Bool {
+spec fn can_merge(branches: Branches, values: Values, sets: VariantSets, merge: Merge) -> Bool {
   is_tree(branches, values, merge.held, merge.height)
     and is_tree(branches, values, merge.incoming, merge.height)
     and merge.present < sets.size
@@ -295,23 +295,23 @@ spec fn can_merge(branches: Branches, values: Values, sets: ModelSets, merge: Me
 spec fn merged_word(
   branches: Branches,
   values: Values,
-  sets: ModelSets,
+  sets: VariantSets,
   merge: Merge,
   address: u16,
-  model: Int,
+  variant: Int,
 ) -> Known {
   merged(
-    is_in(sets, merge.present, model),
-    is_in(sets, merge.arriving, model),
-    word(branches, values, merge.held, merge.height, address, model),
-    word(branches, values, merge.incoming, merge.height, address, model),
+    is_in(sets, merge.present, variant),
+    is_in(sets, merge.arriving, variant),
+    word(branches, values, merge.held, merge.height, address, variant),
+    word(branches, values, merge.incoming, merge.height, address, variant),
   )
 }
 
 spec fn is_merged(
   branches: Branches,
   values: Values,
-  sets: ModelSets,
+  sets: VariantSets,
   merge: Merge,
   tree: Tree,
 ) -> Bool {
@@ -319,9 +319,9 @@ spec fn is_merged(
   can_merge(branches, values, sets, merge)
     and is_tree(branches, values, tree, merge.height)
     and every address: u16 {
-      every model in 0..values.model_count {
-        word(branches, values, tree, merge.height, address, model)
-          == merged_word(branches, values, sets, merge, address, model)
+      every variant in 0..values.variant_count {
+        word(branches, values, tree, merge.height, address, variant)
+          == merged_word(branches, values, sets, merge, address, variant)
       }
     }
 }
@@ -329,27 +329,28 @@ spec fn is_merged(
 spec fn widens(
   branches: Branches,
   values: Values,
-  sets: ModelSets,
+  sets: VariantSets,
   merge: Merge,
-  model: Int,
+  variant: Int,
 ) -> Bool {
   opaque
-  is_in(sets, merge.present, model) and any address: u16 {
-    merged_word(branches, values, sets, merge, address, model)
-      != word(branches, values, merge.held, merge.height, address, model)
+  is_in(sets, merge.present, variant) and any address: u16 {
+    merged_word(branches, values, sets, merge, address, variant)
+      != word(branches, values, merge.held, merge.height, address, variant)
   }
 }
 
 spec fn merges_are_right(
   branches: Branches,
   values: Values,
-  sets: ModelSets,
+  sets: VariantSets,
   merges: Map<Merge, Merged>,
 ) -> Bool {
   every merge, known in merges {
-    is_merged(branches, values, sets, merge, known.tree) and every model in 0..values.model_count {
-      known.widened.has(model) == widens(branches, values, sets, merge, model)
-    }
+    is_merged(branches, values, sets, merge, known.tree)
+      and every variant in 0..values.variant_count {
+        known.widened.has(variant) == widens(branches, values, sets, merge, variant)
+      }
   }
 }
 
@@ -358,7 +359,7 @@ proof fn merge_is_kept(
   values: Values,
   old_branches: Branches,
   old_values: Values,
-  sets: ModelSets,
+  sets: VariantSets,
   merge: Merge,
   tree: Tree,
 ) {
@@ -375,20 +376,20 @@ proof fn widening_is_kept(
   values: Values,
   old_branches: Branches,
   old_values: Values,
-  sets: ModelSets,
+  sets: VariantSets,
   merge: Merge,
-  model: Int,
+  variant: Int,
 ) {
   require has_grown(branches, values, old_branches, old_values),
     can_merge(old_branches, old_values, sets, merge)
-  claim widens(branches, values, sets, merge, model)
-    == widens(old_branches, old_values, sets, merge, model)
+  claim widens(branches, values, sets, merge, variant)
+    == widens(old_branches, old_values, sets, merge, variant)
 
   prove every address: u16 {
-    merged_word(branches, values, sets, merge, address, model)
-        == merged_word(old_branches, old_values, sets, merge, address, model)
-      and word(branches, values, merge.held, merge.height, address, model)
-        == word(old_branches, old_values, merge.held, merge.height, address, model)
+    merged_word(branches, values, sets, merge, address, variant)
+        == merged_word(old_branches, old_values, sets, merge, address, variant)
+      and word(branches, values, merge.held, merge.height, address, variant)
+        == word(old_branches, old_values, merge.held, merge.height, address, variant)
   }
 }
 
@@ -397,7 +398,7 @@ proof fn merges_are_kept(
   values: Values,
   old_branches: Branches,
   old_values: Values,
-  sets: ModelSets,
+  sets: VariantSets,
   merges: Map<Merge, Merged>,
 ) {
   require has_grown(branches, values, old_branches, old_values),
@@ -408,50 +409,50 @@ proof fn merges_are_kept(
   claim merges_are_right(branches, values, sets, merges)
 
   prove every merge, _ in merges {
-    every model in 0..values.model_count {
-      widens(branches, values, sets, merge, model)
-        == widens(old_branches, old_values, sets, merge, model)
+    every variant in 0..values.variant_count {
+      widens(branches, values, sets, merge, variant)
+        == widens(old_branches, old_values, sets, merge, variant)
     }
   } by {
-    widening_is_kept(branches, values, old_branches, old_values, sets, merge, model)
+    widening_is_kept(branches, values, old_branches, old_values, sets, merge, variant)
   }
 }
 
 proof fn merges_outlast_new_sets(
   branches: Branches,
   values: Values,
-  sets: ModelSets,
-  old_sets: ModelSets,
+  sets: VariantSets,
+  old_sets: VariantSets,
   merges: Map<Merge, Merged>,
 ) {
   require starts_with_sets(sets, old_sets), merges_are_right(branches, values, old_sets, merges)
   claim merges_are_right(branches, values, sets, merges)
 
   prove every merge, _ in merges {
-    every model: Int {
-      is_in(sets, merge.present, model) == is_in(old_sets, merge.present, model)
-        and is_in(sets, merge.arriving, model) == is_in(old_sets, merge.arriving, model)
+    every variant: Int {
+      is_in(sets, merge.present, variant) == is_in(old_sets, merge.present, variant)
+        and is_in(sets, merge.arriving, variant) == is_in(old_sets, merge.arriving, variant)
     }
   }
 
   prove every merge, _ in merges {
-    every address: u16, model: Int {
-      merged_word(branches, values, sets, merge, address, model)
-        == merged_word(branches, values, old_sets, merge, address, model)
+    every address: u16, variant: Int {
+      merged_word(branches, values, sets, merge, address, variant)
+        == merged_word(branches, values, old_sets, merge, address, variant)
     }
   }
 }
 
-proof fn equal_trees_merge(branches: Branches, values: Values, sets: ModelSets, merge: Merge) {
+proof fn equal_trees_merge(branches: Branches, values: Values, sets: VariantSets, merge: Merge) {
   require can_merge(branches, values, sets, merge), merge.held == merge.incoming
   claim is_merged(branches, values, sets, merge, merge.held)
-  claim every model: Int { not widens(branches, values, sets, merge, model) }
+  claim every variant: Int { not widens(branches, values, sets, merge, variant) }
 }
 
 proof fn branch_is_merged(
   branches: Branches,
   values: Values,
-  sets: ModelSets,
+  sets: VariantSets,
   merge: Merge,
   tree: Tree,
 ) {
@@ -463,55 +464,55 @@ proof fn branch_is_merged(
   claim is_merged(branches, values, sets, merge, tree)
 
   prove every address: u16 {
-    every model in 0..values.model_count {
-      word(branches, values, tree, merge.height, address, model)
-        == merged_word(branches, values, sets, merge, address, model)
+    every variant in 0..values.variant_count {
+      word(branches, values, tree, merge.height, address, variant)
+        == merged_word(branches, values, sets, merge, address, variant)
     }
   } by {
     index = digit(address, merge.height)
     below = merge.below(branches, index)
     prove is_merged(branches, values, sets, below, child(branches, tree, index))
-    prove word(branches, values, child(branches, tree, index), below.height, address, model)
-      == merged_word(branches, values, sets, below, address, model)
+    prove word(branches, values, child(branches, tree, index), below.height, address, variant)
+      == merged_word(branches, values, sets, below, address, variant)
   }
 }
 
 proof fn widening_by_children(
   branches: Branches,
   values: Values,
-  sets: ModelSets,
+  sets: VariantSets,
   merge: Merge,
-  model: Int,
+  variant: Int,
 ) {
   require merge.height > 0
-  claim widens(branches, values, sets, merge, model) == any index in u16(0)..16 {
-    widens(branches, values, sets, merge.below(branches, index), model)
+  claim widens(branches, values, sets, merge, variant) == any index in u16(0)..16 {
+    widens(branches, values, sets, merge.below(branches, index), variant)
   }
 
   prove every address: u16 {
     below = merge.below(branches, digit(address, merge.height))
-    if is_in(sets, merge.present, model)
-        and merged_word(branches, values, sets, merge, address, model)
-          != word(branches, values, merge.held, merge.height, address, model) {
-      widens(branches, values, sets, below, model)
+    if is_in(sets, merge.present, variant)
+        and merged_word(branches, values, sets, merge, address, variant)
+          != word(branches, values, merge.held, merge.height, address, variant) {
+      widens(branches, values, sets, below, variant)
     }
   }
 
   prove every index in u16(0)..16 {
     every address: u16 {
       below = merge.below(branches, index)
-      if is_in(sets, merge.present, model)
-          and merged_word(branches, values, sets, below, address, model)
-            != word(branches, values, below.held, below.height, address, model) {
-        widens(branches, values, sets, merge, model)
+      if is_in(sets, merge.present, variant)
+          and merged_word(branches, values, sets, below, address, variant)
+            != word(branches, values, below.held, below.height, address, variant) {
+        widens(branches, values, sets, merge, variant)
       }
     }
   } by {
     below = merge.below(branches, index)
     full = with_digit(address, merge.height, index)
     agreeing_leaves(branches, below.held, below.height, full, address)
-    prove merged_word(branches, values, sets, merge, full, model)
-      == merged_word(branches, values, sets, below, address, model)
+    prove merged_word(branches, values, sets, merge, full, variant)
+      == merged_word(branches, values, sets, below, address, variant)
   }
 }
 
@@ -537,11 +538,11 @@ spec fn is_overlaid(branches: Branches, values: Values, overlay: Overlay, tree: 
   can_overlay(branches, values, overlay)
     and is_tree(branches, values, tree, overlay.height)
     and every address: u16 {
-      every model in 0..values.model_count {
-        word(branches, values, tree, overlay.height, address, model) == overlaid(
-          word(branches, values, overlay.mask, overlay.height, address, model),
-          word(branches, values, overlay.top, overlay.height, address, model),
-          word(branches, values, overlay.bottom, overlay.height, address, model),
+      every variant in 0..values.variant_count {
+        word(branches, values, tree, overlay.height, address, variant) == overlaid(
+          word(branches, values, overlay.mask, overlay.height, address, variant),
+          word(branches, values, overlay.top, overlay.height, address, variant),
+          word(branches, values, overlay.bottom, overlay.height, address, variant),
         )
       }
     }
