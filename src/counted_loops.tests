@@ -3,10 +3,10 @@ import random
 import ./counted_firmware { Extra }
 import ./emulator
 import ./fixtures { image_of, report_on }
-import ./fleets { Fleet }
-import ./models { Row }
+import ./models { Model }
 import ./printed
 import ./report { Report }
+import ./rosters { Roster }
 import ./verdicts { Verdict }
 
 test "a loop that counts down leaves a saved result alone" {
@@ -175,18 +175,18 @@ test "a loop isn't cut short before a 257th pass that overwrites a saved result"
 
 const four_models = "a:\nb: div\nc: mul\nd: mul div"
 
-fn verdicts_on(source: Str, rows: [Row]) -> List<Verdict> {
+fn verdicts_on(source: Str, listed: [Model]) -> List<Verdict> {
   image = image_of(source)
-  fleet = Fleet.new(rows)
-  Report.new(image, fleet).verdicts
+  roster = Roster.new(listed)
+  Report.new(image, roster).verdicts
 }
 
 // Returns how many of the programs have every model approved.
 fn compare_with_written_out(programs: Int, extra: Extra) -> Int {
-  fleet = models.parse(four_models)
-  var approved_fleets = 0
+  listed = models.parse(four_models)
+  var approved_tables = 0
   for seed in 0..programs {
-    wanted = verdicts_on(counted_firmware.source(seed, :written_out, extra), fleet)
+    wanted = verdicts_on(counted_firmware.source(seed, :written_out, extra), listed)
     shown = printed.parse(report_on(counted_firmware.source(seed, :looped, extra), four_models))
     for position, row in shown.verdicts {
       if wanted[position] == :safe { expect row.verdict == "safe" }
@@ -194,11 +194,11 @@ fn compare_with_written_out(programs: Int, extra: Extra) -> Int {
 
     if wanted.all(verdict => verdict == :safe) {
       expect shown.uses.all(use => use.status.starts_with("guarded by"))
-      approved_fleets += 1
+      approved_tables += 1
     }
   }
 
-  approved_fleets
+  approved_tables
 }
 
 test "a model that's approved with a counted loop's passes written out is approved with the loop" {
@@ -218,12 +218,12 @@ test "so is one whose loops hold a loop that only an input ends" {
 
 test "a counted loop costs no approval for being reached through a table" {
   set_time_limit(480s)
-  fleet = models.parse(four_models)
+  listed = models.parse(four_models)
   for seed in 0..60 {
     source = counted_firmware.source(seed, :looped)
     picking = source.replace("call work", "in r1, serial, 0; and r1, r1, 1; call r1+row")
-    found = verdicts_on("{picking}; row: jump work; jump work", fleet)
-    for position, verdict in verdicts_on(source, fleet) {
+    found = verdicts_on("{picking}; row: jump work; jump work", listed)
+    for position, verdict in verdicts_on(source, listed) {
       if verdict == :safe { expect found[position] == :safe }
     }
   }
@@ -231,18 +231,18 @@ test "a counted loop costs no approval for being reached through a table" {
 
 test "with counted loops, no model that traps is approved, and no verdict depends on the table" {
   set_time_limit(480s)
-  fleet = models.parse(four_models)
+  listed = models.parse(four_models)
   var traps = 0
   for seed in 0..300 {
     var rng = random.new(seed)
     source = counted_firmware.source(seed, :looped)
     words = image_of(source).words
-    for position, verdict in verdicts_on(source, fleet)[..2] {
-      expect verdicts_on(source, fleet[position..=position]) == [verdict]
+    for position, verdict in verdicts_on(source, listed)[..2] {
+      expect verdicts_on(source, listed[position..=position]) == [verdict]
 
       // A 1 ends every wait, and never ends a loop early.
       script = List.filled(2000, 1)
-      run = emulator.run(words, fleet[position].features.word, edit rng, 5000, script: script)
+      run = emulator.run(words, listed[position].features.word, edit rng, 5000, script: script)
       expect not (run.trapped and verdict == :safe)
       traps += Int(run.trapped)
     }
@@ -253,12 +253,12 @@ test "with counted loops, no model that traps is approved, and no verdict depend
 
 test "no verdict depends on the table where passes are tried again, or read packets" {
   set_time_limit(1920s)
-  fleet = models.parse(four_models)
+  listed = models.parse(four_models)
   extra = each(Extra.retries, Extra.packets)
   for seed in 0..8 {
     source = counted_firmware.source(seed, :looped, extra)
-    for position, verdict in verdicts_on(source, fleet)[..2] {
-      expect verdicts_on(source, fleet[position..=position]) == [verdict]
+    for position, verdict in verdicts_on(source, listed)[..2] {
+      expect verdicts_on(source, listed[position..=position]) == [verdict]
     }
   }
 }
@@ -352,8 +352,8 @@ test "other loops have their passes merged, and are never cut short" {
 test "a model's loop is followed, however many passes it makes on the others" {
   source = "has r1, mul; store r1, 0x100; features r3; shr r3, r3, 1; set r4, 1; top: {fill_word};"
     + "bne r3, r0, top; load r1, 0x100; beq r1, r0, end; mul r2, r2, 3; end: halt"
-  fleet = models.parse("257: div relay\n256: relay\n65536:\n3: div sat")
-  expect verdicts_on(source, fleet) == [:safe, :safe, :unsafe, :safe]
+  listed = models.parse("257: div relay\n256: relay\n65536:\n3: div sat")
+  expect verdicts_on(source, listed) == [:safe, :safe, :unsafe, :safe]
 }
 
 test "a counted loop may try a pass again for two reasons" {

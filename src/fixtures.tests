@@ -1,11 +1,11 @@
 import ./analysis
 import ./assembler
 import ./contexts
-import ./fleets { Fleet }
 import ./graph { Graph }
 import ./image { Image }
 import ./models
 import ./report { Report }
+import ./rosters { Roster }
 import ./targets { Targets }
 import ./variants { Variant }
 
@@ -21,19 +21,19 @@ pub fn merged_graph(image: Image, fleet: [Variant], chains: u16 = contexts.usual
 
 pub fn report_on(source: Str, table_text: Str) -> Text {
   image = image_of(source)
-  rows = models.parse(table_text)
-  fleet = Fleet.new(rows)
-  var report = Report.new(image, fleet), text = ""
+  listed = models.parse(table_text)
+  roster = Roster.new(listed)
+  var report = Report.new(image, roster), text = ""
   report.write(piece => text.add(piece))
   text.trim_end()
 }
 
 pub fn targets_in(source: Str, table_text: Str) -> Text {
   image = image_of(source)
-  rows = models.parse(table_text)
-  fleet = Fleet.new(rows)
+  listed = models.parse(table_text)
+  roster = Roster.new(listed)
   var text = ""
-  Targets.new(image, fleet).write(piece => text.add(piece))
+  Targets.new(image, roster).write(piece => text.add(piece))
   text.trim_end()
 }
 
@@ -50,8 +50,8 @@ pub const line_endings: List<Text> = [
 ]
 
 pub fn three_variants() -> List<Variant> {
-  rows = models.parse("basic:\nmiddle: mul\ntop: mul div wifi")
-  Fleet.new(rows).variants
+  listed = models.parse("basic:\nmiddle: mul\ntop: mul div wifi")
+  Roster.new(listed).fleet
 }
 
 // Returns the part of a real run that the analysis answers for. That's all of it, or as far as the

@@ -3,10 +3,10 @@ import cli
 import io
 import system
 import ./assembler
-import ./fleets { Fleet }
 import ./image { Image, max_words }
 import ./models
 import ./report { Report, no_unit_traps }
+import ./rosters { Roster }
 import ./targets { Targets }
 
 // Checks which inverter models can run a firmware image.
@@ -25,7 +25,7 @@ fn check(image_file: cli.File, models_file: cli.File) -> u8 {
     any read_image(_) returned firmware {
       any read_text(_) returned written {
         any models.parse(parsed) returned listed {
-          parsed == written and every row in listed { no_unit_traps(firmware, row) }
+          parsed == written and every model in listed { no_unit_traps(firmware, model) }
         }
       }
     }
@@ -33,10 +33,13 @@ fn check(image_file: cli.File, models_file: cli.File) -> u8 {
 
   image = read_image(image_file)
   table_text = read_text(models_file)
-  rows = models.parse(table_text) catch e { fail Failure.bad_input("{models_file.path()}: {e}") }
-  fleet = Fleet.new(rows)
+  listed_models = models.parse(table_text) catch e {
+    fail Failure.bad_input("{models_file.path()}: {e}")
+  }
 
-  var report = Report.new(image, fleet)
+  roster = Roster.new(listed_models)
+
+  var report = Report.new(image, roster)
   io.with_stdout(write => report.write(text => write(text))) catch e {
     fail Failure.lost_output("{e}")
   }
@@ -47,10 +50,13 @@ fn check(image_file: cli.File, models_file: cli.File) -> u8 {
 fn list_targets(image_file: cli.File, models_file: cli.File) -> u8 {
   image = read_image(image_file)
   table_text = read_text(models_file)
-  rows = models.parse(table_text) catch e { fail Failure.bad_input("{models_file.path()}: {e}") }
-  fleet = Fleet.new(rows)
+  listed_models = models.parse(table_text) catch e {
+    fail Failure.bad_input("{models_file.path()}: {e}")
+  }
 
-  found = Targets.new(image, fleet)
+  roster = Roster.new(listed_models)
+
+  found = Targets.new(image, roster)
   io.with_stdout(write => found.write(text => write(text))) catch e {
     fail Failure.lost_output("{e}")
   }

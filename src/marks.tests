@@ -133,8 +133,8 @@ fn draw_model(edit rng: Rng, name: Str, source: Str) -> Drawn {
   Drawn { name, written, units }
 }
 
-fn marked_table(fleet: [Drawn]) -> Text {
-  fleet.map(model => "{model.name}:{model.written}").join("\n")
+fn marked_table(listed: [Drawn]) -> Text {
+  listed.map(model => "{model.name}:{model.written}").join("\n")
 }
 
 test "without inputs or loops, a marked model is refused just where some unit traps" {
@@ -143,11 +143,11 @@ test "without inputs or loops, a marked model is refused just where some unit tr
   for seed in 0..600 {
     var rng = random.new(seed)
     source = random_firmware.source(edit rng, :tame)
-    fleet = ["a", "b", "c"].map(name => draw_model(edit rng, name, source))
-    shown = printed.parse(report_on(source, marked_table(fleet)))
+    listed = ["a", "b", "c"].map(name => draw_model(edit rng, name, source))
+    shown = printed.parse(report_on(source, marked_table(listed)))
     words = image_of(source).words
     expect shown.verdicts.map(row => row.model) == ["a", "b", "c"]
-    for position, model in fleet {
+    for position, model in listed {
       traps = model.units.map(unit => {
         emulator.run(words, unit, edit rng, 100_000, has_traps: false).trail
           .filter(address => emulator.lacks(unit, words[address]))
@@ -167,9 +167,9 @@ test "without inputs or loops, a marked model is refused just where some unit tr
 }
 
 // Gives each unit a line with no marks. Model a's are named a0, a1 and so on.
-fn unit_table(fleet: [Drawn]) -> Text {
+fn unit_table(listed: [Drawn]) -> Text {
   var text = ""
-  for model in fleet {
+  for model in listed {
     for index, unit in model.units {
       text.add("{model.name}{index}:")
       for bit, feature in emulator.feature_names.words().list() {
@@ -189,19 +189,19 @@ test "with inputs and loops, a marked model gets what its units get when each is
   for seed in 0..300 {
     var rng = random.new(seed)
     source = random_firmware.source(edit rng, :wild)
-    fleet = ["a", "b"].map(name => draw_model(edit rng, name, source))
-    shown = printed.parse(report_on(source, marked_table(fleet)))
-    apart = printed.parse(report_on(source, unit_table(fleet)))
+    listed = ["a", "b"].map(name => draw_model(edit rng, name, source))
+    shown = printed.parse(report_on(source, marked_table(listed)))
+    apart = printed.parse(report_on(source, unit_table(listed)))
     expect shown.uses == apart.uses
     expect shown.problems.map(problem => (problem.address, problem.affects))
       == apart.problems.map(problem => {
         (problem.address, Set.of(problem.affects.map(name => "{name[..1]}")).keys())
       })
 
-    lists = printed.parse_targets(targets_in(source, marked_table(fleet)))
-    unit_lists = printed.parse_targets(targets_in(source, unit_table(fleet)))
+    lists = printed.parse_targets(targets_in(source, marked_table(listed)))
+    unit_lists = printed.parse_targets(targets_in(source, unit_table(listed)))
     expect lists.keys() == unit_lists.keys()
-    for position, model in fleet {
+    for position, model in listed {
       verdicts = Set.of(
         apart.verdicts.filter(row => row.model.starts_with(model.name)).map(row => row.verdict)
       )

@@ -7,10 +7,10 @@ import ./lines
 const max_marks = 4
 
 // A line of the table. All of its units have `features`, and only some have each of `marked`.
-pub data Row { name: Text, features: FeatureSet, marked: FeatureSet = FeatureSet { word: 0 } }
+pub data Model { name: Text, features: FeatureSet, marked: FeatureSet = FeatureSet { word: 0 } }
 
 // Some unit may have just these features.
-pub spec fn Row.allows(self, unit: FeatureSet) -> Bool {
+pub spec fn Model.allows(self, unit: FeatureSet) -> Bool {
   every feature: Feature {
     if @features.has(feature) {
       unit.has(feature)
@@ -47,21 +47,21 @@ pub TableError is Shown {
   }
 }
 
-pub fn parse(text: Str) -> List<Row> {
-  var rows = List<Row>(), names = Set<Text>()
+pub fn parse(text: Str) -> List<Model> {
+  var models = List<Model>(), names = Set<Text>()
   for index, line in text.trim_prefix("\u{feff}").lines() {
     content = lines.content(line) else fail TableError.odd_ending(index + 1)
     if content.is_empty() { continue }
-    row = parse_row(content, index + 1)
-    if not names.add(as_seen(row.name)) { fail TableError.listed_twice(index + 1, row.name) }
-    rows.push(row)
+    model = parse_model(content, index + 1)
+    if not names.add(as_seen(model.name)) { fail TableError.listed_twice(index + 1, model.name) }
+    models.push(model)
   }
 
-  if rows.is_empty() { fail TableError.no_models }
-  rows
+  if models.is_empty() { fail TableError.no_models }
+  models
 }
 
-fn parse_row(content: Str, line: Int) -> Row {
+fn parse_model(content: Str, line: Int) -> Model {
   (before_colon, some(listed)) = content.cut(':') else fail TableError.malformed(line)
   name = before_colon.trim()
   if as_seen(name).is_empty() or name.char_list().any(char => char.is_unsafe_to_print()) {
@@ -83,7 +83,7 @@ fn parse_row(content: Str, line: Int) -> Row {
   }
 
   if marked.word.count_ones() > max_marks { fail TableError.too_many_marks(line) }
-  Row { name, features, marked }
+  Model { name, features, marked }
 }
 
 // Reads a feature's name, which may have a mark.

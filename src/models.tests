@@ -3,8 +3,8 @@ import ./fixtures { line_endings }
 
 test "a table has a name and a list of features on each line" {
   expect parse("\u{feff}# The fleet\r\nMini 600:\n\n pro : mul  clock div mul # rev B") == [
-    Row { name: "Mini 600", features: FeatureSet { word: 0 } },
-    Row { name: "pro", features: FeatureSet { word: 0x8003 } },
+    Model { name: "Mini 600", features: FeatureSet { word: 0 } },
+    Model { name: "pro", features: FeatureSet { word: 0x8003 } },
   ]
 }
 
@@ -20,15 +20,15 @@ test "a mistyped table is refused" {
   expect parse("a: mul\n\na : div") fails :listed_twice(3, "a")
 }
 
-fn accepted(text: Str) -> List<Row>? {
+fn accepted(text: Str) -> List<Model>? {
   some(parse(text)) catch _ { none }
 }
 
 test "however its lines end, a table means what it does with LF, or is refused" {
   rows = ["", "# fleet", "a:", "b: mul", "c: div # rev B", "wifi"]
   chosen = [each(rows), each(rows), each(rows)]
-  fleet = accepted("{chosen[0]}{each(line_endings)}{chosen[1]}{each(line_endings)}{chosen[2]}")
-  expect fleet is none or fleet == accepted(chosen.join("\n"))
+  listed = accepted("{chosen[0]}{each(line_endings)}{chosen[1]}{each(line_endings)}{chosen[2]}")
+  expect listed is none or listed == accepted(chosen.join("\n"))
 }
 
 test "a model that's in both of two joined files is listed twice" {
@@ -57,7 +57,7 @@ test "case and accents make a new name, but how an accent is typed doesn't" {
 test "any feature may be marked, and one that's marked twice counts once" {
   feature = each(Feature.all)
   expect parse("a: {feature.name}? {feature.name}?# rev B?") == [
-    Row {
+    Model {
       name: "a",
       features: FeatureSet { word: 0 },
       marked: FeatureSet { word: 1 << Int(feature) },
@@ -66,7 +66,7 @@ test "any feature may be marked, and one that's marked twice counts once" {
 }
 
 test "a line may have four marked features, but not five" {
-  expect parse("a: mul? rot div? clock? mul? sat?\nb: fan?").map(row => row.marked.word)
+  expect parse("a: mul? rot div? clock? mul? sat?\nb: fan?").map(model => model.marked.word)
     == [0x8007, 0x0400]
   expect parse("a:\nb: mul? div? clock? sat? rot?") fails :too_many_marks(2)
 }
@@ -99,6 +99,6 @@ test "a feature can't be both marked and plain on one line" {
 }
 
 test "a ? in a name is part of the name" {
-  expect parse("a?:\na:\n?:\nwifi? :").map(row => (row.name, row.marked.word))
+  expect parse("a?:\na:\n?:\nwifi? :").map(model => (model.name, model.marked.word))
     == [("a?", 0), ("a", 0), ("?", 0), ("wifi?", 0)]
 }

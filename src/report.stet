@@ -2,44 +2,44 @@
 import unicode
 import ./analysis
 import ./features { FeatureSet }
-import ./fleets { Fleet }
 import ./graph { Graph }
 import ./guards
 import ./image { Image }
 import ./instructions { Address, address_text }
-import ./models { Row }
+import ./models { Model }
 import ./paths { Finder, Step }
 import ./processor { never_traps }
+import ./rosters { Roster }
 import ./variants { VariantSet }
 import ./verdicts { Hazard, Site, Verdict, find_sites, judge, worst }
 
 pub type Report {
   image: read Image,
-  fleet: read Fleet,
+  roster: read Roster,
   graph: Graph,
   sites: List<Site>,
   guards: Map<Address, List<Address>>,
-  pub readonly verdicts: List<Verdict>,  // One for each row.
+  pub readonly verdicts: List<Verdict>,  // One for each model.
 }
 
-pub spec fn no_unit_traps(image: Image, row: Row) -> Bool {
+pub spec fn no_unit_traps(image: Image, model: Model) -> Bool {
   every unit: FeatureSet {
-    if row.allows(unit) { never_traps(image, unit) }
+    if model.allows(unit) { never_traps(image, unit) }
   }
 }
 
-pub fn Report.new(image: Image, fleet: Fleet) -> Report {
-  claim result.verdicts.size == fleet.rows.size
+pub fn Report.new(image: Image, roster: Roster) -> Report {
+  claim result.verdicts.size == roster.models.size
 
   // Whatever its inputs are, no unit of an approved model comes to anything that it can't run.
-  claim every index, row in fleet.rows {
-    if result.verdicts[index] == :safe { no_unit_traps(image, row) }
+  claim every index, model in roster.models {
+    if result.verdicts[index] == :safe { no_unit_traps(image, model) }
   }
 
-  var graph = analysis.explore(image, fleet.variants)
+  var graph = analysis.explore(image, roster.fleet)
   var sites = find_sites(image, graph)
-  judged = judge(sites, fleet.variants)
-  prove every position, variant in fleet.variants {
+  judged = judge(sites, roster.fleet)
+  prove every position, variant in roster.fleet {
     if judged[position] == :safe { never_traps(image, variant.features) }
   } by {
     verdicts.harmless_sites_never_trap(sites, graph, position)
@@ -49,9 +49,9 @@ pub fn Report.new(image: Image, fleet: Fleet) -> Report {
   sites = find_sites(image, graph)
   Report {
     image,
-    fleet,
-    guards: guards.find(graph, fleet.variants, sites),
-    verdicts: fleet.positions.map(positions => worst(positions.map(position => judged[position]))),
+    roster,
+    guards: guards.find(graph, roster.fleet, sites),
+    verdicts: roster.positions.map(positions => worst(positions.map(position => judged[position]))),
     graph,
     sites,
   }
@@ -70,25 +70,23 @@ pub fn Report.write<E>(edit self, write: fn(Str) fails E) {
     write(
       "\n{address_text(site.address)}  {@disassemble(site.address)}: {hazard_text(site.hazard)}\n"
     )
-    write("  Affects {@fleet.names_of(stopped).join(", ")}\n")
-    write(
-      "  Path from reset on {@fleet.variants[variant].name}:\n{@path_table(path, site.address)}"
-    )
+    write("  Affects {@roster.names_of(stopped).join(", ")}\n")
+    write("  Path from reset on {@roster.fleet[variant].name}:\n{@path_table(path, site.address)}")
   }
 }
 
 fn Report.verdict_table(self) -> Text {
-  aligned(List.filled_by(@fleet.rows.size, row => {
-    [@fleet.rows[row].name, @verdicts[row].name, @reasons_against(row).join(", ")]
+  aligned(List.filled_by(@roster.models.size, model => {
+    [@roster.models[model].name, @verdicts[model].name, @reasons_against(model).join(", ")]
   }))
 }
 
-// Names the first site of each hazard, on any of the row's variants.
-fn Report.reasons_against(self, row: Int) -> List<Text> {
+// Names the first site of each hazard, on any of the model's variants.
+fn Report.reasons_against(self, model: Int) -> List<Text> {
   var first_sites = Map<Hazard, Address>()
   for site in @sites {
-    is_stopped = @fleet.positions[row].any(
-      position => site.counts_against(position, @fleet.variants[position])
+    is_stopped = @roster.positions[model].any(
+      position => site.counts_against(position, @roster.fleet[position])
     )
     if is_stopped and not first_sites.has(site.hazard) { first_sites[site.hazard] = site.address }
   }
@@ -133,19 +131,18 @@ fn Report.status(self, site: Site, lost: VariantSet) -> Text {
     return "no listed model reaches it{if lost.is_empty() { "" } else { doubt }}"
   }
 
-  if @fleet.variants.all(variant => site.hazard.is_harmless_to(variant)) {
+  if @roster.fleet.all(variant => site.hazard.is_harmless_to(variant)) {
     return "every listed model has it"
   }
 
   tests = @guards.get(site.address) else panic("something turned away the models that lack it")
   named = tests.map(guard => "{address_text(guard)} ({@disassemble(guard)})").join(", ")
-  is_certain = lost.list().all(position => site.hazard.is_harmless_to(@fleet.variants[position]))
+  is_certain = lost.list().all(position => site.hazard.is_harmless_to(@roster.fleet[position]))
   "guarded by {named}{if is_certain { "" } else { doubt }}"
 }
 
 fn Report.variants_stopped_by(self, site: Site) -> List<Size> {
-  site.reached_by.list()
-    .filter(position => site.counts_against(position, @fleet.variants[position]))
+  site.reached_by.list().filter(position => site.counts_against(position, @roster.fleet[position]))
 }
 
 // Each row is a run of addresses, its last instruction, and what that does on this path.

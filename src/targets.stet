@@ -3,17 +3,17 @@ part proofs/targets
 
 import ./analysis
 import ./features { FeatureSet }
-import ./fleets { Fleet }
 import ./graph { Graph, Node, NodeId }
 import ./image { Image }
 import ./instructions { Address, address_text }
 import ./machine { Destination, Exit }
 import ./processor { Run }
+import ./rosters { Roster }
 import ./soundness { leads_to }
 import ./variants { VariantSet }
 import ./views { View }
 
-pub type Targets { image: read Image, fleet: read Fleet, by_address: ByAddress }
+pub type Targets { image: read Image, roster: read Roster, by_address: ByAddress }
 
 type ByAddress = Map<Address, Ways>
 
@@ -42,31 +42,31 @@ spec fn lists_every_target(
   }
 }
 
-pub fn Targets.new(image: Image, fleet: Fleet) -> Targets {
+pub fn Targets.new(image: Image, roster: Roster) -> Targets {
   // Unless one of a variant's lists is unknown, each target that any run on it takes is listed.
-  claim every position, variant in fleet.variants {
+  claim every position, variant in roster.fleet {
     (any address: Address { is_unknown(result.by_address, address, position) })
       or lists_every_target(result.by_address, image, position, variant.features)
   }
 
-  // So unless one of a row's is, each unit that it allows has its targets in one of the row's
+  // So unless one of a model's is, each unit that it allows has its targets in one of the model's
   // lists.
-  claim every index, row in fleet.rows {
-    positions = fleet.positions[index]
+  claim every index, model in roster.models {
+    positions = roster.positions[index]
     (any position in positions {
       any address: Address { is_unknown(result.by_address, address, position) }
     })
       or every unit: FeatureSet {
-        if row.allows(unit) {
+        if model.allows(unit) {
           any position in positions { lists_every_target(result.by_address, image, position, unit) }
         }
       }
   }
 
-  graph = analysis.explore(image, fleet.variants)
+  graph = analysis.explore(image, roster.fleet)
   spec found = graph
   by_address = find(graph)
-  prove every position, variant in fleet.variants {
+  prove every position, variant in roster.fleet {
     if every address: Address { not is_unknown(by_address, address, position) } {
       lists_every_target(by_address, image, position, variant.features)
     }
@@ -74,7 +74,7 @@ pub fn Targets.new(image: Image, fleet: Fleet) -> Targets {
     no_target_is_missed(by_address, found, position)
   }
 
-  Targets { image, fleet, by_address }
+  Targets { image, roster, by_address }
 }
 
 fn find(take graph: Graph) -> ByAddress {
@@ -155,16 +155,16 @@ pub fn Targets.write<E>(self, write: fn(Str) fails E) {
     write("{address_text(address)}  {instruction}\n")
 
     var sharing = Map<Text, List<Text>>()
-    for index, row in @fleet.rows {
-      list = @by_address[address].list_on(@fleet.positions[index]) else continue
-      sharing.get_or_insert(list, []).push(row.name)
+    for index, model in @roster.models {
+      list = @by_address[address].list_on(@roster.positions[index]) else continue
+      sharing.get_or_insert(list, []).push(model.name)
     }
 
     for list, names in sharing { write("  {names.join(", ")}: {list}\n") }
   }
 }
 
-// Returns one list for all of a row's variants, or none if they don't reach the instruction.
+// Returns one list for all of a model's variants, or none if they don't reach the instruction.
 fn Ways.list_on(self, variants: [Size]) -> Text? {
   if variants.any(variant => @unknown.has(variant)) { return "unknown" }
   taken =

@@ -246,7 +246,7 @@ pub fn judge(sites: [Site], fleet: [Variant]) -> List<Verdict> {
   List.filled_by(fleet.size, position => verdict(sites, position, fleet[position]))
 }
 
-// A row's verdict, from those of its variants.
+// A model's verdict, from those of its variants.
 pub fn worst(verdicts: [Verdict]) -> Verdict {
   claim (result == :safe) == every verdict in verdicts { verdict == :safe }
   claim (result == :unsafe) == any verdict in verdicts { verdict == :unsafe }

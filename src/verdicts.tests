@@ -38,7 +38,7 @@ test "uses are found behind an unguarded one, and in dead code" {
     == [3, 3, 0]
 }
 
-test "a row is as bad as its worst variant" {
+test "a model is as bad as its worst variant" {
   expect worst([:safe, :safe]) == :safe
   expect worst(each([:safe, :unknown], [:unknown, :safe])) == :unknown
   expect worst(each([:unknown, :unsafe], [:unsafe, :unknown], [:safe, :unsafe])) == :unsafe
