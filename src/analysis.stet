@@ -10,7 +10,7 @@ import ./machine { Destination, Exit, Machine, State, at_reset }
 import ./passes { Move, Passes }
 import ./rests { Rests }
 import ./variants { Variant, VariantSet, both, without }
-import ./verdicts { find_sites, judge }
+import ./verdicts { verdicts_in }
 import ./views { View }
 import ./worklist { Task, Worklist }
 
@@ -69,7 +69,7 @@ fn Analysis.revise(self, edit known: FleetLoops, edit details: Details) -> Varia
 
 fn refused_by(found: Graph) -> VariantSet {
   var refused = VariantSet.new()
-  for variant, verdict in judge(find_sites(found.machine.image, found), found.machine.fleet) {
+  for variant, verdict in verdicts_in(found) {
     if verdict != :safe { refused.add(variant) }
   }
 

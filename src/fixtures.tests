@@ -21,8 +21,7 @@ pub fn merged_graph(image: Image, fleet: [Variant], chains: u16 = contexts.usual
 
 pub fn report_on(source: Str, table_text: Str) -> Text {
   image = image_of(source)
-  listed = models.parse(table_text)
-  roster = Roster.new(listed)
+  roster = Roster.new(models.parse(table_text))
   var report = Report.new(image, roster), text = ""
   report.write(piece => text.add(piece))
   text.trim_end()
@@ -30,8 +29,7 @@ pub fn report_on(source: Str, table_text: Str) -> Text {
 
 pub fn targets_in(source: Str, table_text: Str) -> Text {
   image = image_of(source)
-  listed = models.parse(table_text)
-  roster = Roster.new(listed)
+  roster = Roster.new(models.parse(table_text))
   var text = ""
   Targets.new(image, roster).write(piece => text.add(piece))
   text.trim_end()
@@ -50,8 +48,7 @@ pub const line_endings: List<Text> = [
 ]
 
 pub fn three_variants() -> List<Variant> {
-  listed = models.parse("basic:\nmiddle: mul\ntop: mul div wifi")
-  Roster.new(listed).fleet
+  Roster.new(models.parse("basic:\nmiddle: mul\ntop: mul div wifi")).fleet
 }
 
 // Returns the part of a real run that the analysis answers for. That's all of it, or as far as the

@@ -31,14 +31,7 @@ fn check(image_file: cli.File, models_file: cli.File) -> u8 {
     }
   }
 
-  image = read_image(image_file)
-  table_text = read_text(models_file)
-  listed_models = models.parse(table_text) catch e {
-    fail Failure.bad_input("{models_file.path()}: {e}")
-  }
-
-  roster = Roster.new(listed_models)
-
+  (image, roster) = read_inputs(image_file, models_file)
   var report = Report.new(image, roster)
   io.with_stdout(write => report.write(text => write(text))) catch e {
     fail Failure.lost_output("{e}")
@@ -48,14 +41,7 @@ fn check(image_file: cli.File, models_file: cli.File) -> u8 {
 }
 
 fn list_targets(image_file: cli.File, models_file: cli.File) -> u8 {
-  image = read_image(image_file)
-  table_text = read_text(models_file)
-  listed_models = models.parse(table_text) catch e {
-    fail Failure.bad_input("{models_file.path()}: {e}")
-  }
-
-  roster = Roster.new(listed_models)
-
+  (image, roster) = read_inputs(image_file, models_file)
   found = Targets.new(image, roster)
   io.with_stdout(write => found.write(text => write(text))) catch e {
     fail Failure.lost_output("{e}")
@@ -69,6 +55,13 @@ fn assemble(source: cli.File) -> u8 {
   bytes = assembler.assemble(text) catch e { fail Failure.bad_input("{source.path()}: {e}") }
   io.with_stdout(write => write(bytes)) catch e { fail Failure.lost_output("{e}") }
   0
+}
+
+fn read_inputs(image_file: cli.File, models_file: cli.File) -> (Image, Roster) {
+  image = read_image(image_file)
+  table_text = read_text(models_file)
+  listed = models.parse(table_text) catch e { fail Failure.bad_input("{models_file.path()}: {e}") }
+  (image, Roster.new(listed))
 }
 
 fn read_image(file: cli.File) -> Image {

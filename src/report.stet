@@ -11,7 +11,7 @@ import ./paths { Finder, Step }
 import ./processor { never_traps }
 import ./rosters { Roster }
 import ./variants { VariantSet }
-import ./verdicts { Hazard, Site, Verdict, find_sites, judge, worst }
+import ./verdicts { Hazard, Site, Verdict, find_sites, verdicts_in, worst }
 
 pub type Report {
   image: read Image,
@@ -37,14 +37,10 @@ pub fn Report.new(image: Image, roster: Roster) -> Report {
   }
 
   var graph = analysis.explore(image, roster.fleet)
-  var sites = find_sites(image, graph)
-  judged = judge(sites, roster.fleet)
-  prove every position, variant in roster.fleet {
-    if judged[position] == :safe { never_traps(image, variant.features) }
-  } by {
-    verdicts.harmless_sites_never_trap(sites, graph, position)
-  }
+  judged = verdicts_in(graph)
 
+  // The verdicts are proved of the graph as the search left it. The rest of the report describes
+  // the code as it's written, so its sites have to be found after the merge.
   graph.merge_passes()
   sites = find_sites(image, graph)
   Report {

@@ -6,7 +6,7 @@ import ./models { Model }
 import ./variants { Variant }
 
 pub type Roster {
-  pub readonly models: [Model],
+  pub readonly models: List<Model>,
   pub readonly fleet: List<Variant>,
   // Where each model's variants are in the fleet.
   pub readonly positions: List<List<Size>>,

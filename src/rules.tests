@@ -10,7 +10,7 @@ import ./image { Image }
 import ./paths
 import ./random_firmware
 import ./variants { Variant }
-import ./verdicts { find_sites, judge }
+import ./verdicts { find_sites, verdicts_in }
 
 const programs = 4000
 
@@ -44,7 +44,7 @@ test "no real run goes where the analysis didn't, and no approved model traps" {
     image = image_of(random_firmware.source(edit rng, :wild))
     fleet = random_firmware.fleet(edit rng, 4)
     found = analysis.explore(image, fleet, chains(seed))
-    for position, verdict in judge(find_sites(image, found), fleet) {
+    for position, verdict in verdicts_in(found) {
       reached = addresses_reached(found, position)
       approvals += Int(verdict == :safe)
       for _ in 0..5 {
@@ -69,7 +69,7 @@ test "without inputs or loops, just the models that trap are refused" {
     var rng = random.new(seed)
     image = image_of(random_firmware.source(edit rng, :tame))
     fleet = random_firmware.fleet(edit rng, 6)
-    for position, verdict in judge(find_sites(image, analysis.explore(image, fleet)), fleet) {
+    for position, verdict in verdicts_in(analysis.explore(image, fleet)) {
       run = emulator.run(image.words, fleet[position].features.word, edit rng, 100_000)
       expect run.finished and verdict == if run.trapped { :unsafe } else { :safe }
     }
@@ -85,10 +85,10 @@ test "a model gets the same verdict, code and paths when it's listed alone" {
     // Some fleets need more than one word of a bit set.
     fleet = random_firmware.fleet(edit rng, if seed % 100 == 0 { 70 } else { 4 })
     var together = merged_graph(image, fleet, chains(seed))
-    for position, verdict in judge(find_sites(image, together), fleet) {
+    for position, verdict in verdicts_in(together) {
       only = fleet[position..position + 1]
       var alone = merged_graph(image, only, chains(seed))
-      expect judge(find_sites(image, alone), only) == [verdict]
+      expect verdicts_in(alone) == [verdict]
       expect addresses_reached(alone, 0) == addresses_reached(together, position)
       expect last_path(image, edit alone, 0) == last_path(image, edit together, position)
     }
@@ -104,6 +104,6 @@ test "a model isn't approved for a word that it traps on" (
   fleet = [Variant { name: "only", features: FeatureSet { word: feature_word } }]
   var rng = random.new(0)
   if emulator.run(image.words, feature_word, edit rng, 10).trapped {
-    expect judge(find_sites(image, analysis.explore(image, fleet)), fleet) == [:unsafe]
+    expect verdicts_in(analysis.explore(image, fleet)) == [:unsafe]
   }
 }

@@ -4,7 +4,7 @@ import ./fixtures { image_of, targets_in }
 import ./random_firmware
 import ./table_firmware
 import ./variants { Variant }
-import ./verdicts { find_sites, judge }
+import ./verdicts { verdicts_in }
 
 test "only a jump or call through a register that some model reaches is listed" {
   expect targets_in("call 2; halt; jump 4; call r1; ret", "a:") == "none"
@@ -85,12 +85,12 @@ test "a model gets the same verdict and lists when it's listed alone" {
     image = image_of(source)
     fleet = random_firmware.fleet(edit rng, 3)
     together = search(image, fleet, seed)
-    verdicts = judge(find_sites(image, together), fleet)
+    verdicts = verdicts_in(together)
     by_address = find(together)
     for position in 0..fleet.size {
       only = fleet[position..=position]
       alone = search(image, only, seed)
-      expect judge(find_sites(image, alone), only) == [verdicts[position]]
+      expect verdicts_in(alone) == [verdicts[position]]
       expect lists_on(find(alone), 0) == lists_on(by_address, position)
     }
   }

@@ -188,7 +188,7 @@ fn record(
 }
 
 // The rule that an approval rests on.
-pub proof fn harmless_sites_never_trap(sites: [Site], graph: Graph, variant: Int) {
+proof fn harmless_sites_never_trap(sites: [Site], graph: Graph, variant: Int) {
   require graph.is_finished(),
     lists_all(sites, graph.machine.image, graph),
     0 <= variant < graph.machine.fleet.size
@@ -232,8 +232,29 @@ pub fn Site.first_node(self, graph: Graph, position: Int) -> NodeId {
   candidates[0]
 }
 
-// Returns the variants' verdicts, in order.
-pub fn judge(sites: [Site], fleet: [Variant]) -> List<Verdict> {
+// Returns the verdict on each variant of the fleet.
+pub fn verdicts_in(graph: Graph) -> List<Verdict> {
+  claim result.size == graph.machine.fleet.size
+  claim every position, variant in graph.machine.fleet {
+    if graph.is_finished() and result[position] == :safe {
+      never_traps(graph.machine.image, variant.features)
+    }
+  }
+
+  sites = find_sites(graph.machine.image, graph)
+  judged = judge(sites, graph.machine.fleet)
+  prove every position, variant in graph.machine.fleet {
+    if graph.is_finished() and judged[position] == :safe {
+      never_traps(graph.machine.image, variant.features)
+    }
+  } by {
+    harmless_sites_never_trap(sites, graph, position)
+  }
+
+  judged
+}
+
+fn judge(sites: [Site], fleet: [Variant]) -> List<Verdict> {
   claim result.size == fleet.size
   claim every position, variant in fleet {
     (result[position] == :safe) == every site in sites {
