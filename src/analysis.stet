@@ -95,7 +95,7 @@ fn search(
       contexts: Contexts.new(fleet.size, chains_per_call),
     },
     passes: Passes.new(known),
-    rests: Rests.new(image, fleet.size, details.listing()),
+    rests: Rests.new(image, fleet.size, details.with_lists()),
   }
 
   spec empty = analysis.graph

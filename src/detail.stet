@@ -19,7 +19,7 @@ pub fn Details.new(variant_count: Size) -> Details {
 pub fn Details.step_limits(self) -> List<u16> { @levels.map(level => level.step_limit) }
 
 // Returns the variants that keep lists.
-pub fn Details.listing(self) -> VariantSet {
+pub fn Details.with_lists(self) -> VariantSet {
   var found = VariantSet.new()
   for variant, level in @levels {
     if level != :bits { found.add(variant) }
@@ -46,7 +46,7 @@ pub fn Details.begin_lists(
   take variants: VariantSet,
   refused: VariantSet,
 ) -> VariantSet {
-  variants.remove_all(@listing())
+  variants.remove_all(@with_lists())
   variants.remove_all(@approved_by_bits)
   for variant in variants.iter() {
     if not refused.has(variant) { @approved_by_bits.add(variant) }
@@ -58,7 +58,7 @@ pub fn Details.begin_lists(
 // Lists can show that a loop is counted, and so put the one around it over a limit. That mustn't
 // cost an approval. Returns those of the refused variants that go back to bits.
 pub fn Details.fall_back(edit self, refused: VariantSet) -> VariantSet {
-  falling = both(both(@listing(), @approved_by_bits), refused)
+  falling = both(both(@with_lists(), @approved_by_bits), refused)
   for variant in falling.iter() { @levels[variant] = :bits }
   falling
 }

@@ -20,7 +20,7 @@ const calls_before_rest: u8 = 2 * 20
 const calls_after_change: u8 = 2 * 4
 
 pub type Rests {
-  listing: VariantSet,  // Only these variants keep lists, and so only they rest.
+  with_lists: VariantSet,  // Only the variants that keep lists let a callee rest.
   variant_count: Size,
   // For each register that carries results, the addresses from which a routine may go on to use it.
   users: List<(Register, BitSet)>,
@@ -30,10 +30,10 @@ pub type Rests {
 // `left` says how many more times each variant makes the call before its callee rests.
 type Call { target: Address, left: List<u8>, rested: VariantSet = VariantSet.new() }
 
-pub fn Rests.new(image: Image, variant_count: Size, listing: VariantSet) -> Rests {
+pub fn Rests.new(image: Image, variant_count: Size, with_lists: VariantSet) -> Rests {
   carriers: List<Register> = List.filled_by(first_saved_register - 1, at => Register(at + 1))
-  users = if listing.is_empty() { [] } else { flow.users(image, carriers) }
-  Rests { listing, variant_count, users }
+  users = if with_lists.is_empty() { [] } else { flow.users(image, carriers) }
+  Rests { with_lists, variant_count, users }
 }
 
 // Returns the variants on which the callee rests. The call isn't counted on those that are still
@@ -46,14 +46,14 @@ pub fn Rests.count(
   behind: VariantSet,
 ) -> VariantSet {
   var resting = VariantSet.new()
-  if not variants.has_any(@listing) { return resting }
+  if not variants.has_any(@with_lists) { return resting }
 
   edit call = @calls.get_or_insert_by((source, callee.context), () => Call {
     target: callee.address,
     left: List.filled(@variant_count, calls_before_rest),
   })
 
-  for variant in both(copy variants, @listing).list() {
+  for variant in both(copy variants, @with_lists).list() {
     if call.left[variant] == 0 {
       resting.add(variant)
     } else if not behind.has(variant) {
