@@ -8,9 +8,10 @@
 // alone, or one variant could change another's verdict.
 import ./contexts { Pass, Visit, VisitId }
 import ./effort { Effort }
-import ./fleet_loops { FleetLoops, Guesses, HeaderVariants }
+import ./fleet_loops { FleetLoops }
 import ./flow
 import ./graph { Graph, NodeId, Place }
+import ./guesses { Doubts, Guesses, LoopKey }
 import ./instructions { Address, Register }
 import ./loops { Loop }
 import ./machine { Machine, State }
@@ -193,14 +194,12 @@ pub fn Passes.charge(edit self, graph: Graph, id: NodeId, variants: VariantSet) 
 }
 
 // Returns the loops with several latches that each variant has abandoned.
-pub fn Passes.abandoned(self, graph: Graph) -> HeaderVariants {
-  var found = HeaderVariants()
+pub fn Passes.abandoned(self, graph: Graph) -> Doubts {
+  var found = Doubts()
   for (chain, loop_id), counts in @effort.failures {
     if @loops[loop_id].latches.size == 1 or @loops[loop_id].certainty != :certain { continue }
-    edit failing = found.get_or_insert(
-      (graph.contexts.calls_to(chain), @loops[loop_id].header),
-      VariantSet.new(),
-    )
+    key = LoopKey { calls: graph.contexts.calls_to(chain), header: @loops[loop_id].header }
+    edit failing = found.get_or_insert(key, VariantSet.new())
     for variant, count in counts {
       if count > 0 { failing.add(variant) }
     }
@@ -225,15 +224,15 @@ pub fn Passes.crowded(self, graph: Graph) -> VariantSet {
 }
 
 // Returns the loops in which two latches have taken each variant on to further passes.
-pub fn Passes.mixed(self, graph: Graph) -> HeaderVariants {
-  var found = HeaderVariants(), seen = Map<VisitId, VariantSet>()
+pub fn Passes.mixed(self, graph: Graph) -> Doubts {
+  var found = Doubts(), seen = Map<VisitId, VariantSet>()
   for (id, _), variants in @advanced {
     visit = graph.contexts.visit(id)
     repeated = @loops[visit.loop_id]
     if repeated.latches.size == 1 or repeated.certainty != :certain { continue }
     edit earlier = seen.get_or_insert(id, VariantSet.new())
-    found.get_or_insert((graph.contexts.calls_to(visit.context), repeated.header), VariantSet.new())
-      .add_all(both(copy earlier, variants))
+    key = LoopKey { calls: graph.contexts.calls_to(visit.context), header: repeated.header }
+    found.get_or_insert(key, VariantSet.new()).add_all(both(copy earlier, variants))
     earlier.add_all(variants)
   }
 
