@@ -1,8 +1,7 @@
 // Follows every path from reset, for all of the variants together, until nothing more is learned.
 import ./blocks { Labels }
 import ./contexts { Context, Contexts, Pass, outermost }
-import ./detail { Details }
-import ./fleet_loops { FleetLoops }
+import ./corrections { Assumptions, Findings }
 import ./graph { EdgeKind, Graph, NodeId, Place }
 import ./image { Image }
 import ./instructions { Address }
@@ -10,7 +9,6 @@ import ./machine { Destination, Exit, Machine, State, at_reset }
 import ./passes { Move, Passes }
 import ./rests { Rests }
 import ./variants { Variant, VariantSet, both, without }
-import ./verdicts { verdicts_in }
 import ./views { View }
 import ./worklist { Task, Worklist }
 
@@ -19,8 +17,7 @@ type Analysis {
   passes: Passes,
   rests: Rests,
   worklist: Worklist = Worklist.new(),
-  // The variants that came to a jump or a call through a register, and those whose target was
-  // unknown for want of a list.
+  // `Findings` says what these are.
   steered: VariantSet = VariantSet.new(),
   unlisted: VariantSet = VariantSet.new(),
 }
@@ -41,48 +38,19 @@ pub fn explore(
   claim result.is_finished()
   claim identical(result.machine.image, image) and identical(result.machine.fleet, fleet)
 
-  var known = FleetLoops.new(image, fleet.size), details = Details.new(fleet.size)
+  // corrections.stet says why this ends.
+  var assumed = Assumptions.new(image, fleet.size)
   loop {
-    searched = search(image, fleet, chains_per_call, known, details)
-    if searched.revise(edit known, edit details).is_empty() { return take searched.graph }
+    searched = search(image, fleet, chains_per_call, assumed)
+    if not assumed.revise(searched.findings()) { return take searched.graph }
   }
 }
 
-// A search can show that a refused variant's loops aren't as they seemed, or that a variant needs
-// more detail. Makes one kind of change for each such variant, and returns those to be searched
-// again.
-fn Analysis.revise(self, edit known: FleetLoops, edit details: Details) -> VariantSet {
-  (abandoned, refused) = (@passes.abandoned(@graph), refused_by(@graph))
-  var revised = known.correct(@graph, abandoned, refused)
-  revised.add_all(details.raise(without(copy @unlisted, revised)))
-  revised.add_all(details.begin_lists(without(copy @steered, revised), refused))
-  revised.add_all(known.make_patient(without(both(@passes.crowded(@graph), refused), revised)))
-  revised.add_all(
-    known.guess_counters(abandoned, @passes.mixed(@graph), without(copy refused, revised))
-  )
-
-  falling = details.fall_back(without(refused, revised))
-  known.start_over(@graph.machine.image, falling)
-  revised.add_all(falling)
-  revised
+fn Analysis.findings(self) -> Findings {
+  Findings { graph: @graph, passes: @passes, steered: @steered, unlisted: @unlisted }
 }
 
-fn refused_by(found: Graph) -> VariantSet {
-  var refused = VariantSet.new()
-  for variant, verdict in verdicts_in(found) {
-    if verdict != :safe { refused.add(variant) }
-  }
-
-  refused
-}
-
-fn search(
-  image: Image,
-  fleet: [Variant],
-  chains_per_call: u16,
-  known: FleetLoops,
-  details: Details,
-) -> Analysis {
+fn search(image: Image, fleet: [Variant], chains_per_call: u16, assumed: Assumptions) -> Analysis {
   from image, fleet
   claim result.graph.is_finished()
   claim identical(result.graph.machine.image, image)
@@ -91,11 +59,11 @@ fn search(
   var analysis = Analysis {
     graph: Graph {
       labels: Labels.of(image),
-      machine: Machine.new(image, fleet, details.step_limits()),
+      machine: Machine.new(image, fleet, assumed.details.step_limits()),
       contexts: Contexts.new(fleet.size, chains_per_call),
     },
-    passes: Passes.new(known),
-    rests: Rests.new(image, fleet.size, details.with_lists()),
+    passes: Passes.new(assumed.loops, assumed.guesses, assumed.patient),
+    rests: Rests.new(image, fleet.size, assumed.details.with_lists()),
   }
 
   spec empty = analysis.graph

@@ -8,13 +8,13 @@
 // alone, or one variant could change another's verdict.
 import ./contexts { Pass, Visit, VisitId }
 import ./effort { Effort }
-import ./fleet_loops { FleetLoops }
 import ./flow
 import ./graph { Graph, NodeId, Place }
 import ./guesses { Doubts, Guesses, LoopKey }
 import ./instructions { Address, Register }
 import ./loops { Loop }
 import ./machine { Machine, State }
+import ./variant_loops { VariantLoops }
 import ./variants { VariantSet, both }
 
 // A loop that has its test at the top comes back to it once for each pass.
@@ -33,7 +33,7 @@ pub type Passes {
 // A step from the end of a node to another address in the same call.
 pub data Move { source: NodeId, target: Place, state: State }
 
-pub fn Passes.new(known: FleetLoops) -> Passes {
+pub fn Passes.new(known: VariantLoops, guesses: Guesses, patient: VariantSet) -> Passes {
   var repeated = Map<(Address, Address), List<(Size, VariantSet)>>()
   for id, (found, variants) in known.loops {
     for latch in found.latches {
@@ -44,8 +44,8 @@ pub fn Passes.new(known: FleetLoops) -> Passes {
   Passes {
     loops: known.loops.map(entry => entry.0),
     repeated,
-    guesses: known.guesses,
-    effort: Effort.new(known.variant_count, known.patient),
+    guesses,
+    effort: Effort.new(known.variant_count, patient),
   }
 }
 
