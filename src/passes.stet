@@ -187,8 +187,7 @@ pub fn Passes.charge(edit self, graph: Graph, id: NodeId, variants: VariantSet) 
     if visit.context != node.context
         and @loops[visit.loop_id].has(node.block.first)
         and graph.contexts.calls_to(node.context).is_deep() {
-      @effort.stop_trying(visit.loop_id, fresh)
-      @effort.abandon(graph.contexts, outer.visit, fresh)
+      @effort.abandon_recursive(graph.contexts, outer.visit, fresh)
     }
   }
 }
@@ -208,11 +207,10 @@ pub fn Passes.abandoned(self, graph: Graph) -> Doubts {
   found
 }
 
-// Returns the variants that may have given up on a counted loop for the repeats of an uncounted
-// one.
+// Returns the variants on which a loop was crowded, unless it has no way out and so isn't counted.
 pub fn Passes.crowded(self, graph: Graph) -> VariantSet {
-  var found = VariantSet.new(), by_loop = @effort.crowded(graph.contexts)
-  by_loop.retain((_, variants) => not variants.is_empty())
+  var found = VariantSet.new()
+  by_loop = @effort.crowded(graph.contexts)
   if by_loop.is_empty() { return found }
 
   steps = flow.steps(graph.machine.image)
