@@ -3,7 +3,8 @@
 // a later pass of a loop gets, or each target of a call through a register, or a helper of code
 // that such targets share. Copies don't count as other chains.
 import ./instructions { Address }
-import ./variants { VariantSet, both }
+import ./quotas { Quota }
+import ./variants { VariantSet, without }
 
 // Chains multiply with depth, and recursion makes them endless. So once a variant has reached a
 // call by this many, the rest are told apart only by their last two calls. That loses detail, but
@@ -36,37 +37,29 @@ pub data Pass { visit: VisitId, repeats: u16, is_leaving: Bool = false }
 pub data Visit { context: Context, outer: Pass?, loop_id: Size }
 pub type VisitId = distinct u32
 
-// The link at position n is context n + 1. Chains are counted for each variant, since one count for
-// them all would let a variant use up another's, and so change its verdict.
 pub type Contexts {
-  variant_count: Size,
-  chains_per_call: u16,
-  admitted: Map<Link, VariantSet> = Map(),
-  chain_counts: Map<Address, List<u16>> = Map(),
+  // The link at position n is context n + 1. Each comes with the variants that have entered it.
+  entered: Map<Link, VariantSet> = Map(),
   visit_depths: Map<Visit, Int> = Map(),
-  // The first target to make a call needs no copy of the callee, and most have no rival.
-  first_targets: Quota = Quota {},
+  // The callers that get a chain of their own for each call.
+  chains: Quota<Address>,
+  // The first target to make a call from a chain needs no copy of the callee, and most have no
+  // rival.
+  first_targets: Quota<(Context, Address)>,
   // Copies of copies multiply as chains do, so they have the same limit.
-  deeper_copies: Quota = Quota {},
-}
-  claim every _, counts in @chain_counts { counts.size == @variant_count }
-
-spec fn Contexts.chains(self, call: Address, variant: Int) -> Int {
-  if @chain_counts.get(call) is some(counts) and counts.get(variant) is some(count) {
-    count
-  } else {
-    0
-  }
+  deeper_copies: Quota<Address>,
 }
 
-spec fn Contexts.admits(self, caller: Context, call: Address, variant: Int) -> Bool {
-  0 <= variant < @variant_count
-    and @admitted.get(Link { call, caller: :one(caller) }) is some(variants)
-    and variants.has(variant)
+spec fn Contexts.has_own_chain(self, caller: Context, call: Address, variant: Int) -> Bool {
+  @entered.get(Link { call, caller: :one(caller) }) is some(variants) and variants.has(variant)
 }
 
 pub fn Contexts.new(variant_count: Size, chains_per_call: u16) -> Contexts {
-  Contexts { variant_count, chains_per_call }
+  Contexts {
+    chains: Quota.new(variant_count, chains_per_call),
+    first_targets: Quota.new(variant_count, 1),
+    deeper_copies: Quota.new(variant_count, chains_per_call),
+  }
 }
 
 // Returns the context in which each of the variants makes this call, which is the same every time.
@@ -82,52 +75,40 @@ pub fn Contexts.enter(
   }
 
   // Whether a variant gets a chain of its own depends on its own history alone.
-  claim every variant in 0..@variant_count {
+  claim every variant in 0..@chains.variant_count {
     is_new = variants.has(variant)
-      and not (old self).admits(caller, call, variant)
-      and (old self).chains(call, variant) < @chains_per_call
-    @chains(call, variant) == (old self).chains(call, variant) + Int(is_new)
-      and (caller == outermost
-        or @admits(caller, call, variant) == (is_new or (old self).admits(caller, call, variant)))
+      and not (old @chains).has_granted(call, caller, variant)
+      and (old @chains).count(call, variant) < @chains.limit
+    @chains.count(call, variant) == (old @chains).count(call, variant) + Int(is_new)
+      and @chains.has_granted(call, caller, variant)
+        == (is_new or (old @chains).has_granted(call, caller, variant))
+  }
+
+  claim every variant: Int {
+    is_granted = variants.has(variant) and @chains.has_granted(call, caller, variant)
+    caller == outermost
+      or @has_own_chain(caller, call, variant)
+        == (is_granted or (old self).has_own_chain(caller, call, variant))
   }
 
   claim every other: Address, variant: Int {
-    if other != call { @chains(other, variant) == (old self).chains(other, variant) }
-  }
-
-  link = Link { call, caller: :one(caller) }
-  var refused = copy variants
-  if @admitted.get(link) is some(earlier) { refused.remove_all(earlier) }
-
-  edit counts = @chain_counts.get_or_insert_by(call, () => List.filled(@variant_count, u16(0)))
-  spec before = counts
-  spec asking = refused
-  listed = refused.list()
-  for index, variant in listed {
-    invariant counts.size == before.size and every other in 0..counts.size {
-      is_new = (any done in 0..index { listed[done] == other }) and before[other] < @chains_per_call
-      counts[other] == before[other] + Int(is_new)
-        and refused.has(other) == (asking.has(other) and not is_new)
-    }
-
-    invariant every other: Int {
-      if refused.has(other) { asking.has(other) }
-    }
-
-    if counts[variant] < @chains_per_call {
-      counts[variant] += 1
-      refused.remove(variant)
+    if other != call {
+      @chains.count(other, variant) == (old @chains).count(other, variant)
     }
   }
 
-  var accepted = copy variants, entered = List<(Context, VariantSet)>()
-  accepted.remove_all(refused)
-  if not accepted.is_empty() { entered.push((@admit(link, accepted), accepted)) }
-  if not refused.is_empty() {
-    entered.push((@admit(@shared_link(caller, call), refused), refused))
+  own = @chains.grant(call, caller, variants)
+  sharing = without(copy variants, own)
+  var callees = List<(Context, VariantSet)>()
+  if not own.is_empty() {
+    callees.push((@admit(Link { call, caller: :one(caller) }, own), own))
   }
 
-  entered
+  if not sharing.is_empty() {
+    callees.push((@admit(@shared_link(caller, call), sharing), sharing))
+  }
+
+  callees
 }
 
 // Returns the contexts that these variants have entered by this call, of which there are at most
@@ -140,8 +121,8 @@ pub fn Contexts.entered_by(
 ) -> List<Context> {
   links = [Link { call, caller: :one(caller) }, @shared_link(caller, call)]
   links
-    .filter_map(link => @admitted.position(link))
-    .filter(position => @admitted.value_at(position).has_any(variants))
+    .filter_map(link => @entered.position(link))
+    .filter(position => @entered.value_at(position).has_any(variants))
     .map(position => Context(position + 1))
 }
 
@@ -166,14 +147,14 @@ pub fn Contexts.enter_during(
   // Past the limit on chains, as in recursion, a callee is told apart by its last two calls alone.
   is_copy = route != chain and not @calls_to(chain).is_shared
   if is_copy and route != written {
-    own = @deeper_copies.admit((outermost, call), route, rest, @chains_per_call)
-    entered.append(@enter_copy(pass, route, chain, call, chosen, both(own, rest)))
+    own = @deeper_copies.grant(call, route, rest)
+    entered.append(@enter_copy(pass, route, chain, call, chosen, own))
     rest.remove_all(own)
   }
 
   if is_copy and written != chain {
     var later = copy rest
-    later.remove_all(@first_targets.admit((chain, call), written, rest, 1))
+    later.remove_all(@first_targets.grant((chain, call), written, rest))
     entered.append(@enter_copy(pass, written, chain, call, chosen, later))
     rest.remove_all(later)
   }
@@ -217,31 +198,6 @@ fn Contexts.enter_copy(
   }
 
   entered
-}
-
-// Which callers have been let make each call, and how many have on each variant.
-type Quota {
-  admitted: Map<(Context, Address), VariantSet> = Map(),
-  counts: Map<(Context, Address), List<u16>> = Map(),
-}
-
-// Returns the variants on which the caller is one of the first to make the call, of those that are
-// counted with it.
-fn Quota.admit(
-  edit self,
-  counted_with: (Context, Address),
-  caller: Context,
-  variants: VariantSet,
-  limit: u16,
-) -> VariantSet {
-  edit admitted = @admitted.get_or_insert((caller, counted_with.1), VariantSet.new())
-  edit counts = @counts.get_or_insert(counted_with, [])
-  for variant in variants.iter() {
-    counts.grow_to(variant + 1, 0)
-    if counts[variant] < limit and admitted.add(variant) { counts[variant] += 1 }
-  }
-
-  both(copy admitted, variants)
 }
 
 fn Contexts.without_pass(self, context: Context) -> Context {
@@ -314,7 +270,7 @@ fn Contexts.depth(self, pass: Pass?) -> Int {
   if pass is some(current) { @visit_depths.value_at(Int(current.visit)) } else { 0 }
 }
 
-fn Contexts.link(self, context: Context) -> Link { @admitted.key_at(Int(context) - 1) }
+fn Contexts.link(self, context: Context) -> Link { @entered.key_at(Int(context) - 1) }
 
 fn Contexts.shared_link(self, caller: Context, call: Address) -> Link {
   Link {
@@ -324,8 +280,8 @@ fn Contexts.shared_link(self, caller: Context, call: Address) -> Link {
 }
 
 fn Contexts.admit(edit self, link: Link, variants: VariantSet) -> Context {
-  position = @admitted.position_or_insert(link, VariantSet.new())
-  @admitted.value_at(position).add_all(variants)
+  position = @entered.position_or_insert(link, VariantSet.new())
+  @entered.value_at(position).add_all(variants)
   Context(position + 1)
 }
 
