@@ -220,7 +220,7 @@ fn Analysis.call(edit self, source: NodeId, target: Address, variants: VariantSe
 
   node = @graph.nodes[source]
   chosen = @graph.machine.image.steering_register(node.block.last).map(_ => target)
-  entries = @graph.contexts.enter_during(node.pass, node.context, node.block.last, chosen, variants)
+  entries = @graph.contexts.enter_copies(node.pass, node.context, node.block.last, chosen, variants)
   proof graph.same_but_for_machine(@graph, old @graph)
   for index, (callee, entering) in entries {
     invariant every done in 0..index {
@@ -315,11 +315,11 @@ fn Analysis.step_over(
   if variants.is_empty() { return }
 
   after_call = @graph.nodes[source].after_call()
+  kind = EdgeKind.over_call(@graph.contexts.copy_for_target(callee.context))
   resumed = @graph.machine.resume(state, @graph.callees[callee.context].returns.state)
   proof graph.same_but_for_machine(@graph, old @graph)
   spec ready = @graph
   move = Move { source, target: after_call, state: resumed }
-  kind = EdgeKind.over_call(@graph.contexts.as_written(callee.context))
   @follow(kind, move, variants)
   proof graph.extends_twice(@graph, ready, old @graph)
   if not variants.has_any(resting) { return }

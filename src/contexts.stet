@@ -1,7 +1,5 @@
 // A helper is analyzed separately for each chain of calls that leads to it, so that what one caller
-// passes isn't mixed with what another does. Such a chain is a context. So is the copy of one that
-// a later pass of a loop gets, or each target of a call through a register, or a helper of code
-// that such targets share. Copies don't count as other chains.
+// passes isn't mixed with what another does. Such a chain is a context, and so is each copy of one.
 import ./instructions { Address }
 import ./quotas { Quota }
 import ./variants { VariantSet, without }
@@ -18,15 +16,19 @@ pub type Context = distinct u32
 
 pub const outermost = Context(0)
 
-type Link { call: Address, caller: Caller }
+// The call that leads to a context, and what tells it from the others that the same call leads to.
+type Link { call: Address, origin: Origin }
 
-// A shared context stands for every chain with the same call before its last.
-type Caller =
-  | one(Context)
-  | shared(previous_call: Address)
-  | toward(target: Address, chain: Context)
-  | under(calling_copy: Context, copied: Context)
-  | during(Pass, copied: Context)
+// A shared chain stands for every chain with the same call before its last.
+type Origin = one(caller: Context) | shared(previous_call: Address) | copied(ChainCopy)
+
+// A chain is copied to keep apart calls that have the same callers. That uses up no chains.
+type ChainCopy {
+  chain: Context,
+  target: Address? = none,  // Where the call goes, if it's through a register.
+  caller: Context? = none,  // The copy that makes the call, as in code that targets share.
+  pass: Pass? = none,       // The pass of a loop in which the call is made.
+}
 
 // A pass of a loop, other than its first. That one counts as part of the code around the loop.
 // A pass `is_leaving` in code that's written inside the loop, but only leads out of it.
@@ -38,20 +40,19 @@ pub data Visit { context: Context, outer: Pass?, loop_id: Size }
 pub type VisitId = distinct u32
 
 pub type Contexts {
-  // The link at position n is context n + 1. Each comes with the variants that have entered it.
+  // The link at position n is context n + 1. For a chain, the set says who has entered it.
   entered: Map<Link, VariantSet> = Map(),
   visit_depths: Map<Visit, Int> = Map(),
   // The callers that get a chain of their own for each call.
   chains: Quota<Address>,
-  // The first target to make a call from a chain needs no copy of the callee, and most have no
-  // rival.
+  // The first target to make a call needs no copy of the callee, and most have no rival.
   first_targets: Quota<(Context, Address)>,
   // Copies of copies multiply as chains do, so they have the same limit.
   deeper_copies: Quota<Address>,
 }
 
 spec fn Contexts.has_own_chain(self, caller: Context, call: Address, variant: Int) -> Bool {
-  @entered.get(Link { call, caller: :one(caller) }) is some(variants) and variants.has(variant)
+  @entered.get(Link { call, origin: :one(caller) }) is some(variants) and variants.has(variant)
 }
 
 pub fn Contexts.new(variant_count: Size, chains_per_call: u16) -> Contexts {
@@ -101,39 +102,38 @@ pub fn Contexts.enter(
   sharing = without(copy variants, own)
   var callees = List<(Context, VariantSet)>()
   if not own.is_empty() {
-    callees.push((@admit(Link { call, caller: :one(caller) }, own), own))
+    callees.push((@enter_chain(Link { call, origin: :one(caller) }, own), own))
   }
 
   if not sharing.is_empty() {
-    callees.push((@admit(@shared_link(caller, call), sharing), sharing))
+    callees.push((@enter_chain(@shared_link(caller, call), sharing), sharing))
   }
 
   callees
 }
 
-// Returns the contexts that these variants have entered by this call, of which there are at most
-// two.
+// Returns the chains that these variants have entered by this call. There are at most two.
 pub fn Contexts.entered_by(
   self,
   caller: Context,
   call: Address,
   variants: VariantSet,
 ) -> List<Context> {
-  links = [Link { call, caller: :one(caller) }, @shared_link(caller, call)]
+  links = [Link { call, origin: :one(caller) }, @shared_link(caller, call)]
   links
     .filter_map(link => @entered.position(link))
     .filter(position => @entered.value_at(position).has_any(variants))
     .map(position => Context(position + 1))
 }
 
-// Does what `enter` does, but gives each pass, each chosen target and each copy of the caller its
-// own copy of the chain.
-pub fn Contexts.enter_during(
+// Does what `enter` does for the caller's chain, and returns the copy of each callee that's for
+// this pass, this target and this copy of the caller.
+pub fn Contexts.enter_copies(
   edit self,
   pass: Pass?,
   caller: Context,
   call: Address,
-  chosen: Address?,
+  target: Address?,
   variants: VariantSet,
 ) -> List<(Context, VariantSet)> {
   claim every entry in result { entry.0 != outermost }
@@ -141,35 +141,40 @@ pub fn Contexts.enter_during(
     variants.has(variant) == any entry in result { entry.1.has(variant) }
   }
 
-  var entered = List<(Context, VariantSet)>(), rest = copy variants
-  (route, written, chain) = (@without_pass(caller), @as_written(caller), @chain_of(caller))
+  var callees = List<(Context, VariantSet)>(), rest = copy variants
+  calling = @as_copy(caller)
 
   // Past the limit on chains, as in recursion, a callee is told apart by its last two calls alone.
-  is_copy = route != chain and not @calls_to(chain).is_shared
-  if is_copy and route != written {
-    own = @deeper_copies.grant(call, route, rest)
-    entered.append(@enter_copy(pass, route, chain, call, chosen, own))
+  is_told_apart = (calling.caller is not none or calling.target is not none)
+    and not @calls_to(calling.chain).is_shared
+
+  // The caller is told apart by all but its pass, or else by just its target, or else not at all.
+  if is_told_apart and calling.caller is not none {
+    whole = @context_of(ChainCopy { ..calling, pass: none })
+    own = @deeper_copies.grant(call, whole, rest)
+    callees.append(@enter_with(calling.chain, call, target, whole, pass, own))
     rest.remove_all(own)
   }
 
-  if is_copy and written != chain {
-    var later = copy rest
-    later.remove_all(@first_targets.grant((chain, call), written, rest))
-    entered.append(@enter_copy(pass, written, chain, call, chosen, later))
+  if is_told_apart and calling.target is not none {
+    for_target = @copy_for_target(caller)
+    later = without(copy rest, @first_targets.grant((calling.chain, call), for_target, rest))
+    callees.append(@enter_with(calling.chain, call, target, for_target, pass, later))
     rest.remove_all(later)
   }
 
-  entered.append(@enter_copy(pass, none, chain, call, chosen, rest))
-  entered
+  callees.append(@enter_with(calling.chain, call, target, none, pass, rest))
+  callees
 }
 
-fn Contexts.enter_copy(
+// Makes the call from a chain, and returns the copy of each callee that has these parts.
+fn Contexts.enter_with(
   edit self,
-  pass: Pass?,
-  calling_copy: Context?,
-  chain: Context,
+  calling_chain: Context,
   call: Address,
-  chosen: Address?,
+  target: Address?,
+  caller: Context?,
+  pass: Pass?,
   variants: VariantSet,
 ) -> List<(Context, VariantSet)> {
   claim every entry in result { entry.0 != outermost }
@@ -179,49 +184,41 @@ fn Contexts.enter_copy(
 
   if variants.is_empty() { return [] }
 
-  var entered = @enter(chain, call, variants)
-  for index in 0..entered.size {
-    var callee = entered[index].0
-    if chosen is some(target) {
-      callee = @admit(Link { call, caller: :toward(target, callee) }, entered[index].1)
-    }
-
-    if calling_copy is some(calling) {
-      callee = @admit(Link { call, caller: :under(calling, callee) }, entered[index].1)
-    }
-
-    if pass is some(current) {
-      callee = @admit(Link { call, caller: :during(current, callee) }, entered[index].1)
-    }
-
-    entered[index].0 = callee
+  var callees = @enter(calling_chain, call, variants)
+  for index in 0..callees.size {
+    callees[index].0 = @context_of(ChainCopy { chain: callees[index].0, target, caller, pass })
   }
 
-  entered
+  callees
 }
 
-fn Contexts.without_pass(self, context: Context) -> Context {
-  if context != outermost and @link(context).caller is :during(_, copied) {
-    copied
+// A chain counts as the copy of itself that has no other parts.
+fn Contexts.as_copy(self, context: Context) -> ChainCopy {
+  if context != outermost and @link(context).origin is :copied(parts) {
+    parts
   } else {
-    context
+    ChainCopy { chain: context }
   }
 }
 
-// Returns the chain, or its copy for the target if its last call is through a register.
-pub fn Contexts.as_written(self, context: Context) -> Context {
-  route = @without_pass(context)
-  if route != outermost and @link(route).caller is :under(_, copied) { copied } else { route }
+fn Contexts.context_of(edit self, parts: ChainCopy) -> Context {
+  claim parts.chain == outermost or result != outermost
+
+  if parts == (ChainCopy { chain: parts.chain }) { return parts.chain }
+  link = Link { call: @link(parts.chain).call, origin: :copied(parts) }
+  Context(@entered.position_or_insert(link, VariantSet.new()) + 1)
 }
 
-pub fn Contexts.chain_of(self, context: Context) -> Context {
-  written = @as_written(context)
-  if written != outermost and @link(written).caller is :toward(_, chain) { chain } else { written }
-}
+pub fn Contexts.chain_of(self, context: Context) -> Context { @as_copy(context).chain }
 
 // Returns none unless the context's call is through a register.
-pub fn Contexts.chosen_target(self, callee: Context) -> Address? {
-  if @link(@as_written(callee)).caller is :toward(target, _) { target } else { none }
+pub fn Contexts.chosen_target(self, callee: Context) -> Address? { @as_copy(callee).target }
+
+// Returns the context that has this one's chain and target, and no caller or pass.
+pub fn Contexts.copy_for_target(edit self, context: Context) -> Context {
+  parts = @as_copy(context)
+  if parts.caller is none and parts.pass is none { return context }
+  @context_of(ChainCopy { chain: parts.chain, target: parts.target })
 }
 
 // A chain's calls, from the last one back. Unlike its number, they're the same in every search.
@@ -233,10 +230,10 @@ pub fn Contexts.calls_to(self, context: Context) -> Calls {
   var chain = @chain_of(context), addresses = List<Address>()
   while chain != outermost {
     addresses.push(@link(chain).call)
-    match @link(chain).caller {
+    match @link(chain).origin {
       :one(caller) => chain = caller
       :shared(previous) => return Calls { addresses: addresses + [previous], is_shared: true }
-      :toward(_, _) | :under(_, _) | :during(_, _) => panic("a chain is made of no copies")
+      :copied(_) => panic("a chain is made of no copies")
     }
   }
 
@@ -275,11 +272,11 @@ fn Contexts.link(self, context: Context) -> Link { @entered.key_at(Int(context) 
 fn Contexts.shared_link(self, caller: Context, call: Address) -> Link {
   Link {
     call,
-    caller: if caller == outermost { :one(caller) } else { :shared(@link(caller).call) },
+    origin: if caller == outermost { :one(caller) } else { :shared(@link(caller).call) },
   }
 }
 
-fn Contexts.admit(edit self, link: Link, variants: VariantSet) -> Context {
+fn Contexts.enter_chain(edit self, link: Link, variants: VariantSet) -> Context {
   position = @entered.position_or_insert(link, VariantSet.new())
   @entered.value_at(position).add_all(variants)
   Context(position + 1)
@@ -294,30 +291,33 @@ pub fn Contexts.precedes(self, first: Context, second: Context) -> Bool {
 
     (left, right) = (@link(a), @link(b))
     if left.call != right.call { return left.call < right.call }
-    match (left.caller, right.caller) {
+    match (left.origin, right.origin) {
       (:one(x), :one(y)) => (a, b) = (x, y)
       (:shared(x), :shared(y)) => return x < y
-      (:during(p, x), :during(q, y)) => if p == q {
-        (a, b) = (x, y)
+      // Copies go by pass, caller, chain and target. One that lacks a part comes first.
+      (:copied(x), :copied(y)) => if x.pass != y.pass {
+        return x.pass is none or (y.pass is not none and @pass_precedes(x.pass, y.pass))
+      } else if x.caller != y.caller {
+        (some(p), some(q)) = (x.caller, y.caller) else return x.caller is none
+        (a, b) = (p, q)
+      } else if x.chain != y.chain {
+        (a, b) = (x.chain, y.chain)
       } else {
-        return @pass_precedes(p, q)
+        (some(s), some(t)) = (x.target, y.target) else return x.target is none
+        return s < t
       }
-      (:toward(s, x), :toward(t, y)) => if x == y { return s < t } else { (a, b) = (x, y) }
-      (:under(r, x), :under(s, y)) => (a, b) = if r == s { (x, y) } else { (r, s) }
-      else => return left.caller.rank() < right.caller.rank()
+      else => return left.origin.rank() < right.origin.rank()
     }
   }
 
   false
 }
 
-fn Caller.rank(self) -> Int {
+fn Origin.rank(self) -> Int {
   match self {
     :one(_) => 0
     :shared(_) => 1
-    :toward(_, _) => 2
-    :under(_, _) => 3
-    :during(_, _) => 4
+    :copied(_) => 2
   }
 }
 

@@ -15,7 +15,7 @@ pub fn image_of(source: Str) -> Image { Image.parse(assembler.assemble(source.re
 // Returns the graph that guards and paths are found in.
 pub fn merged_graph(image: Image, fleet: [Variant], chains: u16 = contexts.usual_chains) -> Graph {
   var found = analysis.explore(image, fleet, chains)
-  found.merge_passes()
+  found.merge_into_originals()
   found
 }
 

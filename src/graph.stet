@@ -435,9 +435,10 @@ fn Graph.original(self, id: NodeId) -> NodeId {
   @node_ids[(Place { context: chain, address: node.block.first }, none)]
 }
 
-// Moves all that each pass found to the originals, so that guards and paths describe a loop as it's
-// written. A merged state may allow ways on that no pass takes, and that have no edge.
-pub fn Graph.merge_passes(edit self) {
+// Moves all that was found in each pass, and in each copy of a chain, to the originals. Then guards
+// and paths describe the code as it's written. A merged state may allow ways on that no pass or
+// copy takes, and that have no edge.
+pub fn Graph.merge_into_originals(edit self) {
   for index in 0..@nodes.size {
     original = @original(NodeId(index))
     if Int(original) == index { continue }
@@ -449,10 +450,10 @@ pub fn Graph.merge_passes(edit self) {
 
   // Each target keeps its own way to return, so that a path can name the one that it needs.
   for context in @callees.keys() {
-    copied = @contexts.as_written(context)
-    if copied == context { continue }
+    kept = @contexts.copy_for_target(context)
+    if kept == context { continue }
     returns = replace(edit @callees[context].returns, Reach {})
-    _ = @callees.get_or_insert(copied, Callee {}).returns
+    _ = @callees.get_or_insert(kept, Callee {}).returns
       .add(edit @machine, returns.variants, returns.state)
   }
 }

@@ -41,7 +41,7 @@ pub fn Report.new(image: Image, roster: Roster) -> Report {
 
   // The verdicts are proved of the graph as the search left it. The rest of the report describes
   // the code as it's written, so its sites have to be found after the merge.
-  graph.merge_passes()
+  graph.merge_into_originals()
   sites = find_sites(image, graph)
   Report {
     image,
