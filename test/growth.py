@@ -1,10 +1,10 @@
 #!/usr/bin/env python3
 """Checks full-size images that repeat one piece of code, so that time mustn't grow as its square."""
-import os
 import subprocess
 import sys
 
-PROGRAM = os.environ["PROGRAM"]
+from harness import prepare, run
+
 SECONDS = 10  # The row of loops takes two, and the others less than one.
 
 # Between them they have each way to change the flow. @ stands for the number of the repetition.
@@ -30,24 +30,16 @@ def is_quick(piece):
     repetitions = 65_500 // len(piece.split(";"))
     lines = ["set r2, 90"] + [piece.replace("@", str(n)) for n in range(repetitions)]
     lines += ["mul r1, r1, 2", "idle: ret"]
-    with open("source", "w") as file:
-        file.write("\n".join(lines).replace(";", "\n"))
-    with open("image", "wb") as file:
-        subprocess.run([PROGRAM, "assemble", "source"], stdout=file, check=True)
+    prepare(";".join(lines), {"small": [], "big": ["mul", "div"]})
     try:
-        result = subprocess.run([PROGRAM, "check", "image", "models"],
-                                capture_output=True, text=True, timeout=SECONDS)
+        report = run("check", 1, SECONDS)
     except subprocess.TimeoutExpired:
         return False
-    assert result.returncode == 1, result.stderr
-    verdicts = [line.split()[:2] for line in result.stdout.splitlines()[1:3]]
-    assert verdicts == [["small", "unsafe"], ["big", "safe"]], piece
-    assert result.stdout.endswith("<- here\n"), piece
+    assert report.verdicts() == [("small", "unsafe"), ("big", "safe")], piece
+    assert report.output.endswith("<- here\n"), piece
     return True
 
 
-with open("models", "w") as file:
-    file.write("small:\nbig: mul div\n")
 slow = [piece for piece in PIECES if not is_quick(piece)]
 if slow:
     sys.exit(f"these took over {SECONDS} s: {slow}")

@@ -1,14 +1,8 @@
 """The firmware that README.md times: six layers of routines, with one planted mistake."""
-import os
 import random
-import resource
-import subprocess
 
-PROGRAM = os.environ["PROGRAM"]
-FEATURES = ("mul div sat minmax rot crc battery solar generator relay fan display can rs485 wifi "
-            "clock").split()
-USES = [f"{name} r3, r3, 5" for name in "mul div sadd min rol crc".split()]
-USES += [f"out r3, {device}, 0" for device in FEATURES[6:]]
+from harness import FEATURES, FULL_SIZE, USES, prepare, run
+
 LAYERS = [400, 400, 400, 400, 400, 500]  # Each routine calls two of the next layer's.
 
 TABLE = "in r1, serial, 0; and r1, r1, 1; call r1+row"
@@ -60,27 +54,19 @@ def check(model_count, main_loop="", helpers="", shrink=1):
         for number in range(count):
             lines += routine(rng, layers, layer, number)
     words = sum(not line.endswith(":") for line in lines)
-    lines += ["word 0"] * (65_534 - words) + ["mistake: div r3, r3, 5", "jump loop"]
+    lines += ["word 0"] * (FULL_SIZE - 2 - words) + ["mistake: div r3, r3, 5", "jump loop"]
 
-    fleet = [[feature for feature in FEATURES if rng.random() < 0.5] for _ in range(model_count)]
-    with open("source", "w") as file:
-        file.write("\n".join(lines))
-    with open("models", "w") as file:
-        file.writelines(f"m{n}: {' '.join(features)}\n" for n, features in enumerate(fleet))
-    with open("image", "wb") as file:
-        subprocess.run([PROGRAM, "assemble", "source"], stdout=file, check=True)
-    assert os.path.getsize("image") == 4 * 65_536
+    models = {f"m{n}": [feature for feature in FEATURES if rng.random() < 0.5]
+              for n in range(model_count)}
+    assert prepare(";".join(lines), models) == FULL_SIZE
 
-    before = resource.getrusage(resource.RUSAGE_CHILDREN).ru_utime
-    result = subprocess.run([PROGRAM, "check", "image", "models"], capture_output=True, text=True)
-    seconds = resource.getrusage(resource.RUSAGE_CHILDREN).ru_utime - before
-
-    wanted = ["unsafe" if "mul" in has and "div" not in has else "safe" for has in fleet]
-    assert result.returncode == int("unsafe" in wanted), result.stderr
-    verdicts = [line.split()[:2] for line in result.stdout.split("\n\n")[0].splitlines()[1:]]
-    assert verdicts == [[f"m{n}", verdict] for n, verdict in enumerate(wanted)]
-    uses = result.stdout.split("\n\n")[1].splitlines()[1:]
+    wanted = {name: "unsafe" if "mul" in has and "div" not in has else "safe"
+              for name, has in models.items()}
+    is_refused = "unsafe" in wanted.values()
+    report = run("check", int(is_refused))
+    assert report.verdicts() == list(wanted.items())
+    uses = report.sections()[1]
     assert len(uses) == 2 * sum(layers) + 1
     unguarded = [use.split()[0] for use in uses if use.endswith("UNGUARDED")]
-    assert unguarded == ["0xfffe"] * ("unsafe" in wanted)
-    return seconds
+    assert unguarded == ["0xfffe"] * is_refused
+    return report.seconds

@@ -1,9 +1,7 @@
 #!/usr/bin/env python3
 """Checks that costly loops are still followed if they're counted, and given up on if they aren't."""
-import os
-import subprocess
+from harness import prepare, run
 
-PROGRAM = os.environ["PROGRAM"]
 SECONDS = 15  # Each takes two at most.
 
 
@@ -52,8 +50,9 @@ PROGRAMS = {
     "nested long loops": f"{fill(256, nest(5, 1000))}; {USE} halt",
     "nested counted loops": f"{nest(5, 200)}; {fill(8)}; {USE} halt",
     "a counted loop around one that an input ends": f"{fill(256, packet('byte', 8))}; {USE} halt",
-    "the same, around two": f"{fill(256, packet('field', 8, packet('byte', 10)))}; {USE} halt",
-    "the same, beside nested counted loops that an input may end sooner":
+    "a counted loop around two that inputs end":
+        f"{fill(256, packet('field', 8, packet('byte', 10)))}; {USE} halt",
+    "a loop of packets, beside nested counted loops that an input may end sooner":
         f"{fill(256, packet('byte', 8))}; {USE}"
         + nest(5, 200).replace("; sub", "; in r1, timer, 0; beq r1, r0, end; sub") + "; end: halt",
     "loops nested by calls": f"call level0; {fill(8)}; {USE} halt; {nest_by_calls(8, 16)}",
@@ -61,14 +60,7 @@ PROGRAMS = {
                              f"beq r1, r0, up; {loop('again', 8, 200, 'call down;' * 10)}; up: ret",
 }
 
-with open("models", "w") as file:
-    file.write("small:\nbig: mul\n")
 for name, code in PROGRAMS.items():
     print(name, flush=True)
-    with open("source", "w") as file:
-        file.write(f"has r1, mul; store r1, 0x100; {code}".replace(";", "\n"))
-    with open("image", "wb") as file:
-        subprocess.run([PROGRAM, "assemble", "source"], stdout=file, check=True)
-    result = subprocess.run([PROGRAM, "check", "image", "models"],
-                            capture_output=True, text=True, timeout=SECONDS)
-    assert result.returncode == 0, result.stdout[:200] + result.stderr
+    prepare(f"has r1, mul; store r1, 0x100; {code}", {"small": [], "big": ["mul"]})
+    run("check", 0, SECONDS)

@@ -4,12 +4,9 @@ import os
 import signal
 import subprocess
 
-PROGRAM = os.environ["PROGRAM"]
+from harness import PROGRAM, prepare
 
-for name, contents in [("source", b"halt"), ("image", b"\0\0\0\1"), ("models", b"a:")]:
-    with open(name, "wb") as file:
-        file.write(contents)
-
+prepare("halt", {"a": []})
 for arguments in [["check", "image", "models"], ["targets", "image", "models"], ["assemble", "source"]]:
     with open("source") as unwritable:
         result = subprocess.run([PROGRAM, *arguments], stdout=unwritable, stderr=subprocess.PIPE)

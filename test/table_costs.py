@@ -1,10 +1,7 @@
 #!/usr/bin/env python3
 """Checks that picking among 256 routines by a table costs about as much as by a switch."""
-import os
-import resource
-import subprocess
+from harness import prepare, run
 
-PROGRAM = os.environ["PROGRAM"]
 TASKS = range(256)
 
 INDEXES = {
@@ -24,18 +21,11 @@ ROUTINES = "".join(
 
 
 def seconds_to_approve(index, pick):
-    with open("source", "w") as file:
-        file.write(f"has r1, mul; store r1, 0x100; main: {index}; {pick}; {ROUTINES}".replace(";", "\n"))
-    with open("image", "wb") as file:
-        subprocess.run([PROGRAM, "assemble", "source"], stdout=file, check=True)
-    before = resource.getrusage(resource.RUSAGE_CHILDREN).ru_utime
-    result = subprocess.run([PROGRAM, "check", "image", "models"], capture_output=True, text=True)
-    assert result.returncode == 0, result.stdout[:200] + result.stderr
-    return resource.getrusage(resource.RUSAGE_CHILDREN).ru_utime - before
+    source = f"has r1, mul; store r1, 0x100; main: {index}; {pick}; {ROUTINES}"
+    prepare(source, {"small": [], "big": ["mul"]})
+    return run("check", 0).seconds
 
 
-with open("models", "w") as file:
-    file.write("small:\nbig: mul\n")
 for name, index in INDEXES.items():
     by_switch, by_table = seconds_to_approve(index, SWITCH), seconds_to_approve(index, TABLE)
     print(f"{name}: {by_switch:.1f} s by a switch, and {by_table:.1f} s by a table", flush=True)
