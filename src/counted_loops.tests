@@ -2,11 +2,8 @@
 import random
 import ./counted_firmware { Extra }
 import ./emulator
-import ./fixtures { image_of, report_on }
-import ./models { Model }
-import ./printed
-import ./report { Report }
-import ./rosters { Roster }
+import ./fixtures { four_models, image_of, printed_report, report_on, verdicts_on }
+import ./models
 import ./verdicts { Verdict }
 
 test "a loop that counts down leaves a saved result alone" {
@@ -173,21 +170,12 @@ test "a loop isn't cut short before a 257th pass that overwrites a saved result"
     """
 }
 
-const four_models = "a:\nb: div\nc: mul\nd: mul div"
-
-fn verdicts_on(source: Str, listed: [Model]) -> List<Verdict> {
-  image = image_of(source)
-  roster = Roster.new(listed)
-  Report.new(image, roster).verdicts
-}
-
 // Returns how many of the programs have every model approved.
 fn compare_with_written_out(programs: Int, extra: Extra) -> Int {
-  listed = models.parse(four_models)
   var approved_tables = 0
   for seed in 0..programs {
-    wanted = verdicts_on(counted_firmware.source(seed, :written_out, extra), listed)
-    shown = printed.parse(report_on(counted_firmware.source(seed, :looped, extra), four_models))
+    wanted = verdicts_on(counted_firmware.source(seed, :written_out, extra), four_models)
+    shown = printed_report(counted_firmware.source(seed, :looped, extra), four_models)
     for position, row in shown.verdicts {
       if wanted[position] == :safe { expect row.verdict == "safe" }
     }
@@ -218,12 +206,11 @@ test "so is one whose loops hold a loop that only an input ends" {
 
 test "a counted loop costs no approval for being reached through a table" {
   set_time_limit(480s)
-  listed = models.parse(four_models)
   for seed in 0..60 {
     source = counted_firmware.source(seed, :looped)
     picking = source.replace("call work", "in r1, serial, 0; and r1, r1, 1; call r1+row")
-    found = verdicts_on("{picking}; row: jump work; jump work", listed)
-    for position, verdict in verdicts_on(source, listed) {
+    found = verdicts_on("{picking}; row: jump work; jump work", four_models)
+    for position, verdict in verdicts_on(source, four_models) {
       if verdict == :safe { expect found[position] == :safe }
     }
   }
@@ -237,8 +224,8 @@ test "with counted loops, no model that traps is approved, and no verdict depend
     var rng = random.new(seed)
     source = counted_firmware.source(seed, :looped)
     words = image_of(source).words
-    for position, verdict in verdicts_on(source, listed)[..2] {
-      expect verdicts_on(source, listed[position..=position]) == [verdict]
+    for position, verdict in verdicts_on(source, four_models)[..2] {
+      expect verdicts_on(source, four_models.lines()[position]) == [verdict]
 
       // A 1 ends every wait, and never ends a loop early.
       script = List.filled(2000, 1)
@@ -253,12 +240,11 @@ test "with counted loops, no model that traps is approved, and no verdict depend
 
 test "no verdict depends on the table where passes are tried again, or read packets" {
   set_time_limit(1920s)
-  listed = models.parse(four_models)
   extra = each(Extra.retries, Extra.packets)
   for seed in 0..8 {
     source = counted_firmware.source(seed, :looped, extra)
-    for position, verdict in verdicts_on(source, listed)[..2] {
-      expect verdicts_on(source, listed[position..=position]) == [verdict]
+    for position, verdict in verdicts_on(source, four_models)[..2] {
+      expect verdicts_on(source, four_models.lines()[position]) == [verdict]
     }
   }
 }
@@ -266,7 +252,7 @@ test "no verdict depends on the table where passes are tried again, or read pack
 // Returns the verdict on a model without mul, which it saves at 0x100 and tests at USE.
 fn verdict_after(code: Str) -> Verdict {
   use = "load r1, 0x100; beq r1, r0, lacks; mul r2, r2, 3; lacks:"
-  verdicts_on("has r1, mul; store r1, 0x100; {code.replace("USE", use)}", models.parse("a:"))[0]
+  verdicts_on("has r1, mul; store r1, 0x100; {code.replace("USE", use)}", "a:")[0]
 }
 
 test "code on the way out of a loop knows which pass it's leaving" {
@@ -352,8 +338,8 @@ test "other loops have their passes merged, and are never cut short" {
 test "a model's loop is followed, however many passes it makes on the others" {
   source = "has r1, mul; store r1, 0x100; features r3; shr r3, r3, 1; set r4, 1; top: {fill_word};"
     + "bne r3, r0, top; load r1, 0x100; beq r1, r0, end; mul r2, r2, 3; end: halt"
-  listed = models.parse("257: div relay\n256: relay\n65536:\n3: div sat")
-  expect verdicts_on(source, listed) == [:safe, :safe, :unsafe, :safe]
+  table_text = "257: div relay\n256: relay\n65536:\n3: div sat"
+  expect verdicts_on(source, table_text) == [:safe, :safe, :unsafe, :safe]
 }
 
 test "a counted loop may try a pass again for two reasons" {

@@ -2,11 +2,18 @@
 import random
 import server/scenarios { CommandResult, run_command, write_file }
 import ./emulator
-import ./fixtures { image_of }
+import ./fixtures { image_of, traps_of }
 import ./printed
 import ./random_firmware
 
 fn with_tool(scene: fn()) { scenarios.run(main, autostart: false, scene) }
+
+// Runs `check` or `targets`.
+fn run_on(command: Str, source: Str, table_text: Str) -> CommandResult {
+  write_file("image", assembler.assemble(source))
+  write_file("models", table_text)
+  run_command("{command} image models")
+}
 
 fn refusal(message: Str) -> CommandResult {
   CommandResult { exit_code: 2, stderr: "canrun: {message}\n" }
@@ -45,48 +52,36 @@ test "assemble takes labels, constants, comments and data" with scenarios {
   })
 }
 
-fn run_check(source: Str, table_text: Str) -> CommandResult {
-  write_file("image", assembler.assemble(source))
-  write_file("models", table_text)
-  run_command("check image models")
-}
-
 test "the exit code is 0 only if every model is safe" with scenarios {
   with_tool(() => {
-    expect run_check("halt", "a:\nbb: mul") == CommandResult {
+    expect run_on("check", "halt", "a:\nbb: mul") == CommandResult {
       stdout: "Verdicts\n  a   safe\n  bb  safe\n\nOptional instructions\n  none\n",
     }
 
-    expect run_check("mul r1, r1, 2\nhalt", "a:\nbb: mul").exit_code == 1
-    expect run_check("in r1, serial, 0\njump r1", "a:").exit_code == 1
+    expect run_on("check", "mul r1, r1, 2\nhalt", "a:\nbb: mul").exit_code == 1
+    expect run_on("check", "in r1, serial, 0\njump r1", "a:").exit_code == 1
   })
 }
 
 test "a damaged image or a mistyped table gets no verdicts" with scenarios {
   with_tool(() => {
-    expect run_check("halt", "a:\na: mul") == refusal("models: line 2: 'a' is listed twice")
-    expect run_check("halt", "# Site list\nhome: mul\nlink: wfi\n")
+    expect run_on("check", "halt", "a:\na: mul") == refusal("models: line 2: 'a' is listed twice")
+    expect run_on("check", "halt", "# Site list\nhome: mul\nlink: wfi\n")
       == refusal("models: line 3: 'wfi' isn't one of {emulator.feature_names}")
-    expect run_check("", "a:") == refusal("image: the image is empty")
+    expect run_on("check", "", "a:") == refusal("image: the image is empty")
     write_file("image", "12345")
     expect run_command("check image models")
       == refusal("image: the image ends partway through a 4-byte word")
   })
 }
 
-fn run_targets(source: Str, table_text: Str) -> CommandResult {
-  write_file("image", assembler.assemble(source))
-  write_file("models", table_text)
-  run_command("targets image models")
-}
-
 test "targets exits with 1 for an unknown list, but not for an unsafe model" with scenarios {
   with_tool(() => {
-    expect run_targets("mul r1, r1, 2\nhalt", "a:") == CommandResult { stdout: "none\n" }
-    expect run_targets("in r1, serial, 0\njump r1", "a:")
+    expect run_on("targets", "mul r1, r1, 2\nhalt", "a:") == CommandResult { stdout: "none\n" }
+    expect run_on("targets", "in r1, serial, 0\njump r1", "a:")
       == CommandResult { exit_code: 1, stdout: "0x0001  jump r1\n  a: unknown\n" }
-    expect run_targets("halt", "a:\na: mul") == refusal("models: line 2: 'a' is listed twice")
-    expect run_targets("", "a:") == refusal("image: the image is empty")
+    expect run_on("targets", "halt", "a:\na: mul") == refusal("models: line 2: 'a' is listed twice")
+    expect run_on("targets", "", "a:") == refusal("image: the image is empty")
     write_file("image", "\0\0\0\u{1}\0\0")
     expect run_command("targets image models")
       == refusal("image: the image ends partway through a 4-byte word")
@@ -95,11 +90,15 @@ test "targets exits with 1 for an unknown list, but not for an unsafe model" wit
 
 test "a marked feature gives the exit code of the model's worst unit" with scenarios {
   with_tool(() => {
-    expect run_check("has r1, wifi\nbeq r1, r0, 3\nout r2, wifi, 0\nhalt", "a: wifi?").exit_code
-      == 0
-    expect run_check("out r2, wifi, 0\nhalt", "a: wifi?").exit_code == 1
-    expect run_targets("has r1, wifi\njump r1+2\nhalt\nhalt", "a: wifi?").exit_code == 0
-    expect run_targets(
+    expect run_on(
+      "check",
+      "has r1, wifi\nbeq r1, r0, 3\nout r2, wifi, 0\nhalt",
+      "a: wifi?",
+    ).exit_code == 0
+    expect run_on("check", "out r2, wifi, 0\nhalt", "a: wifi?").exit_code == 1
+    expect run_on("targets", "has r1, wifi\njump r1+2\nhalt\nhalt", "a: wifi?").exit_code == 0
+    expect run_on(
+      "targets",
       "has r1, wifi\nin r2, meter, 0\nmul r1, r1, r2\njump r1+4\nhalt",
       "a: mul wifi?",
     ).exit_code == 1
@@ -114,8 +113,10 @@ test "both commands refuse a mistyped mark, and name its line" with scenarios {
   )
 
   with_tool(() => {
-    expect run_check("halt", "home-1500: wifi?\n{line}\n") == refusal("models: line 2: {message}")
-    expect run_targets("halt", "home-1500: wifi?\n{line}\n") == refusal("models: line 2: {message}")
+    expect run_on("check", "halt", "home-1500: wifi?\n{line}\n")
+      == refusal("models: line 2: {message}")
+    expect run_on("targets", "halt", "home-1500: wifi?\n{line}\n")
+      == refusal("models: line 2: {message}")
   })
 }
 
@@ -137,7 +138,7 @@ test "a guard is in doubt if a model that lacks the feature reaches an unknown t
       0x0003-0x0004  jump r3             <- here
     """
   with_tool(() => {
-    expect run_check(source, "mini:\nhome: mul\n")
+    expect run_on("check", source, "mini:\nhome: mul\n")
       == CommandResult { exit_code: 1, stdout: "{report}\n" }
   })
 }
@@ -167,7 +168,7 @@ test "a switch may take one model to data, and another past the image's end" wit
       0x005a-0x005a  past the end of the image  <- here
     """
   with_tool(() => {
-    expect run_check(source, "mini:\nhome: mul\nsite: mul div\n")
+    expect run_on("check", source, "mini:\nhome: mul\nsite: mul div\n")
       == CommandResult { exit_code: 1, stdout: "{report}\n" }
   })
 }
@@ -204,9 +205,9 @@ test "a verdict names each missing feature once, and every use of one gets a pat
       0x0004-0x0004  mul r1, r1, 10  <- here
     """
   with_tool(() => {
-    expect run_check(source, "home: mul\nmini:\nsolar: mul fan\n")
+    expect run_on("check", source, "home: mul\nmini:\nsolar: mul fan\n")
       == CommandResult { exit_code: 1, stdout: "{report}\n" }
-    expect run_targets(source, "mini:\n") == CommandResult { stdout: "none\n" }
+    expect run_on("targets", source, "mini:\n") == CommandResult { stdout: "none\n" }
   })
 }
 
@@ -216,17 +217,9 @@ const demo_report: Str = embed "../demo/report.txt"
 
 test "the demo's report" with scenarios {
   with_tool(() => {
-    expect run_check(demo_source, demo_models)
+    expect run_on("check", demo_source, demo_models)
       == CommandResult { exit_code: 1, stdout: demo_report }
   })
-}
-
-// Returns the addresses at which the model would trap, if it ran on past each.
-fn traps_of(words: [u32], feature_word: Int) -> List<Int> {
-  var unused = random.new(0)
-  emulator.run(words, feature_word, edit unused, 100_000, has_traps: false).trail
-    .filter(address => emulator.lacks(feature_word, words[address]))
-    .sorted()
 }
 
 test "without inputs or loops, all that's printed and the exit code match the emulator"
@@ -239,7 +232,7 @@ test "without inputs or loops, all that's printed and the exit code match the em
       var rng = random.new(seed)
       source = random_firmware.source(edit rng, :tame)
       fleet = random_firmware.fleet(edit rng, if seed % 50 == 0 { 70 } else { 1 + seed % 5 })
-      outcome = run_check(source, random_firmware.table_text(edit rng, fleet))
+      outcome = run_on("check", source, random_firmware.table_text(edit rng, fleet))
       shown = printed.parse(outcome.stdout)
       words = image_of(source).words
       traps = fleet.map(variant => traps_of(words, variant.features.word))
@@ -284,7 +277,7 @@ test "with inputs and loops, no model that traps is printed as safe, or lets the
       var rng = random.new(seed)
       source = random_firmware.source(edit rng, :wild)
       fleet = random_firmware.fleet(edit rng, 1 + seed % 5)
-      outcome = run_check(source, random_firmware.table_text(edit rng, fleet))
+      outcome = run_on("check", source, random_firmware.table_text(edit rng, fleet))
       rows = printed.parse(outcome.stdout).verdicts
       words = image_of(source).words
 
@@ -305,7 +298,7 @@ test "with inputs and loops, no model that traps is printed as safe, or lets the
 
 test "a comment that ends in a lone CR doesn't hide the next model" with scenarios {
   with_tool(() => {
-    expect run_check("mul r1, r1, 2\nhalt", "big: mul # rev B\rsmall:\r")
+    expect run_on("check", "mul r1, r1, 2\nhalt", "big: mul # rev B\rsmall:\r")
       == refusal("models: line 1: lines have to end with LF or CR LF")
   })
 }

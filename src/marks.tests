@@ -1,8 +1,7 @@
 // Tests tables that mark the features that only some units have.
 import random { Rng }
 import ./emulator
-import ./fixtures { image_of, report_on, targets_in }
-import ./printed
+import ./fixtures { image_of, printed_report, printed_targets, report_on, targets_in, traps_of }
 import ./random_firmware
 
 test "a use of a marked feature is guarded by a test of it" {
@@ -83,7 +82,7 @@ test "a model's list has the targets of all of its units" {
 
 test "a model is named once, with the first address of each reason on any of its units" {
   source = "has r1, wifi; beq r1, r0, 4; div r1, r1, 2; halt; mul r1, r1, 2; div r1, r1, 2; halt"
-  shown = printed.parse(report_on(source, "a: fan? wifi?\nb: mul? div wifi?"))
+  shown = printed_report(source, "a: fan? wifi?\nb: mul? div wifi?")
   expect shown.verdicts.map(row => row.reasons)
     == ["needs div at 0x0002, needs mul at 0x0004", "needs mul at 0x0004"]
   expect shown.problems.map(problem => problem.affects) == [["a"], ["a", "b"], ["a"]]
@@ -91,7 +90,7 @@ test "a model is named once, with the first address of each reason on any of its
 
 test "one unit's unknown target is the model's, unless another unit is unsafe" {
   source = "has r1, wifi; beq r1, r0, go; in r1, wifi, 0; go: jump r1+4; mul r1, r1, 2; halt"
-  shown = printed.parse(report_on(source, "a: mul wifi?\nb: wifi?"))
+  shown = printed_report(source, "a: mul wifi?\nb: wifi?")
   expect shown.verdicts.map(row => "{row.verdict}: {row.reasons}") == [
     "unknown: unknown target at 0x0003",
     "unsafe: unknown target at 0x0003, needs mul at 0x0004",
@@ -101,11 +100,10 @@ test "one unit's unknown target is the model's, unless another unit is unsafe" {
 
 test "a unit may have any mix of the marked features, and two tests of one agree" {
   has_just_mix = "features r1; set r2, {each(0..16)}; bne r1, r2, end; crc r1, r1, 2; end: halt"
-  expect printed.parse(report_on(has_just_mix, "a: mul? div? sat? minmax?")).verdicts[0].verdict
-    == "unsafe"
+  expect printed_report(has_just_mix, "a: mul? div? sat? minmax?").verdicts[0].verdict == "unsafe"
 
   twice = "has r1, wifi; features r2; shr r2, r2, 14; beq r1, r2, end; crc r1, r1, 2; end: halt"
-  expect printed.parse(report_on(twice, "a: wifi?")).verdicts[0].verdict == "safe"
+  expect printed_report(twice, "a: wifi?").verdicts[0].verdict == "safe"
 }
 
 test "a path is on the unit with none of the marked features, if that's affected" {
@@ -144,15 +142,11 @@ test "without inputs or loops, a marked model is refused just where some unit tr
     var rng = random.new(seed)
     source = random_firmware.source(edit rng, :tame)
     listed = ["a", "b", "c"].map(name => draw_model(edit rng, name, source))
-    shown = printed.parse(report_on(source, marked_table(listed)))
+    shown = printed_report(source, marked_table(listed))
     words = image_of(source).words
     expect shown.verdicts.map(row => row.model) == ["a", "b", "c"]
     for position, model in listed {
-      traps = model.units.map(unit => {
-        emulator.run(words, unit, edit rng, 100_000, has_traps: false).trail
-          .filter(address => emulator.lacks(unit, words[address]))
-      })
-
+      traps = model.units.map(unit => traps_of(words, unit))
       is_safe = traps.all(found => found.is_empty())
       expect shown.verdicts[position].verdict == if is_safe { "safe" } else { "unsafe" }
       reported = shown.problems.filter(problem => problem.affects.has(model.name))
@@ -190,16 +184,16 @@ test "with inputs and loops, a marked model gets what its units get when each is
     var rng = random.new(seed)
     source = random_firmware.source(edit rng, :wild)
     listed = ["a", "b"].map(name => draw_model(edit rng, name, source))
-    shown = printed.parse(report_on(source, marked_table(listed)))
-    apart = printed.parse(report_on(source, unit_table(listed)))
+    shown = printed_report(source, marked_table(listed))
+    apart = printed_report(source, unit_table(listed))
     expect shown.uses == apart.uses
     expect shown.problems.map(problem => (problem.address, problem.affects))
       == apart.problems.map(problem => {
         (problem.address, Set.of(problem.affects.map(name => "{name[..1]}")).keys())
       })
 
-    lists = printed.parse_targets(targets_in(source, marked_table(listed)))
-    unit_lists = printed.parse_targets(targets_in(source, unit_table(listed)))
+    lists = printed_targets(source, marked_table(listed))
+    unit_lists = printed_targets(source, unit_table(listed))
     expect lists.keys() == unit_lists.keys()
     for position, model in listed {
       verdicts = Set.of(

@@ -1,6 +1,6 @@
 import random
 import ./emulator { Visit }
-import ./fixtures { image_of, report_on }
+import ./fixtures { image_of, printed_report, report_on }
 import ./printed { Stretch }
 import ./random_firmware
 
@@ -65,7 +65,7 @@ test "a gap in a path is shown" {
 test "a use isn't called guarded or unreached outright if an unknown target could lead to it" {
   source = "has r1, mul; sub r1, r1, 1; in r2, meter, 0; and r1, r1, r2; jump r1+5;"
     + "mul r1, r1, 2; halt; div r1, r1, 2"
-  expect printed.parse(report_on(source, "a:\nb: mul")).uses.map(use => use.status) == [
+  expect printed_report(source, "a:\nb: mul").uses.map(use => use.status) == [
     "guarded by 0x0004 (jump r1+0x0005), unless an unknown target leads to it",
     "no listed model reaches it, unless an unknown target leads to it",
   ]
@@ -73,7 +73,7 @@ test "a use isn't called guarded or unreached outright if an unknown target coul
   // A model that has the feature may go where it likes.
   source_with_call =
     "has r1, mul; beq r1, r0, end; mul r1, r1, 2; in r1, meter, 0; call r1; end: halt"
-  expect printed.parse(report_on(source_with_call, "a:\nb: mul")).uses[0].status
+  expect printed_report(source_with_call, "a:\nb: mul").uses[0].status
     == "guarded by 0x0001 (beq r1, r0, 0x0005)"
 }
 
@@ -84,7 +84,7 @@ test "no real run contradicts what's printed about a use" {
     var rng = random.new(seed)
     source = random_firmware.source(edit rng, :wild)
     fleet = random_firmware.fleet(edit rng, 4)
-    uses = printed.parse(report_on(source, random_firmware.table_text(edit rng, fleet))).uses
+    uses = printed_report(source, random_firmware.table_text(edit rng, fleet)).uses
     words = image_of(source).words
     for variant in fleet {
       trail = emulator.run(words, variant.features.word, edit rng, 400, has_traps: false).trail
@@ -157,9 +157,7 @@ test "a real run takes each printed path that has no gap" {
     source = random_firmware.source(edit rng, if seed % 8 == 0 { :tame } else { :forked })
     fleet = random_firmware.fleet(edit rng, 4)
     words = image_of(source).words
-    for problem in printed.parse(
-      report_on(source, random_firmware.table_text(edit rng, fleet))
-    ).problems {
+    for problem in printed_report(source, random_firmware.table_text(edit rng, fleet)).problems {
       expect problem.path is not none or seed % 8 != 0
       path = problem.path else continue
       variant = fleet.first_where(listed => listed.name == problem.model) else panic("it's listed")
@@ -190,7 +188,7 @@ test "a path never names the wrong side of a branch, wherever its target is" {
   (mnemonic, holds) = each(("beq", a == b), ("bne", a != b), ("blt", a < b), ("bge", a >= b))
   source = "set r1, {a}; set r2, {b}; jump 4; jump 6; {mnemonic} r1, r2, {each(3, 5, 6)};"
     + "set r3, 1; mul r1, r1, 2; halt"
-  path = printed.parse(report_on(source, "a:")).problems[0].path else panic("it has no loop")
+  path = printed_report(source, "a:").problems[0].path else panic("it has no loop")
   expect path[1].last == 4 and path[1].outcome != if holds { "not taken" } else { "taken" }
 }
 
@@ -199,10 +197,10 @@ test "64 chains of callers are told apart, and a large table changes no verdict 
   source = "set r1, 2; call ask;".repeat(callers - 1)
     + "set r1, 1; call ask; beq r1, r0, end; mul r1, r1, 2; end: halt;"
     + "ask: call pass; ret; pass: call mask; ret; mask: features r2; and r1, r1, r2; ret"
-  alone = printed.parse(report_on(source, "mine: div")).verdicts[0]
+  alone = printed_report(source, "mine: div").verdicts[0]
   if callers == 64 { expect alone.verdict == "safe" }
 
   var rng = random.new(0)
   others = random_firmware.table_text(edit rng, random_firmware.fleet(edit rng, 1000))
-  expect printed.parse(report_on(source, "{others}mine: div")).verdicts.last() == alone
+  expect printed_report(source, "{others}mine: div").verdicts.last() == alone
 }

@@ -1,5 +1,4 @@
-import ./fixtures { report_on, targets_in }
-import ./printed
+import ./fixtures { printed_report, printed_targets }
 
 // A main loop whose counter starts again at 100, or at 101 on a model with div, and is left in r1.
 // It's kept in a register or in RAM, and is stepped in the loop or in a helper.
@@ -14,13 +13,13 @@ fn main_loop(body: Str) -> Text {
 }
 
 test "a counter's list is exact, though its loop's callees rest" {
-  lists = printed.parse_targets(targets_in(main_loop("call r1+row"), "a:\nb: div")).values()
+  lists = printed_targets(main_loop("call r1+row"), "a:\nb: div").values()
   expect lists.map(on => (on["a"].words().count(), on["b"].words().count())) == [(100, 101)]
 }
 
 test "so is that of one that no target depends on, and a callee catches up with it" {
   source = main_loop("call save; in r1, serial, 0; and r1, r1, 1; call r1+row")
     + "; save: store r1, r1+0x200; load r1, 0x264; beq r1, r0, saved; mul r1, r1, 3; saved: ret"
-  verdicts = printed.parse(report_on(source, "a:\nb: div")).verdicts
+  verdicts = printed_report(source, "a:\nb: div").verdicts
   expect verdicts.map(row => row.verdict) == ["safe", "unsafe"]
 }

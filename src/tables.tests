@@ -1,7 +1,6 @@
 // Tests that jumps and calls through tables and pointers are followed to just their targets.
 import random
-import ./fixtures { report_on, targets_in }
-import ./printed
+import ./fixtures { four_models, printed_report, printed_targets, report_on, targets_in }
 import ./table_firmware
 
 const inverters = "mini-600:\nhome-1500: mul battery\nsolar-3000: mul div battery fan wifi"
@@ -184,9 +183,8 @@ fn list_after(code: Str) -> Text {
   lines[lines.size - 1].trim_prefix("  a: ")
 }
 
-fn row_at(offsets: [Int]) -> Text {
-  offsets.map(offset => "0x{(0x100 + offset).hex(4)}").join(" ")
-}
+fn list_text(targets: [Int]) -> Text { targets.map(target => "0x{target.hex(4)}").join(" ") }
+fn row_at(offsets: [Int]) -> Text { list_text(offsets.map(offset => 0x100 + offset)) }
 
 test "a store by a bounded index changes just the slots that it can hit" {
   filling = "in r1, serial, 0; set r2, 3; bge r1, r2, 1; set r2, 7; store r2, r1+0x200"
@@ -226,17 +224,15 @@ test "after a gap, a path names the state that leads on to the next" {
   ) == ["(some steps left out)", "to 0x0004, returns", "to 0x0005"]
 }
 
-fn list_text(targets: [Int]) -> Text { targets.map(target => "0x{target.hex(4)}").join(" ") }
-
 test "each kind of index and table leads to just its own targets, and its models are approved" {
   set_time_limit(480s)
   for seed in 0..200 {
     var rng = random.new(seed)
     firmware = table_firmware.draw(edit rng)
-    lists = printed.parse_targets(targets_in(firmware.source, "a:\nb: mul div")).values()
+    lists = printed_targets(firmware.source, "a:\nb: mul div").values()
     expect lists.map(on => (on["a"], on["b"]))
       == [(list_text(firmware.basic), list_text(firmware.full))]
-    verdicts = printed.parse(report_on(firmware.source, "a:\nb: mul div")).verdicts
+    verdicts = printed_report(firmware.source, "a:\nb: mul div").verdicts
     expect verdicts.map(row => row.verdict) == ["safe", "safe"]
   }
 }
@@ -291,11 +287,8 @@ test "each target has its own counted loops, even in code that it shares with an
   dispatch = "main: in r1, serial, 0; and r1, r1, 1; call r1+row; load r1, 0x100; beq r1, r0, main"
   handlers = "row: jump short; set r3, 20; jump fill; short: set r3, 9;"
     + "fill: store r4, r2+0x101; add r2, r2, 1; sub r3, r3, 1; bne r3, r0, fill; set r2, 0; ret"
-  report = report_on(
-    "has r1, mul; store r1, 0x100; set r4, 1; {dispatch}; mul r1, r1, 2; halt; {handlers}",
-    "a:",
-  )
-  expect printed.parse(report).verdicts[0].verdict == "safe"
+  source = "has r1, mul; store r1, 0x100; set r4, 1; {dispatch}; mul r1, r1, 2; halt; {handlers}"
+  expect printed_report(source, "a:").verdicts[0].verdict == "safe"
 }
 
 test "an index may be taken from a longer counter that wraps" {
@@ -349,21 +342,16 @@ test "handlers that end in the same code keep their own tests, though it calls a
 
 test "a table's handlers get each approval and list that they get when they're called by name" {
   set_time_limit(480s)
-  table_text = "a:\nb: div\nc: mul\nd: mul div"
   var approvals = 0
   for seed in 0..150 {
     by_name = table_firmware.sharing_source(seed, :by_name)
     by_table = table_firmware.sharing_source(seed, :by_table)
-    if printed.parse(report_on(by_name, table_text)).verdicts.any(row => row.verdict != "safe") {
-      continue
-    }
+    if printed_report(by_name, four_models).verdicts.any(row => row.verdict != "safe") { continue }
 
     approvals += 1
-    expect printed.parse(report_on(by_table, table_text)).verdicts.all(row => row.verdict == "safe")
-    lists = printed.parse_targets(targets_in(by_table, table_text))
-    for address, wanted in printed.parse_targets(targets_in(by_name, table_text)) {
-      expect lists[address] == wanted
-    }
+    expect printed_report(by_table, four_models).verdicts.all(row => row.verdict == "safe")
+    lists = printed_targets(by_table, four_models)
+    for address, wanted in printed_targets(by_name, four_models) { expect lists[address] == wanted }
   }
 
   expect approvals > 120
