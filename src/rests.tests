@@ -17,7 +17,7 @@ test "a counter's list is exact, though its loop's callees rest" {
   expect lists.map(on => (on["a"].words().count(), on["b"].words().count())) == [(100, 101)]
 }
 
-test "so is that of one that no target depends on, and a callee catches up with it" {
+test "a counter that no target depends on has an exact list, and a resting callee catches up" {
   source = main_loop("call save; in r1, serial, 0; and r1, r1, 1; call r1+row")
     + "; save: store r1, r1+0x200; load r1, 0x264; beq r1, r0, saved; mul r1, r1, 3; saved: ret"
   verdicts = printed_report(source, "a:\nb: div").verdicts
