@@ -18,7 +18,7 @@ None.
 6. Unless one of my model's lists is `unknown`, every target that a real run on any of its units
    takes is listed.
 
-The rest hold within the limits that README.md gives.
+The rest hold within the limits in LIMITS.md, which explains their terms.
 
 7. A feature test still counts as a guard when its result is saved or passed to a helper.
 8. A counted loop never costs my model an approval that it would get with the passes written out. It
@@ -55,9 +55,6 @@ The rest hold within the limits that README.md gives.
 - `...` marks steps that are left out of a path, such as more passes of a loop. It also appears where
   the checker lost track of a value, and no real run may go that way.
 - A branch whose target is the next address is shown as going `to` it, and not as taken or not taken.
-- A path without `...` is one that a real run takes, unless it depends on arithmetic with an input, on
-  two tests of one input or one against itself, on how an input steers a call that returns, on what such
-  a call does when it takes over 500 blocks or has an unknown target, or on which entry an index picks.
 - A model's name is any printable text without `:` or `#`, and its case matters. A name that's listed
   twice, an unknown feature or an empty table is refused. Names are the same if they differ only in
   invisible characters, in the kind or number of their spaces, or in how an accent is typed.

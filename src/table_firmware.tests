@@ -1,4 +1,4 @@
-// Random firmware whose main loop picks a handler by a table, in each way that README.md lists.
+// Random firmware whose main loop picks a handler by a table, in each way that LIMITS.md lists.
 // Models with div have more handlers, which use it. Each program's targets are known as it's made.
 import random { Rng }
 import ./random_firmware

@@ -1,4 +1,4 @@
-"""The firmware that README.md times: six layers of routines, with one planted mistake."""
+"""The firmware that LIMITS.md times: six layers of routines, with one planted mistake."""
 import random
 
 from harness import FEATURES, FULL_SIZE, USES, prepare, run
